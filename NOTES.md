@@ -1,0 +1,22 @@
+# Notes
+
+## Open questions
+- **Is the rim of the map a boundary or a conflict?** The spec gives a boundary "a parcel on each
+  side", and puts every piece in a boundary or a conflict. So a piece with nothing across from it
+  is a conflict, of its own kind, `unmatched`. The rim of the map and the rim of a missing parcel
+  look alike, and both are reported that way.
+- **How close is "suspiciously close"?** The caller gives a tolerance, in its own units.
+- **Are parcels neighbors if they only overlap, or face each other across a gap?** Here they
+  aren't. The conflict names both.
+- **What becomes of an outline that crosses or retraces itself?** It has no clear inside, so it's
+  refused, and the stream goes on without it.
+
+## What must always hold
+1. Every piece of every edge that I push comes back exactly once, in a boundary or in a conflict.
+2. Two parcels are neighbors exactly when they share a stretch of edge, one on each side. Touching
+   at a corner doesn't count.
+3. No coordinate is moved or made up. Every point that comes back is a corner that I pushed.
+4. A parcel that's out of order is refused, and a refused parcel changes nothing.
+5. A parcel is retired as soon as no later one can touch it or come within the tolerance, and no
+   sooner.
+6. Land that two parcels both claim is always reported, and never passes as a clean boundary.
