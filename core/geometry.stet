@@ -1,0 +1,108 @@
+// Exact geometry on whole numbers. x grows to the east, and y to the north.
+
+// The limit is what lets a product of two differences fit in 128 bits, so that nothing is rounded.
+pub const max_coordinate = 1_000_000_000_000_000_000
+
+pub type Coordinate = Int where -max_coordinate <= it <= max_coordinate
+pub type Distance = Int where 0 <= it <= max_coordinate
+type Difference = Int where -2 * max_coordinate <= it <= 2 * max_coordinate
+
+pub data Point { x: Coordinate, y: Coordinate }
+
+// Orders points from west to east, and then from south to north.
+pub fn Point.is_before(self, other: Point) -> Bool {
+  @x < other.x or (@x == other.x and @y < other.y)
+}
+
+pub data Vector { x: Difference, y: Difference }
+
+fn Point.vector_to(self, other: Point) -> Vector { Vector { x: other.x - @x, y: other.y - @y } }
+
+pub fn Vector.cross(self, other: Vector) -> i128 { i128(@x) * other.y - i128(@y) * other.x }
+pub fn Vector.dot(self, other: Vector) -> i128 { i128(@x) * other.x + i128(@y) * other.y }
+
+// A rectangle that includes its rim.
+pub data Bounds { west: Int, south: Int, east: Int, north: Int }
+
+pub fn Bounds.touches(self, other: Bounds) -> Bool {
+  @west <= other.east and other.west <= @east and @south <= other.north and other.south <= @north
+}
+
+pub fn Bounds.union(self, other: Bounds) -> Bounds {
+  Bounds {
+    west: min(@west, other.west),
+    south: min(@south, other.south),
+    east: max(@east, other.east),
+    north: max(@north, other.north),
+  }
+}
+
+pub fn Bounds.grown(self, margin: Distance) -> Bounds {
+  Bounds {
+    west: @west - margin,
+    south: @south - margin,
+    east: @east + margin,
+    north: @north + margin,
+  }
+}
+
+// Where a point lies, for someone who walks along a segment's line.
+pub type Side = left | on | right
+
+pub data Segment { from: Point, to: Point }
+
+pub fn Segment.direction(self) -> Vector { @from.vector_to(@to) }
+pub fn Segment.reversed(self) -> Segment { Segment { from: @to, to: @from } }
+
+pub fn Segment.bounds(self) -> Bounds {
+  Bounds {
+    west: min(@from.x, @to.x),
+    south: min(@from.y, @to.y),
+    east: max(@from.x, @to.x),
+    north: max(@from.y, @to.y),
+  }
+}
+
+// Returns how far the point is to the left of the line, times the segment's length.
+pub fn Segment.offset(self, point: Point) -> i128 { @direction().cross(@from.vector_to(point)) }
+
+// Returns how far along the line the point is, times the segment's length.
+pub fn Segment.progress(self, point: Point) -> i128 { @direction().dot(@from.vector_to(point)) }
+
+pub fn Segment.side_of(self, point: Point) -> Side {
+  offset = @offset(point)
+  if offset > 0 { :left } else if offset < 0 { :right } else { :on }
+}
+
+// Returns true if the point is on the segment, which includes its ends.
+pub fn Segment.holds(self, point: Point) -> Bool {
+  bounds = @bounds()
+  bounds.west <= point.x <= bounds.east
+    and bounds.south <= point.y <= bounds.north
+    and @offset(point) == 0
+}
+
+// Returns true if the point is on the segment, and isn't one of its ends.
+pub fn Segment.is_cut_by(self, point: Point) -> Bool {
+  point != @from and point != @to and @holds(point)
+}
+
+// Returns true if the two pass through each other, at a point that isn't an end of either.
+pub fn Segment.crosses(self, other: Segment) -> Bool {
+  @separates_ends_of(other) and other.separates_ends_of(self)
+}
+
+fn Segment.separates_ends_of(self, other: Segment) -> Bool {
+  (@side_of(other.from), @side_of(other.to)) is (:left, :right) | (:right, :left)
+}
+
+// Returns true if the two have more than one point in common.
+pub fn Segment.shares_stretch_with(self, other: Segment) -> Bool {
+  @offset(other.from) == 0 and @offset(other.to) == 0 and @is_alongside(other)
+}
+
+// Returns true if the other's shadow on this line covers more than one point of this segment.
+pub fn Segment.is_alongside(self, other: Segment) -> Bool {
+  (first, second) = (@progress(other.from), @progress(other.to))
+  max(min(first, second), 0) < min(max(first, second), @progress(@to))
+}
