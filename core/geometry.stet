@@ -106,3 +106,23 @@ pub fn Segment.is_alongside(self, other: Segment) -> Bool {
   (first, second) = (@progress(other.from), @progress(other.to))
   max(min(first, second), 0) < min(max(first, second), @progress(@to))
 }
+
+// To *nudge* something is to move it, in thought only, a tiny way east and a far tinier way north.
+// A nudged point is on no edge, so it's plainly inside a parcel or outside it, and a nudged segment
+// goes from one to the other exactly where it crosses an edge.
+
+// Returns true if a nudge takes a point that's on this line to the left of it.
+pub fn Segment.is_nudge_leftward(self) -> Bool {
+  @to.y < @from.y or (@to.y == @from.y and @to.x > @from.x)
+}
+
+// Returns true if this segment, once it's nudged, crosses the other.
+pub fn Segment.crosses_if_nudged(self, other: Segment) -> Bool {
+  @separates(other, tie_goes_left: not @is_nudge_leftward())
+    and other.separates(self, tie_goes_left: other.is_nudge_leftward())
+}
+
+fn Segment.separates(self, other: Segment, tie_goes_left: Bool) -> Bool {
+  least_left = if tie_goes_left { 0 } else { 1 }
+  (@offset(other.from) >= least_left) != (@offset(other.to) >= least_left)
+}

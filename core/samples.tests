@@ -2,6 +2,7 @@
 
 import random
 import ./geometry { Bounds, Point, Segment }
+import ./refusal { Corner }
 
 pub fn point(x: Int, y: Int) -> Point { Point { x, y } }
 
@@ -14,4 +15,16 @@ pub fn random_bounds(edit rng: random.Rng) -> Bounds {
   (west, south) = (rng.between(-50, 50), rng.between(-50, 50))
   max_size = 1 << rng.below(8)
   Bounds { west, south, east: west + rng.below(max_size), north: south + rng.below(max_size) }
+}
+
+// Makes a ring from each corner's x and y in turn.
+pub fn ring(numbers: [Int]) -> List<Corner> {
+  List.filled_by(numbers.size / 2, index => Corner {
+    x: numbers[2 * index],
+    y: numbers[2 * index + 1],
+  })
+}
+
+pub fn rectangle(west: Int, south: Int, east: Int, north: Int) -> List<Corner> {
+  ring([west, south, east, south, east, north, west, north])
 }

@@ -1,0 +1,137 @@
+// Checks a parcel's rings, and turns them into edges that all have the parcel on their left.
+
+import ./bounds_tree { BoundsTree }
+import ./cutting { cut }
+import ./geometry { Bounds, Coordinate, Point, Segment, max_coordinate }
+import ./refusal { Corner, Refusal }
+
+// Each edge begins where the one before it ended, unless it starts a ring.
+pub data Edge { segment: Segment, starts_ring: Bool }
+
+// Two of an outline's edges only ever meet at an end of both.
+pub type Outline { pub readonly edges: List<Edge>, pub readonly bounds: Bounds, tree: BoundsTree }
+
+// The rings may come in any order, and run either way. The parcel is whatever is inside an odd
+// number of them, so a ring inside another is a hole, and one outside it is a separate part.
+pub fn Outline.new(rings: [List<Corner>]) -> Outline fails Refusal {
+  if rings.is_empty() { fail :too_few_corners }
+
+  var drawn_edges = List<Edge>(), ring_ends = List<Size>()
+  for ring in rings {
+    add_ring(edit drawn_edges, ring)
+    ring_ends.push(drawn_edges.size)
+  }
+
+  drawn = Outline.of_edges(drawn_edges)
+  var edges = List<Edge>(), ring_start: Size = 0
+  for ring_end in ring_ends {
+    for index, segment in drawn.oriented_ring(ring_start, ring_end) {
+      edges.push(Edge { segment, starts_ring: index == 0 })
+    }
+
+    ring_start = ring_end
+  }
+
+  Outline.of_edges(edges)
+}
+
+// A corner that's repeated at once, such as a last one that closes the ring, adds no edge.
+fn add_ring(edit edges: List<Edge>, ring: [Corner]) fails Refusal {
+  start = edges.size
+  var from = checked_point(ring.first() else fail :too_few_corners)
+  for index in 1..=ring.size {
+    to = checked_point(ring[if index < ring.size { index } else { 0 }])
+    if to == from { continue }
+    edges.push(Edge { segment: Segment { from, to }, starts_ring: edges.size == start })
+    from = to
+  }
+
+  if edges.size - start < 3 { fail :too_few_corners }
+}
+
+fn checked_point(corner: Corner) -> Point fails Refusal {
+  x = Coordinate.of(corner.x) else fail :out_of_range(corner)
+  y = Coordinate.of(corner.y) else fail :out_of_range(corner)
+  Point { x, y }
+}
+
+fn Outline.of_edges(take edges: List<Edge>) -> Outline {
+  var bounds = edges[0].segment.bounds()
+  for edge in edges { bounds = bounds.union(edge.segment.bounds()) }
+  tree = BoundsTree(edges.size, index => edges[index].segment.bounds())
+  Outline { edges, bounds, tree }
+}
+
+// Returns a ring's edges, cut wherever the outline touches them, with the parcel on their left.
+fn Outline.oriented_ring(self, start: Size, end: Size) -> List<Segment> fails Refusal {
+  var ring = List<Segment>(), is_parcel_on_left = false
+  for index in start..end {
+    edge = @edges[index].segment
+    touches = @touches_on(index)
+    for piece in cut(edge, touches) {
+      if ring.is_empty() {
+        is_parcel_on_left = @is_inside_on_left(piece)
+      } else if piece.from != edge.from or touches.has(edge.from) {
+        // If the inside changes sides at a touch, the outline has crossed itself at a corner.
+        if @is_inside_on_left(piece) != is_parcel_on_left { fail :self_intersecting(edge) }
+      }
+
+      ring.push(piece)
+    }
+  }
+
+  if not is_parcel_on_left {
+    ring.reverse()
+    for edit piece in ring { piece = piece.reversed() }
+  }
+
+  ring
+}
+
+// Returns the points where another part of the outline touches an edge, apart from at its far end.
+fn Outline.touches_on(self, index: Size) -> List<Point> fails Refusal {
+  edge = @edges[index].segment
+  var touches = List<Point>()
+  @each_edge_in(edge.bounds(), other_index => {
+    if other_index == index { return }
+
+    other = @edges[other_index].segment
+    if edge.crosses(other) or edge.shares_stretch_with(other) {
+      fail Refusal.self_intersecting(edge)
+    }
+
+    if other.from != edge.to and edge.holds(other.from) { touches.push(other.from) }
+    if other.is_cut_by(edge.from) { touches.push(edge.from) }
+  })
+
+  touches
+}
+
+// The piece is part of this outline, and nothing touches it between its ends.
+fn Outline.is_inside_on_left(self, piece: Segment) -> Bool {
+  var is_inside_if_nudged = @covers_if_nudged(piece.from)
+  @each_edge_in(piece.bounds(), index => {
+    edge = @edges[index].segment
+    if edge.holds(piece.from) and piece.crosses_if_nudged(edge) {
+      is_inside_if_nudged = not is_inside_if_nudged
+    }
+  })
+
+  is_inside_if_nudged == piece.is_nudge_leftward()
+}
+
+// Returns true if the point, once it's nudged, is inside the parcel.
+pub fn Outline.covers_if_nudged(self, point: Point) -> Bool {
+  ray = Segment { from: point, to: Point { x: point.x, y: max_coordinate } }
+  var is_inside = false
+  @each_edge_in(ray.bounds(), index => {
+    if ray.crosses_if_nudged(@edges[index].segment) { is_inside = not is_inside }
+  })
+
+  is_inside
+}
+
+// Calls `visit` with the index of each edge whose bounds touch the area.
+pub fn Outline.each_edge_in<E>(self, area: Bounds, visit: fn(Size) fails E) fails E {
+  @tree.each_touching(area, visit)
+}

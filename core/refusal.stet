@@ -1,0 +1,14 @@
+// Why a parcel was refused.
+
+import ./geometry { Segment }
+
+// A corner as the caller gives it, before its range is checked.
+pub data Corner { x: Int, y: Int }
+
+pub type Refusal =
+  // This corner has a coordinate beyond 10^18, in either direction.
+  | out_of_range(Corner)
+  // There are no rings, or one of them has fewer than three corners.
+  | too_few_corners
+  // The outline crosses or retraces itself on this edge.
+  | self_intersecting(Segment)
