@@ -1,1 +1,54 @@
 // Stitches a west-to-east stream of parcels into shared boundaries, conflicts and neighbor lists.
+
+import ./core/geometry { max_coordinate }
+import ./core/outline { Outline }
+import ./core/parcel { Parcel }
+import ./core/refusal { Corner, Refusal }
+import ./core/report { Report }
+import ./core/strip { Member, Strip }
+
+// One pass over a map. It holds only the parcels that a later one could still reach.
+pub type Stitcher {
+  front: Int = -max_coordinate,  // The westernmost x of the last parcel that was accepted.
+  parcels: Map<Int, Parcel> = Map(),
+  strip: Strip = Strip(),
+}
+
+export fn Stitcher.new() -> Stitcher { Stitcher {} }
+
+// Returns how many parcels have been accepted and not yet retired.
+export fn Stitcher.active_count(self) -> Int { @parcels.size }
+
+// Adds the next parcel, and returns what that settles about earlier ones. Its rings may run either
+// way, and may repeat their first corner at the end. A ring inside another is a hole, and one
+// outside it is a separate part. A parcel that's refused changes nothing.
+export fn Stitcher.push(edit self, id: Int, rings: [List<Corner>]) -> Report fails Refusal {
+  outline = Outline(rings)
+  bounds = outline.bounds
+  if bounds.west < @front { fail :out_of_order(@front) }
+  if @parcels.has(id) { fail :duplicate_id }
+
+  @front = bounds.west
+  report = @retire_west_of(@front)
+  @strip.add(Member { id, bounds })
+  @parcels[id] = Parcel(id, outline)
+  report
+}
+
+// Ends the stream, and returns all that's left to report.
+export fn Stitcher.finish(take self) -> Report { @retire_west_of(Int.max_value()) }
+
+fn Stitcher.retire_west_of(edit self, x: Int) -> Report {
+  var report = Report {}
+  while @strip.remove_west_of(x) is some(member) {
+    var parcel = @parcels.swap_remove(member.id) else panic("the strip only has active parcels")
+    for id in @strip.touching(member.bounds) {
+      edit other = @parcels.get(id) else panic("the strip only has active parcels")
+      parcel.meet(edit other)
+    }
+
+    parcel.retire(edit report)
+  }
+
+  report
+}

@@ -47,6 +47,8 @@ pub fn BoundsTree.each_touching<E>(self, area: Bounds, visit: fn(Size) fails E) 
 
 fn BoundsTree.search<E>(self, items: [Item], node: Size, area: Bounds, visit: fn(Size) fails E)
     fails E {
+  decreases items.size
+
   if items.size <= max_leaf_size {
     for item in items {
       if item.bounds.touches(area) { visit(item.index) }

@@ -101,6 +101,11 @@ pub fn Segment.shares_stretch_with(self, other: Segment) -> Bool {
   @offset(other.from) == 0 and @offset(other.to) == 0 and @is_alongside(other)
 }
 
+// Returns true if the two directions are more than a right angle apart.
+pub fn Segment.is_opposed_to(self, other: Segment) -> Bool {
+  @direction().dot(other.direction()) < 0
+}
+
 // Returns true if the other's shadow on this line covers more than one point of this segment.
 pub fn Segment.is_alongside(self, other: Segment) -> Bool {
   (first, second) = (@progress(other.from), @progress(other.to))

@@ -6,6 +6,10 @@ import ./geometry { Segment }
 pub data Corner { x: Int, y: Int }
 
 pub type Refusal =
+  // The parcel reaches further west than the last one that was accepted, which began at this x.
+  | out_of_order(Int)
+  // A parcel that's still active has the same id.
+  | duplicate_id
   // This corner has a coordinate beyond 10^18, in either direction.
   | out_of_range(Corner)
   // There are no rings, or one of them has fewer than three corners.

@@ -1,0 +1,60 @@
+// What the caller is told. Each piece runs from west to east, or from south to north if it's
+// upright, and its left and right are as seen along that way.
+
+import ./geometry { Segment }
+
+// A piece that two parcels agree on, with one of them on each side.
+pub data Boundary { piece: Segment, left: Int, right: Int }
+
+pub type ConflictKind =
+  // More than one parcel has the piece on the same side.
+  | overlap
+  // Nothing is across from it. It's on the rim of the map, or a parcel is missing.
+  | unmatched
+
+// A piece that isn't a boundary. Each list of ids is in ascending order.
+pub data Conflict {
+  kind: ConflictKind,
+  piece: Segment,
+  left: List<Int>,   // The parcels that have this piece in their outline, and lie to its left.
+  right: List<Int>,  // The same, to its right.
+}
+
+// A parcel whose pieces have all been reported. Its neighbors are in ascending order.
+pub data Retired { id: Int, neighbors: List<Int> }
+
+// What one call has settled.
+pub data Report {
+  boundaries: List<Boundary> = [],
+  conflicts: List<Conflict> = [],
+  retired: List<Retired> = [],
+}
+
+// What's known about one piece. Left and right are as seen along the piece, whichever way it runs.
+pub data Findings { left: List<Int> = [], right: List<Int> = [] }
+
+pub fn Report.add(edit self, piece: Segment, findings: Findings) {
+  is_forward = piece.from.is_before(piece.to)
+  forward = if is_forward { piece } else { piece.reversed() }
+  left = if is_forward { findings.left[..] } else { findings.right[..] }
+  right = if is_forward { findings.right[..] } else { findings.left[..] }
+
+  if findings.conflict_kind() is some(kind) {
+    @conflicts.push(Conflict { kind, piece: forward, left: id_list(left), right: id_list(right) })
+  } else {
+    @boundaries.push(Boundary { piece: forward, left: left[0], right: right[0] })
+  }
+}
+
+// Returns none for a boundary.
+fn Findings.conflict_kind(self) -> ConflictKind? {
+  if @left.size > 1 or @right.size > 1 { return :overlap }
+  if @left.size == 1 and @right.size == 1 { none } else { :unmatched }
+}
+
+// Returns the ids in ascending order, without repeats.
+pub fn id_list(ids: [Int]) -> List<Int> {
+  var list = ids.sorted()
+  list.dedup()
+  list
+}

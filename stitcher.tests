@@ -1,0 +1,105 @@
+import ./core/report { Boundary, Conflict, ConflictKind, Retired }
+import ./core/samples { rectangle, ring, segment }
+
+// Stitches parcels of one ring each, with ids that count from 1.
+fn stitch(rings: [List<Corner>]) -> Report {
+  var stitcher = Stitcher(), whole = Report {}
+  for index, outline in rings { whole.append(stitcher.push(index + 1, [outline])) }
+  whole.append(stitcher.finish())
+  whole
+}
+
+fn Report.append(edit self, more: Report) {
+  @boundaries.extend(more.boundaries)
+  @conflicts.extend(more.conflicts)
+  @retired.extend(more.retired)
+}
+
+fn Report.of_kind(self, kind: ConflictKind) -> List<Conflict> {
+  @conflicts.filter(conflict => conflict.kind == kind)
+}
+
+fn Report.neighbor_lists(self) -> List<List<Int>> {
+  @retired.sorted_by(parcel => parcel.id).map(parcel => parcel.neighbors)
+}
+
+test "two parcels that share an edge have one boundary, and the rest is unmatched" {
+  report = stitch([rectangle(0, 0, 4, 4), rectangle(4, 0, 8, 4).reversed()])
+  expect report.boundaries == [Boundary { piece: segment(4, 0, 4, 4), left: 1, right: 2 }]
+  expect report.conflicts.size == 6 and report.of_kind(:unmatched).size == 6
+  expect report.conflicts.any(conflict => {
+    conflict.piece == segment(0, 4, 4, 4) and conflict.left == [] and conflict.right == [1]
+  })
+
+  expect report.neighbor_lists() == [[2], [1]]
+}
+
+test "an edge is split where its neighbors have extra corners" {
+  report = stitch([
+    ring([0, 0, 9, 6, 0, 6]),
+    ring([0, 0, 3, 0, 3, 2]),
+    ring([3, 0, 9, 0, 9, 6, 6, 4, 3, 2]),
+  ])
+
+  expect Set.of(report.boundaries) == Set.of([
+    Boundary { piece: segment(0, 0, 3, 2), left: 1, right: 2 },
+    Boundary { piece: segment(3, 2, 6, 4), left: 1, right: 3 },
+    Boundary { piece: segment(6, 4, 9, 6), left: 1, right: 3 },
+    Boundary { piece: segment(3, 0, 3, 2), left: 2, right: 3 },
+  ])
+
+  expect report.boundaries.size == 4 and report.neighbor_lists() == [[2, 3], [1, 3], [1, 2]]
+}
+
+test "parcels that touch only at a corner aren't neighbors" {
+  second = each(rectangle(4, 4, 8, 8), ring([4, 2, 8, 0, 8, 4]))
+  report = stitch([rectangle(0, 0, 4, 4), second])
+  expect report.boundaries == [] and report.neighbor_lists() == [[], []]
+}
+
+test "an enclave is a neighbor of the parcel around it" {
+  var stitcher = Stitcher()
+  _ = stitcher.push(1, [rectangle(0, 0, 9, 9), rectangle(3, 3, 6, 6)])
+  _ = stitcher.push(2, [rectangle(3, 3, 6, 6)])
+  report = stitcher.finish()
+  expect report.boundaries.size == 4 and report.neighbor_lists() == [[2], [1]]
+}
+
+test "a parcel that's recorded twice is an overlap, and each piece is reported once" {
+  report = stitch([rectangle(0, 0, 4, 4), rectangle(0, 0, 4, 4), rectangle(4, 0, 8, 4)])
+  expect report.boundaries == [] and report.of_kind(:overlap).size == 4
+  expect report.conflicts.any(conflict => conflict.left == [1, 2] and conflict.right == [3])
+  expect report.neighbor_lists() == [[3], [3], [1, 2]]
+}
+
+test "a parcel is retired as soon as the front has passed it" {
+  var stitcher = Stitcher()
+  _ = stitcher.push(1, [rectangle(0, 0, 4, 4)])
+  expect stitcher.push(2, [rectangle(4, 0, 8, 4)]) == Report {}
+  expect stitcher.push(3, [rectangle(5, 4, 8, 8)]).retired == [Retired { id: 1, neighbors: [2] }]
+  expect stitcher.active_count() == 2
+}
+
+test "a long road remembers the lots that were retired beside it" {
+  var stitcher = Stitcher()
+  _ = stitcher.push(0, [rectangle(0, 0, 500, 3)])
+  for lot in 1..=100 {
+    _ = stitcher.push(lot, [rectangle(5 * lot - 5, 3, 5 * lot, 9)])
+    expect stitcher.active_count() <= 3
+  }
+
+  expect stitcher.finish().neighbor_lists()[0] == List.filled_by(100, index => index + 1)
+}
+
+test "a refused parcel leaves no trace" {
+  var stitcher = Stitcher()
+  _ = stitcher.push(1, [rectangle(0, 0, 4, 4)])
+  expect stitcher.push(2, [rectangle(-1, 4, 4, 8)]) fails :out_of_order(0)
+  expect stitcher.push(2, [rectangle(9, 0, 12, 4), rectangle(-3, 0, 0, 4)]) fails :out_of_order(0)
+  expect stitcher.push(1, [rectangle(50, 0, 54, 4)]) fails :duplicate_id
+  expect stitcher.push(2, [ring([50, 0, 54, 4])]) fails :too_few_corners
+  _ = stitcher.push(2, [rectangle(0, 4, 4, 8)])
+  expect stitcher.finish() == stitch([rectangle(0, 0, 4, 4), rectangle(0, 4, 4, 8)])
+}
+
+test "an empty stream reports nothing" { expect stitch([]) == Report {} }
