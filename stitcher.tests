@@ -1,3 +1,4 @@
+import ./core/geometry { Segment }
 import ./core/report { Boundary, Conflict, ConflictKind, Retired }
 import ./core/samples { rectangle, ring, segment }
 
@@ -17,6 +18,13 @@ fn Report.append(edit self, more: Report) {
 
 fn Report.of_kind(self, kind: ConflictKind) -> List<Conflict> {
   @conflicts.filter(conflict => conflict.kind == kind)
+}
+
+// Returns each piece of one kind with its other parcels, from west to east.
+fn Report.pieces(self, kind: ConflictKind) -> List<(Segment, List<Int>)> {
+  @of_kind(kind)
+    .map(conflict => (conflict.piece, conflict.others))
+    .sorted_by(((piece, _)) => (piece.from.x, piece.from.y, piece.to.x, piece.to.y))
 }
 
 fn Report.neighbor_lists(self) -> List<List<Int>> {
@@ -70,6 +78,46 @@ test "a parcel that's recorded twice is an overlap, and each piece is reported o
   expect report.boundaries == [] and report.of_kind(:overlap).size == 4
   expect report.conflicts.any(conflict => conflict.left == [1, 2] and conflict.right == [3])
   expect report.neighbor_lists() == [[3], [3], [1, 2]]
+}
+
+test "edges that cross are reported whole, even if they meet between whole numbers" {
+  report = stitch([rectangle(0, 0, 4, 4), ring([3, 2, 9, 0, 9, 3])])
+  expect report.pieces(:crossing)
+    == [(segment(3, 2, 9, 0), [1]), (segment(3, 2, 9, 3), [1]), (segment(4, 0, 4, 4), [2])]
+
+  expect report.neighbor_lists() == [[], []]
+}
+
+test "a parcel that's wholly inside another is an overlap" {
+  inner = each(rectangle(1, 1, 3, 3), ring([2, 0, 4, 2, 2, 4, 0, 2]))
+  report = stitch([rectangle(0, 0, 4, 4), inner])
+  expect report.of_kind(:overlap).size == 4 and report.of_kind(:crossing) == []
+  expect report.of_kind(:overlap).all(conflict => conflict.others == [1])
+}
+
+test "outlines that cross only at corners still overlap" {
+  report = stitch([rectangle(0, 0, 4, 4), ring([2, 2, 4, 1, 6, 2, 4, 3])])
+  expect report.pieces(:overlap)
+    == [(segment(2, 2, 4, 1), [1]), (segment(2, 2, 4, 3), [1]), (segment(4, 1, 4, 3), [2])]
+}
+
+test "a matched piece on a third parcel's land isn't a boundary, but its parcels are neighbors" {
+  report = stitch([rectangle(0, 0, 9, 9), rectangle(1, 1, 4, 4), rectangle(4, 1, 7, 4)])
+  expect report.boundaries == [] and report.neighbor_lists() == [[], [3], [2]]
+  expect report.conflicts.has(Conflict {
+    kind: :overlap,
+    piece: segment(4, 1, 4, 4),
+    left: [2],
+    right: [3],
+    others: [1],
+  })
+}
+
+test "a parcel that floats in another's hole doesn't overlap it" {
+  var stitcher = Stitcher()
+  _ = stitcher.push(1, [rectangle(0, 0, 9, 9), rectangle(2, 2, 7, 7)])
+  _ = stitcher.push(2, [rectangle(4, 4, 5, 5)])
+  expect stitcher.finish().conflicts.all(conflict => conflict.kind == :unmatched)
 }
 
 test "a parcel is retired as soon as the front has passed it" {

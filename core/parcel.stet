@@ -11,12 +11,23 @@ import ./report { Findings, Report, Retired, id_list }
 // Another parcel's edge that comes near one of ours. That parcel is on the segment's left.
 data Contact { own_edge: Size, parcel: Int, segment: Segment, is_retired: Bool }
 
-pub type Parcel { pub readonly id: Int, pub readonly outline: Outline, contacts: List<Contact> }
+// One of our rings starts inside another parcel, if it's nudged. The contacts show where it leaves.
+data Enclosure { own_edge: Size, parcel: Int }
 
-pub fn Parcel.new(id: Int, take outline: Outline) -> Parcel { Parcel { id, outline, contacts: [] } }
+pub type Parcel {
+  pub readonly id: Int,
+  pub readonly outline: Outline,
+  contacts: List<Contact> = [],
+  enclosures: List<Enclosure> = [],
+}
+
+pub fn Parcel.new(id: Int, take outline: Outline) -> Parcel { Parcel { id, outline } }
 
 // Compares this parcel, which is about to be retired, with one that's still active.
 pub fn Parcel.meet(edit self, edit other: Parcel) {
+  @note_rings_inside(other)
+  other.note_rings_inside(self)
+
   @outline.each_edge_in(other.outline.bounds, own_edge => {
     ours = @outline.edges[own_edge].segment
     other.outline.each_edge_in(ours.bounds(), other_edge => {
@@ -32,28 +43,46 @@ pub fn Parcel.meet(edit self, edit other: Parcel) {
   })
 }
 
+fn Parcel.note_rings_inside(edit self, other: Parcel) {
+  @outline.each_edge_in(other.outline.bounds, own_edge => {
+    edge = @outline.edges[own_edge]
+    if edge.starts_ring and other.outline.covers_if_nudged(edge.segment.from) {
+      @enclosures.push(Enclosure { own_edge, parcel: other.id })
+    }
+  })
+}
+
 // Reports the parcel's neighbors, and each of its pieces that no earlier parcel has reported. It
 // has to have met every parcel that's near it.
 pub fn Parcel.retire(take self, edit report: Report) {
-  var contacts = take @contacts
-  contacts.sort_by_int(contact => contact.own_edge)
+  @contacts.sort_by_int(contact => contact.own_edge)
+  @enclosures.sort_by_int(enclosure => enclosure.own_edge)
 
-  var walk = Walk { id: @id }, start = 0
+  var walk = Walk { id: @id }, next_contact = 0, next_enclosure = 0
   for index, edge in @outline.edges {
-    end = start + contacts[start..].partition_point(contact => contact.own_edge == index)
-    walk.follow_edge(edge.segment, edit contacts[start..end], edit report)
-    start = end
+    if edge.starts_ring { walk.inside.clear() }
+    while @enclosures.get(next_enclosure) is some(enclosure) and enclosure.own_edge == index {
+      walk.inside.add(enclosure.parcel)
+      next_enclosure += 1
+    }
+
+    first_contact = next_contact
+    while @contacts.get(next_contact)?.own_edge == index { next_contact += 1 }
+    walk.follow_edge(edge.segment, edit @contacts[first_contact..next_contact], edit report)
   }
 
   report.retired.push(Retired { id: @id, neighbors: id_list(walk.neighbors) })
 }
 
 // A walk around one parcel's outline, a piece at a time.
-type Walk { id: Int, neighbors: List<Int> = [] }
+type Walk {
+  id: Int,
+  neighbors: List<Int> = [],
+  inside: Set<Int> = Set(),  // The parcels that the walker, who is nudged, is now inside.
+}
 
 fn Walk.follow_edge(edit self, edge: Segment, edit contacts: [Contact], edit report: Report) {
-  // A road's edge can have thousands of contacts, so a piece only gets those that are level with
-  // it.
+  // A road's edge can have thousands of contacts, so each piece only gets those beside it.
   contacts.sort_by(contact => contact.span(edge).0)
   var nearby = List<Contact>(), next = 0
   for piece in cut(edge, contacts.map(contact => contact.segment.from)) {
@@ -76,17 +105,35 @@ fn Contact.span(self, edge: Segment) -> (i128, i128) {
 fn Walk.follow_piece(edit self, piece: Segment, nearby: [Contact], edit report: Report) {
   var findings = Findings { left: [@id] }, is_reported = false
   for contact in nearby {
-    if not piece.shares_stretch_with(contact.segment) { continue }
-
-    // All who have the piece cut it alike, so the first of them to retire reports it for all.
-    if contact.is_retired { is_reported = true }
-    if piece.is_opposed_to(contact.segment) {
-      findings.right.push(contact.parcel)
-    } else {
-      findings.left.push(contact.parcel)
+    if piece.shares_stretch_with(contact.segment) {
+      // All who have the piece cut it alike, so the first of them to retire reports it for all.
+      if contact.is_retired { is_reported = true }
+      edit side = if piece.is_opposed_to(contact.segment) { findings.right } else { findings.left }
+      side.push(contact.parcel)
+    } else if piece.crosses(contact.segment) {
+      findings.crossed.push(contact.parcel)
     }
   }
 
+  // No corner is on the piece between its ends. So once the walker is past the edges that meet its
+  // start, only an edge that crosses the piece can change which parcels it's inside.
+  @pass_edges(piece, nearby, at_start: true)
+  for parcel in @inside {
+    if not findings.left.has(parcel) and not findings.right.has(parcel) {
+      findings.inside.push(parcel)
+    }
+  }
+
+  @pass_edges(piece, nearby, at_start: false)
   @neighbors.extend(findings.right)
   if not is_reported { report.add(piece, findings) }
+}
+
+// Steps over the edges that meet the piece at its start, or else over all the others.
+fn Walk.pass_edges(edit self, piece: Segment, nearby: [Contact], at_start: Bool) {
+  for contact in nearby {
+    if contact.segment.holds(piece.from) == at_start and piece.crosses_if_nudged(contact.segment) {
+      if not @inside.swap_remove(contact.parcel) { @inside.add(contact.parcel) }
+    }
+  }
 }

@@ -6,8 +6,11 @@ import ./geometry { Segment }
 // A piece that two parcels agree on, with one of them on each side.
 pub data Boundary { piece: Segment, left: Int, right: Int }
 
+// A piece that's more than one of these counts as the first.
 pub type ConflictKind =
-  // More than one parcel has the piece on the same side.
+  // Another parcel's edge passes through the piece.
+  | crossing
+  // The piece runs inside another parcel, or more than one parcel has it on the same side.
   | overlap
   // Nothing is across from it. It's on the rim of the map, or a parcel is missing.
   | unmatched
@@ -16,8 +19,9 @@ pub type ConflictKind =
 pub data Conflict {
   kind: ConflictKind,
   piece: Segment,
-  left: List<Int>,   // The parcels that have this piece in their outline, and lie to its left.
-  right: List<Int>,  // The same, to its right.
+  left: List<Int>,    // The parcels that have this piece in their outline, and lie to its left.
+  right: List<Int>,   // The same, to its right.
+  others: List<Int>,  // The parcels whose land the piece runs through.
 }
 
 // A parcel whose pieces have all been reported. Its neighbors are in ascending order.
@@ -31,7 +35,12 @@ pub data Report {
 }
 
 // What's known about one piece. Left and right are as seen along the piece, whichever way it runs.
-pub data Findings { left: List<Int> = [], right: List<Int> = [] }
+pub data Findings {
+  left: List<Int> = [],
+  right: List<Int> = [],
+  crossed: List<Int> = [],  // The parcels that have an edge through it.
+  inside: List<Int> = [],   // The parcels that it sets out into.
+}
 
 pub fn Report.add(edit self, piece: Segment, findings: Findings) {
   is_forward = piece.from.is_before(piece.to)
@@ -40,7 +49,14 @@ pub fn Report.add(edit self, piece: Segment, findings: Findings) {
   right = if is_forward { findings.right[..] } else { findings.left[..] }
 
   if findings.conflict_kind() is some(kind) {
-    @conflicts.push(Conflict { kind, piece: forward, left: id_list(left), right: id_list(right) })
+    others = id_list(findings.crossed + findings.inside)
+    @conflicts.push(Conflict {
+      kind,
+      piece: forward,
+      left: id_list(left),
+      right: id_list(right),
+      others,
+    })
   } else {
     @boundaries.push(Boundary { piece: forward, left: left[0], right: right[0] })
   }
@@ -48,7 +64,8 @@ pub fn Report.add(edit self, piece: Segment, findings: Findings) {
 
 // Returns none for a boundary.
 fn Findings.conflict_kind(self) -> ConflictKind? {
-  if @left.size > 1 or @right.size > 1 { return :overlap }
+  if not @crossed.is_empty() { return :crossing }
+  if not @inside.is_empty() or @left.size > 1 or @right.size > 1 { return :overlap }
   if @left.size == 1 and @right.size == 1 { none } else { :unmatched }
 }
 
