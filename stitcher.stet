@@ -1,6 +1,6 @@
 // Stitches a west-to-east stream of parcels into shared boundaries, conflicts and neighbor lists.
 
-import ./core/geometry { max_coordinate }
+import ./core/geometry { Distance, max_coordinate }
 import ./core/outline { Outline }
 import ./core/parcel { Parcel }
 import ./core/refusal { Corner, Refusal }
@@ -9,12 +9,16 @@ import ./core/strip { Member, Strip }
 
 // One pass over a map. It holds only the parcels that a later one could still reach.
 pub type Stitcher {
+  tolerance: Distance,
   front: Int = -max_coordinate,  // The westernmost x of the last parcel that was accepted.
   parcels: Map<Int, Parcel> = Map(),
   strip: Strip = Strip(),
 }
 
-export fn Stitcher.new() -> Stitcher { Stitcher {} }
+// The tolerance is the widest gap to report as one. Returns none unless it's from 0 to 10^18.
+export fn Stitcher.new(tolerance: Int) -> Stitcher? {
+  Stitcher { tolerance: try Distance.of(tolerance) }
+}
 
 // Returns how many parcels have been accepted and not yet retired.
 export fn Stitcher.active_count(self) -> Int { @parcels.size }
@@ -29,7 +33,7 @@ export fn Stitcher.push(edit self, id: Int, rings: [List<Corner>]) -> Report fai
   if @parcels.has(id) { fail :duplicate_id }
 
   @front = bounds.west
-  report = @retire_west_of(@front)
+  report = @retire_west_of(@front - @tolerance)
   @strip.add(Member { id, bounds })
   @parcels[id] = Parcel(id, outline)
   report
@@ -42,12 +46,12 @@ fn Stitcher.retire_west_of(edit self, x: Int) -> Report {
   var report = Report {}
   while @strip.remove_west_of(x) is some(member) {
     var parcel = @parcels.swap_remove(member.id) else panic("the strip only has active parcels")
-    for id in @strip.touching(member.bounds) {
+    for id in @strip.touching(member.bounds.grown(@tolerance)) {
       edit other = @parcels.get(id) else panic("the strip only has active parcels")
-      parcel.meet(edit other)
+      parcel.meet(edit other, @tolerance)
     }
 
-    parcel.retire(edit report)
+    parcel.retire(@tolerance, edit report)
   }
 
   report

@@ -2,9 +2,11 @@ import ./core/geometry { Segment }
 import ./core/report { Boundary, Conflict, ConflictKind, Retired }
 import ./core/samples { rectangle, ring, segment }
 
+fn start(tolerance: Int = 0) -> Stitcher { Stitcher(tolerance) else panic("a bad tolerance") }
+
 // Stitches parcels of one ring each, with ids that count from 1.
-fn stitch(rings: [List<Corner>]) -> Report {
-  var stitcher = Stitcher(), whole = Report {}
+fn stitch(rings: [List<Corner>], tolerance: Int = 0) -> Report {
+  var stitcher = start(tolerance), whole = Report {}
   for index, outline in rings { whole.append(stitcher.push(index + 1, [outline])) }
   whole.append(stitcher.finish())
   whole
@@ -66,7 +68,7 @@ test "parcels that touch only at a corner aren't neighbors" {
 }
 
 test "an enclave is a neighbor of the parcel around it" {
-  var stitcher = Stitcher()
+  var stitcher = start()
   _ = stitcher.push(1, [rectangle(0, 0, 9, 9), rectangle(3, 3, 6, 6)])
   _ = stitcher.push(2, [rectangle(3, 3, 6, 6)])
   report = stitcher.finish()
@@ -114,22 +116,52 @@ test "a matched piece on a third parcel's land isn't a boundary, but its parcels
 }
 
 test "a parcel that floats in another's hole doesn't overlap it" {
-  var stitcher = Stitcher()
+  var stitcher = start()
   _ = stitcher.push(1, [rectangle(0, 0, 9, 9), rectangle(2, 2, 7, 7)])
   _ = stitcher.push(2, [rectangle(4, 4, 5, 5)])
   expect stitcher.finish().conflicts.all(conflict => conflict.kind == :unmatched)
 }
 
 test "a parcel is retired as soon as the front has passed it" {
-  var stitcher = Stitcher()
+  var stitcher = start()
   _ = stitcher.push(1, [rectangle(0, 0, 4, 4)])
   expect stitcher.push(2, [rectangle(4, 0, 8, 4)]) == Report {}
   expect stitcher.push(3, [rectangle(5, 4, 8, 8)]).retired == [Retired { id: 1, neighbors: [2] }]
   expect stitcher.active_count() == 2
 }
 
+test "a gap is reported from both sides, and its parcels aren't neighbors" {
+  parcels = [rectangle(0, 0, 10, 10), rectangle(12, 0, 20, 10)]
+  report = stitch(parcels, tolerance: 2)
+  expect report.pieces(:gap) == [(segment(10, 0, 10, 10), [2]), (segment(12, 0, 12, 10), [1])]
+  expect report.neighbor_lists() == [[], []]
+  expect stitch(parcels, tolerance: 1).of_kind(:gap) == []
+}
+
+test "an extra corner that's just off the line makes a gap or an overlap" {
+  west = rectangle(0, 0, 10, 10)
+  expect stitch([west, ring([10, 0, 20, 0, 20, 10, 10, 10, 11, 5])], 1).of_kind(:gap).size == 3
+  expect stitch([west, ring([10, 0, 20, 0, 20, 10, 10, 10, 9, 5])], 1).of_kind(:overlap).size == 3
+}
+
+test "parcels that are narrower than the tolerance have no gaps if they fit" {
+  report = stitch([rectangle(0, 0, 1, 9), rectangle(1, 0, 2, 9), rectangle(2, 0, 3, 9)], 5)
+  expect report.boundaries.size == 2 and report.of_kind(:gap) == []
+}
+
+test "a parcel stays active while a later one could come within the tolerance" {
+  var stitcher = start(tolerance: 3)
+  _ = stitcher.push(1, [rectangle(0, 0, 4, 4)])
+  expect stitcher.push(2, [rectangle(7, 50, 9, 60)]).retired == []
+  expect stitcher.push(3, [rectangle(8, 70, 9, 80)]).retired.size == 1
+}
+
+test "a tolerance that's out of range is refused" {
+  expect Stitcher(-1) is none and Stitcher(max_coordinate + 1) is none
+}
+
 test "a long road remembers the lots that were retired beside it" {
-  var stitcher = Stitcher()
+  var stitcher = start()
   _ = stitcher.push(0, [rectangle(0, 0, 500, 3)])
   for lot in 1..=100 {
     _ = stitcher.push(lot, [rectangle(5 * lot - 5, 3, 5 * lot, 9)])
@@ -140,7 +172,7 @@ test "a long road remembers the lots that were retired beside it" {
 }
 
 test "a refused parcel leaves no trace" {
-  var stitcher = Stitcher()
+  var stitcher = start()
   _ = stitcher.push(1, [rectangle(0, 0, 4, 4)])
   expect stitcher.push(2, [rectangle(-1, 4, 4, 8)]) fails :out_of_order(0)
   expect stitcher.push(2, [rectangle(9, 0, 12, 4), rectangle(-3, 0, 0, 4)]) fails :out_of_order(0)

@@ -52,6 +52,7 @@ pub type Side = left | on | right
 pub data Segment { from: Point, to: Point }
 
 pub fn Segment.direction(self) -> Vector { @from.vector_to(@to) }
+pub fn Segment.length_squared(self) -> i128 { @direction().dot(@direction()) }
 pub fn Segment.reversed(self) -> Segment { Segment { from: @to, to: @from } }
 
 pub fn Segment.bounds(self) -> Bounds {
@@ -109,7 +110,7 @@ pub fn Segment.is_opposed_to(self, other: Segment) -> Bool {
 // Returns true if the other's shadow on this line covers more than one point of this segment.
 pub fn Segment.is_alongside(self, other: Segment) -> Bool {
   (first, second) = (@progress(other.from), @progress(other.to))
-  max(min(first, second), 0) < min(max(first, second), @progress(@to))
+  max(min(first, second), 0) < min(max(first, second), @length_squared())
 }
 
 // To *nudge* something is to move it, in thought only, a tiny way east and a far tinier way north.

@@ -4,7 +4,8 @@
 // near its own, so the one that stays doesn't need the other's outline again.
 
 import ./cutting { cut }
-import ./geometry { Segment }
+import ./gaps { is_gap_between, may_meet }
+import ./geometry { Distance, Segment }
 import ./outline { Outline }
 import ./report { Findings, Report, Retired, id_list }
 
@@ -24,14 +25,16 @@ pub type Parcel {
 pub fn Parcel.new(id: Int, take outline: Outline) -> Parcel { Parcel { id, outline } }
 
 // Compares this parcel, which is about to be retired, with one that's still active.
-pub fn Parcel.meet(edit self, edit other: Parcel) {
+pub fn Parcel.meet(edit self, edit other: Parcel, tolerance: Distance) {
   @note_rings_inside(other)
   other.note_rings_inside(self)
 
-  @outline.each_edge_in(other.outline.bounds, own_edge => {
+  @outline.each_edge_in(other.outline.bounds.grown(tolerance), own_edge => {
     ours = @outline.edges[own_edge].segment
-    other.outline.each_edge_in(ours.bounds(), other_edge => {
+    other.outline.each_edge_in(ours.bounds().grown(tolerance), other_edge => {
       theirs = other.outline.edges[other_edge].segment
+      if not may_meet(ours, theirs, tolerance) { return }
+
       @contacts.push(Contact { own_edge, parcel: other.id, segment: theirs, is_retired: false })
       other.contacts.push(Contact {
         own_edge: other_edge,
@@ -54,11 +57,11 @@ fn Parcel.note_rings_inside(edit self, other: Parcel) {
 
 // Reports the parcel's neighbors, and each of its pieces that no earlier parcel has reported. It
 // has to have met every parcel that's near it.
-pub fn Parcel.retire(take self, edit report: Report) {
+pub fn Parcel.retire(take self, tolerance: Distance, edit report: Report) {
   @contacts.sort_by_int(contact => contact.own_edge)
   @enclosures.sort_by_int(enclosure => enclosure.own_edge)
 
-  var walk = Walk { id: @id }, next_contact = 0, next_enclosure = 0
+  var walk = Walk { id: @id, tolerance }, next_contact = 0, next_enclosure = 0
   for index, edge in @outline.edges {
     if edge.starts_ring { walk.inside.clear() }
     while @enclosures.get(next_enclosure) is some(enclosure) and enclosure.own_edge == index {
@@ -77,6 +80,7 @@ pub fn Parcel.retire(take self, edit report: Report) {
 // A walk around one parcel's outline, a piece at a time.
 type Walk {
   id: Int,
+  tolerance: Distance,
   neighbors: List<Int> = [],
   inside: Set<Int> = Set(),  // The parcels that the walker, who is nudged, is now inside.
 }
@@ -112,6 +116,12 @@ fn Walk.follow_piece(edit self, piece: Segment, nearby: [Contact], edit report: 
       side.push(contact.parcel)
     } else if piece.crosses(contact.segment) {
       findings.crossed.push(contact.parcel)
+    }
+  }
+
+  if findings.right.is_empty() {
+    for contact in nearby {
+      if is_gap_between(piece, contact.segment, @tolerance) { findings.facing.push(contact.parcel) }
     }
   }
 

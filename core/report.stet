@@ -12,6 +12,8 @@ pub type ConflictKind =
   | crossing
   // The piece runs inside another parcel, or more than one parcel has it on the same side.
   | overlap
+  // No parcel has the other side of the piece, but another's edge is suspiciously close.
+  | gap
   // Nothing is across from it. It's on the rim of the map, or a parcel is missing.
   | unmatched
 
@@ -19,9 +21,10 @@ pub type ConflictKind =
 pub data Conflict {
   kind: ConflictKind,
   piece: Segment,
-  left: List<Int>,    // The parcels that have this piece in their outline, and lie to its left.
-  right: List<Int>,   // The same, to its right.
-  others: List<Int>,  // The parcels whose land the piece runs through.
+  left: List<Int>,   // The parcels that have this piece in their outline, and lie to its left.
+  right: List<Int>,  // The same, to its right.
+  // The parcels whose land the piece runs through, or that it faces across a gap.
+  others: List<Int>,
 }
 
 // A parcel whose pieces have all been reported. Its neighbors are in ascending order.
@@ -40,6 +43,7 @@ pub data Findings {
   right: List<Int> = [],
   crossed: List<Int> = [],  // The parcels that have an edge through it.
   inside: List<Int> = [],   // The parcels that it sets out into.
+  facing: List<Int> = [],   // The parcels across a gap from it.
 }
 
 pub fn Report.add(edit self, piece: Segment, findings: Findings) {
@@ -49,7 +53,8 @@ pub fn Report.add(edit self, piece: Segment, findings: Findings) {
   right = if is_forward { findings.right[..] } else { findings.left[..] }
 
   if findings.conflict_kind() is some(kind) {
-    others = id_list(findings.crossed + findings.inside)
+    others =
+      id_list(if kind is :gap { findings.facing } else { findings.crossed + findings.inside })
     @conflicts.push(Conflict {
       kind,
       piece: forward,
@@ -66,7 +71,8 @@ pub fn Report.add(edit self, piece: Segment, findings: Findings) {
 fn Findings.conflict_kind(self) -> ConflictKind? {
   if not @crossed.is_empty() { return :crossing }
   if not @inside.is_empty() or @left.size > 1 or @right.size > 1 { return :overlap }
-  if @left.size == 1 and @right.size == 1 { none } else { :unmatched }
+  if @left.size == 1 and @right.size == 1 { return none }
+  if @facing.is_empty() { :unmatched } else { :gap }
 }
 
 // Returns the ids in ascending order, without repeats.

@@ -1,0 +1,82 @@
+// Decides whether two edges are suspiciously close. Each has its own parcel on its left.
+
+import big { Nat }
+import ./geometry { Distance, Point, Segment, Side }
+
+// A wedge is a sliver if it widens by no more than 1 in this many.
+const sliver_ratio = 10
+
+// Returns true if the two face each other across a narrow strip of open ground. That strip has to
+// be within the tolerance at both of its ends, or at one if it's a sliver. One end alone would
+// make a gap of every notch where two parcels part at a corner.
+pub fn is_gap_between(piece: Segment, edge: Segment, tolerance: Distance) -> Bool {
+  if not piece.is_opposed_to(edge) or not piece.is_alongside(edge) { return false }
+
+  start = if piece.progress(edge.to) >= 0 {
+    End { corner: edge.to, across: piece }
+  } else {
+    End { corner: piece.from, across: edge }
+  }
+
+  end = if piece.progress(edge.from) <= piece.length_squared() {
+    End { corner: edge.from, across: piece }
+  } else {
+    End { corner: piece.to, across: edge }
+  }
+
+  if (start.side(), end.side()) is (:left, _) | (_, :left) | (:on, :on) { return false }
+
+  (a, b) = (piece.direction(), edge.direction())
+  if sliver_ratio * a.cross(b).abs() <= a.dot(b).abs() {
+    start.is_within(tolerance) or end.is_within(tolerance)
+  } else {
+    start.is_within(tolerance) and end.is_within(tolerance)
+  }
+}
+
+// An end of the strip between two segments, where one of them has a corner.
+data End { corner: Point, across: Segment }
+
+fn End.side(self) -> Side { @across.side_of(@corner) }
+
+fn End.is_within(self, distance: Distance) -> Bool {
+  limit = i128(distance) * distance
+  length_squared = @across.length_squared()
+  progress = @across.progress(@corner)
+  if progress <= 0 {
+    return Segment { from: @across.from, to: @corner }.length_squared() <= limit
+  }
+
+  if progress >= length_squared {
+    return Segment { from: @across.to, to: @corner }.length_squared() <= limit
+  }
+
+  offset = @across.offset(@corner).abs()
+  if offset.checked_mul(offset) is some(actual)
+      and limit.checked_mul(length_squared) is some(allowed) {
+    return actual <= allowed
+  }
+
+  wide(offset).mul(wide(offset)).compare(wide(limit).mul(wide(length_squared))) <= 0
+}
+
+fn wide(number: i128) -> Nat { Nat.from_limbs([u64.wrap(number), u64(number >> 64)]) }
+
+// A quick test, which is true of any two edges that touch or have a gap between them, and of few
+// others. Their bounds aren't enough, since a long diagonal edge's take in whole districts.
+pub fn may_meet(a: Segment, b: Segment, tolerance: Distance) -> Bool {
+  reach = if a.is_opposed_to(b) { tolerance } else { 0 }
+  a.bounds().grown(reach).touches(b.bounds())
+    and not is_clear_of(a, b, reach)
+    and not is_clear_of(b, a, reach)
+}
+
+// Returns true only if the segment is all on one side of the line, and out of reach of it.
+fn is_clear_of(line: Segment, segment: Segment, reach: Distance) -> Bool {
+  direction = line.direction()
+
+  // That sum is at least the length.
+  margin = i128(reach) * (direction.x.abs() + direction.y.abs())
+  (first, second) = (line.offset(segment.from), line.offset(segment.to))
+  min(first, second) > margin or max(first, second) < -margin
+}
