@@ -1,0 +1,167 @@
+// A slow, plain stitcher that sees the whole map at once. It shares no code with the library, and
+// is only right for coordinates of two digits.
+
+pub type Spot = (Int, Int)
+pub type Line = (Spot, Spot)
+pub data Lot { id: Int, rings: List<List<Spot>> }
+
+// A boundary or a conflict.
+pub data Verdict { line: Line, kind: Text, left: List<Int>, right: List<Int>, others: List<Int> }
+
+pub fn Lot.corners(self) -> List<Spot> { @rings.flatten() }
+
+pub fn Lot.west(self) -> Int {
+  @corners().map(spot => spot.0).min() else panic("no corners")
+}
+
+pub fn Lot.east(self) -> Int {
+  @corners().map(spot => spot.0).max() else panic("no corners")
+}
+
+fn Lot.edges(self) -> List<Line> { @rings.flat_map(ring => ring_edges(ring)) }
+
+fn ring_edges(ring: [Spot]) -> List<Line> {
+  List.filled_by(ring.size, at => (ring[at], ring[(at + 1) % ring.size])).filter(((a, b)) => a != b)
+}
+
+fn turn(line: Line, spot: Spot) -> Int {
+  ((ax, ay), (bx, by)) = line
+  (bx - ax) * (spot.1 - ay) - (by - ay) * (spot.0 - ax)
+}
+
+fn along(line: Line, spot: Spot) -> Int {
+  ((ax, ay), (bx, by)) = line
+  (bx - ax) * (spot.0 - ax) + (by - ay) * (spot.1 - ay)
+}
+
+fn is_on(line: Line, spot: Spot) -> Bool {
+  turn(line, spot) == 0 and min(line.0, line.1) <= spot <= max(line.0, line.1)
+}
+
+fn is_crossing(a: Line, b: Line) -> Bool {
+  turn(a, b.0) * turn(a, b.1) < 0 and turn(b, a.0) * turn(b, a.1) < 0
+}
+
+// Returns the pieces, each of which runs the way that the edge does.
+fn split(edge: Line, corners: [Spot]) -> List<Line> {
+  var stops = corners.filter(spot => is_on(edge, spot)).sorted_by(spot => along(edge, spot))
+  stops.dedup()
+  List.filled_by(stops.size - 1, at => (stops[at], stops[at + 1]))
+}
+
+fn forward(line: Line) -> Line { (min(line.0, line.1), max(line.0, line.1)) }
+
+pub const zoom = 100_000
+
+// The spot is in units of 1/zoom.
+pub fn Lot.covers(self, spot: Spot) -> Bool {
+  crossings = @edges().count(((a, b)) => {
+    (low, high) = if a.1 < b.1 { (a, b) } else { (b, a) }
+    rising = ((low.0 * zoom, low.1 * zoom), (high.0 * zoom, high.1 * zoom))
+    low.1 * zoom <= spot.1 < high.1 * zoom and turn(rising, spot) > 0
+  })
+
+  crossings % 2 == 1
+}
+
+// Tries a spot that's just to the left of the line's middle.
+fn Lot.is_left_of(self, line: Line) -> Bool {
+  ((ax, ay), (bx, by)) = line
+  @covers(((ax + bx) * zoom / 2 - (by - ay), (ay + by) * zoom / 2 + (bx - ax)))
+}
+
+pub fn Lot.is_valid(self) -> Bool {
+  edges = @edges()
+  corners = @corners()
+  pieces = edges.flat_map(edge => split(edge, corners)).map(piece => forward(piece))
+  @rings.all(ring => ring_edges(ring).size >= 3)
+    and not edges.any(a => edges.any(b => is_crossing(a, b)))
+    and Set.of(pieces).size == pieces.size
+    and @rings.all(ring => {
+      sides =
+        ring_edges(ring).flat_map(edge => split(edge, corners)).map(piece => @is_left_of(piece))
+      Set.of(sides).size == 1
+    })
+}
+
+// Returns a verdict for each distinct piece, in the order of their ends.
+pub fn judge_all(lots: [Lot], tolerance: Int) -> List<Verdict> {
+  corners = lots.flat_map(lot => lot.corners())
+  var lines = lots.flat_map(lot => lot.edges()).flat_map(edge => split(forward(edge), corners))
+  lines.sort()
+  lines.dedup()
+  lines.map(line => judge(line, lots, tolerance))
+}
+
+fn judge(line: Line, lots: [Lot], tolerance: Int) -> Verdict {
+  var verdict = Verdict { line, kind: "boundary", left: [], right: [], others: [] }
+  var strangers = List<Lot>(), is_crossed = false
+  for lot in lots.sorted_by(lot => lot.id) {
+    if lot.edges().any(edge => is_on(edge, line.0) and is_on(edge, line.1)) {
+      if lot.is_left_of(line) { verdict.left.push(lot.id) } else { verdict.right.push(lot.id) }
+    } else if lot.edges().any(edge => is_crossing(edge, line)) {
+      is_crossed = true
+      verdict.others.push(lot.id)
+    } else if lot.is_left_of(line) {
+      verdict.others.push(lot.id)
+    } else {
+      strangers.push(lot)
+    }
+  }
+
+  if is_crossed {
+    verdict.kind = "crossing"
+  } else if verdict.others.size > 0 or verdict.left.size > 1 or verdict.right.size > 1 {
+    verdict.kind = "overlap"
+  } else if verdict.left.size + verdict.right.size == 1 {
+    piece = if verdict.left.size == 1 { line } else { (line.1, line.0) }
+    verdict.others = strangers.filter(lot => lot.faces(piece, tolerance)).map(lot => lot.id)
+    verdict.kind = if verdict.others.is_empty() { "unmatched" } else { "gap" }
+  }
+
+  verdict
+}
+
+fn Lot.faces(self, piece: Line, tolerance: Int) -> Bool {
+  @edges().flat_map(edge => split(edge, @corners())).any(edge => {
+    is_gap(piece, if @is_left_of(edge) { edge } else { (edge.1, edge.0) }, tolerance)
+  })
+}
+
+// Both have their lots on their left.
+fn is_gap(piece: Line, edge: Line, tolerance: Int) -> Bool {
+  (near, far, length) = (along(piece, edge.1), along(piece, edge.0), along(piece, piece.1))
+  if max(near, 0) >= min(far, length) { return false }
+
+  ends = [
+    if near < 0 { (edge, piece.0) } else { (piece, edge.1) },
+    if far > length { (edge, piece.1) } else { (piece, edge.0) },
+  ]
+
+  is_open = ends.all(((line, spot)) => turn(line, spot) <= 0)
+    and ends.any(((line, spot)) => turn(line, spot) < 0)
+
+  is_sliver = 10 * (turn(piece, edge.0) - turn(piece, edge.1)).abs() <= far - near
+  narrow_ends = ends.count(((line, spot)) => is_near(line, spot, tolerance))
+  is_open and narrow_ends >= if is_sliver { 1 } else { 2 }
+}
+
+fn is_near(line: Line, spot: Spot, tolerance: Int) -> Bool {
+  // The nearest spot on the line is step/steps of the way along it.
+  ((ax, ay), (bx, by)) = line
+  steps = along(line, line.1)
+  step = along(line, spot).clamp(0, steps)
+  dx = (spot.0 - ax) * steps - (bx - ax) * step
+  dy = (spot.1 - ay) * steps - (by - ay) * step
+  dx * dx + dy * dy <= (tolerance * steps).pow(2)
+}
+
+pub fn neighbors_of(id: Int, verdicts: [Verdict]) -> List<Int> {
+  var ids = Set<Int>()
+  for verdict in verdicts {
+    if verdict.left.has(id) { ids.extend(verdict.right) }
+    if verdict.right.has(id) { ids.extend(verdict.left) }
+  }
+
+  ids.keys().sorted()
+}

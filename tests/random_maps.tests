@@ -1,0 +1,162 @@
+// Compares the library with the model, on maps that are small and crowded enough for corners and
+// edges to coincide all the time.
+
+import random { Rng }
+import ../stitcher { Stitcher }
+import ../core/geometry { Segment }
+import ../core/refusal { Corner }
+import ../core/report { Report }
+import ./model { Line, Lot, Spot, Verdict, judge_all, neighbors_of, zoom }
+
+const maps_per_seed = 4
+
+// The ring may well cross itself.
+fn random_ring(edit rng: Rng, x: Int, y: Int) -> List<Spot> {
+  (east, north) = (x + rng.between(1, 4), y + rng.between(1, 4))
+  var ring: List<Spot> = match rng.below(8) {
+    0..=2 => [(x, y), (east, y), (east, north), (x, north)]
+    3 => [(x, y), (east, y), (east, north)]
+    4 => skyline(edit rng, x, y)
+    5 => [(x - 9, y), (x + 9, y - rng.below(2)), (x + 9, north), (x - 9, north + rng.below(2))]
+    else => List.filled_by(rng.between(3, 6), _ => (x + rng.below(5), y + rng.below(5)))
+  }
+
+  if rng.chance(0.5) { ring.reverse() }
+  ring.rotate_left(rng.below(ring.size))
+  ring
+}
+
+// This has enough edges to need a tree.
+fn skyline(edit rng: Rng, x: Int, y: Int) -> List<Spot> {
+  var ring: List<Spot> = [(x + 8, y), (x, y)]
+  for left in x..x + 8 {
+    top = y + rng.between(1, 4)
+    ring.extend([(left, top), (left + 1, top)])
+  }
+
+  ring
+}
+
+// Returns the lots in the order to push them. Some aren't valid.
+fn random_map(edit rng: Rng) -> List<Lot> {
+  (spread, shear) = (rng.between(2, 12), rng.between(-1, 1))
+  var lots = List<Lot>()
+  for number in 0..rng.between(2, 9) {
+    (x, y) = (rng.below(spread), rng.below(5))
+    var rings = [random_ring(edit rng, x, y)].list()
+    if rng.chance(0.3) {
+      rings.push(random_ring(edit rng, x + rng.below(3), y + rng.below(3)))
+    }
+
+    if rng.chance(0.2) {
+      rings.push([(x - 1, y - 1), (x + 8, y - 1), (x + 8, y + 6), (x - 1, y + 6)])
+    }
+
+    sheared = rings.map(ring => ring.map(((east, north)) => (east + shear * north, north)))
+    lots.push(Lot { id: number - 3, rings: sheared })
+  }
+
+  lots.sorted_by(lot => lot.west())
+}
+
+// What the library said, in the model's terms.
+data Outcome { verdicts: List<Verdict> = [], neighbors: Map<Int, List<Int>> = Map() }
+
+fn Outcome.add(edit self, report: Report, scale: Int) {
+  first = @verdicts.size
+  for each in report.boundaries {
+    line = shrunk(each.piece, scale)
+    @verdicts.push(Verdict {
+      line,
+      kind: "boundary",
+      left: [each.left],
+      right: [each.right],
+      others: [],
+    })
+  }
+
+  for each in report.conflicts {
+    line = shrunk(each.piece, scale)
+    @verdicts.push(Verdict {
+      line,
+      kind: each.kind.name,
+      left: each.left,
+      right: each.right,
+      others: each.others,
+    })
+  }
+
+  // No piece comes after its parcel's retirement, and no parcel is retired twice.
+  for verdict in @verdicts[first..] {
+    expect (verdict.left + verdict.right).all(id => not @neighbors.has(id))
+  }
+
+  for parcel in report.retired {
+    expect not @neighbors.has(parcel.id)
+    @neighbors[parcel.id] = parcel.neighbors
+  }
+}
+
+fn shrunk(piece: Segment, scale: Int) -> Line {
+  expect [piece.from.x, piece.from.y, piece.to.x, piece.to.y].all(number => number % scale == 0)
+  ((piece.from.x / scale, piece.from.y / scale), (piece.to.x / scale, piece.to.y / scale))
+}
+
+// Pushes the lots at some scale, and checks which are refused and when each is retired.
+fn run(lots: [Lot], tolerance: Int, scale: Int) -> Outcome {
+  var stitcher = Stitcher(tolerance * scale) else panic("a bad tolerance")
+  var outcome = Outcome {}, accepted = List<Lot>()
+  for lot in lots {
+    rings = lot.rings.map(ring => ring.map(((x, y)) => Corner { x: x * scale, y: y * scale }))
+    report = stitcher.push(lot.id, rings) catch _ {
+      expect not lot.is_valid()
+      continue
+    }
+
+    expect lot.is_valid()
+    outcome.add(report, scale)
+    accepted.push(lot)
+    for earlier in accepted {
+      expect outcome.neighbors.has(earlier.id) == (earlier.east() + tolerance < lot.west())
+    }
+
+    expect stitcher.active_count() == accepted.size - outcome.neighbors.size
+  }
+
+  outcome.add(stitcher.finish(), scale)
+  outcome
+}
+
+test "the library agrees with the model, on tiny coordinates and on huge ones" (seed: u64) {
+  set_time_limit(120s)
+  var rng = random.new(seed)
+  for _ in 0..maps_per_seed {
+    lots = random_map(edit rng)
+    valid = lots.filter(lot => lot.is_valid())
+    tolerance = rng.below(3)
+    verdicts = judge_all(valid, tolerance)
+    for scale in [1, 30_000_000_000_000_001] {
+      outcome = run(lots, tolerance, scale)
+      expect outcome.verdicts.sorted_by(verdict => verdict.line) == verdicts
+      expect outcome.neighbors == Map.of(valid, lot => (lot.id, neighbors_of(lot.id, verdicts)))
+    }
+  }
+}
+
+// This asks about the land itself, and not about the rules for pieces.
+test "two parcels that claim the same spot are named together in a conflict" (seed: u64) {
+  set_time_limit(120s)
+  var rng = random.new(seed)
+  lots = random_map(edit rng).filter(lot => lot.is_valid())
+  disputes = run(lots, 0, 1).verdicts.filter(verdict => verdict.kind is "crossing" | "overlap")
+  for _ in 0..100 {
+    spot = (rng.below(12) * zoom + 31_416, rng.below(9) * zoom + 27_183)
+    claimants = lots.filter(lot => lot.covers(spot)).map(lot => lot.id)
+    for at in 1..claimants.size {
+      expect disputes.any(verdict => {
+        Set.of(verdict.left + verdict.right + verdict.others)
+          .has_all(Set.of(claimants[at - 1..=at]))
+      })
+    }
+  }
+}
