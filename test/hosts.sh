@@ -16,3 +16,21 @@ sanitize="-g -fsanitize=address,undefined -fno-sanitize-recover=all"
 cc $sanitize -c $out/stitcher_rt.c -o $out/runtime.o
 compile wrapper_test test/wrapper_test.cpp $out/runtime.o $sanitize
 $out/wrapper_test
+
+compile stitch cpp/stitch.cpp -O2
+$out/stitch 2 <examples/village.txt >$out/village.txt
+diff test/expected/village.txt $out/village.txt
+
+# Usage: exits_with STATUS COMMAND...
+exits_with() {
+  expected=$1
+  shift
+  status=0
+  "$@" || status=$?
+  [ $status = "$expected" ]
+}
+
+exits_with 1 $out/stitch 0 <test/bad_lines.txt >$out/bad_lines.txt 2>$out/bad_lines.errors
+cat $out/bad_lines.errors $out/bad_lines.txt | diff test/expected/bad_lines.txt -
+exits_with 2 $out/stitch -1 </dev/null 2>/dev/null
+exits_with 2 $out/stitch 0 <examples 2>/dev/null
