@@ -9,10 +9,12 @@
 #include <utility>
 #include <vector>
 
+// The generated types are otherwise hidden, and g++ warns about each class that holds one.
+#ifndef STET_HIDES_NOTHING
+#define STET_HIDES_NOTHING
+#endif
 #include "stitcher.h"
 
-// The generated types are hidden, and so must be any class that holds one.
-#pragma GCC visibility push(hidden)
 namespace parcels {
 
 using Corner = stitcher_Corner;
@@ -149,4 +151,3 @@ class Stitcher {
 };
 
 }  // namespace parcels
-#pragma GCC visibility pop

@@ -34,3 +34,6 @@ exits_with 1 $out/stitch 0 <test/bad_lines.txt >$out/bad_lines.txt 2>$out/bad_li
 cat $out/bad_lines.errors $out/bad_lines.txt | diff test/expected/bad_lines.txt -
 exits_with 2 $out/stitch -1 </dev/null 2>/dev/null
 exits_with 2 $out/stitch 0 <examples 2>/dev/null
+
+compile scale_test test/scale_test.cpp -O2
+$out/scale_test

@@ -1,0 +1,166 @@
+// Runs large maps of awkward shapes through the built library, checks what comes back, and prints
+// how long each took. An argument multiplies the number of parcels in the two meshes.
+#include <algorithm>
+#include <chrono>
+#include <tuple>
+
+#include "check.hpp"
+
+using namespace parcels;
+
+static uint64_t mix(uint64_t a, uint64_t b) {
+  uint64_t hash = (a ^ (a >> 29)) * 0x9e3779b97f4a7c15 + b;
+  hash = (hash ^ (hash >> 32)) * 0xd6e8feb86659fd93;
+  return hash ^ (hash >> 32);
+}
+
+// Keeps totals for one map, in place of its output.
+class Run {
+ public:
+  Run(const char *name, int64_t tolerance) : name_(name), stitcher_(tolerance) {}
+
+  void push(const std::vector<Ring> &rings) {
+    int64_t id = parcels++;
+    for (const Ring &ring : rings) {
+      for (size_t i = 0; i < ring.size(); i++) {
+        balance_ += fingerprint(id, ring[i], ring[(i + 1) % ring.size()]);
+      }
+    }
+    count(stitcher_.push(id, rings));
+    most_active = std::max(most_active, stitcher_.active_count());
+  }
+
+  void finish() {
+    count(stitcher_.finish());
+    CHECK(balance_ == 0 && retired_ == parcels);
+    std::chrono::duration<double> time = std::chrono::steady_clock::now() - start_;
+    std::printf("%-16s %9lld parcels, at most %6lld active, %6.2f s\n", name_, (long long)parcels,
+                (long long)most_active, time.count());
+  }
+
+  int64_t parcels = 0, most_active = 0, boundaries = 0, neighbors = 0, conflicts[4] = {};
+
+ private:
+  // An edge's fingerprint is the sum of its pieces', so one that's lost, repeated or moved shows.
+  template <class Point>
+  static uint64_t fingerprint(int64_t id, Point a, Point b) {
+    if (std::tie(b.x, b.y) < std::tie(a.x, a.y)) std::swap(a, b);
+    uint64_t length = std::abs(b.x - a.x) + std::abs(b.y - a.y);
+    return mix(mix(id, b.x), b.y) - mix(mix(id, a.x), a.y) + mix(id, 1) * length;
+  }
+
+  void count(const Report &report) {
+    auto settle = [&](int64_t id, Segment piece) { balance_ -= fingerprint(id, piece.from, piece.to); };
+    for (const Boundary &boundary : report.boundaries()) {
+      boundaries++;
+      settle(boundary.left, boundary.piece);
+      settle(boundary.right, boundary.piece);
+    }
+    for (const Conflict &conflict : report.conflicts()) {
+      conflicts[conflict.kind]++;
+      for (int64_t id : ids(conflict.left)) settle(id, conflict.piece);
+      for (int64_t id : ids(conflict.right)) settle(id, conflict.piece);
+    }
+    for (const Retired &parcel : report.retired()) {
+      retired_++;
+      neighbors += parcel.neighbors.size;
+    }
+  }
+
+  const char *name_;
+  Stitcher stitcher_;
+  uint64_t balance_ = 0;
+  int64_t retired_ = 0;
+  std::chrono::steady_clock::time_point start_ = std::chrono::steady_clock::now();
+};
+
+static void check_clean(const Run &run, int64_t boundaries, int64_t neighbor_pairs) {
+  CHECK(run.boundaries == boundaries && run.neighbors == 2 * neighbor_pairs);
+  CHECK(run.conflicts[stitcher_ConflictKind_crossing] == 0);
+  CHECK(run.conflicts[stitcher_ConflictKind_overlap] == 0);
+  CHECK(run.conflicts[stitcher_ConflictKind_gap] == 0);
+}
+
+// A warped grid. If it's sloppy, each parcel has its own idea of where its corners are.
+static void test_mesh(int64_t columns, int64_t rows, bool is_sloppy) {
+  Run run(is_sloppy ? "sloppy mesh" : "clean mesh", 5);
+  for (int64_t column = 0; column < columns; column++) {
+    std::vector<std::pair<int64_t, Ring>> strip;
+    for (int64_t row = 0; row < rows; row++) {
+      Ring ring = rectangle(column, row, column + 1, row + 1);
+      for (Corner &corner : ring) {
+        uint64_t warp = mix(corner.x, corner.y);
+        uint64_t slip = is_sloppy ? mix(warp, mix(column, row)) : 0;
+        corner = {corner.x * 1000 + int64_t(warp % 300 + slip % 3),
+                  corner.y * 1000 + int64_t(warp / 300 % 300 + slip / 3 % 3)};
+      }
+      strip.emplace_back(std::min(ring[0].x, ring[3].x), ring);
+    }
+    std::ranges::sort(strip, {}, [](const auto &entry) { return entry.first; });
+    for (const auto &entry : strip) run.push({entry.second});
+  }
+  run.finish();
+
+  CHECK(run.most_active <= 2 * rows);
+  CHECK(run.conflicts[stitcher_ConflictKind_unmatched] == 2 * (columns + rows) || is_sloppy);
+  int64_t inner_edges = 2 * columns * rows - columns - rows;
+  if (!is_sloppy) check_clean(run, inner_edges, inner_edges);
+}
+
+// One diagonal edge, whose bounds take in every lot.
+static void test_road(int64_t lots) {
+  Run run("diagonal road", 2);
+  run.push({{{0, 0}, {10 * lots, 10 * lots}, {10 * lots, 10 * lots + 50}, {0, 50}}});
+  for (int64_t x = 0; x < 10 * lots; x += 10) {
+    run.push({{{x, x}, {x + 10, x + 10}, {x + 10, x - 90}, {x, x - 100}}});
+  }
+  run.finish();
+  CHECK(run.most_active <= 3);
+  check_clean(run, 2 * lots - 1, 2 * lots - 1);
+}
+
+static void test_river(int64_t bends, bool runs_north) {
+  Run run(runs_north ? "northward river" : "eastward river", 2);
+  for (int64_t bank : {-1000, 1000}) {
+    Ring ring = {{10 * bends, bank}, {0, bank}};
+    for (int64_t i = 0; i <= bends; i++) ring.push_back({10 * i, i % 2 * 7});
+    if (runs_north) {
+      for (Corner &corner : ring) std::swap(corner.x, corner.y);
+    }
+    run.push({ring});
+  }
+  run.finish();
+  check_clean(run, bends, 1);
+}
+
+static void test_enclaves(int64_t side) {
+  Run run("enclaves", 2);
+  std::vector<Ring> estate = {rectangle(-10, -10, 10 * side, 10 * side)};
+  for (int64_t x = 0; x < 10 * side; x += 10) {
+    for (int64_t y = 0; y < 10 * side; y += 10) estate.push_back(rectangle(x, y, x + 5, y + 5));
+  }
+  run.push(estate);
+  for (size_t i = 1; i < estate.size(); i++) run.push({estate[i]});
+  run.finish();
+  check_clean(run, 4 * side * side, side * side);
+}
+
+// Every parcel is active at once, beside one that's as tall as all of them.
+static void test_column(int64_t lots) {
+  Run run("one column", 2);
+  run.push({rectangle(0, 0, 10, 10 * lots)});
+  for (int64_t y = 0; y < 10 * lots; y += 10) run.push({rectangle(10, y, 20, y + 10)});
+  run.finish();
+  check_clean(run, 2 * lots - 1, 2 * lots - 1);
+}
+
+int main(int argc, char **argv) {
+  int64_t columns = 250 * (argc > 1 ? std::atoll(argv[1]) : 1);
+  test_mesh(columns, 2000, false);
+  test_mesh(columns, 2000, true);
+  test_road(200'000);
+  test_river(200'000, false);
+  test_river(200'000, true);
+  test_enclaves(200);
+  test_column(200'000);
+}
