@@ -73,10 +73,7 @@ pub fn may_meet(a: Segment, b: Segment, tolerance: Distance) -> Bool {
 
 // Returns true only if the segment is all on one side of the line, and out of reach of it.
 fn is_clear_of(line: Segment, segment: Segment, reach: Distance) -> Bool {
-  direction = line.direction()
-
-  // That sum is at least the length.
-  margin = i128(reach) * (direction.x.abs() + direction.y.abs())
+  margin = i128(reach) * line.from.steps_to(line.to)  // That's no less than reach * length.
   (first, second) = (line.offset(segment.from), line.offset(segment.to))
   min(first, second) > margin or max(first, second) < -margin
 }

@@ -14,6 +14,9 @@ pub fn Point.is_before(self, other: Point) -> Bool {
   @x < other.x or (@x == other.x and @y < other.y)
 }
 
+// Returns the distance along the grid's lines.
+pub fn Point.steps_to(self, other: Point) -> Int { (other.x - @x).abs() + (other.y - @y).abs() }
+
 pub data Vector { x: Difference, y: Difference }
 
 fn Point.vector_to(self, other: Point) -> Vector { Vector { x: other.x - @x, y: other.y - @y } }

@@ -2,7 +2,7 @@
 
 import ./bounds_tree { BoundsTree }
 import ./cutting { cut }
-import ./geometry { Bounds, Coordinate, Point, Segment, max_coordinate }
+import ./geometry { Bounds, Coordinate, Point, Segment }
 import ./refusal { Corner, Refusal }
 
 // Each edge begins where the one before it ended, unless it starts a ring.
@@ -122,13 +122,33 @@ fn Outline.is_inside_on_left(self, piece: Segment) -> Bool {
 
 // Returns true if the point, once it's nudged, is inside the parcel.
 pub fn Outline.covers_if_nudged(self, point: Point) -> Bool {
-  ray = Segment { from: point, to: Point { x: point.x, y: max_coordinate } }
+  if not (@bounds.west <= point.x < @bounds.east and @bounds.south <= point.y < @bounds.north) {
+    return false
+  }
+
+  ray = Segment { from: point, to: nearest_exit(@bounds, point) }
   var is_inside = false
   @each_edge_in(ray.bounds(), index => {
     if ray.crosses_if_nudged(@edges[index].segment) { is_inside = not is_inside }
   })
 
   is_inside
+}
+
+// Returns a point that's outside the bounds once it's nudged. A ray in a fixed direction could run
+// the length of a road, and meet all of its edges for each lot beside it.
+fn nearest_exit(bounds: Bounds, point: Point) -> Point {
+  var exit = Point { ..point, y: bounds.north }
+  for (x, y) in [
+    (bounds.east, Int(point.y)),
+    (bounds.west - 1, point.y),
+    (point.x, bounds.south - 1),
+  ] {
+    other = Point { x: Coordinate.of(x) else continue, y: Coordinate.of(y) else continue }
+    if point.steps_to(other) < point.steps_to(exit) { exit = other }
+  }
+
+  exit
 }
 
 // Calls `visit` with the index of each edge whose bounds touch the area.

@@ -1,3 +1,4 @@
+import ./geometry { max_coordinate }
 import ./samples { point, rectangle, ring, segment }
 
 fn segments(rings: [List<Corner>]) -> Set<Segment> {
@@ -35,6 +36,13 @@ test "a coordinate beyond the limit is refused" {
   expect Outline([rectangle(-far, -far, far, far)]) succeeds
   expect Outline([rectangle(0, 0, far + 1, 1)]) fails :out_of_range(Corner { y: 0, .. })
   expect Outline([rectangle(0, Int.min_value(), 1, 1)]) fails :out_of_range(_)
+}
+
+test "a point is placed correctly next to the limits" {
+  far = max_coordinate
+  outline = Outline([rectangle(-far, -far, far, far)])
+  expect outline.covers_if_nudged(point(each(-far, 0, far - 1), each(-far, 0, far - 1)))
+  expect not outline.covers_if_nudged(point(far, 0)) and not outline.covers_if_nudged(point(0, far))
 }
 
 test "an outline that crosses or retraces itself is refused" {

@@ -145,10 +145,12 @@ static void test_enclaves(int64_t side) {
   check_clean(run, 4 * side * side, side * side);
 }
 
-// Every parcel is active at once, beside one that's as tall as all of them.
+// Every lot is active at once, beside a road that has a corner at each of theirs.
 static void test_column(int64_t lots) {
   Run run("one column", 2);
-  run.push({rectangle(0, 0, 10, 10 * lots)});
+  Ring road = {{0, 10 * lots}, {0, 0}};
+  for (int64_t y = 0; y <= 10 * lots; y += 10) road.push_back({10, y});
+  run.push({road});
   for (int64_t y = 0; y < 10 * lots; y += 10) run.push({rectangle(10, y, 20, y + 10)});
   run.finish();
   check_clean(run, 2 * lots - 1, 2 * lots - 1);
