@@ -46,6 +46,14 @@ pub data Findings {
   facing: List<Int> = [],   // The parcels across a gap from it.
 }
 
+pub fn Findings.clear(edit self) {
+  @left.clear()
+  @right.clear()
+  @crossed.clear()
+  @inside.clear()
+  @facing.clear()
+}
+
 pub fn Report.add(edit self, piece: Segment, findings: Findings) {
   is_forward = piece.from.is_before(piece.to)
   forward = if is_forward { piece } else { piece.reversed() }
