@@ -27,16 +27,39 @@ export fn Stitcher.active_count(self) -> Int { @parcels.size }
 // way, and may repeat their first corner at the end. A ring inside another is a hole, and one
 // outside it is a separate part. A parcel that's refused changes nothing.
 export fn Stitcher.push(edit self, id: Int, rings: [List<Corner>]) -> Report fails Refusal {
+  // The front is the last accepted parcel's westernmost x, and nothing west of it gets in.
+  claim if reaches_west_of(rings, old @front) { fails }
+  claim if fails :out_of_order(_) { reaches_west_of(rings, old @front) }
+  claim if succeeds {
+    not reaches_west_of(rings, @front) and reaches_west_of(rings, @front + 1)
+  }
+
+  claim if fails { identical(self, old self) }
+
   outline = Outline(rings)
-  bounds = outline.bounds
-  if bounds.west < @front { fail :out_of_order(@front) }
+  west = westernmost(rings) else panic("an outline has corners")
+  if west < @front { fail :out_of_order(@front) }
   if @parcels.has(id) { fail :duplicate_id }
 
-  @front = bounds.west
+  @front = west
   report = @retire_west_of(@front - @tolerance)
-  @strip.add(Member { id, bounds })
+  @strip.add(Member { id, bounds: outline.bounds })
   @parcels[id] = Parcel(id, outline)
   report
+}
+
+spec fn reaches_west_of(rings: [List<Corner>], x: Int) -> Bool {
+  any ring in rings {
+    any corner in ring { corner.x < x }
+  }
+}
+
+fn westernmost(rings: [List<Corner>]) -> Int? {
+  claim if result is some(x) {
+    not reaches_west_of(rings, x) and reaches_west_of(rings, x + 1)
+  }
+
+  rings.filter_map(ring => ring.min_by(corner => corner.x)?.x).min()
 }
 
 // Ends the stream, and returns all that's left to report.

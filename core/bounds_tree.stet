@@ -41,12 +41,11 @@ fn Item.middle(self, is_wide: Bool) -> Int {
 }
 
 // Calls `visit` with the index of each rectangle that touches the area, in no particular order.
-pub fn BoundsTree.each_touching<E>(self, area: Bounds, visit: fn(Size) fails E) fails E {
+pub fn BoundsTree.each_touching(self, area: Bounds, visit: fn(Size)) {
   @search(@items, 0, area, visit)
 }
 
-fn BoundsTree.search<E>(self, items: [Item], node: Size, area: Bounds, visit: fn(Size) fails E)
-    fails E {
+fn BoundsTree.search(self, items: [Item], node: Size, area: Bounds, visit: fn(Size)) {
   decreases items.size
 
   if items.size <= max_leaf_size {

@@ -80,10 +80,38 @@ pub fn Segment.side_of(self, point: Point) -> Side {
 
 // Returns true if the point is on the segment, which includes its ends.
 pub fn Segment.holds(self, point: Point) -> Bool {
+  claim if @from != @to {
+    result == (@offset(point) == 0 and 0 <= @progress(point) <= @length_squared())
+  }
+
+  proof between_on_line(@to.x - @from.x, @to.y - @from.y, point.x - @from.x, point.y - @from.y)
   bounds = @bounds()
   bounds.west <= point.x <= bounds.east
     and bounds.south <= point.y <= bounds.north
     and @offset(point) == 0
+}
+
+// A point (x, y) on the line through (dx, dy) is within its bounds exactly if it's level with it.
+proof fn between_on_line(dx: Int, dy: Int, x: Int, y: Int) {
+  spec progress = dx * x + dy * y
+  spec length = dx * dx + dy * dy
+  claim if dx * y == dy * x and (dx != 0 or dy != 0) {
+    (min(0, dx) <= x <= max(0, dx) and min(0, dy) <= y <= max(0, dy)) == (0 <= progress <= length)
+  }
+
+  if dx * y == dy * x and (dx != 0 or dy != 0) {
+    prove length > 0
+    prove progress * dx == x * length
+    prove progress * dy == y * length
+    same_fraction(progress, length, x, dx)
+    same_fraction(progress, length, y, dy)
+  }
+}
+
+proof fn same_fraction(a: Int, b: Int, c: Int, d: Int) {
+  require b > 0, a * d == c * b
+
+  claim if d == 0 { c == 0 } else { (0 <= a <= b) == (min(0, d) <= c <= max(0, d)) }
 }
 
 // Returns true if the point is on the segment, and isn't one of its ends.

@@ -14,6 +14,8 @@ pub type Outline { pub readonly edges: List<Edge>, pub readonly bounds: Bounds, 
 // The rings may come in any order, and run either way. The parcel is whatever is inside an odd
 // number of them, so a ring inside another is a hole, and one outside it is a separate part.
 pub fn Outline.new(rings: [List<Corner>]) -> Outline fails Refusal {
+  claim never fails :out_of_order(_)
+
   if rings.is_empty() { fail :too_few_corners }
 
   var drawn_edges = List<Edge>(), ring_ends = List<Size>()
@@ -91,19 +93,18 @@ fn Outline.oriented_ring(self, start: Size, end: Size) -> List<Segment> fails Re
 // Returns the points where another part of the outline touches an edge, apart from at its far end.
 fn Outline.touches_on(self, index: Size) -> List<Point> fails Refusal {
   edge = @edges[index].segment
-  var touches = List<Point>()
+  var touches = List<Point>(), is_flawed = false
   @each_edge_in(edge.bounds(), other_index => {
     if other_index == index { return }
 
     other = @edges[other_index].segment
-    if edge.crosses(other) or edge.shares_stretch_with(other) {
-      fail Refusal.self_intersecting(edge)
-    }
+    if edge.crosses(other) or edge.shares_stretch_with(other) { is_flawed = true }
 
     if other.from != edge.to and edge.holds(other.from) { touches.push(other.from) }
     if other.is_cut_by(edge.from) { touches.push(edge.from) }
   })
 
+  if is_flawed { fail :self_intersecting(edge) }
   touches
 }
 
@@ -152,6 +153,6 @@ fn nearest_exit(bounds: Bounds, point: Point) -> Point {
 }
 
 // Calls `visit` with the index of each edge whose bounds touch the area.
-pub fn Outline.each_edge_in<E>(self, area: Bounds, visit: fn(Size) fails E) fails E {
+pub fn Outline.each_edge_in(self, area: Bounds, visit: fn(Size)) {
   @tree.each_touching(area, visit)
 }

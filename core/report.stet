@@ -55,6 +55,33 @@ pub fn Findings.clear(edit self) {
 }
 
 pub fn Report.add(edit self, piece: Segment, findings: Findings) {
+  // The piece is added once, with the same ends, and nothing else changes.
+  spec boundary_count = old @boundaries.size
+  spec conflict_count = old @conflicts.size
+  claim @boundaries.size + @conflicts.size == boundary_count + conflict_count + 1
+  claim (old @boundaries).is_prefix_of(@boundaries) and (old @conflicts).is_prefix_of(@conflicts)
+  claim @retired == old @retired
+  claim every added in @boundaries[boundary_count..] {
+    added.piece == piece or added.piece == piece.reversed()
+  }
+
+  claim every added in @conflicts[conflict_count..] {
+    added.piece == piece or added.piece == piece.reversed()
+  }
+
+  // It's a boundary exactly if one parcel is on each side, and no other disputes it.
+  claim (@boundaries.size > boundary_count)
+    == (findings.left.size == 1
+      and findings.right.size == 1
+      and findings.crossed.is_empty()
+      and findings.inside.is_empty())
+  claim every added in @boundaries[boundary_count..] {
+    (added.piece == piece and [added.left] == findings.left and [added.right] == findings.right)
+      or (added.piece == piece.reversed()
+        and [added.left] == findings.right
+        and [added.right] == findings.left)
+  }
+
   is_forward = piece.from.is_before(piece.to)
   forward = if is_forward { piece } else { piece.reversed() }
   left = if is_forward { findings.left[..] } else { findings.right[..] }

@@ -53,11 +53,32 @@ fn Contact.span(self, edge: Segment) -> (i128, i128) {
 }
 
 fn Walk.follow_piece(edit self, piece: Segment, nearby: [Contact], edit report: Report) {
+  // It finds a neighbor exactly where two different points of the piece, its ends, are on an edge
+  // that runs the other way. One common corner is never enough.
+  claim every id: Int {
+    @neighbors.has(id)
+      == ((old @neighbors).has(id) or any contact in nearby {
+        contact.parcel == id
+          and piece.from != piece.to
+          and contact.segment.holds(piece.from)
+          and contact.segment.holds(piece.to)
+          and piece.is_opposed_to(contact.segment)
+      })
+  }
+
+  // It reports the piece once, unless a retired parcel that has it has done so.
+  spec was_reported = any contact in nearby {
+    contact.is_retired and contact.segment.holds(piece.from) and contact.segment.holds(piece.to)
+  }
+
+  claim report.boundaries.size + report.conflicts.size
+    == old (report.boundaries.size + report.conflicts.size) + if was_reported { 0 } else { 1 }
+
   @findings.clear()
   @findings.left.push(@id)
   var is_reported = false
   for contact in nearby {
-    if not piece.shares_stretch_with(contact.segment) { continue }
+    if not contact.segment.holds(piece.from) or not contact.segment.holds(piece.to) { continue }
 
     // All who have the piece cut it alike, so the first of them to retire reports it for all.
     if contact.is_retired { is_reported = true }
