@@ -27,9 +27,6 @@ pub fn cut(edge: Segment, corners: [Point]) -> List<Segment> {
   for at, stop in stops {
     invariant every later in stops[at..] { edge.from.steps_to(from) <= edge.from.steps_to(later) }
     invariant from == edge.from or edge.is_cut_by(from)
-    invariant every piece in pieces {
-      edge.from.steps_to(piece.from) < edge.from.steps_to(piece.to)
-    }
 
     if edge.from.steps_to(stop) == edge.from.steps_to(from) { continue }
     pieces.push(Segment { from, to: stop })

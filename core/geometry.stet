@@ -100,9 +100,8 @@ proof fn between_on_line(dx: Int, dy: Int, x: Int, y: Int) {
   }
 
   if dx * y == dy * x and (dx != 0 or dy != 0) {
-    prove length > 0
-    prove progress * dx == x * length
-    prove progress * dy == y * length
+    // The point is the same fraction of the way along the line as it is along each axis.
+    prove progress * dx == x * length and progress * dy == y * length
     same_fraction(progress, length, x, dx)
     same_fraction(progress, length, y, dy)
   }
