@@ -156,6 +156,13 @@ test "a parcel stays active while a later one could come within the tolerance" {
   expect stitcher.push(3, [rectangle(8, 70, 9, 80)]).retired.size == 1
 }
 
+test "the largest tolerance works at the limits of the coordinates" {
+  far = max_coordinate
+  west = rectangle(-far, -far, 1 - far, far)
+  report = stitch([west, rectangle(1, -far, 2, far), rectangle(far - 1, -far, far, far)], far)
+  expect report.pieces(:gap).map(((_, others)) => others) == [[2], [1], [3], [2]]
+}
+
 test "a tolerance that's out of range is refused" {
   expect Stitcher(-1) is none and Stitcher(max_coordinate + 1) is none
 }

@@ -1,5 +1,7 @@
 // Decides whether two edges are suspiciously close. Each has its own parcel on its left.
 
+must only panic explicitly
+
 import big { Nat }
 import ./geometry { Distance, Point, Segment, Side }
 
@@ -60,7 +62,11 @@ fn End.is_within(self, distance: Distance) -> Bool {
   wide(offset).mul(wide(offset)).compare(wide(limit).mul(wide(length_squared))) <= 0
 }
 
-fn wide(number: i128) -> Nat { Nat.from_limbs([u64.wrap(number), u64(number >> 64)]) }
+fn wide(number: i128) -> Nat {
+  require number >= 0
+
+  Nat.from_limbs([u64.wrap(number), u64(number >> 64)])
+}
 
 // A quick test, which is true of any two edges that touch or have a gap between them, and of few
 // others. Their bounds aren't enough, since a long diagonal edge's take in whole districts.

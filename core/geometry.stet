@@ -1,5 +1,7 @@
 // Exact geometry on whole numbers. x grows to the east, and y to the north.
 
+must not panic
+
 // The limit is what lets a product of two differences fit in 128 bits, so that nothing is rounded.
 pub const max_coordinate = 1_000_000_000_000_000_000
 
@@ -25,7 +27,7 @@ pub fn Vector.cross(self, other: Vector) -> i128 { i128(@x) * other.y - i128(@y)
 pub fn Vector.dot(self, other: Vector) -> i128 { i128(@x) * other.x + i128(@y) * other.y }
 
 // A rectangle that includes its rim.
-pub data Bounds { west: Int, south: Int, east: Int, north: Int }
+pub data Bounds { west: Coordinate, south: Coordinate, east: Coordinate, north: Coordinate }
 
 pub fn Bounds.touches(self, other: Bounds) -> Bool {
   @west <= other.east and other.west <= @east and @south <= other.north and other.south <= @north
@@ -40,12 +42,13 @@ pub fn Bounds.union(self, other: Bounds) -> Bounds {
   }
 }
 
+// The result stops at the limits, since there's nothing to find beyond them.
 pub fn Bounds.grown(self, margin: Distance) -> Bounds {
   Bounds {
-    west: @west - margin,
-    south: @south - margin,
-    east: @east + margin,
-    north: @north + margin,
+    west: max(@west - margin, -max_coordinate),
+    south: max(@south - margin, -max_coordinate),
+    east: min(@east + margin, max_coordinate),
+    north: min(@north + margin, max_coordinate),
   }
 }
 

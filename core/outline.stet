@@ -141,7 +141,7 @@ pub fn Outline.covers_if_nudged(self, point: Point) -> Bool {
 fn nearest_exit(bounds: Bounds, point: Point) -> Point {
   var exit = Point { ..point, y: bounds.north }
   for (x, y) in [
-    (bounds.east, Int(point.y)),
+    (Int(bounds.east), Int(point.y)),
     (bounds.west - 1, point.y),
     (point.x, bounds.south - 1),
   ] {
