@@ -17,7 +17,11 @@ pub fn Point.is_before(self, other: Point) -> Bool {
 }
 
 // Returns the distance along the grid's lines.
-pub fn Point.steps_to(self, other: Point) -> Int { (other.x - @x).abs() + (other.y - @y).abs() }
+pub fn Point.steps_to(self, other: Point) -> Int {
+  claim result == max(@x, other.x) - min(@x, other.x) + max(@y, other.y) - min(@y, other.y)
+
+  (other.x - @x).abs() + (other.y - @y).abs()
+}
 
 pub data Vector { x: Difference, y: Difference }
 
@@ -59,7 +63,12 @@ pub data Segment { from: Point, to: Point }
 
 pub fn Segment.direction(self) -> Vector { @from.vector_to(@to) }
 pub fn Segment.length_squared(self) -> i128 { @direction().dot(@direction()) }
-pub fn Segment.reversed(self) -> Segment { Segment { from: @to, to: @from } }
+
+pub fn Segment.reversed(self) -> Segment {
+  claim result.from == @to and result.to == @from
+
+  Segment { from: @to, to: @from }
+}
 
 pub fn Segment.bounds(self) -> Bounds {
   Bounds {
@@ -71,7 +80,13 @@ pub fn Segment.bounds(self) -> Bounds {
 }
 
 // Returns how far the point is to the left of the line, times the segment's length.
-pub fn Segment.offset(self, point: Point) -> i128 { @direction().cross(@from.vector_to(point)) }
+pub fn Segment.offset(self, point: Point) -> i128 {
+  // That's twice the triangle's signed area, by the shoelace formula.
+  claim result
+    == @from.x * (@to.y - point.y) + @to.x * (point.y - @from.y) + point.x * (@from.y - @to.y)
+
+  @direction().cross(@from.vector_to(point))
+}
 
 // Returns how far along the line the point is, times the segment's length.
 pub fn Segment.progress(self, point: Point) -> i128 { @direction().dot(@from.vector_to(point)) }

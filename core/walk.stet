@@ -74,6 +74,14 @@ fn Walk.follow_piece(edit self, piece: Segment, nearby: [Contact], edit report: 
   claim report.boundaries.size + report.conflicts.size
     == old (report.boundaries.size + report.conflicts.size) + if was_reported { 0 } else { 1 }
 
+  claim every added in report.boundaries[old report.boundaries.size..] {
+    added.piece == piece or added.piece == piece.reversed()
+  }
+
+  claim every added in report.conflicts[old report.conflicts.size..] {
+    added.piece == piece or added.piece == piece.reversed()
+  }
+
   @findings.clear()
   @findings.left.push(@id)
   var is_reported = false

@@ -50,7 +50,9 @@ class Run {
   }
 
   void count(const Report &report) {
-    auto settle = [&](int64_t id, Segment piece) { balance_ -= fingerprint(id, piece.from, piece.to); };
+    auto settle = [&](int64_t id, Segment piece) {
+      balance_ -= fingerprint(id, piece.from, piece.to);
+    };
     for (const Boundary &boundary : report.boundaries()) {
       boundaries++;
       settle(boundary.left, boundary.piece);
