@@ -20,3 +20,17 @@
 5. A parcel is retired as soon as no later one can touch it or come within the tolerance, and no
    sooner.
 6. Land that two parcels both claim is always reported, and never passes as a clean boundary.
+
+## Other rules
+- A piece runs from west to east, or from south to north if it's upright. Left and right are as seen
+  along that way. Pieces aren't joined into longer lines.
+- A piece that two parcels agree on is a conflict if a third crosses or covers it. The two are still
+  neighbors.
+- Edges aren't cut where they cross, since that point may not be a whole number.
+- A gap is between different parcels. A narrow slit in one parcel's own outline is `unmatched`.
+- A sliver that closes to a point is a gap even if the tolerance is 0.
+- Ids are any 64-bit numbers. Retired ones aren't remembered, so a repeat of one isn't noticed.
+- Parcels are retired in order of their eastern ends, and then of their ids. Each list of ids is in
+  ascending order.
+- `stitch` skips blank lines and those that begin with `#`. It names each line that it can't read or
+  that's refused, goes on, and exits with 1. It exits with 2 for a bad argument, input or output.
