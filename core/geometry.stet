@@ -120,15 +120,7 @@ proof fn between_on_line(dx: Int, dy: Int, x: Int, y: Int) {
   if dx * y == dy * x and (dx != 0 or dy != 0) {
     // The point is the same fraction of the way along the line as it is along each axis.
     prove progress * dx == x * length and progress * dy == y * length
-    same_fraction(progress, length, x, dx)
-    same_fraction(progress, length, y, dy)
   }
-}
-
-proof fn same_fraction(a: Int, b: Int, c: Int, d: Int) {
-  require b > 0, a * d == c * b
-
-  claim if d == 0 { c == 0 } else { (0 <= a <= b) == (min(0, d) <= c <= max(0, d)) }
 }
 
 // Returns true if the point is on the segment, and isn't one of its ends.
