@@ -190,3 +190,13 @@ test "a refused parcel leaves no trace" {
 }
 
 test "an empty stream reports nothing" { expect stitch([]) == Report {} }
+
+test "an id can be used again once its parcel is retired, even beside the same road" {
+  var stitcher = start()
+  _ = stitcher.push(0, [rectangle(0, 0, 30, 3)])
+  _ = stitcher.push(1, [rectangle(0, 3, 5, 9)])
+  expect stitcher.push(1, [rectangle(20, 3, 25, 9)]) fails :duplicate_id
+  expect stitcher.push(2, [rectangle(10, 3, 15, 9)]).retired == [Retired { id: 1, neighbors: [0] }]
+  _ = stitcher.push(1, [rectangle(15, 3, 25, 9)])
+  expect stitcher.finish().neighbor_lists() == [[1, 2], [0, 2], [0, 1]]
+}

@@ -119,6 +119,7 @@ fn judge(line: Line, lots: [Lot], tolerance: Int) -> Verdict {
     verdict.kind = if verdict.others.is_empty() { "unmatched" } else { "gap" }
   }
 
+  verdict.others.dedup()
   verdict
 }
 
@@ -156,11 +157,13 @@ fn is_near(line: Line, spot: Spot, tolerance: Int) -> Bool {
   dx * dx + dy * dy <= (tolerance * steps).pow(2)
 }
 
-pub fn neighbors_of(id: Int, verdicts: [Verdict]) -> List<Int> {
+// A lot elsewhere may have the same id, if it's wholly to the east or the west of this one.
+pub fn Lot.neighbors(self, verdicts: [Verdict]) -> List<Int> {
+  (west, east) = (@west(), @east())
   var ids = Set<Int>()
-  for verdict in verdicts {
-    if verdict.left.has(id) { ids.extend(verdict.right) }
-    if verdict.right.has(id) { ids.extend(verdict.left) }
+  for verdict in verdicts.filter(verdict => west <= verdict.line.0.0 <= east) {
+    if verdict.left.has(@id) { ids.extend(verdict.right) }
+    if verdict.right.has(@id) { ids.extend(verdict.left) }
   }
 
   ids.keys().sorted()

@@ -5,8 +5,8 @@ import random { Rng }
 import ../stitcher { Stitcher }
 import ../core/geometry { Segment }
 import ../core/refusal { Corner }
-import ../core/report { Report }
-import ./model { Line, Lot, Spot, Verdict, judge_all, neighbors_of, zoom }
+import ../core/report { Report, Retired }
+import ./model { Line, Lot, Spot, Verdict, judge_all, zoom }
 
 const maps_per_seed = 4
 
@@ -59,10 +59,21 @@ fn random_map(edit rng: Rng) -> List<Lot> {
   lots.sorted_by(lot => lot.west())
 }
 
-// What the library said, in the model's terms.
-data Outcome { verdicts: List<Verdict> = [], neighbors: Map<Int, List<Int>> = Map() }
+// Sends some lots late, and gives some the id of another, which may or may not be retired by then.
+fn jumbled(edit rng: Rng, take lots: List<Lot>) -> List<Lot> {
+  for at in 1..lots.size {
+    if rng.chance(0.3) { lots[at].id = lots[rng.below(at)].id }
+    if rng.chance(0.2) { lots.swap(at, rng.below(at)) }
+  }
 
-fn Outcome.add(edit self, report: Report, scale: Int) {
+  lots
+}
+
+// What the library said, in the model's terms.
+data Outcome { accepted: List<Lot> = [], verdicts: List<Verdict> = [], retired: List<Retired> = [] }
+
+// The lots are those that were active before the call, of which `leaving` have to be retired now.
+fn Outcome.add(edit self, report: Report, scale: Int, active: [Lot], leaving: [Lot]) {
   first = @verdicts.size
   for each in report.boundaries {
     line = shrunk(each.piece, scale)
@@ -86,45 +97,64 @@ fn Outcome.add(edit self, report: Report, scale: Int) {
     })
   }
 
-  // No piece comes after its parcel's retirement, and no parcel is retired twice.
+  // No piece comes after its parcel's retirement.
   for verdict in @verdicts[first..] {
-    expect (verdict.left + verdict.right).all(id => not @neighbors.has(id))
+    expect (verdict.left + verdict.right).all(id => active.any(lot => lot.id == id))
   }
 
-  for parcel in report.retired {
-    expect not @neighbors.has(parcel.id)
-    @neighbors[parcel.id] = parcel.neighbors
-  }
+  expect report.retired.map(parcel => parcel.id) == in_retiring_order(leaving).map(lot => lot.id)
+  @retired.extend(report.retired)
 }
+
+fn in_retiring_order(lots: [Lot]) -> List<Lot> { lots.sorted_by(lot => (lot.east(), lot.id)) }
 
 fn shrunk(piece: Segment, scale: Int) -> Line {
   expect [piece.from.x, piece.from.y, piece.to.x, piece.to.y].all(number => number % scale == 0)
   ((piece.from.x / scale, piece.from.y / scale), (piece.to.x / scale, piece.to.y / scale))
 }
 
-// Pushes the lots at some scale, and checks which are refused and when each is retired.
+// Pushes the lots at some scale, and checks which are refused and why, and when each is retired.
 fn run(lots: [Lot], tolerance: Int, scale: Int) -> Outcome {
   var stitcher = Stitcher(tolerance * scale) else panic("a bad tolerance")
-  var outcome = Outcome {}, accepted = List<Lot>()
+  var outcome = Outcome {}, active = List<Lot>()
   for lot in lots {
+    front = outcome.accepted.last()?.west() else lot.west()
+    is_repeat = active.any(other => other.id == lot.id)
     rings = lot.rings.map(ring => ring.map(((x, y)) => Corner { x: x * scale, y: y * scale }))
-    report = stitcher.push(lot.id, rings) catch _ {
-      expect not lot.is_valid()
+    report = stitcher.push(lot.id, rings) catch refusal {
+      expect match refusal {
+        :out_of_order(x) => lot.west() < front and x == front * scale
+        :duplicate_id => is_repeat
+        :too_few_corners | :self_intersecting(_) => not lot.is_valid()
+        :out_of_range(_) => false
+      }
+
       continue
     }
 
-    expect lot.is_valid()
-    outcome.add(report, scale)
-    accepted.push(lot)
-    for earlier in accepted {
-      expect outcome.neighbors.has(earlier.id) == (earlier.east() + tolerance < lot.west())
-    }
-
-    expect stitcher.active_count() == accepted.size - outcome.neighbors.size
+    expect lot.is_valid() and lot.west() >= front and not is_repeat
+    leaving = active.filter(other => other.east() + tolerance < lot.west())
+    outcome.add(report, scale, active, leaving)
+    outcome.accepted.push(lot)
+    active.retain(other => not leaving.has(other))
+    active.push(lot)
+    expect stitcher.active_count() == active.size
   }
 
-  outcome.add(stitcher.finish(), scale)
+  outcome.add(stitcher.finish(), scale, active, leaving: active)
   outcome
+}
+
+fn compare_with_model(lots: [Lot], tolerance: Int) {
+  outcome = run(lots, tolerance, 1)
+  verdicts = judge_all(outcome.accepted, tolerance)
+  expect outcome.verdicts.sorted_by(verdict => verdict.line) == verdicts
+  expect outcome.retired == in_retiring_order(outcome.accepted)
+    .map(lot => Retired { id: lot.id, neighbors: lot.neighbors(verdicts) })
+
+  huge = run(lots, tolerance, 30_000_000_000_000_001)
+  expect huge.verdicts.sorted_by(verdict => verdict.line) == verdicts
+  expect huge.retired == outcome.retired
 }
 
 test "the library agrees with the model, on tiny coordinates and on huge ones" (seed: u64) {
@@ -132,14 +162,17 @@ test "the library agrees with the model, on tiny coordinates and on huge ones" (
   var rng = random.new(seed)
   for _ in 0..maps_per_seed {
     lots = random_map(edit rng)
-    valid = lots.filter(lot => lot.is_valid())
-    tolerance = rng.below(3)
-    verdicts = judge_all(valid, tolerance)
-    for scale in [1, 30_000_000_000_000_001] {
-      outcome = run(lots, tolerance, scale)
-      expect outcome.verdicts.sorted_by(verdict => verdict.line) == verdicts
-      expect outcome.neighbors == Map.of(valid, lot => (lot.id, neighbors_of(lot.id, verdicts)))
-    }
+    compare_with_model(lots, tolerance: rng.below(3))
+  }
+}
+
+test "it agrees with the model when parcels come late or repeat an id" (seed: u64) {
+  set_time_limit(120s)
+  var rng = random.new(seed)
+  for _ in 0..maps_per_seed {
+    lots = random_map(edit rng)
+    stream = jumbled(edit rng, lots)
+    compare_with_model(stream, tolerance: rng.below(3))
   }
 }
 
