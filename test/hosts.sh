@@ -35,5 +35,8 @@ cat $out/bad_lines.errors $out/bad_lines.txt | diff test/expected/bad_lines.txt 
 exits_with 2 $out/stitch -1 </dev/null 2>/dev/null
 exits_with 2 $out/stitch 0 <examples 2>/dev/null
 
+compile memory_test test/memory_test.cpp $out/runtime.o $sanitize
+$out/memory_test
+
 compile scale_test test/scale_test.cpp -O2
 $out/scale_test

@@ -1,0 +1,109 @@
+// Counts the bytes that the library holds, to show that nothing is kept for a retired parcel.
+#include <algorithm>
+#include <cstddef>
+#include <cstring>
+
+#include "check.hpp"
+
+using namespace parcels;
+
+static size_t held = 0, most_held = 0;
+
+struct alignas(std::max_align_t) Header {
+  size_t size;
+};
+
+static void *resize(void *block, size_t size) {
+  Header *header = block ? static_cast<Header *>(block) - 1 : nullptr;
+  held += size - (header ? header->size : 0);
+  most_held = std::max(most_held, held);
+  header = static_cast<Header *>(std::realloc(header, sizeof(Header) + size));
+  CHECK(header);
+  header->size = size;
+  return header + 1;
+}
+
+static void release(void *block) {
+  if (!block) return;
+  Header *header = static_cast<Header *>(block) - 1;
+  held -= header->size;
+  std::free(header);
+}
+
+static const stitcher_Allocator counting = {
+    [](size_t size) { return resize(nullptr, size); },
+    [](size_t size) { return std::memset(resize(nullptr, size), 0, size); },
+    resize,
+    release,
+};
+
+static bool is_refused(Stitcher &stitcher, int64_t id, const Ring &ring) {
+  try {
+    (void)stitcher.push(id, {ring});
+    return false;
+  } catch (const Refused &) {
+    return true;
+  }
+}
+
+// A column 100 wide that adjoins the last one, and has every kind of piece and of refusal.
+static void push_column(Stitcher &stitcher, int64_t column) {
+  int64_t x = 100 * column, id = 10 * column;
+  Ring comb = {{x + 100, 200}, {x, 200}};
+  for (int64_t tooth = 0; tooth <= 20; tooth++) comb.push_back({x + 5 * tooth, 250 + tooth % 2});
+
+  for (const auto &rings : std::vector<std::vector<Ring>>{
+           {rectangle(x, 0, x + 100, 100), rectangle(x + 10, 10, x + 20, 20)},
+           {rectangle(x, 101, x + 100, 200)},
+           {comb},
+           {rectangle(x + 10, 10, x + 20, 20)},
+           {rectangle(x + 30, 30, x + 40, 40)},
+           {rectangle(x + 50, 90, x + 60, 110)},
+           {rectangle(x + 70, -50, x + 80, 0)},
+       }) {
+    (void)stitcher.push(id++, rings);
+  }
+
+  CHECK(is_refused(stitcher, id, rectangle(x, 0, x + 1, 1)));
+  CHECK(is_refused(stitcher, id - 1, rectangle(x + 90, 0, x + 91, 1)));
+  CHECK(is_refused(stitcher, id, {{x + 90, 0}, {x + 94, 4}, {x + 94, 0}, {x + 90, 4}}));
+}
+
+// Every column is alike, so the whole stream may take no more than its first few columns did.
+static void test_long_stream(int64_t columns, bool is_enclosed) {
+  Stitcher stitcher(2);
+  if (is_enclosed) {
+    // This stays active throughout, and meets every parcel, though none comes near its edges.
+    (void)stitcher.push(-1, {rectangle(-1000, -1000, 100 * columns + 1000, 1000)});
+  }
+
+  most_held = held;
+  for (int64_t column = 0; column < 10; column++) push_column(stitcher, column);
+  size_t early = held, early_most = most_held;
+  for (int64_t column = 10; column < columns; column++) push_column(stitcher, column);
+  CHECK(early > 0 && held == early && most_held == early_most);
+
+  (void)stitcher.finish();
+  CHECK(held == 0);
+}
+
+// A road has to remember the lots beside it, but only until it's retired.
+static void test_road(int64_t lots) {
+  Stitcher stitcher(2);
+  (void)stitcher.push(0, {rectangle(0, 0, 10 * lots, 10)});
+  for (int64_t lot = 1; lot <= lots; lot++) {
+    (void)stitcher.push(lot, {rectangle(10 * lot - 10, 10, 10 * lot, 20)});
+  }
+  CHECK(held < size_t(lots) * 500);
+
+  (void)stitcher.push(-1, {rectangle(20 * lots, 0, 20 * lots + 1, 1)});
+  CHECK(held < 10'000);
+}
+
+int main() {
+  stitcher_use_allocator(&counting);
+  test_long_stream(5000, false);
+  test_long_stream(5000, true);
+  test_road(20'000);
+  CHECK(held == 0);
+}
