@@ -1,26 +1,23 @@
 // Runs large maps of awkward shapes through the built library, checks what comes back, and prints
-// how long each took. An argument multiplies the number of parcels in the two meshes.
+// how long each took, checks included. An argument multiplies the size of the two meshes.
 #include <algorithm>
 #include <chrono>
 #include <tuple>
 
 #include "check.hpp"
+#include "mesh.hpp"
 
 using namespace parcels;
-
-static uint64_t mix(uint64_t a, uint64_t b) {
-  uint64_t hash = (a ^ (a >> 29)) * 0x9e3779b97f4a7c15 + b;
-  hash = (hash ^ (hash >> 32)) * 0xd6e8feb86659fd93;
-  return hash ^ (hash >> 32);
-}
 
 // Keeps totals for one map, in place of its output.
 class Run {
  public:
   Run(const char *name, int64_t tolerance) : name_(name), stitcher_(tolerance) {}
 
-  void push(const std::vector<Ring> &rings) {
-    int64_t id = parcels++;
+  void push(const std::vector<Ring> &rings) { push(parcels, rings); }
+
+  void push(int64_t id, const std::vector<Ring> &rings) {
+    parcels++;
     for (const Ring &ring : rings) {
       for (size_t i = 0; i < ring.size(); i++) {
         balance_ += fingerprint(id, ring[i], ring[(i + 1) % ring.size()]);
@@ -39,6 +36,7 @@ class Run {
   }
 
   int64_t parcels = 0, most_active = 0, boundaries = 0, neighbors = 0, conflicts[4] = {};
+  const Mesh *mesh = nullptr;  // If there is one, it checks each piece.
 
  private:
   // An edge's fingerprint is the sum of its pieces', so one that's lost, repeated or moved shows.
@@ -55,11 +53,13 @@ class Run {
     };
     for (const Boundary &boundary : report.boundaries()) {
       boundaries++;
+      if (mesh) mesh->check(boundary);
       settle(boundary.left, boundary.piece);
       settle(boundary.right, boundary.piece);
     }
     for (const Conflict &conflict : report.conflicts()) {
       conflicts[conflict.kind]++;
+      if (mesh) mesh->check(conflict);
       for (int64_t id : ids(conflict.left)) settle(id, conflict.piece);
       for (int64_t id : ids(conflict.right)) settle(id, conflict.piece);
     }
@@ -83,30 +83,30 @@ static void check_clean(const Run &run, int64_t boundaries, int64_t neighbor_pai
   CHECK(run.conflicts[stitcher_ConflictKind_gap] == 0);
 }
 
-// A warped grid. If it's sloppy, each parcel has its own idea of where its corners are.
 static void test_mesh(int64_t columns, int64_t rows, bool is_sloppy) {
-  Run run(is_sloppy ? "sloppy mesh" : "clean mesh", 5);
+  Mesh mesh{columns, rows, is_sloppy};
+  Run run(is_sloppy ? "sloppy mesh" : "clean mesh", Mesh::tolerance);
+  run.mesh = &mesh;
   for (int64_t column = 0; column < columns; column++) {
-    std::vector<std::pair<int64_t, Ring>> strip;
+    std::vector<std::pair<int64_t, int64_t>> strip;
     for (int64_t row = 0; row < rows; row++) {
-      Ring ring = rectangle(column, row, column + 1, row + 1);
-      for (Corner &corner : ring) {
-        uint64_t warp = mix(corner.x, corner.y);
-        uint64_t slip = is_sloppy ? mix(warp, mix(column, row)) : 0;
-        corner = {corner.x * 1000 + int64_t(warp % 300 + slip % 3),
-                  corner.y * 1000 + int64_t(warp / 300 % 300 + slip / 3 % 3)};
-      }
-      strip.emplace_back(std::min(ring[0].x, ring[3].x), ring);
+      int64_t id = mesh.id_of(column, row);
+      Ring ring = mesh.ring(id);
+      strip.emplace_back(std::min(ring[0].x, ring[3].x), id);
     }
-    std::ranges::sort(strip, {}, [](const auto &entry) { return entry.first; });
-    for (const auto &entry : strip) run.push({entry.second});
+    std::ranges::sort(strip);
+    for (auto [west, id] : strip) run.push(id, {mesh.ring(id)});
   }
   run.finish();
 
   CHECK(run.most_active <= 2 * rows);
-  CHECK(run.conflicts[stitcher_ConflictKind_unmatched] == 2 * (columns + rows) || is_sloppy);
-  int64_t inner_edges = 2 * columns * rows - columns - rows;
-  if (!is_sloppy) check_clean(run, inner_edges, inner_edges);
+  if (is_sloppy) {
+    CHECK(run.boundaries > 0 && std::ranges::min(run.conflicts) > 0);
+  } else {
+    CHECK(run.conflicts[stitcher_ConflictKind_unmatched] == 2 * (columns + rows));
+    int64_t inner_edges = 2 * columns * rows - columns - rows;
+    check_clean(run, inner_edges, inner_edges);
+  }
 }
 
 // One diagonal edge, whose bounds take in every lot.
