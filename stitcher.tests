@@ -200,3 +200,17 @@ test "an id can be used again once its parcel is retired, even beside the same r
   _ = stitcher.push(1, [rectangle(15, 3, 25, 9)])
   expect stitcher.finish().neighbor_lists() == [[1, 2], [0, 2], [0, 1]]
 }
+
+test "a stepped boundary that has slipped is a gap, though no step is straight across from its twin" {
+  west = ring([0, 0, 1, 0, 1, 1, 2, 1, 2, 2, 3, 2, 3, 3, 0, 3])
+  east = ring([7, -7, 8, -7, 8, -6, 9, -6, 9, -5, 10, -5, 10, -4, 20, -4, 20, -20, 7, -20])
+  gaps = stitch([west, east], tolerance: 10).of_kind(:gap)
+  expect gaps.count(gap => gap.others == [2]) == 6 and gaps.count(gap => gap.others == [1]) >= 6
+  expect stitch([west, east], tolerance: 9).of_kind(:gap) == []
+}
+
+test "a piece of an edge that's been cut can face another edge at a slant" {
+  west = ring([0, 0, -4, 2, 2, 3, -9, 9, -9, 0])
+  report = stitch([west, ring([4, 2, 9, 2, 6, 5, 0, 4])], tolerance: 5)
+  expect report.pieces(:gap).has((segment(2, 3, 4, 2), [1]))
+}

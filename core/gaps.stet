@@ -8,12 +8,19 @@ import ./geometry { Distance, Point, Segment, Side }
 // A wedge is a sliver if it widens by no more than 1 in this many.
 const sliver_ratio = 10
 
-// Returns true if the two face each other across a narrow strip of open ground. That strip has to
-// be within the tolerance at both of its ends, or at one if it's a sliver. One end alone would
-// make a gap of every notch where two parcels part at a corner.
+// Returns true if the two face each other across a narrow strip of open ground.
 pub fn is_gap_between(piece: Segment, edge: Segment, tolerance: Distance) -> Bool {
-  if not piece.is_opposed_to(edge) or not piece.is_alongside(edge) { return false }
+  if not piece.is_opposed_to(edge) { return false }
+  if piece.is_alongside(edge) {
+    is_gap_straight_across(piece, edge, tolerance)
+  } else {
+    is_gap_at_a_slant(piece, edge, tolerance)
+  }
+}
 
+// The strip has to be within the tolerance at both of its ends, or at one if it's a sliver. One end
+// alone would make a gap of every notch where two parcels part at a corner.
+fn is_gap_straight_across(piece: Segment, edge: Segment, tolerance: Distance) -> Bool {
   start = if piece.progress(edge.to) >= 0 {
     End { corner: edge.to, across: piece }
   } else {
@@ -26,7 +33,7 @@ pub fn is_gap_between(piece: Segment, edge: Segment, tolerance: Distance) -> Boo
     End { corner: piece.to, across: edge }
   }
 
-  if (start.side(), end.side()) is (:left, _) | (_, :left) | (:on, :on) { return false }
+  if not is_open_between(start, end) { return false }
 
   (a, b) = (piece.direction(), edge.direction())
   if sliver_ratio * a.cross(b).abs() <= a.dot(b).abs() {
@@ -34,6 +41,24 @@ pub fn is_gap_between(piece: Segment, edge: Segment, tolerance: Distance) -> Boo
   } else {
     start.is_within(tolerance) and end.is_within(tolerance)
   }
+}
+
+// When a jagged boundary slips, a piece that's shorter than the slip has nothing straight across
+// from it. It's a gap if each is in front of the other, and all of the piece is within the
+// tolerance.
+fn is_gap_at_a_slant(piece: Segment, edge: Segment, tolerance: Distance) -> Bool {
+  (start, end) = (End { corner: piece.from, across: edge }, End { corner: piece.to, across: edge })
+  is_open_between(start, end)
+    and is_open_between(
+      End { corner: edge.to, across: piece },
+      End { corner: edge.from, across: piece },
+    )
+    and start.is_within(tolerance)
+    and end.is_within(tolerance)
+}
+
+fn is_open_between(start: End, end: End) -> Bool {
+  (start.side(), end.side()) is not (:left, _) | (_, :left) | (:on, :on)
 }
 
 // An end of the strip between two segments, where one of them has a corner.
@@ -79,7 +104,7 @@ pub fn may_meet(a: Segment, b: Segment, tolerance: Distance) -> Bool {
 
 // Returns true only if the segment is all on one side of the line, and out of reach of it.
 fn is_clear_of(line: Segment, segment: Segment, reach: Distance) -> Bool {
-  margin = i128(reach) * line.from.steps_to(line.to)  // That's no less than reach * length.
+  margin = line.margin(reach)
   (first, second) = (line.offset(segment.from), line.offset(segment.to))
   min(first, second) > margin or max(first, second) < -margin
 }

@@ -31,6 +31,17 @@ test "a sliver is a gap, but a notch is one only if all of it is narrow" {
   expect not is_gap_between(wall, segment(10, 100, 3, 0), 2)
 }
 
+test "a short piece may face an edge at a slant, if all of it is within the tolerance" {
+  step = segment(0, 0, 0, 1)
+  expect is_gap_between(step, segment(3, 5, 3, 4), 5)
+    and is_gap_between(step, segment(3, -3, 3, -9), 5)
+  expect not is_gap_between(step, segment(3, 6, 3, 5), 5)
+  expect not is_gap_between(step, segment(-3, 5, -3, 4), 5)
+  expect not is_gap_between(step, segment(3, 4, 3, 5), 5)
+  expect not is_gap_between(step, segment(0, 3, 0, 2), 5)
+  expect not is_gap_between(step, segment(-1, 3, 1, 1), 5)
+}
+
 test "the quick test passes over an edge that's only within a diagonal's bounds" {
   diagonal = segment(0, 0, 1000, 1000)
   expect not may_meet(diagonal, segment(900, 20, 900, 10), 5)

@@ -91,6 +91,10 @@ pub fn Segment.offset(self, point: Point) -> i128 {
 // Returns how far along the line the point is, times the segment's length.
 pub fn Segment.progress(self, point: Point) -> i128 { @direction().dot(@from.vector_to(point)) }
 
+// Returns a limit on how much an offset or a progress can change within the distance. It's no less
+// than the distance times the segment's length.
+pub fn Segment.margin(self, distance: Distance) -> i128 { i128(distance) * @from.steps_to(@to) }
+
 pub fn Segment.side_of(self, point: Point) -> Side {
   offset = @offset(point)
   if offset > 0 { :left } else if offset < 0 { :right } else { :on }

@@ -32,12 +32,15 @@ pub fn Walk.follow_edge(edit self, edge: Segment, edit contacts: [Contact], edit
     return @follow_piece(edge, contacts, edit report)
   }
 
-  // A road's edge can have thousands of contacts, so each piece only gets those beside it.
+  // A road's edge can have thousands of contacts, so each piece only gets those that are beside
+  // it, or within the tolerance of being so.
+  margin = edge.margin(@tolerance)
   contacts.sort_by(contact => contact.span(edge).0)
   var nearby = List<Contact>(), next = 0
   for piece in cut(edge, contacts.map(contact => contact.segment.from)) {
-    nearby.retain(contact => contact.span(edge).1 >= edge.progress(piece.from))
-    while next < contacts.size and contacts[next].span(edge).0 <= edge.progress(piece.to) {
+    (low, high) = (edge.progress(piece.from) - margin, edge.progress(piece.to) + margin)
+    nearby.retain(contact => contact.span(edge).1 >= low)
+    while next < contacts.size and contacts[next].span(edge).0 <= high {
       nearby.push(contacts[next])
       next += 1
     }

@@ -18,7 +18,7 @@ pub fn Lot.east(self) -> Int {
   @corners().map(spot => spot.0).max() else panic("no corners")
 }
 
-fn Lot.edges(self) -> List<Line> { @rings.flat_map(ring => ring_edges(ring)) }
+pub fn Lot.edges(self) -> List<Line> { @rings.flat_map(ring => ring_edges(ring)) }
 
 fn ring_edges(ring: [Spot]) -> List<Line> {
   List.filled_by(ring.size, at => (ring[at], ring[(at + 1) % ring.size])).filter(((a, b)) => a != b)
@@ -38,8 +38,8 @@ fn is_on(line: Line, spot: Spot) -> Bool {
   turn(line, spot) == 0 and min(line.0, line.1) <= spot <= max(line.0, line.1)
 }
 
-fn is_crossing(a: Line, b: Line) -> Bool {
-  turn(a, b.0) * turn(a, b.1) < 0 and turn(b, a.0) * turn(b, a.1) < 0
+pub fn is_crossing(a: Line, b: Line) -> Bool {
+  turn(a, b.0).sign() * turn(a, b.1).sign() < 0 and turn(b, a.0).sign() * turn(b, a.1).sign() < 0
 }
 
 // Returns the pieces, each of which runs the way that the edge does.
@@ -65,7 +65,7 @@ pub fn Lot.covers(self, spot: Spot) -> Bool {
 }
 
 // Tries a spot that's just to the left of the line's middle.
-fn Lot.is_left_of(self, line: Line) -> Bool {
+pub fn Lot.is_left_of(self, line: Line) -> Bool {
   ((ax, ay), (bx, by)) = line
   @covers(((ax + bx) * zoom / 2 - (by - ay), (ay + by) * zoom / 2 + (bx - ax)))
 }
@@ -132,7 +132,13 @@ fn Lot.faces(self, piece: Line, tolerance: Int) -> Bool {
 // Both have their lots on their left.
 fn is_gap(piece: Line, edge: Line, tolerance: Int) -> Bool {
   (near, far, length) = (along(piece, edge.1), along(piece, edge.0), along(piece, piece.1))
-  if max(near, 0) >= min(far, length) { return false }
+  if near >= far { return false }
+  if far <= 0 or near >= length {
+    return is_in_front(piece, edge)
+      and is_in_front(edge, piece)
+      and is_near(edge, piece.0, tolerance)
+      and is_near(edge, piece.1, tolerance)
+  }
 
   ends = [
     if near < 0 { (edge, piece.0) } else { (piece, edge.1) },
@@ -147,7 +153,12 @@ fn is_gap(piece: Line, edge: Line, tolerance: Int) -> Bool {
   is_open and narrow_ends >= if is_sliver { 1 } else { 2 }
 }
 
-fn is_near(line: Line, spot: Spot, tolerance: Int) -> Bool {
+fn is_in_front(line: Line, other: Line) -> Bool {
+  turns = [turn(line, other.0), turn(line, other.1)]
+  turns.all(each => each <= 0) and turns.sum() < 0
+}
+
+pub fn is_near(line: Line, spot: Spot, tolerance: Int) -> Bool {
   // The nearest spot on the line is step/steps of the way along it.
   ((ax, ay), (bx, by)) = line
   steps = along(line, line.1)

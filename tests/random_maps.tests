@@ -38,7 +38,7 @@ fn skyline(edit rng: Rng, x: Int, y: Int) -> List<Spot> {
 }
 
 // Returns the lots in the order to push them. Some aren't valid.
-fn random_map(edit rng: Rng) -> List<Lot> {
+pub fn random_map(edit rng: Rng) -> List<Lot> {
   (spread, shear) = (rng.between(2, 12), rng.between(-1, 1))
   var lots = List<Lot>()
   for number in 0..rng.between(2, 9) {
@@ -70,7 +70,11 @@ fn jumbled(edit rng: Rng, take lots: List<Lot>) -> List<Lot> {
 }
 
 // What the library said, in the model's terms.
-data Outcome { accepted: List<Lot> = [], verdicts: List<Verdict> = [], retired: List<Retired> = [] }
+pub data Outcome {
+  accepted: List<Lot> = [],
+  verdicts: List<Verdict> = [],
+  retired: List<Retired> = [],
+}
 
 // The lots are those that were active before the call, of which `leaving` have to be retired now.
 fn Outcome.add(edit self, report: Report, scale: Int, active: [Lot], leaving: [Lot]) {
@@ -114,7 +118,7 @@ fn shrunk(piece: Segment, scale: Int) -> Line {
 }
 
 // Pushes the lots at some scale, and checks which are refused and why, and when each is retired.
-fn run(lots: [Lot], tolerance: Int, scale: Int) -> Outcome {
+pub fn run(lots: [Lot], tolerance: Int, scale: Int) -> Outcome {
   var stitcher = Stitcher(tolerance * scale) else panic("a bad tolerance")
   var outcome = Outcome {}, active = List<Lot>()
   for lot in lots {
@@ -162,7 +166,7 @@ test "the library agrees with the model, on tiny coordinates and on huge ones" (
   var rng = random.new(seed)
   for _ in 0..maps_per_seed {
     lots = random_map(edit rng)
-    compare_with_model(lots, tolerance: rng.below(3))
+    compare_with_model(lots, tolerance: rng.below(5))
   }
 }
 

@@ -1,0 +1,180 @@
+// Asks the land itself where the gaps are. These tests find open ground by trying spots, and know
+// nothing of how the library or the model measures the strip between two edges.
+
+import random { Rng }
+import ./model { Line, Lot, Spot, Verdict, is_crossing, is_near, zoom }
+import ./random_maps { random_map, run }
+
+fn plus(a: Spot, b: Spot) -> Spot { (a.0 + b.0, a.1 + b.1) }
+fn times(spot: Spot, factor: Int) -> Spot { (spot.0 * factor, spot.1 * factor) }
+fn zoomed(line: Line) -> Line { (times(line.0, zoom), times(line.1, zoom)) }
+
+fn stitch(lots: [Lot], tolerance: Int) -> List<Verdict> {
+  outcome = run(lots.sorted_by(lot => lot.west()), tolerance, 1)
+  expect outcome.accepted.size == lots.size
+  outcome.verdicts
+}
+
+// Returns true if the caller is told of trouble between the two parcels.
+fn names_both(verdict: Verdict, first: Int, second: Int) -> Bool {
+  owners = verdict.left + verdict.right
+  (owners.has(first) and verdict.others.has(second))
+    or (owners.has(second) and verdict.others.has(first))
+}
+
+// Returns a jagged line from south to north, whose steps may be much shorter than the tolerance.
+fn random_tear(edit rng: Rng) -> List<Spot> {
+  (max_step, is_staircase) = (rng.between(1, 6), rng.chance(0.5))
+  var tear: List<Spot> = [(0, 0)], (x, y) = (0, 0)
+  while y < 16 {
+    y += rng.between(1, max_step)
+    if is_staircase { tear.push((x, y)) }
+    x = (x + rng.between(if is_staircase { 0 } else { -max_step }, max_step)).clamp(-16, 16)
+    tear.push((x, y))
+  }
+
+  tear.push((x, y + 1))
+  tear
+}
+
+// Returns the lot that lies between the tear and the given x.
+fn beside(tear: [Spot], x: Int, id: Int) -> Lot {
+  Lot { id, rings: [tear + [(x, tear[tear.size - 1].1), (x, tear[0].1)]] }
+}
+
+// The spot is in units of 1/zoom, and is on no line between two nearby corners.
+fn spot_near(edit rng: Rng, corners: [Spot]) -> Spot {
+  corner = plus(corners[rng.below(corners.size)], (rng.between(-3, 3), rng.between(-3, 3)))
+  plus(times(corner, zoom), (31_416, 27_183))
+}
+
+fn is_near_any(spot: Spot, reports: [Verdict], tolerance: Int) -> Bool {
+  corner = (spot.0.floor_div(zoom), spot.1.floor_div(zoom))
+  reports.any(report => is_near(report.line, corner, tolerance))
+}
+
+test "if a parcel slips by no more than the tolerance, the ground that opens is a gap" (seed: u64) {
+  set_time_limit(120s)
+  var rng = random.new(seed)
+  (tear, tolerance) = (random_tear(edit rng), rng.between(1, 6))
+  var slip = (rng.between(-1, tolerance), rng.between(-tolerance, tolerance))
+  while slip.0.pow(2) + slip.1.pow(2) > tolerance.pow(2) { slip.1 -= slip.1.sign() }
+
+  (west, east) = (beside(tear, -40, id: 1), beside(tear.map(spot => plus(spot, slip)), 40, id: 2))
+  reports = stitch([west, east], tolerance).filter(verdict => names_both(verdict, 1, 2))
+  for _ in 0..100 {
+    spot = spot_near(edit rng, tear)
+    (behind, ahead) = (plus(spot, times(slip, -zoom)), plus(spot, times(slip, zoom)))
+    if west.covers(spot) or east.covers(spot) { continue }
+    if not west.covers(behind) or not east.covers(ahead) { continue }
+
+    expect is_near_any(spot, reports, tolerance)
+
+    // Each bank is reported too, unless the way to it is blocked by a bend in the other one.
+    for (way, other) in [((spot, behind), east), ((spot, ahead), west)] {
+      expect reports.any(report => is_crossing(way, zoomed(report.line)))
+        or other.edges().any(edge => is_crossing(way, zoomed(edge)))
+    }
+  }
+}
+
+test "if a boundary is surveyed twice, all the open ground between is near a report" (seed: u64) {
+  set_time_limit(120s)
+  var rng = random.new(seed)
+  (tear, error) = (random_tear(edit rng).map(spot => times(spot, 2)), rng.between(1, 3))
+
+  // The surveys agree on both ends, since a notch in the rim of the map isn't between the parcels.
+  var copied = copy tear
+  for edit spot in copied[1..tear.size - 1] {
+    spot = plus(spot, (rng.between(-error, error), rng.between(-error, error)))
+  }
+
+  (west, east) = (beside(tear, -40, id: 1), beside(copied, 40, id: 2))
+  if not east.is_valid() { return }
+
+  tolerance = (3 * error).ceil_div(2)
+  reports = stitch([west, east], tolerance).filter(verdict => names_both(verdict, 1, 2))
+  for _ in 0..100 {
+    spot = spot_near(edit rng, tear)
+    if spot.1 < 0 or spot.1 > tear[tear.size - 1].1 * zoom { continue }
+    if west.covers(spot) or east.covers(spot) { continue }
+
+    expect is_near_any(spot, reports, tolerance)
+  }
+}
+
+// Two edges that come near each other do so at an end of one of them.
+fn comes_within(lot: Lot, line: Line, tolerance: Int) -> Bool {
+  lot.edges().any(edge => {
+    [(line, edge.0), (line, edge.1), (edge, line.0), (edge, line.1)].any(
+      ((from, to)) => is_near(from, to, tolerance)
+    )
+  })
+}
+
+test "a gap has open ground beside it, and each parcel that it names is within reach" (seed: u64) {
+  set_time_limit(120s)
+  var rng = random.new(seed)
+  (lots, tolerance) = (random_map(edit rng).filter(lot => lot.is_valid()), rng.below(5))
+  for gap in stitch(lots, tolerance).filter(verdict => verdict.kind == "gap") {
+    open_side = if gap.left.is_empty() { gap.line } else { (gap.line.1, gap.line.0) }
+    expect not lots.any(lot => lot.is_left_of(open_side))
+    expect lots.count(lot => gap.others.has(lot.id) and comes_within(lot, gap.line, tolerance))
+      == gap.others.size
+  }
+}
+
+// The map is a grid of cells, turned so that no edge is level or upright. Each cell is 5 wide.
+const grid_size = 8
+
+fn turned(column: Int, row: Int) -> Spot { (4 * column - 3 * row, 3 * column + 4 * row) }
+
+data Block { id: Int, west: Int, south: Int, east: Int, north: Int }
+
+fn Block.lot(self) -> Lot {
+  corners = [(@west, @south), (@east, @south), (@east, @north), (@west, @north)]
+  Lot { id: @id, rings: [corners.map(((column, row)) => turned(column, row))] }
+}
+
+fn random_blocks(edit rng: Rng) -> List<Block> {
+  var blocks = List<Block>()
+  for id in 0..16 {
+    (west, south) = (rng.below(grid_size), rng.below(grid_size))
+    (east, north) = (west + rng.between(1, 4), south + rng.between(1, 4))
+    if blocks.all(other => {
+      east <= other.west or other.east <= west or north <= other.south or other.north <= south
+    }) {
+      blocks.push(Block { id, west, south, east, north })
+    }
+  }
+
+  blocks
+}
+
+fn owner_of(cell: Spot, blocks: [Block]) -> Int? {
+  blocks.first_where(
+    each => each.west <= cell.0 < each.east and each.south <= cell.1 < each.north
+  )?.id
+}
+
+// The result is in units of 1/zoom.
+fn middle_of(cell: Spot) -> Spot { times(turned(2 * cell.0 + 1, 2 * cell.1 + 1), zoom / 2) }
+
+test "a walk over open cells that soon reaches another parcel set out from a gap" (seed: u64) {
+  set_time_limit(120s)
+  var rng = random.new(seed)
+  (blocks, reach) = (random_blocks(edit rng), rng.between(1, 3))
+  gaps = stitch(blocks.map(block => block.lot()), 5 * reach).filter(each => each.kind == "gap")
+  for index in 0..grid_size * grid_size {
+    start = (index / grid_size, index % grid_size)
+    owner = owner_of(start, blocks) else continue
+    for step in [(1, 0), (0, 1), (-1, 0), (0, -1)] {
+      ahead = List.filled_by(reach + 1, at => owner_of(plus(start, times(step, at + 1)), blocks))
+      if ahead[0] is not none { continue }
+
+      other = ahead.filter_map(id => id).first() else continue
+      way = (middle_of(start), middle_of(plus(start, step)))
+      expect gaps.any(gap => names_both(gap, owner, other) and is_crossing(way, zoomed(gap.line)))
+    }
+  }
+}
