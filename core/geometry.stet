@@ -13,6 +13,8 @@ pub data Point { x: Coordinate, y: Coordinate }
 
 // Orders points from west to east, and then from south to north.
 pub fn Point.is_before(self, other: Point) -> Bool {
+  claim result == ((@x, @y) < (other.x, other.y))
+
   @x < other.x or (@x == other.x and @y < other.y)
 }
 
@@ -21,6 +23,10 @@ pub fn Point.steps_to(self, other: Point) -> Int {
   claim result == max(@x, other.x) - min(@x, other.x) + max(@y, other.y) - min(@y, other.y)
 
   (other.x - @x).abs() + (other.y - @y).abs()
+}
+
+pub spec fn Point.squared_distance(self, other: Point) -> Int {
+  (other.x - @x) * (other.x - @x) + (other.y - @y) * (other.y - @y)
 }
 
 pub data Vector { x: Difference, y: Difference }
@@ -62,7 +68,12 @@ pub type Side = left | on | right
 pub data Segment { from: Point, to: Point }
 
 pub fn Segment.direction(self) -> Vector { @from.vector_to(@to) }
-pub fn Segment.length_squared(self) -> i128 { @direction().dot(@direction()) }
+
+pub fn Segment.length_squared(self) -> i128 {
+  claim result == @from.squared_distance(@to)
+
+  @direction().dot(@direction())
+}
 
 pub fn Segment.reversed(self) -> Segment {
   claim result.from == @to and result.to == @from
@@ -89,7 +100,13 @@ pub fn Segment.offset(self, point: Point) -> i128 {
 }
 
 // Returns how far along the line the point is, times the segment's length.
-pub fn Segment.progress(self, point: Point) -> i128 { @direction().dot(@from.vector_to(point)) }
+pub fn Segment.progress(self, point: Point) -> i128 {
+  // That's the law of cosines.
+  claim 2 * result
+    == @from.squared_distance(@to) + @from.squared_distance(point) - @to.squared_distance(point)
+
+  @direction().dot(@from.vector_to(point))
+}
 
 // Returns a limit on how much an offset or a progress can change within the distance. It's no less
 // than the distance times the segment's length.
@@ -129,6 +146,12 @@ proof fn between_on_line(dx: Int, dy: Int, x: Int, y: Int) {
 
 // Returns true if the point is on the segment, and isn't one of its ends.
 pub fn Segment.is_cut_by(self, point: Point) -> Bool {
+  // It's on the line, with one end before it and the other after it.
+  claim result
+    == (@offset(point) == 0
+      and ((@from.is_before(point) and point.is_before(@to))
+        or (@to.is_before(point) and point.is_before(@from))))
+
   point != @from and point != @to and @holds(point)
 }
 
@@ -148,6 +171,14 @@ pub fn Segment.shares_stretch_with(self, other: Segment) -> Bool {
 
 // Returns true if the two directions are more than a right angle apart.
 pub fn Segment.is_opposed_to(self, other: Segment) -> Bool {
+  // The other leads backward along this line.
+  claim result == (@progress(other.to) < @progress(other.from))
+
+  // If this is a stretch of the other, just one of the two runs from west to east.
+  claim if @from != @to and other.holds(@from) and other.holds(@to) {
+    result == (@from.is_before(@to) != other.from.is_before(other.to))
+  }
+
   @direction().dot(other.direction()) < 0
 }
 
