@@ -4,12 +4,15 @@ must only panic explicitly
 
 import big { Nat }
 import ./geometry { Distance, Point, Segment, Side }
+import ./reach { are_near, come_within }
 
 // A wedge is a sliver if it widens by no more than 1 in this many.
 const sliver_ratio = 10
 
 // Returns true if the two face each other across a narrow strip of open ground.
 pub fn is_gap_between(piece: Segment, edge: Segment, tolerance: Distance) -> Bool {
+  claim if result { are_near(piece, edge, tolerance) }
+
   if not piece.is_opposed_to(edge) { return false }
   if piece.is_alongside(edge) {
     is_gap_straight_across(piece, edge, tolerance)
@@ -21,6 +24,8 @@ pub fn is_gap_between(piece: Segment, edge: Segment, tolerance: Distance) -> Boo
 // The strip has to be within the tolerance at both of its ends, or at one if it's a sliver. One end
 // alone would make a gap of every notch where two parcels part at a corner.
 fn is_gap_straight_across(piece: Segment, edge: Segment, tolerance: Distance) -> Bool {
+  claim if result { come_within(piece, edge, tolerance) }
+
   start = if piece.progress(edge.to) >= 0 {
     End { corner: edge.to, across: piece }
   } else {
@@ -35,6 +40,7 @@ fn is_gap_straight_across(piece: Segment, edge: Segment, tolerance: Distance) ->
 
   if not is_open_between(start, end) { return false }
 
+  proof reach.corners_are_within(piece, edge, tolerance)
   (a, b) = (piece.direction(), edge.direction())
   if sliver_ratio * a.cross(b).abs() <= a.dot(b).abs() {
     start.is_within(tolerance) or end.is_within(tolerance)
@@ -47,6 +53,9 @@ fn is_gap_straight_across(piece: Segment, edge: Segment, tolerance: Distance) ->
 // from it. It's a gap if each is in front of the other, and all of the piece is within the
 // tolerance.
 fn is_gap_at_a_slant(piece: Segment, edge: Segment, tolerance: Distance) -> Bool {
+  claim if result { come_within(piece, edge, tolerance) }
+
+  proof reach.corners_are_within(piece, edge, tolerance)
   (start, end) = (End { corner: piece.from, across: edge }, End { corner: piece.to, across: edge })
   is_open_between(start, end)
     and is_open_between(
@@ -67,6 +76,8 @@ data End { corner: Point, across: Segment }
 fn End.side(self) -> Side { @across.side_of(@corner) }
 
 fn End.is_within(self, distance: Distance) -> Bool {
+  claim result == reach.is_within(@corner, @across, distance)
+
   limit = i128(distance) * distance
   length_squared = @across.length_squared()
   progress = @across.progress(@corner)
@@ -89,6 +100,7 @@ fn End.is_within(self, distance: Distance) -> Bool {
 
 fn wide(number: i128) -> Nat {
   require number >= 0
+  claim result.value() == number
 
   Nat.from_limbs([u64.wrap(number), u64(number >> 64)])
 }
@@ -96,15 +108,22 @@ fn wide(number: i128) -> Nat {
 // A quick test, which is true of any two edges that touch or have a gap between them, and of few
 // others. Their bounds aren't enough, since a long diagonal edge's take in whole districts.
 pub fn may_meet(a: Segment, b: Segment, tolerance: Distance) -> Bool {
-  reach = if a.is_opposed_to(b) { tolerance } else { 0 }
-  a.bounds().grown(reach).touches(b.bounds())
-    and not is_clear_of(a, b, reach)
-    and not is_clear_of(b, a, reach)
+  claim if are_near(a, b, tolerance) { result }
+
+  distance = if a.is_opposed_to(b) { tolerance } else { 0 }
+  proof reach.bounds_are_within(a, b, distance)
+  proof reach.within_is_mutual(a, b, distance)
+  a.bounds().grown(distance).touches(b.bounds())
+    and not is_clear_of(a, b, distance)
+    and not is_clear_of(b, a, distance)
 }
 
 // Returns true only if the segment is all on one side of the line, and out of reach of it.
-fn is_clear_of(line: Segment, segment: Segment, reach: Distance) -> Bool {
-  margin = line.margin(reach)
+fn is_clear_of(line: Segment, segment: Segment, distance: Distance) -> Bool {
+  claim if result { not come_within(line, segment, distance) }
+
+  proof reach.offsets_are_within(line, segment, distance)
+  margin = line.margin(distance)
   (first, second) = (line.offset(segment.from), line.offset(segment.to))
   min(first, second) > margin or max(first, second) < -margin
 }
