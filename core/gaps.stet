@@ -1,5 +1,7 @@
 // Decides whether two edges are suspiciously close. Each has its own parcel on its left.
 
+part proofs/gaps
+
 must only panic explicitly
 
 import big { Nat }
@@ -13,6 +15,9 @@ const sliver_ratio = 10
 pub fn is_gap_between(piece: Segment, edge: Segment, tolerance: Distance) -> Bool {
   claim if result { are_near(piece, edge, tolerance) }
 
+  // Ground of an even width is always a gap, if it's no wider than the tolerance.
+  claim if is_even_strip(piece, edge, tolerance) { result }
+
   if not piece.is_opposed_to(edge) { return false }
   if piece.is_alongside(edge) {
     is_gap_straight_across(piece, edge, tolerance)
@@ -21,11 +26,22 @@ pub fn is_gap_between(piece: Segment, edge: Segment, tolerance: Distance) -> Boo
   }
 }
 
+// The edge runs back along the piece's open side, parallel to it and within the tolerance.
+spec fn is_even_strip(piece: Segment, edge: Segment, tolerance: Distance) -> Bool {
+  width = -piece.offset(edge.from)
+  piece.offset(edge.to) == -width
+    and width > 0
+    and width * width <= tolerance * tolerance * piece.length_squared()
+    and max(piece.progress(edge.to), 0) < min(piece.progress(edge.from), piece.length_squared())
+}
+
 // The strip has to be within the tolerance at both of its ends, or at one if it's a sliver. One end
 // alone would make a gap of every notch where two parcels part at a corner.
 fn is_gap_straight_across(piece: Segment, edge: Segment, tolerance: Distance) -> Bool {
   claim if result { come_within(piece, edge, tolerance) }
+  claim if is_even_strip(piece, edge, tolerance) { result }
 
+  proof strip_is_even_from_both_sides(piece, edge, tolerance)
   start = if piece.progress(edge.to) >= 0 {
     End { corner: edge.to, across: piece }
   } else {
