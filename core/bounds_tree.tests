@@ -8,7 +8,7 @@ test "a search finds what a scan of the whole list finds" (seed: u32, count: u8)
   for _ in 0..10 {
     area = random_bounds(edit rng)
     var found = List<Int>(), expected = List<Int>()
-    tree.each_touching(area, index => found.push(index))
+    for index in tree.touching(area) { found.push(index) }
     for index, bounds in rectangles {
       if bounds.touches(area) { expected.push(index) }
     }

@@ -1,6 +1,6 @@
 // Checks a parcel's rings, and turns them into edges that all have the parcel on their left.
 
-import ./bounds_tree { BoundsTree }
+import ./bounds_tree { BoundsTree, Search }
 import ./cutting { cut }
 import ./geometry { Bounds, Coordinate, Point, Segment }
 import ./refusal { Corner, Refusal }
@@ -93,30 +93,29 @@ fn Outline.oriented_ring(self, start: Size, end: Size) -> List<Segment> fails Re
 // Returns the points where another part of the outline touches an edge, apart from at its far end.
 fn Outline.touches_on(self, index: Size) -> List<Point> fails Refusal {
   edge = @edges[index].segment
-  var touches = List<Point>(), is_flawed = false
-  @each_edge_in(edge.bounds(), other_index => {
-    if other_index == index { return }
+  var touches = List<Point>()
+  for other_index in @edges_in(edge.bounds()) {
+    if other_index == index { continue }
 
     other = @edges[other_index].segment
-    if edge.crosses(other) or edge.shares_stretch_with(other) { is_flawed = true }
+    if edge.crosses(other) or edge.shares_stretch_with(other) { fail :self_intersecting(edge) }
 
     if other.from != edge.to and edge.holds(other.from) { touches.push(other.from) }
     if other.is_cut_by(edge.from) { touches.push(edge.from) }
-  })
+  }
 
-  if is_flawed { fail :self_intersecting(edge) }
   touches
 }
 
 // The piece is part of this outline, and nothing touches it between its ends.
 fn Outline.is_inside_on_left(self, piece: Segment) -> Bool {
   var is_inside_if_nudged = @covers_if_nudged(piece.from)
-  @each_edge_in(piece.bounds(), index => {
+  for index in @edges_in(piece.bounds()) {
     edge = @edges[index].segment
     if edge.holds(piece.from) and piece.crosses_if_nudged(edge) {
       is_inside_if_nudged = not is_inside_if_nudged
     }
-  })
+  }
 
   is_inside_if_nudged == piece.is_nudge_leftward()
 }
@@ -129,9 +128,9 @@ pub fn Outline.covers_if_nudged(self, point: Point) -> Bool {
 
   ray = Segment { from: point, to: nearest_exit(@bounds, point) }
   var is_inside = false
-  @each_edge_in(ray.bounds(), index => {
+  for index in @edges_in(ray.bounds()) {
     if ray.crosses_if_nudged(@edges[index].segment) { is_inside = not is_inside }
-  })
+  }
 
   is_inside
 }
@@ -152,7 +151,5 @@ fn nearest_exit(bounds: Bounds, point: Point) -> Point {
   exit
 }
 
-// Calls `visit` with the index of each edge whose bounds touch the area.
-pub fn Outline.each_edge_in(self, area: Bounds, visit: fn(Size)) {
-  @tree.each_touching(area, visit)
-}
+// Yields the index of each edge whose bounds touch the area.
+pub fn Outline.edges_in(self, area: Bounds) -> Search { @tree.touching(area) }

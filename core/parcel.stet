@@ -26,11 +26,11 @@ pub fn Parcel.meet(edit self, edit other: Parcel, tolerance: Distance) {
   @note_rings_inside(other)
   other.note_rings_inside(self)
 
-  @outline.each_edge_in(other.outline.bounds.grown(tolerance), own_edge => {
+  for own_edge in @outline.edges_in(other.outline.bounds.grown(tolerance)) {
     ours = @outline.edges[own_edge].segment
-    other.outline.each_edge_in(ours.bounds().grown(tolerance), other_edge => {
+    for other_edge in other.outline.edges_in(ours.bounds().grown(tolerance)) {
       theirs = other.outline.edges[other_edge].segment
-      if not may_meet(ours, theirs, tolerance) { return }
+      if not may_meet(ours, theirs, tolerance) { continue }
 
       @contacts.push(Contact { own_edge, parcel: other.id, segment: theirs, is_retired: false })
       other.contacts.push(Contact {
@@ -39,17 +39,17 @@ pub fn Parcel.meet(edit self, edit other: Parcel, tolerance: Distance) {
         segment: ours,
         is_retired: true,
       })
-    })
-  })
+    }
+  }
 }
 
 fn Parcel.note_rings_inside(edit self, other: Parcel) {
-  @outline.each_edge_in(other.outline.bounds, own_edge => {
+  for own_edge in @outline.edges_in(other.outline.bounds) {
     edge = @outline.edges[own_edge]
     if edge.starts_ring and other.outline.covers_if_nudged(edge.segment.from) {
       @enclosures.push(Enclosure { own_edge, parcel: other.id })
     }
-  })
+  }
 }
 
 // Reports the parcel's neighbors, and each of its pieces that no earlier parcel has reported. It
