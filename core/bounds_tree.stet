@@ -1,71 +1,146 @@
 // Finds which of a fixed list of rectangles touch another. It keeps a parcel with a very long
 // outline from being read in full for each of its neighbors.
 
-import sorted
 import ./geometry { Bounds }
 
 const max_leaf_size = 12
 
-data Item { bounds: Bounds, index: Size }
-
-// A run of items that a search can pass over all at once. The groups inside it come right after it
-// in the list of groups, and `next` is the first one that's not inside it.
+// A run of the order that a search can pass over all at once. The groups inside it come right after
+// it in the list of groups, and `next` is the first one that's not inside it.
 data Group { bounds: Bounds, start: Size, end: Size, next: Size }
 
-// A run that has too many items for a leaf is a group, and is split in halves. A leaf isn't a
-// group, so a small outline needs none.
-pub type BoundsTree { items: List<Item>, groups: List<Group> }
+// The order has each rectangle's index. A run of it that's too long for a leaf is a group, and is
+// split in halves. A leaf isn't a group, so a small outline needs none.
+pub type BoundsTree { pub readonly rectangles: List<Bounds>, order: List<Int>, groups: List<Group> }
+  claim every index in @order { 0 <= index < @rectangles.size }
+  claim every index in 0..@rectangles.size { @order.has(index) }
+  claim every group in @groups { group.covers(@rectangles, @order, 0) }
 
-pub fn BoundsTree.new(count: Size, bounds_at: fn(Int) -> Bounds) -> BoundsTree {
-  var items = List.filled_by(count, index => Item { bounds: bounds_at(index), index })
-  var groups = List<Group>()
-  arrange(edit items, 0, edit groups)
-  BoundsTree { items, groups }
+// The group's bounds take in each of its rectangles. The run begins at `start` in the whole order.
+spec fn Group.covers(self, rectangles: [Bounds], run: [Int], start: Int) -> Bool {
+  start <= @start < @end <= start + run.size
+    and every at in @start - start..@end - start { takes_in(@bounds, rectangles, run[at]) }
 }
 
-// The items are those from `start` on in the whole list.
-fn arrange(edit items: [Item], start: Size, edit groups: List<Group>) {
-  if items.size <= max_leaf_size { return }
+spec fn takes_in(bounds: Bounds, rectangles: [Bounds], index: Int) -> Bool {
+  0 <= index < rectangles.size and bounds.contains(rectangles[index])
+}
 
-  var bounds = items[0].bounds
-  for item in items { bounds = bounds.union(item.bounds) }
+pub fn BoundsTree.new(take rectangles: List<Bounds>) -> BoundsTree {
+  claim result.rectangles == old rectangles
+
+  var order = List.filled_by(rectangles.size, index => Int(index)), groups = List<Group>()
+  prove every index in 0..rectangles.size { order[index] == index and order.has(index) }
+  arrange(rectangles, edit order, 0, edit groups)
+  BoundsTree { rectangles, order, groups }
+}
+
+fn arrange(rectangles: [Bounds], edit run: [Int], start: Size, edit groups: List<Group>) {
+  claim is_permutation(run, old run)
+  claim groups.size >= old groups.size
+  claim every at in 0..old groups.size { groups[at] == (old groups)[at] }
+  claim every at in old groups.size..groups.size { groups[at].covers(rectangles, run, start) }
+
+  if run.size <= max_leaf_size { return }
+
+  var bounds = rectangles[run[0]]
+  for at, index in run {
+    invariant every earlier in run[..at] { takes_in(bounds, rectangles, earlier) }
+
+    bounds = bounds.union(rectangles[index])
+  }
+
   group = groups.size
-  groups.push(Group { bounds, start, end: start + items.size, next: 0 })
+  groups.push(Group { bounds, start, end: start + run.size, next: 0 })
 
-  half = items.size / 2
+  half = run.size / 2
   is_wide = bounds.east - bounds.west > bounds.north - bounds.south
-  sorted.select_nth(edit items, half, (a, b) => a.middle(is_wide) < b.middle(is_wide))
-  arrange(edit items[..half], start, edit groups)
-  arrange(edit items[half..], start + half, edit groups)
+  run.sort_by_int(index => middle(rectangles[index], is_wide))
+  prove is_permutation(run, old run)
+  spec selected = run
+  arrange(rectangles, edit run[..half], start, edit groups)
+  prove run.size == selected.size
+  prove run[half..] == selected[half..]
+  prove is_permutation(run[..half], selected[..half])
+  spec halfway = run
+  spec halfway_groups = groups
+  arrange(rectangles, edit run[half..], start + half, edit groups)
+  prove is_permutation(run, old run)
+  prove every index in run { takes_in(bounds, rectangles, index) }
+  prove run[..half] == halfway[..half]
+  prove every at in group + 1..halfway_groups.size {
+    groups[at].covers(rectangles, run, start)
+  } by {
+    prove halfway_groups[at].covers(rectangles, run[..half], start)
+  }
+
+  prove every at in halfway_groups.size..groups.size {
+    groups[at].covers(rectangles, run, start)
+  } by {
+    half_covered(groups[at], rectangles, run, start, half)
+  }
+
   groups[group].next = groups.size
 }
 
-// Returns twice the item's middle, from west to east or else from south to north.
-fn Item.middle(self, is_wide: Bool) -> Int {
-  if is_wide { @bounds.west + @bounds.east } else { @bounds.south + @bounds.north }
+// Returns twice the middle, from west to east or else from south to north.
+fn middle(bounds: Bounds, is_wide: Bool) -> Int {
+  if is_wide { bounds.west + bounds.east } else { bounds.south + bounds.north }
 }
 
 // Yields the index of each rectangle that touches the area, in no particular order.
-pub fn BoundsTree.touching(self, area: Bounds) -> Search { Search { tree: self, area } }
+pub fn BoundsTree.touching(self, area: Bounds) -> Search {
+  claim every index: Int {
+    result.remaining().has(index)
+      == (0 <= index < @rectangles.size and @rectangles[index].touches(area))
+  }
 
-pub type Search { tree: read BoundsTree, area: Bounds, next_item: Size = 0, next_group: Size = 0 }
+  Search { tree: self, area }
+}
+
+pub type Search { tree: read BoundsTree, area: Bounds, at: Size = 0, next_group: Size = 0 }
+  claim @at <= @tree.order.size
+
+pub spec fn Search.remaining(self) -> [Int] {
+  @tree.order[@at..].filter(
+    index => @tree.rectangles.get(index) is some(bounds) and bounds.touches(@area)
+  )
+}
 
 pub Search is Iterator {
-  inline fn next(edit self) -> Size? {
-    while @next_item < @tree.items.size {
-      if @tree.groups.get(@next_group) is some(group) and group.start == @next_item {
+  inline fn next(edit self) -> Int? {
+    claim if result is some(index) {
+      (old self).remaining() == [index] + @remaining()
+    } else {
+      (old self).remaining().is_empty()
+    }
+
+    while @at < @tree.order.size {
+      invariant old @at <= @at <= @tree.order.size
+      invariant every passed in old @at..@at {
+        not @tree.rectangles[@tree.order[passed]].touches(@area)
+      }
+
+      if @tree.groups.get(@next_group) is some(group) and group.start == @at {
         if group.bounds.touches(@area) {
           @next_group += 1
         } else {
-          (@next_item, @next_group) = (group.end, group.next)
+          (@at, @next_group) = (group.end, group.next)
         }
       } else {
-        item = @tree.items[@next_item]
-        @next_item += 1
-        if item.bounds.touches(@area) { return item.index }
+        index = @tree.order[@at]
+        @at += 1
+        if @tree.rectangles[index].touches(@area) { return index }
       }
     }
 
     none
   }
+}
+
+proof fn half_covered(group: Group, rectangles: [Bounds], run: [Int], start: Int, half: Size) {
+  require half <= run.size, group.covers(rectangles, run[half..], start + half)
+  claim group.covers(rectangles, run, start)
+
+  prove every at in half..run.size { run[at] == run[half..][at - half] }
 }

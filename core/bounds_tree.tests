@@ -4,7 +4,7 @@ import ./samples { random_bounds }
 test "a search finds what a scan of the whole list finds" (seed: u32, count: u8) {
   var rng = random.new(seed)
   rectangles = List.filled_by(count, _ => random_bounds(edit rng))
-  tree = BoundsTree(rectangles.size, index => rectangles[index])
+  tree = BoundsTree(rectangles)
   for _ in 0..10 {
     area = random_bounds(edit rng)
     var found = List<Int>(), expected = List<Int>()

@@ -43,6 +43,10 @@ pub fn Bounds.touches(self, other: Bounds) -> Bool {
   @west <= other.east and other.west <= @east and @south <= other.north and other.south <= @north
 }
 
+pub spec fn Bounds.contains(self, other: Bounds) -> Bool {
+  @west <= other.west and other.east <= @east and @south <= other.south and other.north <= @north
+}
+
 pub fn Bounds.union(self, other: Bounds) -> Bounds {
   Bounds {
     west: min(@west, other.west),

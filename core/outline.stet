@@ -60,7 +60,7 @@ fn checked_point(corner: Corner) -> Point fails Refusal {
 fn Outline.of_edges(take edges: List<Edge>) -> Outline {
   var bounds = edges[0].segment.bounds()
   for edge in edges { bounds = bounds.union(edge.segment.bounds()) }
-  tree = BoundsTree(edges.size, index => edges[index].segment.bounds())
+  tree = BoundsTree(edges.map(edge => edge.segment.bounds()))
   Outline { edges, bounds, tree }
 }
 
