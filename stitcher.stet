@@ -14,6 +14,19 @@ pub type Stitcher {
   parcels: Map<Int, Parcel> = Map(),
   strip: Strip = Strip(),
 }
+  claim indexes(@strip, @parcels)
+
+// The strip has each active parcel, and nothing else.
+spec fn indexes(strip: Strip, parcels: Map<Int, Parcel>) -> Bool {
+  (every id, parcel in parcels {
+    parcel.id == id and strip.has(Member { id, bounds: parcel.outline.bounds })
+  })
+    and every member: Member {
+      if strip.has(member) {
+        parcels.get(member.id) is some(parcel) and parcel.outline.bounds == member.bounds
+      }
+    }
+}
 
 // The tolerance is the widest gap to report as one. Returns none unless it's from 0 to 10^18.
 export fn Stitcher.new(tolerance: Int) -> Stitcher? {
@@ -36,6 +49,15 @@ export fn Stitcher.push(edit self, id: Int, rings: [List<Corner>]) -> Report fai
 
   claim if fails { identical(self, old self) }
 
+  // It retires each parcel that ends more than the tolerance west of this one, and keeps the rest.
+  claim if succeeds {
+    every other: Int {
+      result.retires(other) == (old self).ends_west_of(other, @front - @tolerance)
+        and @parcels.has(other)
+          == (other == id or ((old @parcels).has(other) and not result.retires(other)))
+    }
+  }
+
   outline = Outline(rings)
   west = westernmost(rings) else panic("an outline has corners")
   if west < @front { fail :out_of_order(@front) }
@@ -46,6 +68,10 @@ export fn Stitcher.push(edit self, id: Int, rings: [List<Corner>]) -> Report fai
   @strip.add(Member { id, bounds: outline.bounds })
   @parcels[id] = Parcel(id, outline)
   report
+}
+
+spec fn Stitcher.ends_west_of(self, id: Int, x: Int) -> Bool {
+  @parcels.get(id) is some(parcel) and parcel.outline.bounds.east < x
 }
 
 spec fn reaches_west_of(rings: [List<Corner>], x: Int) -> Bool {
@@ -63,13 +89,46 @@ fn westernmost(rings: [List<Corner>]) -> Int? {
 }
 
 // Ends the stream, and returns all that's left to report.
-export fn Stitcher.finish(take self) -> Report { @retire_west_of(Int.max_value()) }
+export fn Stitcher.finish(take self) -> Report {
+  claim every id: Int { result.retires(id) == (old @parcels).has(id) }
+
+  @retire_west_of(Int.max_value())
+}
 
 fn Stitcher.retire_west_of(edit self, x: Int) -> Report {
+  claim every id: Int { result.retires(id) == (old self).ends_west_of(id, x) }
+  claim every id: Int {
+    @parcels.has(id) == ((old @parcels).has(id) and not result.retires(id))
+  }
+
+  claim every id, parcel in @parcels { identical(parcel.outline, (old @parcels)[id].outline) }
+
   var report = Report {}
   while @strip.remove_west_of(x) is some(member) {
+    invariant every id: Int {
+      report.retires(id) == ((old @parcels).has(id) and not @parcels.has(id))
+    }
+
+    invariant every id: Int {
+      if report.retires(id) { (old self).ends_west_of(id, x) }
+    }
+
+    invariant every id, parcel in @parcels {
+      (old @parcels).has(id) and identical(parcel.outline, (old @parcels)[id].outline)
+    }
+
+    invariant indexes(@strip, @parcels)
+
     var parcel = @parcels.swap_remove(member.id) else panic("the strip only has active parcels")
+    spec before = @parcels
     for id in @strip.touching(member.bounds.grown(@tolerance)) {
+      invariant every key: Int { @parcels.has(key) == before.has(key) }
+      invariant every key, each in @parcels {
+        each.id == key and identical(each.outline, before[key].outline)
+      }
+
+      invariant parcel.id == member.id
+
       edit other = @parcels.get(id) else panic("the strip only has active parcels")
       parcel.meet(edit other, @tolerance)
     }

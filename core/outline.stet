@@ -10,6 +10,9 @@ pub data Edge { segment: Segment, starts_ring: Bool }
 
 // Two of an outline's edges only ever meet at an end of both.
 pub type Outline { pub readonly edges: List<Edge>, pub readonly bounds: Bounds, tree: BoundsTree }
+  claim @bounds.west <= @bounds.east and @bounds.south <= @bounds.north
+  claim every edge in @edges { @bounds.contains(edge.segment.bounds()) }
+  claim @tree.rectangles == @edges.map(edge => edge.segment.bounds())
 
 // The rings may come in any order, and run either way. The parcel is whatever is inside an odd
 // number of them, so a ring inside another is a hole, and one outside it is a separate part.
@@ -59,7 +62,13 @@ fn checked_point(corner: Corner) -> Point fails Refusal {
 
 fn Outline.of_edges(take edges: List<Edge>) -> Outline {
   var bounds = edges[0].segment.bounds()
-  for edge in edges { bounds = bounds.union(edge.segment.bounds()) }
+  for at, edge in edges {
+    invariant bounds.west <= bounds.east and bounds.south <= bounds.north
+    invariant every earlier in edges[..at] { bounds.contains(earlier.segment.bounds()) }
+
+    bounds = bounds.union(edge.segment.bounds())
+  }
+
   tree = BoundsTree(edges.map(edge => edge.segment.bounds()))
   Outline { edges, bounds, tree }
 }
@@ -152,4 +161,11 @@ fn nearest_exit(bounds: Bounds, point: Point) -> Point {
 }
 
 // Yields the index of each edge whose bounds touch the area.
-pub fn Outline.edges_in(self, area: Bounds) -> Search { @tree.touching(area) }
+pub fn Outline.edges_in(self, area: Bounds) -> Search {
+  claim every index: Int {
+    result.remaining().has(index)
+      == (0 <= index < @edges.size and @edges[index].segment.bounds().touches(area))
+  }
+
+  @tree.touching(area)
+}

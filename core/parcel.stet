@@ -55,11 +55,17 @@ fn Parcel.note_rings_inside(edit self, other: Parcel) {
 // Reports the parcel's neighbors, and each of its pieces that no earlier parcel has reported. It
 // has to have met every parcel that's near it.
 pub fn Parcel.retire(take self, tolerance: Distance, edit report: Report) {
+  claim report.retired.size == old report.retired.size + 1
+    and (old report.retired).is_prefix_of(report.retired)
+  claim report.retired[old report.retired.size].id == old @id
+
   @contacts.sort_by_int(contact => contact.own_edge)
   @enclosures.sort_by_int(enclosure => enclosure.own_edge)
 
   var walk = Walk(@id, tolerance), next_contact = 0, next_enclosure = 0
   for index, edge in @outline.edges {
+    invariant report.retired == old report.retired and walk.id == @id
+
     if edge.starts_ring { walk.start_ring() }
     while @enclosures.get(next_enclosure) is some(enclosure) and enclosure.own_edge == index {
       walk.enter(enclosure.parcel)

@@ -37,6 +37,10 @@ pub data Report {
   retired: List<Retired> = [],
 }
 
+pub spec fn Report.retires(self, id: Int) -> Bool {
+  any parcel in @retired { parcel.id == id }
+}
+
 // What's known about one piece. Left and right are as seen along the piece, whichever way it runs.
 pub data Findings {
   left: List<Int> = [],

@@ -9,7 +9,7 @@ import ./report { Findings, Report, Retired, id_list }
 pub data Contact { own_edge: Size, parcel: Int, segment: Segment, is_retired: Bool }
 
 pub type Walk {
-  id: Int,
+  pub readonly id: Int,
   tolerance: Distance,
   neighbors: List<Int> = [],
   inside: Set<Int> = Set(),  // The parcels that the walker, who is nudged, is now inside.
