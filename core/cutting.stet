@@ -4,12 +4,17 @@ part proofs/cutting
 
 import ./geometry { Point, Segment }
 import ./lines
+import ./cover { lies_on, times_covered }
 
 // The piece is a stretch of the edge, and runs the same way.
 pub spec fn is_stretch_of(piece: Segment, edge: Segment) -> Bool {
   edge.holds(piece.from)
     and edge.holds(piece.to)
     and edge.from.steps_to(piece.from) < edge.from.steps_to(piece.to)
+}
+
+pub spec fn avoids(stretch: Segment, corners: [Point]) -> Bool {
+  stretch.from != stretch.to and every corner in corners { not stretch.is_cut_by(corner) }
 }
 
 // It leads from one corner or end of the edge to the very next.
@@ -43,6 +48,13 @@ pub fn cut(edge: Segment, corners: [Point]) -> List<Segment> {
     every piece in result { is_piece_of(piece, edge, corners) }
   }
 
+  // A stretch with no corner inside it is on one piece if it's on the edge, and otherwise on none.
+  claim every stretch: Segment {
+    if avoids(stretch, corners) {
+      times_covered(stretch, result) == if lies_on(stretch, edge) { 1 } else { 0 }
+    }
+  }
+
   var stops = corners.filter(corner => edge.is_cut_by(corner))
   stops.sort_by(stop => edge.from.steps_to(stop))
 
@@ -54,6 +66,14 @@ pub fn cut(edge: Segment, corners: [Point]) -> List<Segment> {
       edge.from.steps_to(earlier) <= edge.from.steps_to(from)
     }
 
+    invariant every stretch: Segment {
+      if avoids(stretch, corners) {
+        times_covered(stretch, pieces)
+            + (if lies_on(stretch, Segment { from, to: edge.to }) { 1 } else { 0 })
+          == if lies_on(stretch, edge) { 1 } else { 0 }
+      }
+    }
+
     invariant every piece in pieces { is_piece_of(piece, edge, corners) }
 
     if edge.from.steps_to(stop) == edge.from.steps_to(from) { continue }
@@ -63,6 +83,7 @@ pub fn cut(edge: Segment, corners: [Point]) -> List<Segment> {
     }
 
     proof next_piece(Segment { from, to: stop }, edge, corners)
+    proof rest_is_split(edge, from, stop, corners)
     pieces.push(Segment { from, to: stop })
     from = stop
   }

@@ -34,6 +34,30 @@ pub proof fn same_order(line: Segment, a: Point, b: Point) {
   }
 }
 
+// Progress along a line tells its points apart.
+pub proof fn same_place(line: Segment, a: Point, b: Point) {
+  claim if line.from != line.to and line.offset(a) == 0 and line.offset(b) == 0 {
+    (a == b) == (line.progress(a) == line.progress(b))
+  }
+
+  same_order(line, a, b)
+}
+
+// A stretch of a line holds just the points of the line that are between its ends.
+pub proof fn holds_between(line: Segment, stretch: Segment, point: Point) {
+  spec low = min(line.progress(stretch.from), line.progress(stretch.to))
+  spec high = max(line.progress(stretch.from), line.progress(stretch.to))
+  claim if line.from != line.to
+      and line.offset(stretch.from) == 0
+      and line.offset(stretch.to) == 0 {
+    stretch.holds(point) == (line.offset(point) == 0 and low <= line.progress(point) <= high)
+  }
+
+  same_line(line, stretch, point)
+  same_order(line, stretch.from, point)
+  same_order(line, point, stretch.to)
+}
+
 pub spec fn has_sign_of_product(value: Int, a: Int, b: Int) -> Bool {
   if a == 0 or b == 0 { value == 0 } else if (a > 0) == (b > 0) { value > 0 } else { value < 0 }
 }

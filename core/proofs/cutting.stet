@@ -58,3 +58,23 @@ proof fn next_piece(piece: Segment, edge: Segment, corners: [Point]) {
     cut_of_stretch(piece, edge, corner)
   }
 }
+
+proof fn rest_is_split(edge: Segment, from: Point, stop: Point, corners: [Point]) {
+  require edge.holds(from), edge.is_cut_by(stop), corners.has(stop)
+  require edge.from.steps_to(from) < edge.from.steps_to(stop)
+  claim every stretch: Segment {
+    if avoids(stretch, corners) {
+      lies_on(stretch, Segment { from, to: edge.to })
+          == (lies_on(stretch, Segment { from, to: stop })
+            or lies_on(stretch, Segment { from: stop, to: edge.to }))
+        and not (lies_on(stretch, Segment { from, to: stop })
+          and lies_on(stretch, Segment { from: stop, to: edge.to }))
+    }
+  } by {
+    cover.split_covers_once(stretch, Segment { from, to: edge.to }, stop)
+  }
+
+  lines.holds_between(edge, Segment { from, to: edge.to }, stop)
+  lines.same_order(edge, from, stop)
+  prove Segment { from, to: edge.to }.is_cut_by(stop)
+}
