@@ -5,6 +5,7 @@ import ./core/outline { Outline }
 import ./core/parcel { Parcel }
 import ./core/refusal { Corner, Refusal }
 import ./core/report { Report }
+import ./core/sides { has_flaw }
 import ./core/strip { Member, Strip }
 
 // One pass over a map. It holds only the parcels that a later one could still reach.
@@ -47,6 +48,16 @@ export fn Stitcher.push(edit self, id: Int, rings: [List<Corner>]) -> Report fai
     not reaches_west_of(rings, @front) and reaches_west_of(rings, @front + 1)
   }
 
+  // It's only refused for a reason that's true.
+  claim if fails refusal {
+    match refusal {
+      :out_of_order(front) => front == old @front
+      :duplicate_id => (old @parcels).has(id)
+      else => has_flaw(rings, refusal)
+    }
+  }
+
+  claim if (old @parcels).has(id) { fails }
   claim if fails { identical(self, old self) }
 
   // It retires each parcel that ends more than the tolerance west of this one, and keeps the rest.

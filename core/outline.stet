@@ -1,12 +1,17 @@
 // Checks a parcel's rings, and turns them into edges that all have the parcel on their left.
 
 import ./bounds_tree { BoundsTree, Search }
+import ./cover
 import ./cutting { cut }
 import ./geometry { Bounds, Coordinate, Point, Segment }
+import ./reach
 import ./refusal { Corner, Refusal }
+import ./sides { collide, first_sides, has_collision, has_flaw, is_in_range, point_at, sides_of }
 
 // Each edge begins where the one before it ended, unless it starts a ring.
 pub data Edge { segment: Segment, starts_ring: Bool }
+
+pub spec fn segments_of(edges: [Edge]) -> [Segment] { edges.map(edge => edge.segment) }
 
 // Two of an outline's edges only ever meet at an end of both.
 pub type Outline { pub readonly edges: List<Edge>, pub readonly bounds: Bounds, tree: BoundsTree }
@@ -18,11 +23,15 @@ pub type Outline { pub readonly edges: List<Edge>, pub readonly bounds: Bounds, 
 // number of them, so a ring inside another is a hole, and one outside it is a separate part.
 pub fn Outline.new(rings: [List<Corner>]) -> Outline fails Refusal {
   claim never fails :out_of_order(_)
+  claim if fails refusal { has_flaw(rings, refusal) }
 
   if rings.is_empty() { fail :too_few_corners }
 
   var drawn_edges = List<Edge>(), ring_ends = List<Size>()
-  for ring in rings {
+  for at, ring in rings {
+    invariant segments_of(drawn_edges) == sides_of(rings[..at])
+    invariant every edge in drawn_edges { edge.segment.from != edge.segment.to }
+
     add_ring(edit drawn_edges, ring)
     ring_ends.push(drawn_edges.size)
   }
@@ -42,9 +51,27 @@ pub fn Outline.new(rings: [List<Corner>]) -> Outline fails Refusal {
 
 // A corner that's repeated at once, such as a last one that closes the ring, adds no edge.
 fn add_ring(edit edges: List<Edge>, ring: [Corner]) fails Refusal {
+  claim if fails refusal {
+    has_flaw([ring], refusal) and refusal is not :self_intersecting(_)
+  }
+
+  claim if succeeds {
+    segments_of(edges) == segments_of(old edges) + first_sides(ring, ring.size)
+  }
+
+  claim every edge in edges {
+    (old edges).has(edge) or edge.segment.from != edge.segment.to
+  }
+
   start = edges.size
   var from = checked_point(ring.first() else fail :too_few_corners)
   for index in 1..=ring.size {
+    invariant from == point_at(ring[index - 1])
+    invariant segments_of(edges) == segments_of(old edges) + first_sides(ring, index - 1)
+    invariant every edge in edges {
+      (old edges).has(edge) or edge.segment.from != edge.segment.to
+    }
+
     to = checked_point(ring[if index < ring.size { index } else { 0 }])
     if to == from { continue }
     edges.push(Edge { segment: Segment { from, to }, starts_ring: edges.size == start })
@@ -61,6 +88,8 @@ fn checked_point(corner: Corner) -> Point fails Refusal {
 }
 
 fn Outline.of_edges(take edges: List<Edge>) -> Outline {
+  claim result.edges == old edges
+
   var bounds = edges[0].segment.bounds()
   for at, edge in edges {
     invariant bounds.west <= bounds.east and bounds.south <= bounds.north
@@ -75,6 +104,11 @@ fn Outline.of_edges(take edges: List<Edge>) -> Outline {
 
 // Returns a ring's edges, cut wherever the outline touches them, with the parcel on their left.
 fn Outline.oriented_ring(self, start: Size, end: Size) -> List<Segment> fails Refusal {
+  proved require every edge in @edges { edge.segment.from != edge.segment.to }
+  claim if fails refusal {
+    refusal is :self_intersecting(side) and has_collision(segments_of(@edges), side)
+  }
+
   var ring = List<Segment>(), is_parcel_on_left = false
   for index in start..end {
     edge = @edges[index].segment
@@ -101,12 +135,20 @@ fn Outline.oriented_ring(self, start: Size, end: Size) -> List<Segment> fails Re
 
 // Returns the points where another part of the outline touches an edge, apart from at its far end.
 fn Outline.touches_on(self, index: Size) -> List<Point> fails Refusal {
+  proved require every edge in @edges { edge.segment.from != edge.segment.to }
+  spec side = @edges[index].segment
+  claim if fails refusal { refusal == :self_intersecting(side) }
+  claim if fails or not result.is_empty() { has_collision(segments_of(@edges), side) }
+
   edge = @edges[index].segment
   var touches = List<Point>()
   for other_index in @edges_in(edge.bounds()) {
+    invariant if not touches.is_empty() { has_collision(segments_of(@edges), edge) }
+
     if other_index == index { continue }
 
     other = @edges[other_index].segment
+    proof collision_is_found(segments_of(@edges), index, other_index)
     if edge.crosses(other) or edge.shares_stretch_with(other) { fail :self_intersecting(edge) }
 
     if other.from != edge.to and edge.holds(other.from) { touches.push(other.from) }
@@ -168,4 +210,27 @@ pub fn Outline.edges_in(self, area: Bounds) -> Search {
   }
 
   @tree.touching(area)
+}
+
+proof fn collision_is_found(sides: [Segment], i: Int, j: Int) {
+  require 0 <= i < sides.size, 0 <= j < sides.size, i != j
+  require sides[i].from != sides[i].to, sides[j].from != sides[j].to
+
+  spec a = sides[i]
+  spec b = sides[j]
+  claim if a.crosses(b)
+      or a.shares_stretch_with(b)
+      or (b.from != a.to and a.holds(b.from))
+      or b.is_cut_by(a.from) {
+    has_collision(sides, a)
+  }
+
+  cover.common_stretch_is_shared(a, a, b)
+  cover.common_stretch_is_shared(b, a, b)
+  prove if a.crosses(b)
+      or a.shares_stretch_with(b)
+      or (b.from != a.to and a.holds(b.from))
+      or b.is_cut_by(a.from) {
+    collide(a, b)
+  }
 }
