@@ -1,12 +1,16 @@
 // Checks a parcel's rings, and turns them into edges that all have the parcel on their left.
 
+part proofs/outline
+
 import ./bounds_tree { BoundsTree, Search }
-import ./cover
-import ./cutting { cut }
+import ./cover { has_corner, is_clean, is_uncut, lies_on, times_covered }
+import ./cutting { avoids, cut, is_piece_of }
 import ./geometry { Bounds, Coordinate, Point, Segment }
-import ./reach
 import ./refusal { Corner, Refusal }
-import ./sides { collide, first_sides, has_collision, has_flaw, is_in_range, point_at, sides_of }
+import ./sides {
+  collide, first_sides, has_collision, has_flaw, are_in_range, is_closed, is_in_range,
+  is_outline_of, ring_is_closed, point_at, sides_of,
+}
 
 // Each edge begins where the one before it ended, unless it starts a ring.
 pub data Edge { segment: Segment, starts_ring: Bool }
@@ -25,11 +29,18 @@ pub fn Outline.new(rings: [List<Corner>]) -> Outline fails Refusal {
   claim never fails :out_of_order(_)
   claim if fails refusal { has_flaw(rings, refusal) }
 
+  // The edges have the corners that the rings have, and cover just what their sides cover.
+  spec sides = sides_of(rings)
+  claim if succeeds { are_in_range(rings) }
+  claim if succeeds { is_outline_of(segments_of(result.edges), sides) }
+
   if rings.is_empty() { fail :too_few_corners }
 
   var drawn_edges = List<Edge>(), ring_ends = List<Size>()
   for at, ring in rings {
-    invariant segments_of(drawn_edges) == sides_of(rings[..at])
+    invariant segments_of(drawn_edges) == sides_of(rings[..at]) and are_in_range(rings[..at])
+    invariant ring_ends.size == at
+    invariant every earlier in 0..at { ring_ends[earlier] == sides_of(rings[..earlier + 1]).size }
     invariant every edge in drawn_edges { edge.segment.from != edge.segment.to }
 
     add_ring(edit drawn_edges, ring)
@@ -38,14 +49,25 @@ pub fn Outline.new(rings: [List<Corner>]) -> Outline fails Refusal {
 
   drawn = Outline.of_edges(drawn_edges)
   var edges = List<Edge>(), ring_start: Size = 0
-  for ring_end in ring_ends {
-    for index, segment in drawn.oriented_ring(ring_start, ring_end) {
+  for at, ring_end in ring_ends {
+    invariant ring_start == sides_of(rings[..at]).size and ring_start <= sides.size
+    invariant is_done(segments_of(edges), sides[..ring_start], sides)
+
+    proof ring_is_closed(rings, at)
+    ring = drawn.oriented_ring(ring_start, ring_end)
+    spec before = segments_of(edges)
+    for index, segment in ring {
+      invariant segments_of(edges) == before + ring[..index]
+
       edges.push(Edge { segment, starts_ring: index == 0 })
     }
 
+    prove sides[..ring_end] == sides[..ring_start] + sides[ring_start..ring_end]
+    proof both_are_done(before, sides[..ring_start], ring, sides[ring_start..ring_end], sides)
     ring_start = ring_end
   }
 
+  proof all_done(segments_of(edges), sides)
   Outline.of_edges(edges)
 }
 
@@ -57,6 +79,7 @@ fn add_ring(edit edges: List<Edge>, ring: [Corner]) fails Refusal {
 
   claim if succeeds {
     segments_of(edges) == segments_of(old edges) + first_sides(ring, ring.size)
+      and every corner in ring { is_in_range(corner) }
   }
 
   claim every edge in edges {
@@ -67,6 +90,7 @@ fn add_ring(edit edges: List<Edge>, ring: [Corner]) fails Refusal {
   var from = checked_point(ring.first() else fail :too_few_corners)
   for index in 1..=ring.size {
     invariant from == point_at(ring[index - 1])
+    invariant every corner in ring[..index] { is_in_range(corner) }
     invariant segments_of(edges) == segments_of(old edges) + first_sides(ring, index - 1)
     invariant every edge in edges {
       (old edges).has(edge) or edge.segment.from != edge.segment.to
@@ -105,15 +129,32 @@ fn Outline.of_edges(take edges: List<Edge>) -> Outline {
 // Returns a ring's edges, cut wherever the outline touches them, with the parcel on their left.
 fn Outline.oriented_ring(self, start: Size, end: Size) -> List<Segment> fails Refusal {
   proved require every edge in @edges { edge.segment.from != edge.segment.to }
+  spec sides = segments_of(@edges)
+  proved require start <= end <= sides.size and is_closed(sides[start..end])
   claim if fails refusal {
-    refusal is :self_intersecting(side) and has_collision(segments_of(@edges), side)
+    refusal is :self_intersecting(side) and has_collision(sides, side)
   }
+
+  claim if succeeds { is_done(result, sides[start..end], sides) }
 
   var ring = List<Segment>(), is_parcel_on_left = false
   for index in start..end {
+    invariant is_done(ring, sides[start..index], sides)
+    invariant every side in sides[start..index] {
+      any piece in ring { piece.to == side.to }
+    }
+
     edge = @edges[index].segment
     touches = @touches_on(index)
-    for piece in cut(edge, touches) {
+    pieces = cut(edge, touches)
+    prove sides[start..end][index - start] == edge and has_corner(sides, edge.to)
+    proof side_is_done(pieces, edge, touches, sides)
+    proof both_are_done(ring, sides[start..index], pieces, [edge], sides)
+    prove sides[start..index + 1] == sides[start..index] + [edge]
+    spec before = ring
+    for at, piece in pieces {
+      invariant ring == before + pieces[..at]
+
       if ring.is_empty() {
         is_parcel_on_left = @is_inside_on_left(piece)
       } else if piece.from != edge.from or touches.has(edge.from) {
@@ -126,8 +167,10 @@ fn Outline.oriented_ring(self, start: Size, end: Size) -> List<Segment> fails Re
   }
 
   if not is_parcel_on_left {
+    spec forward = ring
     ring.reverse()
     for edit piece in ring { piece = piece.reversed() }
+    proof reversed_is_done(forward, ring, sides[start..end], sides)
   }
 
   ring
@@ -138,23 +181,35 @@ fn Outline.touches_on(self, index: Size) -> List<Point> fails Refusal {
   proved require every edge in @edges { edge.segment.from != edge.segment.to }
   spec side = @edges[index].segment
   claim if fails refusal { refusal == :self_intersecting(side) }
-  claim if fails or not result.is_empty() { has_collision(segments_of(@edges), side) }
+  spec sides = segments_of(@edges)
+  claim if fails or not result.is_empty() { has_collision(sides, side) }
+  claim if succeeds { is_alone(side, sides) and are_touches(result, side, sides) }
 
   edge = @edges[index].segment
   var touches = List<Point>()
   for other_index in @edges_in(edge.bounds()) {
-    invariant if not touches.is_empty() { has_collision(segments_of(@edges), edge) }
+    invariant if not touches.is_empty() { has_collision(sides, edge) }
+    invariant every point in touches { has_corner(sides, point) }
+    invariant every at in 0..sides.size {
+      if at != index
+          and sides[at].bounds().touches(edge.bounds())
+          and not _rest.remaining().has(at) {
+        not edge.shares_stretch_with(sides[at])
+          and if edge.is_cut_by(sides[at].from) { touches.has(sides[at].from) }
+      }
+    }
 
     if other_index == index { continue }
 
     other = @edges[other_index].segment
-    proof collision_is_found(segments_of(@edges), index, other_index)
+    proof collision_is_found(sides, index, other_index)
     if edge.crosses(other) or edge.shares_stretch_with(other) { fail :self_intersecting(edge) }
 
     if other.from != edge.to and edge.holds(other.from) { touches.push(other.from) }
     if other.is_cut_by(edge.from) { touches.push(edge.from) }
   }
 
+  proof unshared_is_alone(sides, index)
   touches
 }
 
@@ -210,27 +265,4 @@ pub fn Outline.edges_in(self, area: Bounds) -> Search {
   }
 
   @tree.touching(area)
-}
-
-proof fn collision_is_found(sides: [Segment], i: Int, j: Int) {
-  require 0 <= i < sides.size, 0 <= j < sides.size, i != j
-  require sides[i].from != sides[i].to, sides[j].from != sides[j].to
-
-  spec a = sides[i]
-  spec b = sides[j]
-  claim if a.crosses(b)
-      or a.shares_stretch_with(b)
-      or (b.from != a.to and a.holds(b.from))
-      or b.is_cut_by(a.from) {
-    has_collision(sides, a)
-  }
-
-  cover.common_stretch_is_shared(a, a, b)
-  cover.common_stretch_is_shared(b, a, b)
-  prove if a.crosses(b)
-      or a.shares_stretch_with(b)
-      or (b.from != a.to and a.holds(b.from))
-      or b.is_cut_by(a.from) {
-    collide(a, b)
-  }
 }

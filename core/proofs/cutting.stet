@@ -36,7 +36,7 @@ proof fn uncut_stretch_is_held(a: Segment, b: Segment) {
   }
 }
 
-proof fn cut_of_stretch(piece: Segment, edge: Segment, point: Point) {
+pub proof fn cut_of_stretch(piece: Segment, edge: Segment, point: Point) {
   claim if is_stretch_of(piece, edge) and piece.is_cut_by(point) {
     edge.is_cut_by(point)
       and edge.from.steps_to(piece.from) < edge.from.steps_to(point) < edge.from.steps_to(piece.to)
