@@ -1,6 +1,7 @@
 // Stitches a west-to-east stream of parcels into shared boundaries, conflicts and neighbor lists.
 
 import ./core/geometry { Distance, max_coordinate }
+import ./core/ledger { Ledger }
 import ./core/outline { Outline }
 import ./core/parcel { Parcel }
 import ./core/refusal { Corner, Refusal }
@@ -14,6 +15,7 @@ pub type Stitcher {
   front: Int = -max_coordinate,  // The westernmost x of the last parcel that was accepted.
   parcels: Map<Int, Parcel> = Map(),
   strip: Strip = Strip(),
+  ledger: ProofOnly<Ledger> = proof_only([]),
 }
   claim indexes(@strip, @parcels)
 
@@ -144,7 +146,7 @@ fn Stitcher.retire_west_of(edit self, x: Int) -> Report {
       parcel.meet(edit other, @tolerance)
     }
 
-    parcel.retire(@tolerance, edit report)
+    parcel.retire(@tolerance, edit report, @ledger)
   }
 
   report

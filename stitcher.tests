@@ -23,7 +23,7 @@ fn Report.of_kind(self, kind: ConflictKind) -> List<Conflict> {
 }
 
 // Returns each piece of one kind with its other parcels, from west to east.
-fn Report.pieces(self, kind: ConflictKind) -> List<(Segment, List<Int>)> {
+fn Report.pieces_of(self, kind: ConflictKind) -> List<(Segment, List<Int>)> {
   @of_kind(kind)
     .map(conflict => (conflict.piece, conflict.others))
     .sorted_by(((piece, _)) => (piece.from.x, piece.from.y, piece.to.x, piece.to.y))
@@ -84,7 +84,7 @@ test "a parcel that's recorded twice is an overlap, and each piece is reported o
 
 test "edges that cross are reported whole, even if they meet between whole numbers" {
   report = stitch([rectangle(0, 0, 4, 4), ring([3, 2, 9, 0, 9, 3])])
-  expect report.pieces(:crossing)
+  expect report.pieces_of(:crossing)
     == [(segment(3, 2, 9, 0), [1]), (segment(3, 2, 9, 3), [1]), (segment(4, 0, 4, 4), [2])]
 
   expect report.neighbor_lists() == [[], []]
@@ -99,7 +99,7 @@ test "a parcel that's wholly inside another is an overlap" {
 
 test "outlines that cross only at corners still overlap" {
   report = stitch([rectangle(0, 0, 4, 4), ring([2, 2, 4, 1, 6, 2, 4, 3])])
-  expect report.pieces(:overlap)
+  expect report.pieces_of(:overlap)
     == [(segment(2, 2, 4, 1), [1]), (segment(2, 2, 4, 3), [1]), (segment(4, 1, 4, 3), [2])]
 }
 
@@ -133,7 +133,7 @@ test "a parcel is retired as soon as the front has passed it" {
 test "a gap is reported from both sides, and its parcels aren't neighbors" {
   parcels = [rectangle(0, 0, 10, 10), rectangle(12, 0, 20, 10)]
   report = stitch(parcels, tolerance: 2)
-  expect report.pieces(:gap) == [(segment(10, 0, 10, 10), [2]), (segment(12, 0, 12, 10), [1])]
+  expect report.pieces_of(:gap) == [(segment(10, 0, 10, 10), [2]), (segment(12, 0, 12, 10), [1])]
   expect report.neighbor_lists() == [[], []]
   expect stitch(parcels, tolerance: 1).of_kind(:gap) == []
 }
@@ -160,7 +160,7 @@ test "the largest tolerance works at the limits of the coordinates" {
   far = max_coordinate
   west = rectangle(-far, -far, 1 - far, far)
   report = stitch([west, rectangle(1, -far, 2, far), rectangle(far - 1, -far, far, far)], far)
-  expect report.pieces(:gap).map(((_, others)) => others) == [[2], [1], [3], [2]]
+  expect report.pieces_of(:gap).map(((_, others)) => others) == [[2], [1], [3], [2]]
 }
 
 test "a tolerance that's out of range is refused" {
@@ -212,5 +212,5 @@ test "a stepped boundary that has slipped is a gap, though no step is straight a
 test "a piece of an edge that's been cut can face another edge at a slant" {
   west = ring([0, 0, -4, 2, 2, 3, -9, 9, -9, 0])
   report = stitch([west, ring([4, 2, 9, 2, 6, 5, 0, 4])], tolerance: 5)
-  expect report.pieces(:gap).has((segment(2, 3, 4, 2), [1]))
+  expect report.pieces_of(:gap).has((segment(2, 3, 4, 2), [1]))
 }

@@ -58,6 +58,26 @@ pub proof fn holds_between(line: Segment, stretch: Segment, point: Point) {
   same_order(line, point, stretch.to)
 }
 
+// A stretch that runs the way that its line does puts any two points in the same order.
+pub proof fn same_direction(line: Segment, stretch: Segment, a: Point, b: Point) {
+  require line.offset(stretch.from) == 0, line.offset(stretch.to) == 0
+  require line.progress(stretch.from) < line.progress(stretch.to)
+  claim (stretch.progress(a) < stretch.progress(b)) == (line.progress(a) < line.progress(b))
+
+  advance = line.progress(stretch.to) - line.progress(stretch.from)
+  prove line.length_squared() > 0
+  prove (stretch.to.x - stretch.from.x) * line.length_squared()
+    == (line.to.x - line.from.x) * advance
+  prove (stretch.to.y - stretch.from.y) * line.length_squared()
+    == (line.to.y - line.from.y) * advance
+  signs(
+    stretch.progress(b) - stretch.progress(a),
+    line.length_squared(),
+    line.progress(b) - line.progress(a),
+    advance,
+  )
+}
+
 pub spec fn has_sign_of_product(value: Int, a: Int, b: Int) -> Bool {
   if a == 0 or b == 0 { value == 0 } else if (a > 0) == (b > 0) { value > 0 } else { value < 0 }
 }

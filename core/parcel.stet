@@ -3,11 +3,16 @@
 // Two parcels meet once, as the first of them is retired. Each notes the other's edges that come
 // near its own, so the one that stays doesn't need the other's outline again.
 
+part proofs/parcel
+
+import ./cover { has_corner, is_clean, is_uncut, lies_on, times_covered }
 import ./gaps { may_meet }
-import ./geometry { Distance }
-import ./outline { Outline }
+import ./geometry { Distance, Segment }
+import ./ledger { Entry, Ledger, are_pieces, edges_of, has_neighbor, has_no_loose_end, is_settled }
+import ./outline { Outline, segments_of }
+import ./reach { are_near }
 import ./report { Report }
-import ./walk { Contact, Walk }
+import ./walk { Contact, Walk, is_ready }
 
 // One of our rings starts inside another parcel, if it's nudged. The contacts show where it leaves.
 data Enclosure { own_edge: Size, parcel: Int }
@@ -15,20 +20,75 @@ data Enclosure { own_edge: Size, parcel: Int }
 pub type Parcel {
   pub readonly id: Int,
   pub readonly outline: Outline,
-  contacts: List<Contact> = [],
+  pub readonly contacts: List<Contact> = [],
   enclosures: List<Enclosure> = [],
 }
 
 pub fn Parcel.new(id: Int, take outline: Outline) -> Parcel { Parcel { id, outline } }
 
+pub spec fn Parcel.edges(self) -> [Segment] { segments_of(@outline.edges) }
+
+// The parcel has a note of the entry for each of its own edges that's near it.
+pub spec fn Parcel.has_noted(self, entry: Entry, tolerance: Distance) -> Bool {
+  every own_edge, edge in @outline.edges {
+    if are_near(edge.segment, entry.segment, tolerance) {
+      @contacts.has(contact_with(own_edge, entry))
+    }
+  }
+}
+
+spec fn contact_with(own_edge: Size, entry: Entry) -> Contact {
+  Contact { own_edge, parcel: entry.parcel, segment: entry.segment, is_retired: entry.is_retired }
+}
+
+// The parcel has gained notes of the other's edges, and is otherwise as it was.
+pub spec fn Parcel.only_gained(self, was: Parcel, other: Parcel, is_retired: Bool) -> Bool {
+  @id == was.id
+    and identical(@outline, was.outline)
+    and (every contact in was.contacts { @contacts.has(contact) })
+    and every contact in @contacts {
+      was.contacts.has(contact)
+        or (contact.parcel == other.id
+          and contact.is_retired == is_retired
+          and other.edges().has(contact.segment))
+    }
+}
+
+pub spec fn Parcel.has_met(self, other: Parcel, is_retired: Bool, tolerance: Distance) -> Bool {
+  every segment in other.edges() {
+    @has_noted(Entry { parcel: other.id, segment, is_retired }, tolerance)
+  }
+}
+
 // Compares this parcel, which is about to be retired, with one that's still active.
 pub fn Parcel.meet(edit self, edit other: Parcel, tolerance: Distance) {
+  claim @only_gained(old self, old other, false) and @has_met(old other, false, tolerance)
+  claim other.only_gained(old other, old self, true) and other.has_met(old self, true, tolerance)
+
   @note_rings_inside(other)
   other.note_rings_inside(self)
 
   for own_edge in @outline.edges_in(other.outline.bounds.grown(tolerance)) {
+    invariant @only_gained(old self, old other, false)
+      and other.only_gained(old other, old self, true)
+    invariant every at in 0..@outline.edges.size {
+      _rest.remaining().has(at)
+        or not @outline.edges[at].segment.bounds().touches(other.outline.bounds.grown(tolerance))
+        or is_compared(self, at, other, tolerance)
+    }
+
+    spec self_before = self
+    spec other_before = other
     ours = @outline.edges[own_edge].segment
     for other_edge in other.outline.edges_in(ours.bounds().grown(tolerance)) {
+      invariant @only_gained(self_before, old other, false)
+        and other.only_gained(other_before, old self, true)
+      invariant every at in 0..other.outline.edges.size {
+        _rest.remaining().has(at)
+          or not other.outline.edges[at].segment.bounds().touches(ours.bounds().grown(tolerance))
+          or is_noted_by_both(self, own_edge, other, at, tolerance)
+      }
+
       theirs = other.outline.edges[other_edge].segment
       if not may_meet(ours, theirs, tolerance) { continue }
 
@@ -40,7 +100,11 @@ pub fn Parcel.meet(edit self, edit other: Parcel, tolerance: Distance) {
         is_retired: true,
       })
     }
+
+    proof edge_is_compared(self, own_edge, other, tolerance)
   }
+
+  proof all_are_compared(self, other, tolerance)
 }
 
 fn Parcel.note_rings_inside(edit self, other: Parcel) {
@@ -52,19 +116,79 @@ fn Parcel.note_rings_inside(edit self, other: Parcel) {
   }
 }
 
+// The parcel is in the ledger, and has noted each edge of every other one there.
+pub spec fn Parcel.knows_the_map(self, ledger: [Entry], tolerance: Distance) -> Bool {
+  is_clean(@edges())
+    and has_no_loose_end(ledger)
+    and (every segment in @edges() {
+      ledger.has(Entry { parcel: @id, segment, is_retired: false })
+    })
+    and (every contact in @contacts {
+      ledger.has(contact.entry()) and not contact.entry().is_of(@id)
+    })
+    and every entry in ledger {
+      if entry.is_of(@id) { @edges().has(entry.segment) } else { @has_noted(entry, tolerance) }
+    }
+}
+
 // Reports the parcel's neighbors, and each of its pieces that no earlier parcel has reported. It
 // has to have met every parcel that's near it.
-pub fn Parcel.retire(take self, tolerance: Distance, edit report: Report) {
+pub fn Parcel.retire(
+  take self,
+  tolerance: Distance,
+  edit report: Report,
+  ledger: ProofOnly<Ledger>,
+) {
+  proved require @knows_the_map(ledger, tolerance)
   claim report.retired.size == old report.retired.size + 1
     and (old report.retired).is_prefix_of(report.retired)
   claim report.retired[old report.retired.size].id == old @id
 
+  // Each stretch of its outline is reported once, unless a retired parcel has it, in whole pieces.
+  claim every stretch: Segment {
+    if is_uncut(stretch, edges_of(ledger)) {
+      times_covered(stretch, report.pieces())
+        == times_covered(stretch, (old report).pieces())
+          + if is_settled(stretch, ledger) { 0 } else { times_covered(stretch, (old self).edges()) }
+    }
+  }
+
+  claim if are_pieces((old report).pieces(), ledger) { are_pieces(report.pieces(), ledger) }
+  claim every neighbor: Int {
+    report.retired[old report.retired.size].neighbors.has(neighbor)
+      == any edge in (old self).edges() { has_neighbor(old @id, edge, neighbor, ledger) }
+  }
+
+  spec edges = @edges()
   @contacts.sort_by_int(contact => contact.own_edge)
+  spec sorted = @contacts
   @enclosures.sort_by_int(enclosure => enclosure.own_edge)
 
-  var walk = Walk(@id, tolerance), next_contact = 0, next_enclosure = 0
+  var walk = Walk(@id, tolerance, ledger), next_contact = 0, next_enclosure = 0
   for index, edge in @outline.edges {
-    invariant report.retired == old report.retired and walk.id == @id
+    invariant report.retired == old report.retired
+      and walk.id == @id
+      and walk.tolerance == tolerance
+      and walk.ledger == ledger
+    invariant 0 <= next_contact <= sorted.size and @contacts.size == sorted.size
+    invariant every at in next_contact..sorted.size {
+      @contacts[at] == sorted[at] and sorted[at].own_edge >= index
+    }
+
+    invariant every at in 0..next_contact { sorted[at].own_edge < index }
+    invariant every stretch: Segment {
+      if is_uncut(stretch, edges_of(ledger)) {
+        times_covered(stretch, report.pieces())
+          == times_covered(stretch, (old report).pieces())
+            + if is_settled(stretch, ledger) { 0 } else { times_covered(stretch, edges[..index]) }
+      }
+    }
+
+    invariant if are_pieces((old report).pieces(), ledger) { are_pieces(report.pieces(), ledger) }
+    invariant every neighbor: Int {
+      walk.neighbors.has(neighbor)
+        == any earlier in edges[..index] { has_neighbor(@id, earlier, neighbor, ledger) }
+    }
 
     if edge.starts_ring { walk.start_ring() }
     while @enclosures.get(next_enclosure) is some(enclosure) and enclosure.own_edge == index {
@@ -73,7 +197,17 @@ pub fn Parcel.retire(take self, tolerance: Distance, edit report: Report) {
     }
 
     first_contact = next_contact
-    while @contacts.get(next_contact)?.own_edge == index { next_contact += 1 }
+    while @contacts.get(next_contact)?.own_edge == index {
+      invariant first_contact <= next_contact <= sorted.size
+      invariant every at in first_contact..next_contact { sorted[at].own_edge == index }
+
+      next_contact += 1
+    }
+
+    prove every at in next_contact..sorted.size { sorted[at].own_edge > index }
+    prove @contacts[first_contact..next_contact] == sorted[first_contact..next_contact]
+    proof edge_is_ready(old self, index, sorted, first_contact, next_contact, ledger, tolerance)
+    prove edges[..index + 1] == edges[..index] + [edge.segment]
     walk.follow_edge(edge.segment, edit @contacts[first_contact..next_contact], edit report)
   }
 

@@ -125,7 +125,7 @@ proof fn means_overlap(i: Int, p: Int, j: Int, q: Int, k: Int, r: Int, l: Int, s
   prove min(r, s) * (i + j) <= k * r + l * s <= max(r, s) * (i + j)
 }
 
-pub proof fn touching_is_within(a: Segment, b: Segment, distance: Int) {
+proof fn touching_is_within(a: Segment, b: Segment, distance: Int) {
   require distance >= 0
   claim if touch(a, b) or a.crosses_if_nudged(b) { come_within(a, b, distance) }
 
@@ -142,6 +142,22 @@ pub proof fn touching_is_within(a: Segment, b: Segment, distance: Int) {
       held_point_is_between(b, a.to, axis)
     }
   }
+}
+
+pub proof fn touching_is_near(a: Segment, b: Segment, tolerance: Distance) {
+  claim if touch(a, b) or a.crosses_if_nudged(b) { are_near(a, b, tolerance) }
+
+  touching_is_within(a, b, if a.is_opposed_to(b) { tolerance } else { 0 })
+}
+
+pub proof fn near_bounds_touch(a: Segment, b: Segment, tolerance: Distance) {
+  claim are_near(a, b, tolerance) == are_near(b, a, tolerance)
+  claim if are_near(a, b, tolerance) { a.bounds().grown(tolerance).touches(b.bounds()) }
+
+  distance = if a.is_opposed_to(b) { tolerance } else { 0 }
+  prove a.is_opposed_to(b) == b.is_opposed_to(a)
+  within_is_mutual(a, b, distance)
+  bounds_are_within(a, b, distance)
 }
 
 pub proof fn within_is_mutual(a: Segment, b: Segment, distance: Int) {

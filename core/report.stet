@@ -1,6 +1,7 @@
 // What the caller is told. Each piece runs from west to east, or from south to north if it's
 // upright, and its left and right are as seen along that way.
 
+import ./cover { lies_on, times_covered }
 import ./geometry { Segment }
 
 // A piece that two parcels agree on, with one of them on each side.
@@ -37,6 +38,10 @@ pub data Report {
   retired: List<Retired> = [],
 }
 
+pub spec fn Report.pieces(self) -> [Segment] {
+  @boundaries.map(boundary => boundary.piece) + @conflicts.map(conflict => conflict.piece)
+}
+
 pub spec fn Report.retires(self, id: Int) -> Bool {
   any parcel in @retired { parcel.id == id }
 }
@@ -71,6 +76,15 @@ pub fn Report.add(edit self, piece: Segment, findings: Findings) {
 
   claim every added in @conflicts[conflict_count..] {
     added.piece == piece or added.piece == piece.reversed()
+  }
+
+  claim every stretch: Segment {
+    times_covered(stretch, @pieces())
+      == times_covered(stretch, (old self).pieces()) + if lies_on(stretch, piece) { 1 } else { 0 }
+  }
+
+  claim every each in @pieces() {
+    (old self).pieces().has(each) or each == piece or each == piece.reversed()
   }
 
   // It's a boundary exactly if one parcel is on each side, and no other disputes it.
@@ -116,6 +130,8 @@ fn Findings.conflict_kind(self) -> ConflictKind? {
 
 // Returns the ids in ascending order, without repeats.
 pub fn id_list(ids: [Int]) -> List<Int> {
+  claim every id: Int { result.has(id) == ids.has(id) }
+
   var list = ids.sorted()
   list.dedup()
   list

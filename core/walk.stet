@@ -1,17 +1,66 @@
 // Walks around a retiring parcel's outline, and finds out what's on and around each piece.
 
-import ./cutting { cut }
+part proofs/walk
+
+import ./cover { has_corner, is_uncut, lies_on, times_covered }
+import ./cutting { avoids, cut, is_piece_of, is_stretch_of }
 import ./gaps { is_gap_between }
-import ./geometry { Distance, Segment }
+import ./geometry { Distance, Point, Segment }
+import ./ledger {
+  Entry, Ledger, adjoin, are_pieces, edges_of, has_neighbor, has_no_loose_end, is_piece, is_settled,
+}
+import ./lines
+import ./reach { are_near }
 import ./report { Findings, Report, Retired, id_list }
 
 // Another parcel's edge that comes near one of ours. That parcel is on the segment's left.
 pub data Contact { own_edge: Size, parcel: Int, segment: Segment, is_retired: Bool }
 
+pub spec fn Contact.entry(self) -> Entry {
+  Entry { parcel: @parcel, segment: @segment, is_retired: @is_retired }
+}
+
+// The contacts are edges of other parcels, and include each one on the map that's near this edge.
+pub spec fn knows(
+  contacts: [Contact],
+  edge: Segment,
+  id: Int,
+  tolerance: Distance,
+  ledger: [Entry],
+) -> Bool {
+  (every contact in contacts {
+    ledger.has(contact.entry()) and not contact.entry().is_of(id)
+  })
+    and every entry in ledger {
+      if not entry.is_of(id) and are_near(edge, entry.segment, tolerance) {
+        any contact in contacts { contact.entry() == entry }
+      }
+    }
+}
+
+// The contacts are all that the walk needs in order to follow the edge.
+pub spec fn is_ready(
+  edge: Segment,
+  contacts: [Contact],
+  id: Int,
+  tolerance: Distance,
+  ledger: [Entry],
+) -> Bool {
+  edge.from != edge.to
+    and has_corner(edges_of(ledger), edge.from)
+    and has_corner(edges_of(ledger), edge.to)
+    and has_no_loose_end(ledger)
+    and (every entry in ledger {
+      if entry.is_of(id) { not edge.is_cut_by(entry.segment.from) }
+    })
+    and knows(contacts, edge, id, tolerance, ledger)
+}
+
 pub type Walk {
   pub readonly id: Int,
-  tolerance: Distance,
-  neighbors: List<Int> = [],
+  pub readonly tolerance: Distance,
+  pub readonly ledger: ProofOnly<Ledger>,
+  pub readonly neighbors: List<Int> = [],
   inside: Set<Int> = Set(),  // The parcels that the walker, who is nudged, is now inside.
 
   // These are about the current piece, and are only kept so that their memory is reused.
@@ -19,7 +68,9 @@ pub type Walk {
   passed_later: List<Int> = [],
 }
 
-pub fn Walk.new(id: Int, tolerance: Distance) -> Walk { Walk { id, tolerance } }
+pub fn Walk.new(id: Int, tolerance: Distance, ledger: ProofOnly<Ledger>) -> Walk {
+  Walk { id, tolerance, ledger }
+}
 
 // Moves to a new ring, whose start is inside no parcel until `enter` says so.
 pub fn Walk.start_ring(edit self) { @inside.clear() }
@@ -27,8 +78,38 @@ pub fn Walk.enter(edit self, parcel: Int) { @inside.add(parcel) }
 
 pub fn Walk.finish(take self) -> Retired { Retired { id: @id, neighbors: id_list(@neighbors) } }
 
+// The walk has reported each stretch of the edge that no retired parcel has, once and in whole
+// pieces, and has found just the neighbors that the edge has.
+pub spec fn has_followed(
+  edge: Segment,
+  was: Walk,
+  now: Walk,
+  old_report: Report,
+  report: Report,
+) -> Bool {
+  now.id == was.id
+    and now.tolerance == was.tolerance
+    and now.ledger == was.ledger
+    and report.retired == old_report.retired
+    and (every stretch: Segment {
+      if is_uncut(stretch, edges_of(was.ledger)) {
+        times_covered(stretch, report.pieces())
+          == times_covered(stretch, old_report.pieces())
+            + if lies_on(stretch, edge) and not is_settled(stretch, was.ledger) { 1 } else { 0 }
+      }
+    })
+    and (if are_pieces(old_report.pieces(), was.ledger) { are_pieces(report.pieces(), was.ledger) })
+    and every id: Int {
+      now.neighbors.has(id) == (was.neighbors.has(id) or has_neighbor(was.id, edge, id, was.ledger))
+    }
+}
+
 pub fn Walk.follow_edge(edit self, edge: Segment, edit contacts: [Contact], edit report: Report) {
+  proved require is_ready(edge, contacts, @id, @tolerance, @ledger)
+  claim has_followed(edge, old self, self, old report, report)
+
   if not contacts.any(contact => edge.is_cut_by(contact.segment.from)) {
+    proof corners_are_known(edge, contacts, @id, @tolerance, @ledger)
     return @follow_piece(edge, contacts, edit report)
   }
 
@@ -36,16 +117,50 @@ pub fn Walk.follow_edge(edit self, edge: Segment, edit contacts: [Contact], edit
   // it, or within the tolerance of being so.
   margin = edge.margin(@tolerance)
   contacts.sort_by(contact => contact.span(edge).0)
+  corners = contacts.map(contact => contact.segment.from)
+  proof corners_are_known(edge, contacts, @id, @tolerance, @ledger)
+  pieces = cut(edge, corners)
   var nearby = List<Contact>(), next = 0
-  for piece in cut(edge, contacts.map(contact => contact.segment.from)) {
+  spec var reached = edge.from
+  for at, piece in pieces {
+    invariant reached == if at == 0 { edge.from } else { pieces[at - 1].to }
+    invariant 0 <= next <= contacts.size
+    invariant every contact in nearby { contacts.has(contact) }
+    invariant every contact in contacts[..next] {
+      if contact.span(edge).1 >= edge.progress(reached) - margin { nearby.has(contact) }
+    }
+
+    invariant has_followed(
+      Segment { from: edge.from, to: reached },
+      old self,
+      self,
+      old report,
+      report,
+    )
+
+    prove reached == piece.from
+    proof stretch_leads_on(piece, edge)
     (low, high) = (edge.progress(piece.from) - margin, edge.progress(piece.to) + margin)
     nearby.retain(contact => contact.span(edge).1 >= low)
     while next < contacts.size and contacts[next].span(edge).0 <= high {
+      invariant 0 <= next <= contacts.size
+      invariant every contact in nearby { contacts.has(contact) }
+      invariant every contact in contacts[..next] {
+        if contact.span(edge).1 >= low { nearby.has(contact) }
+      }
+
       nearby.push(contacts[next])
       next += 1
     }
 
+    prove every later in next..contacts.size { contacts[later].span(edge).0 > high }
+    proof window_knows(piece, edge, nearby, contacts, @id, @tolerance, @ledger)
+    proof cut_at_every_corner(piece, edge, corners, @ledger)
+    spec walk_before = self
+    spec report_before = report
     @follow_piece(piece, nearby, edit report)
+    proof pieces_add_up(piece, edge, old self, walk_before, self, old report, report_before, report)
+    spec reached = piece.to
   }
 }
 
@@ -56,6 +171,11 @@ fn Contact.span(self, edge: Segment) -> (i128, i128) {
 }
 
 fn Walk.follow_piece(edit self, piece: Segment, nearby: [Contact], edit report: Report) {
+  // The piece is cut as the whole map would cut it, and nothing that's near it has been lost.
+  proved require is_piece(piece, @ledger) and knows(nearby, piece, @id, @tolerance, @ledger)
+  proved require has_no_loose_end(@ledger)
+  claim has_followed(piece, old self, self, old report, report)
+
   // It finds a neighbor exactly where two different points of the piece, its ends, are on an edge
   // that runs the other way. One common corner is never enough.
   claim every id: Int {
@@ -85,6 +205,7 @@ fn Walk.follow_piece(edit self, piece: Segment, nearby: [Contact], edit report: 
     added.piece == piece or added.piece == piece.reversed()
   }
 
+  proof all_or_nothing(piece, nearby, @id, @tolerance, @ledger)
   @findings.clear()
   @findings.left.push(@id)
   var is_reported = false
@@ -98,6 +219,18 @@ fn Walk.follow_piece(edit self, piece: Segment, nearby: [Contact], edit report: 
   }
 
   @neighbors.extend(@findings.right)
+  prove every id: Int {
+    @findings.right.has(id) == any contact in nearby {
+      contact.parcel == id
+        and lies_on(piece, contact.segment)
+        and piece.is_opposed_to(contact.segment)
+    }
+  }
+
+  prove every id: Int {
+    @neighbors.has(id) == ((old @neighbors).has(id) or has_neighbor(@id, piece, id, @ledger))
+  }
+
   @pass_edges(piece, nearby)
   if is_reported { return }
 

@@ -16,7 +16,7 @@ proof fn uncut_stretches_are_equal(a: Segment, b: Segment) {
   }
 }
 
-proof fn uncut_stretch_is_held(a: Segment, b: Segment) {
+pub proof fn uncut_stretch_is_held(a: Segment, b: Segment) {
   claim if a.shares_stretch_with(b) and not a.is_cut_by(b.from) and not a.is_cut_by(b.to) {
     b.holds(a.from) and b.holds(a.to)
   }

@@ -1,0 +1,50 @@
+// A record of every edge that has been accepted. It's only for proofs, and takes no memory. They
+// use it to show that the strip gives the answers that the whole map would.
+
+import ./cover { has_corner, is_uncut, lies_on }
+import ./geometry { Segment }
+
+// The parcel is on the segment's left.
+pub data Entry { parcel: Int, segment: Segment, is_retired: Bool }
+
+pub type Ledger = List<Entry>
+
+// A retired parcel may have had the same id as an active one.
+pub spec fn Entry.is_of(self, active_parcel: Int) -> Bool {
+  @parcel == active_parcel and not @is_retired
+}
+
+pub spec fn edges_of(ledger: [Entry]) -> [Segment] { ledger.map(entry => entry.segment) }
+
+// It leads from one of the map's corners to the very next.
+pub spec fn is_piece(piece: Segment, ledger: [Entry]) -> Bool {
+  is_uncut(piece, edges_of(ledger))
+    and has_corner(edges_of(ledger), piece.from)
+    and has_corner(edges_of(ledger), piece.to)
+}
+
+pub spec fn are_pieces(pieces: [Segment], ledger: [Entry]) -> Bool {
+  every piece in pieces { is_piece(piece, ledger) }
+}
+
+// Each edge ends where another begins.
+pub spec fn has_no_loose_end(ledger: [Entry]) -> Bool {
+  every entry in ledger { has_corner(edges_of(ledger), entry.segment.to) }
+}
+
+// The stretch is on the edge of a parcel that has been retired.
+pub spec fn is_settled(stretch: Segment, ledger: [Entry]) -> Bool {
+  any entry in ledger { entry.is_retired and lies_on(stretch, entry.segment) }
+}
+
+// The edges have more than a point in common, and their parcels are on opposite sides of that.
+pub spec fn adjoin(a: Segment, b: Segment) -> Bool {
+  a.shares_stretch_with(b) and a.is_opposed_to(b)
+}
+
+// The owner's edge adjoins one of the neighbor's.
+pub spec fn has_neighbor(owner: Int, edge: Segment, neighbor: Int, ledger: [Entry]) -> Bool {
+  any entry in ledger {
+    entry.parcel == neighbor and not entry.is_of(owner) and adjoin(edge, entry.segment)
+  }
+}

@@ -1,0 +1,109 @@
+part of parcel
+
+spec fn is_noted_by_both(
+  a: Parcel,
+  a_edge: Size,
+  b: Parcel,
+  b_edge: Size,
+  tolerance: Distance,
+) -> Bool {
+  ours = a.outline.edges.get(a_edge) else return true
+  theirs = b.outline.edges.get(b_edge) else return true
+  not are_near(ours.segment, theirs.segment, tolerance)
+    or (a.contacts.has(Contact {
+      own_edge: a_edge,
+      parcel: b.id,
+      segment: theirs.segment,
+      is_retired: false,
+    })
+      and b.contacts.has(Contact {
+        own_edge: b_edge,
+        parcel: a.id,
+        segment: ours.segment,
+        is_retired: true,
+      }))
+}
+
+spec fn is_compared(a: Parcel, a_edge: Size, b: Parcel, tolerance: Distance) -> Bool {
+  every b_edge in 0..b.outline.edges.size { is_noted_by_both(a, a_edge, b, b_edge, tolerance) }
+}
+
+// The edges that a search passes over aren't near.
+proof fn edge_is_compared(a: Parcel, a_edge: Size, b: Parcel, tolerance: Distance) {
+  require a_edge < a.outline.edges.size
+
+  spec ours = a.outline.edges[a_edge].segment
+
+  require every at in 0..b.outline.edges.size {
+    not b.outline.edges[at].segment.bounds().touches(ours.bounds().grown(tolerance))
+      or is_noted_by_both(a, a_edge, b, at, tolerance)
+  }
+
+  claim is_compared(a, a_edge, b, tolerance)
+
+  prove every at in 0..b.outline.edges.size { is_noted_by_both(a, a_edge, b, at, tolerance) } by {
+    reach.near_bounds_touch(ours, b.outline.edges[at].segment, tolerance)
+  }
+}
+
+proof fn all_are_compared(a: Parcel, b: Parcel, tolerance: Distance) {
+  require every at in 0..a.outline.edges.size {
+    not a.outline.edges[at].segment.bounds().touches(b.outline.bounds.grown(tolerance))
+      or is_compared(a, at, b, tolerance)
+  }
+
+  claim a.has_met(b, false, tolerance) and b.has_met(a, true, tolerance)
+
+  prove every i in 0..a.outline.edges.size {
+    every j in 0..b.outline.edges.size {
+      is_noted_by_both(a, i, b, j, tolerance)
+        and are_near(a.outline.edges[i].segment, b.outline.edges[j].segment, tolerance)
+          == are_near(b.outline.edges[j].segment, a.outline.edges[i].segment, tolerance)
+    }
+  } by {
+    reach.near_bounds_touch(a.outline.edges[i].segment, b.outline.edges[j].segment, tolerance)
+  }
+}
+
+// Parcels whose bounds are out of reach of each other have nothing to note.
+pub proof fn far_parcels_have_met(a: Parcel, b: Parcel, tolerance: Distance) {
+  claim if not b.outline.bounds.touches(a.outline.bounds.grown(tolerance)) {
+    a.has_met(b, false, tolerance) and b.has_met(a, true, tolerance)
+  }
+
+  if not b.outline.bounds.touches(a.outline.bounds.grown(tolerance)) {
+    all_are_compared(a, b, tolerance)
+  }
+}
+
+proof fn edge_is_ready(
+  parcel: Parcel,
+  index: Size,
+  sorted: [Contact],
+  start: Int,
+  end: Int,
+  ledger: [Entry],
+  tolerance: Distance,
+) {
+  require parcel.knows_the_map(ledger, tolerance), index < parcel.outline.edges.size
+  require is_permutation(sorted, parcel.contacts), 0 <= start <= end <= sorted.size
+  require every at in 0..sorted.size { (sorted[at].own_edge == index) == (start <= at < end) }
+
+  spec edge = parcel.outline.edges[index].segment
+  claim is_ready(edge, sorted[start..end], parcel.id, tolerance, ledger)
+
+  prove parcel.edges().has(edge)
+  prove every contact in parcel.contacts {
+    if contact.own_edge == index { sorted[start..end].has(contact) }
+  }
+
+  prove every contact in sorted[start..end] { parcel.contacts.has(contact) }
+  prove every entry in ledger {
+    if not entry.is_of(parcel.id) and are_near(edge, entry.segment, tolerance) {
+      sorted[start..end].has(contact_with(index, entry))
+        and contact_with(index, entry).entry() == entry
+    }
+  }
+
+  prove every segment in parcel.edges() { has_corner(edges_of(ledger), segment.from) }
+}

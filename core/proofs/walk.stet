@@ -1,0 +1,217 @@
+part of walk
+
+// Each corner in the middle of the edge is where one of its contacts begins.
+proof fn corners_are_known(
+  edge: Segment,
+  contacts: [Contact],
+  id: Int,
+  tolerance: Distance,
+  ledger: [Entry],
+) {
+  require is_ready(edge, contacts, id, tolerance, ledger)
+
+  spec corners = contacts.map(contact => contact.segment.from)
+  claim every entry in ledger {
+    if edge.is_cut_by(entry.segment.from) { corners.has(entry.segment.from) }
+  } by {
+    reach.touching_is_near(edge, entry.segment, tolerance)
+  }
+
+  claim every corner in corners { has_corner(edges_of(ledger), corner) }
+}
+
+proof fn cut_at_every_corner(piece: Segment, edge: Segment, corners: [Point], ledger: [Entry]) {
+  require is_piece_of(piece, edge, corners)
+  require has_corner(edges_of(ledger), edge.from), has_corner(edges_of(ledger), edge.to)
+  require every entry in ledger {
+    if edge.is_cut_by(entry.segment.from) { corners.has(entry.segment.from) }
+  }
+
+  require every corner in corners { has_corner(edges_of(ledger), corner) }
+  claim is_piece(piece, ledger)
+
+  prove every entry in ledger { not piece.is_cut_by(entry.segment.from) } by {
+    cutting.cut_of_stretch(piece, edge, entry.segment.from)
+  }
+}
+
+// Whatever is near a piece is near its edge, and is within the window.
+proof fn window_is_wide_enough(piece: Segment, edge: Segment, other: Segment, tolerance: Distance) {
+  require is_stretch_of(piece, edge)
+  claim if are_near(piece, other, tolerance) {
+    are_near(edge, other, tolerance)
+      and min(edge.progress(other.from), edge.progress(other.to))
+        <= edge.progress(piece.to) + edge.margin(tolerance)
+      and max(edge.progress(other.from), edge.progress(other.to))
+        >= edge.progress(piece.from) - edge.margin(tolerance)
+  }
+
+  stretch_leads_on(piece, edge)
+  lines.same_direction(edge, piece, other.to, other.from)
+  if are_near(piece, other, tolerance) {
+    distance = if piece.is_opposed_to(other) { tolerance } else { 0 }
+    reach.edge_is_within(edge, piece, other, distance)
+    reach.shadows_are_within(edge, piece, other, distance)
+  }
+}
+
+proof fn window_knows(
+  piece: Segment,
+  edge: Segment,
+  nearby: [Contact],
+  contacts: [Contact],
+  id: Int,
+  tolerance: Distance,
+  ledger: [Entry],
+) {
+  require is_stretch_of(piece, edge), knows(contacts, edge, id, tolerance, ledger)
+  require every contact in nearby { contacts.has(contact) }
+  require every contact in contacts {
+    if contact.span(edge).1 >= edge.progress(piece.from) - edge.margin(tolerance)
+        and contact.span(edge).0 <= edge.progress(piece.to) + edge.margin(tolerance) {
+      nearby.has(contact)
+    }
+  }
+
+  claim knows(nearby, piece, id, tolerance, ledger)
+
+  prove every entry in ledger {
+    if not entry.is_of(id) and are_near(piece, entry.segment, tolerance) {
+      any contact in nearby { contact.entry() == entry }
+    }
+  } by {
+    window_is_wide_enough(piece, edge, entry.segment, tolerance)
+  }
+}
+
+proof fn stretch_leads_on(piece: Segment, edge: Segment) {
+  require is_stretch_of(piece, edge)
+  claim edge.from != edge.to
+    and 0 <= edge.progress(piece.from) < edge.progress(piece.to) <= edge.length_squared()
+
+  lines.same_order(edge, piece.from, piece.to)
+}
+
+// An edge that covers any of a piece covers all of it, and so is among its contacts.
+proof fn all_or_nothing(
+  piece: Segment,
+  nearby: [Contact],
+  id: Int,
+  tolerance: Distance,
+  ledger: [Entry],
+) {
+  require is_piece(piece, ledger),
+    has_no_loose_end(ledger),
+    knows(nearby, piece, id, tolerance, ledger)
+  claim every stretch: Segment {
+    if stretch.from != stretch.to and lies_on(stretch, piece) {
+      is_settled(stretch, ledger)
+        == any contact in nearby { contact.is_retired and lies_on(piece, contact.segment) }
+    }
+  } by {
+    prove every entry in ledger {
+      lies_on(stretch, entry.segment) == lies_on(piece, entry.segment)
+    } by {
+      cover.common_stretch_is_shared(stretch, piece, entry.segment)
+      cover.stretch_of_piece(stretch, piece, entry.segment)
+    }
+  }
+
+  claim every neighbor: Int {
+    has_neighbor(id, piece, neighbor, ledger) == any contact in nearby {
+      contact.parcel == neighbor
+        and lies_on(piece, contact.segment)
+        and piece.is_opposed_to(contact.segment)
+    }
+  }
+
+  prove every entry in ledger {
+    piece.shares_stretch_with(entry.segment) == lies_on(piece, entry.segment)
+  } by {
+    prove not piece.is_cut_by(entry.segment.from) and not piece.is_cut_by(entry.segment.to)
+    cutting.uncut_stretch_is_held(piece, entry.segment)
+    cover.common_stretch_is_shared(piece, piece, entry.segment)
+  }
+
+  prove every entry in ledger {
+    if lies_on(piece, entry.segment) { are_near(piece, entry.segment, tolerance) }
+  } by {
+    reach.touching_is_near(piece, entry.segment, tolerance)
+  }
+}
+
+// The neighbors up to a piece's far end are those up to its near end, and its own.
+proof fn neighbors_add_up(piece: Segment, edge: Segment, id: Int, ledger: [Entry]) {
+  require is_stretch_of(piece, edge)
+
+  spec earlier = Segment { from: edge.from, to: piece.from }
+  spec both = Segment { from: edge.from, to: piece.to }
+  claim every neighbor: Int {
+    has_neighbor(id, both, neighbor, ledger)
+      == (has_neighbor(id, earlier, neighbor, ledger) or has_neighbor(id, piece, neighbor, ledger))
+  }
+
+  stretch_leads_on(piece, edge)
+  prove edge.offset(edge.from) == 0 and edge.progress(edge.from) == 0
+  prove every entry in ledger {
+    adjoin(both, entry.segment) == (adjoin(earlier, entry.segment) or adjoin(piece, entry.segment))
+  } by {
+    adjoin_by_progress(edge, both, entry.segment)
+    adjoin_by_progress(edge, earlier, entry.segment)
+    adjoin_by_progress(edge, piece, entry.segment)
+  }
+}
+
+proof fn adjoin_by_progress(line: Segment, stretch: Segment, other: Segment) {
+  require line.from != line.to, line.offset(stretch.from) == 0, line.offset(stretch.to) == 0
+  require line.progress(stretch.from) <= line.progress(stretch.to)
+  claim adjoin(stretch, other)
+    == (line.offset(other.from) == 0
+      and line.offset(other.to) == 0
+      and max(line.progress(other.to), line.progress(stretch.from))
+        < min(line.progress(other.from), line.progress(stretch.to)))
+
+  lines.same_place(line, stretch.from, stretch.to)
+  if stretch.from != stretch.to {
+    lines.same_line(line, stretch, other.from)
+    lines.same_line(line, stretch, other.to)
+    lines.same_direction(line, stretch, other.to, other.from)
+    lines.same_direction(line, stretch, stretch.from, other.from)
+    lines.same_direction(line, stretch, other.to, stretch.to)
+    prove stretch.progress(stretch.from) == 0
+      and stretch.progress(stretch.to) == stretch.length_squared() > 0
+  }
+}
+
+proof fn pieces_add_up(
+  piece: Segment,
+  edge: Segment,
+  first: Walk,
+  second: Walk,
+  third: Walk,
+  first_report: Report,
+  second_report: Report,
+  third_report: Report,
+) {
+  spec earlier = Segment { from: edge.from, to: piece.from }
+  spec both = Segment { from: edge.from, to: piece.to }
+
+  require is_stretch_of(piece, edge), has_corner(edges_of(first.ledger), piece.from)
+  require has_followed(earlier, first, second, first_report, second_report)
+  require has_followed(piece, second, third, second_report, third_report)
+
+  claim has_followed(both, first, third, first_report, third_report)
+
+  neighbors_add_up(piece, edge, first.id, first.ledger)
+  stretch_leads_on(piece, edge)
+  lines.holds_between(edge, both, piece.from)
+  prove piece.from == edge.from or both.is_cut_by(piece.from)
+  prove every stretch: Segment {
+    if is_uncut(stretch, edges_of(first.ledger)) {
+      lies_on(stretch, both) == (lies_on(stretch, earlier) or lies_on(stretch, piece))
+        and not (lies_on(stretch, earlier) and lies_on(stretch, piece))
+    }
+  } by {
+    cover.split_covers_once(stretch, both, piece.from)
+  }
+}
