@@ -1,12 +1,19 @@
 // Stitches a west-to-east stream of parcels into shared boundaries, conflicts and neighbor lists.
 
-import ./core/geometry { Distance, max_coordinate }
-import ./core/ledger { Ledger }
-import ./core/outline { Outline }
-import ./core/parcel { Parcel }
+part proofs/stitcher
+
+import ./core/cover { has_corner, is_clean, is_uncut, lies_on, times_covered }
+import ./core/geometry { Distance, Point, Segment, max_coordinate }
+import ./core/ledger {
+  Entry, Ledger, accounts_for, all_retired, are_pieces, edges_of, has_neighbor, has_no_loose_end,
+  is_piece, is_settled, lists_neighbors, retiring, times_settled, with_parcel,
+}
+import ./core/outline { Outline, segments_of }
+import ./core/parcel { Parcel, far_parcels_have_met }
+import ./core/reach { are_near }
 import ./core/refusal { Corner, Refusal }
-import ./core/report { Report }
-import ./core/sides { has_flaw }
+import ./core/report { Report, Retired }
+import ./core/sides { has_flaw, is_outline_of, sides_of }
 import ./core/strip { Member, Strip }
 
 // One pass over a map. It holds only the parcels that a later one could still reach.
@@ -19,20 +26,21 @@ pub type Stitcher {
 }
   claim indexes(@strip, @parcels)
 
-// The strip has each active parcel, and nothing else.
-spec fn indexes(strip: Strip, parcels: Map<Int, Parcel>) -> Bool {
-  (every id, parcel in parcels {
-    parcel.id == id and strip.has(Member { id, bounds: parcel.outline.bounds })
-  })
-    and every member: Member {
-      if strip.has(member) {
-        parcels.get(member.id) is some(parcel) and parcel.outline.bounds == member.bounds
-      }
-    }
-}
+  // Each active parcel has a note of every retired edge that's near one of its own.
+  claim agrees_with(@ledger, @parcels, @tolerance)
+
+  // No parcel has been retired too soon: each is more than the tolerance west of any to come.
+  claim every entry in @ledger {
+    if entry.is_retired { entry.segment.bounds().east + @tolerance < @front }
+  }
+
+pub spec fn Stitcher.entries(self) -> [Entry] { @ledger }
 
 // The tolerance is the widest gap to report as one. Returns none unless it's from 0 to 10^18.
 export fn Stitcher.new(tolerance: Int) -> Stitcher? {
+  claim (result is not none) == (0 <= tolerance <= max_coordinate)
+  claim if result is some(stitcher) { stitcher.entries().is_empty() }
+
   Stitcher { tolerance: try Distance.of(tolerance) }
 }
 
@@ -71,15 +79,36 @@ export fn Stitcher.push(edit self, id: Int, rings: [List<Corner>]) -> Report fai
     }
   }
 
+  // The parcel is entered in the ledger, and the report is what the ledger says it should be.
+  claim if succeeds {
+    @parcels.has(id)
+      and is_outline_of(@parcels[id].edges(), sides_of(rings))
+      and edges_of(@ledger) == edges_of(old @ledger) + @parcels[id].edges()
+  }
+
+  claim if succeeds { accounts_for(result, old @ledger, @ledger) }
+
+  // It can't cut or adjoin any edge that has been retired, so no report is ever out of date.
+  claim if succeeds {
+    every entry in @ledger {
+      if entry.is_retired {
+        every edge in @parcels[id].edges() { not are_near(edge, entry.segment, @tolerance) }
+      }
+    }
+  }
+
   outline = Outline(rings)
   west = westernmost(rings) else panic("an outline has corners")
   if west < @front { fail :out_of_order(@front) }
   if @parcels.has(id) { fail :duplicate_id }
 
-  @front = west
-  report = @retire_west_of(@front - @tolerance)
+  report = @advance_to(west)
+  proof starts_at_front(segments_of(outline.edges), rings, @front)
+  spec advanced = self
   @strip.add(Member { id, bounds: outline.bounds })
   @parcels[id] = Parcel(id, outline)
+  @ledger = proof_only(with_parcel(@ledger, id, @parcels[id].edges()))
+  proof newcomer_agrees(advanced, @parcels, id)
   report
 }
 
@@ -104,50 +133,75 @@ fn westernmost(rings: [List<Corner>]) -> Int? {
 // Ends the stream, and returns all that's left to report.
 export fn Stitcher.finish(take self) -> Report {
   claim every id: Int { result.retires(id) == (old @parcels).has(id) }
+  claim accounts_for(result, old @ledger, all_retired(old @ledger))
 
-  @retire_west_of(Int.max_value())
+  report = @advance_to(Int.max_value())
+  prove every entry in @ledger { entry.is_retired }
+  report
 }
 
-fn Stitcher.retire_west_of(edit self, x: Int) -> Report {
-  claim every id: Int { result.retires(id) == (old self).ends_west_of(id, x) }
+// Moves the front east, and retires the parcels that it leaves out of reach.
+fn Stitcher.advance_to(edit self, front: Int) -> Report {
+  proved require front >= @front
+  claim @front == front and has_advanced(old self, self, result)
   claim every id: Int {
-    @parcels.has(id) == ((old @parcels).has(id) and not result.retires(id))
+    result.retires(id) == (old self).ends_west_of(id, front - @tolerance)
   }
 
-  claim every id, parcel in @parcels { identical(parcel.outline, (old @parcels)[id].outline) }
-
+  @front = front
   var report = Report {}
-  while @strip.remove_west_of(x) is some(member) {
-    invariant every id: Int {
-      report.retires(id) == ((old @parcels).has(id) and not @parcels.has(id))
-    }
+  loop {
+    invariant @front == front and has_advanced(old self, self, report)
 
-    invariant every id: Int {
-      if report.retires(id) { (old self).ends_west_of(id, x) }
-    }
+    spec before = self
+    spec report_before = report
+    if not @retire_next(edit report) { return report }
+    proof advances_again(old self, before, self, report_before, report)
+  }
+}
 
-    invariant every id, parcel in @parcels {
-      (old @parcels).has(id) and identical(parcel.outline, (old @parcels)[id].outline)
-    }
-
-    invariant indexes(@strip, @parcels)
-
-    var parcel = @parcels.swap_remove(member.id) else panic("the strip only has active parcels")
-    spec before = @parcels
-    for id in @strip.touching(member.bounds.grown(@tolerance)) {
-      invariant every key: Int { @parcels.has(key) == before.has(key) }
-      invariant every key, each in @parcels {
-        each.id == key and identical(each.outline, before[key].outline)
-      }
-
-      invariant parcel.id == member.id
-
-      edit other = @parcels.get(id) else panic("the strip only has active parcels")
-      parcel.meet(edit other, @tolerance)
-    }
-
-    parcel.retire(@tolerance, edit report, @ledger)
+// Retires the parcel that ends furthest west, or returns false if it's still within reach.
+fn Stitcher.retire_next(edit self, edit report: Report) -> Bool {
+  claim if result { has_retired_one(old self, self, old report, report) }
+  claim if not result {
+    report == old report
+      and identical(@parcels, old @parcels)
+      and @ledger == old @ledger
+      and @front == old @front
+      and @tolerance == old @tolerance
+      and every id: Int { not @ends_west_of(id, @front - @tolerance) }
   }
 
-  report
+  member = @strip.remove_west_of(@front - @tolerance) else return false
+  var parcel = @parcels.swap_remove(member.id) else panic("the strip only has active parcels")
+  spec first = parcel
+  spec others = @parcels
+  nearby = @strip.touching(member.bounds.grown(@tolerance))
+  prove every id, other in others { nearby.has(id) or have_met(first, other, @tolerance) } by {
+    far_parcels_have_met(first, other, @tolerance)
+  }
+
+  for at, id in nearby {
+    invariant is_meeting(first, parcel, others, @parcels)
+    invariant every key, other in @parcels {
+      nearby[at..].has(key) or have_met(parcel, other, @tolerance)
+    }
+
+    spec parcel_before = parcel
+    spec parcels_before = @parcels
+    edit other = @parcels.get(id) else panic("the strip only has active parcels")
+    parcel.meet(edit other, @tolerance)
+    proof meeting_goes_on(
+      first, parcel_before, parcel, others, parcels_before, @parcels, id, @tolerance,
+    )
+  }
+
+  proof meetings_are_enough(old self, first, parcel, others, @parcels)
+  proof one_is_settled(@ledger, parcel)
+  proof one_is_behind(@ledger, parcel, @tolerance, @front)
+  spec leaving = parcel
+  parcel.retire(@tolerance, edit report, @ledger)
+  proof one_lists_neighbors(@ledger, leaving, report.retired[report.retired.size - 1])
+  @ledger = proof_only(retiring(@ledger, member.id))
+  true
 }

@@ -1,8 +1,9 @@
 // A record of every edge that has been accepted. It's only for proofs, and takes no memory. They
 // use it to show that the strip gives the answers that the whole map would.
 
-import ./cover { has_corner, is_uncut, lies_on }
+import ./cover { has_corner, is_uncut, lies_on, times_covered }
 import ./geometry { Segment }
+import ./report { Report, Retired }
 
 // The parcel is on the segment's left.
 pub data Entry { parcel: Int, segment: Segment, is_retired: Bool }
@@ -47,4 +48,42 @@ pub spec fn has_neighbor(owner: Int, edge: Segment, neighbor: Int, ledger: [Entr
   any entry in ledger {
     entry.parcel == neighbor and not entry.is_of(owner) and adjoin(edge, entry.segment)
   }
+}
+
+pub spec fn with_parcel(ledger: [Entry], parcel: Int, edges: [Segment]) -> [Entry] {
+  ledger + edges.map(segment => Entry { parcel, segment, is_retired: false })
+}
+
+pub spec fn retiring(ledger: [Entry], parcel: Int) -> [Entry] {
+  ledger.map(entry => Entry { ..entry, is_retired: entry.is_retired or entry.parcel == parcel })
+}
+
+pub spec fn all_retired(ledger: [Entry]) -> [Entry] {
+  ledger.map(entry => Entry { ..entry, is_retired: true })
+}
+
+pub spec fn times_settled(stretch: Segment, ledger: [Entry]) -> Int {
+  if is_settled(stretch, ledger) { 1 } else { 0 }
+}
+
+// Its neighbors are just the parcels that have an edge which adjoins one of its own.
+pub spec fn lists_neighbors(retired: Retired, ledger: [Entry]) -> Bool {
+  every neighbor: Int {
+    retired.neighbors.has(neighbor) == any entry in ledger {
+      entry.is_of(retired.id) and has_neighbor(retired.id, entry.segment, neighbor, ledger)
+    }
+  }
+}
+
+// The report has each stretch that's newly settled, once and in whole pieces, and has no other. It
+// has the right neighbors for each parcel that it retires.
+pub spec fn accounts_for(report: Report, was: [Entry], now: [Entry]) -> Bool {
+  (every stretch: Segment {
+    if is_uncut(stretch, edges_of(was)) {
+      times_covered(stretch, report.pieces())
+        == times_settled(stretch, now) - times_settled(stretch, was)
+    }
+  })
+    and are_pieces(report.pieces(), was)
+    and every retired in report.retired { lists_neighbors(retired, was) }
 }

@@ -21,6 +21,7 @@ pub spec fn segments_of(edges: [Edge]) -> [Segment] { edges.map(edge => edge.seg
 pub type Outline { pub readonly edges: List<Edge>, pub readonly bounds: Bounds, tree: BoundsTree }
   claim @bounds.west <= @bounds.east and @bounds.south <= @bounds.north
   claim every edge in @edges { @bounds.contains(edge.segment.bounds()) }
+  claim any edge in @edges { edge.segment.bounds().east == @bounds.east }
   claim @tree.rectangles == @edges.map(edge => edge.segment.bounds())
 
 // The rings may come in any order, and run either way. The parcel is whatever is inside an odd
@@ -117,6 +118,7 @@ fn Outline.of_edges(take edges: List<Edge>) -> Outline {
   var bounds = edges[0].segment.bounds()
   for at, edge in edges {
     invariant bounds.west <= bounds.east and bounds.south <= bounds.north
+    invariant any each in edges { each.segment.bounds().east == bounds.east }
     invariant every earlier in edges[..at] { bounds.contains(earlier.segment.bounds()) }
 
     bounds = bounds.union(edge.segment.bounds())

@@ -1,0 +1,381 @@
+part of stitcher
+
+// The strip has each active parcel, and nothing else.
+spec fn indexes(strip: Strip, parcels: Map<Int, Parcel>) -> Bool {
+  (every id, parcel in parcels {
+    parcel.id == id and strip.has(Member { id, bounds: parcel.outline.bounds })
+  })
+    and every member: Member {
+      if strip.has(member) {
+        parcels.get(member.id) is some(parcel) and parcel.outline.bounds == member.bounds
+      }
+    }
+}
+
+// The ledger's active edges are those of the active parcels, whose notes are its retired ones.
+spec fn agrees_with(ledger: [Entry], parcels: Map<Int, Parcel>, tolerance: Distance) -> Bool {
+  opaque
+  has_no_loose_end(ledger)
+    and (every _, parcel in parcels { is_entered(parcel, ledger, tolerance) })
+    and every entry in ledger {
+      entry.is_retired
+        or (parcels.get(entry.parcel) is some(parcel) and parcel.edges().has(entry.segment))
+    }
+}
+
+spec fn is_entered(parcel: Parcel, ledger: [Entry], tolerance: Distance) -> Bool {
+  is_clean(parcel.edges())
+    and (every segment in parcel.edges() {
+      ledger.has(Entry { parcel: parcel.id, segment, is_retired: false })
+    })
+    and (every contact in parcel.contacts { contact.is_retired and ledger.has(contact.entry()) })
+    and every entry in ledger {
+      if entry.is_retired { parcel.has_noted(entry, tolerance) }
+    }
+}
+
+// Some of the parcels have been retired, and the report accounts for them.
+spec fn has_advanced(was: Stitcher, now: Stitcher, report: Report) -> Bool {
+  now.tolerance == was.tolerance
+    and (every id: Int {
+      report.retires(id) == (was.parcels.has(id) and not now.parcels.has(id))
+    })
+    and (every id: Int {
+      if report.retires(id) { was.ends_west_of(id, now.front - now.tolerance) }
+    })
+    and has_some_of(was.parcels, now.parcels)
+    and now.ledger == was.ledger.map(entry => Entry {
+      ..entry,
+      is_retired: entry.is_retired or not now.parcels.has(entry.parcel),
+    })
+    and edges_of(now.ledger) == edges_of(was.ledger)
+    and accounts_for(report, was.ledger, now.ledger)
+}
+
+spec fn has_some_of(was: Map<Int, Parcel>, now: Map<Int, Parcel>) -> Bool {
+  every id, parcel in now { was.has(id) and identical(parcel.outline, was[id].outline) }
+}
+
+// One more parcel has been retired, and added to the report.
+spec fn has_retired_one(was: Stitcher, now: Stitcher, old_report: Report, report: Report) -> Bool {
+  retired = report.retired.last() else return false
+  now.tolerance == was.tolerance
+    and now.front == was.front
+    and report.retired == old_report.retired + [retired]
+    and was.ends_west_of(retired.id, was.front - was.tolerance)
+    and (every id: Int {
+      now.parcels.has(id) == (id != retired.id and was.parcels.has(id))
+    })
+    and has_some_of(was.parcels, now.parcels)
+    and now.ledger == retiring(was.ledger, retired.id)
+    and lists_neighbors(retired, was.ledger)
+    and (if are_pieces(old_report.pieces(), was.ledger) { are_pieces(report.pieces(), was.ledger) })
+    and every stretch: Segment {
+      if is_uncut(stretch, edges_of(was.ledger)) {
+        times_covered(stretch, report.pieces()) - times_covered(stretch, old_report.pieces())
+          == times_settled(stretch, now.ledger) - times_settled(stretch, was.ledger)
+      }
+    }
+}
+
+proof fn advances_again(
+  first: Stitcher,
+  second: Stitcher,
+  third: Stitcher,
+  old_report: Report,
+  report: Report,
+) {
+  require has_advanced(first, second, old_report),
+    has_retired_one(second, third, old_report, report)
+  claim has_advanced(first, third, report)
+
+  retired = report.retired[report.retired.size - 1]
+  prove edges_of(third.ledger) == edges_of(first.ledger)
+  prove every id: Int {
+    report.retires(id) == (id == retired.id or old_report.retires(id))
+  }
+
+  same_neighbors(retired, first.ledger, second.ledger)
+  prove accounts_for(report, first.ledger, third.ledger)
+}
+
+// A parcel's neighbors don't depend on which of them have been retired.
+proof fn same_neighbors(retired: Retired, was: [Entry], now: [Entry]) {
+  require was.size == now.size, lists_neighbors(retired, now)
+  require every at in 0..was.size {
+    was[at].parcel == now[at].parcel
+      and was[at].segment == now[at].segment
+      and was[at].is_of(retired.id) == now[at].is_of(retired.id)
+  }
+
+  claim lists_neighbors(retired, was)
+
+  prove every edge: Segment {
+    every neighbor: Int {
+      has_neighbor(retired.id, edge, neighbor, was) == has_neighbor(retired.id, edge, neighbor, now)
+    }
+  }
+}
+
+spec fn have_met(leaving: Parcel, staying: Parcel, tolerance: Distance) -> Bool {
+  leaving.has_met(staying, false, tolerance) and staying.has_met(leaving, true, tolerance)
+}
+
+// The parcel that's leaving and those that stay have only gained notes of each other's edges.
+spec fn is_meeting(
+  first: Parcel,
+  leaving: Parcel,
+  others: Map<Int, Parcel>,
+  staying: Map<Int, Parcel>,
+) -> Bool {
+  leaving.id == first.id
+    and identical(leaving.outline, first.outline)
+    and (every contact in first.contacts { leaving.contacts.has(contact) })
+    and (every contact in leaving.contacts {
+      first.contacts.has(contact)
+        or (not contact.is_retired
+          and others.get(contact.parcel) is some(other)
+          and other.edges().has(contact.segment))
+    })
+    and (every id: Int { staying.has(id) == others.has(id) })
+    and every id, other in staying {
+      other.id == id and other.only_gained(others[id], first, true)
+    }
+}
+
+proof fn meeting_goes_on(
+  first: Parcel,
+  was: Parcel,
+  now: Parcel,
+  others: Map<Int, Parcel>,
+  before: Map<Int, Parcel>,
+  after: Map<Int, Parcel>,
+  id: Int,
+  tolerance: Distance,
+) {
+  require is_meeting(first, was, others, before), before.has(id), after.has(id)
+  require every key: Int { key == id or identical(after.get(key), before.get(key)) }
+  require now.only_gained(was, before[id], false), after[id].only_gained(before[id], was, true)
+  require now.has_met(before[id], false, tolerance), after[id].has_met(was, true, tolerance)
+  claim is_meeting(first, now, others, after)
+  claim every key, other in after {
+    if key == id or have_met(was, before[key], tolerance) { have_met(now, other, tolerance) }
+  }
+
+  prove every entry: Entry {
+    if was.has_noted(entry, tolerance) { now.has_noted(entry, tolerance) }
+  }
+
+  prove now.edges() == was.edges()
+    and was.edges() == first.edges()
+    and after[id].edges() == before[id].edges()
+    and before[id].edges() == others[id].edges()
+}
+
+// Once it has met all the active parcels, the one that's leaving knows the whole map, and they know
+// all that they need to of it.
+proof fn meetings_are_enough(
+  stitcher: Stitcher,
+  first: Parcel,
+  leaving: Parcel,
+  others: Map<Int, Parcel>,
+  staying: Map<Int, Parcel>,
+) {
+  spec ledger = stitcher.ledger
+  spec tolerance = stitcher.tolerance
+
+  require identical(stitcher.parcels.get(first.id), some(first)), not others.has(first.id)
+  require every id: Int {
+    id == first.id or identical(others.get(id), stitcher.parcels.get(id))
+  }
+
+  require is_meeting(first, leaving, others, staying)
+  require every _, other in staying { have_met(leaving, other, tolerance) }
+
+  claim leaving.knows_the_map(ledger, tolerance)
+  claim agrees_with(retiring(ledger, first.id), staying, tolerance)
+
+  after = retiring(ledger, first.id)
+  prove is_entered(first, ledger, tolerance) and leaving.edges() == first.edges()
+  prove every id, other in staying {
+    is_entered(others[id], ledger, tolerance)
+      and other.edges() == others[id].edges()
+      and others[id].id == id
+  }
+
+  prove every entry in ledger {
+    if not entry.is_of(first.id) { leaving.has_noted(entry, tolerance) }
+  } by {
+    if entry.is_retired {
+      prove first.has_noted(entry, tolerance)
+    } else {
+      prove staying.has(entry.parcel) and staying[entry.parcel].edges().has(entry.segment)
+      prove leaving.has_met(staying[entry.parcel], false, tolerance)
+      prove entry
+        == Entry { parcel: staying[entry.parcel].id, segment: entry.segment, is_retired: false }
+    }
+  }
+
+  prove every entry in ledger {
+    if entry.is_of(first.id) { first.edges().has(entry.segment) }
+  }
+
+  prove edges_of(after) == edges_of(ledger)
+  prove every id, other in staying { is_entered(other, after, tolerance) } by {
+    stays_entered(others[id], other, leaving, ledger, tolerance)
+  }
+}
+
+proof fn stays_entered(
+  was: Parcel,
+  now: Parcel,
+  leaving: Parcel,
+  ledger: [Entry],
+  tolerance: Distance,
+) {
+  require is_entered(was, ledger, tolerance), was.id != leaving.id
+  require now.only_gained(was, leaving, true), now.has_met(leaving, true, tolerance)
+  require every segment in leaving.edges() {
+    ledger.has(Entry { parcel: leaving.id, segment, is_retired: false })
+  }
+
+  require every entry in ledger {
+    if entry.is_of(leaving.id) { leaving.edges().has(entry.segment) }
+  }
+
+  claim is_entered(now, retiring(ledger, leaving.id), tolerance)
+
+  after = retiring(ledger, leaving.id)
+  prove now.edges() == was.edges()
+  prove every entry in ledger {
+    after.has(Entry { ..entry, is_retired: entry.is_retired or entry.parcel == leaving.id })
+  }
+
+  prove every entry in ledger {
+    if entry.is_retired or entry.parcel == leaving.id {
+      now.has_noted(Entry { ..entry, is_retired: true }, tolerance)
+    }
+  }
+}
+
+proof fn one_is_settled(ledger: [Entry], parcel: Parcel) {
+  require is_clean(parcel.edges())
+  require every segment in parcel.edges() {
+    ledger.has(Entry { parcel: parcel.id, segment, is_retired: false })
+  }
+
+  require every entry in ledger {
+    if entry.is_of(parcel.id) { parcel.edges().has(entry.segment) }
+  }
+
+  claim every stretch: Segment {
+    if is_uncut(stretch, edges_of(ledger)) {
+      times_settled(stretch, retiring(ledger, parcel.id)) - times_settled(stretch, ledger)
+        == if is_settled(stretch, ledger) { 0 } else { times_covered(stretch, parcel.edges()) }
+    }
+  } by {
+    prove is_uncut(stretch, parcel.edges())
+    prove times_covered(stretch, parcel.edges()) <= 1
+    prove is_settled(stretch, retiring(ledger, parcel.id))
+      == (is_settled(stretch, ledger) or any edge in parcel.edges() { lies_on(stretch, edge) })
+  }
+
+  prove every entry in ledger {
+    retiring(ledger, parcel.id)
+      .has(Entry { ..entry, is_retired: entry.is_retired or entry.parcel == parcel.id })
+  }
+}
+
+proof fn one_is_behind(ledger: [Entry], parcel: Parcel, tolerance: Distance, front: Int) {
+  require every entry in ledger {
+    if entry.is_retired { entry.segment.bounds().east + tolerance < front }
+  }
+
+  require every entry in ledger {
+    if entry.is_of(parcel.id) { parcel.edges().has(entry.segment) }
+  }
+
+  require parcel.outline.bounds.east + tolerance < front
+  claim every entry in retiring(ledger, parcel.id) {
+    if entry.is_retired { entry.segment.bounds().east + tolerance < front }
+  }
+
+  prove every edge in parcel.edges() { edge.bounds().east <= parcel.outline.bounds.east }
+}
+
+proof fn one_lists_neighbors(ledger: [Entry], parcel: Parcel, retired: Retired) {
+  require every segment in parcel.edges() {
+    ledger.has(Entry { parcel: parcel.id, segment, is_retired: false })
+  }
+
+  require every entry in ledger {
+    if entry.is_of(parcel.id) { parcel.edges().has(entry.segment) }
+  }
+
+  require retired.id == parcel.id
+  require every neighbor: Int {
+    retired.neighbors.has(neighbor)
+      == any edge in parcel.edges() { has_neighbor(parcel.id, edge, neighbor, ledger) }
+  }
+
+  claim lists_neighbors(retired, ledger)
+}
+
+proof fn starts_at_front(edges: [Segment], rings: [List<Corner>], front: Int) {
+  require is_outline_of(edges, sides_of(rings)),
+    sides.are_in_range(rings),
+    not reaches_west_of(rings, front)
+  claim every edge in edges { edge.bounds().west >= front }
+
+  prove every side in sides_of(rings) { side.from.x >= front }
+  prove every edge in edges {
+    has_corner(sides_of(rings), edge.from) and has_corner(sides_of(rings), edge.to)
+  }
+}
+
+// A new parcel is too far east to have anything to note of the retired ones.
+proof fn newcomer_agrees(stitcher: Stitcher, parcels: Map<Int, Parcel>, id: Int) {
+  require parcels.has(id), not stitcher.parcels.has(id)
+
+  spec parcel = parcels[id]
+  spec ledger = with_parcel(stitcher.ledger, id, parcel.edges())
+
+  require parcel.id == id, parcel.contacts.is_empty(), is_clean(parcel.edges())
+  require every key: Int {
+    key == id or identical(parcels.get(key), stitcher.parcels.get(key))
+  }
+
+  require every edge in parcel.edges() { edge.bounds().west >= stitcher.front }
+
+  claim edges_of(ledger) == edges_of(stitcher.ledger) + parcel.edges()
+  claim every stretch: Segment {
+    is_settled(stretch, ledger) == is_settled(stretch, stitcher.ledger)
+  }
+
+  claim every entry in ledger {
+    if entry.is_retired {
+      every edge in parcel.edges() { not are_near(edge, entry.segment, stitcher.tolerance) }
+    }
+  }
+
+  claim agrees_with(ledger, parcels, stitcher.tolerance)
+
+  prove every entry in stitcher.ledger {
+    every edge in parcel.edges() {
+      not (entry.is_retired and are_near(edge, entry.segment, stitcher.tolerance))
+    }
+  } by {
+    reach.near_bounds_touch(edge, entry.segment, stitcher.tolerance)
+  }
+
+  prove every entry in ledger {
+    stitcher.ledger.has(entry)
+      or (not entry.is_retired and entry.parcel == id and parcel.edges().has(entry.segment))
+  }
+
+  prove every entry in stitcher.ledger { ledger.has(entry) }
+  prove edges_of(ledger) == edges_of(stitcher.ledger) + parcel.edges()
+  prove has_no_loose_end(ledger)
+  prove is_entered(parcel, ledger, stitcher.tolerance)
+  prove every _, other in stitcher.parcels { is_entered(other, ledger, stitcher.tolerance) }
+}
