@@ -35,6 +35,7 @@ pub type Stitcher {
   }
 
 pub spec fn Stitcher.entries(self) -> [Entry] { @ledger }
+pub spec fn Stitcher.reach(self) -> Distance { @tolerance }
 
 // The tolerance is the widest gap to report as one. Returns none unless it's from 0 to 10^18.
 export fn Stitcher.new(tolerance: Int) -> Stitcher? {

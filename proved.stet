@@ -1,0 +1,150 @@
+// The rule about a whole stream. It's proved on the real calls, and is no part of the library.
+
+import ./core/cover { has_corner, is_uncut, lies_on, times_covered }
+import ./core/geometry { Distance, Point, Segment }
+import ./core/ledger {
+  Entry, all_retired, are_pieces, edges_of, is_piece, is_settled, times_settled,
+}
+import ./core/reach
+import ./core/refusal { Corner }
+import ./core/sides { is_outline_of, sides_of }
+import ./stitcher { Stitcher }
+
+pub data Input { id: Int, rings: List<List<Corner>> }
+
+// Each stretch of the sides is in exactly one piece, and nothing else is in any. Each piece leads
+// from one of the sides' corners to the very next.
+pub spec fn come_back_once(sides: [Segment], pieces: [Segment]) -> Bool {
+  (every stretch: Segment {
+    if is_uncut(stretch, sides) {
+      times_covered(stretch, pieces) == min(times_covered(stretch, sides), 1)
+    }
+  })
+    and every piece in pieces {
+      is_uncut(piece, sides) and has_corner(sides, piece.from) and has_corner(sides, piece.to)
+    }
+}
+
+// Whatever is pushed, the sides of the parcels that are accepted come back exactly once.
+pub fn every_piece_comes_back_once(tolerance: Distance, inputs: [Input]) -> ProofOnly<Bool> {
+  claim result
+
+  var stitcher = Stitcher(tolerance) else panic("every distance is a valid tolerance")
+  spec var sides = List<Segment>()
+  spec var pieces = List<Segment>()
+  for input in inputs {
+    invariant stitcher.reach() == tolerance
+    invariant are_alike(edges_of(stitcher.entries()), sides)
+    invariant are_settled(pieces, stitcher.entries())
+
+    spec before = stitcher.entries()
+    report = stitcher.push(input.id, input.rings) catch _ { continue }
+    proof still_alike(
+      edges_of(before),
+      sides,
+      edges_of(stitcher.entries())[before.size..],
+      sides_of(input.rings),
+    )
+    prove every entry in stitcher.entries() {
+      every edge in edges_of(stitcher.entries())[before.size..] {
+        not (entry.is_retired and entry.segment.holds(edge.from))
+      }
+    } by {
+      reach.touching_is_near(edge, entry.segment, tolerance)
+    }
+
+    proof still_settled(pieces, report.pieces(), before, stitcher.entries())
+    spec sides += sides_of(input.rings)
+    spec pieces += report.pieces()
+  }
+
+  spec before = stitcher.entries()
+  report = stitcher.finish()
+  proof all_settled(pieces, report.pieces(), before, sides)
+  proof_only(come_back_once(sides, pieces + report.pieces()))
+}
+
+// The two have the same corners, and cover the same stretches.
+spec fn are_alike(edges: [Segment], sides: [Segment]) -> Bool {
+  (every point: Point { has_corner(edges, point) == has_corner(sides, point) })
+    and every stretch: Segment {
+      if is_uncut(stretch, sides) {
+        times_covered(stretch, edges) == times_covered(stretch, sides)
+      }
+    }
+}
+
+// The pieces are just those of the parcels that have been retired.
+spec fn are_settled(pieces: [Segment], ledger: [Entry]) -> Bool {
+  are_pieces(pieces, ledger) and every stretch: Segment {
+    if is_uncut(stretch, edges_of(ledger)) {
+      times_covered(stretch, pieces) == times_settled(stretch, ledger)
+    }
+  }
+}
+
+proof fn still_alike(
+  edges: [Segment],
+  sides: [Segment],
+  more_edges: [Segment],
+  more_sides: [Segment],
+) {
+  require are_alike(edges, sides), is_outline_of(more_edges, more_sides)
+  claim are_alike(edges + more_edges, sides + more_sides)
+}
+
+proof fn still_settled(pieces: [Segment], more: [Segment], was: [Entry], now: [Entry]) {
+  require are_settled(pieces, was), are_pieces(more, was)
+  require every stretch: Segment {
+    if is_uncut(stretch, edges_of(was)) {
+      times_covered(stretch, more) == times_settled(stretch, now) - times_settled(stretch, was)
+    }
+  }
+
+  require edges_of(was).is_prefix_of(edges_of(now))
+  require every entry in now {
+    every edge in edges_of(now)[was.size..] {
+      not (entry.is_retired and entry.segment.holds(edge.from))
+    }
+  }
+
+  claim are_settled(pieces + more, now)
+
+  prove edges_of(now) == edges_of(was) + edges_of(now)[was.size..]
+  prove every stretch: Segment {
+    if is_uncut(stretch, edges_of(now)) { is_uncut(stretch, edges_of(was)) }
+  }
+
+  prove every piece in pieces + more { is_piece(piece, now) } by {
+    prove is_piece(piece, was) and lies_on(piece, piece)
+    prove times_covered(piece, pieces + more) > 0
+    prove is_settled(piece, now)
+    prove every entry in now {
+      every edge in edges_of(now)[was.size..] {
+        not (entry.is_retired and lies_on(piece, entry.segment) and piece.is_cut_by(edge.from))
+      }
+    } by {
+      cover.stretch_of_piece(Segment { from: edge.from, to: edge.from }, piece, entry.segment)
+    }
+  }
+}
+
+proof fn all_settled(pieces: [Segment], more: [Segment], ledger: [Entry], sides: [Segment]) {
+  require are_alike(edges_of(ledger), sides), are_settled(pieces, ledger), are_pieces(more, ledger)
+  require every stretch: Segment {
+    if is_uncut(stretch, edges_of(ledger)) {
+      times_covered(stretch, more)
+        == times_settled(stretch, all_retired(ledger)) - times_settled(stretch, ledger)
+    }
+  }
+
+  claim come_back_once(sides, pieces + more)
+
+  prove every stretch: Segment {
+    is_uncut(stretch, edges_of(ledger)) == is_uncut(stretch, sides)
+  }
+
+  prove every stretch: Segment {
+    times_settled(stretch, all_retired(ledger)) == min(times_covered(stretch, edges_of(ledger)), 1)
+  }
+}
