@@ -75,3 +75,31 @@ pub proof fn common_stretch_is_shared(stretch: Segment, a: Segment, b: Segment) 
     lines.same_place(a, stretch.from, stretch.to)
   }
 }
+
+// With the lemma above, this says that to share a stretch is to have two points in common.
+pub proof fn shared_stretch_is_common(a: Segment, b: Segment) {
+  spec ends = [a.from, a.to, b.from, b.to]
+  claim if a.shares_stretch_with(b) {
+    any from in ends {
+      any to in ends {
+        from != to and lies_on(Segment { from, to }, a) and lies_on(Segment { from, to }, b)
+      }
+    }
+  }
+
+  if a.shares_stretch_with(b) {
+    prove a.from != a.to and a.progress(a.from) == 0 and a.progress(a.to) == a.length_squared()
+    (near, far) = if a.progress(b.from) < a.progress(b.to) {
+      (b.from, b.to)
+    } else {
+      (b.to, b.from)
+    }
+
+    from = if a.progress(near) > 0 { near } else { a.from }
+    to = if a.progress(far) < a.length_squared() { far } else { a.to }
+    lines.holds_between(a, b, from)
+    lines.holds_between(a, b, to)
+    prove from != to and lies_on(Segment { from, to }, a) and lies_on(Segment { from, to }, b)
+    prove ends.has(from) and ends.has(to)
+  }
+}

@@ -161,6 +161,9 @@ pub fn Segment.is_cut_by(self, point: Point) -> Bool {
 
 // Returns true if the two pass through each other, at a point that isn't an end of either.
 pub fn Segment.crosses(self, other: Segment) -> Bool {
+  claim result
+    == (@offset(other.from) * @offset(other.to) < 0 and other.offset(@from) * other.offset(@to) < 0)
+
   @separates_ends_of(other) and other.separates_ends_of(self)
 }
 

@@ -21,7 +21,7 @@ pub spec fn segments_of(edges: [Edge]) -> [Segment] { edges.map(edge => edge.seg
 pub type Outline { pub readonly edges: List<Edge>, pub readonly bounds: Bounds, tree: BoundsTree }
   claim @bounds.west <= @bounds.east and @bounds.south <= @bounds.north
   claim every edge in @edges { @bounds.contains(edge.segment.bounds()) }
-  claim any edge in @edges { edge.segment.bounds().east == @bounds.east }
+  claim any edge in @edges { max(edge.segment.from.x, edge.segment.to.x) == @bounds.east }
   claim @tree.rectangles == @edges.map(edge => edge.segment.bounds())
 
 // The rings may come in any order, and run either way. The parcel is whatever is inside an odd

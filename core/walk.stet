@@ -170,6 +170,17 @@ fn Contact.span(self, edge: Segment) -> (i128, i128) {
   (min(first, second), max(first, second))
 }
 
+// The neighbor has the other side of the owner's piece, and no third parcel has it or crosses it.
+spec fn is_sole_neighbor(neighbor: Int, piece: Segment, owner: Int, ledger: [Entry]) -> Bool {
+  has_neighbor(owner, piece, neighbor, ledger) and every entry in ledger {
+    entry.is_of(owner)
+      or (not piece.crosses(entry.segment)
+        and if lies_on(piece, entry.segment) {
+          entry.parcel == neighbor and piece.is_opposed_to(entry.segment)
+        })
+  }
+}
+
 fn Walk.follow_piece(edit self, piece: Segment, nearby: [Contact], edit report: Report) {
   // The piece is cut as the whole map would cut it, and nothing that's near it has been lost.
   proved require is_piece(piece, @ledger) and knows(nearby, piece, @id, @tolerance, @ledger)
@@ -205,11 +216,27 @@ fn Walk.follow_piece(edit self, piece: Segment, nearby: [Contact], edit report: 
     added.piece == piece or added.piece == piece.reversed()
   }
 
+  // If it's a boundary, it has the right parcel on each side, and no other edge crosses it.
+  claim every added in report.boundaries[old report.boundaries.size..] {
+    if added.piece == piece {
+      added.left == @id and is_sole_neighbor(added.right, piece, @id, @ledger)
+    } else {
+      added.right == @id and is_sole_neighbor(added.left, piece, @id, @ledger)
+    }
+  }
+
   proof all_or_nothing(piece, nearby, @id, @tolerance, @ledger)
   @findings.clear()
   @findings.left.push(@id)
   var is_reported = false
-  for contact in nearby {
+  for at, contact in nearby {
+    invariant @findings.left.size > 0 and @findings.left[0] == @id
+    invariant every earlier in nearby[..at] {
+      if lies_on(piece, earlier.segment) and not piece.is_opposed_to(earlier.segment) {
+        @findings.left.size > 1
+      }
+    }
+
     if not contact.segment.holds(piece.from) or not contact.segment.holds(piece.to) { continue }
 
     // All who have the piece cut it alike, so the first of them to retire reports it for all.
@@ -242,6 +269,7 @@ fn Walk.follow_piece(edit self, piece: Segment, nearby: [Contact], edit report: 
     }
   }
 
+  proof undisputed_is_sole(piece, nearby, @findings, @id, @tolerance, @ledger)
   report.add(piece, @findings)
 }
 
@@ -249,6 +277,10 @@ fn Walk.follow_piece(edit self, piece: Segment, nearby: [Contact], edit report: 
 // on the piece between its ends, so once the walker is past the edges that meet its start, only an
 // edge that crosses the piece can change that.
 fn Walk.pass_edges(edit self, piece: Segment, nearby: [Contact]) {
+  claim every contact in nearby {
+    if piece.crosses(contact.segment) { @findings.crossed.has(contact.parcel) }
+  }
+
   @passed_later.clear()
   for contact in nearby {
     if not piece.crosses_if_nudged(contact.segment) { continue }

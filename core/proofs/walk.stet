@@ -215,3 +215,40 @@ proof fn pieces_add_up(
     cover.split_covers_once(stretch, both, piece.from)
   }
 }
+
+proof fn undisputed_is_sole(
+  piece: Segment,
+  nearby: [Contact],
+  findings: Findings,
+  id: Int,
+  tolerance: Distance,
+  ledger: [Entry],
+) {
+  require piece.from != piece.to, knows(nearby, piece, id, tolerance, ledger)
+  require every neighbor in findings.right { has_neighbor(id, piece, neighbor, ledger) }
+  require every contact in nearby {
+    if piece.crosses(contact.segment) { findings.crossed.has(contact.parcel) }
+  }
+
+  require every contact in nearby {
+    if lies_on(piece, contact.segment) {
+      if piece.is_opposed_to(contact.segment) {
+        findings.right.has(contact.parcel)
+      } else {
+        findings.left.size > 1
+      }
+    }
+  }
+
+  claim if findings.left.size == 1 and findings.right.size == 1 and findings.crossed.is_empty() {
+    is_sole_neighbor(findings.right[0], piece, id, ledger)
+  }
+
+  prove every entry in ledger {
+    if not entry.is_of(id) and reach.touch(piece, entry.segment) {
+      any contact in nearby { contact.entry() == entry }
+    }
+  } by {
+    reach.touching_is_near(piece, entry.segment, tolerance)
+  }
+}
