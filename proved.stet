@@ -33,7 +33,7 @@ pub fn every_piece_comes_back_once(tolerance: Distance, inputs: [Input]) -> Proo
   spec var sides = List<Segment>()
   spec var pieces = List<Segment>()
   for input in inputs {
-    invariant stitcher.reach() == tolerance
+    invariant stitcher.gap_limit() == tolerance
     invariant are_alike(edges_of(stitcher.entries()), sides)
     invariant are_settled(pieces, stitcher.entries())
 
@@ -111,14 +111,9 @@ proof fn still_settled(pieces: [Segment], more: [Segment], was: [Entry], now: [E
   claim are_settled(pieces + more, now)
 
   prove edges_of(now) == edges_of(was) + edges_of(now)[was.size..]
-  prove every stretch: Segment {
-    if is_uncut(stretch, edges_of(now)) { is_uncut(stretch, edges_of(was)) }
-  }
 
   prove every piece in pieces + more { is_piece(piece, now) } by {
-    prove is_piece(piece, was) and lies_on(piece, piece)
     prove times_covered(piece, pieces + more) > 0
-    prove is_settled(piece, now)
     prove every entry in now {
       every edge in edges_of(now)[was.size..] {
         not (entry.is_retired and lies_on(piece, entry.segment) and piece.is_cut_by(edge.from))

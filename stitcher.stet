@@ -35,7 +35,7 @@ pub type Stitcher {
   }
 
 pub spec fn Stitcher.entries(self) -> [Entry] { @ledger }
-pub spec fn Stitcher.reach(self) -> Distance { @tolerance }
+pub spec fn Stitcher.gap_limit(self) -> Distance { @tolerance }
 
 // The tolerance is the widest gap to report as one. Returns none unless it's from 0 to 10^18.
 export fn Stitcher.new(tolerance: Int) -> Stitcher? {
@@ -136,9 +136,7 @@ export fn Stitcher.finish(take self) -> Report {
   claim every id: Int { result.retires(id) == (old @parcels).has(id) }
   claim accounts_for(result, old @ledger, all_retired(old @ledger))
 
-  report = @advance_to(Int.max_value())
-  prove every entry in @ledger { entry.is_retired }
-  report
+  @advance_to(Int.max_value())
 }
 
 // Moves the front east, and retires the parcels that it leaves out of reach.
@@ -152,8 +150,6 @@ fn Stitcher.advance_to(edit self, front: Int) -> Report {
   @front = front
   var report = Report {}
   loop {
-    invariant @front == front and has_advanced(old self, self, report)
-
     spec before = self
     spec report_before = report
     if not @retire_next(edit report) { return report }

@@ -201,7 +201,7 @@ test "an id can be used again once its parcel is retired, even beside the same r
   expect stitcher.finish().neighbor_lists() == [[1, 2], [0, 2], [0, 1]]
 }
 
-test "a stepped boundary that has slipped is a gap, though no step is straight across from its twin" {
+test "a stepped boundary that slips is a gap, though no step is straight across from its twin" {
   west = ring([0, 0, 1, 0, 1, 1, 2, 1, 2, 2, 3, 2, 3, 3, 0, 3])
   east = ring([7, -7, 8, -7, 8, -6, 9, -6, 9, -5, 10, -5, 10, -4, 20, -4, 20, -20, 7, -20])
   gaps = stitch([west, east], tolerance: 10).of_kind(:gap)

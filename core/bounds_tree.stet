@@ -30,7 +30,6 @@ pub fn BoundsTree.new(take rectangles: List<Bounds>) -> BoundsTree {
   claim result.rectangles == old rectangles
 
   var order = List.filled_by(rectangles.size, index => Int(index)), groups = List<Group>()
-  prove every index in 0..rectangles.size { order[index] == index and order.has(index) }
   arrange(rectangles, edit order, 0, edit groups)
   BoundsTree { rectangles, order, groups }
 }
@@ -56,29 +55,8 @@ fn arrange(rectangles: [Bounds], edit run: [Int], start: Size, edit groups: List
   half = run.size / 2
   is_wide = bounds.east - bounds.west > bounds.north - bounds.south
   run.sort_by_int(index => middle(rectangles[index], is_wide))
-  prove is_permutation(run, old run)
-  spec selected = run
   arrange(rectangles, edit run[..half], start, edit groups)
-  prove run.size == selected.size
-  prove run[half..] == selected[half..]
-  prove is_permutation(run[..half], selected[..half])
-  spec halfway = run
-  spec halfway_groups = groups
   arrange(rectangles, edit run[half..], start + half, edit groups)
-  prove is_permutation(run, old run)
-  prove every index in run { takes_in(bounds, rectangles, index) }
-  prove run[..half] == halfway[..half]
-  prove every at in group + 1..halfway_groups.size {
-    groups[at].covers(rectangles, run, start)
-  } by {
-    prove halfway_groups[at].covers(rectangles, run[..half], start)
-  }
-
-  prove every at in halfway_groups.size..groups.size {
-    groups[at].covers(rectangles, run, start)
-  } by {
-    half_covered(groups[at], rectangles, run, start, half)
-  }
 
   groups[group].next = groups.size
 }
@@ -136,11 +114,4 @@ pub Search is Iterator {
 
     none
   }
-}
-
-proof fn half_covered(group: Group, rectangles: [Bounds], run: [Int], start: Int, half: Size) {
-  require half <= run.size, group.covers(rectangles, run[half..], start + half)
-  claim group.covers(rectangles, run, start)
-
-  prove every at in half..run.size { run[at] == run[half..][at - half] }
 }

@@ -44,8 +44,6 @@ pub proof fn split_covers_once(stretch: Segment, edge: Segment, point: Point) {
   lines.holds_between(edge, second, stretch.from)
   lines.holds_between(edge, second, stretch.to)
   lines.same_place(edge, stretch.from, point)
-  lines.same_place(edge, stretch.to, point)
-  prove edge.offset(edge.from) == 0 and edge.offset(edge.to) == 0
   prove edge.progress(edge.from) == 0 and edge.progress(edge.to) == edge.length_squared()
   lines.holds_between(edge, stretch, point)
   lines.same_place(edge, stretch.from, stretch.to)
@@ -64,12 +62,9 @@ pub proof fn common_stretch_is_shared(stretch: Segment, a: Segment, b: Segment) 
   }
 
   if stretch.from != stretch.to and lies_on(stretch, a) and lies_on(stretch, b) {
-    prove a.from != a.to and b.from != b.to
     lines.same_line(a, stretch, b.from)
     lines.same_line(b, stretch, b.from)
     lines.same_line(a, stretch, b.to)
-    lines.same_line(b, stretch, b.to)
-    prove a.offset(b.from) == 0 and a.offset(b.to) == 0
     lines.holds_between(a, b, stretch.from)
     lines.holds_between(a, b, stretch.to)
     lines.same_place(a, stretch.from, stretch.to)
@@ -100,6 +95,5 @@ pub proof fn shared_stretch_is_common(a: Segment, b: Segment) {
     lines.holds_between(a, b, from)
     lines.holds_between(a, b, to)
     prove from != to and lies_on(Segment { from, to }, a) and lies_on(Segment { from, to }, b)
-    prove ends.has(from) and ends.has(to)
   }
 }

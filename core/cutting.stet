@@ -60,7 +60,6 @@ pub fn cut(edge: Segment, corners: [Point]) -> List<Segment> {
 
   var pieces = List<Segment>(), from = edge.from
   for at, stop in stops {
-    invariant every later in stops[at..] { edge.from.steps_to(from) <= edge.from.steps_to(later) }
     invariant from == edge.from or (edge.is_cut_by(from) and corners.has(from))
     invariant every earlier in stops[..at] {
       edge.from.steps_to(earlier) <= edge.from.steps_to(from)

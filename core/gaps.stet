@@ -128,7 +128,6 @@ pub fn may_meet(a: Segment, b: Segment, tolerance: Distance) -> Bool {
 
   distance = if a.is_opposed_to(b) { tolerance } else { 0 }
   proof reach.bounds_are_within(a, b, distance)
-  proof reach.within_is_mutual(a, b, distance)
   a.bounds().grown(distance).touches(b.bounds())
     and not is_clear_of(a, b, distance)
     and not is_clear_of(b, a, distance)

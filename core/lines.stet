@@ -16,7 +16,6 @@ pub proof fn same_line(line: Segment, stretch: Segment, point: Point) {
       == line.offset(point) * (stretch.to.x - stretch.from.x)
     prove stretch.offset(point) * (line.to.y - line.from.y)
       == line.offset(point) * (stretch.to.y - stretch.from.y)
-    same_order(line, stretch.from, stretch.to)
   }
 }
 
@@ -39,8 +38,6 @@ pub proof fn same_place(line: Segment, a: Point, b: Point) {
   claim if line.from != line.to and line.offset(a) == 0 and line.offset(b) == 0 {
     (a == b) == (line.progress(a) == line.progress(b))
   }
-
-  same_order(line, a, b)
 }
 
 // A stretch of a line holds just the points of the line that are between its ends.
@@ -66,10 +63,6 @@ pub proof fn same_direction(line: Segment, stretch: Segment, a: Point, b: Point)
 
   advance = line.progress(stretch.to) - line.progress(stretch.from)
   prove line.length_squared() > 0
-  prove (stretch.to.x - stretch.from.x) * line.length_squared()
-    == (line.to.x - line.from.x) * advance
-  prove (stretch.to.y - stretch.from.y) * line.length_squared()
-    == (line.to.y - line.from.y) * advance
   signs(
     stretch.progress(b) - stretch.progress(a),
     line.length_squared(),

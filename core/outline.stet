@@ -40,9 +40,7 @@ pub fn Outline.new(rings: [List<Corner>]) -> Outline fails Refusal {
   var drawn_edges = List<Edge>(), ring_ends = List<Size>()
   for at, ring in rings {
     invariant segments_of(drawn_edges) == sides_of(rings[..at]) and are_in_range(rings[..at])
-    invariant ring_ends.size == at
     invariant every earlier in 0..at { ring_ends[earlier] == sides_of(rings[..earlier + 1]).size }
-    invariant every edge in drawn_edges { edge.segment.from != edge.segment.to }
 
     add_ring(edit drawn_edges, ring)
     ring_ends.push(drawn_edges.size)
@@ -52,7 +50,6 @@ pub fn Outline.new(rings: [List<Corner>]) -> Outline fails Refusal {
   var edges = List<Edge>(), ring_start: Size = 0
   for at, ring_end in ring_ends {
     invariant ring_start == sides_of(rings[..at]).size and ring_start <= sides.size
-    invariant is_done(segments_of(edges), sides[..ring_start], sides)
 
     proof ring_is_closed(rings, at)
     ring = drawn.oriented_ring(ring_start, ring_end)
@@ -63,7 +60,6 @@ pub fn Outline.new(rings: [List<Corner>]) -> Outline fails Refusal {
       edges.push(Edge { segment, starts_ring: index == 0 })
     }
 
-    prove sides[..ring_end] == sides[..ring_start] + sides[ring_start..ring_end]
     proof both_are_done(before, sides[..ring_start], ring, sides[ring_start..ring_end], sides)
     ring_start = ring_end
   }
@@ -116,14 +112,7 @@ fn Outline.of_edges(take edges: List<Edge>) -> Outline {
   claim result.edges == old edges
 
   var bounds = edges[0].segment.bounds()
-  for at, edge in edges {
-    invariant bounds.west <= bounds.east and bounds.south <= bounds.north
-    invariant any each in edges { each.segment.bounds().east == bounds.east }
-    invariant every earlier in edges[..at] { bounds.contains(earlier.segment.bounds()) }
-
-    bounds = bounds.union(edge.segment.bounds())
-  }
-
+  for edge in edges { bounds = bounds.union(edge.segment.bounds()) }
   tree = BoundsTree(edges.map(edge => edge.segment.bounds()))
   Outline { edges, bounds, tree }
 }
@@ -141,22 +130,13 @@ fn Outline.oriented_ring(self, start: Size, end: Size) -> List<Segment> fails Re
 
   var ring = List<Segment>(), is_parcel_on_left = false
   for index in start..end {
-    invariant is_done(ring, sides[start..index], sides)
-    invariant every side in sides[start..index] {
-      any piece in ring { piece.to == side.to }
-    }
-
     edge = @edges[index].segment
     touches = @touches_on(index)
     pieces = cut(edge, touches)
     prove sides[start..end][index - start] == edge and has_corner(sides, edge.to)
     proof side_is_done(pieces, edge, touches, sides)
     proof both_are_done(ring, sides[start..index], pieces, [edge], sides)
-    prove sides[start..index + 1] == sides[start..index] + [edge]
-    spec before = ring
-    for at, piece in pieces {
-      invariant ring == before + pieces[..at]
-
+    for piece in pieces {
       if ring.is_empty() {
         is_parcel_on_left = @is_inside_on_left(piece)
       } else if piece.from != edge.from or touches.has(edge.from) {
@@ -190,7 +170,6 @@ fn Outline.touches_on(self, index: Size) -> List<Point> fails Refusal {
   edge = @edges[index].segment
   var touches = List<Point>()
   for other_index in @edges_in(edge.bounds()) {
-    invariant if not touches.is_empty() { has_collision(sides, edge) }
     invariant every point in touches { has_corner(sides, point) }
     invariant every at in 0..sides.size {
       if at != index

@@ -166,11 +166,6 @@ pub fn Parcel.retire(
 
   var walk = Walk(@id, tolerance, ledger), next_contact = 0, next_enclosure = 0
   for index, edge in @outline.edges {
-    invariant report.retired == old report.retired
-      and walk.id == @id
-      and walk.tolerance == tolerance
-      and walk.ledger == ledger
-    invariant 0 <= next_contact <= sorted.size and @contacts.size == sorted.size
     invariant every at in next_contact..sorted.size {
       @contacts[at] == sorted[at] and sorted[at].own_edge >= index
     }
@@ -197,15 +192,7 @@ pub fn Parcel.retire(
     }
 
     first_contact = next_contact
-    while @contacts.get(next_contact)?.own_edge == index {
-      invariant first_contact <= next_contact <= sorted.size
-      invariant every at in first_contact..next_contact { sorted[at].own_edge == index }
-
-      next_contact += 1
-    }
-
-    prove every at in next_contact..sorted.size { sorted[at].own_edge > index }
-    prove @contacts[first_contact..next_contact] == sorted[first_contact..next_contact]
+    while @contacts.get(next_contact)?.own_edge == index { next_contact += 1 }
     proof edge_is_ready(old self, index, sorted, first_contact, next_contact, ledger, tolerance)
     prove edges[..index + 1] == edges[..index] + [edge.segment]
     walk.follow_edge(edge.segment, edit @contacts[first_contact..next_contact], edit report)

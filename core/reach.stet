@@ -60,19 +60,7 @@ pub proof fn held_point_is_between(segment: Segment, point: Point, axis: Axis) {
     (start, end) = (axis.position(segment.from), axis.position(segment.to))
     prove (axis.position(point) - start) * segment.length_squared()
       == (end - start) * segment.progress(point)
-    share_is_between(
-      start,
-      end,
-      axis.position(point),
-      segment.progress(point),
-      segment.length_squared(),
-    )
   }
-}
-
-proof fn share_is_between(start: Int, end: Int, value: Int, part: Int, whole: Int) {
-  require 0 <= part <= whole, whole > 0, (value - start) * whole == (end - start) * part
-  claim min(start, end) <= value <= max(start, end)
 }
 
 // Each has an end on or to the left of the other's line, and one on or to the right of it.
@@ -86,10 +74,10 @@ proof fn straddling_overlaps(a: Segment, b: Segment, axis: Axis) {
   require straddle(a, b)
   claim axis.low(b) <= axis.high(a) and axis.low(a) <= axis.high(b)
 
-  // The point where the lines meet is a weighted mean of either segment's ends.
   (a_from, a_to, b_from, b_to) =
     (b.offset(a.from), b.offset(a.to), a.offset(b.from), a.offset(b.to))
-  prove b_from - b_to == a_to - a_from
+
+  // The point where the lines meet is a weighted mean of either segment's ends.
   prove b_from * axis.position(b.to) - b_to * axis.position(b.from)
     == a_to * axis.position(a.from) - a_from * axis.position(a.to)
   if b_from > b_to {
@@ -120,9 +108,6 @@ proof fn straddling_overlaps(a: Segment, b: Segment, axis: Axis) {
 proof fn means_overlap(i: Int, p: Int, j: Int, q: Int, k: Int, r: Int, l: Int, s: Int) {
   require i >= 0, j >= 0, k >= 0, l >= 0, i + j == k + l, i + j > 0, i * p + j * q == k * r + l * s
   claim min(r, s) <= max(p, q) and min(p, q) <= max(r, s)
-
-  prove min(p, q) * (i + j) <= i * p + j * q <= max(p, q) * (i + j)
-  prove min(r, s) * (i + j) <= k * r + l * s <= max(r, s) * (i + j)
 }
 
 proof fn touching_is_within(a: Segment, b: Segment, distance: Int) {
@@ -132,14 +117,10 @@ proof fn touching_is_within(a: Segment, b: Segment, distance: Int) {
   prove every axis: Axis {
     if touch(a, b) or a.crosses_if_nudged(b) { not axis.keeps_apart(a, b, distance) }
   } by {
-    prove axis.margin(distance) >= 0
     if a.crosses(b) or a.crosses_if_nudged(b) {
       straddling_overlaps(a, b, axis)
     } else {
       held_point_is_between(a, b.from, axis)
-      held_point_is_between(a, b.to, axis)
-      held_point_is_between(b, a.from, axis)
-      held_point_is_between(b, a.to, axis)
     }
   }
 }
@@ -155,8 +136,6 @@ pub proof fn near_bounds_touch(a: Segment, b: Segment, tolerance: Distance) {
   claim if are_near(a, b, tolerance) { a.bounds().grown(tolerance).touches(b.bounds()) }
 
   distance = if a.is_opposed_to(b) { tolerance } else { 0 }
-  prove a.is_opposed_to(b) == b.is_opposed_to(a)
-  within_is_mutual(a, b, distance)
   bounds_are_within(a, b, distance)
 }
 
@@ -170,9 +149,7 @@ pub proof fn edge_is_within(edge: Segment, piece: Segment, other: Segment, dista
   claim come_within(edge, other, distance)
 
   prove every axis: Axis { not axis.keeps_apart(edge, other, distance) } by {
-    prove not axis.keeps_apart(piece, other, distance)
     held_point_is_between(edge, piece.from, axis)
-    held_point_is_between(edge, piece.to, axis)
   }
 }
 
@@ -210,10 +187,6 @@ pub proof fn shadows_are_within(line: Segment, piece: Segment, other: Segment, d
 
   axis = Axis { x: line.to.x - line.from.x, y: line.to.y - line.from.y }
   prove not axis.keeps_apart(piece, other, distance)
-  prove axis.margin(distance) == line.margin(distance)
-  prove every point: Point {
-    line.progress(point) == axis.position(point) - axis.position(line.from)
-  }
 }
 
 pub proof fn corners_are_within(a: Segment, b: Segment, distance: Distance) {
@@ -253,20 +226,10 @@ proof fn close_point_is_between(segment: Segment, point: Point, distance: Distan
         (axis.position(segment.from), axis.position(segment.to), segment.offset(point))
       (x, y) = ((segment.from.y - segment.to.y) * offset, (segment.to.x - segment.from.x) * offset)
       prove x * x + y * y == offset * offset * length
-      mul_monotonic(offset * offset, distance * distance * length, length)
       move_is_in_margin(x, y, distance * length, axis)
       prove (axis.position(point) - start) * length
         == (end - start) * progress + axis.x * x + axis.y * y
       prove axis.margin(distance * length) == axis.margin(distance) * length
-      share_is_in_margin(
-        start,
-        end,
-        axis.position(point),
-        progress,
-        length,
-        axis.x * x + axis.y * y,
-        axis.margin(distance),
-      )
     }
   }
 }
@@ -276,18 +239,4 @@ proof fn move_is_in_margin(x: Int, y: Int, distance: Int, axis: Axis) {
   claim -axis.margin(distance) <= axis.x * x + axis.y * y <= axis.margin(distance)
 
   prove -distance <= x <= distance and -distance <= y <= distance
-}
-
-proof fn share_is_in_margin(
-  start: Int,
-  end: Int,
-  value: Int,
-  part: Int,
-  whole: Int,
-  error: Int,
-  margin: Int,
-) {
-  require 0 <= part <= whole, whole > 0, -margin * whole <= error <= margin * whole
-  require (value - start) * whole == (end - start) * part + error
-  claim min(start, end) - margin <= value <= max(start, end) + margin
 }

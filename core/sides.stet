@@ -97,23 +97,4 @@ pub proof fn ring_is_closed(rings: [List<Corner>], at: Int) {
   spec start = sides_of(rings[..at]).size
   spec end = sides_of(rings[..at + 1]).size
   claim start <= end <= sides_of(rings).size and is_closed(sides_of(rings)[start..end])
-
-  ring = first_sides(rings[at], rings[at].size)
-  prove rings == rings[..at + 1] + rings[at + 1..] and rings[..at + 1] == rings[..at] + [rings[at]]
-  prove sides_of(rings[..at + 1]) == sides_of(rings[..at]) + ring
-  prove sides_of(rings) == sides_of(rings[..at + 1]) + sides_of(rings[at + 1..])
-  prove sides_of(rings)[start..end] == ring
-  if not ring.is_empty() { loop_is_closed(ring, ring[0].from) }
-}
-
-proof fn loop_is_closed(ring: [Segment], point: Point) {
-  require leads(ring, point, point)
-  claim is_closed(ring)
-
-  prove every at in 0..ring.size {
-    ring[if at + 1 < ring.size { at + 1 } else { 0 }].from == ring[at].to
-      and ring[if at > 0 { at - 1 } else { ring.size - 1 }].to == ring[at].from
-      and has_corner(ring, ring[at].to)
-      and any other in ring { other.to == ring[at].from }
-  }
 }

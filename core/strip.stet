@@ -109,19 +109,13 @@ fn Strip.search_class(self, class: HeightClass, area: Bounds, edit ids: List<Int
   }
 
   entries = @by_south.iter().at_least((class, area.south - (1 << (2 * class)), 0))
-  proof entries.is_ascending_when_valid()
   prove every member in @by_east.items() {
     if member.height_class() == class and member.bounds.touches(area) {
       entries.entries().has(Entry { key: member.place(), value: member.bounds })
     }
-  } by {
-    @by_south.is_ascending_when_valid()
-    prove @by_south.entries().has(Entry { key: member.place(), value: member.bounds })
-    prove member.bounds.south > area.south - (1 << (2 * class))
   }
 
   for entry in entries {
-    invariant every id in old ids { ids.has(id) }
     invariant _rest.is_valid() and not _rest.is_reversed()
     invariant every later in _rest.entries() { later.key.0 >= class }
     invariant every member in @by_east.items() {

@@ -124,7 +124,6 @@ pub fn Walk.follow_edge(edit self, edge: Segment, edit contacts: [Contact], edit
   spec var reached = edge.from
   for at, piece in pieces {
     invariant reached == if at == 0 { edge.from } else { pieces[at - 1].to }
-    invariant 0 <= next <= contacts.size
     invariant every contact in nearby { contacts.has(contact) }
     invariant every contact in contacts[..next] {
       if contact.span(edge).1 >= edge.progress(reached) - margin { nearby.has(contact) }
@@ -143,8 +142,6 @@ pub fn Walk.follow_edge(edit self, edge: Segment, edit contacts: [Contact], edit
     (low, high) = (edge.progress(piece.from) - margin, edge.progress(piece.to) + margin)
     nearby.retain(contact => contact.span(edge).1 >= low)
     while next < contacts.size and contacts[next].span(edge).0 <= high {
-      invariant 0 <= next <= contacts.size
-      invariant every contact in nearby { contacts.has(contact) }
       invariant every contact in contacts[..next] {
         if contact.span(edge).1 >= low { nearby.has(contact) }
       }
@@ -229,14 +226,7 @@ fn Walk.follow_piece(edit self, piece: Segment, nearby: [Contact], edit report: 
   @findings.clear()
   @findings.left.push(@id)
   var is_reported = false
-  for at, contact in nearby {
-    invariant @findings.left.size > 0 and @findings.left[0] == @id
-    invariant every earlier in nearby[..at] {
-      if lies_on(piece, earlier.segment) and not piece.is_opposed_to(earlier.segment) {
-        @findings.left.size > 1
-      }
-    }
-
+  for contact in nearby {
     if not contact.segment.holds(piece.from) or not contact.segment.holds(piece.to) { continue }
 
     // All who have the piece cut it alike, so the first of them to retire reports it for all.

@@ -91,9 +91,6 @@ proof fn advances_again(
 
   retired = report.retired[report.retired.size - 1]
   prove edges_of(third.ledger) == edges_of(first.ledger)
-  prove every id: Int {
-    report.retires(id) == (id == retired.id or old_report.retires(id))
-  }
 
   same_neighbors(retired, first.ledger, second.ledger)
   prove accounts_for(report, first.ledger, third.ledger)
@@ -109,12 +106,6 @@ proof fn same_neighbors(retired: Retired, was: [Entry], now: [Entry]) {
   }
 
   claim lists_neighbors(retired, was)
-
-  prove every edge: Segment {
-    every neighbor: Int {
-      has_neighbor(retired.id, edge, neighbor, was) == has_neighbor(retired.id, edge, neighbor, now)
-    }
-  }
 }
 
 spec fn have_met(leaving: Parcel, staying: Parcel, tolerance: Distance) -> Bool {
@@ -197,11 +188,6 @@ proof fn meetings_are_enough(
 
   after = retiring(ledger, first.id)
   prove is_entered(first, ledger, tolerance) and leaving.edges() == first.edges()
-  prove every id, other in staying {
-    is_entered(others[id], ledger, tolerance)
-      and other.edges() == others[id].edges()
-      and others[id].id == id
-  }
 
   prove every entry in ledger {
     if not entry.is_of(first.id) { leaving.has_noted(entry, tolerance) }
@@ -211,8 +197,6 @@ proof fn meetings_are_enough(
     } else {
       prove staying.has(entry.parcel) and staying[entry.parcel].edges().has(entry.segment)
       prove leaving.has_met(staying[entry.parcel], false, tolerance)
-      prove entry
-        == Entry { parcel: staying[entry.parcel].id, segment: entry.segment, is_retired: false }
     }
   }
 
@@ -220,7 +204,6 @@ proof fn meetings_are_enough(
     if entry.is_of(first.id) { first.edges().has(entry.segment) }
   }
 
-  prove edges_of(after) == edges_of(ledger)
   prove every id, other in staying { is_entered(other, after, tolerance) } by {
     stays_entered(others[id], other, leaving, ledger, tolerance)
   }
@@ -275,14 +258,8 @@ proof fn one_is_settled(ledger: [Entry], parcel: Parcel) {
     }
   } by {
     prove is_uncut(stretch, parcel.edges())
-    prove times_covered(stretch, parcel.edges()) <= 1
     prove is_settled(stretch, retiring(ledger, parcel.id))
       == (is_settled(stretch, ledger) or any edge in parcel.edges() { lies_on(stretch, edge) })
-  }
-
-  prove every entry in ledger {
-    retiring(ledger, parcel.id)
-      .has(Entry { ..entry, is_retired: entry.is_retired or entry.parcel == parcel.id })
   }
 }
 
@@ -299,8 +276,6 @@ proof fn one_is_behind(ledger: [Entry], parcel: Parcel, tolerance: Distance, fro
   claim every entry in retiring(ledger, parcel.id) {
     if entry.is_retired { entry.segment.bounds().east + tolerance < front }
   }
-
-  prove every edge in parcel.edges() { edge.bounds().east <= parcel.outline.bounds.east }
 }
 
 proof fn one_lists_neighbors(ledger: [Entry], parcel: Parcel, retired: Retired) {
@@ -328,9 +303,6 @@ proof fn starts_at_front(edges: [Segment], rings: [List<Corner>], front: Int) {
   claim every edge in edges { edge.bounds().west >= front }
 
   prove every side in sides_of(rings) { side.from.x >= front }
-  prove every edge in edges {
-    has_corner(sides_of(rings), edge.from) and has_corner(sides_of(rings), edge.to)
-  }
 }
 
 // A new parcel is too far east to have anything to note of the retired ones.
@@ -373,9 +345,7 @@ proof fn newcomer_agrees(stitcher: Stitcher, parcels: Map<Int, Parcel>, id: Int)
       or (not entry.is_retired and entry.parcel == id and parcel.edges().has(entry.segment))
   }
 
-  prove every entry in stitcher.ledger { ledger.has(entry) }
   prove edges_of(ledger) == edges_of(stitcher.ledger) + parcel.edges()
-  prove has_no_loose_end(ledger)
   prove is_entered(parcel, ledger, stitcher.tolerance)
   prove every _, other in stitcher.parcels { is_entered(other, ledger, stitcher.tolerance) }
 }

@@ -117,7 +117,7 @@ struct Mesh {
     return facts;
   }
 
-  // Returns the cell that the grid has across from one of the owner's pieces, unless that's the rim.
+  // Returns the cell that the grid has across from the owner's piece, unless that's on the rim.
   std::optional<int64_t> across(parcels::Segment piece, int64_t owner) const {
     parcels::Ring corners = ring(owner);
     size_t edge = 0;

@@ -10,10 +10,6 @@ proof fn uncut_stretches_are_equal(a: Segment, b: Segment) {
   }
 
   uncut_stretch_is_held(a, b)
-  if a.shares_stretch_with(b) {
-    prove a.from != a.to
-    lines.same_order(a, b.from, b.to)
-  }
 }
 
 pub proof fn uncut_stretch_is_held(a: Segment, b: Segment) {
@@ -76,5 +72,4 @@ proof fn rest_is_split(edge: Segment, from: Point, stop: Point, corners: [Point]
 
   lines.holds_between(edge, Segment { from, to: edge.to }, stop)
   lines.same_order(edge, from, stop)
-  prove Segment { from, to: edge.to }.is_cut_by(stop)
 }

@@ -20,12 +20,7 @@ proof fn strip_is_even_from_both_sides(piece: Segment, edge: Segment, tolerance:
     (length, width) = (piece.length_squared(), -piece.offset(edge.from))
     span = piece.progress(edge.from) - piece.progress(edge.to)
     prove piece.direction().cross(edge.direction()) == 0
-    prove (edge.from.x - edge.to.x) * length == (piece.to.x - piece.from.x) * span
-    prove (edge.from.y - edge.to.y) * length == (piece.to.y - piece.from.y) * span
-    prove edge.offset(piece.to) == edge.offset(piece.from)
     prove edge.offset(piece.from) * length == -width * span
-    prove edge.length_squared() * length == span * span
-    prove edge.progress(piece.from) * length == piece.progress(edge.from) * span
     if piece.progress(edge.to) >= 0 {
       prove piece.from.squared_distance(edge.to) * length
         == width * width + piece.progress(edge.to) * piece.progress(edge.to)
@@ -60,7 +55,6 @@ proof fn scaled_strip(
     progress * length == far * span
   claim 0 < progress < other_length and offset * offset <= limit * other_length
 
-  mul_monotonic(width * width, limit * length, span * span)
   prove offset * offset * (length * length) == width * width * (span * span)
   prove limit * other_length * (length * length) == limit * length * (span * span)
 }

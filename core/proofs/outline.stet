@@ -15,12 +15,6 @@ proof fn collision_is_found(sides: [Segment], i: Int, j: Int) {
 
   cover.common_stretch_is_shared(a, a, b)
   cover.common_stretch_is_shared(b, a, b)
-  prove if a.crosses(b)
-      or a.shares_stretch_with(b)
-      or (b.from != a.to and a.holds(b.from))
-      or b.is_cut_by(a.from) {
-    collide(a, b)
-  }
 }
 
 // No other side covers any stretch of this one.
@@ -69,10 +63,6 @@ proof fn unshared_is_alone(sides: [Segment], index: Int) {
     prove every at in 0..sides.size { at == index or not lies_on(stretch, sides[at]) } by {
       cover.common_stretch_is_shared(stretch, sides[index], sides[at])
     }
-
-    prove times_covered(stretch, sides[..index]) == 0
-      and times_covered(stretch, sides[index + 1..]) == 0
-    prove sides == sides[..index] + [sides[index]] + sides[index + 1..]
   }
 }
 

@@ -97,13 +97,10 @@ proof fn edge_is_ready(
     if contact.own_edge == index { sorted[start..end].has(contact) }
   }
 
-  prove every contact in sorted[start..end] { parcel.contacts.has(contact) }
   prove every entry in ledger {
     if not entry.is_of(parcel.id) and are_near(edge, entry.segment, tolerance) {
       sorted[start..end].has(contact_with(index, entry))
         and contact_with(index, entry).entry() == entry
     }
   }
-
-  prove every segment in parcel.edges() { has_corner(edges_of(ledger), segment.from) }
 }

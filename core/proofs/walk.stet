@@ -130,7 +130,6 @@ proof fn all_or_nothing(
   } by {
     prove not piece.is_cut_by(entry.segment.from) and not piece.is_cut_by(entry.segment.to)
     cutting.uncut_stretch_is_held(piece, entry.segment)
-    cover.common_stretch_is_shared(piece, piece, entry.segment)
   }
 
   prove every entry in ledger {
@@ -152,7 +151,6 @@ proof fn neighbors_add_up(piece: Segment, edge: Segment, id: Int, ledger: [Entry
   }
 
   stretch_leads_on(piece, edge)
-  prove edge.offset(edge.from) == 0 and edge.progress(edge.from) == 0
   prove every entry in ledger {
     adjoin(both, entry.segment) == (adjoin(earlier, entry.segment) or adjoin(piece, entry.segment))
   } by {
