@@ -13,7 +13,7 @@ import ./core/parcel { Parcel, far_parcels_have_met }
 import ./core/reach { are_near }
 import ./core/refusal { Corner, Refusal }
 import ./core/report { Report, Retired }
-import ./core/sides { has_flaw, is_outline_of, sides_of }
+import ./core/sides { are_in_range, has_flaw, is_outline_of, sides_of }
 import ./core/strip { Member, Strip }
 
 // One pass over a map. It holds only the parcels that a later one could still reach.
@@ -68,7 +68,7 @@ export fn Stitcher.push(edit self, id: Int, rings: [List<Corner>]) -> Report fai
     }
   }
 
-  claim if (old @parcels).has(id) { fails }
+  claim if (old @parcels).has(id) or not are_in_range(rings) { fails }
   claim if fails { identical(self, old self) }
 
   // It retires each parcel that ends more than the tolerance west of this one, and keeps the rest.
