@@ -6,6 +6,10 @@
   is a conflict, of its own kind, `unmatched`. The rim of the map and the rim of a missing parcel
   look alike, and both are reported that way.
 - **How close is "suspiciously close"?** The caller gives a tolerance, in its own units.
+- **Is a short piece a gap if nothing is straight across from it?** Here it is, if all of it is
+  within the tolerance of an edge that faces it at a slant. Otherwise a jagged boundary that had
+  slipped would pass for the rim of the map. The price is that a piece of the real rim that's
+  shorter than the tolerance may be called a gap.
 - **Are parcels neighbors if they only overlap, or face each other across a gap?** Here they
   aren't. The conflict names both.
 - **What becomes of an outline that crosses or retraces itself?** It has no clear inside, so it's
@@ -20,6 +24,11 @@
 5. A parcel is retired as soon as no later one can touch it or come within the tolerance, and no
    sooner.
 6. Land that two parcels both claim is always reported, and never passes as a clean boundary.
+7. If a shared boundary slips by no more than the tolerance, the ground that opens is reported, in a
+   conflict that names both parcels.
+8. A parcel is only refused for a reason that's true.
+9. Nothing is kept of a retired parcel, except its edges that are near an active parcel's, and its
+   id if a ring of an active parcel starts inside it.
 
 ## Other rules
 - A piece runs from west to east, or from south to north if it's upright. Left and right are as seen
@@ -28,6 +37,8 @@
   neighbors.
 - Edges aren't cut where they cross, since that point may not be a whole number.
 - A gap is between different parcels. A narrow slit in one parcel's own outline is `unmatched`.
+- The piece that closes the end of a gap may be `unmatched`, and so may a notch where two parcels
+  part on the rim.
 - A sliver that closes to a point is a gap even if the tolerance is 0.
 - Ids are any 64-bit numbers. Retired ones aren't remembered, so a repeat of one isn't noticed.
 - Parcels are retired in order of their eastern ends, and then of their ids. Each list of ids is in
