@@ -214,3 +214,16 @@ test "a piece of an edge that's been cut can face another edge at a slant" {
   report = stitch([west, ring([4, 2, 9, 2, 6, 5, 0, 4])], tolerance: 5)
   expect report.pieces_of(:gap).has((segment(2, 3, 4, 2), [1]))
 }
+
+test "a gap is still reported if other parcels stray across the edges on both sides of it" {
+  parcels = [
+    rectangle(0, 0, 100, 100),
+    rectangle(90, 99, 101, 150),
+    rectangle(101, -50, 150, 1),
+    rectangle(102, 0, 200, 100),
+  ]
+
+  conflicts = stitch(parcels, tolerance: 2).conflicts
+  expect conflicts.any(each => each.piece == segment(100, 0, 100, 100) and each.others.has(4))
+  expect conflicts.any(each => each.piece == segment(102, 0, 102, 100) and each.others.has(1))
+}
