@@ -112,6 +112,7 @@ test "a matched piece on a third parcel's land isn't a boundary, but its parcels
     left: [2],
     right: [3],
     others: [1],
+    facing: [],
   })
 }
 
@@ -224,6 +225,6 @@ test "a gap is still reported if other parcels stray across the edges on both si
   ]
 
   conflicts = stitch(parcels, tolerance: 2).conflicts
-  expect conflicts.any(each => each.piece == segment(100, 0, 100, 100) and each.others.has(4))
-  expect conflicts.any(each => each.piece == segment(102, 0, 102, 100) and each.others.has(1))
+  expect conflicts.any(each => each.piece == segment(100, 0, 100, 100) and each.facing == [3, 4])
+  expect conflicts.any(each => each.piece == segment(102, 0, 102, 100) and each.facing == [1, 2])
 }

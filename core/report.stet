@@ -24,9 +24,14 @@ pub data Conflict {
   piece: Segment,
   left: List<Int>,   // The parcels that have this piece in their outline, and lie to its left.
   right: List<Int>,  // The same, to its right.
-  // The parcels whose land the piece runs through, or that it faces across a gap.
+  // For a gap, the parcels across it. Otherwise, those whose land the piece runs through.
   others: List<Int>,
+  // The parcels that it faces across a gap, whatever its kind. A crossing can have a gap too.
+  facing: List<Int>,
 }
+
+pub spec fn Conflict.is_open(self) -> Bool { @left.is_empty() or @right.is_empty() }
+pub spec fn Conflict.has_owner(self, id: Int) -> Bool { @left.has(id) or @right.has(id) }
 
 // A parcel whose pieces have all been reported. Its neighbors are in ascending order.
 pub data Retired { id: Int, neighbors: List<Int> }
@@ -114,6 +119,7 @@ pub fn Report.add(edit self, piece: Segment, findings: Findings) {
       left: id_list(left),
       right: id_list(right),
       others,
+      facing: if kind is :gap { id_list(findings.facing) } else { [] },
     })
   } else {
     @boundaries.push(Boundary { piece: forward, left: left[0], right: right[0] })

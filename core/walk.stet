@@ -178,6 +178,12 @@ spec fn is_sole_neighbor(neighbor: Int, piece: Segment, owner: Int, ledger: [Ent
   }
 }
 
+spec fn faces(piece: Segment, parcel: Int, tolerance: Distance, ledger: [Entry]) -> Bool {
+  any entry in ledger {
+    entry.parcel == parcel and is_gap_between(piece, entry.segment, tolerance)
+  }
+}
+
 fn Walk.follow_piece(edit self, piece: Segment, nearby: [Contact], edit report: Report) {
   // The piece is cut as the whole map would cut it, and nothing that's near it has been lost.
   proved require is_piece(piece, @ledger) and knows(nearby, piece, @id, @tolerance, @ledger)
@@ -219,6 +225,15 @@ fn Walk.follow_piece(edit self, piece: Segment, nearby: [Contact], edit report: 
       added.left == @id and is_sole_neighbor(added.right, piece, @id, @ledger)
     } else {
       added.right == @id and is_sole_neighbor(added.left, piece, @id, @ledger)
+    }
+  }
+
+  // If it's open on one side, it names just the other parcels that it faces across a gap, whatever
+  // else is wrong with it.
+  claim every added in report.conflicts[old report.conflicts.size..] {
+    every id: Int {
+      added.facing.has(id)
+        == (added.is_open() and not added.has_owner(id) and faces(piece, id, @tolerance, @ledger))
     }
   }
 

@@ -43,7 +43,7 @@ struct Mesh {
 
   void check(const parcels::Conflict &conflict) const {
     auto left = parcels::ids(conflict.left), right = parcels::ids(conflict.right);
-    auto others = parcels::ids(conflict.others);
+    auto others = parcels::ids(conflict.others), facing = parcels::ids(conflict.facing);
     int64_t owner = left.empty() ? right[0] : left[0];
     Facts facts = facts_about(conflict.piece, owner);
     CHECK(std::ranges::equal(left, facts.left) && std::ranges::equal(right, facts.right));
@@ -52,22 +52,23 @@ struct Mesh {
       CHECK(conflict.kind ==
             (facts.is_crossed ? stitcher_ConflictKind_crossing : stitcher_ConflictKind_overlap));
       CHECK(std::ranges::equal(others, facts.invaded));
-      return;
+      if (!left.empty() && !right.empty()) return;
+    } else {
+      CHECK(left.size() + right.size() == 1);
+      bool is_gap = conflict.kind == stitcher_ConflictKind_gap;
+      CHECK(is_gap || conflict.kind == stitcher_ConflictKind_unmatched);
+      CHECK(is_gap == !others.empty() && std::ranges::equal(others, facing));
     }
-
-    CHECK(left.size() + right.size() == 1);
-    bool is_gap = conflict.kind == stitcher_ConflictKind_gap;
-    CHECK(is_gap || conflict.kind == stitcher_ConflictKind_unmatched);
-    CHECK(is_gap == !others.empty());
 
     // A stub beyond the end of the opposite edge, or a neighbor's corner that juts out at the rim,
     // may or may not leave a strip. Every other piece has just one right answer.
     auto [from, to] = conflict.piece;
     if (std::abs(to.x - from.x) + std::abs(to.y - from.y) <= tolerance) return;
     if (std::optional<int64_t> opposite = across(conflict.piece, owner)) {
-      CHECK(std::ranges::count(others, *opposite) == 1);
+      CHECK(std::ranges::count(facing, *opposite) == 1 ||
+            std::ranges::count(facts.invaded, *opposite) == 1);
     } else {
-      for (int64_t other : others) CHECK(juts_past(other, conflict.piece, !left.empty()));
+      for (int64_t other : facing) CHECK(juts_past(other, conflict.piece, !left.empty()));
     }
   }
 

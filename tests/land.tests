@@ -17,9 +17,8 @@ fn stitch(lots: [Lot], tolerance: Int) -> List<Verdict> {
 
 // Returns true if the caller is told of trouble between the two parcels.
 fn names_both(verdict: Verdict, first: Int, second: Int) -> Bool {
-  owners = verdict.left + verdict.right
-  (owners.has(first) and verdict.others.has(second))
-    or (owners.has(second) and verdict.others.has(first))
+  (owners, named) = (verdict.left + verdict.right, verdict.others + verdict.facing)
+  (owners.has(first) and named.has(second)) or (owners.has(second) and named.has(first))
 }
 
 // Returns a jagged line from south to north, whose steps may be much shorter than the tolerance.
@@ -53,15 +52,22 @@ fn is_near_any(spot: Spot, reports: [Verdict], tolerance: Int) -> Bool {
   reports.any(report => is_near(report.line, corner, tolerance))
 }
 
-test "if a parcel slips by no more than the tolerance, the ground that opens is a gap" (seed: u64) {
-  set_time_limit(120s)
-  var rng = random.new(seed)
+// Returns a triangle near the tear. No step of a tear is parallel to one of its sides.
+fn stray(edit rng: Rng, tear: [Spot], id: Int) -> Lot {
+  corner = plus(tear[rng.below(tear.size)], (rng.between(-4, 4), rng.between(-4, 4)))
+  way = if rng.chance(0.5) { 1 } else { -1 }
+  Lot { id, rings: [[corner, plus(corner, (7 * way, way)), plus(corner, (-way, 8 * way))]] }
+}
+
+// Slips one of two parcels, and checks that the ground which opens between them is reported.
+fn check_slip(edit rng: Rng, stray_count: Size) {
   (tear, tolerance) = (random_tear(edit rng), rng.between(1, 6))
   var slip = (rng.between(-1, tolerance), rng.between(-tolerance, tolerance))
   while slip.0.pow(2) + slip.1.pow(2) > tolerance.pow(2) { slip.1 -= slip.1.sign() }
 
   (west, east) = (beside(tear, -40, id: 1), beside(tear.map(spot => plus(spot, slip)), 40, id: 2))
-  reports = stitch([west, east], tolerance).filter(verdict => names_both(verdict, 1, 2))
+  strays = List.filled_by(stray_count, at => stray(edit rng, tear, id: 3 + at))
+  reports = stitch(strays + [west, east], tolerance).filter(verdict => names_both(verdict, 1, 2))
   for _ in 0..100 {
     spot = spot_near(edit rng, tear)
     (behind, ahead) = (plus(spot, times(slip, -zoom)), plus(spot, times(slip, zoom)))
@@ -76,6 +82,19 @@ test "if a parcel slips by no more than the tolerance, the ground that opens is 
         or other.edges().any(edge => is_crossing(way, zoomed(edge)))
     }
   }
+}
+
+test "if a parcel slips by no more than the tolerance, the ground that opens is a gap" (seed: u64) {
+  set_time_limit(120s)
+  var rng = random.new(seed)
+  check_slip(edit rng, stray_count: 0)
+}
+
+test "that ground is still reported if other parcels stray onto it" (seed: u64) {
+  set_time_limit(120s)
+  var rng = random.new(seed)
+  stray_count = rng.between(1, 6)
+  check_slip(edit rng, stray_count)
 }
 
 test "if a boundary is surveyed twice, all the open ground between is near a report" (seed: u64) {

@@ -6,7 +6,14 @@ pub type Line = (Spot, Spot)
 pub data Lot { id: Int, rings: List<List<Spot>> }
 
 // A boundary or a conflict.
-pub data Verdict { line: Line, kind: Text, left: List<Int>, right: List<Int>, others: List<Int> }
+pub data Verdict {
+  line: Line,
+  kind: Text,
+  left: List<Int>,
+  right: List<Int>,
+  others: List<Int>,
+  facing: List<Int> = [],
+}
 
 pub fn Lot.corners(self) -> List<Spot> { @rings.flatten() }
 
@@ -95,7 +102,7 @@ pub fn judge_all(lots: [Lot], tolerance: Int) -> List<Verdict> {
 
 fn judge(line: Line, lots: [Lot], tolerance: Int) -> Verdict {
   var verdict = Verdict { line, kind: "boundary", left: [], right: [], others: [] }
-  var strangers = List<Lot>(), is_crossed = false
+  var is_crossed = false
   for lot in lots.sorted_by(lot => lot.id) {
     if lot.edges().any(edge => is_on(edge, line.0) and is_on(edge, line.1)) {
       if lot.is_left_of(line) { verdict.left.push(lot.id) } else { verdict.right.push(lot.id) }
@@ -104,18 +111,22 @@ fn judge(line: Line, lots: [Lot], tolerance: Int) -> Verdict {
       verdict.others.push(lot.id)
     } else if lot.is_left_of(line) {
       verdict.others.push(lot.id)
-    } else {
-      strangers.push(lot)
     }
+  }
+
+  owners = verdict.left + verdict.right
+  if verdict.left.is_empty() or verdict.right.is_empty() {
+    piece = if verdict.right.is_empty() { line } else { (line.1, line.0) }
+    across = lots.filter(lot => not owners.has(lot.id) and lot.faces(piece, tolerance))
+    verdict.facing = Set.of(across.map(lot => lot.id)).keys().sorted()
   }
 
   if is_crossed {
     verdict.kind = "crossing"
   } else if verdict.others.size > 0 or verdict.left.size > 1 or verdict.right.size > 1 {
     verdict.kind = "overlap"
-  } else if verdict.left.size + verdict.right.size == 1 {
-    piece = if verdict.left.size == 1 { line } else { (line.1, line.0) }
-    verdict.others = strangers.filter(lot => lot.faces(piece, tolerance)).map(lot => lot.id)
+  } else if owners.size == 1 {
+    verdict.others = verdict.facing
     verdict.kind = if verdict.others.is_empty() { "unmatched" } else { "gap" }
   }
 

@@ -98,6 +98,7 @@ fn Outcome.add(edit self, report: Report, scale: Int, active: [Lot], leaving: [L
       left: each.left,
       right: each.right,
       others: each.others,
+      facing: each.facing,
     })
   }
 
