@@ -25,7 +25,7 @@
    sooner.
 6. Land that two parcels both claim is always reported, and never passes as a clean boundary.
 7. If a shared boundary slips by no more than the tolerance, the ground that opens is reported, in a
-   conflict that names both parcels.
+   conflict that names both parcels, even if a third parcel strays across it.
 8. A parcel is only refused for a reason that's true.
 9. Nothing is kept of a retired parcel, except its edges that are near an active parcel's, and its
    id if a ring of an active parcel starts inside it.

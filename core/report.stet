@@ -105,6 +105,14 @@ pub fn Report.add(edit self, piece: Segment, findings: Findings) {
         and [added.right] == findings.left)
   }
 
+  // A conflict has the same owners, and keeps every gap that was found.
+  claim every added in @conflicts[conflict_count..] {
+    added.is_open() == (findings.left.is_empty() or findings.right.is_empty()) and every id: Int {
+      added.has_owner(id) == (findings.left.has(id) or findings.right.has(id))
+        and added.facing.has(id) == findings.facing.has(id)
+    }
+  }
+
   is_forward = piece.from.is_before(piece.to)
   forward = if is_forward { piece } else { piece.reversed() }
   left = if is_forward { findings.left[..] } else { findings.right[..] }
@@ -119,7 +127,7 @@ pub fn Report.add(edit self, piece: Segment, findings: Findings) {
       left: id_list(left),
       right: id_list(right),
       others,
-      facing: if kind is :gap { id_list(findings.facing) } else { [] },
+      facing: id_list(findings.facing),
     })
   } else {
     @boundaries.push(Boundary { piece: forward, left: left[0], right: right[0] })
@@ -137,6 +145,7 @@ fn Findings.conflict_kind(self) -> ConflictKind? {
 // Returns the ids in ascending order, without repeats.
 pub fn id_list(ids: [Int]) -> List<Int> {
   claim every id: Int { result.has(id) == ids.has(id) }
+  claim result.is_empty() == ids.is_empty()
 
   var list = ids.sorted()
   list.dedup()

@@ -267,15 +267,33 @@ fn Walk.follow_piece(edit self, piece: Segment, nearby: [Contact], edit report: 
   if is_reported { return }
 
   if @findings.right.is_empty() {
-    for contact in nearby {
-      if is_gap_between(piece, contact.segment, @tolerance) {
-        @findings.facing.push(contact.parcel)
-      }
-    }
+    proof gaps_are_known(piece, nearby, @id, @tolerance, @ledger)
+    find_gaps(piece, nearby, @findings.left, @tolerance, edit @findings.facing)
   }
 
   proof undisputed_is_sole(piece, nearby, @findings, @id, @tolerance, @ledger)
   report.add(piece, @findings)
+}
+
+// Adds the parcels that the piece faces across a gap. A slit in one of its owners isn't a gap.
+fn find_gaps(
+  piece: Segment,
+  nearby: [Contact],
+  owners: [Int],
+  tolerance: Distance,
+  edit facing: List<Int>,
+) {
+  claim every id: Int {
+    facing.has(id)
+      == ((old facing).has(id)
+        or (not owners.has(id) and faces_contact(piece, id, tolerance, nearby)))
+  }
+
+  for contact in nearby {
+    if is_gap_between(piece, contact.segment, tolerance) and not owners.has(contact.parcel) {
+      facing.push(contact.parcel)
+    }
+  }
 }
 
 // Takes the walker to the piece's far end, and notes whose land that leads through. No corner is

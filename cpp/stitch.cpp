@@ -62,6 +62,7 @@ void print(const parcels::Report &report) {
     print_ids("left", conflict.left);
     print_ids("right", conflict.right);
     print_ids("with", conflict.others);
+    if (conflict.kind != stitcher_ConflictKind_gap) print_ids("facing", conflict.facing);
     std::cout << '\n';
   }
 

@@ -21,6 +21,9 @@ compile stitch cpp/stitch.cpp -O2
 $out/stitch 2 <examples/village.txt >$out/village.txt
 diff test/expected/village.txt $out/village.txt
 
+printf '%s\n' '1  0 0  9 0  9 9  0 9' '2  8 6  12 16  8 16' '3  10 0  20 0  20 9  10 9' |
+  $out/stitch 1 | grep -qx 'crossing (9 0) (9 9) left 1 with 2 facing 3'
+
 # Usage: exits_with STATUS COMMAND...
 exits_with() {
   expected=$1

@@ -250,3 +250,25 @@ proof fn undisputed_is_sole(
     reach.touching_is_near(piece, entry.segment, tolerance)
   }
 }
+
+spec fn faces_contact(piece: Segment, parcel: Int, tolerance: Distance, nearby: [Contact]) -> Bool {
+  any contact in nearby {
+    contact.parcel == parcel and is_gap_between(piece, contact.segment, tolerance)
+  }
+}
+
+// Each parcel on the map that the piece faces across a gap is among its contacts.
+proof fn gaps_are_known(
+  piece: Segment,
+  nearby: [Contact],
+  id: Int,
+  tolerance: Distance,
+  ledger: [Entry],
+) {
+  require knows(nearby, piece, id, tolerance, ledger)
+  claim every other: Int {
+    if other != id {
+      faces(piece, other, tolerance, ledger) == faces_contact(piece, other, tolerance, nearby)
+    }
+  }
+}
