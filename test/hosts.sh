@@ -43,3 +43,6 @@ $out/memory_test
 
 compile scale_test test/scale_test.cpp -O2
 $out/scale_test
+
+compile growth_test test/growth_test.cpp -O2
+$out/growth_test
