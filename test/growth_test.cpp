@@ -41,24 +41,46 @@ static Map grid(int64_t side) {
   return map;
 }
 
-static void check_speed(const char *name, const Map &map) {
+static void turn_left(Map &map) {
+  for (Parcel &parcel : map) {
+    for (Ring &ring : parcel) {
+      for (Corner &corner : ring) corner = {-corner.y, corner.x};
+    }
+  }
+}
+
+// Tries the map each way up, since no direction may be the slow one.
+static void check_speed(const char *name, Map map) {
   static const double plain = time_per_corner(grid(300));
-  double ratio = time_per_corner(map) / plain;
-  std::printf("%-16s %5.1f times a grid's time for each corner\n", name, ratio);
-  CHECK(ratio < 10);
+  for (int angle = 0; angle < 360; angle += 90) {
+    double ratio = time_per_corner(map) / plain;
+    std::printf("%-16s turned by %3d: %5.1f times a grid's time\n", name, angle, ratio);
+    CHECK(ratio < 10);
+    turn_left(map);
+  }
 }
 
 // A road in the shape of a T. Its stem has lots along one side, and a corner at each of theirs.
-static Map junction(int64_t lots) {
+static Map junction(int64_t lots, int64_t setback) {
   int64_t end = 10 * lots + 10;
   Ring road = {{10, end}, {0, end}, {0, -end}, {10, -end}, {10, -10}, {end, -10}};
   for (int64_t x = end; x > 0; x -= 10) road.push_back({x, 0});
 
   Map map = {{road}};
-  for (int64_t x = 10; x < end; x += 10) map.push_back({rectangle(x, 0, x + 10, 50)});
+  for (int64_t x = 10; x < end; x += 10) map.push_back({rectangle(x, setback, x + 10, 50)});
   return map;
 }
 
+static Map row_of_holes(int64_t holes) {
+  int64_t end = 10 * holes;
+  Parcel estate = {rectangle(-10, -end, end, end)};
+  for (int64_t x = 0; x < end; x += 10) estate.push_back(rectangle(x, 0, x + 5, 5));
+  return {estate};
+}
+
 int main() {
-  check_speed("junction", junction(100'000));
+  check_speed("row of holes", row_of_holes(40'000));
+  check_speed("junction", junction(100'000, 0));
+  check_speed("lots on the road", junction(100'000, -1));
+  check_speed("lots set back", junction(100'000, 1));
 }
