@@ -76,6 +76,19 @@ pub fn BoundsTree.touching(self, area: Bounds) -> Search {
   Search { tree: self, area }
 }
 
+// Returns the index of the area whose search would look at the fewest groups. The searches take a
+// step each in turn, so a slow one costs no more here than the quickest does.
+pub fn BoundsTree.quickest(self, areas: [Bounds; 4]) -> Int {
+  var next_groups: [Size; 4] = [0; 4]
+  loop {
+    for index, area in areas {
+      at = next_groups[index]
+      group = @groups.get(at) else return index
+      next_groups[index] = if group.bounds.touches(area) { at + 1 } else { group.next }
+    }
+  }
+}
+
 pub type Search { tree: read BoundsTree, area: Bounds, at: Size = 0, next_group: Size = 0 }
   claim @at <= @tree.order.size
 

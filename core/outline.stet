@@ -2,6 +2,7 @@
 
 part proofs/outline
 
+import arrays
 import ./bounds_tree { BoundsTree, Search }
 import ./cover { has_corner, is_clean, is_uncut, lies_on, times_covered }
 import ./cutting { avoids, cut, is_piece_of }
@@ -213,7 +214,9 @@ pub fn Outline.covers_if_nudged(self, point: Point) -> Bool {
     return false
   }
 
-  ray = Segment { from: point, to: nearest_exit(@bounds, point) }
+  // Any ray will do, but even the shortest could run the length of a road, and meet all its edges.
+  rays = ways_out(@bounds, point)
+  ray = rays[@tree.quickest(arrays.map(rays, each => each.bounds()))]
   var is_inside = false
   for index in @edges_in(ray.bounds()) {
     if ray.crosses_if_nudged(@edges[index].segment) { is_inside = not is_inside }
@@ -222,20 +225,17 @@ pub fn Outline.covers_if_nudged(self, point: Point) -> Bool {
   is_inside
 }
 
-// Returns a point that's outside the bounds once it's nudged. A ray in a fixed direction could run
-// the length of a road, and meet all of its edges for each lot beside it.
-fn nearest_exit(bounds: Bounds, point: Point) -> Point {
-  var exit = Point { ..point, y: bounds.north }
-  for (x, y) in [
-    (Int(bounds.east), Int(point.y)),
-    (bounds.west - 1, point.y),
-    (point.x, bounds.south - 1),
-  ] {
-    other = Point { x: Coordinate.of(x) else continue, y: Coordinate.of(y) else continue }
-    if point.steps_to(other) < point.steps_to(exit) { exit = other }
-  }
+// Returns a ray in each direction, to a point that's outside the bounds once it's nudged. If the
+// limit of the coordinates leaves no room to the west or the south, that ray leads the other way.
+fn ways_out(bounds: Bounds, point: Point) -> [Segment; 4] {
+  exits = [
+    Point { ..point, y: bounds.north },
+    Point { ..point, x: bounds.east },
+    Point { ..point, y: Coordinate.of(bounds.south - 1) else bounds.north },
+    Point { ..point, x: Coordinate.of(bounds.west - 1) else bounds.east },
+  ]
 
-  exit
+  arrays.map(exits, to => Segment { from: point, to })
 }
 
 // Yields the index of each edge whose bounds touch the area.

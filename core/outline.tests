@@ -1,3 +1,4 @@
+import random
 import ./geometry { max_coordinate }
 import ./samples { point, rectangle, ring, segment }
 
@@ -57,5 +58,25 @@ test "an outline that crosses or retraces itself is refused" {
 
   for second in [rectangle(0, 0, 4, 4), rectangle(2, 2, 6, 6), ring([4, 1, 6, 2, 4, 3, 2, 2])] {
     expect Outline([rectangle(0, 0, 4, 4), second]) fails :self_intersecting(_)
+  }
+}
+
+// The outline is large enough to have a tree, so the way out depends on where the point is.
+test "a point among many holes is placed correctly, even next to the limits" (seed: u32) {
+  var rng = random.new(seed)
+  places = [-max_coordinate, 0, max_coordinate - 31]
+  (west, south) = (places[rng.below(3)], places[rng.below(3)])
+  has_hole = List.filled_by(100, _ => rng.chance(0.3))
+  var rings = [rectangle(west, south, west + 31, south + 31)].list()
+  for cell in 0..100 {
+    (x, y) = (west + cell / 10 * 3 + 1, south + cell % 10 * 3 + 1)
+    if has_hole[cell] { rings.push(rectangle(x, y, x + 2, y + 2)) }
+  }
+
+  outline = Outline(rings)
+  for _ in 0..100 {
+    (x, y) = (rng.below(31), rng.below(31))
+    is_in_hole = x % 3 > 0 and y % 3 > 0 and has_hole[x / 3 * 10 + y / 3]
+    expect outline.covers_if_nudged(point(west + x, south + y)) == not is_in_hole
   }
 }
