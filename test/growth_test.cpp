@@ -78,7 +78,17 @@ static Map row_of_holes(int64_t holes) {
   return {estate};
 }
 
+// One parcel of long, narrow strips that lie side by side, and don't all end level.
+static Map strips(int64_t count) {
+  Parcel holding;
+  for (int64_t y = 0; y < 20 * count; y += 20) {
+    holding.push_back(rectangle(0, y, 100 * count + y * 7919 % 997, y + 10));
+  }
+  return {holding};
+}
+
 int main() {
+  check_speed("strips", strips(20'000));
   check_speed("row of holes", row_of_holes(40'000));
   check_speed("junction", junction(100'000, 0));
   check_speed("lots on the road", junction(100'000, -1));
