@@ -2,6 +2,7 @@
 // are large enough for work that grows with the square of their size to stand out.
 #include <algorithm>
 #include <ctime>
+#include <random>
 
 #include "check.hpp"
 
@@ -87,7 +88,27 @@ static Map strips(int64_t count) {
   return {holding};
 }
 
+// One parcel of several fields in a row. Each has strips of random lengths, which may run either
+// way, and may be about as long as the field is wide, or far longer.
+static Map fields(std::mt19937_64 &random) {
+  Parcel holding;
+  int64_t west = 0;
+  for (int field = 1 + random() % 3; field > 0; field--) {
+    int64_t width = 400'000, length = width << random() % 12, raggedness = length >> random() % 12;
+    bool runs_east = random() % 2;
+    for (int64_t at = 0; at < width; at += 20) {
+      int64_t start = random() % raggedness, end = start + length + random() % raggedness;
+      holding.push_back(runs_east ? rectangle(west + start, at, west + end, at + 10)
+                                  : rectangle(west + at, start, west + at + 10, end));
+    }
+    west += runs_east ? length + 2 * raggedness : width;
+  }
+  return {holding};
+}
+
 int main() {
+  std::mt19937_64 random(1);
+  for (int i = 0; i < 5; i++) check_speed("random fields", fields(random));
   check_speed("strips", strips(20'000));
   check_speed("row of holes", row_of_holes(40'000));
   check_speed("junction", junction(100'000, 0));
