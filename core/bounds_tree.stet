@@ -53,17 +53,34 @@ fn arrange(rectangles: [Bounds], edit run: [Int], start: Size, edit groups: List
   groups.push(Group { bounds, start, end: start + run.size, next: 0 })
 
   half = run.size / 2
-  is_wide = bounds.east - bounds.west > bounds.north - bounds.south
-  run.sort_by_int(index => middle(rectangles[index], is_wide))
+  is_by_x = splits_better_by_x(rectangles, run, bounds)
+  run.sort_by_int(index => middle(rectangles[index], is_by_x))
   arrange(rectangles, edit run[..half], start, edit groups)
   arrange(rectangles, edit run[half..], start + half, edit groups)
 
   groups[group].next = groups.size
 }
 
+// Returns true if an upright line through the bounds would meet fewer of the rectangles than a
+// level one, on average. Halving the longer side instead would never part long strips that lie side
+// by side.
+fn splits_better_by_x(rectangles: [Bounds], run: [Int], bounds: Bounds) -> Bool {
+  var widths = 0.0, heights = 0.0
+  for index in run {
+    widths += width(rectangles[index])
+    heights += height(rectangles[index])
+  }
+
+  widths / width(bounds) < heights / height(bounds)
+}
+
+// These count both rims, so they're never 0. Rounding can only change how fast a search is.
+fn width(bounds: Bounds) -> F64 { F64(bounds.east - bounds.west + 1) }
+fn height(bounds: Bounds) -> F64 { F64(bounds.north - bounds.south + 1) }
+
 // Returns twice the middle, from west to east or else from south to north.
-fn middle(bounds: Bounds, is_wide: Bool) -> Int {
-  if is_wide { bounds.west + bounds.east } else { bounds.south + bounds.north }
+fn middle(bounds: Bounds, is_by_x: Bool) -> Int {
+  if is_by_x { bounds.west + bounds.east } else { bounds.south + bounds.north }
 }
 
 // Yields the index of each rectangle that touches the area, in no particular order.
