@@ -10,6 +10,15 @@
   within the tolerance of an edge that faces it at a slant. Otherwise a jagged boundary that had
   slipped would pass for the rim of the map. The price is that a piece of the real rim that's
   shorter than the tolerance may be called a gap.
+- **Should a gap be seen through land that's thinner than the tolerance?** Here it is: only the two
+  edges are looked at. So a gap may also name the parcel behind a thin one, and a slit in a parcel
+  is a gap if another parcel begins just beyond it. Looking at what's between would spare those
+  false alarms, but needs a rule for an edge that's partly hidden.
+- **Should a boundary that's out by more than the tolerance look like the rim?** Here it does. If
+  two parcels share one end of an edge 20 long, and differ by 3 at the other, then with a tolerance
+  of 2 both edges are `unmatched`. Calling that a gap would do the same to every notch in the rim.
+- **Can a parcel's parts lie far apart?** Here they may, but a parcel is indexed by one box around
+  them all, so thousands of such parcels are slow. Indexing each part would mend that.
 - **Are parcels neighbors if they only overlap, or face each other across a gap?** Here they
   aren't. The conflict names both.
 - **What becomes of an outline that crosses or retraces itself?** It has no clear inside, so it's
@@ -36,7 +45,9 @@
 - A piece that two parcels agree on is a conflict if a third crosses or covers it. The two are still
   neighbors.
 - Edges aren't cut where they cross, since that point may not be a whole number.
-- A gap is between different parcels. A narrow slit in one parcel's own outline is `unmatched`.
+- A gap is between different parcels. A narrow slit in one parcel's own outline is `unmatched`,
+  unless another parcel's edge faces it within the tolerance too.
+- `facing` is empty for a piece that has a parcel on each side, and never names the piece's owners.
 - The piece that closes the end of a gap may be `unmatched`, and so may a notch where two parcels
   part on the rim.
 - A sliver that closes to a point is a gap even if the tolerance is 0.
