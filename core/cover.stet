@@ -44,7 +44,6 @@ pub proof fn split_covers_once(stretch: Segment, edge: Segment, point: Point) {
   lines.holds_between(edge, second, stretch.from)
   lines.holds_between(edge, second, stretch.to)
   lines.same_place(edge, stretch.from, point)
-  prove edge.progress(edge.from) == 0 and edge.progress(edge.to) == edge.length_squared()
   lines.holds_between(edge, stretch, point)
   lines.same_place(edge, stretch.from, stretch.to)
 }

@@ -251,18 +251,6 @@ fn Walk.follow_piece(edit self, piece: Segment, nearby: [Contact], edit report: 
   }
 
   @neighbors.extend(@findings.right)
-  prove every id: Int {
-    @findings.right.has(id) == any contact in nearby {
-      contact.parcel == id
-        and lies_on(piece, contact.segment)
-        and piece.is_opposed_to(contact.segment)
-    }
-  }
-
-  prove every id: Int {
-    @neighbors.has(id) == ((old @neighbors).has(id) or has_neighbor(@id, piece, id, @ledger))
-  }
-
   @pass_edges(piece, nearby)
   if is_reported { return }
 

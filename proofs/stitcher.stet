@@ -193,6 +193,7 @@ proof fn meetings_are_enough(
     if not entry.is_of(first.id) { leaving.has_noted(entry, tolerance) }
   } by {
     if entry.is_retired {
+      // It was noted when its own parcel was retired.
       prove first.has_noted(entry, tolerance)
     } else {
       prove staying.has(entry.parcel) and staying[entry.parcel].edges().has(entry.segment)
