@@ -2,7 +2,6 @@
 
 part proofs/outline
 
-import arrays
 import ./bounds_tree { BoundsTree, Search }
 import ./cover { has_corner, is_clean, is_uncut, lies_on, times_covered }
 import ./cutting { avoids, cut, is_piece_of }
@@ -216,7 +215,8 @@ pub fn Outline.covers_if_nudged(self, point: Point) -> Bool {
 
   // Any ray will do, but even the shortest could run the length of a road, and meet all its edges.
   rays = ways_out(@bounds, point)
-  ray = rays[@tree.quickest(arrays.map(rays, each => each.bounds()))]
+  areas = [rays[0].bounds(), rays[1].bounds(), rays[2].bounds(), rays[3].bounds()]
+  ray = rays[@tree.quickest(areas)]
   var is_inside = false
   for index in @edges_in(ray.bounds()) {
     if ray.crosses_if_nudged(@edges[index].segment) { is_inside = not is_inside }
@@ -228,14 +228,14 @@ pub fn Outline.covers_if_nudged(self, point: Point) -> Bool {
 // Returns a ray in each direction, to a point that's outside the bounds once it's nudged. If the
 // limit of the coordinates leaves no room to the west or the south, that ray leads the other way.
 fn ways_out(bounds: Bounds, point: Point) -> [Segment; 4] {
-  exits = [
-    Point { ..point, y: bounds.north },
-    Point { ..point, x: bounds.east },
-    Point { ..point, y: Coordinate.of(bounds.south - 1) else bounds.north },
-    Point { ..point, x: Coordinate.of(bounds.west - 1) else bounds.east },
+  south = Coordinate.of(bounds.south - 1) else bounds.north
+  west = Coordinate.of(bounds.west - 1) else bounds.east
+  [
+    Segment { from: point, to: Point { ..point, y: bounds.north } },
+    Segment { from: point, to: Point { ..point, x: bounds.east } },
+    Segment { from: point, to: Point { ..point, y: south } },
+    Segment { from: point, to: Point { ..point, x: west } },
   ]
-
-  arrays.map(exits, to => Segment { from: point, to })
 }
 
 // Yields the index of each edge whose bounds touch the area.
