@@ -1,7 +1,7 @@
 // The rule about a whole stream. It's proved on the real calls, and is no part of the library.
 
 import ./core/cover { has_corner, is_uncut, lies_on, times_covered }
-import ./core/geometry { Distance, Point, Segment }
+import ./core/geometry { Limits, Point, Segment }
 import ./core/ledger {
   Entry, all_retired, are_pieces, edges_of, is_piece, is_settled, times_settled,
 }
@@ -26,14 +26,14 @@ pub spec fn come_back_once(sides: [Segment], pieces: [Segment]) -> Bool {
 }
 
 // Whatever is pushed, the sides of the parcels that are accepted come back exactly once.
-pub fn every_piece_comes_back_once(tolerance: Distance, inputs: [Input]) -> ProofOnly<Bool> {
+pub fn every_piece_comes_back_once(limits: Limits, inputs: [Input]) -> ProofOnly<Bool> {
   claim result
 
-  var stitcher = Stitcher(tolerance) else panic("every distance is a valid tolerance")
+  var stitcher = Stitcher(limits.tolerance, limits.slack) else panic("all limits are valid")
   spec var sides = List<Segment>()
   spec var pieces = List<Segment>()
   for input in inputs {
-    invariant stitcher.gap_limit() == tolerance
+    invariant stitcher.given_limits() == limits
     invariant are_alike(edges_of(stitcher.entries()), sides)
     invariant are_settled(pieces, stitcher.entries())
 
@@ -50,7 +50,7 @@ pub fn every_piece_comes_back_once(tolerance: Distance, inputs: [Input]) -> Proo
         not (entry.is_retired and entry.segment.holds(edge.from))
       }
     } by {
-      reach.touching_is_near(edge, entry.segment, tolerance)
+      reach.touching_is_near(edge, entry.segment, limits)
     }
 
     proof still_settled(pieces, report.pieces(), before, stitcher.entries())

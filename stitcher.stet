@@ -3,7 +3,7 @@
 part proofs/stitcher
 
 import ./core/cover { has_corner, is_clean, is_uncut, lies_on, times_covered }
-import ./core/geometry { Distance, Point, Segment, max_coordinate }
+import ./core/geometry { Distance, Limits, Point, Segment, max_coordinate }
 import ./core/ledger {
   Entry, Ledger, accounts_for, all_retired, are_pieces, edges_of, has_neighbor, has_no_loose_end,
   is_piece, is_settled, lists_neighbors, retiring, times_settled, with_parcel,
@@ -18,7 +18,7 @@ import ./core/strip { Member, Strip }
 
 // One pass over a map. It holds only the parcels that a later one could still reach.
 pub type Stitcher {
-  tolerance: Distance,
+  limits: Limits,
   front: Int = -max_coordinate,  // The westernmost x of the last parcel that was accepted.
   parcels: Map<Int, Parcel> = Map(),
   strip: Strip = Strip(),
@@ -27,22 +27,24 @@ pub type Stitcher {
   claim indexes(@strip, @parcels)
 
   // Each active parcel has a note of every retired edge that's near one of its own.
-  claim agrees_with(@ledger, @parcels, @tolerance)
+  claim agrees_with(@ledger, @parcels, @limits)
 
   // No parcel has been retired too soon: each is more than the tolerance west of any to come.
   claim every entry in @ledger {
-    if entry.is_retired { entry.segment.bounds().east + @tolerance < @front }
+    if entry.is_retired { entry.segment.bounds().east + @limits.tolerance < @front }
   }
 
 pub spec fn Stitcher.entries(self) -> [Entry] { @ledger }
-pub spec fn Stitcher.gap_limit(self) -> Distance { @tolerance }
+pub spec fn Stitcher.given_limits(self) -> Limits { @limits }
 
-// The tolerance is the widest gap to report as one. Returns none unless it's from 0 to 10^18.
-export fn Stitcher.new(tolerance: Int) -> Stitcher? {
-  claim (result is not none) == (0 <= tolerance <= max_coordinate)
+// The tolerance is the widest gap to report as one, and the slack is the most to put down to
+// rounding. Returns none unless 0 <= slack <= tolerance <= 10^18.
+export fn Stitcher.new(tolerance: Int, slack: Int = 0) -> Stitcher? {
+  claim (result is not none) == (0 <= slack <= tolerance <= max_coordinate)
   claim if result is some(stitcher) { stitcher.entries().is_empty() }
 
-  Stitcher { tolerance: try Distance.of(tolerance) }
+  if not (0 <= slack <= tolerance <= max_coordinate) { return none }
+  Stitcher { limits: Limits { tolerance, slack } }
 }
 
 // Returns how many parcels have been accepted and not yet retired.
@@ -74,7 +76,7 @@ export fn Stitcher.push(edit self, id: Int, rings: [List<Corner>]) -> Report fai
   // It retires each parcel that ends more than the tolerance west of this one, and keeps the rest.
   claim if succeeds {
     every other: Int {
-      result.retires(other) == (old self).ends_west_of(other, @front - @tolerance)
+      result.retires(other) == (old self).ends_west_of(other, @front - @limits.tolerance)
         and @parcels.has(other)
           == (other == id or ((old @parcels).has(other) and not result.retires(other)))
     }
@@ -93,7 +95,7 @@ export fn Stitcher.push(edit self, id: Int, rings: [List<Corner>]) -> Report fai
   claim if succeeds {
     every entry in @ledger {
       if entry.is_retired {
-        every edge in @parcels[id].edges() { not are_near(edge, entry.segment, @tolerance) }
+        every edge in @parcels[id].edges() { not are_near(edge, entry.segment, @limits) }
       }
     }
   }
@@ -144,7 +146,7 @@ fn Stitcher.advance_to(edit self, front: Int) -> Report {
   proved require front >= @front
   claim @front == front and has_advanced(old self, self, result)
   claim every id: Int {
-    result.retires(id) == (old self).ends_west_of(id, front - @tolerance)
+    result.retires(id) == (old self).ends_west_of(id, front - @limits.tolerance)
   }
 
   @front = front
@@ -165,39 +167,39 @@ fn Stitcher.retire_next(edit self, edit report: Report) -> Bool {
       and identical(@parcels, old @parcels)
       and @ledger == old @ledger
       and @front == old @front
-      and @tolerance == old @tolerance
-      and every id: Int { not @ends_west_of(id, @front - @tolerance) }
+      and @limits == old @limits
+      and every id: Int { not @ends_west_of(id, @front - @limits.tolerance) }
   }
 
-  member = @strip.remove_west_of(@front - @tolerance) else return false
+  member = @strip.remove_west_of(@front - @limits.tolerance) else return false
   var parcel = @parcels.swap_remove(member.id) else panic("the strip only has active parcels")
   spec first = parcel
   spec others = @parcels
-  nearby = @strip.touching(member.bounds.grown(@tolerance))
-  prove every id, other in others { nearby.has(id) or have_met(first, other, @tolerance) } by {
-    far_parcels_have_met(first, other, @tolerance)
+  nearby = @strip.touching(member.bounds.grown(@limits.tolerance))
+  prove every id, other in others { nearby.has(id) or have_met(first, other, @limits) } by {
+    far_parcels_have_met(first, other, @limits)
   }
 
   for at, id in nearby {
     invariant is_meeting(first, parcel, others, @parcels)
     invariant every key, other in @parcels {
-      nearby[at..].has(key) or have_met(parcel, other, @tolerance)
+      nearby[at..].has(key) or have_met(parcel, other, @limits)
     }
 
     spec parcel_before = parcel
     spec parcels_before = @parcels
     edit other = @parcels.get(id) else panic("the strip only has active parcels")
-    parcel.meet(edit other, @tolerance)
+    parcel.meet(edit other, @limits)
     proof meeting_goes_on(
-      first, parcel_before, parcel, others, parcels_before, @parcels, id, @tolerance,
+      first, parcel_before, parcel, others, parcels_before, @parcels, id, @limits,
     )
   }
 
   proof meetings_are_enough(old self, first, parcel, others, @parcels)
   proof one_is_settled(@ledger, parcel)
-  proof one_is_behind(@ledger, parcel, @tolerance, @front)
+  proof one_is_behind(@ledger, parcel, @limits, @front)
   spec leaving = parcel
-  parcel.retire(@tolerance, edit report, @ledger)
+  parcel.retire(@limits, edit report, @ledger)
   proof one_lists_neighbors(@ledger, leaving, report.retired[report.retired.size - 1])
   @ledger = proof_only(retiring(@ledger, member.id))
   true

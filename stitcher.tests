@@ -168,6 +168,11 @@ test "a tolerance that's out of range is refused" {
   expect Stitcher(-1) is none and Stitcher(max_coordinate + 1) is none
 }
 
+test "a slack has to be from 0 to the tolerance" {
+  expect Stitcher(5, slack: each(-1, 6, Int.max_value())) is none
+  expect Stitcher(5, slack: each(0, 5)) is not none
+}
+
 test "a long road remembers the lots that were retired beside it" {
   var stitcher = start()
   _ = stitcher.push(0, [rectangle(0, 0, 500, 3)])

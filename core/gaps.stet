@@ -5,7 +5,7 @@ part proofs/gaps
 must only panic explicitly
 
 import big { Nat }
-import ./geometry { Distance, Point, Segment, Side }
+import ./geometry { Distance, Limits, Point, Segment, Side }
 import ./reach { are_near, come_within }
 
 // A wedge is a sliver if it widens by no more than 1 in this many.
@@ -13,7 +13,9 @@ const sliver_ratio = 10
 
 // Returns true if the two face each other across a narrow strip of open ground.
 pub fn is_gap_between(piece: Segment, edge: Segment, tolerance: Distance) -> Bool {
-  claim if result { are_near(piece, edge, tolerance) }
+  claim if result {
+    piece.is_opposed_to(edge) and come_within(piece, edge, tolerance)
+  }
 
   // Ground of an even width is always a gap, if it's no wider than the tolerance.
   claim if is_even_strip(piece, edge, tolerance) { result }
@@ -121,12 +123,13 @@ fn wide(number: i128) -> Nat {
   Nat.from_limbs([u64.wrap(number), u64(number >> 64)])
 }
 
-// A quick test, which is true of any two edges that touch or have a gap between them, and of few
-// others. Their bounds aren't enough, since a long diagonal edge's take in whole districts.
-pub fn may_meet(a: Segment, b: Segment, tolerance: Distance) -> Bool {
-  claim if are_near(a, b, tolerance) { result }
+// A quick test, which is true of any two edges that come within the slack or have a gap between
+// them, and of few others. Their bounds aren't enough, since a long diagonal edge's take in whole
+// districts.
+pub fn may_meet(a: Segment, b: Segment, limits: Limits) -> Bool {
+  claim if are_near(a, b, limits) { result }
 
-  distance = if a.is_opposed_to(b) { tolerance } else { 0 }
+  distance = if a.is_opposed_to(b) { limits.tolerance } else { limits.slack }
   proof reach.bounds_are_within(a, b, distance)
   a.bounds().grown(distance).touches(b.bounds())
     and not is_clear_of(a, b, distance)

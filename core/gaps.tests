@@ -44,6 +44,13 @@ test "a short piece may face an edge at a slant, if all of it is within the tole
 
 test "the quick test passes over an edge that's only within a diagonal's bounds" {
   diagonal = segment(0, 0, 1000, 1000)
-  expect not may_meet(diagonal, segment(900, 20, 900, 10), 5)
-  expect may_meet(diagonal, segment(505, 500, 405, 400), 5)
+  limits = Limits { tolerance: 5, slack: 0 }
+  expect not may_meet(diagonal, segment(900, 20, 900, 10), limits)
+  expect may_meet(diagonal, segment(505, 500, 405, 400), limits)
+}
+
+test "the quick test keeps an edge that runs the same way only if it's within the slack" {
+  limits = Limits { tolerance: 5, slack: 2 }
+  expect may_meet(wall, segment(2, 0, 2, 100), limits)
+  expect not may_meet(wall, segment(3, 0, 3, 100), limits)
 }

@@ -9,6 +9,10 @@ pub type Coordinate = Int where -max_coordinate <= it <= max_coordinate
 pub type Distance = Int where 0 <= it <= max_coordinate
 type Difference = Int where -2 * max_coordinate <= it <= 2 * max_coordinate
 
+// The tolerance is the widest gap to report as one, and the slack is the most to put down to
+// rounding.
+pub data Limits { tolerance: Distance, slack: Distance } where slack <= tolerance
+
 pub data Point { x: Coordinate, y: Coordinate }
 
 // Orders points from west to east, and then from south to north.

@@ -7,7 +7,7 @@ part proofs/parcel
 
 import ./cover { has_corner, is_clean, is_uncut, lies_on, times_covered }
 import ./gaps { may_meet }
-import ./geometry { Distance, Segment }
+import ./geometry { Limits, Segment }
 import ./ledger { Entry, Ledger, are_pieces, edges_of, has_neighbor, has_no_loose_end, is_settled }
 import ./outline { Outline, segments_of }
 import ./reach { are_near }
@@ -29,9 +29,9 @@ pub fn Parcel.new(id: Int, take outline: Outline) -> Parcel { Parcel { id, outli
 pub spec fn Parcel.edges(self) -> [Segment] { segments_of(@outline.edges) }
 
 // The parcel has a note of the entry for each of its own edges that's near it.
-pub spec fn Parcel.has_noted(self, entry: Entry, tolerance: Distance) -> Bool {
+pub spec fn Parcel.has_noted(self, entry: Entry, limits: Limits) -> Bool {
   every own_edge, edge in @outline.edges {
-    if are_near(edge.segment, entry.segment, tolerance) {
+    if are_near(edge.segment, entry.segment, limits) {
       @contacts.has(contact_with(own_edge, entry))
     }
   }
@@ -54,43 +54,45 @@ pub spec fn Parcel.only_gained(self, was: Parcel, other: Parcel, is_retired: Boo
     }
 }
 
-pub spec fn Parcel.has_met(self, other: Parcel, is_retired: Bool, tolerance: Distance) -> Bool {
+pub spec fn Parcel.has_met(self, other: Parcel, is_retired: Bool, limits: Limits) -> Bool {
   every segment in other.edges() {
-    @has_noted(Entry { parcel: other.id, segment, is_retired }, tolerance)
+    @has_noted(Entry { parcel: other.id, segment, is_retired }, limits)
   }
 }
 
 // Compares this parcel, which is about to be retired, with one that's still active.
-pub fn Parcel.meet(edit self, edit other: Parcel, tolerance: Distance) {
-  claim @only_gained(old self, old other, false) and @has_met(old other, false, tolerance)
-  claim other.only_gained(old other, old self, true) and other.has_met(old self, true, tolerance)
+pub fn Parcel.meet(edit self, edit other: Parcel, limits: Limits) {
+  claim @only_gained(old self, old other, false) and @has_met(old other, false, limits)
+  claim other.only_gained(old other, old self, true) and other.has_met(old self, true, limits)
 
   @note_rings_inside(other)
   other.note_rings_inside(self)
 
-  for own_edge in @outline.edges_in(other.outline.bounds.grown(tolerance)) {
+  for own_edge in @outline.edges_in(other.outline.bounds.grown(limits.tolerance)) {
     invariant @only_gained(old self, old other, false)
       and other.only_gained(old other, old self, true)
     invariant every at in 0..@outline.edges.size {
       _rest.remaining().has(at)
-        or not @outline.edges[at].segment.bounds().touches(other.outline.bounds.grown(tolerance))
-        or is_compared(self, at, other, tolerance)
+        or not @outline.edges[at].segment.bounds()
+          .touches(other.outline.bounds.grown(limits.tolerance))
+        or is_compared(self, at, other, limits)
     }
 
     spec self_before = self
     spec other_before = other
     ours = @outline.edges[own_edge].segment
-    for other_edge in other.outline.edges_in(ours.bounds().grown(tolerance)) {
+    for other_edge in other.outline.edges_in(ours.bounds().grown(limits.tolerance)) {
       invariant @only_gained(self_before, old other, false)
         and other.only_gained(other_before, old self, true)
       invariant every at in 0..other.outline.edges.size {
         _rest.remaining().has(at)
-          or not other.outline.edges[at].segment.bounds().touches(ours.bounds().grown(tolerance))
-          or is_noted_by_both(self, own_edge, other, at, tolerance)
+          or not other.outline.edges[at].segment.bounds()
+            .touches(ours.bounds().grown(limits.tolerance))
+          or is_noted_by_both(self, own_edge, other, at, limits)
       }
 
       theirs = other.outline.edges[other_edge].segment
-      if not may_meet(ours, theirs, tolerance) { continue }
+      if not may_meet(ours, theirs, limits) { continue }
 
       @contacts.push(Contact { own_edge, parcel: other.id, segment: theirs, is_retired: false })
       other.contacts.push(Contact {
@@ -101,10 +103,10 @@ pub fn Parcel.meet(edit self, edit other: Parcel, tolerance: Distance) {
       })
     }
 
-    proof edge_is_compared(self, own_edge, other, tolerance)
+    proof edge_is_compared(self, own_edge, other, limits)
   }
 
-  proof all_are_compared(self, other, tolerance)
+  proof all_are_compared(self, other, limits)
 }
 
 fn Parcel.note_rings_inside(edit self, other: Parcel) {
@@ -117,7 +119,7 @@ fn Parcel.note_rings_inside(edit self, other: Parcel) {
 }
 
 // The parcel is in the ledger, and has noted each edge of every other one there.
-pub spec fn Parcel.knows_the_map(self, ledger: [Entry], tolerance: Distance) -> Bool {
+pub spec fn Parcel.knows_the_map(self, ledger: [Entry], limits: Limits) -> Bool {
   is_clean(@edges())
     and has_no_loose_end(ledger)
     and (every segment in @edges() {
@@ -127,19 +129,14 @@ pub spec fn Parcel.knows_the_map(self, ledger: [Entry], tolerance: Distance) -> 
       ledger.has(contact.entry()) and not contact.entry().is_of(@id)
     })
     and every entry in ledger {
-      if entry.is_of(@id) { @edges().has(entry.segment) } else { @has_noted(entry, tolerance) }
+      if entry.is_of(@id) { @edges().has(entry.segment) } else { @has_noted(entry, limits) }
     }
 }
 
 // Reports the parcel's neighbors, and each of its pieces that no earlier parcel has reported. It
 // has to have met every parcel that's near it.
-pub fn Parcel.retire(
-  take self,
-  tolerance: Distance,
-  edit report: Report,
-  ledger: ProofOnly<Ledger>,
-) {
-  proved require @knows_the_map(ledger, tolerance)
+pub fn Parcel.retire(take self, limits: Limits, edit report: Report, ledger: ProofOnly<Ledger>) {
+  proved require @knows_the_map(ledger, limits)
   claim report.retired.size == old report.retired.size + 1
     and (old report.retired).is_prefix_of(report.retired)
   claim report.retired[old report.retired.size].id == old @id
@@ -164,7 +161,7 @@ pub fn Parcel.retire(
   spec sorted = @contacts
   @enclosures.sort_by_int(enclosure => enclosure.own_edge)
 
-  var walk = Walk(@id, tolerance, ledger), next_contact = 0, next_enclosure = 0
+  var walk = Walk(@id, limits, ledger), next_contact = 0, next_enclosure = 0
   for index, edge in @outline.edges {
     invariant every at in next_contact..sorted.size {
       @contacts[at] == sorted[at] and sorted[at].own_edge >= index
@@ -193,7 +190,7 @@ pub fn Parcel.retire(
 
     first_contact = next_contact
     while @contacts.get(next_contact)?.own_edge == index { next_contact += 1 }
-    proof edge_is_ready(old self, index, sorted, first_contact, next_contact, ledger, tolerance)
+    proof edge_is_ready(old self, index, sorted, first_contact, next_contact, ledger, limits)
     prove edges[..index + 1] == edges[..index] + [edge.segment]
     walk.follow_edge(edge.segment, edit @contacts[first_contact..next_contact], edit report)
   }

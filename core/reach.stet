@@ -2,7 +2,7 @@
 // passes over far edges is proved to keep all that are near, and each edge that could matter to a
 // piece is proved to be near.
 
-import ./geometry { Distance, Point, Segment }
+import ./geometry { Distance, Limits, Point, Segment }
 
 // A direction to look along, in which each point has a position.
 pub spec data Axis { x: Int, y: Int }
@@ -30,9 +30,10 @@ pub spec fn come_within(a: Segment, b: Segment, distance: Int) -> Bool {
   every axis: Axis { not axis.keeps_apart(a, b, distance) }
 }
 
-// Only edges that run opposite ways can have a gap between them. Others have to touch to be near.
-pub spec fn are_near(a: Segment, b: Segment, tolerance: Int) -> Bool {
-  come_within(a, b, if a.is_opposed_to(b) { tolerance } else { 0 })
+// Only edges that run opposite ways can have a gap between them. Others only matter if they're
+// within the slack.
+pub spec fn are_near(a: Segment, b: Segment, limits: Limits) -> Bool {
+  come_within(a, b, if a.is_opposed_to(b) { limits.tolerance } else { limits.slack })
 }
 
 // The point is within the distance of the segment, as the crow flies.
@@ -125,17 +126,17 @@ proof fn touching_is_within(a: Segment, b: Segment, distance: Int) {
   }
 }
 
-pub proof fn touching_is_near(a: Segment, b: Segment, tolerance: Distance) {
-  claim if touch(a, b) or a.crosses_if_nudged(b) { are_near(a, b, tolerance) }
+pub proof fn touching_is_near(a: Segment, b: Segment, limits: Limits) {
+  claim if touch(a, b) or a.crosses_if_nudged(b) { are_near(a, b, limits) }
 
-  touching_is_within(a, b, if a.is_opposed_to(b) { tolerance } else { 0 })
+  touching_is_within(a, b, if a.is_opposed_to(b) { limits.tolerance } else { limits.slack })
 }
 
-pub proof fn near_bounds_touch(a: Segment, b: Segment, tolerance: Distance) {
-  claim are_near(a, b, tolerance) == are_near(b, a, tolerance)
-  claim if are_near(a, b, tolerance) { a.bounds().grown(tolerance).touches(b.bounds()) }
+pub proof fn near_bounds_touch(a: Segment, b: Segment, limits: Limits) {
+  claim are_near(a, b, limits) == are_near(b, a, limits)
+  claim if are_near(a, b, limits) { a.bounds().grown(limits.tolerance).touches(b.bounds()) }
 
-  distance = if a.is_opposed_to(b) { tolerance } else { 0 }
+  distance = if a.is_opposed_to(b) { limits.tolerance } else { limits.slack }
   bounds_are_within(a, b, distance)
 }
 

@@ -5,7 +5,7 @@ part proofs/walk
 import ./cover { has_corner, is_uncut, lies_on, times_covered }
 import ./cutting { avoids, cut, is_piece_of, is_stretch_of }
 import ./gaps { is_gap_between }
-import ./geometry { Distance, Point, Segment }
+import ./geometry { Limits, Point, Segment }
 import ./ledger {
   Entry, Ledger, adjoin, are_pieces, edges_of, has_neighbor, has_no_loose_end, is_piece, is_settled,
 }
@@ -25,14 +25,14 @@ pub spec fn knows(
   contacts: [Contact],
   edge: Segment,
   id: Int,
-  tolerance: Distance,
+  limits: Limits,
   ledger: [Entry],
 ) -> Bool {
   (every contact in contacts {
     ledger.has(contact.entry()) and not contact.entry().is_of(id)
   })
     and every entry in ledger {
-      if not entry.is_of(id) and are_near(edge, entry.segment, tolerance) {
+      if not entry.is_of(id) and are_near(edge, entry.segment, limits) {
         any contact in contacts { contact.entry() == entry }
       }
     }
@@ -43,7 +43,7 @@ pub spec fn is_ready(
   edge: Segment,
   contacts: [Contact],
   id: Int,
-  tolerance: Distance,
+  limits: Limits,
   ledger: [Entry],
 ) -> Bool {
   edge.from != edge.to
@@ -53,12 +53,12 @@ pub spec fn is_ready(
     and (every entry in ledger {
       if entry.is_of(id) { not edge.is_cut_by(entry.segment.from) }
     })
-    and knows(contacts, edge, id, tolerance, ledger)
+    and knows(contacts, edge, id, limits, ledger)
 }
 
 pub type Walk {
   pub readonly id: Int,
-  pub readonly tolerance: Distance,
+  pub readonly limits: Limits,
   pub readonly ledger: ProofOnly<Ledger>,
   pub readonly neighbors: List<Int> = [],
   inside: Set<Int> = Set(),  // The parcels that the walker, who is nudged, is now inside.
@@ -68,8 +68,8 @@ pub type Walk {
   passed_later: List<Int> = [],
 }
 
-pub fn Walk.new(id: Int, tolerance: Distance, ledger: ProofOnly<Ledger>) -> Walk {
-  Walk { id, tolerance, ledger }
+pub fn Walk.new(id: Int, limits: Limits, ledger: ProofOnly<Ledger>) -> Walk {
+  Walk { id, limits, ledger }
 }
 
 // Moves to a new ring, whose start is inside no parcel until `enter` says so.
@@ -88,7 +88,7 @@ pub spec fn has_followed(
   report: Report,
 ) -> Bool {
   now.id == was.id
-    and now.tolerance == was.tolerance
+    and now.limits == was.limits
     and now.ledger == was.ledger
     and report.retired == old_report.retired
     and (every stretch: Segment {
@@ -105,20 +105,20 @@ pub spec fn has_followed(
 }
 
 pub fn Walk.follow_edge(edit self, edge: Segment, edit contacts: [Contact], edit report: Report) {
-  proved require is_ready(edge, contacts, @id, @tolerance, @ledger)
+  proved require is_ready(edge, contacts, @id, @limits, @ledger)
   claim has_followed(edge, old self, self, old report, report)
 
   if not contacts.any(contact => edge.is_cut_by(contact.segment.from)) {
-    proof corners_are_known(edge, contacts, @id, @tolerance, @ledger)
+    proof corners_are_known(edge, contacts, @id, @limits, @ledger)
     return @follow_piece(edge, contacts, edit report)
   }
 
   // A road's edge can have thousands of contacts, so each piece only gets those that are beside
   // it, or within the tolerance of being so.
-  margin = edge.margin(@tolerance)
+  margin = edge.margin(@limits.tolerance)
   contacts.sort_by(contact => contact.span(edge).0)
   corners = contacts.map(contact => contact.segment.from)
-  proof corners_are_known(edge, contacts, @id, @tolerance, @ledger)
+  proof corners_are_known(edge, contacts, @id, @limits, @ledger)
   pieces = cut(edge, corners)
   var nearby = List<Contact>(), next = 0
   spec var reached = edge.from
@@ -151,7 +151,7 @@ pub fn Walk.follow_edge(edit self, edge: Segment, edit contacts: [Contact], edit
     }
 
     prove every later in next..contacts.size { contacts[later].span(edge).0 > high }
-    proof window_knows(piece, edge, nearby, contacts, @id, @tolerance, @ledger)
+    proof window_knows(piece, edge, nearby, contacts, @id, @limits, @ledger)
     proof cut_at_every_corner(piece, edge, corners, @ledger)
     spec walk_before = self
     spec report_before = report
@@ -178,15 +178,15 @@ spec fn is_sole_neighbor(neighbor: Int, piece: Segment, owner: Int, ledger: [Ent
   }
 }
 
-spec fn faces(piece: Segment, parcel: Int, tolerance: Distance, ledger: [Entry]) -> Bool {
+spec fn faces(piece: Segment, parcel: Int, limits: Limits, ledger: [Entry]) -> Bool {
   any entry in ledger {
-    entry.parcel == parcel and is_gap_between(piece, entry.segment, tolerance)
+    entry.parcel == parcel and is_gap_between(piece, entry.segment, limits.tolerance)
   }
 }
 
 fn Walk.follow_piece(edit self, piece: Segment, nearby: [Contact], edit report: Report) {
   // The piece is cut as the whole map would cut it, and nothing that's near it has been lost.
-  proved require is_piece(piece, @ledger) and knows(nearby, piece, @id, @tolerance, @ledger)
+  proved require is_piece(piece, @ledger) and knows(nearby, piece, @id, @limits, @ledger)
   proved require has_no_loose_end(@ledger)
   claim has_followed(piece, old self, self, old report, report)
 
@@ -233,11 +233,11 @@ fn Walk.follow_piece(edit self, piece: Segment, nearby: [Contact], edit report: 
   claim every added in report.conflicts[old report.conflicts.size..] {
     every id: Int {
       added.facing.has(id)
-        == (added.is_open() and not added.has_owner(id) and faces(piece, id, @tolerance, @ledger))
+        == (added.is_open() and not added.has_owner(id) and faces(piece, id, @limits, @ledger))
     }
   }
 
-  proof all_or_nothing(piece, nearby, @id, @tolerance, @ledger)
+  proof all_or_nothing(piece, nearby, @id, @limits, @ledger)
   @findings.clear()
   @findings.left.push(@id)
   var is_reported = false
@@ -255,11 +255,11 @@ fn Walk.follow_piece(edit self, piece: Segment, nearby: [Contact], edit report: 
   if is_reported { return }
 
   if @findings.right.is_empty() {
-    proof gaps_are_known(piece, nearby, @id, @tolerance, @ledger)
-    find_gaps(piece, nearby, @findings.left, @tolerance, edit @findings.facing)
+    proof gaps_are_known(piece, nearby, @id, @limits, @ledger)
+    find_gaps(piece, nearby, @findings.left, @limits, edit @findings.facing)
   }
 
-  proof undisputed_is_sole(piece, nearby, @findings, @id, @tolerance, @ledger)
+  proof undisputed_is_sole(piece, nearby, @findings, @id, @limits, @ledger)
   report.add(piece, @findings)
 }
 
@@ -268,17 +268,16 @@ fn find_gaps(
   piece: Segment,
   nearby: [Contact],
   owners: [Int],
-  tolerance: Distance,
+  limits: Limits,
   edit facing: List<Int>,
 ) {
   claim every id: Int {
     facing.has(id)
-      == ((old facing).has(id)
-        or (not owners.has(id) and faces_contact(piece, id, tolerance, nearby)))
+      == ((old facing).has(id) or (not owners.has(id) and faces_contact(piece, id, limits, nearby)))
   }
 
   for contact in nearby {
-    if is_gap_between(piece, contact.segment, tolerance) and not owners.has(contact.parcel) {
+    if is_gap_between(piece, contact.segment, limits.tolerance) and not owners.has(contact.parcel) {
       facing.push(contact.parcel)
     }
   }

@@ -83,8 +83,8 @@ void push_line(parcels::Stitcher &stitcher, const std::string &line) {
   print(stitcher.push(parse_number(id), rings));
 }
 
-int stitch(int64_t tolerance) {
-  parcels::Stitcher stitcher(tolerance);
+int stitch(int64_t tolerance, int64_t slack) {
+  parcels::Stitcher stitcher(tolerance, slack);
   int status = 0;
   int64_t line_number = 0;
   for (std::string line; std::getline(std::cin, line);) {
@@ -109,15 +109,15 @@ int stitch(int64_t tolerance) {
 }  // namespace
 
 int main(int argc, char **argv) {
-  if (argc != 2) {
-    std::cerr << "usage: stitch TOLERANCE < PARCELS\n";
+  if (argc != 2 && argc != 3) {
+    std::cerr << "usage: stitch TOLERANCE [SLACK] < PARCELS\n";
     return 2;
   }
 
   std::ios::sync_with_stdio(false);
   std::cin.tie(nullptr);
   try {
-    return stitch(parse_number(argv[1]));
+    return stitch(parse_number(argv[1]), argc == 3 ? parse_number(argv[2]) : 0);
   } catch (const std::exception &error) {
     std::cerr << "stitch: " << error.what() << '\n';
     return 2;

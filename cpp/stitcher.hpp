@@ -100,9 +100,14 @@ class Refused : public std::runtime_error {
 // One pass over a map. Use each Stitcher from one thread at a time.
 class Stitcher {
  public:
-  // The tolerance is the widest gap to report as one.
-  explicit Stitcher(std::int64_t tolerance) : state_(stitcher_Stitcher_new(tolerance)) {
-    if (!state_.is_some) throw std::invalid_argument("the tolerance has to be from 0 to 10^18");
+  // The tolerance is the widest gap to report as one, and the slack is the most to put down to
+  // rounding.
+  explicit Stitcher(std::int64_t tolerance, std::int64_t slack = 0)
+      : state_(stitcher_Stitcher_new(tolerance, slack)) {
+    if (!state_.is_some) {
+      throw std::invalid_argument(
+          "the tolerance has to be from 0 to 10^18, and the slack from 0 to the tolerance");
+    }
   }
 
   Stitcher(Stitcher &&other) noexcept : state_(std::exchange(other.state_, {})) {}

@@ -13,35 +13,35 @@ spec fn indexes(strip: Strip, parcels: Map<Int, Parcel>) -> Bool {
 }
 
 // The ledger's active edges are those of the active parcels, whose notes are its retired ones.
-spec fn agrees_with(ledger: [Entry], parcels: Map<Int, Parcel>, tolerance: Distance) -> Bool {
+spec fn agrees_with(ledger: [Entry], parcels: Map<Int, Parcel>, limits: Limits) -> Bool {
   opaque
   has_no_loose_end(ledger)
-    and (every _, parcel in parcels { is_entered(parcel, ledger, tolerance) })
+    and (every _, parcel in parcels { is_entered(parcel, ledger, limits) })
     and every entry in ledger {
       entry.is_retired
         or (parcels.get(entry.parcel) is some(parcel) and parcel.edges().has(entry.segment))
     }
 }
 
-spec fn is_entered(parcel: Parcel, ledger: [Entry], tolerance: Distance) -> Bool {
+spec fn is_entered(parcel: Parcel, ledger: [Entry], limits: Limits) -> Bool {
   is_clean(parcel.edges())
     and (every segment in parcel.edges() {
       ledger.has(Entry { parcel: parcel.id, segment, is_retired: false })
     })
     and (every contact in parcel.contacts { contact.is_retired and ledger.has(contact.entry()) })
     and every entry in ledger {
-      if entry.is_retired { parcel.has_noted(entry, tolerance) }
+      if entry.is_retired { parcel.has_noted(entry, limits) }
     }
 }
 
 // Some of the parcels have been retired, and the report accounts for them.
 spec fn has_advanced(was: Stitcher, now: Stitcher, report: Report) -> Bool {
-  now.tolerance == was.tolerance
+  now.limits == was.limits
     and (every id: Int {
       report.retires(id) == (was.parcels.has(id) and not now.parcels.has(id))
     })
     and (every id: Int {
-      if report.retires(id) { was.ends_west_of(id, now.front - now.tolerance) }
+      if report.retires(id) { was.ends_west_of(id, now.front - now.limits.tolerance) }
     })
     and has_some_of(was.parcels, now.parcels)
     and now.ledger == was.ledger.map(entry => Entry {
@@ -59,10 +59,10 @@ spec fn has_some_of(was: Map<Int, Parcel>, now: Map<Int, Parcel>) -> Bool {
 // One more parcel has been retired, and added to the report.
 spec fn has_retired_one(was: Stitcher, now: Stitcher, old_report: Report, report: Report) -> Bool {
   retired = report.retired.last() else return false
-  now.tolerance == was.tolerance
+  now.limits == was.limits
     and now.front == was.front
     and report.retired == old_report.retired + [retired]
-    and was.ends_west_of(retired.id, was.front - was.tolerance)
+    and was.ends_west_of(retired.id, was.front - was.limits.tolerance)
     and (every id: Int {
       now.parcels.has(id) == (id != retired.id and was.parcels.has(id))
     })
@@ -108,8 +108,8 @@ proof fn same_neighbors(retired: Retired, was: [Entry], now: [Entry]) {
   claim lists_neighbors(retired, was)
 }
 
-spec fn have_met(leaving: Parcel, staying: Parcel, tolerance: Distance) -> Bool {
-  leaving.has_met(staying, false, tolerance) and staying.has_met(leaving, true, tolerance)
+spec fn have_met(leaving: Parcel, staying: Parcel, limits: Limits) -> Bool {
+  leaving.has_met(staying, false, limits) and staying.has_met(leaving, true, limits)
 }
 
 // The parcel that's leaving and those that stay have only gained notes of each other's edges.
@@ -142,19 +142,19 @@ proof fn meeting_goes_on(
   before: Map<Int, Parcel>,
   after: Map<Int, Parcel>,
   id: Int,
-  tolerance: Distance,
+  limits: Limits,
 ) {
   require is_meeting(first, was, others, before), before.has(id), after.has(id)
   require every key: Int { key == id or identical(after.get(key), before.get(key)) }
   require now.only_gained(was, before[id], false), after[id].only_gained(before[id], was, true)
-  require now.has_met(before[id], false, tolerance), after[id].has_met(was, true, tolerance)
+  require now.has_met(before[id], false, limits), after[id].has_met(was, true, limits)
   claim is_meeting(first, now, others, after)
   claim every key, other in after {
-    if key == id or have_met(was, before[key], tolerance) { have_met(now, other, tolerance) }
+    if key == id or have_met(was, before[key], limits) { have_met(now, other, limits) }
   }
 
   prove every entry: Entry {
-    if was.has_noted(entry, tolerance) { now.has_noted(entry, tolerance) }
+    if was.has_noted(entry, limits) { now.has_noted(entry, limits) }
   }
 
   prove now.edges() == was.edges()
@@ -173,7 +173,7 @@ proof fn meetings_are_enough(
   staying: Map<Int, Parcel>,
 ) {
   spec ledger = stitcher.ledger
-  spec tolerance = stitcher.tolerance
+  spec limits = stitcher.limits
 
   require identical(stitcher.parcels.get(first.id), some(first)), not others.has(first.id)
   require every id: Int {
@@ -181,23 +181,23 @@ proof fn meetings_are_enough(
   }
 
   require is_meeting(first, leaving, others, staying)
-  require every _, other in staying { have_met(leaving, other, tolerance) }
+  require every _, other in staying { have_met(leaving, other, limits) }
 
-  claim leaving.knows_the_map(ledger, tolerance)
-  claim agrees_with(retiring(ledger, first.id), staying, tolerance)
+  claim leaving.knows_the_map(ledger, limits)
+  claim agrees_with(retiring(ledger, first.id), staying, limits)
 
   after = retiring(ledger, first.id)
-  prove is_entered(first, ledger, tolerance) and leaving.edges() == first.edges()
+  prove is_entered(first, ledger, limits) and leaving.edges() == first.edges()
 
   prove every entry in ledger {
-    if not entry.is_of(first.id) { leaving.has_noted(entry, tolerance) }
+    if not entry.is_of(first.id) { leaving.has_noted(entry, limits) }
   } by {
     if entry.is_retired {
       // It was noted when its own parcel was retired.
-      prove first.has_noted(entry, tolerance)
+      prove first.has_noted(entry, limits)
     } else {
       prove staying.has(entry.parcel) and staying[entry.parcel].edges().has(entry.segment)
-      prove leaving.has_met(staying[entry.parcel], false, tolerance)
+      prove leaving.has_met(staying[entry.parcel], false, limits)
     }
   }
 
@@ -205,20 +205,14 @@ proof fn meetings_are_enough(
     if entry.is_of(first.id) { first.edges().has(entry.segment) }
   }
 
-  prove every id, other in staying { is_entered(other, after, tolerance) } by {
-    stays_entered(others[id], other, leaving, ledger, tolerance)
+  prove every id, other in staying { is_entered(other, after, limits) } by {
+    stays_entered(others[id], other, leaving, ledger, limits)
   }
 }
 
-proof fn stays_entered(
-  was: Parcel,
-  now: Parcel,
-  leaving: Parcel,
-  ledger: [Entry],
-  tolerance: Distance,
-) {
-  require is_entered(was, ledger, tolerance), was.id != leaving.id
-  require now.only_gained(was, leaving, true), now.has_met(leaving, true, tolerance)
+proof fn stays_entered(was: Parcel, now: Parcel, leaving: Parcel, ledger: [Entry], limits: Limits) {
+  require is_entered(was, ledger, limits), was.id != leaving.id
+  require now.only_gained(was, leaving, true), now.has_met(leaving, true, limits)
   require every segment in leaving.edges() {
     ledger.has(Entry { parcel: leaving.id, segment, is_retired: false })
   }
@@ -227,7 +221,7 @@ proof fn stays_entered(
     if entry.is_of(leaving.id) { leaving.edges().has(entry.segment) }
   }
 
-  claim is_entered(now, retiring(ledger, leaving.id), tolerance)
+  claim is_entered(now, retiring(ledger, leaving.id), limits)
 
   after = retiring(ledger, leaving.id)
   prove now.edges() == was.edges()
@@ -237,7 +231,7 @@ proof fn stays_entered(
 
   prove every entry in ledger {
     if entry.is_retired or entry.parcel == leaving.id {
-      now.has_noted(Entry { ..entry, is_retired: true }, tolerance)
+      now.has_noted(Entry { ..entry, is_retired: true }, limits)
     }
   }
 }
@@ -264,18 +258,18 @@ proof fn one_is_settled(ledger: [Entry], parcel: Parcel) {
   }
 }
 
-proof fn one_is_behind(ledger: [Entry], parcel: Parcel, tolerance: Distance, front: Int) {
+proof fn one_is_behind(ledger: [Entry], parcel: Parcel, limits: Limits, front: Int) {
   require every entry in ledger {
-    if entry.is_retired { entry.segment.bounds().east + tolerance < front }
+    if entry.is_retired { entry.segment.bounds().east + limits.tolerance < front }
   }
 
   require every entry in ledger {
     if entry.is_of(parcel.id) { parcel.edges().has(entry.segment) }
   }
 
-  require parcel.outline.bounds.east + tolerance < front
+  require parcel.outline.bounds.east + limits.tolerance < front
   claim every entry in retiring(ledger, parcel.id) {
-    if entry.is_retired { entry.segment.bounds().east + tolerance < front }
+    if entry.is_retired { entry.segment.bounds().east + limits.tolerance < front }
   }
 }
 
@@ -327,18 +321,18 @@ proof fn newcomer_agrees(stitcher: Stitcher, parcels: Map<Int, Parcel>, id: Int)
 
   claim every entry in ledger {
     if entry.is_retired {
-      every edge in parcel.edges() { not are_near(edge, entry.segment, stitcher.tolerance) }
+      every edge in parcel.edges() { not are_near(edge, entry.segment, stitcher.limits) }
     }
   }
 
-  claim agrees_with(ledger, parcels, stitcher.tolerance)
+  claim agrees_with(ledger, parcels, stitcher.limits)
 
   prove every entry in stitcher.ledger {
     every edge in parcel.edges() {
-      not (entry.is_retired and are_near(edge, entry.segment, stitcher.tolerance))
+      not (entry.is_retired and are_near(edge, entry.segment, stitcher.limits))
     }
   } by {
-    reach.near_bounds_touch(edge, entry.segment, stitcher.tolerance)
+    reach.near_bounds_touch(edge, entry.segment, stitcher.limits)
   }
 
   prove every entry in ledger {
@@ -347,6 +341,6 @@ proof fn newcomer_agrees(stitcher: Stitcher, parcels: Map<Int, Parcel>, id: Int)
   }
 
   prove edges_of(ledger) == edges_of(stitcher.ledger) + parcel.edges()
-  prove is_entered(parcel, ledger, stitcher.tolerance)
-  prove every _, other in stitcher.parcels { is_entered(other, ledger, stitcher.tolerance) }
+  prove is_entered(parcel, ledger, stitcher.limits)
+  prove every _, other in stitcher.parcels { is_entered(other, ledger, stitcher.limits) }
 }

@@ -36,6 +36,9 @@ exits_with() {
 exits_with 1 $out/stitch 0 <test/bad_lines.txt >$out/bad_lines.txt 2>$out/bad_lines.errors
 cat $out/bad_lines.errors $out/bad_lines.txt | diff test/expected/bad_lines.txt -
 exits_with 2 $out/stitch -1 </dev/null 2>/dev/null
+exits_with 2 $out/stitch 5 6 </dev/null 2>/dev/null
+exits_with 2 $out/stitch 5 -1 </dev/null 2>/dev/null
+exits_with 0 $out/stitch 5 5 </dev/null
 exits_with 2 $out/stitch 0 <examples 2>/dev/null
 
 compile memory_test test/memory_test.cpp $out/runtime.o $sanitize

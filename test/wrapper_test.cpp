@@ -54,6 +54,7 @@ static void test_refusals() {
   CHECK(stitcher.active_count() == 1);
 
   thrown<std::invalid_argument>([] { return Stitcher(-1); });
+  thrown<std::invalid_argument>([] { return Stitcher(5, 6); });
 }
 
 // The sanitizer reports anything here that's leaked or freed twice.

@@ -5,16 +5,16 @@ proof fn corners_are_known(
   edge: Segment,
   contacts: [Contact],
   id: Int,
-  tolerance: Distance,
+  limits: Limits,
   ledger: [Entry],
 ) {
-  require is_ready(edge, contacts, id, tolerance, ledger)
+  require is_ready(edge, contacts, id, limits, ledger)
 
   spec corners = contacts.map(contact => contact.segment.from)
   claim every entry in ledger {
     if edge.is_cut_by(entry.segment.from) { corners.has(entry.segment.from) }
   } by {
-    reach.touching_is_near(edge, entry.segment, tolerance)
+    reach.touching_is_near(edge, entry.segment, limits)
   }
 
   claim every corner in corners { has_corner(edges_of(ledger), corner) }
@@ -36,20 +36,20 @@ proof fn cut_at_every_corner(piece: Segment, edge: Segment, corners: [Point], le
 }
 
 // Whatever is near a piece is near its edge, and is within the window.
-proof fn window_is_wide_enough(piece: Segment, edge: Segment, other: Segment, tolerance: Distance) {
+proof fn window_is_wide_enough(piece: Segment, edge: Segment, other: Segment, limits: Limits) {
   require is_stretch_of(piece, edge)
-  claim if are_near(piece, other, tolerance) {
-    are_near(edge, other, tolerance)
+  claim if are_near(piece, other, limits) {
+    are_near(edge, other, limits)
       and min(edge.progress(other.from), edge.progress(other.to))
-        <= edge.progress(piece.to) + edge.margin(tolerance)
+        <= edge.progress(piece.to) + edge.margin(limits.tolerance)
       and max(edge.progress(other.from), edge.progress(other.to))
-        >= edge.progress(piece.from) - edge.margin(tolerance)
+        >= edge.progress(piece.from) - edge.margin(limits.tolerance)
   }
 
   stretch_leads_on(piece, edge)
   lines.same_direction(edge, piece, other.to, other.from)
-  if are_near(piece, other, tolerance) {
-    distance = if piece.is_opposed_to(other) { tolerance } else { 0 }
+  if are_near(piece, other, limits) {
+    distance = if piece.is_opposed_to(other) { limits.tolerance } else { limits.slack }
     reach.edge_is_within(edge, piece, other, distance)
     reach.shadows_are_within(edge, piece, other, distance)
   }
@@ -61,26 +61,26 @@ proof fn window_knows(
   nearby: [Contact],
   contacts: [Contact],
   id: Int,
-  tolerance: Distance,
+  limits: Limits,
   ledger: [Entry],
 ) {
-  require is_stretch_of(piece, edge), knows(contacts, edge, id, tolerance, ledger)
+  require is_stretch_of(piece, edge), knows(contacts, edge, id, limits, ledger)
   require every contact in nearby { contacts.has(contact) }
   require every contact in contacts {
-    if contact.span(edge).1 >= edge.progress(piece.from) - edge.margin(tolerance)
-        and contact.span(edge).0 <= edge.progress(piece.to) + edge.margin(tolerance) {
+    if contact.span(edge).1 >= edge.progress(piece.from) - edge.margin(limits.tolerance)
+        and contact.span(edge).0 <= edge.progress(piece.to) + edge.margin(limits.tolerance) {
       nearby.has(contact)
     }
   }
 
-  claim knows(nearby, piece, id, tolerance, ledger)
+  claim knows(nearby, piece, id, limits, ledger)
 
   prove every entry in ledger {
-    if not entry.is_of(id) and are_near(piece, entry.segment, tolerance) {
+    if not entry.is_of(id) and are_near(piece, entry.segment, limits) {
       any contact in nearby { contact.entry() == entry }
     }
   } by {
-    window_is_wide_enough(piece, edge, entry.segment, tolerance)
+    window_is_wide_enough(piece, edge, entry.segment, limits)
   }
 }
 
@@ -97,12 +97,12 @@ proof fn all_or_nothing(
   piece: Segment,
   nearby: [Contact],
   id: Int,
-  tolerance: Distance,
+  limits: Limits,
   ledger: [Entry],
 ) {
   require is_piece(piece, ledger),
     has_no_loose_end(ledger),
-    knows(nearby, piece, id, tolerance, ledger)
+    knows(nearby, piece, id, limits, ledger)
   claim every stretch: Segment {
     if stretch.from != stretch.to and lies_on(stretch, piece) {
       is_settled(stretch, ledger)
@@ -133,9 +133,9 @@ proof fn all_or_nothing(
   }
 
   prove every entry in ledger {
-    if lies_on(piece, entry.segment) { are_near(piece, entry.segment, tolerance) }
+    if lies_on(piece, entry.segment) { are_near(piece, entry.segment, limits) }
   } by {
-    reach.touching_is_near(piece, entry.segment, tolerance)
+    reach.touching_is_near(piece, entry.segment, limits)
   }
 }
 
@@ -219,10 +219,10 @@ proof fn undisputed_is_sole(
   nearby: [Contact],
   findings: Findings,
   id: Int,
-  tolerance: Distance,
+  limits: Limits,
   ledger: [Entry],
 ) {
-  require piece.from != piece.to, knows(nearby, piece, id, tolerance, ledger)
+  require piece.from != piece.to, knows(nearby, piece, id, limits, ledger)
   require every neighbor in findings.right { has_neighbor(id, piece, neighbor, ledger) }
   require every contact in nearby {
     if piece.crosses(contact.segment) { findings.crossed.has(contact.parcel) }
@@ -247,13 +247,13 @@ proof fn undisputed_is_sole(
       any contact in nearby { contact.entry() == entry }
     }
   } by {
-    reach.touching_is_near(piece, entry.segment, tolerance)
+    reach.touching_is_near(piece, entry.segment, limits)
   }
 }
 
-spec fn faces_contact(piece: Segment, parcel: Int, tolerance: Distance, nearby: [Contact]) -> Bool {
+spec fn faces_contact(piece: Segment, parcel: Int, limits: Limits, nearby: [Contact]) -> Bool {
   any contact in nearby {
-    contact.parcel == parcel and is_gap_between(piece, contact.segment, tolerance)
+    contact.parcel == parcel and is_gap_between(piece, contact.segment, limits.tolerance)
   }
 }
 
@@ -262,13 +262,13 @@ proof fn gaps_are_known(
   piece: Segment,
   nearby: [Contact],
   id: Int,
-  tolerance: Distance,
+  limits: Limits,
   ledger: [Entry],
 ) {
-  require knows(nearby, piece, id, tolerance, ledger)
+  require knows(nearby, piece, id, limits, ledger)
   claim every other: Int {
     if other != id {
-      faces(piece, other, tolerance, ledger) == faces_contact(piece, other, tolerance, nearby)
+      faces(piece, other, limits, ledger) == faces_contact(piece, other, limits, nearby)
     }
   }
 }
