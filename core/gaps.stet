@@ -4,7 +4,7 @@ part proofs/gaps
 
 must only panic explicitly
 
-import big { Nat }
+import ./distances { is_within }
 import ./geometry { Distance, Limits, Point, Segment, Side }
 import ./reach { are_near, come_within }
 
@@ -96,31 +96,7 @@ fn End.side(self) -> Side { @across.side_of(@corner) }
 fn End.is_within(self, distance: Distance) -> Bool {
   claim result == reach.is_within(@corner, @across, distance)
 
-  limit = i128(distance) * distance
-  length_squared = @across.length_squared()
-  progress = @across.progress(@corner)
-  if progress <= 0 {
-    return Segment { from: @across.from, to: @corner }.length_squared() <= limit
-  }
-
-  if progress >= length_squared {
-    return Segment { from: @across.to, to: @corner }.length_squared() <= limit
-  }
-
-  offset = @across.offset(@corner).abs()
-  if offset.checked_mul(offset) is some(actual)
-      and limit.checked_mul(length_squared) is some(allowed) {
-    return actual <= allowed
-  }
-
-  wide(offset).mul(wide(offset)).compare(wide(limit).mul(wide(length_squared))) <= 0
-}
-
-fn wide(number: i128) -> Nat {
-  require number >= 0
-  claim result.value() == number
-
-  Nat.from_limbs([u64.wrap(number), u64(number >> 64)])
+  is_within(@corner, @across, distance)
 }
 
 // A quick test, which is true of any two edges that come within the slack or have a gap between
