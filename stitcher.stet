@@ -110,7 +110,7 @@ export fn Stitcher.push(edit self, id: Int, rings: [List<Corner>]) -> Report fai
   spec advanced = self
   @strip.add(Member { id, bounds: outline.bounds })
   @parcels[id] = Parcel(id, outline)
-  @ledger = proof_only(with_parcel(@ledger, id, @parcels[id].edges()))
+  @ledger = proof_only(with_parcel(@ledger, id, @parcels[id].outline.edges))
   proof newcomer_agrees(advanced, @parcels, id)
   report
 }

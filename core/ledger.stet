@@ -3,10 +3,15 @@
 
 import ./cover { has_corner, is_uncut, lies_on, times_covered }
 import ./geometry { Segment }
+import ./outline { Edge }
 import ./report { Report, Retired }
 
-// The parcel is on the segment's left.
-pub data Entry { parcel: Int, segment: Segment, is_retired: Bool }
+// The parcel is on the segment's left. The side is the whole edge that was pushed.
+pub data Entry { parcel: Int, segment: Segment, side: Segment, is_retired: Bool }
+
+pub spec fn entry_of(parcel: Int, edge: Edge, is_retired: Bool) -> Entry {
+  Entry { parcel, segment: edge.segment, side: edge.side, is_retired }
+}
 
 pub type Ledger = List<Entry>
 
@@ -50,8 +55,8 @@ pub spec fn has_neighbor(owner: Int, edge: Segment, neighbor: Int, ledger: [Entr
   }
 }
 
-pub spec fn with_parcel(ledger: [Entry], parcel: Int, edges: [Segment]) -> [Entry] {
-  ledger + edges.map(segment => Entry { parcel, segment, is_retired: false })
+pub spec fn with_parcel(ledger: [Entry], parcel: Int, edges: [Edge]) -> [Entry] {
+  ledger + edges.map(edge => entry_of(parcel, edge, false))
 }
 
 pub spec fn retiring(ledger: [Entry], parcel: Int) -> [Entry] {

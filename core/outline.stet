@@ -12,8 +12,13 @@ import ./sides {
   is_outline_of, ring_is_closed, point_at, sides_of,
 }
 
-// Each edge begins where the one before it ended, unless it starts a ring.
-pub data Edge { segment: Segment, starts_ring: Bool }
+// Each edge begins where the one before it ended, unless it starts a ring. Its side is the whole
+// edge that was pushed, which is longer if the outline touches itself there. The two run one way.
+pub data Edge { segment: Segment, side: Segment, starts_ring: Bool = false }
+
+fn Edge.reversed(self) -> Edge {
+  Edge { ..self, segment: @segment.reversed(), side: @side.reversed() }
+}
 
 pub spec fn segments_of(edges: [Edge]) -> [Segment] { edges.map(edge => edge.segment) }
 
@@ -54,13 +59,19 @@ pub fn Outline.new(rings: [List<Corner>]) -> Outline fails Refusal {
     proof ring_is_closed(rings, at)
     ring = drawn.oriented_ring(ring_start, ring_end)
     spec before = segments_of(edges)
-    for index, segment in ring {
-      invariant segments_of(edges) == before + ring[..index]
+    for index, edge in ring {
+      invariant segments_of(edges) == before + segments_of(ring)[..index]
 
-      edges.push(Edge { segment, starts_ring: index == 0 })
+      edges.push(Edge { ..edge, starts_ring: index == 0 })
     }
 
-    proof both_are_done(before, sides[..ring_start], ring, sides[ring_start..ring_end], sides)
+    proof both_are_done(
+      before,
+      sides[..ring_start],
+      segments_of(ring),
+      sides[ring_start..ring_end],
+      sides,
+    )
     ring_start = ring_end
   }
 
@@ -95,7 +106,8 @@ fn add_ring(edit edges: List<Edge>, ring: [Corner]) fails Refusal {
 
     to = checked_point(ring[if index < ring.size { index } else { 0 }])
     if to == from { continue }
-    edges.push(Edge { segment: Segment { from, to }, starts_ring: edges.size == start })
+    side = Segment { from, to }
+    edges.push(Edge { segment: side, side, starts_ring: edges.size == start })
     from = to
   }
 
@@ -118,7 +130,7 @@ fn Outline.of_edges(take edges: List<Edge>) -> Outline {
 }
 
 // Returns a ring's edges, cut wherever the outline touches them, with the parcel on their left.
-fn Outline.oriented_ring(self, start: Size, end: Size) -> List<Segment> fails Refusal {
+fn Outline.oriented_ring(self, start: Size, end: Size) -> List<Edge> fails Refusal {
   proved require every edge in @edges { edge.segment.from != edge.segment.to }
   spec sides = segments_of(@edges)
   proved require start <= end <= sides.size and is_closed(sides[start..end])
@@ -126,16 +138,16 @@ fn Outline.oriented_ring(self, start: Size, end: Size) -> List<Segment> fails Re
     refusal is :self_intersecting(side) and has_collision(sides, side)
   }
 
-  claim if succeeds { is_done(result, sides[start..end], sides) }
+  claim if succeeds { is_done(segments_of(result), sides[start..end], sides) }
 
-  var ring = List<Segment>(), is_parcel_on_left = false
+  var ring = List<Edge>(), is_parcel_on_left = false
   for index in start..end {
     edge = @edges[index].segment
     touches = @touches_on(index)
     pieces = cut(edge, touches)
     prove sides[start..end][index - start] == edge and has_corner(sides, edge.to)
     proof side_is_done(pieces, edge, touches, sides)
-    proof both_are_done(ring, sides[start..index], pieces, [edge], sides)
+    proof both_are_done(segments_of(ring), sides[start..index], pieces, [edge], sides)
     for piece in pieces {
       if ring.is_empty() {
         is_parcel_on_left = @is_inside_on_left(piece)
@@ -144,15 +156,15 @@ fn Outline.oriented_ring(self, start: Size, end: Size) -> List<Segment> fails Re
         if @is_inside_on_left(piece) != is_parcel_on_left { fail :self_intersecting(edge) }
       }
 
-      ring.push(piece)
+      ring.push(Edge { segment: piece, side: edge })
     }
   }
 
   if not is_parcel_on_left {
-    spec forward = ring
+    spec forward = segments_of(ring)
     ring.reverse()
-    for edit piece in ring { piece = piece.reversed() }
-    proof reversed_is_done(forward, ring, sides[start..end], sides)
+    for edit edge in ring { edge = edge.reversed() }
+    proof reversed_is_done(forward, segments_of(ring), sides[start..end], sides)
   }
 
   ring

@@ -26,6 +26,13 @@ test "a hole may touch the rim, which is then cut there" {
   expect edges.has_all(Set.of([segment(0, 0, 5, 0), segment(5, 0, 10, 0), segment(7, 3, 5, 0)]))
 }
 
+test "an edge that's cut keeps its whole side, whichever way its ring runs" {
+  rim = rectangle(0, 0, 10, 10)
+  edges = Outline([each(rim, rim.reversed()), ring([5, 0, 7, 3, 3, 3])]).edges
+  expect edges.filter(edge => edge.side != edge.segment).map(edge => edge.side)
+    == [segment(0, 0, 10, 0), segment(0, 0, 10, 0)]
+}
+
 test "an outline needs three corners in each ring" {
   expect Outline([]) fails :too_few_corners
   expect Outline([rectangle(0, 0, 4, 4), []]) fails :too_few_corners

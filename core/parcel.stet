@@ -8,7 +8,9 @@ part proofs/parcel
 import ./cover { has_corner, is_clean, is_uncut, lies_on, times_covered }
 import ./gaps { may_meet }
 import ./geometry { Limits, Segment }
-import ./ledger { Entry, Ledger, are_pieces, edges_of, has_neighbor, has_no_loose_end, is_settled }
+import ./ledger {
+  Entry, Ledger, are_pieces, edges_of, entry_of, has_neighbor, has_no_loose_end, is_settled,
+}
 import ./outline { Outline, segments_of }
 import ./reach { are_near }
 import ./report { Report }
@@ -28,6 +30,14 @@ pub fn Parcel.new(id: Int, take outline: Outline) -> Parcel { Parcel { id, outli
 
 pub spec fn Parcel.edges(self) -> [Segment] { segments_of(@outline.edges) }
 
+pub spec fn Parcel.has_edge(self, entry: Entry) -> Bool {
+  any edge in @outline.edges { edge.segment == entry.segment and edge.side == entry.side }
+}
+
+pub spec fn Parcel.is_in(self, ledger: [Entry]) -> Bool {
+  every edge in @outline.edges { ledger.has(entry_of(@id, edge, false)) }
+}
+
 // The parcel has a note of the entry for each of its own edges that's near it.
 pub spec fn Parcel.has_noted(self, entry: Entry, limits: Limits) -> Bool {
   every own_edge, edge in @outline.edges {
@@ -38,7 +48,13 @@ pub spec fn Parcel.has_noted(self, entry: Entry, limits: Limits) -> Bool {
 }
 
 spec fn contact_with(own_edge: Size, entry: Entry) -> Contact {
-  Contact { own_edge, parcel: entry.parcel, segment: entry.segment, is_retired: entry.is_retired }
+  Contact {
+    own_edge,
+    parcel: entry.parcel,
+    segment: entry.segment,
+    side: entry.side,
+    is_retired: entry.is_retired,
+  }
 }
 
 // The parcel has gained notes of the other's edges, and is otherwise as it was.
@@ -50,14 +66,12 @@ pub spec fn Parcel.only_gained(self, was: Parcel, other: Parcel, is_retired: Boo
       was.contacts.has(contact)
         or (contact.parcel == other.id
           and contact.is_retired == is_retired
-          and other.edges().has(contact.segment))
+          and other.has_edge(contact.entry()))
     }
 }
 
 pub spec fn Parcel.has_met(self, other: Parcel, is_retired: Bool, limits: Limits) -> Bool {
-  every segment in other.edges() {
-    @has_noted(Entry { parcel: other.id, segment, is_retired }, limits)
-  }
+  every edge in other.outline.edges { @has_noted(entry_of(other.id, edge, is_retired), limits) }
 }
 
 // Compares this parcel, which is about to be retired, with one that's still active.
@@ -80,27 +94,22 @@ pub fn Parcel.meet(edit self, edit other: Parcel, limits: Limits) {
 
     spec self_before = self
     spec other_before = other
-    ours = @outline.edges[own_edge].segment
-    for other_edge in other.outline.edges_in(ours.bounds().grown(limits.tolerance)) {
+    ours = @outline.edges[own_edge]
+    for other_edge in other.outline.edges_in(ours.segment.bounds().grown(limits.tolerance)) {
       invariant @only_gained(self_before, old other, false)
         and other.only_gained(other_before, old self, true)
       invariant every at in 0..other.outline.edges.size {
         _rest.remaining().has(at)
           or not other.outline.edges[at].segment.bounds()
-            .touches(ours.bounds().grown(limits.tolerance))
+            .touches(ours.segment.bounds().grown(limits.tolerance))
           or is_noted_by_both(self, own_edge, other, at, limits)
       }
 
-      theirs = other.outline.edges[other_edge].segment
-      if not may_meet(ours, theirs, limits) { continue }
+      theirs = other.outline.edges[other_edge]
+      if not may_meet(ours.segment, theirs.segment, limits) { continue }
 
-      @contacts.push(Contact { own_edge, parcel: other.id, segment: theirs, is_retired: false })
-      other.contacts.push(Contact {
-        own_edge: other_edge,
-        parcel: @id,
-        segment: ours,
-        is_retired: true,
-      })
+      @contacts.push(Contact(own_edge, other.id, theirs, is_retired: false))
+      other.contacts.push(Contact(other_edge, @id, ours, is_retired: true))
     }
 
     proof edge_is_compared(self, own_edge, other, limits)
@@ -122,14 +131,12 @@ fn Parcel.note_rings_inside(edit self, other: Parcel) {
 pub spec fn Parcel.knows_the_map(self, ledger: [Entry], limits: Limits) -> Bool {
   is_clean(@edges())
     and has_no_loose_end(ledger)
-    and (every segment in @edges() {
-      ledger.has(Entry { parcel: @id, segment, is_retired: false })
-    })
+    and @is_in(ledger)
     and (every contact in @contacts {
       ledger.has(contact.entry()) and not contact.entry().is_of(@id)
     })
     and every entry in ledger {
-      if entry.is_of(@id) { @edges().has(entry.segment) } else { @has_noted(entry, limits) }
+      if entry.is_of(@id) { @has_edge(entry) } else { @has_noted(entry, limits) }
     }
 }
 

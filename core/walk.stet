@@ -10,14 +10,19 @@ import ./ledger {
   Entry, Ledger, adjoin, are_pieces, edges_of, has_neighbor, has_no_loose_end, is_piece, is_settled,
 }
 import ./lines
+import ./outline { Edge }
 import ./reach { are_near }
 import ./report { Findings, Report, Retired, id_list }
 
 // Another parcel's edge that comes near one of ours. That parcel is on the segment's left.
-pub data Contact { own_edge: Size, parcel: Int, segment: Segment, is_retired: Bool }
+pub data Contact { own_edge: Size, parcel: Int, segment: Segment, side: Segment, is_retired: Bool }
+
+pub fn Contact.new(own_edge: Size, parcel: Int, edge: Edge, is_retired: Bool) -> Contact {
+  Contact { own_edge, parcel, segment: edge.segment, side: edge.side, is_retired }
+}
 
 pub spec fn Contact.entry(self) -> Entry {
-  Entry { parcel: @parcel, segment: @segment, is_retired: @is_retired }
+  Entry { parcel: @parcel, segment: @segment, side: @side, is_retired: @is_retired }
 }
 
 // The contacts are edges of other parcels, and include each one on the map that's near this edge.

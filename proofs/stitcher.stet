@@ -18,16 +18,13 @@ spec fn agrees_with(ledger: [Entry], parcels: Map<Int, Parcel>, limits: Limits) 
   has_no_loose_end(ledger)
     and (every _, parcel in parcels { is_entered(parcel, ledger, limits) })
     and every entry in ledger {
-      entry.is_retired
-        or (parcels.get(entry.parcel) is some(parcel) and parcel.edges().has(entry.segment))
+      entry.is_retired or (parcels.get(entry.parcel) is some(parcel) and parcel.has_edge(entry))
     }
 }
 
 spec fn is_entered(parcel: Parcel, ledger: [Entry], limits: Limits) -> Bool {
   is_clean(parcel.edges())
-    and (every segment in parcel.edges() {
-      ledger.has(Entry { parcel: parcel.id, segment, is_retired: false })
-    })
+    and parcel.is_in(ledger)
     and (every contact in parcel.contacts { contact.is_retired and ledger.has(contact.entry()) })
     and every entry in ledger {
       if entry.is_retired { parcel.has_noted(entry, limits) }
@@ -126,7 +123,7 @@ spec fn is_meeting(
       first.contacts.has(contact)
         or (not contact.is_retired
           and others.get(contact.parcel) is some(other)
-          and other.edges().has(contact.segment))
+          and other.has_edge(contact.entry()))
     })
     and (every id: Int { staying.has(id) == others.has(id) })
     and every id, other in staying {
@@ -196,13 +193,13 @@ proof fn meetings_are_enough(
       // It was noted when its own parcel was retired.
       prove first.has_noted(entry, limits)
     } else {
-      prove staying.has(entry.parcel) and staying[entry.parcel].edges().has(entry.segment)
+      prove staying.has(entry.parcel) and staying[entry.parcel].has_edge(entry)
       prove leaving.has_met(staying[entry.parcel], false, limits)
     }
   }
 
   prove every entry in ledger {
-    if entry.is_of(first.id) { first.edges().has(entry.segment) }
+    if entry.is_of(first.id) { first.has_edge(entry) }
   }
 
   prove every id, other in staying { is_entered(other, after, limits) } by {
@@ -213,12 +210,10 @@ proof fn meetings_are_enough(
 proof fn stays_entered(was: Parcel, now: Parcel, leaving: Parcel, ledger: [Entry], limits: Limits) {
   require is_entered(was, ledger, limits), was.id != leaving.id
   require now.only_gained(was, leaving, true), now.has_met(leaving, true, limits)
-  require every segment in leaving.edges() {
-    ledger.has(Entry { parcel: leaving.id, segment, is_retired: false })
-  }
+  require leaving.is_in(ledger)
 
   require every entry in ledger {
-    if entry.is_of(leaving.id) { leaving.edges().has(entry.segment) }
+    if entry.is_of(leaving.id) { leaving.has_edge(entry) }
   }
 
   claim is_entered(now, retiring(ledger, leaving.id), limits)
@@ -238,12 +233,10 @@ proof fn stays_entered(was: Parcel, now: Parcel, leaving: Parcel, ledger: [Entry
 
 proof fn one_is_settled(ledger: [Entry], parcel: Parcel) {
   require is_clean(parcel.edges())
-  require every segment in parcel.edges() {
-    ledger.has(Entry { parcel: parcel.id, segment, is_retired: false })
-  }
+  require parcel.is_in(ledger)
 
   require every entry in ledger {
-    if entry.is_of(parcel.id) { parcel.edges().has(entry.segment) }
+    if entry.is_of(parcel.id) { parcel.has_edge(entry) }
   }
 
   claim every stretch: Segment {
@@ -264,7 +257,7 @@ proof fn one_is_behind(ledger: [Entry], parcel: Parcel, limits: Limits, front: I
   }
 
   require every entry in ledger {
-    if entry.is_of(parcel.id) { parcel.edges().has(entry.segment) }
+    if entry.is_of(parcel.id) { parcel.has_edge(entry) }
   }
 
   require parcel.outline.bounds.east + limits.tolerance < front
@@ -274,12 +267,10 @@ proof fn one_is_behind(ledger: [Entry], parcel: Parcel, limits: Limits, front: I
 }
 
 proof fn one_lists_neighbors(ledger: [Entry], parcel: Parcel, retired: Retired) {
-  require every segment in parcel.edges() {
-    ledger.has(Entry { parcel: parcel.id, segment, is_retired: false })
-  }
+  require parcel.is_in(ledger)
 
   require every entry in ledger {
-    if entry.is_of(parcel.id) { parcel.edges().has(entry.segment) }
+    if entry.is_of(parcel.id) { parcel.has_edge(entry) }
   }
 
   require retired.id == parcel.id
@@ -305,7 +296,7 @@ proof fn newcomer_agrees(stitcher: Stitcher, parcels: Map<Int, Parcel>, id: Int)
   require parcels.has(id), not stitcher.parcels.has(id)
 
   spec parcel = parcels[id]
-  spec ledger = with_parcel(stitcher.ledger, id, parcel.edges())
+  spec ledger = with_parcel(stitcher.ledger, id, parcel.outline.edges)
 
   require parcel.id == id, parcel.contacts.is_empty(), is_clean(parcel.edges())
   require every key: Int {
@@ -337,7 +328,7 @@ proof fn newcomer_agrees(stitcher: Stitcher, parcels: Map<Int, Parcel>, id: Int)
 
   prove every entry in ledger {
     stitcher.ledger.has(entry)
-      or (not entry.is_retired and entry.parcel == id and parcel.edges().has(entry.segment))
+      or (not entry.is_retired and entry.parcel == id and parcel.has_edge(entry))
   }
 
   prove edges_of(ledger) == edges_of(stitcher.ledger) + parcel.edges()

@@ -4,18 +4,8 @@ spec fn is_noted_by_both(a: Parcel, a_edge: Size, b: Parcel, b_edge: Size, limit
   ours = a.outline.edges.get(a_edge) else return true
   theirs = b.outline.edges.get(b_edge) else return true
   not are_near(ours.segment, theirs.segment, limits)
-    or (a.contacts.has(Contact {
-      own_edge: a_edge,
-      parcel: b.id,
-      segment: theirs.segment,
-      is_retired: false,
-    })
-      and b.contacts.has(Contact {
-        own_edge: b_edge,
-        parcel: a.id,
-        segment: ours.segment,
-        is_retired: true,
-      }))
+    or (a.contacts.has(contact_with(a_edge, entry_of(b.id, theirs, false)))
+      and b.contacts.has(contact_with(b_edge, entry_of(a.id, ours, true))))
 }
 
 spec fn is_compared(a: Parcel, a_edge: Size, b: Parcel, limits: Limits) -> Bool {
