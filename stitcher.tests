@@ -15,6 +15,7 @@ fn stitch(rings: [List<Corner>], tolerance: Int = 0) -> Report {
 fn Report.append(edit self, more: Report) {
   @boundaries.extend(more.boundaries)
   @conflicts.extend(more.conflicts)
+  @seams.extend(more.seams)
   @retired.extend(more.retired)
 }
 

@@ -7,13 +7,15 @@ part proofs/parcel
 
 import ./cover { has_corner, is_clean, is_uncut, lies_on, times_covered }
 import ./gaps { may_meet }
-import ./geometry { Limits, Segment }
+import ./geometry { Distance, Limits, Segment }
 import ./ledger {
   Entry, Ledger, are_pieces, edges_of, entry_of, has_neighbor, has_no_loose_end, is_settled,
 }
+import ./mates { Mate }
 import ./outline { Outline, segments_of }
 import ./reach { are_near }
 import ./report { Report }
+import ./seams { seam_between }
 import ./walk { Contact, Walk, is_ready }
 
 // One of our rings starts inside another parcel, if it's nudged. The contacts show where it leaves.
@@ -140,8 +142,8 @@ pub spec fn Parcel.knows_the_map(self, ledger: [Entry], limits: Limits) -> Bool 
     }
 }
 
-// Reports the parcel's neighbors, and each of its pieces that no earlier parcel has reported. It
-// has to have met every parcel that's near it.
+// Reports the parcel's neighbors, and each of its pieces and seams that no earlier parcel has
+// reported. It has to have met every parcel that's near it.
 pub fn Parcel.retire(take self, limits: Limits, edit report: Report, ledger: ProofOnly<Ledger>) {
   proved require @knows_the_map(ledger, limits)
   claim report.retired.size == old report.retired.size + 1
@@ -167,6 +169,7 @@ pub fn Parcel.retire(take self, limits: Limits, edit report: Report, ledger: Pro
   @contacts.sort_by_int(contact => contact.own_edge)
   spec sorted = @contacts
   @enclosures.sort_by_int(enclosure => enclosure.own_edge)
+  mates = @mates(limits.slack)
 
   var walk = Walk(@id, limits, ledger), next_contact = 0, next_enclosure = 0
   for index, edge in @outline.edges {
@@ -202,5 +205,21 @@ pub fn Parcel.retire(take self, limits: Limits, edit report: Report, ledger: Pro
     walk.follow_edge(edge.segment, edit @contacts[first_contact..next_contact], edit report)
   }
 
-  report.retired.push(walk.finish())
+  for mate in mates {
+    if not mate.is_retired { report.add_seam(mate.seam, left: @id, right: mate.parcel) }
+  }
+
+  report.retired.push(walk.finish(mates))
+}
+
+// Returns each match once, in the order of the contacts. A side that's cut is in several of them.
+fn Parcel.mates(self, slack: Distance) -> List<Mate> {
+  var mates = Set<Mate>()
+  for Contact { own_edge, parcel, side, is_retired, .. } in @contacts {
+    own_side = @outline.edges[own_edge].side
+    seam = seam_between(own_side, side, slack) else continue
+    mates.add(Mate { own_side, parcel, side, seam, is_retired })
+  }
+
+  mates.keys()
 }

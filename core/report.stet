@@ -7,6 +7,10 @@ import ./geometry { Segment }
 // A piece that two parcels agree on, with one of them on each side.
 pub data Boundary { piece: Segment, left: Int, right: Int }
 
+// Where two parcels' edges differ only by rounding. It runs as a piece would, between two of their
+// corners, but it needn't lie on either edge. Their pieces are reported as well.
+pub data Seam { segment: Segment, left: Int, right: Int }
+
 // A piece that's more than one of these counts as the first.
 pub type ConflictKind =
   // Another parcel's edge passes through the piece.
@@ -41,6 +45,7 @@ pub data Report {
   boundaries: List<Boundary> = [],
   conflicts: List<Conflict> = [],
   retired: List<Retired> = [],
+  seams: List<Seam> = [],
 }
 
 pub spec fn Report.pieces(self) -> [Segment] {
@@ -132,6 +137,17 @@ pub fn Report.add(edit self, piece: Segment, findings: Findings) {
   } else {
     @boundaries.push(Boundary { piece: forward, left: left[0], right: right[0] })
   }
+}
+
+// Left and right are as seen along the segment, whichever way it runs.
+pub fn Report.add_seam(edit self, segment: Segment, left: Int, right: Int) {
+  @seams.push(
+    if segment.from.is_before(segment.to) {
+      Seam { segment, left, right }
+    } else {
+      Seam { segment: segment.reversed(), left: right, right: left }
+    }
+  )
 }
 
 // Returns none for a boundary.

@@ -7,7 +7,8 @@ import ./geometry { Distance, Point, Segment }
 
 // Returns the seam if the two match. It runs our way, and against theirs.
 pub fn seam_between(ours: Segment, theirs: Segment, slack: Distance) -> Segment? {
-  if not ours.is_opposed_to(theirs) { return none }
+  // With no slack, the rules below could only match edges that are on one line.
+  if slack == 0 or not ours.is_opposed_to(theirs) { return none }
   if ours.offset(theirs.from) == 0 and ours.offset(theirs.to) == 0 { return none }
 
   from = try chosen_corner(ours, theirs, slack)

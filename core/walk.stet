@@ -10,6 +10,7 @@ import ./ledger {
   Entry, Ledger, adjoin, are_pieces, edges_of, has_neighbor, has_no_loose_end, is_piece, is_settled,
 }
 import ./lines
+import ./mates { Mate }
 import ./outline { Edge }
 import ./reach { are_near }
 import ./report { Findings, Report, Retired, id_list }
@@ -81,7 +82,10 @@ pub fn Walk.new(id: Int, limits: Limits, ledger: ProofOnly<Ledger>) -> Walk {
 pub fn Walk.start_ring(edit self) { @inside.clear() }
 pub fn Walk.enter(edit self, parcel: Int) { @inside.add(parcel) }
 
-pub fn Walk.finish(take self) -> Retired { Retired { id: @id, neighbors: id_list(@neighbors) } }
+pub fn Walk.finish(take self, mates: [Mate]) -> Retired {
+  @neighbors.extend(mates.map(mate => mate.parcel))
+  Retired { id: @id, neighbors: id_list(@neighbors) }
+}
 
 // The walk has reported each stretch of the edge that no retired parcel has, once and in whole
 // pieces, and has found just the neighbors that the edge has.

@@ -57,6 +57,11 @@ void print(const parcels::Report &report) {
     std::cout << " left " << boundary.left << " right " << boundary.right << '\n';
   }
 
+  for (const parcels::Seam &seam : report.seams()) {
+    print_piece("seam", seam.segment);
+    std::cout << " left " << seam.left << " right " << seam.right << '\n';
+  }
+
   for (const parcels::Conflict &conflict : report.conflicts()) {
     print_piece(kind_name(conflict.kind), conflict.piece);
     print_ids("left", conflict.left);

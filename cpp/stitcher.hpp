@@ -21,6 +21,7 @@ using Corner = stitcher_Corner;
 using Ring = std::vector<Corner>;
 using Segment = stitcher_Segment;
 using Boundary = stitcher_Boundary;
+using Seam = stitcher_Seam;
 using Conflict = stitcher_Conflict;
 using Retired = stitcher_Retired;
 
@@ -46,6 +47,7 @@ class Report {
   std::span<const Boundary> boundaries() const & {
     return {raw_.boundaries.data, raw_.boundaries.size};
   }
+  std::span<const Seam> seams() const & { return {raw_.seams.data, raw_.seams.size}; }
   std::span<const Conflict> conflicts() const & {
     return {raw_.conflicts.data, raw_.conflicts.size};
   }
@@ -55,6 +57,7 @@ class Report {
 
   // A loop over `stitcher.finish().boundaries()` would read a Report that's already freed.
   void boundaries() const && = delete;
+  void seams() const && = delete;
   void conflicts() const && = delete;
   void retired() const && = delete;
 

@@ -36,6 +36,18 @@ static void test_reports() {
   CHECK(ids(report.conflicts()[0].others)[0] == 8);
 }
 
+static void test_seams() {
+  Stitcher stitcher(5, 2);
+  (void)stitcher.push(1, {rectangle(0, 0, 100, 100)});
+  (void)stitcher.push(2, {rectangle(102, 0, 200, 100)});
+  Report report = stitcher.finish();
+  CHECK(report.seams().size() == 1);
+
+  const Seam &seam = report.seams()[0];
+  CHECK(seam.left == 1 && seam.right == 2);
+  CHECK(seam.segment.from.x == 100 && seam.segment.from.y == 0 && seam.segment.to.y == 100);
+}
+
 static void test_refusals() {
   Stitcher stitcher(0);
   (void)stitcher.push(1, {rectangle(5, 0, 9, 4)});
@@ -89,6 +101,7 @@ static void test_a_stitcher_on_each_thread() {
 
 int main() {
   test_reports();
+  test_seams();
   test_refusals();
   test_ownership();
   test_a_stitcher_on_each_thread();

@@ -5,7 +5,7 @@ pub type Spot = (Int, Int)
 pub type Line = (Spot, Spot)
 pub data Lot { id: Int, rings: List<List<Spot>> }
 
-// A boundary or a conflict.
+// A boundary, a conflict or a seam.
 pub data Verdict {
   line: Line,
   kind: Text,
@@ -31,12 +31,12 @@ fn ring_edges(ring: [Spot]) -> List<Line> {
   List.filled_by(ring.size, at => (ring[at], ring[(at + 1) % ring.size])).filter(((a, b)) => a != b)
 }
 
-fn turn(line: Line, spot: Spot) -> Int {
+pub fn turn(line: Line, spot: Spot) -> Int {
   ((ax, ay), (bx, by)) = line
   (bx - ax) * (spot.1 - ay) - (by - ay) * (spot.0 - ax)
 }
 
-fn along(line: Line, spot: Spot) -> Int {
+pub fn along(line: Line, spot: Spot) -> Int {
   ((ax, ay), (bx, by)) = line
   (bx - ax) * (spot.0 - ax) + (by - ay) * (spot.1 - ay)
 }
@@ -56,7 +56,7 @@ fn split(edge: Line, corners: [Spot]) -> List<Line> {
   List.filled_by(stops.size - 1, at => (stops[at], stops[at + 1]))
 }
 
-fn forward(line: Line) -> Line { (min(line.0, line.1), max(line.0, line.1)) }
+pub fn forward(line: Line) -> Line { (min(line.0, line.1), max(line.0, line.1)) }
 
 pub const zoom = 100_000
 
@@ -75,6 +75,15 @@ pub fn Lot.covers(self, spot: Spot) -> Bool {
 pub fn Lot.is_left_of(self, line: Line) -> Bool {
   ((ax, ay), (bx, by)) = line
   @covers(((ax + bx) * zoom / 2 - (by - ay), (ay + by) * zoom / 2 + (bx - ax)))
+}
+
+// Returns the edges as they were pushed, each with the lot on its left.
+pub fn Lot.directed_edges(self) -> List<Line> {
+  corners = @corners()
+  @rings.flat_map(ring => {
+    edges = ring_edges(ring)
+    if @is_left_of(split(edges[0], corners)[0]) { edges } else { edges.map(((a, b)) => (b, a)) }
+  })
 }
 
 pub fn Lot.is_valid(self) -> Bool {

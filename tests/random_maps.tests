@@ -7,6 +7,7 @@ import ../core/geometry { Segment }
 import ../core/refusal { Corner }
 import ../core/report { Report, Retired }
 import ./model { Line, Lot, Spot, Verdict, judge_all, zoom }
+import ./slack_model { all_seams, seam_neighbors }
 
 const maps_per_seed = 4
 
@@ -59,6 +60,52 @@ pub fn random_map(edit rng: Rng) -> List<Lot> {
   lots.sorted_by(lot => lot.west())
 }
 
+// Returns rows of lots that fit together until they're turned and rounded, and a few that stray.
+pub fn rounded_map(edit rng: Rng) -> List<Lot> {
+  var shapes = List<List<List<Spot>>>(), south = -18
+  while south < 6 {
+    north = south + rng.between(2, 12)
+    var west = -18
+    while west < 12 {
+      east = min(west + rng.between(2, 36), 18)
+      extra = (rng.between(west, east), north)
+      var rings =
+        [[(west, south), (east, south), (east, north), extra, (west, north)].list()].list()
+      if rng.chance(0.1) {
+        rings.push([extra, (extra.0 - 1, north - 2), (extra.0 + 1, north - 2)])
+      }
+
+      if rng.chance(0.8) { shapes.push(rings) }
+      west = east
+    }
+
+    south = north
+  }
+
+  for _ in 0..rng.below(3) {
+    (x, y) = (rng.between(-12, 12), rng.between(-12, 12))
+    shapes.push([random_ring(edit rng, x, y)])
+  }
+
+  angle = if rng.chance(0.3) { 0.0 } else { rng.float() * 7.0 }
+  error = rng.below(3)
+  var lots = List<Lot>()
+  for id, shape in shapes {
+    rings = shape.map(ring => ring.map(spot => surveyed(edit rng, spot, angle, error)))
+    lots.push(Lot { id, rings })
+  }
+
+  lots.sorted_by(lot => lot.west())
+}
+
+fn surveyed(edit rng: Rng, spot: Spot, angle: F64, error: Int) -> Spot {
+  (x, y) = (F64(spot.0), F64(spot.1))
+  turned = [x * angle.cos() - y * angle.sin(), x * angle.sin() + y * angle.cos()]
+  slip = if rng.chance(0.3) { error } else { 0 }
+  whole = turned.map(each => (each.round().to_int() else panic("far")) + rng.between(-slip, slip))
+  (whole[0], whole[1])
+}
+
 // Sends some lots late, and gives some the id of another, which may or may not be retired by then.
 fn jumbled(edit rng: Rng, take lots: List<Lot>) -> List<Lot> {
   for at in 1..lots.size {
@@ -73,6 +120,7 @@ fn jumbled(edit rng: Rng, take lots: List<Lot>) -> List<Lot> {
 pub data Outcome {
   accepted: List<Lot> = [],
   verdicts: List<Verdict> = [],
+  seams: List<Verdict> = [],
   retired: List<Retired> = [],
 }
 
@@ -102,8 +150,18 @@ fn Outcome.add(edit self, report: Report, scale: Int, active: [Lot], leaving: [L
     })
   }
 
-  // No piece comes after its parcel's retirement.
-  for verdict in @verdicts[first..] {
+  seams = report.seams.map(each => Verdict {
+    line: shrunk(each.segment, scale),
+    kind: "seam",
+    left: [each.left],
+    right: [each.right],
+    others: [],
+  })
+
+  @seams.extend(seams)
+
+  // No piece or seam comes after its parcel's retirement.
+  for verdict in @verdicts[first..] + seams {
     expect (verdict.left + verdict.right).all(id => active.any(lot => lot.id == id))
   }
 
@@ -119,8 +177,8 @@ fn shrunk(piece: Segment, scale: Int) -> Line {
 }
 
 // Pushes the lots at some scale, and checks which are refused and why, and when each is retired.
-pub fn run(lots: [Lot], tolerance: Int, scale: Int) -> Outcome {
-  var stitcher = Stitcher(tolerance * scale) else panic("a bad tolerance")
+pub fn run(lots: [Lot], tolerance: Int, scale: Int, slack: Int = 0) -> Outcome {
+  var stitcher = Stitcher(tolerance * scale, slack * scale) else panic("bad limits")
   var outcome = Outcome {}, active = List<Lot>()
   for lot in lots {
     front = outcome.accepted.last()?.west() else lot.west()
@@ -150,16 +208,23 @@ pub fn run(lots: [Lot], tolerance: Int, scale: Int) -> Outcome {
   outcome
 }
 
-fn compare_with_model(lots: [Lot], tolerance: Int) {
-  outcome = run(lots, tolerance, 1)
+fn in_order(seams: [Verdict]) -> List<Verdict> {
+  seams.sorted_by(seam => (seam.line, seam.left[0], seam.right[0]))
+}
+
+fn compare_with_model(lots: [Lot], tolerance: Int, slack: Int = 0) {
+  outcome = run(lots, tolerance, 1, slack)
   verdicts = judge_all(outcome.accepted, tolerance)
   expect outcome.verdicts.sorted_by(verdict => verdict.line) == verdicts
-  expect outcome.retired == in_retiring_order(outcome.accepted)
-    .map(lot => Retired { id: lot.id, neighbors: lot.neighbors(verdicts) })
+  expect in_order(outcome.seams) == in_order(all_seams(outcome.accepted, slack))
+  expect outcome.retired == in_retiring_order(outcome.accepted).map(lot => {
+    neighbors = Set.of(lot.neighbors(verdicts) + seam_neighbors(lot, outcome.accepted, slack))
+    Retired { id: lot.id, neighbors: neighbors.keys().sorted() }
+  })
 
-  huge = run(lots, tolerance, 30_000_000_000_000_001)
+  huge = run(lots, tolerance, 30_000_000_000_000_001, slack)
   expect huge.verdicts.sorted_by(verdict => verdict.line) == verdicts
-  expect huge.retired == outcome.retired
+  expect in_order(huge.seams) == in_order(outcome.seams) and huge.retired == outcome.retired
 }
 
 test "the library agrees with the model, on tiny coordinates and on huge ones" (seed: u64) {
@@ -179,6 +244,22 @@ test "it agrees with the model when parcels come late or repeat an id" (seed: u6
     stream = jumbled(edit rng, lots)
     compare_with_model(stream, tolerance: rng.below(3))
   }
+}
+
+test "it agrees with the model when there's slack, on crowded maps" (seed: u64) {
+  set_time_limit(120s)
+  var rng = random.new(seed)
+  (lots, slack) = (random_map(edit rng), rng.between(1, 2))
+  stream = if rng.chance(0.3) { jumbled(edit rng, lots) } else { lots }
+  compare_with_model(stream, tolerance: slack + rng.below(3), slack)
+}
+
+test "it agrees with the model when there's slack, on maps that were rounded" (seed: u64) {
+  set_time_limit(120s)
+  var rng = random.new(seed)
+  (lots, slack) = (rounded_map(edit rng), rng.between(1, 3))
+  stream = if rng.chance(0.1) { jumbled(edit rng, lots) } else { lots }
+  compare_with_model(stream, tolerance: slack + rng.below(3), slack)
 }
 
 // This asks about the land itself, and not about the rules for pieces.
