@@ -14,7 +14,13 @@ type Sign = Int where -1 <= it <= 1
 const no_root = Root { sign: 0, radius: 0, length_squared: 0, offset: 0 }
 
 // It's (whole + root) / divisor, which is no further than `error` from `estimate`.
-pub type Position { whole: i128, root: Root, divisor: i128, estimate: F64, error: F64 }
+pub type Position {
+  pub readonly whole: i128,
+  root: Root,
+  pub readonly divisor: i128,
+  estimate: F64,
+  error: F64,
+}
 
 pub fn Position.new(whole: i128, divisor: i128, root: Root = no_root) -> Position {
   require divisor > 0
