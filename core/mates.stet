@@ -1,6 +1,56 @@
-// The edges of other parcels that match a retiring parcel's.
+// The edges of other parcels that match a retiring parcel's, and what they make of its pieces.
 
-import ./geometry { Segment }
+import ./geometry { Distance, Segment }
+import ./spans { Cover, Span, span_near, whole_piece }
 
 // The other parcel's side matches our own. The seam runs our way.
 pub data Mate { own_side: Segment, parcel: Int, side: Segment, seam: Segment, is_retired: Bool }
+
+// Returns where its shadow on our side's line begins. It runs the other way, so that's at its end.
+fn Mate.shadow_start(self) -> i128 { @own_side.progress(@side.to) }
+
+fn Mate.is_ahead_of(self, piece: Segment, slack: Distance) -> Bool {
+  @shadow_start() > @own_side.progress(piece.to) + 2 * @own_side.margin(slack)
+}
+
+fn Mate.is_behind(self, piece: Segment, slack: Distance) -> Bool {
+  @own_side.progress(@side.from) < @own_side.progress(piece.from) - 2 * @own_side.margin(slack)
+}
+
+// The mates of one side. A road's can have thousands, so each piece only gets those that are beside
+// it, or within twice the slack of being so.
+pub type MateWindow {
+  pub readonly nearby: List<Mate> = [],
+  ahead: List<Mate> = [],  // The next to come is last.
+}
+
+pub fn MateWindow.new() -> MateWindow { MateWindow {} }
+
+pub fn MateWindow.start_side(edit self, mates: [Mate]) {
+  @nearby.clear()
+  @ahead.clear()
+  @ahead.extend(mates)
+  @ahead.sort_with((a, b) => a.shadow_start() > b.shadow_start())
+}
+
+// The side's pieces have to come in order, though some may be left out.
+pub fn MateWindow.move_to(edit self, piece: Segment, slack: Distance) {
+  while @ahead.last() is some(next) and not next.is_ahead_of(piece, slack) {
+    @nearby.push(next)
+    _ = @ahead.pop()
+  }
+
+  @nearby.retain(mate => not mate.is_behind(piece, slack))
+}
+
+// If all of the piece is within twice the slack of the mates, returns the parcels of those that
+// come that near it. Otherwise it returns no parcels.
+pub fn rounded_against(piece: Segment, mates: [Mate], slack: Distance) -> List<Int> {
+  var spans = List<Span>(), parcels = List<Int>()
+  for mate in mates {
+    spans.push(span_near(piece, mate.side, 2 * slack) else continue)
+    parcels.push(mate.parcel)
+  }
+
+  if Cover.by_all_of(spans).holds(whole_piece) { parcels } else { [] }
+}

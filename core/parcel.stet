@@ -171,7 +171,7 @@ pub fn Parcel.retire(take self, limits: Limits, edit report: Report, ledger: Pro
   @enclosures.sort_by_int(enclosure => enclosure.own_edge)
   mates = @mates(limits.slack)
 
-  var walk = Walk(@id, limits, ledger), next_contact = 0, next_enclosure = 0
+  var walk = Walk(@id, limits, ledger), next_contact = 0, next_enclosure = 0, next_mate = 0
   for index, edge in @outline.edges {
     invariant every at in next_contact..sorted.size {
       @contacts[at] == sorted[at] and sorted[at].own_edge >= index
@@ -198,11 +198,22 @@ pub fn Parcel.retire(take self, limits: Limits, edit report: Report, ledger: Pro
       next_enclosure += 1
     }
 
+    if edge.segment.from == edge.side.from {
+      first_mate = next_mate
+      while mates.get(next_mate)?.own_side == edge.side { next_mate += 1 }
+      walk.start_side(mates[first_mate..next_mate])
+    }
+
     first_contact = next_contact
     while @contacts.get(next_contact)?.own_edge == index { next_contact += 1 }
     proof edge_is_ready(old self, index, sorted, first_contact, next_contact, ledger, limits)
     prove edges[..index + 1] == edges[..index] + [edge.segment]
-    walk.follow_edge(edge.segment, edit @contacts[first_contact..next_contact], edit report)
+    walk.follow_edge(
+      edge.segment,
+      edge.side,
+      edit @contacts[first_contact..next_contact],
+      edit report,
+    )
   }
 
   for mate in mates {

@@ -11,7 +11,7 @@ pub data Boundary { piece: Segment, left: Int, right: Int }
 // corners, but it needn't lie on either edge. Their pieces are reported as well.
 pub data Seam { segment: Segment, left: Int, right: Int }
 
-// A piece that's more than one of these counts as the first.
+// A piece that's more than one of these counts as the first, but rounding comes before a gap.
 pub type ConflictKind =
   // Another parcel's edge passes through the piece.
   | crossing
@@ -21,6 +21,9 @@ pub type ConflictKind =
   | gap
   // Nothing is across from it. It's on the rim of the map, or a parcel is missing.
   | unmatched
+  // It would be a gap or unmatched, but all of it is within twice the slack of edges that match its
+  // own. This is last so that the others keep their numbers in C.
+  | rounding
 
 // A piece that isn't a boundary. Each list of ids is in ascending order.
 pub data Conflict {
@@ -28,7 +31,8 @@ pub data Conflict {
   piece: Segment,
   left: List<Int>,   // The parcels that have this piece in their outline, and lie to its left.
   right: List<Int>,  // The same, to its right.
-  // For a gap, the parcels across it. Otherwise, those whose land the piece runs through.
+  // For a gap, the parcels across it, and for rounding, those whose matching edges are near it.
+  // Otherwise, those whose land the piece runs through, and doesn't only graze.
   others: List<Int>,
   // The parcels that it faces across a gap, whatever its kind. A crossing can have a gap too.
   facing: List<Int>,
@@ -60,9 +64,10 @@ pub spec fn Report.retires(self, id: Int) -> Bool {
 pub data Findings {
   left: List<Int> = [],
   right: List<Int> = [],
-  crossed: List<Int> = [],  // The parcels that have an edge through it.
-  inside: List<Int> = [],   // The parcels that it sets out into.
-  facing: List<Int> = [],   // The parcels across a gap from it.
+  crossed: List<Int> = [],   // The parcels that have an edge through it.
+  inside: List<Int> = [],    // The parcels that it sets out into.
+  facing: List<Int> = [],    // The parcels across a gap from it.
+  rounding: List<Int> = [],  // The parcels that it only differs from by rounding.
 }
 
 pub fn Findings.clear(edit self) {
@@ -71,7 +76,11 @@ pub fn Findings.clear(edit self) {
   @crossed.clear()
   @inside.clear()
   @facing.clear()
+  @rounding.clear()
 }
+
+pub fn Findings.has_one_owner(self) -> Bool { @left.size + @right.size == 1 }
+pub fn Findings.is_on_other_land(self) -> Bool { not @crossed.is_empty() or not @inside.is_empty() }
 
 pub fn Report.add(edit self, piece: Segment, findings: Findings) {
   // The piece is added once, with the same ends, and nothing else changes.
@@ -124,8 +133,12 @@ pub fn Report.add(edit self, piece: Segment, findings: Findings) {
   right = if is_forward { findings.right[..] } else { findings.left[..] }
 
   if findings.conflict_kind() is some(kind) {
-    others =
-      id_list(if kind is :gap { findings.facing } else { findings.crossed + findings.inside })
+    others = match kind {
+      :crossing | :overlap => id_list(findings.crossed + findings.inside)
+      :gap | :unmatched => id_list(findings.facing)
+      :rounding => id_list(findings.rounding)
+    }
+
     @conflicts.push(Conflict {
       kind,
       piece: forward,
@@ -155,6 +168,7 @@ fn Findings.conflict_kind(self) -> ConflictKind? {
   if not @crossed.is_empty() { return :crossing }
   if not @inside.is_empty() or @left.size > 1 or @right.size > 1 { return :overlap }
   if @left.size == 1 and @right.size == 1 { return none }
+  if not @rounding.is_empty() { return :rounding }
   if @facing.is_empty() { :unmatched } else { :gap }
 }
 

@@ -10,10 +10,11 @@ import ./ledger {
   Entry, Ledger, adjoin, are_pieces, edges_of, has_neighbor, has_no_loose_end, is_piece, is_settled,
 }
 import ./lines
-import ./mates { Mate }
+import ./mates { Mate, MateWindow, rounded_against }
 import ./outline { Edge }
 import ./reach { are_near }
 import ./report { Findings, Report, Retired, id_list }
+import ./seams { seam_between }
 
 // Another parcel's edge that comes near one of ours. That parcel is on the segment's left.
 pub data Contact { own_edge: Size, parcel: Int, segment: Segment, side: Segment, is_retired: Bool }
@@ -68,6 +69,7 @@ pub type Walk {
   pub readonly ledger: ProofOnly<Ledger>,
   pub readonly neighbors: List<Int> = [],
   inside: Set<Int> = Set(),  // The parcels that the walker, who is nudged, is now inside.
+  mates: MateWindow = MateWindow(),
 
   // These are about the current piece, and are only kept so that their memory is reused.
   findings: Findings = Findings {},
@@ -81,6 +83,7 @@ pub fn Walk.new(id: Int, limits: Limits, ledger: ProofOnly<Ledger>) -> Walk {
 // Moves to a new ring, whose start is inside no parcel until `enter` says so.
 pub fn Walk.start_ring(edit self) { @inside.clear() }
 pub fn Walk.enter(edit self, parcel: Int) { @inside.add(parcel) }
+pub fn Walk.start_side(edit self, mates: [Mate]) { @mates.start_side(mates) }
 
 pub fn Walk.finish(take self, mates: [Mate]) -> Retired {
   @neighbors.extend(mates.map(mate => mate.parcel))
@@ -113,13 +116,19 @@ pub spec fn has_followed(
     }
 }
 
-pub fn Walk.follow_edge(edit self, edge: Segment, edit contacts: [Contact], edit report: Report) {
+pub fn Walk.follow_edge(
+  edit self,
+  edge: Segment,
+  side: Segment,
+  edit contacts: [Contact],
+  edit report: Report,
+) {
   proved require is_ready(edge, contacts, @id, @limits, @ledger)
   claim has_followed(edge, old self, self, old report, report)
 
   if not contacts.any(contact => edge.is_cut_by(contact.segment.from)) {
     proof corners_are_known(edge, contacts, @id, @limits, @ledger)
-    return @follow_piece(edge, contacts, edit report)
+    return @follow_piece(edge, side, contacts, edit report)
   }
 
   // A road's edge can have thousands of contacts, so each piece only gets those that are beside
@@ -164,7 +173,7 @@ pub fn Walk.follow_edge(edit self, edge: Segment, edit contacts: [Contact], edit
     proof cut_at_every_corner(piece, edge, corners, @ledger)
     spec walk_before = self
     spec report_before = report
-    @follow_piece(piece, nearby, edit report)
+    @follow_piece(piece, side, nearby, edit report)
     proof pieces_add_up(piece, edge, old self, walk_before, self, old report, report_before, report)
     spec reached = piece.to
   }
@@ -193,7 +202,13 @@ spec fn faces(piece: Segment, parcel: Int, limits: Limits, ledger: [Entry]) -> B
   }
 }
 
-fn Walk.follow_piece(edit self, piece: Segment, nearby: [Contact], edit report: Report) {
+fn Walk.follow_piece(
+  edit self,
+  piece: Segment,
+  side: Segment,
+  nearby: [Contact],
+  edit report: Report,
+) {
   // The piece is cut as the whole map would cut it, and nothing that's near it has been lost.
   proved require is_piece(piece, @ledger) and knows(nearby, piece, @id, @limits, @ledger)
   proved require has_no_loose_end(@ledger)
@@ -255,26 +270,43 @@ fn Walk.follow_piece(edit self, piece: Segment, nearby: [Contact], edit report: 
 
     // All who have the piece cut it alike, so the first of them to retire reports it for all.
     if contact.is_retired { is_reported = true }
-    edit side = if piece.is_opposed_to(contact.segment) { @findings.right } else { @findings.left }
-    side.push(contact.parcel)
+    edit owners = if piece.is_opposed_to(contact.segment) {
+      @findings.right
+    } else {
+      @findings.left
+    }
+
+    owners.push(contact.parcel)
   }
 
   @neighbors.extend(@findings.right)
   @pass_edges(piece, nearby)
   if is_reported { return }
 
-  if @findings.right.is_empty() {
+  if @limits.slack > 0 { @allow_for_slack(piece) }
+  if @findings.right.is_empty() and @findings.rounding.is_empty() {
     proof gaps_are_known(piece, nearby, @id, @limits, @ledger)
-    find_gaps(piece, nearby, @findings.left, @limits, edit @findings.facing)
+    find_gaps(piece, side, nearby, @findings.left, @limits, edit @findings.facing)
   }
 
   proof undisputed_is_sole(piece, nearby, @findings, @id, @limits, @ledger)
   report.add(piece, @findings)
 }
 
-// Adds the parcels that the piece faces across a gap. A slit in one of its owners isn't a gap.
+// Finds out how much of what's wrong with the piece can be put down to rounding.
+fn Walk.allow_for_slack(edit self, piece: Segment) {
+  @mates.move_to(piece, @limits.slack)
+  mates = if @findings.has_one_owner() { @mates.nearby[..] } else { [] }
+  if not @findings.is_on_other_land() {
+    @findings.rounding = rounded_against(piece, mates, @limits.slack)
+  }
+}
+
+// Adds the parcels that the piece faces across a gap. A slit in one of its owners isn't a gap, and
+// nor is the way to a mate.
 fn find_gaps(
   piece: Segment,
+  side: Segment,
   nearby: [Contact],
   owners: [Int],
   limits: Limits,
@@ -286,9 +318,10 @@ fn find_gaps(
   }
 
   for contact in nearby {
-    if is_gap_between(piece, contact.segment, limits.tolerance) and not owners.has(contact.parcel) {
-      facing.push(contact.parcel)
-    }
+    if not is_gap_between(piece, contact.segment, limits.tolerance) { continue }
+
+    is_mate = owners.size == 1 and seam_between(side, contact.side, limits.slack) is not none
+    if not is_mate and not owners.has(contact.parcel) { facing.push(contact.parcel) }
   }
 }
 

@@ -36,6 +36,7 @@ const char *kind_name(stitcher_ConflictKind kind) {
     case stitcher_ConflictKind_overlap: return "overlap";
     case stitcher_ConflictKind_gap: return "gap";
     case stitcher_ConflictKind_unmatched: return "unmatched";
+    case stitcher_ConflictKind_rounding: return "rounding";
   }
   throw std::logic_error("stitch.cpp is older than the library");
 }

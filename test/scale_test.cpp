@@ -35,7 +35,7 @@ class Run {
                 (long long)most_active, time.count());
   }
 
-  int64_t parcels = 0, most_active = 0, boundaries = 0, neighbors = 0, conflicts[4] = {};
+  int64_t parcels = 0, most_active = 0, boundaries = 0, neighbors = 0, conflicts[5] = {};
   const Mesh *mesh = nullptr;  // If there is one, it checks each piece.
 
  private:
@@ -101,7 +101,8 @@ static void test_mesh(int64_t columns, int64_t rows, bool is_sloppy) {
 
   CHECK(run.most_active <= 2 * rows);
   if (is_sloppy) {
-    CHECK(run.boundaries > 0 && std::ranges::min(run.conflicts) > 0);
+    CHECK(run.boundaries > 0 && run.conflicts[stitcher_ConflictKind_rounding] == 0);
+    CHECK(std::ranges::count(run.conflicts, 0) == 1);
   } else {
     CHECK(run.conflicts[stitcher_ConflictKind_unmatched] == 2 * (columns + rows));
     int64_t inner_edges = 2 * columns * rows - columns - rows;

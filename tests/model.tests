@@ -1,6 +1,8 @@
 // A slow, plain stitcher that sees the whole map at once. It shares no code with the library, and
 // is only right for coordinates of two digits.
 
+import ./slack_model { comes_within, is_all_near, seam_of }
+
 pub type Spot = (Int, Int)
 pub type Line = (Spot, Spot)
 pub data Lot { id: Int, rings: List<List<Spot>> }
@@ -101,19 +103,35 @@ pub fn Lot.is_valid(self) -> Bool {
 }
 
 // Returns a verdict for each distinct piece, in the order of their ends.
-pub fn judge_all(lots: [Lot], tolerance: Int) -> List<Verdict> {
+pub fn judge_all(lots: [Lot], tolerance: Int, slack: Int) -> List<Verdict> {
   corners = lots.flat_map(lot => lot.corners())
   var lines = lots.flat_map(lot => lot.edges()).flat_map(edge => split(forward(edge), corners))
   lines.sort()
   lines.dedup()
-  lines.map(line => judge(line, lots, tolerance))
+  lines.map(line => judge(line, lots, tolerance, slack))
 }
 
-fn judge(line: Line, lots: [Lot], tolerance: Int) -> Verdict {
+fn Lot.has_piece(self, line: Line) -> Bool {
+  @edges().any(edge => is_on(edge, line.0) and is_on(edge, line.1))
+}
+
+// Returns the edge that the piece was cut from, if it has just one owner.
+fn sole_edge(line: Line, lots: [Lot]) -> Line? {
+  [owner] = lots.filter(lot => lot.has_piece(line)) else return none
+  copy owner.directed_edges().first_where(edge => is_on(edge, line.0) and is_on(edge, line.1))
+}
+
+fn Lot.mates_for(self, own_edge: Line?, slack: Int) -> List<Line> {
+  ours = own_edge else return []
+  @directed_edges().filter(edge => seam_of(ours, edge, slack) is not none)
+}
+
+fn judge(line: Line, lots: [Lot], tolerance: Int, slack: Int) -> Verdict {
+  own_edge = if slack > 0 { sole_edge(line, lots) } else { none }
   var verdict = Verdict { line, kind: "boundary", left: [], right: [], others: [] }
   var is_crossed = false
   for lot in lots.sorted_by(lot => lot.id) {
-    if lot.edges().any(edge => is_on(edge, line.0) and is_on(edge, line.1)) {
+    if lot.has_piece(line) {
       if lot.is_left_of(line) { verdict.left.push(lot.id) } else { verdict.right.push(lot.id) }
     } else if lot.edges().any(edge => is_crossing(edge, line)) {
       is_crossed = true
@@ -126,7 +144,9 @@ fn judge(line: Line, lots: [Lot], tolerance: Int) -> Verdict {
   owners = verdict.left + verdict.right
   if verdict.left.is_empty() or verdict.right.is_empty() {
     piece = if verdict.right.is_empty() { line } else { (line.1, line.0) }
-    across = lots.filter(lot => not owners.has(lot.id) and lot.faces(piece, tolerance))
+    across = lots.filter(
+      lot => not owners.has(lot.id) and lot.faces(piece, tolerance, lot.mates_for(own_edge, slack))
+    )
     verdict.facing = Set.of(across.map(lot => lot.id)).keys().sorted()
   }
 
@@ -137,14 +157,32 @@ fn judge(line: Line, lots: [Lot], tolerance: Int) -> Verdict {
   } else if owners.size == 1 {
     verdict.others = verdict.facing
     verdict.kind = if verdict.others.is_empty() { "unmatched" } else { "gap" }
+
+    strangers = lots.filter(lot => not lot.has_piece(line))
+    if is_all_near(
+      line,
+      0.0,
+      1.0,
+      strangers.flat_map(lot => lot.mates_for(own_edge, slack)),
+      2 * slack,
+    ) {
+      near = strangers.filter(lot => comes_within(lot.mates_for(own_edge, slack), line, 2 * slack))
+      verdict = Verdict {
+        ..verdict,
+        kind: "rounding",
+        others: near.map(lot => lot.id).sorted(),
+        facing: [],
+      }
+    }
   }
 
   verdict.others.dedup()
   verdict
 }
 
-fn Lot.faces(self, piece: Line, tolerance: Int) -> Bool {
-  @edges().flat_map(edge => split(edge, @corners())).any(edge => {
+fn Lot.faces(self, piece: Line, tolerance: Int, mates: [Line]) -> Bool {
+  unmated = @edges().filter(edge => not mates.has(edge) and not mates.has((edge.1, edge.0)))
+  unmated.flat_map(edge => split(edge, @corners())).any(edge => {
     is_gap(piece, if @is_left_of(edge) { edge } else { (edge.1, edge.0) }, tolerance)
   })
 }

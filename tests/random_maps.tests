@@ -214,7 +214,7 @@ fn in_order(seams: [Verdict]) -> List<Verdict> {
 
 fn compare_with_model(lots: [Lot], tolerance: Int, slack: Int = 0) {
   outcome = run(lots, tolerance, 1, slack)
-  verdicts = judge_all(outcome.accepted, tolerance)
+  verdicts = judge_all(outcome.accepted, tolerance, slack)
   expect outcome.verdicts.sorted_by(verdict => verdict.line) == verdicts
   expect in_order(outcome.seams) == in_order(all_seams(outcome.accepted, slack))
   expect outcome.retired == in_retiring_order(outcome.accepted).map(lot => {

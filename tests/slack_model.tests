@@ -1,6 +1,6 @@
 // The model's rules for slack, written from the ticket's words. It shares no code with the library.
 
-import ./model { Line, Lot, Spot, Verdict, along, forward, is_near, turn }
+import ./model { Line, Lot, Spot, Verdict, along, forward, is_crossing, is_near, turn }
 
 fn direction(line: Line) -> Spot { (line.1.0 - line.0.0, line.1.1 - line.0.1) }
 
@@ -46,4 +46,61 @@ pub fn seam_neighbors(lot: Lot, lots: [Lot], slack: Int) -> List<Int> {
   lots
     .filter(other => other != lot and not all_seams([lot, other], slack).is_empty())
     .map(other => other.id)
+}
+
+pub fn comes_within(edges: [Line], line: Line, distance: Int) -> Bool {
+  edges.any(edge => {
+    is_crossing(edge, line)
+      or [(line, edge.0), (line, edge.1), (edge, line.0), (edge, line.1)].any(
+        ((from, to)) => is_near(from, to, distance)
+      )
+  })
+}
+
+// Returns true if each point between two fractions of the way along the line is near some edge.
+// Floats find the places where that could change, and a spot between each two is tried exactly.
+pub fn is_all_near(line: Line, from: F64, to: F64, edges: [Line], distance: Int) -> Bool {
+  changes = edges.flat_map(edge => places_at(distance, edge, line)).filter(at => from < at < to)
+  stops = (changes + [from, to]).sorted_by(at => at)
+  for at in 1..stops.size {
+    if stops[at] - stops[at - 1] < 1e-11 { continue }
+    spot = fine_spot(line, (stops[at - 1] + stops[at]) / 2.0)
+    if not edges.any(edge => is_finely_near(edge, spot, distance)) { return false }
+  }
+
+  true
+}
+
+// Returns where the line is just that far from an end of the edge, or from the edge's own line.
+fn places_at(distance: Int, edge: Line, line: Line) -> List<F64> {
+  (first, growth) = (turn(edge, line.0), turn(edge, line.1) - turn(edge, line.0))
+  from_ends = [edge.0, edge.1].flat_map(end => {
+    away = (end, line.0)
+    roots(dot(line, line), dot(line, away), dot(away, away) - distance.pow(2))
+  })
+
+  from_ends + roots(growth.pow(2), first * growth, first.pow(2) - distance.pow(2) * dot(edge, edge))
+}
+
+// Solves a t² + 2 b t + c = 0.
+fn roots(a: Int, b: Int, c: Int) -> List<F64> {
+  if a == 0 or b * b < a * c { return [] }
+  [-1.0, 1.0].map(sign => (sign * F64(b * b - a * c).sqrt() - F64(b)) / F64(a))
+}
+
+// A fine spot is in units of 1/fine.
+const fine = 1 << 42
+
+fn fine_spot(line: Line, at: F64) -> Spot {
+  steps = (at * F64(fine)).to_int() else panic("it's off the line")
+  (line.0.0 * fine + direction(line).0 * steps, line.0.1 * fine + direction(line).1 * steps)
+}
+
+fn is_finely_near(edge: Line, spot: Spot, distance: Int) -> Bool {
+  ((dx, dy), limit) = (direction(edge), i128(distance * fine) * (distance * fine))
+  ways = [edge.0, edge.1].map(end => (i128(spot.0 - end.0 * fine), i128(spot.1 - end.1 * fine)))
+  (x, y) = ways[0]
+  (ahead, aside) = (x * dx + y * dy, x * dy - y * dx)
+  ways.any(way => way.0 * way.0 + way.1 * way.1 <= limit)
+    or (0 <= ahead <= dot(edge, edge) * fine and aside * aside <= limit * dot(edge, edge))
 }
