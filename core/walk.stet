@@ -6,6 +6,7 @@ import ./cover { has_corner, is_uncut, lies_on, times_covered }
 import ./cutting { avoids, cut, is_piece_of, is_stretch_of }
 import ./gaps { is_gap_between }
 import ./geometry { Limits, Point, Segment }
+import ./grazing { grazed_among }
 import ./ledger {
   Entry, Ledger, adjoin, are_pieces, edges_of, has_neighbor, has_no_loose_end, is_piece, is_settled,
 }
@@ -283,7 +284,7 @@ fn Walk.follow_piece(
   @pass_edges(piece, nearby)
   if is_reported { return }
 
-  if @limits.slack > 0 { @allow_for_slack(piece) }
+  if @limits.slack > 0 { @allow_for_slack(piece, nearby) }
   if @findings.right.is_empty() and @findings.rounding.is_empty() {
     proof gaps_are_known(piece, nearby, @id, @limits, @ledger)
     find_gaps(piece, side, nearby, @findings.left, @limits, edit @findings.facing)
@@ -294,9 +295,16 @@ fn Walk.follow_piece(
 }
 
 // Finds out how much of what's wrong with the piece can be put down to rounding.
-fn Walk.allow_for_slack(edit self, piece: Segment) {
+fn Walk.allow_for_slack(edit self, piece: Segment, nearby: [Contact]) {
   @mates.move_to(piece, @limits.slack)
   mates = if @findings.has_one_owner() { @mates.nearby[..] } else { [] }
+  if @findings.is_on_other_land() {
+    entered = id_list(@findings.crossed + @findings.inside)
+    grazed = grazed_among(entered, piece, nearby, mates, @limits.slack)
+    @findings.crossed.retain(parcel => not grazed.has(parcel))
+    @findings.inside.retain(parcel => not grazed.has(parcel))
+  }
+
   if not @findings.is_on_other_land() {
     @findings.rounding = rounded_against(piece, mates, @limits.slack)
   }

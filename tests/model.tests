@@ -1,7 +1,7 @@
 // A slow, plain stitcher that sees the whole map at once. It shares no code with the library, and
 // is only right for coordinates of two digits.
 
-import ./slack_model { comes_within, is_all_near, seam_of }
+import ./slack_model { comes_within, grazes, is_all_near, seam_of }
 
 pub type Spot = (Int, Int)
 pub type Line = (Spot, Spot)
@@ -133,6 +133,8 @@ fn judge(line: Line, lots: [Lot], tolerance: Int, slack: Int) -> Verdict {
   for lot in lots.sorted_by(lot => lot.id) {
     if lot.has_piece(line) {
       if lot.is_left_of(line) { verdict.left.push(lot.id) } else { verdict.right.push(lot.id) }
+    } else if slack > 0 and grazes(line, lot, lot.mates_for(own_edge, slack), slack) {
+      continue
     } else if lot.edges().any(edge => is_crossing(edge, line)) {
       is_crossed = true
       verdict.others.push(lot.id)

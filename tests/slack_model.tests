@@ -48,6 +48,34 @@ pub fn seam_neighbors(lot: Lot, lots: [Lot], slack: Int) -> List<Int> {
     .map(other => other.id)
 }
 
+// A fraction of the way along a line.
+data Part { above: Int, below: Int }
+
+fn Part.value(self) -> F64 { F64(@above) / F64(@below) }
+
+pub fn grazes(line: Line, lot: Lot, mates: [Line], slack: Int) -> Bool {
+  crossings = lot.edges().filter(edge => is_crossing(edge, line)).map(edge => {
+    Part { above: turn(edge, line.0), below: turn(edge, line.0) - turn(edge, line.1) }
+  })
+
+  ends = [Part { above: 0, below: 1 }, Part { above: 1, below: 1 }]
+  stops = (crossings + ends).sorted_by(part => part.value())
+  for at in 1..stops.size {
+    (first, last) = (stops[at - 1], stops[at])
+    (from, to) = (first.value(), last.value())
+    if not finely_covers(lot, fine_spot(line, (from + to) / 2.0)) { continue }
+    if is_all_near(line, from, to, mates, slack) { continue }
+
+    above = i128(last.above * first.below - first.above * last.below)
+    below = i128(first.below * last.below)
+    is_short = above * above * dot(line, line) <= below * below * 4 * slack * slack
+    is_by_one_edge = lot.edges().any(edge => is_all_near(line, from, to, [edge], slack))
+    if stops.size == 2 or not is_short or not is_by_one_edge { return false }
+  }
+
+  true
+}
+
 pub fn comes_within(edges: [Line], line: Line, distance: Int) -> Bool {
   edges.any(edge => {
     is_crossing(edge, line)
@@ -103,4 +131,14 @@ fn is_finely_near(edge: Line, spot: Spot, distance: Int) -> Bool {
   (ahead, aside) = (x * dx + y * dy, x * dy - y * dx)
   ways.any(way => way.0 * way.0 + way.1 * way.1 <= limit)
     or (0 <= ahead <= dot(edge, edge) * fine and aside * aside <= limit * dot(edge, edge))
+}
+
+fn finely_covers(lot: Lot, spot: Spot) -> Bool {
+  crossings = lot.edges().count(((a, b)) => {
+    (low, high) = if a.1 < b.1 { (a, b) } else { (b, a) }
+    (x, y) = (spot.0 - low.0 * fine, spot.1 - low.1 * fine)
+    y >= 0 and spot.1 < high.1 * fine and (high.0 - low.0) * y > (high.1 - low.1) * x
+  })
+
+  crossings % 2 == 1
 }
