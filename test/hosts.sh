@@ -24,6 +24,9 @@ diff test/expected/village.txt $out/village.txt
 printf '%s\n' '1  0 0  9 0  9 9  0 9' '2  8 6  12 16  8 16' '3  10 0  20 0  20 9  10 9' |
   $out/stitch 1 | grep -qx 'crossing (9 0) (9 9) left 1 with 2 facing 3'
 
+printf '%s\n' '1  0 0  300 0  300 100' '2  0 0  100 33  100 200  0 200' \
+  '3  100 33  300 100  300 200  100 200' | $out/stitch 5 2 | diff test/expected/road.txt -
+
 # Usage: exits_with STATUS COMMAND...
 exits_with() {
   expected=$1

@@ -3,7 +3,7 @@
 
 import random { Rng }
 import ./model { Line, Lot, Spot, Verdict, is_crossing, is_near, zoom }
-import ./random_maps { random_map, run }
+import ./random_maps { random_map, rounded_map, run }
 
 fn plus(a: Spot, b: Spot) -> Spot { (a.0 + b.0, a.1 + b.1) }
 fn times(spot: Spot, factor: Int) -> Spot { (spot.0 * factor, spot.1 * factor) }
@@ -194,6 +194,32 @@ test "a walk over open cells that soon reaches another parcel set out from a gap
       other = ahead.filter_map(id => id).first() else continue
       way = (middle_of(start), middle_of(plus(start, step)))
       expect gaps.any(gap => names_both(gap, owner, other) and is_crossing(way, zoomed(gap.line)))
+    }
+  }
+}
+
+// Returns true if the spot, which is in units of 1/zoom, is more than the depth inside the lot.
+fn is_deep_in(lot: Lot, spot: Spot, depth: Int) -> Bool {
+  lot.covers(spot) and lot.edges().all(edge => {
+    ((ax, ay), (bx, by)) = zoomed(edge)
+    (x, y, dx, dy) = (F64(spot.0 - ax), F64(spot.1 - ay), F64(bx - ax), F64(by - ay))
+    nearest = ((x * dx + y * dy) / (dx * dx + dy * dy)).clamp(0.0, 1.0)
+    (x - nearest * dx).hypot(y - nearest * dy) > F64(depth * zoom + 1)
+  })
+}
+
+test "a piece that goes deeper than the slack into a parcel is a conflict with it" (seed: u64) {
+  set_time_limit(120s)
+  var rng = random.new(seed)
+  map = if rng.chance(0.5) { random_map(edit rng) } else { rounded_map(edit rng) }
+  (lots, slack) = (map.filter(lot => lot.is_valid()), rng.between(1, 3))
+  for verdict in run(lots, slack + rng.below(3), 1, slack).verdicts {
+    for step in 0..=20 {
+      along = step * zoom / 20
+      spot = plus(times(verdict.line.0, zoom - along), times(verdict.line.1, along))
+      for lot in lots.filter(lot => is_deep_in(lot, spot, slack)) {
+        expect verdict.kind is "crossing" | "overlap" and verdict.others.has(lot.id)
+      }
     }
   }
 }

@@ -1,0 +1,174 @@
+// Cases of slack, written as the small caller prints them. Unmatched pieces are left out.
+
+import ./model { Lot, Verdict }
+import ./random_maps { run }
+
+// Each ring has each corner's x and y in turn.
+fn lot(id: Int, rings: [List<Int>]) -> Lot {
+  Lot { id, rings: rings.map(ring => ring.chunks(2).map(pair => (pair[0], pair[1]))) }
+}
+
+fn box(id: Int, west: Int, south: Int, east: Int, north: Int) -> Lot {
+  lot(id, [[west, south, east, south, east, north, west, north]])
+}
+
+fn labeled(label: Str, ids: [Int]) -> Text {
+  if ids.is_empty() { "" } else { " {label} " + ids.map(id => "{id}").join(" ") }
+}
+
+fn printed(verdict: Verdict) -> Text {
+  ((ax, ay), (bx, by)) = verdict.line
+  "{verdict.kind} ({ax} {ay}) ({bx} {by})"
+    + labeled("left", verdict.left)
+    + labeled("right", verdict.right)
+    + labeled("with", verdict.others)
+    + if verdict.kind == "gap" { "" } else { labeled("facing", verdict.facing) }
+}
+
+fn stitch(lots: [Lot], tolerance: Int = 5, slack: Int = 2) -> List<Text> {
+  outcome = run(lots, tolerance, 1, slack)
+  expect outcome.accepted.size == lots.size
+  pieces = outcome.verdicts.filter(verdict => verdict.kind != "unmatched")
+  parcels = outcome.retired.filter(parcel => not parcel.neighbors.is_empty())
+  (
+    (pieces + outcome.seams).map(verdict => printed(verdict))
+      + parcels.map(parcel => "parcel {parcel.id}" + labeled("neighbors", parcel.neighbors))
+  ).sorted()
+}
+
+fn lines(text: Str) -> List<Text> { text.lines().map(line => "{line}").sorted() }
+
+fn kinds(output: [Text]) -> List<Text> { output.map(line => "{line.cut(' ').0}") }
+
+fn road_and_lots(y: Int) -> List<Lot> {
+  [
+    lot(1, [[0, 0, 300, 0, 300, 100]]),
+    lot(2, [[0, 0, 100, y, 100, 200, 0, 200]]),
+    lot(3, [[100, y, 300, 100, 300, 200, 100, 200]]),
+  ]
+}
+
+test "two lots on a slanting road match it, whether their corner is over it or short of it" {
+  y = each(33, 34)
+  expect stitch(road_and_lots(y)) == lines("""
+    boundary (100 {y}) (100 200) left 2 right 3
+    seam (0 0) (100 {y}) left 2 right 1
+    seam (100 {y}) (300 100) left 3 right 1
+    rounding (0 0) (100 {y}) left 2 with 1
+    rounding (100 {y}) (300 100) left 3 with 1
+    rounding (0 0) (300 100) right 1 with 2 3
+    parcel 1 neighbors 2 3
+    parcel 2 neighbors 1 3
+    parcel 3 neighbors 1 2
+    """)
+}
+
+test "a corner that's deeper in the road than the slack changes nothing" {
+  output = stitch(road_and_lots(31))
+  expect output == stitch(road_and_lots(31), slack: 0)
+  expect not output.any(line => line.starts_with("parcel 1"))
+}
+
+test "where a lot is missing, the road is unmatched" {
+  expect stitch(road_and_lots(33)[..2]) == lines("""
+    seam (0 0) (100 33) left 2 right 1
+    rounding (0 0) (100 33) left 2 with 1
+    parcel 1 neighbors 2
+    parcel 2 neighbors 1
+    """)
+}
+
+test "a lot with extra corners has a seam for each edge" {
+  bent = lot(2, [[0, 0, 100, 33, 200, 66, 300, 100, 300, 200, 0, 200]])
+  expect stitch([road_and_lots(33)[0], bent]) == lines("""
+    seam (0 0) (100 33) left 2 right 1
+    seam (100 33) (200 66) left 2 right 1
+    seam (200 66) (300 100) left 2 right 1
+    rounding (0 0) (100 33) left 2 with 1
+    rounding (100 33) (200 66) left 2 with 1
+    rounding (200 66) (300 100) left 2 with 1
+    rounding (0 0) (300 100) right 1 with 2
+    parcel 1 neighbors 2
+    parcel 2 neighbors 1
+    """)
+}
+
+const field = box(1, 0, 0, 100, 100)
+
+test "edges may be just the slack apart, and no more" {
+  expect stitch([field, box(2, 102, 0, 200, 100)]) == lines("""
+    seam (100 0) (100 100) left 1 right 2
+    rounding (100 0) (100 100) left 1 with 2
+    rounding (102 0) (102 100) right 2 with 1
+    parcel 1 neighbors 2
+    parcel 2 neighbors 1
+    """)
+
+  apart = [field, box(2, 103, 0, 200, 100)]
+  expect stitch(apart) == stitch(apart, slack: 0) and kinds(stitch(apart)) == ["gap", "gap"]
+}
+
+test "a seam needs more than a corner" {
+  corner = [field, box(2, 101, 97, 200, 200)]
+  expect stitch(corner) == stitch(corner, slack: 0) and kinds(stitch(corner)) == ["gap", "gap"]
+  expect stitch([field, box(2, 101, 96, 200, 200)]) == lines("""
+    seam (100 100) (101 96) left 2 right 1
+    parcel 1 neighbors 2
+    parcel 2 neighbors 1
+    """)
+}
+
+test "a lot that's recorded twice still crosses itself" {
+  twice = [field, box(2, 1, 1, 101, 101)]
+  expect stitch(twice) == stitch(twice, slack: 0)
+  expect kinds(stitch(twice)) == ["crossing", "crossing", "crossing", "crossing"]
+}
+
+test "a third parcel that strays across a seam is reported" {
+  expect stitch([field, box(2, 90, 40, 110, 60), box(3, 101, 0, 200, 100)]) == lines("""
+    seam (100 0) (100 100) left 1 right 3
+    crossing (100 0) (100 100) left 1 with 2
+    crossing (101 0) (101 100) right 3 with 2
+    crossing (90 40) (110 40) left 2 with 1 3
+    crossing (90 60) (110 60) right 2 with 1 3
+    overlap (90 40) (90 60) right 2 with 1
+    overlap (110 40) (110 60) left 2 with 3
+    parcel 1 neighbors 3
+    parcel 3 neighbors 1
+    """)
+}
+
+test "an edge is matched whole, even if a hole touches it near its end" {
+  holed = lot(1, [[0, 0, 100, 0, 100, 100, 0, 100], [100, 3, 90, 9, 90, 3]])
+  expect stitch([holed, box(2, 101, 0, 200, 100)], tolerance: 2) == lines("""
+    seam (100 0) (100 100) left 1 right 2
+    rounding (100 0) (100 3) left 1 with 2
+    rounding (100 3) (100 100) left 1 with 2
+    rounding (101 0) (101 100) right 2 with 1
+    parcel 1 neighbors 2
+    parcel 2 neighbors 1
+    """)
+}
+
+test "a mate counts for a piece that it's further from than the tolerance" {
+  spike = lot(2, [[100, 97, 120, 130, 110, 130]])
+  output = stitch([field, spike, box(3, 101, 0, 200, 93)], tolerance: 4, slack: 4)
+  expect output.has("rounding (100 97) (100 100) left 1 with 3")
+}
+
+test "a short piece that's wholly inside another parcel doesn't graze it without a mate" {
+  expect stitch([field, box(2, 99, 50, 150, 53)]).has("overlap (99 50) (99 53) right 2 with 1")
+}
+
+test "a piece that has two parcels on one side has no mates" {
+  output = stitch([field, box(2, 0, 0, 100, 100), box(3, 101, 0, 200, 100)])
+  expect output.has("overlap (100 0) (100 100) left 1 2 facing 3")
+  expect output.has("rounding (101 0) (101 100) right 3 with 1 2")
+}
+
+test "the way across a corner may be near an edge that the piece never touches" {
+  // The way is 4 long, so only the nose's end is near all of it. Either owner may report the piece.
+  (north, nose) = (each(0, 3), box(2, 48, 99, 52, 150))
+  expect stitch([field, box(north, 0, 100, 100, 200), nose])
+    .has("boundary (0 100) (100 100) left {north} right 1")
+}
