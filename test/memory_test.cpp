@@ -70,8 +70,8 @@ static void push_column(Stitcher &stitcher, int64_t column) {
 }
 
 // Every column is alike, so the whole stream may take no more than its first few columns did.
-static void test_long_stream(int64_t columns, bool is_enclosed) {
-  Stitcher stitcher(2);
+static void test_long_stream(int64_t columns, bool is_enclosed, int64_t slack = 0) {
+  Stitcher stitcher(2, slack);
   if (is_enclosed) {
     // This stays active throughout, and meets every parcel, though none comes near its edges.
     (void)stitcher.push(-1, {rectangle(-1000, -1000, 100 * columns + 1000, 1000)});
@@ -104,6 +104,8 @@ int main() {
   stitcher_use_allocator(&counting);
   test_long_stream(5000, false);
   test_long_stream(5000, true);
+  test_long_stream(5000, false, 2);
+  test_long_stream(5000, true, 2);
   test_road(20'000);
   CHECK(held == 0);
 }

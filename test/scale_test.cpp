@@ -2,6 +2,8 @@
 // how long each took, checks included. An argument multiplies the size of the two meshes.
 #include <algorithm>
 #include <chrono>
+#include <cmath>
+#include <ctime>
 #include <tuple>
 
 #include "check.hpp"
@@ -12,7 +14,8 @@ using namespace parcels;
 // Keeps totals for one map, in place of its output.
 class Run {
  public:
-  Run(const char *name, int64_t tolerance) : name_(name), stitcher_(tolerance) {}
+  Run(const char *name, int64_t tolerance, int64_t slack = 0)
+      : name_(name), stitcher_(tolerance, slack) {}
 
   void push(const std::vector<Ring> &rings) { push(parcels, rings); }
 
@@ -35,7 +38,8 @@ class Run {
                 (long long)most_active, time.count());
   }
 
-  int64_t parcels = 0, most_active = 0, boundaries = 0, neighbors = 0, conflicts[5] = {};
+  int64_t parcels = 0, most_active = 0, boundaries = 0, seams = 0, neighbors = 0;
+  int64_t conflicts[5] = {};
   const Mesh *mesh = nullptr;  // If there is one, it checks each piece.
 
  private:
@@ -57,6 +61,7 @@ class Run {
       settle(boundary.left, boundary.piece);
       settle(boundary.right, boundary.piece);
     }
+    seams += report.seams().size();
     for (const Conflict &conflict : report.conflicts()) {
       conflicts[conflict.kind]++;
       if (mesh) mesh->check(conflict);
@@ -159,6 +164,55 @@ static void test_column(int64_t lots) {
   check_clean(run, 2 * lots - 1, 2 * lots - 1);
 }
 
+static Ring turned(Ring ring, double degrees, int64_t scale = 1) {
+  double sin = std::sin(degrees * M_PI / 180), cos = std::cos(degrees * M_PI / 180);
+  for (Corner &corner : ring) {
+    double x = corner.x * scale, y = corner.y * scale;
+    corner = {std::llround(x * cos - y * sin), std::llround(x * sin + y * cos)};
+  }
+  return ring;
+}
+
+// The map has no faults until it's turned and rounded, so a slack of 2 should leave it with none.
+static void check_rounded(const char *name, std::vector<Ring> map, double degrees, int64_t scale,
+                          int64_t neighbor_pairs) {
+  for (Ring &ring : map) ring = turned(ring, degrees, scale);
+  std::vector<std::pair<int64_t, size_t>> order;
+  for (size_t id = 0; id < map.size(); id++) {
+    order.emplace_back(std::ranges::min(map[id], {}, &Corner::x).x, id);
+  }
+  std::ranges::sort(order);
+
+  std::clock_t start = std::clock();
+  Run run(name, 5, 2);
+  for (auto [west, id] : order) run.push(id, {map[id]});
+  run.finish();
+  CHECK(std::clock() - start < 10 * CLOCKS_PER_SEC);
+  CHECK(run.seams > 0 && run.conflicts[stitcher_ConflictKind_rounding] > 0);
+  check_clean(run, run.boundaries, neighbor_pairs);
+}
+
+// The lots are laid like bricks, so each has corners in the middle of its neighbors' edges.
+static void test_turned_town(int64_t columns, int64_t rows) {
+  std::vector<Ring> town;
+  for (int64_t row = 0; row < rows; row++) {
+    for (int64_t x = row % 2 * 40; x < 100 * columns; x += 100) {
+      town.push_back(rectangle(x, 70 * row, x + 100, 70 * row + 70));
+    }
+  }
+  check_rounded("turned town", town, 17, 1, rows * (columns - 1) + (rows - 1) * (2 * columns - 1));
+}
+
+// The road has one edge for all the lots on one side, and for one field's many edges on the other.
+static void test_turned_road(int64_t lots, double degrees, int64_t scale) {
+  Ring field = {{30 * lots, -500}, {0, -500}};
+  for (int64_t x = 0; x <= 30 * lots; x += 30) field.push_back({x, -50});
+
+  std::vector<Ring> map = {rectangle(0, -50, 30 * lots, 0), field};
+  for (int64_t x = 0; x < 30 * lots; x += 30) map.push_back(rectangle(x, 0, x + 30, 100));
+  check_rounded("turned road", map, degrees, scale, 2 * lots);
+}
+
 int main(int argc, char **argv) {
   int64_t columns = 250 * (argc > 1 ? std::atoll(argv[1]) : 1);
   test_mesh(columns, 2000, false);
@@ -168,4 +222,8 @@ int main(int argc, char **argv) {
   test_river(200'000, true);
   test_enclaves(200);
   test_column(200'000);
+  test_turned_town(300, 300);
+  test_turned_road(100'000, 17, 1);
+  test_turned_road(100'000, 45, 1);
+  test_turned_road(100'000, 110, 10'000'000);
 }
