@@ -3,10 +3,11 @@
 import ./core/cover { has_corner, is_uncut, lies_on, times_covered }
 import ./core/geometry { Limits, Point, Segment }
 import ./core/ledger {
-  Entry, all_retired, are_pieces, edges_of, is_piece, is_settled, times_settled,
+  Entry, all_retired, are_at_corners, are_pieces, edges_of, is_piece, is_settled, times_settled,
 }
 import ./core/reach
 import ./core/refusal { Corner }
+import ./core/report { Seam }
 import ./core/sides { is_outline_of, sides_of }
 import ./stitcher { Stitcher }
 
@@ -25,17 +26,20 @@ pub spec fn come_back_once(sides: [Segment], pieces: [Segment]) -> Bool {
     }
 }
 
-// Whatever is pushed, the sides of the parcels that are accepted come back exactly once.
+// Whatever is pushed, the sides of the parcels that are accepted come back exactly once, and each
+// seam leads from one of their corners to another.
 pub fn every_piece_comes_back_once(limits: Limits, inputs: [Input]) -> ProofOnly<Bool> {
   claim result
 
   var stitcher = Stitcher(limits.tolerance, limits.slack) else panic("all limits are valid")
   spec var sides = List<Segment>()
   spec var pieces = List<Segment>()
+  spec var seams = List<Seam>()
   for input in inputs {
     invariant stitcher.given_limits() == limits
     invariant are_alike(edges_of(stitcher.entries()), sides)
     invariant are_settled(pieces, stitcher.entries())
+    invariant are_at_corners(seams, sides)
 
     spec before = stitcher.entries()
     report = stitcher.push(input.id, input.rings) catch _ { continue }
@@ -56,12 +60,15 @@ pub fn every_piece_comes_back_once(limits: Limits, inputs: [Input]) -> ProofOnly
     proof still_settled(pieces, report.pieces(), before, stitcher.entries())
     spec sides += sides_of(input.rings)
     spec pieces += report.pieces()
+    spec seams += report.seams
   }
 
   spec before = stitcher.entries()
   report = stitcher.finish()
   proof all_settled(pieces, report.pieces(), before, sides)
-  proof_only(come_back_once(sides, pieces + report.pieces()))
+  proof_only(
+    come_back_once(sides, pieces + report.pieces()) and are_at_corners(seams + report.seams, sides)
+  )
 }
 
 // The two have the same corners, and cover the same stretches.

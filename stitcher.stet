@@ -5,14 +5,17 @@ part proofs/stitcher
 import ./core/cover { has_corner, is_clean, is_uncut, lies_on, times_covered }
 import ./core/geometry { Distance, Limits, Point, Segment, max_coordinate }
 import ./core/ledger {
-  Entry, Ledger, accounts_for, all_retired, are_pieces, edges_of, has_neighbor, has_no_loose_end,
+  Entry, Ledger, accounts_for, all_retired, are_at_corners, are_pieces, edges_of, entry_of,
+  gains_seams_of, has_mate, has_whole_sides, is_active_seam, has_neighbor, has_no_loose_end,
   is_piece, is_settled, lists_neighbors, retiring, times_settled, with_parcel,
 }
-import ./core/outline { Outline, segments_of }
+import ./core/outline { Edge, Outline, segments_of }
 import ./core/parcel { Parcel, far_parcels_have_met }
+import ./core/parts { are_whole }
 import ./core/reach { are_near }
 import ./core/refusal { Corner, Refusal }
-import ./core/report { Report, Retired }
+import ./core/report { Report, Retired, Seam }
+import ./core/seams { seam_of }
 import ./core/sides { are_in_range, has_flaw, is_outline_of, sides_of }
 import ./core/strip { Member, Strip }
 
@@ -89,7 +92,11 @@ export fn Stitcher.push(edit self, id: Int, rings: [List<Corner>]) -> Report fai
       and edges_of(@ledger) == edges_of(old @ledger) + @parcels[id].edges()
   }
 
-  claim if succeeds { accounts_for(result, old @ledger, @ledger) }
+  claim if succeeds {
+    accounts_for(result, (old @limits).slack, old @ledger, @ledger)
+  }
+
+  claim if succeeds { are_at_corners(result.seams, edges_of(old @ledger)) }
 
   // It can't cut or adjoin any edge that has been retired, so no report is ever out of date.
   claim if succeeds {
@@ -136,7 +143,8 @@ fn westernmost(rings: [List<Corner>]) -> Int? {
 // Ends the stream, and returns all that's left to report.
 export fn Stitcher.finish(take self) -> Report {
   claim every id: Int { result.retires(id) == (old @parcels).has(id) }
-  claim accounts_for(result, old @ledger, all_retired(old @ledger))
+  claim accounts_for(result, (old @limits).slack, old @ledger, all_retired(old @ledger))
+  claim are_at_corners(result.seams, edges_of(old @ledger))
 
   @advance_to(Int.max_value())
 }
@@ -200,7 +208,12 @@ fn Stitcher.retire_next(edit self, edit report: Report) -> Bool {
   proof one_is_behind(@ledger, parcel, @limits, @front)
   spec leaving = parcel
   parcel.retire(@limits, edit report, @ledger)
-  proof one_lists_neighbors(@ledger, leaving, report.retired[report.retired.size - 1])
+  proof one_lists_neighbors(
+    @ledger,
+    @limits.slack,
+    leaving,
+    report.retired[report.retired.size - 1],
+  )
   @ledger = proof_only(retiring(@ledger, member.id))
   true
 }

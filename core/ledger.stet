@@ -2,9 +2,11 @@
 // use it to show that the strip gives the answers that the whole map would.
 
 import ./cover { has_corner, is_uncut, lies_on, times_covered }
-import ./geometry { Segment }
+import ./geometry { Distance, Point, Segment }
 import ./outline { Edge }
-import ./report { Report, Retired }
+import ./parts { is_by }
+import ./report { Report, Retired, Seam }
+import ./seams { seam_of }
 
 // The parcel is on the segment's left. The side is the whole edge that was pushed.
 pub data Entry { parcel: Int, segment: Segment, side: Segment, is_retired: Bool }
@@ -38,6 +40,30 @@ pub spec fn has_no_loose_end(ledger: [Entry]) -> Bool {
   every entry in ledger { has_corner(edges_of(ledger), entry.segment.to) }
 }
 
+pub spec fn Entry.shares_side_with(self, other: Entry) -> Bool {
+  @parcel == other.parcel and @side == other.side and @is_retired == other.is_retired
+}
+
+// The ledger has every part of the entry's side.
+pub spec fn Entry.is_whole_in(self, ledger: [Entry]) -> Bool {
+  (any part in ledger { @shares_side_with(part) and part.segment.from == @side.from })
+    and (any part in ledger { @shares_side_with(part) and part.segment.to == @side.to })
+    and every point: Point {
+      every distance: Distance {
+        if is_by(point, @side, distance) {
+          any part in ledger {
+            @shares_side_with(part) and is_by(point, part.segment, distance)
+          }
+        }
+      }
+    }
+}
+
+pub spec fn has_whole_sides(ledger: [Entry]) -> Bool {
+  opaque
+  every entry in ledger { entry.is_whole_in(ledger) }
+}
+
 // The stretch is on the edge of a parcel that has been retired.
 pub spec fn is_settled(stretch: Segment, ledger: [Entry]) -> Bool {
   any entry in ledger { entry.is_retired and lies_on(stretch, entry.segment) }
@@ -52,6 +78,51 @@ pub spec fn adjoin(a: Segment, b: Segment) -> Bool {
 pub spec fn has_neighbor(owner: Int, edge: Segment, neighbor: Int, ledger: [Entry]) -> Bool {
   any entry in ledger {
     entry.parcel == neighbor and not entry.is_of(owner) and adjoin(edge, entry.segment)
+  }
+}
+
+// The owner's side matches one of the neighbor's.
+pub spec fn has_mate(
+  owner: Int,
+  side: Segment,
+  neighbor: Int,
+  slack: Distance,
+  ledger: [Entry],
+) -> Bool {
+  any entry in ledger {
+    entry.parcel == neighbor
+      and not entry.is_of(owner)
+      and seam_of(side, entry.side, slack) is not none
+  }
+}
+
+// It's the seam of a match between two active parcels, and has each on its own side.
+pub spec fn is_active_seam(seam: Seam, slack: Distance, ledger: [Entry]) -> Bool {
+  seam.left != seam.right and seam.segment.from.is_before(seam.segment.to) and any left in ledger {
+    left.is_of(seam.left) and any right in ledger {
+      right.is_of(seam.right) and seam_of(left.side, right.side, slack) == seam.segment
+    }
+  }
+}
+
+pub spec fn are_at_corners(seams: [Seam], edges: [Segment]) -> Bool {
+  every seam in seams {
+    has_corner(edges, seam.segment.from) and has_corner(edges, seam.segment.to)
+  }
+}
+
+// The seams have gained just those that the parcel has with other active ones.
+pub spec fn gains_seams_of(
+  id: Int,
+  was: [Seam],
+  now: [Seam],
+  slack: Distance,
+  ledger: [Entry],
+) -> Bool {
+  every seam: Seam {
+    now.has(seam)
+      == (was.has(seam)
+        or ((seam.left == id or seam.right == id) and is_active_seam(seam, slack, ledger)))
   }
 }
 
@@ -71,18 +142,21 @@ pub spec fn times_settled(stretch: Segment, ledger: [Entry]) -> Int {
   if is_settled(stretch, ledger) { 1 } else { 0 }
 }
 
-// Its neighbors are just the parcels that have an edge which adjoins one of its own.
-pub spec fn lists_neighbors(retired: Retired, ledger: [Entry]) -> Bool {
+// Its neighbors are just the parcels that have an edge which adjoins or matches one of its own.
+pub spec fn lists_neighbors(retired: Retired, slack: Distance, ledger: [Entry]) -> Bool {
   every neighbor: Int {
     retired.neighbors.has(neighbor) == any entry in ledger {
-      entry.is_of(retired.id) and has_neighbor(retired.id, entry.segment, neighbor, ledger)
+      entry.is_of(retired.id)
+        and (has_neighbor(retired.id, entry.segment, neighbor, ledger)
+          or has_mate(retired.id, entry.side, neighbor, slack, ledger))
     }
   }
 }
 
 // The report has each stretch that's newly settled, once and in whole pieces, and has no other. It
-// has the right neighbors for each parcel that it retires.
-pub spec fn accounts_for(report: Report, was: [Entry], now: [Entry]) -> Bool {
+// has the right neighbors for each parcel that it retires, and the seams that they have with any
+// parcel that was still active.
+pub spec fn accounts_for(report: Report, slack: Distance, was: [Entry], now: [Entry]) -> Bool {
   (every stretch: Segment {
     if is_uncut(stretch, edges_of(was)) {
       times_covered(stretch, report.pieces())
@@ -90,5 +164,10 @@ pub spec fn accounts_for(report: Report, was: [Entry], now: [Entry]) -> Bool {
     }
   })
     and are_pieces(report.pieces(), was)
-    and every retired in report.retired { lists_neighbors(retired, was) }
+    and (every retired in report.retired { lists_neighbors(retired, slack, was) })
+    and every seam: Seam {
+      report.seams.has(seam)
+        == ((report.retires(seam.left) or report.retires(seam.right))
+          and is_active_seam(seam, slack, was))
+    }
 }

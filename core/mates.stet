@@ -1,10 +1,32 @@
 // The edges of other parcels that match a retiring parcel's, and what they make of its pieces.
 
 import ./geometry { Distance, Segment }
+import ./report { Seam }
 import ./spans { Cover, Span, span_near, whole_piece }
 
 // The other parcel's side matches our own. The seam runs our way.
 pub data Mate { own_side: Segment, parcel: Int, side: Segment, seam: Segment, is_retired: Bool }
+
+// Adds the owner's seams, except those that a retired parcel has reported.
+pub fn add_seams(owner: Int, mates: [Mate], edit seams: List<Seam>) {
+  claim every seam: Seam {
+    seams.has(seam)
+      == ((old seams).has(seam)
+        or any mate in mates { not mate.is_retired and mate.reported(owner) == seam })
+  }
+
+  for mate in mates {
+    if not mate.is_retired { seams.push(mate.reported(owner)) }
+  }
+}
+
+pub fn Mate.reported(self, owner: Int) -> Seam {
+  if @seam.from.is_before(@seam.to) {
+    Seam { segment: @seam, left: owner, right: @parcel }
+  } else {
+    Seam { segment: @seam.reversed(), left: @parcel, right: owner }
+  }
+}
 
 // Returns where its shadow on our side's line begins. It runs the other way, so that's at its end.
 fn Mate.shadow_start(self) -> i128 { @own_side.progress(@side.to) }
@@ -46,6 +68,10 @@ pub fn MateWindow.move_to(edit self, piece: Segment, slack: Distance) {
 // If all of the piece is within twice the slack of the mates, returns the parcels of those that
 // come that near it. Otherwise it returns no parcels.
 pub fn rounded_against(piece: Segment, mates: [Mate], slack: Distance) -> List<Int> {
+  claim every parcel in result {
+    any mate in mates { mate.parcel == parcel }
+  }
+
   var spans = List<Span>(), parcels = List<Int>()
   for mate in mates {
     spans.push(span_near(piece, mate.side, 2 * slack) else continue)

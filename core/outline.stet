@@ -6,6 +6,7 @@ import ./bounds_tree { BoundsTree, Search }
 import ./cover { has_corner, is_clean, is_uncut, lies_on, times_covered }
 import ./cutting { avoids, cut, is_piece_of }
 import ./geometry { Bounds, Coordinate, Point, Segment }
+import ./parts { are_whole }
 import ./refusal { Corner, Refusal }
 import ./sides {
   collide, first_sides, has_collision, has_flaw, are_in_range, is_closed, is_in_range,
@@ -16,7 +17,7 @@ import ./sides {
 // edge that was pushed, which is longer if the outline touches itself there. The two run one way.
 pub data Edge { segment: Segment, side: Segment, starts_ring: Bool = false }
 
-fn Edge.reversed(self) -> Edge {
+pub fn Edge.reversed(self) -> Edge {
   Edge { ..self, segment: @segment.reversed(), side: @side.reversed() }
 }
 
@@ -39,6 +40,7 @@ pub fn Outline.new(rings: [List<Corner>]) -> Outline fails Refusal {
   spec sides = sides_of(rings)
   claim if succeeds { are_in_range(rings) }
   claim if succeeds { is_outline_of(segments_of(result.edges), sides) }
+  claim if succeeds { are_whole(result.edges) }
 
   if rings.is_empty() { fail :too_few_corners }
 
@@ -55,18 +57,25 @@ pub fn Outline.new(rings: [List<Corner>]) -> Outline fails Refusal {
   var edges = List<Edge>(), ring_start: Size = 0
   for at, ring_end in ring_ends {
     invariant ring_start == sides_of(rings[..at]).size and ring_start <= sides.size
+    invariant are_whole(edges)
 
     proof ring_is_closed(rings, at)
     ring = drawn.oriented_ring(ring_start, ring_end)
-    spec before = segments_of(edges)
+    spec before = edges
     for index, edge in ring {
-      invariant segments_of(edges) == before + segments_of(ring)[..index]
+      invariant segments_of(edges) == segments_of(before) + segments_of(ring)[..index]
+      invariant edges.size == before.size + index and before.is_prefix_of(edges)
+      invariant every done in 0..index {
+        edges[before.size + done].segment == ring[done].segment
+          and edges[before.size + done].side == ring[done].side
+      }
 
       edges.push(Edge { ..edge, starts_ring: index == 0 })
     }
 
+    proof parts.both_are_whole(before, ring, edges)
     proof both_are_done(
-      before,
+      segments_of(before),
       sides[..ring_start],
       segments_of(ring),
       sides[ring_start..ring_end],
@@ -139,16 +148,26 @@ fn Outline.oriented_ring(self, start: Size, end: Size) -> List<Edge> fails Refus
   }
 
   claim if succeeds { is_done(segments_of(result), sides[start..end], sides) }
+  claim if succeeds { are_whole(result) }
 
   var ring = List<Edge>(), is_parcel_on_left = false
   for index in start..end {
+    invariant is_done(segments_of(ring), sides[start..index], sides) and are_whole(ring)
+    invariant every side in sides[start..index] {
+      any piece in segments_of(ring) { piece.to == side.to }
+    }
+
     edge = @edges[index].segment
     touches = @touches_on(index)
     pieces = cut(edge, touches)
     prove sides[start..end][index - start] == edge and has_corner(sides, edge.to)
     proof side_is_done(pieces, edge, touches, sides)
     proof both_are_done(segments_of(ring), sides[start..index], pieces, [edge], sides)
-    for piece in pieces {
+    spec before = ring
+    spec added = pieces.map(segment => Edge { segment, side: edge })
+    for at, piece in pieces {
+      invariant ring == before + added[..at]
+
       if ring.is_empty() {
         is_parcel_on_left = @is_inside_on_left(piece)
       } else if piece.from != edge.from or touches.has(edge.from) {
@@ -158,13 +177,18 @@ fn Outline.oriented_ring(self, start: Size, end: Size) -> List<Edge> fails Refus
 
       ring.push(Edge { segment: piece, side: edge })
     }
+
+    prove segments_of(ring) == segments_of(before) + pieces
+    proof parts.pieces_are_whole(edge, pieces)
+    proof parts.both_are_whole(before, added, ring)
   }
 
   if not is_parcel_on_left {
-    spec forward = segments_of(ring)
+    spec forward = ring
     ring.reverse()
     for edit edge in ring { edge = edge.reversed() }
-    proof reversed_is_done(forward, segments_of(ring), sides[start..end], sides)
+    proof parts.reversed_are_whole(forward, ring)
+    proof reversed_is_done(segments_of(forward), segments_of(ring), sides[start..end], sides)
   }
 
   ring

@@ -9,13 +9,15 @@ import ./cover { has_corner, is_clean, is_uncut, lies_on, times_covered }
 import ./gaps { may_meet }
 import ./geometry { Distance, Limits, Segment }
 import ./ledger {
-  Entry, Ledger, are_pieces, edges_of, entry_of, has_neighbor, has_no_loose_end, is_settled,
+  Entry, Ledger, are_pieces, edges_of, entry_of, gains_seams_of, has_mate, has_neighbor,
+  has_whole_sides, is_active_seam, has_no_loose_end, is_settled,
 }
-import ./mates { Mate }
-import ./outline { Outline, segments_of }
+import ./mates { Mate, add_seams }
+import ./outline { Edge, Outline, segments_of }
+import ./parts { is_by }
 import ./reach { are_near }
-import ./report { Report }
-import ./seams { seam_between }
+import ./report { Report, Seam }
+import ./seams { seam_between, seam_of }
 import ./walk { Contact, Walk, is_ready }
 
 // One of our rings starts inside another parcel, if it's nudged. The contacts show where it leaves.
@@ -133,6 +135,7 @@ fn Parcel.note_rings_inside(edit self, other: Parcel) {
 pub spec fn Parcel.knows_the_map(self, ledger: [Entry], limits: Limits) -> Bool {
   is_clean(@edges())
     and has_no_loose_end(ledger)
+    and has_whole_sides(ledger)
     and @is_in(ledger)
     and (every contact in @contacts {
       ledger.has(contact.entry()) and not contact.entry().is_of(@id)
@@ -140,6 +143,10 @@ pub spec fn Parcel.knows_the_map(self, ledger: [Entry], limits: Limits) -> Bool 
     and every entry in ledger {
       if entry.is_of(@id) { @has_edge(entry) } else { @has_noted(entry, limits) }
     }
+}
+
+pub spec fn Parcel.has_seam_with(self, neighbor: Int, slack: Distance, ledger: [Entry]) -> Bool {
+  any edge in @outline.edges { has_mate(@id, edge.side, neighbor, slack, ledger) }
 }
 
 // Reports the parcel's neighbors, and each of its pieces and seams that no earlier parcel has
@@ -162,14 +169,18 @@ pub fn Parcel.retire(take self, limits: Limits, edit report: Report, ledger: Pro
   claim if are_pieces((old report).pieces(), ledger) { are_pieces(report.pieces(), ledger) }
   claim every neighbor: Int {
     report.retired[old report.retired.size].neighbors.has(neighbor)
-      == any edge in (old self).edges() { has_neighbor(old @id, edge, neighbor, ledger) }
+      == ((any edge in (old self).edges() { has_neighbor(old @id, edge, neighbor, ledger) })
+        or (old self).has_seam_with(neighbor, limits.slack, ledger))
   }
+
+  claim gains_seams_of(old @id, old report.seams, report.seams, limits.slack, ledger)
 
   spec edges = @edges()
   @contacts.sort_by_int(contact => contact.own_edge)
   spec sorted = @contacts
   @enclosures.sort_by_int(enclosure => enclosure.own_edge)
   mates = @mates(limits.slack)
+  proof mates_are_known(old self, sorted, mates, ledger, limits)
 
   var walk = Walk(@id, limits, ledger), next_contact = 0, next_enclosure = 0, next_mate = 0
   for index, edge in @outline.edges {
@@ -177,6 +188,7 @@ pub fn Parcel.retire(take self, limits: Limits, edit report: Report, ledger: Pro
       @contacts[at] == sorted[at] and sorted[at].own_edge >= index
     }
 
+    invariant report.seams == old report.seams
     invariant every at in 0..next_contact { sorted[at].own_edge < index }
     invariant every stretch: Segment {
       if is_uncut(stretch, edges_of(ledger)) {
@@ -216,17 +228,22 @@ pub fn Parcel.retire(take self, limits: Limits, edit report: Report, ledger: Pro
     )
   }
 
-  for mate in mates {
-    if not mate.is_retired { report.add_seam(mate.seam, left: @id, right: mate.parcel) }
-  }
-
+  add_seams(@id, mates, edit report.seams)
+  proof seams_are_right(old self, mates, ledger, limits.slack)
   report.retired.push(walk.finish(mates))
 }
 
 // Returns each match once, in the order of the contacts. A side that's cut is in several of them.
 fn Parcel.mates(self, slack: Distance) -> List<Mate> {
+  claim are_mates(result, @outline.edges, @contacts, slack)
+
   var mates = Set<Mate>()
-  for Contact { own_edge, parcel, side, is_retired, .. } in @contacts {
+  for at, Contact { own_edge, parcel, side, is_retired, .. } in @contacts {
+    invariant every mate: Mate {
+      mates.has(mate)
+        == any contact in @contacts[..at] { gives(contact, mate, @outline.edges, slack) }
+    }
+
     own_side = @outline.edges[own_edge].side
     seam = seam_between(own_side, side, slack) else continue
     mates.add(Mate { own_side, parcel, side, seam, is_retired })

@@ -20,7 +20,7 @@ pub type Position {
   pub readonly divisor: i128,
   estimate: F64,
   error: F64,
-}
+} where divisor > 0
 
 pub fn Position.new(whole: i128, divisor: i128, root: Root = no_root) -> Position {
   require divisor > 0

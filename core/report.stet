@@ -88,7 +88,7 @@ pub fn Report.add(edit self, piece: Segment, findings: Findings) {
   spec conflict_count = old @conflicts.size
   claim @boundaries.size + @conflicts.size == boundary_count + conflict_count + 1
   claim (old @boundaries).is_prefix_of(@boundaries) and (old @conflicts).is_prefix_of(@conflicts)
-  claim @retired == old @retired
+  claim @retired == old @retired and @seams == old @seams
   claim every added in @boundaries[boundary_count..] {
     added.piece == piece or added.piece == piece.reversed()
   }
@@ -127,6 +127,14 @@ pub fn Report.add(edit self, piece: Segment, findings: Findings) {
     }
   }
 
+  claim every added in @conflicts[conflict_count..] {
+    (added.kind is :rounding)
+      == (findings.left.size <= 1
+        and findings.right.size <= 1
+        and not findings.is_on_other_land()
+        and not findings.rounding.is_empty())
+  }
+
   is_forward = piece.from.is_before(piece.to)
   forward = if is_forward { piece } else { piece.reversed() }
   left = if is_forward { findings.left[..] } else { findings.right[..] }
@@ -150,17 +158,6 @@ pub fn Report.add(edit self, piece: Segment, findings: Findings) {
   } else {
     @boundaries.push(Boundary { piece: forward, left: left[0], right: right[0] })
   }
-}
-
-// Left and right are as seen along the segment, whichever way it runs.
-pub fn Report.add_seam(edit self, segment: Segment, left: Int, right: Int) {
-  @seams.push(
-    if segment.from.is_before(segment.to) {
-      Seam { segment, left, right }
-    } else {
-      Seam { segment: segment.reversed(), left: right, right: left }
-    }
-  )
 }
 
 // Returns none for a boundary.

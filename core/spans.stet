@@ -32,7 +32,7 @@ pub fn meeting_place(piece: Segment, edge: Segment) -> Position? {
 
 // Returns where a quantity is 0, if it has this value at the piece's start, and grows at this rate.
 fn zero_of(value: i128, rate: i128) -> Position {
-  require rate != 0
+  require rate != 0, value > i128.min_value(), rate > i128.min_value()
 
   if rate > 0 { Position(-value, rate) } else { Position(value, -rate) }
 }
@@ -40,6 +40,8 @@ fn zero_of(value: i128, rate: i128) -> Position {
 // Returns the part of the piece that's within the radius of the edge. That ground is a disk around
 // each end and a rectangle between them. It's convex, so the piece only passes through it once.
 pub fn span_near(piece: Segment, edge: Segment, radius: Radius) -> Span? {
+  require piece.length_squared() > 0
+
   var hull: Span? = none
   for part in [
     span_in_disk(piece, edge.from, radius),
@@ -55,6 +57,8 @@ pub fn span_near(piece: Segment, edge: Segment, radius: Radius) -> Span? {
 }
 
 fn span_in_disk(piece: Segment, center: Point, radius: Radius) -> Span? {
+  require piece.length_squared() > 0
+
   if not is_near_line(center, piece, radius) { return none }
 
   length_squared = piece.length_squared()

@@ -5,7 +5,7 @@ part proofs/walk
 import ./cover { has_corner, is_uncut, lies_on, times_covered }
 import ./cutting { avoids, cut, is_piece_of, is_stretch_of }
 import ./gaps { is_gap_between }
-import ./geometry { Limits, Point, Segment }
+import ./geometry { Distance, Limits, Point, Segment }
 import ./grazing { grazed_among }
 import ./ledger {
   Entry, Ledger, adjoin, are_pieces, edges_of, has_neighbor, has_no_loose_end, is_piece, is_settled,
@@ -15,7 +15,7 @@ import ./mates { Mate, MateWindow, rounded_against }
 import ./outline { Edge }
 import ./reach { are_near }
 import ./report { Findings, Report, Retired, id_list }
-import ./seams { seam_between }
+import ./seams { seam_between, seam_of }
 
 // Another parcel's edge that comes near one of ours. That parcel is on the segment's left.
 pub data Contact { own_edge: Size, parcel: Int, segment: Segment, side: Segment, is_retired: Bool }
@@ -104,6 +104,7 @@ pub spec fn has_followed(
     and now.limits == was.limits
     and now.ledger == was.ledger
     and report.retired == old_report.retired
+    and report.seams == old_report.seams
     and (every stretch: Segment {
       if is_uncut(stretch, edges_of(was.ledger)) {
         times_covered(stretch, report.pieces())
@@ -186,20 +187,50 @@ fn Contact.span(self, edge: Segment) -> (i128, i128) {
   (min(first, second), max(first, second))
 }
 
-// The neighbor has the other side of the owner's piece, and no third parcel has it or crosses it.
-spec fn is_sole_neighbor(neighbor: Int, piece: Segment, owner: Int, ledger: [Entry]) -> Bool {
+// The neighbor has the other side of the owner's piece, and no third parcel has it. None crosses it
+// either, unless there's slack to graze by.
+spec fn is_sole_neighbor(
+  neighbor: Int,
+  piece: Segment,
+  owner: Int,
+  slack: Distance,
+  ledger: [Entry],
+) -> Bool {
   has_neighbor(owner, piece, neighbor, ledger) and every entry in ledger {
     entry.is_of(owner)
-      or (not piece.crosses(entry.segment)
+      or ((slack > 0 or not piece.crosses(entry.segment))
         and if lies_on(piece, entry.segment) {
           entry.parcel == neighbor and piece.is_opposed_to(entry.segment)
         })
   }
 }
 
-spec fn faces(piece: Segment, parcel: Int, limits: Limits, ledger: [Entry]) -> Bool {
+spec fn is_only_owner(owner: Int, piece: Segment, ledger: [Entry]) -> Bool {
+  every entry in ledger { entry.is_of(owner) or not lies_on(piece, entry.segment) }
+}
+
+// The entry is across a gap from the piece, and isn't a mate. A piece only has mates if it's alone.
+spec fn is_across(
+  piece: Segment,
+  side: Segment,
+  is_alone: Bool,
+  entry: Entry,
+  limits: Limits,
+) -> Bool {
+  is_gap_between(piece, entry.segment, limits.tolerance)
+    and not (is_alone and seam_of(side, entry.side, limits.slack) is not none)
+}
+
+spec fn faces(
+  piece: Segment,
+  side: Segment,
+  is_alone: Bool,
+  parcel: Int,
+  limits: Limits,
+  ledger: [Entry],
+) -> Bool {
   any entry in ledger {
-    entry.parcel == parcel and is_gap_between(piece, entry.segment, limits.tolerance)
+    entry.parcel == parcel and is_across(piece, side, is_alone, entry, limits)
   }
 }
 
@@ -244,49 +275,43 @@ fn Walk.follow_piece(
     added.piece == piece or added.piece == piece.reversed()
   }
 
-  // If it's a boundary, it has the right parcel on each side, and no other edge crosses it.
+  // If it's a boundary, it has the right parcel on each side, and with no slack, nothing crosses
+  // it.
   claim every added in report.boundaries[old report.boundaries.size..] {
     if added.piece == piece {
-      added.left == @id and is_sole_neighbor(added.right, piece, @id, @ledger)
+      added.left == @id and is_sole_neighbor(added.right, piece, @id, @limits.slack, @ledger)
     } else {
-      added.right == @id and is_sole_neighbor(added.left, piece, @id, @ledger)
+      added.right == @id and is_sole_neighbor(added.left, piece, @id, @limits.slack, @ledger)
     }
   }
 
   // If it's open on one side, it names just the other parcels that it faces across a gap, whatever
-  // else is wrong with it.
+  // else is wrong with it. Rounding faces nobody, but that needs slack and a piece with one owner.
+  spec is_alone = is_only_owner(old @id, piece, old @ledger)
+  claim every added in report.conflicts[old report.conflicts.size..] {
+    if added.kind is :rounding { @limits.slack > 0 and is_alone }
+  }
+
   claim every added in report.conflicts[old report.conflicts.size..] {
     every id: Int {
       added.facing.has(id)
-        == (added.is_open() and not added.has_owner(id) and faces(piece, id, @limits, @ledger))
+        == (added.is_open()
+          and added.kind is not :rounding
+          and not added.has_owner(id)
+          and faces(piece, side, is_alone, id, @limits, @ledger))
     }
   }
 
   proof all_or_nothing(piece, nearby, @id, @limits, @ledger)
-  @findings.clear()
-  @findings.left.push(@id)
-  var is_reported = false
-  for contact in nearby {
-    if not contact.segment.holds(piece.from) or not contact.segment.holds(piece.to) { continue }
-
-    // All who have the piece cut it alike, so the first of them to retire reports it for all.
-    if contact.is_retired { is_reported = true }
-    edit owners = if piece.is_opposed_to(contact.segment) {
-      @findings.right
-    } else {
-      @findings.left
-    }
-
-    owners.push(contact.parcel)
-  }
-
+  is_reported = find_owners(piece, @id, nearby, edit @findings)
+  proof owners_are_known(piece, nearby, @id, @limits, @ledger)
   @neighbors.extend(@findings.right)
   @pass_edges(piece, nearby)
   if is_reported { return }
 
   if @limits.slack > 0 { @allow_for_slack(piece, nearby) }
   if @findings.right.is_empty() and @findings.rounding.is_empty() {
-    proof gaps_are_known(piece, nearby, @id, @limits, @ledger)
+    proof gaps_are_known(piece, side, @findings.left.size == 1, nearby, @id, @limits, @ledger)
     find_gaps(piece, side, nearby, @findings.left, @limits, edit @findings.facing)
   }
 
@@ -294,8 +319,46 @@ fn Walk.follow_piece(
   report.add(piece, @findings)
 }
 
+// Starts the piece's findings with who is on each side of it. All who have the piece cut it alike,
+// so the first of them to retire reports it for all. Returns true if that has happened.
+fn find_owners(piece: Segment, id: Int, nearby: [Contact], edit findings: Findings) -> Bool {
+  claim result == any contact in nearby { contact.is_retired and lies_on(piece, contact.segment) }
+  claim findings.left.size > 0 and findings.left[0] == id
+  claim (findings.left.size > 1) == any contact in nearby {
+    lies_on(piece, contact.segment) and not piece.is_opposed_to(contact.segment)
+  }
+
+  claim every parcel: Int {
+    findings.right.has(parcel) == any contact in nearby {
+      contact.parcel == parcel
+        and lies_on(piece, contact.segment)
+        and piece.is_opposed_to(contact.segment)
+    }
+  }
+
+  claim findings.facing.is_empty() and findings.rounding.is_empty()
+
+  findings.clear()
+  findings.left.push(id)
+  var is_reported = false
+  for contact in nearby {
+    if not contact.segment.holds(piece.from) or not contact.segment.holds(piece.to) { continue }
+
+    if contact.is_retired { is_reported = true }
+    edit owners = if piece.is_opposed_to(contact.segment) { findings.right } else { findings.left }
+    owners.push(contact.parcel)
+  }
+
+  is_reported
+}
+
 // Finds out how much of what's wrong with the piece can be put down to rounding.
 fn Walk.allow_for_slack(edit self, piece: Segment, nearby: [Contact]) {
+  proved require @findings.rounding.is_empty()
+  claim if not @findings.rounding.is_empty() {
+    @findings.has_one_owner() and not @findings.is_on_other_land()
+  }
+
   @mates.move_to(piece, @limits.slack)
   mates = if @findings.has_one_owner() { @mates.nearby[..] } else { [] }
   if @findings.is_on_other_land() {
@@ -322,7 +385,9 @@ fn find_gaps(
 ) {
   claim every id: Int {
     facing.has(id)
-      == ((old facing).has(id) or (not owners.has(id) and faces_contact(piece, id, limits, nearby)))
+      == ((old facing).has(id)
+        or (not owners.has(id)
+          and faces_contact(piece, side, owners.size == 1, id, limits, nearby)))
   }
 
   for contact in nearby {

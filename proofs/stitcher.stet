@@ -16,6 +16,7 @@ spec fn indexes(strip: Strip, parcels: Map<Int, Parcel>) -> Bool {
 spec fn agrees_with(ledger: [Entry], parcels: Map<Int, Parcel>, limits: Limits) -> Bool {
   opaque
   has_no_loose_end(ledger)
+    and has_whole_sides(ledger)
     and (every _, parcel in parcels { is_entered(parcel, ledger, limits) })
     and every entry in ledger {
       entry.is_retired or (parcels.get(entry.parcel) is some(parcel) and parcel.has_edge(entry))
@@ -46,7 +47,8 @@ spec fn has_advanced(was: Stitcher, now: Stitcher, report: Report) -> Bool {
       is_retired: entry.is_retired or not now.parcels.has(entry.parcel),
     })
     and edges_of(now.ledger) == edges_of(was.ledger)
-    and accounts_for(report, was.ledger, now.ledger)
+    and accounts_for(report, was.limits.slack, was.ledger, now.ledger)
+    and are_at_corners(report.seams, edges_of(was.ledger))
 }
 
 spec fn has_some_of(was: Map<Int, Parcel>, now: Map<Int, Parcel>) -> Bool {
@@ -65,7 +67,8 @@ spec fn has_retired_one(was: Stitcher, now: Stitcher, old_report: Report, report
     })
     and has_some_of(was.parcels, now.parcels)
     and now.ledger == retiring(was.ledger, retired.id)
-    and lists_neighbors(retired, was.ledger)
+    and lists_neighbors(retired, was.limits.slack, was.ledger)
+    and gains_seams_of(retired.id, old_report.seams, report.seams, was.limits.slack, was.ledger)
     and (if are_pieces(old_report.pieces(), was.ledger) { are_pieces(report.pieces(), was.ledger) })
     and every stretch: Segment {
       if is_uncut(stretch, edges_of(was.ledger)) {
@@ -89,20 +92,53 @@ proof fn advances_again(
   retired = report.retired[report.retired.size - 1]
   prove edges_of(third.ledger) == edges_of(first.ledger)
 
-  same_neighbors(retired, first.ledger, second.ledger)
-  prove accounts_for(report, first.ledger, third.ledger)
+  slack = first.limits.slack
+  same_neighbors(retired, slack, first.ledger, second.ledger)
+  prove every seam: Seam {
+    is_active_seam(seam, slack, second.ledger)
+      == (is_active_seam(seam, slack, first.ledger)
+        and second.parcels.has(seam.left)
+        and second.parcels.has(seam.right))
+  }
+
+  prove accounts_for(report, slack, first.ledger, third.ledger)
+  prove are_at_corners(report.seams, edges_of(first.ledger)) by {
+    prove every seam in report.seams { are_at_corners([seam], edges_of(first.ledger)) } by {
+      ends_are_corners(seam, slack, first.ledger)
+    }
+  }
+}
+
+proof fn ends_are_corners(seam: Seam, slack: Distance, ledger: [Entry]) {
+  require has_no_loose_end(ledger), has_whole_sides(ledger), is_active_seam(seam, slack, ledger)
+  claim are_at_corners([seam], edges_of(ledger))
+
+  prove every entry in ledger {
+    has_corner(edges_of(ledger), entry.side.from) and has_corner(edges_of(ledger), entry.side.to)
+  }
+
+  prove every left in ledger {
+    every right in ledger {
+      if seam_of(left.side, right.side, slack) == seam.segment {
+        are_at_corners([seam], edges_of(ledger))
+      }
+    }
+  } by {
+    seams.seam_is_at_corners(left.side, right.side, slack)
+  }
 }
 
 // A parcel's neighbors don't depend on which of them have been retired.
-proof fn same_neighbors(retired: Retired, was: [Entry], now: [Entry]) {
-  require was.size == now.size, lists_neighbors(retired, now)
+proof fn same_neighbors(retired: Retired, slack: Distance, was: [Entry], now: [Entry]) {
+  require was.size == now.size, lists_neighbors(retired, slack, now)
   require every at in 0..was.size {
     was[at].parcel == now[at].parcel
       and was[at].segment == now[at].segment
+      and was[at].side == now[at].side
       and was[at].is_of(retired.id) == now[at].is_of(retired.id)
   }
 
-  claim lists_neighbors(retired, was)
+  claim lists_neighbors(retired, slack, was)
 }
 
 spec fn have_met(leaving: Parcel, staying: Parcel, limits: Limits) -> Bool {
@@ -184,6 +220,7 @@ proof fn meetings_are_enough(
   claim agrees_with(retiring(ledger, first.id), staying, limits)
 
   after = retiring(ledger, first.id)
+  whole_when_retiring(ledger, first.id)
   prove is_entered(first, ledger, limits) and leaving.edges() == first.edges()
 
   prove every entry in ledger {
@@ -266,7 +303,7 @@ proof fn one_is_behind(ledger: [Entry], parcel: Parcel, limits: Limits, front: I
   }
 }
 
-proof fn one_lists_neighbors(ledger: [Entry], parcel: Parcel, retired: Retired) {
+proof fn one_lists_neighbors(ledger: [Entry], slack: Distance, parcel: Parcel, retired: Retired) {
   require parcel.is_in(ledger)
 
   require every entry in ledger {
@@ -276,10 +313,11 @@ proof fn one_lists_neighbors(ledger: [Entry], parcel: Parcel, retired: Retired) 
   require retired.id == parcel.id
   require every neighbor: Int {
     retired.neighbors.has(neighbor)
-      == any edge in parcel.edges() { has_neighbor(parcel.id, edge, neighbor, ledger) }
+      == ((any edge in parcel.edges() { has_neighbor(parcel.id, edge, neighbor, ledger) })
+        or parcel.has_seam_with(neighbor, slack, ledger))
   }
 
-  claim lists_neighbors(retired, ledger)
+  claim lists_neighbors(retired, slack, ledger)
 }
 
 proof fn starts_at_front(edges: [Segment], rings: [List<Corner>], front: Int) {
@@ -299,6 +337,7 @@ proof fn newcomer_agrees(stitcher: Stitcher, parcels: Map<Int, Parcel>, id: Int)
   spec ledger = with_parcel(stitcher.ledger, id, parcel.outline.edges)
 
   require parcel.id == id, parcel.contacts.is_empty(), is_clean(parcel.edges())
+  require are_whole(parcel.outline.edges)
   require every key: Int {
     key == id or identical(parcels.get(key), stitcher.parcels.get(key))
   }
@@ -332,6 +371,34 @@ proof fn newcomer_agrees(stitcher: Stitcher, parcels: Map<Int, Parcel>, id: Int)
   }
 
   prove edges_of(ledger) == edges_of(stitcher.ledger) + parcel.edges()
+  whole_with_parcel(stitcher.ledger, id, parcel.outline.edges)
   prove is_entered(parcel, ledger, stitcher.limits)
   prove every _, other in stitcher.parcels { is_entered(other, ledger, stitcher.limits) }
+}
+
+proof fn whole_with_parcel(was: [Entry], id: Int, edges: [Edge]) {
+  require has_whole_sides(was), are_whole(edges)
+
+  spec now = with_parcel(was, id, edges)
+  claim has_whole_sides(now)
+
+  prove every entry in was { now.has(entry) }
+  prove every edge in edges { now.has(entry_of(id, edge, false)) }
+  prove every entry in was { entry.is_whole_in(now) }
+  prove every edge in edges { entry_of(id, edge, false).is_whole_in(now) }
+}
+
+proof fn whole_when_retiring(was: [Entry], id: Int) {
+  require has_whole_sides(was)
+
+  spec now = retiring(was, id)
+  claim has_whole_sides(now)
+
+  prove every at in 0..was.size { now[at].is_whole_in(now) } by {
+    prove was[at].is_whole_in(was)
+    prove every other in 0..was.size {
+      now[other].segment == was[other].segment
+        and if was[at].shares_side_with(was[other]) { now[at].shares_side_with(now[other]) }
+    }
+  }
 }

@@ -88,3 +88,149 @@ proof fn edge_is_ready(
     }
   }
 }
+
+spec fn gives(contact: Contact, mate: Mate, edges: [Edge], slack: Distance) -> Bool {
+  edges.get(contact.own_edge) is some(edge) and is_mate_of(edge, contact.entry(), mate, slack)
+}
+
+spec fn is_mate_of(edge: Edge, entry: Entry, mate: Mate, slack: Distance) -> Bool {
+  mate.own_side == edge.side
+    and mate.parcel == entry.parcel
+    and mate.side == entry.side
+    and mate.is_retired == entry.is_retired
+    and seam_of(edge.side, entry.side, slack) == mate.seam
+}
+
+spec fn are_mates(mates: [Mate], edges: [Edge], contacts: [Contact], slack: Distance) -> Bool {
+  every mate: Mate {
+    mates.has(mate) == any contact in contacts { gives(contact, mate, edges, slack) }
+  }
+}
+
+// The mates are just the sides on the whole map that match one of the parcel's.
+spec fn are_all_mates(mates: [Mate], parcel: Parcel, slack: Distance, ledger: [Entry]) -> Bool {
+  opaque
+  every mate: Mate {
+    mates.has(mate) == any edge in parcel.outline.edges {
+      any entry in ledger {
+        not entry.is_of(parcel.id) and is_mate_of(edge, entry, mate, slack)
+      }
+    }
+  }
+}
+
+// If two sides match, some part of one is near some part of the other.
+proof fn parts_are_near(ours: Entry, theirs: Entry, ledger: [Entry], limits: Limits) {
+  require has_whole_sides(ledger), ledger.has(ours), ledger.has(theirs)
+  require seam_of(ours.side, theirs.side, limits.slack) is not none
+  claim any a in ledger {
+    ours.shares_side_with(a) and any b in ledger {
+      theirs.shares_side_with(b) and are_near(a.segment, b.segment, limits)
+    }
+  }
+
+  seams.seam_is_at_corners(ours.side, theirs.side, limits.slack)
+  prove ours.is_whole_in(ledger) and theirs.is_whole_in(ledger)
+  prove every a in ledger {
+    every b in ledger {
+      if is_by(a.segment.from, b.segment, limits.slack)
+          or is_by(b.segment.to, a.segment, limits.slack) {
+        are_near(a.segment, b.segment, limits)
+      }
+    }
+  } by {
+    parts.corner_is_near(a.segment, b.segment, limits)
+  }
+}
+
+proof fn mates_are_known(
+  parcel: Parcel,
+  sorted: [Contact],
+  mates: [Mate],
+  ledger: [Entry],
+  limits: Limits,
+) {
+  require parcel.knows_the_map(ledger, limits), is_permutation(sorted, parcel.contacts)
+  require are_mates(mates, parcel.outline.edges, sorted, limits.slack)
+  claim are_all_mates(mates, parcel, limits.slack, ledger)
+
+  prove every mate: Mate {
+    every edge in parcel.outline.edges {
+      every entry in ledger {
+        if not entry.is_of(parcel.id) and is_mate_of(edge, entry, mate, limits.slack) {
+          mates.has(mate)
+        }
+      }
+    }
+  } by {
+    mate_is_noted(parcel, edge, entry, mate, ledger, limits)
+  }
+}
+
+proof fn mate_is_noted(
+  parcel: Parcel,
+  edge: Edge,
+  entry: Entry,
+  mate: Mate,
+  ledger: [Entry],
+  limits: Limits,
+) {
+  require parcel.knows_the_map(ledger, limits), parcel.outline.edges.has(edge), ledger.has(entry)
+  require not entry.is_of(parcel.id), is_mate_of(edge, entry, mate, limits.slack)
+  claim any contact in parcel.contacts { gives(contact, mate, parcel.outline.edges, limits.slack) }
+
+  ours = entry_of(parcel.id, edge, false)
+  parts_are_near(ours, entry, ledger, limits)
+  prove any own in parcel.outline.edges {
+    own.side == edge.side and any part in ledger {
+      entry.shares_side_with(part) and are_near(own.segment, part.segment, limits)
+    }
+  }
+
+  prove every at, own in parcel.outline.edges {
+    every part in ledger {
+      if own.side == edge.side
+          and entry.shares_side_with(part)
+          and are_near(own.segment, part.segment, limits) {
+        parcel.contacts.has(contact_with(at, part))
+          and gives(contact_with(at, part), mate, parcel.outline.edges, limits.slack)
+      }
+    }
+  }
+}
+
+proof fn seams_are_right(parcel: Parcel, mates: [Mate], ledger: [Entry], slack: Distance) {
+  require are_all_mates(mates, parcel, slack, ledger), parcel.is_in(ledger)
+  require every entry in ledger {
+    if entry.is_of(parcel.id) { parcel.has_edge(entry) }
+  }
+
+  claim every neighbor: Int {
+    parcel.has_seam_with(neighbor, slack, ledger) == any mate in mates { mate.parcel == neighbor }
+  }
+
+  claim every seam: Seam {
+    ((seam.left == parcel.id or seam.right == parcel.id) and is_active_seam(seam, slack, ledger))
+      == any mate in mates { not mate.is_retired and mate.reported(parcel.id) == seam }
+  }
+
+  prove every edge in parcel.outline.edges {
+    every entry in ledger {
+      seam_of(entry.side, edge.side, slack)
+          == seam_of(edge.side, entry.side, slack).map(seam => seam.reversed())
+        and if seam_of(edge.side, entry.side, slack) is some(seam) {
+          seam.from != seam.to
+            and (entry.is_of(parcel.id) or mates.has(Mate {
+              own_side: edge.side,
+              parcel: entry.parcel,
+              side: entry.side,
+              seam,
+              is_retired: entry.is_retired,
+            }))
+        }
+    }
+  } by {
+    seams.seam_is_mutual(edge.side, entry.side, slack)
+    seams.seam_is_at_corners(edge.side, entry.side, slack)
+  }
+}

@@ -225,7 +225,7 @@ proof fn undisputed_is_sole(
   require piece.from != piece.to, knows(nearby, piece, id, limits, ledger)
   require every neighbor in findings.right { has_neighbor(id, piece, neighbor, ledger) }
   require every contact in nearby {
-    if piece.crosses(contact.segment) { findings.crossed.has(contact.parcel) }
+    if limits.slack == 0 and piece.crosses(contact.segment) { findings.crossed.has(contact.parcel) }
   }
 
   require every contact in nearby {
@@ -239,7 +239,7 @@ proof fn undisputed_is_sole(
   }
 
   claim if findings.left.size == 1 and findings.right.size == 1 and findings.crossed.is_empty() {
-    is_sole_neighbor(findings.right[0], piece, id, ledger)
+    is_sole_neighbor(findings.right[0], piece, id, limits.slack, ledger)
   }
 
   prove every entry in ledger {
@@ -251,15 +251,24 @@ proof fn undisputed_is_sole(
   }
 }
 
-spec fn faces_contact(piece: Segment, parcel: Int, limits: Limits, nearby: [Contact]) -> Bool {
+spec fn faces_contact(
+  piece: Segment,
+  side: Segment,
+  is_alone: Bool,
+  parcel: Int,
+  limits: Limits,
+  nearby: [Contact],
+) -> Bool {
   any contact in nearby {
-    contact.parcel == parcel and is_gap_between(piece, contact.segment, limits.tolerance)
+    contact.parcel == parcel and is_across(piece, side, is_alone, contact.entry(), limits)
   }
 }
 
 // Each parcel on the map that the piece faces across a gap is among its contacts.
 proof fn gaps_are_known(
   piece: Segment,
+  side: Segment,
+  is_alone: Bool,
   nearby: [Contact],
   id: Int,
   limits: Limits,
@@ -268,7 +277,26 @@ proof fn gaps_are_known(
   require knows(nearby, piece, id, limits, ledger)
   claim every other: Int {
     if other != id {
-      faces(piece, other, limits, ledger) == faces_contact(piece, other, limits, nearby)
+      faces(piece, side, is_alone, other, limits, ledger)
+        == faces_contact(piece, side, is_alone, other, limits, nearby)
     }
+  }
+}
+
+proof fn owners_are_known(
+  piece: Segment,
+  nearby: [Contact],
+  id: Int,
+  limits: Limits,
+  ledger: [Entry],
+) {
+  require knows(nearby, piece, id, limits, ledger)
+  claim is_only_owner(id, piece, ledger)
+    == every contact in nearby { not lies_on(piece, contact.segment) }
+
+  prove every entry in ledger {
+    if lies_on(piece, entry.segment) { are_near(piece, entry.segment, limits) }
+  } by {
+    reach.touching_is_near(piece, entry.segment, limits)
   }
 }

@@ -1,0 +1,247 @@
+// How the edges that a side is cut into make it up again. This is only for proofs.
+
+import ./cutting { is_stretch_of }
+import ./geometry { Distance, Limits, Point, Segment }
+import ./lines
+import ./outline { Edge }
+import ./reach { are_near, is_within }
+
+// It's `is_within`, with the arithmetic kept out of the proofs that only pass it along.
+pub spec fn is_by(point: Point, segment: Segment, distance: Distance) -> Bool {
+  opaque
+  is_within(point, segment, distance)
+}
+
+pub proof fn corner_is_near(a: Segment, b: Segment, limits: Limits) {
+  claim if is_by(a.from, b, limits.slack) or is_by(b.to, a, limits.slack) { are_near(a, b, limits) }
+
+  reach.corners_are_within(a, b, limits.slack)
+  reach.within_more(a, b, limits.slack, limits.tolerance)
+}
+
+// Some part has each end of the side, and whatever is near the side is as near to some part.
+pub spec fn is_made_of(side: Segment, edges: [Edge]) -> Bool {
+  (any part in edges { part.side == side and part.segment.from == side.from })
+    and (any part in edges { part.side == side and part.segment.to == side.to })
+    and every point: Point {
+      every distance: Distance {
+        if is_by(point, side, distance) {
+          any part in edges { part.side == side and is_by(point, part.segment, distance) }
+        }
+      }
+    }
+}
+
+pub spec fn are_whole(edges: [Edge]) -> Bool {
+  opaque
+  every edge in edges { is_made_of(edge.side, edges) }
+}
+
+pub proof fn uncut_are_whole(edges: [Edge]) {
+  require every edge in edges { edge.side == edge.segment }
+  claim are_whole(edges)
+}
+
+// The edges are those that were there, and more. Where rings start makes no difference.
+pub proof fn both_are_whole(was: [Edge], more: [Edge], now: [Edge]) {
+  require are_whole(was), are_whole(more), now.size == was.size + more.size, was.is_prefix_of(now)
+  require every at in 0..more.size {
+    now[was.size + at].segment == more[at].segment and now[was.size + at].side == more[at].side
+  }
+
+  claim are_whole(now)
+
+  prove every edge in was { is_made_of(edge.side, now) }
+  prove every edge in more { is_made_of(edge.side, now) }
+}
+
+pub proof fn pieces_are_whole(side: Segment, pieces: [Segment]) {
+  require pieces.size > 0, pieces[0].from == side.from, pieces[pieces.size - 1].to == side.to
+  require every at in 1..pieces.size { pieces[at - 1].to == pieces[at].from }
+  require every piece in pieces { is_stretch_of(piece, side) }
+  claim are_whole(pieces.map(segment => Edge { segment, side }))
+
+  prove every point: Point {
+    every distance: Distance {
+      if is_by(point, side, distance) {
+        any piece in pieces { is_by(point, piece, distance) }
+      }
+    }
+  } by {
+    some_piece_is_by(side, pieces, pieces.size - 1, point, distance)
+  }
+
+  prove is_made_of(side, pieces.map(segment => Edge { segment, side }))
+}
+
+// The nearest piece is the last one that begins before the point.
+proof fn some_piece_is_by(
+  side: Segment,
+  pieces: [Segment],
+  last: Int,
+  point: Point,
+  distance: Distance,
+) {
+  require 0 <= last < pieces.size, pieces[0].from == side.from
+  require every at in 1..pieces.size { pieces[at - 1].to == pieces[at].from }
+  require every piece in pieces { is_stretch_of(piece, side) }
+  require pieces[last].to == side.to or side.progress(point) <= side.progress(pieces[last].to)
+  decreases last
+  claim if is_by(point, side, distance) {
+    any piece in pieces { is_by(point, piece, distance) }
+  }
+
+  if last == 0 or side.progress(pieces[last].from) <= side.progress(point) {
+    piece_is_by(side, pieces[last], point, distance)
+  } else {
+    some_piece_is_by(side, pieces, last - 1, point, distance)
+  }
+}
+
+proof fn piece_is_by(side: Segment, piece: Segment, point: Point, distance: Distance) {
+  require is_stretch_of(piece, side)
+  require piece.from == side.from or side.progress(piece.from) <= side.progress(point)
+  require piece.to == side.to or side.progress(point) <= side.progress(piece.to)
+  claim if is_by(point, side, distance) { is_by(point, piece, distance) }
+
+  lines.same_order(side, piece.from, piece.to)
+  (length, offset, along) = (side.length_squared(), side.offset(point), side.progress(point))
+  (start, end) = (side.progress(piece.from), side.progress(piece.to))
+  prove side.from != side.to and 0 <= start < end <= length
+  prove side.offset(piece.from) == 0 and side.offset(piece.to) == 0
+  prove if piece.to == side.to { end == length }
+  prove if piece.from == side.from { start == 0 }
+  measures_agree(side, side, point)
+  measures_agree(side, piece, point)
+  same_distance(side, point, length, offset, along, 0, length, distance)
+  same_distance(piece, point, length, offset, along, start, end, distance)
+}
+
+// The segment is a stretch of a line, from `start` to `end`. The point is `along` that line and
+// `offset` from it. All of those are times the line's length, whose square is `length`.
+spec fn is_measured(
+  segment: Segment,
+  point: Point,
+  length: Int,
+  offset: Int,
+  along: Int,
+  start: Int,
+  end: Int,
+) -> Bool {
+  segment.progress(point) * length == (along - start) * (end - start)
+    and segment.offset(point) * length == offset * (end - start)
+    and segment.length_squared() * length == (end - start) * (end - start)
+    and segment.from.squared_distance(point) * length
+      == offset * offset + (along - start) * (along - start)
+    and segment.to.squared_distance(point) * length
+      == offset * offset + (along - end) * (along - end)
+}
+
+proof fn measures_agree(line: Segment, stretch: Segment, point: Point) {
+  require line.offset(stretch.from) == 0, line.offset(stretch.to) == 0
+  claim is_measured(
+    stretch,
+    point,
+    line.length_squared(),
+    line.offset(point),
+    line.progress(point),
+    line.progress(stretch.from),
+    line.progress(stretch.to),
+  )
+}
+
+proof fn same_distance(
+  segment: Segment,
+  point: Point,
+  length: Int,
+  offset: Int,
+  along: Int,
+  start: Int,
+  end: Int,
+  distance: Distance,
+) {
+  require length > 0, start < end, is_measured(segment, point, length, offset, along, start, end)
+
+  spec beyond = max(max(start - along, along - end), 0)
+  claim is_by(point, segment, distance)
+    == (offset * offset + beyond * beyond <= distance * distance * length)
+
+  (progress, size, aside) =
+    (segment.progress(point), segment.length_squared(), segment.offset(point))
+  scaled_alike(
+    progress,
+    size,
+    aside,
+    length,
+    along - start,
+    end - start,
+    offset,
+    distance * distance,
+  )
+  keeps_order(segment.from.squared_distance(point), distance * distance, length)
+  keeps_order(segment.to.squared_distance(point), distance * distance, length)
+}
+
+proof fn scaled_alike(
+  progress: Int,
+  size: Int,
+  aside: Int,
+  length: Int,
+  along: Int,
+  span: Int,
+  offset: Int,
+  limit: Int,
+) {
+  require length > 0, span > 0
+  require progress * length == along * span,
+    size * length == span * span,
+    aside * length == offset * span
+  claim (progress <= 0) == (along <= 0) and (progress >= size) == (along >= span)
+  claim (aside * aside <= limit * size) == (offset * offset <= limit * length)
+
+  keeps_order(size, progress, length)
+  keeps_order(span, along, span)
+  prove aside * aside * (length * length) == offset * offset * (span * span)
+  prove limit * size * (length * length) == limit * length * (span * span)
+  keeps_order(aside * aside, limit * size, length * length)
+  keeps_order(offset * offset, limit * length, span * span)
+}
+
+proof fn keeps_order(a: Int, b: Int, scale: Int) {
+  require scale > 0
+  claim (a <= b) == (a * scale <= b * scale)
+}
+
+pub proof fn reversed_are_whole(forward: [Edge], backward: [Edge]) {
+  require are_whole(forward), backward == forward.reversed().map(edge => edge.reversed())
+  claim are_whole(backward)
+
+  prove every edge in forward { backward.has(edge.reversed()) }
+  prove every edge in backward { forward.has(edge.reversed()) }
+  prove every edge in forward { is_made_of(edge.side.reversed(), backward) } by {
+    reversed_is_made_of(edge.side, forward, backward)
+  }
+}
+
+proof fn reversed_is_made_of(side: Segment, forward: [Edge], backward: [Edge]) {
+  require is_made_of(side, forward), every edge in forward { backward.has(edge.reversed()) }
+  claim is_made_of(side.reversed(), backward)
+
+  prove every point: Point {
+    every distance: Distance {
+      if is_by(point, side.reversed(), distance) {
+        any part in backward {
+          part.side == side.reversed() and is_by(point, part.segment, distance)
+        }
+      }
+    }
+  } by {
+    reach.either_way_is_within(point, side, distance)
+    prove is_by(point, side, distance)
+    prove every edge in forward {
+      is_by(point, edge.reversed().segment, distance) == is_by(point, edge.segment, distance)
+    } by {
+      reach.either_way_is_within(point, edge.segment, distance)
+    }
+  }
+}

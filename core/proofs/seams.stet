@@ -1,0 +1,74 @@
+part of seams
+
+// With no slack, both corners are on both edges, so those are on one line.
+pub proof fn none_without_slack(ours: Segment, theirs: Segment) {
+  claim seam_of(ours, theirs, 0) is none
+
+  if seam_of(ours, theirs, 0) is some(seam) {
+    prove ours.from != ours.to and theirs.from != theirs.to and seam.from != seam.to
+    on_line(seam.from, ours)
+    on_line(seam.to, ours)
+    on_line(seam.from, theirs)
+    on_line(seam.to, theirs)
+    lines.same_line(ours, seam, theirs.from)
+    lines.same_line(ours, seam, theirs.to)
+    lines.same_line(theirs, seam, theirs.from)
+    lines.same_line(theirs, seam, theirs.to)
+  }
+}
+
+proof fn on_line(point: Point, segment: Segment) {
+  claim if reach.is_within(point, segment, 0) { segment.offset(point) == 0 }
+
+  prove if segment.from.squared_distance(point) <= 0 { point == segment.from }
+  prove if segment.to.squared_distance(point) <= 0 { point == segment.to }
+
+  zero_square(segment.offset(point))
+}
+
+proof fn zero_square(number: Int) {
+  claim if number * number <= 0 { number == 0 }
+}
+
+// Both parcels find the same seam, whichever is retired first.
+pub proof fn seam_is_mutual(a: Segment, b: Segment, slack: Distance) {
+  claim seam_of(b, a, slack) == seam_of(a, b, slack).map(seam => seam.reversed())
+
+  if a.is_opposed_to(b) {
+    lines.same_line(a, b, a.from)
+    lines.same_line(a, b, a.to)
+    lines.same_line(b, a, b.from)
+    lines.same_line(b, a, b.to)
+  }
+}
+
+pub proof fn seam_is_at_corners(ours: Segment, theirs: Segment, slack: Distance) {
+  claim if seam_of(ours, theirs, slack) is some(seam) {
+    seam.from != seam.to
+      and (seam.from == ours.from or seam.from == theirs.to)
+      and (seam.to == ours.to or seam.to == theirs.from)
+      and (is_by(ours.from, theirs, slack) or is_by(theirs.to, ours, slack))
+  }
+}
+
+proof fn runs_our_way(ours: Segment, theirs: Segment, slack: Distance) {
+  claim if seam_of(ours, theirs, slack) is some(seam) {
+    seam.is_opposed_to(theirs) and seam.reversed().is_opposed_to(ours)
+  }
+
+  if seam_of(ours, theirs, slack) is some(seam) {
+    leads_away(ours, seam.to, slack)
+    leads_away(theirs, seam.from, slack)
+    reach.either_way_is_within(seam.from, ours, slack)
+    reach.either_way_is_within(seam.to, theirs, slack)
+    leads_away(ours.reversed(), seam.from, slack)
+    leads_away(theirs.reversed(), seam.to, slack)
+  }
+}
+
+// A point that's near a segment, but not near its start, is ahead of its start.
+proof fn leads_away(segment: Segment, point: Point, slack: Distance) {
+  claim if reach.is_within(point, segment, slack) {
+    segment.progress(point) > 0 or segment.from.squared_distance(point) <= slack * slack
+  }
+}
