@@ -57,18 +57,12 @@ pub fn Outline.new(rings: [List<Corner>]) -> Outline fails Refusal {
   var edges = List<Edge>(), ring_start: Size = 0
   for at, ring_end in ring_ends {
     invariant ring_start == sides_of(rings[..at]).size and ring_start <= sides.size
-    invariant are_whole(edges)
 
     proof ring_is_closed(rings, at)
     ring = drawn.oriented_ring(ring_start, ring_end)
     spec before = edges
     for index, edge in ring {
       invariant segments_of(edges) == segments_of(before) + segments_of(ring)[..index]
-      invariant edges.size == before.size + index and before.is_prefix_of(edges)
-      invariant every done in 0..index {
-        edges[before.size + done].segment == ring[done].segment
-          and edges[before.size + done].side == ring[done].side
-      }
 
       edges.push(Edge { ..edge, starts_ring: index == 0 })
     }

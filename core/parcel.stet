@@ -96,12 +96,8 @@ pub fn Parcel.meet(edit self, edit other: Parcel, limits: Limits) {
         or is_compared(self, at, other, limits)
     }
 
-    spec self_before = self
-    spec other_before = other
     ours = @outline.edges[own_edge]
     for other_edge in other.outline.edges_in(ours.segment.bounds().grown(limits.tolerance)) {
-      invariant @only_gained(self_before, old other, false)
-        and other.only_gained(other_before, old self, true)
       invariant every at in 0..other.outline.edges.size {
         _rest.remaining().has(at)
           or not other.outline.edges[at].segment.bounds()
@@ -188,7 +184,6 @@ pub fn Parcel.retire(take self, limits: Limits, edit report: Report, ledger: Pro
       @contacts[at] == sorted[at] and sorted[at].own_edge >= index
     }
 
-    invariant report.seams == old report.seams
     invariant every at in 0..next_contact { sorted[at].own_edge < index }
     invariant every stretch: Segment {
       if is_uncut(stretch, edges_of(ledger)) {
@@ -198,7 +193,6 @@ pub fn Parcel.retire(take self, limits: Limits, edit report: Report, ledger: Pro
       }
     }
 
-    invariant if are_pieces((old report).pieces(), ledger) { are_pieces(report.pieces(), ledger) }
     invariant every neighbor: Int {
       walk.neighbors.has(neighbor)
         == any earlier in edges[..index] { has_neighbor(@id, earlier, neighbor, ledger) }

@@ -51,7 +51,6 @@ pub proof fn both_are_whole(was: [Edge], more: [Edge], now: [Edge]) {
 
   claim are_whole(now)
 
-  prove every edge in was { is_made_of(edge.side, now) }
   prove every edge in more { is_made_of(edge.side, now) }
 }
 
@@ -107,10 +106,6 @@ proof fn piece_is_by(side: Segment, piece: Segment, point: Point, distance: Dist
   lines.same_order(side, piece.from, piece.to)
   (length, offset, along) = (side.length_squared(), side.offset(point), side.progress(point))
   (start, end) = (side.progress(piece.from), side.progress(piece.to))
-  prove side.from != side.to and 0 <= start < end <= length
-  prove side.offset(piece.from) == 0 and side.offset(piece.to) == 0
-  prove if piece.to == side.to { end == length }
-  prove if piece.from == side.from { start == 0 }
   measures_agree(side, side, point)
   measures_agree(side, piece, point)
   same_distance(side, point, length, offset, along, 0, length, distance)
@@ -178,8 +173,6 @@ proof fn same_distance(
     offset,
     distance * distance,
   )
-  keeps_order(segment.from.squared_distance(point), distance * distance, length)
-  keeps_order(segment.to.squared_distance(point), distance * distance, length)
 }
 
 proof fn scaled_alike(
@@ -199,25 +192,13 @@ proof fn scaled_alike(
   claim (progress <= 0) == (along <= 0) and (progress >= size) == (along >= span)
   claim (aside * aside <= limit * size) == (offset * offset <= limit * length)
 
-  keeps_order(size, progress, length)
-  keeps_order(span, along, span)
   prove aside * aside * (length * length) == offset * offset * (span * span)
-  prove limit * size * (length * length) == limit * length * (span * span)
-  keeps_order(aside * aside, limit * size, length * length)
-  keeps_order(offset * offset, limit * length, span * span)
-}
-
-proof fn keeps_order(a: Int, b: Int, scale: Int) {
-  require scale > 0
-  claim (a <= b) == (a * scale <= b * scale)
 }
 
 pub proof fn reversed_are_whole(forward: [Edge], backward: [Edge]) {
   require are_whole(forward), backward == forward.reversed().map(edge => edge.reversed())
   claim are_whole(backward)
 
-  prove every edge in forward { backward.has(edge.reversed()) }
-  prove every edge in backward { forward.has(edge.reversed()) }
   prove every edge in forward { is_made_of(edge.side.reversed(), backward) } by {
     reversed_is_made_of(edge.side, forward, backward)
   }
@@ -237,11 +218,5 @@ proof fn reversed_is_made_of(side: Segment, forward: [Edge], backward: [Edge]) {
     }
   } by {
     reach.either_way_is_within(point, side, distance)
-    prove is_by(point, side, distance)
-    prove every edge in forward {
-      is_by(point, edge.reversed().segment, distance) == is_by(point, edge.segment, distance)
-    } by {
-      reach.either_way_is_within(point, edge.segment, distance)
-    }
   }
 }

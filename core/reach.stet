@@ -147,15 +147,10 @@ pub proof fn within_is_mutual(a: Segment, b: Segment, distance: Int) {
 pub proof fn within_more(a: Segment, b: Segment, distance: Int, more: Int) {
   require distance <= more
   claim if come_within(a, b, distance) { come_within(a, b, more) }
-
-  prove every axis: Axis { axis.margin(distance) <= axis.margin(more) }
 }
 
 pub proof fn either_way_is_within(point: Point, segment: Segment, distance: Distance) {
   claim is_within(point, segment.reversed(), distance) == is_within(point, segment, distance)
-
-  prove segment.reversed().progress(point) == segment.length_squared() - segment.progress(point)
-  prove segment.reversed().offset(point) == -segment.offset(point)
 }
 
 // What's near a piece is near the edge that it was cut from.

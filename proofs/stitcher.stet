@@ -116,16 +116,6 @@ proof fn ends_are_corners(seam: Seam, slack: Distance, ledger: [Entry]) {
   prove every entry in ledger {
     has_corner(edges_of(ledger), entry.side.from) and has_corner(edges_of(ledger), entry.side.to)
   }
-
-  prove every left in ledger {
-    every right in ledger {
-      if seam_of(left.side, right.side, slack) == seam.segment {
-        are_at_corners([seam], edges_of(ledger))
-      }
-    }
-  } by {
-    seams.seam_is_at_corners(left.side, right.side, slack)
-  }
 }
 
 // A parcel's neighbors don't depend on which of them have been retired.
@@ -363,11 +353,6 @@ proof fn newcomer_agrees(stitcher: Stitcher, parcels: Map<Int, Parcel>, id: Int)
     }
   } by {
     reach.near_bounds_touch(edge, entry.segment, stitcher.limits)
-  }
-
-  prove every entry in ledger {
-    stitcher.ledger.has(entry)
-      or (not entry.is_retired and entry.parcel == id and parcel.has_edge(entry))
   }
 
   prove edges_of(ledger) == edges_of(stitcher.ledger) + parcel.edges()

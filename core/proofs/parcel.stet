@@ -231,6 +231,5 @@ proof fn seams_are_right(parcel: Parcel, mates: [Mate], ledger: [Entry], slack: 
     }
   } by {
     seams.seam_is_mutual(edge.side, entry.side, slack)
-    seams.seam_is_at_corners(edge.side, entry.side, slack)
   }
 }

@@ -5,7 +5,6 @@ pub proof fn none_without_slack(ours: Segment, theirs: Segment) {
   claim seam_of(ours, theirs, 0) is none
 
   if seam_of(ours, theirs, 0) is some(seam) {
-    prove ours.from != ours.to and theirs.from != theirs.to and seam.from != seam.to
     on_line(seam.from, ours)
     on_line(seam.to, ours)
     on_line(seam.from, theirs)
@@ -13,21 +12,15 @@ pub proof fn none_without_slack(ours: Segment, theirs: Segment) {
     lines.same_line(ours, seam, theirs.from)
     lines.same_line(ours, seam, theirs.to)
     lines.same_line(theirs, seam, theirs.from)
-    lines.same_line(theirs, seam, theirs.to)
   }
 }
 
 proof fn on_line(point: Point, segment: Segment) {
   claim if reach.is_within(point, segment, 0) { segment.offset(point) == 0 }
 
+  // Beyond either end, the point could only be that end.
   prove if segment.from.squared_distance(point) <= 0 { point == segment.from }
   prove if segment.to.squared_distance(point) <= 0 { point == segment.to }
-
-  zero_square(segment.offset(point))
-}
-
-proof fn zero_square(number: Int) {
-  claim if number * number <= 0 { number == 0 }
 }
 
 // Both parcels find the same seam, whichever is retired first.
@@ -36,9 +29,7 @@ pub proof fn seam_is_mutual(a: Segment, b: Segment, slack: Distance) {
 
   if a.is_opposed_to(b) {
     lines.same_line(a, b, a.from)
-    lines.same_line(a, b, a.to)
     lines.same_line(b, a, b.from)
-    lines.same_line(b, a, b.to)
   }
 }
 
@@ -58,7 +49,6 @@ proof fn runs_our_way(ours: Segment, theirs: Segment, slack: Distance) {
 
   if seam_of(ours, theirs, slack) is some(seam) {
     leads_away(ours, seam.to, slack)
-    leads_away(theirs, seam.from, slack)
     reach.either_way_is_within(seam.from, ours, slack)
     reach.either_way_is_within(seam.to, theirs, slack)
     leads_away(ours.reversed(), seam.from, slack)
