@@ -150,6 +150,11 @@ test "an edge is matched whole, even if a hole touches it near its end" {
     """)
 }
 
+test "no part of a mate is across a gap, even one that's too short to match by itself" {
+  holed = lot(1, [[0, 0, 100, 0, 100, 100, 0, 100], [100, 3, 90, 9, 90, 3]])
+  expect not kinds(stitch([holed, box(2, 101, 0, 200, 200)])).has("gap")
+}
+
 test "a mate counts for a piece that it's further from than the tolerance" {
   spike = lot(2, [[100, 97, 120, 130, 110, 130]])
   output = stitch([field, spike, box(3, 101, 0, 200, 93)], tolerance: 4, slack: 4)
