@@ -11,6 +11,7 @@ pub fn grazed_among(
   parcels: [Int],
   piece: Segment,
   nearby: [Contact],
+  cut_sides: [Segment],
   mates: [Mate],
   slack: Distance,
 ) -> Set<Int> {
@@ -20,14 +21,22 @@ pub fn grazed_among(
   var grazed = Set<Int>()
   for parcel in parcels {
     contacts = contacts_by_parcel.get(parcel) else continue
-    if grazes(piece, contacts, mates_by_parcel.get(parcel) else [], slack) { grazed.add(parcel) }
+    if grazes(piece, contacts, cut_sides, mates_by_parcel.get(parcel) else [], slack) {
+      grazed.add(parcel)
+    }
   }
 
   grazed
 }
 
 // The contacts and the mates are all of one parcel.
-fn grazes(piece: Segment, contacts: [Contact], mates: [Mate], slack: Distance) -> Bool {
+fn grazes(
+  piece: Segment,
+  contacts: [Contact],
+  cut_sides: [Segment],
+  mates: [Mate],
+  slack: Distance,
+) -> Bool {
   near_mates = Cover.by_all_of(mates.filter_map(mate => span_near(piece, mate.side, slack)))
   crossings = crossings_of(piece, contacts)
   if crossings.is_empty() { return near_mates.holds(whole_piece) }
@@ -39,7 +48,8 @@ fn grazes(piece: Segment, contacts: [Contact], mates: [Mate], slack: Distance) -
     return false
   }
 
-  near_edge = Cover.by_one_of(contacts.filter_map(contact => span_near(piece, contact.side, slack)))
+  sides = contacts.map(contact => contact.side_in(cut_sides))
+  near_edge = Cover.by_one_of(sides.filter_map(side => span_near(piece, side, slack)))
   tips.all(tip => near_edge.holds(tip))
 }
 

@@ -18,7 +18,7 @@ import ./parts { is_by }
 import ./reach { are_near }
 import ./report { Report, Seam }
 import ./seams { seam_between, seam_of }
-import ./walk { Contact, Walk, is_ready }
+import ./walk { Contact, Walk, have_sides_in, is_ready }
 
 // One of our rings starts inside another parcel, if it's nudged. The contacts show where it leaves.
 data Enclosure { own_edge: Size, parcel: Int }
@@ -27,8 +27,10 @@ pub type Parcel {
   pub readonly id: Int,
   pub readonly outline: Outline,
   pub readonly contacts: List<Contact> = [],
+  cut_sides: List<Segment> = [],
   enclosures: List<Enclosure> = [],
 }
+  claim have_sides_in(@contacts, @cut_sides)
 
 pub fn Parcel.new(id: Int, take outline: Outline) -> Parcel { Parcel { id, outline } }
 
@@ -45,20 +47,12 @@ pub spec fn Parcel.is_in(self, ledger: [Entry]) -> Bool {
 // The parcel has a note of the entry for each of its own edges that's near it.
 pub spec fn Parcel.has_noted(self, entry: Entry, limits: Limits) -> Bool {
   every own_edge, edge in @outline.edges {
-    if are_near(edge.segment, entry.segment, limits) {
-      @contacts.has(contact_with(own_edge, entry))
-    }
+    if are_near(edge.segment, entry.segment, limits) { @has_contact(own_edge, entry) }
   }
 }
 
-spec fn contact_with(own_edge: Size, entry: Entry) -> Contact {
-  Contact {
-    own_edge,
-    parcel: entry.parcel,
-    segment: entry.segment,
-    side: entry.side,
-    is_retired: entry.is_retired,
-  }
+spec fn Parcel.has_contact(self, own_edge: Size, entry: Entry) -> Bool {
+  any contact in @contacts { contact.own_edge == own_edge and contact.entry() == entry }
 }
 
 // The parcel has gained notes of the other's edges, and is otherwise as it was.
@@ -108,8 +102,8 @@ pub fn Parcel.meet(edit self, edit other: Parcel, limits: Limits) {
       theirs = other.outline.edges[other_edge]
       if not may_meet(ours.segment, theirs.segment, limits) { continue }
 
-      @contacts.push(Contact(own_edge, other.id, theirs, is_retired: false))
-      other.contacts.push(Contact(other_edge, @id, ours, is_retired: true))
+      @contacts.push(Contact(own_edge, other.id, theirs, edit @cut_sides, is_retired: false))
+      other.contacts.push(Contact(other_edge, @id, ours, edit other.cut_sides, is_retired: true))
     }
 
     proof edge_is_compared(self, own_edge, other, limits)
@@ -178,7 +172,10 @@ pub fn Parcel.retire(take self, limits: Limits, edit report: Report, ledger: Pro
   mates = @mates(limits.slack)
   proof mates_are_known(old self, sorted, mates, ledger, limits)
 
-  var walk = Walk(@id, limits, ledger), next_contact = 0, next_enclosure = 0, next_mate = 0
+  var walk = Walk(@id, limits, copy @cut_sides, ledger)
+  var next_contact = 0
+  var next_enclosure = 0
+  var next_mate = 0
   for index, edge in @outline.edges {
     invariant every at in next_contact..sorted.size {
       @contacts[at] == sorted[at] and sorted[at].own_edge >= index
@@ -232,15 +229,15 @@ fn Parcel.mates(self, slack: Distance) -> List<Mate> {
   claim are_mates(result, @outline.edges, @contacts, slack)
 
   var mates = Set<Mate>()
-  for at, Contact { own_edge, parcel, side, is_retired, .. } in @contacts {
+  for at, contact in @contacts {
     invariant every mate: Mate {
       mates.has(mate)
-        == any contact in @contacts[..at] { gives(contact, mate, @outline.edges, slack) }
+        == any earlier in @contacts[..at] { gives(earlier, mate, @outline.edges, slack) }
     }
 
-    own_side = @outline.edges[own_edge].side
+    (own_side, side) = (@outline.edges[contact.own_edge].side, contact.side_in(@cut_sides))
     seam = seam_between(own_side, side, slack) else continue
-    mates.add(Mate { own_side, parcel, side, seam, is_retired })
+    mates.add(Mate { own_side, parcel: contact.parcel, side, seam, is_retired: contact.is_retired })
   }
 
   mates.keys()

@@ -18,10 +18,47 @@ import ./report { Findings, Report, Retired, id_list }
 import ./seams { seam_between, seam_of }
 
 // Another parcel's edge that comes near one of ours. That parcel is on the segment's left.
-pub data Contact { own_edge: Size, parcel: Int, segment: Segment, side: Segment, is_retired: Bool }
+pub data Contact {
+  own_edge: Size,
+  parcel: Int,
+  segment: Segment,
+  is_retired: Bool,
 
-pub fn Contact.new(own_edge: Size, parcel: Int, edge: Edge, is_retired: Bool) -> Contact {
-  Contact { own_edge, parcel, segment: edge.segment, side: edge.side, is_retired }
+  // Contacts are most of the memory, and nearly all are whole sides. One that's only part of a side
+  // has that side's index in a separate list of cut sides.
+  cut_side: Size?,
+  side: ProofOnly<Segment>,
+}
+
+pub fn Contact.new(
+  own_edge: Size,
+  parcel: Int,
+  edge: Edge,
+  edit cut_sides: List<Segment>,
+  is_retired: Bool,
+) -> Contact {
+  Edge { segment, side, .. } = edge
+  var cut_side: Size? = none
+  if side != segment {
+    cut_side = cut_sides.size
+    cut_sides.push(side)
+  }
+
+  Contact { own_edge, parcel, segment, is_retired, cut_side, side: proof_only(side) }
+}
+
+pub fn Contact.side_in(self, cut_sides: [Segment]) -> Segment {
+  if @cut_side is some(index) { cut_sides[index] } else { @segment }
+}
+
+pub spec fn have_sides_in(contacts: [Contact], cut_sides: [Segment]) -> Bool {
+  every contact in contacts {
+    if contact.cut_side is some(index) {
+      cut_sides.get(index) == contact.side
+    } else {
+      contact.segment == contact.side
+    }
+  }
 }
 
 pub spec fn Contact.entry(self) -> Entry {
@@ -67,6 +104,7 @@ pub spec fn is_ready(
 pub type Walk {
   pub readonly id: Int,
   pub readonly limits: Limits,
+  pub readonly cut_sides: List<Segment>,
   pub readonly ledger: ProofOnly<Ledger>,
   pub readonly neighbors: List<Int> = [],
   inside: Set<Int> = Set(),  // The parcels that the walker, who is nudged, is now inside.
@@ -77,8 +115,13 @@ pub type Walk {
   passed_later: List<Int> = [],
 }
 
-pub fn Walk.new(id: Int, limits: Limits, ledger: ProofOnly<Ledger>) -> Walk {
-  Walk { id, limits, ledger }
+pub fn Walk.new(
+  id: Int,
+  limits: Limits,
+  take cut_sides: List<Segment>,
+  ledger: ProofOnly<Ledger>,
+) -> Walk {
+  Walk { id, limits, cut_sides, ledger }
 }
 
 // Moves to a new ring, whose start is inside no parcel until `enter` says so.
@@ -102,6 +145,7 @@ pub spec fn has_followed(
 ) -> Bool {
   now.id == was.id
     and now.limits == was.limits
+    and now.cut_sides == was.cut_sides
     and now.ledger == was.ledger
     and report.retired == old_report.retired
     and report.seams == old_report.seams
@@ -126,6 +170,7 @@ pub fn Walk.follow_edge(
   edit report: Report,
 ) {
   proved require is_ready(edge, contacts, @id, @limits, @ledger)
+  proved require have_sides_in(contacts, @cut_sides)
   claim has_followed(edge, old self, self, old report, report)
 
   if not contacts.any(contact => edge.is_cut_by(contact.segment.from)) {
@@ -243,7 +288,7 @@ fn Walk.follow_piece(
 ) {
   // The piece is cut as the whole map would cut it, and nothing that's near it has been lost.
   proved require is_piece(piece, @ledger) and knows(nearby, piece, @id, @limits, @ledger)
-  proved require has_no_loose_end(@ledger)
+  proved require has_no_loose_end(@ledger) and have_sides_in(nearby, @cut_sides)
   claim has_followed(piece, old self, self, old report, report)
 
   // It finds a neighbor exactly where two different points of the piece, its ends, are on an edge
@@ -312,7 +357,7 @@ fn Walk.follow_piece(
   if @limits.slack > 0 { @allow_for_slack(piece, nearby) }
   if @findings.right.is_empty() and @findings.rounding.is_empty() {
     proof gaps_are_known(piece, side, @findings.left.size == 1, nearby, @id, @limits, @ledger)
-    find_gaps(piece, side, nearby, @findings.left, @limits, edit @findings.facing)
+    find_gaps(piece, side, nearby, @cut_sides, @findings.left, @limits, edit @findings.facing)
   }
 
   proof undisputed_is_sole(piece, nearby, @findings, @id, @limits, @ledger)
@@ -363,7 +408,7 @@ fn Walk.allow_for_slack(edit self, piece: Segment, nearby: [Contact]) {
   mates = if @findings.has_one_owner() { @mates.nearby[..] } else { [] }
   if @findings.is_on_other_land() {
     entered = id_list(@findings.crossed + @findings.inside)
-    grazed = grazed_among(entered, piece, nearby, mates, @limits.slack)
+    grazed = grazed_among(entered, piece, nearby, @cut_sides, mates, @limits.slack)
     @findings.crossed.retain(parcel => not grazed.has(parcel))
     @findings.inside.retain(parcel => not grazed.has(parcel))
   }
@@ -379,10 +424,12 @@ fn find_gaps(
   piece: Segment,
   side: Segment,
   nearby: [Contact],
+  cut_sides: [Segment],
   owners: [Int],
   limits: Limits,
   edit facing: List<Int>,
 ) {
+  proved require have_sides_in(nearby, cut_sides)
   claim every id: Int {
     facing.has(id)
       == ((old facing).has(id)
@@ -393,7 +440,8 @@ fn find_gaps(
   for contact in nearby {
     if not is_gap_between(piece, contact.segment, limits.tolerance) { continue }
 
-    is_mate = owners.size == 1 and seam_between(side, contact.side, limits.slack) is not none
+    is_mate =
+      owners.size == 1 and seam_between(side, contact.side_in(cut_sides), limits.slack) is not none
     if not is_mate and not owners.has(contact.parcel) { facing.push(contact.parcel) }
   }
 }

@@ -4,8 +4,8 @@ spec fn is_noted_by_both(a: Parcel, a_edge: Size, b: Parcel, b_edge: Size, limit
   ours = a.outline.edges.get(a_edge) else return true
   theirs = b.outline.edges.get(b_edge) else return true
   not are_near(ours.segment, theirs.segment, limits)
-    or (a.contacts.has(contact_with(a_edge, entry_of(b.id, theirs, false)))
-      and b.contacts.has(contact_with(b_edge, entry_of(a.id, ours, true))))
+    or (a.has_contact(a_edge, entry_of(b.id, theirs, false))
+      and b.has_contact(b_edge, entry_of(a.id, ours, true)))
 }
 
 spec fn is_compared(a: Parcel, a_edge: Size, b: Parcel, limits: Limits) -> Bool {
@@ -83,8 +83,7 @@ proof fn edge_is_ready(
 
   prove every entry in ledger {
     if not entry.is_of(parcel.id) and are_near(edge, entry.segment, limits) {
-      sorted[start..end].has(contact_with(index, entry))
-        and contact_with(index, entry).entry() == entry
+      parcel.has_contact(index, entry)
     }
   }
 }
@@ -192,8 +191,7 @@ proof fn mate_is_noted(
       if own.side == edge.side
           and entry.shares_side_with(part)
           and are_near(own.segment, part.segment, limits) {
-        parcel.contacts.has(contact_with(at, part))
-          and gives(contact_with(at, part), mate, parcel.outline.edges, limits.slack)
+        parcel.has_contact(at, part)
       }
     }
   }
