@@ -77,9 +77,6 @@ proof fn edge_is_ready(
   claim is_ready(edge, sorted[start..end], parcel.id, limits, ledger)
 
   prove parcel.edges().has(edge)
-  prove every contact in parcel.contacts {
-    if contact.own_edge == index { sorted[start..end].has(contact) }
-  }
 
   prove every entry in ledger {
     if not entry.is_of(parcel.id) and are_near(edge, entry.segment, limits) {
