@@ -1,11 +1,19 @@
 # Notes
 
 ## Open questions
-None.
+- **May a parcel begin beside one that a taken-back push retired?** The ticket has the stream go on
+  as if that push had never been made, but what the push reported stands. With a tolerance of 5, box
+  2 (200 0 300 100) retires box 1 (0 0 100 100). After `undo 2`, a box (100 0 200 100) would share
+  an edge that has come back as `unmatched`, which breaks rules 1, 2 and 5. Retiring a push later
+  would change the answers of streams with no take-back. So the rules win: the take-back is
+  accepted, but a parcel is refused unless it begins more than the tolerance east of every retired
+  one, here at 106. That goes by x alone, even for a parcel far to the north, since rule 9 keeps no
+  outline to compare it with. Such a correction still needs a new run. To allow it, one of those
+  rules would have to give.
 
 ## What must always hold
-1. With any slack, every piece of every edge that I push comes back exactly once, in a boundary or
-   in a conflict.
+1. With any slack, every piece of every edge that I push, and don't take back, comes back exactly
+   once, in a boundary or in a conflict.
 2. Two parcels are neighbors exactly when they share a stretch of edge, one on each side, or have a
    seam. Touching at a corner doesn't count.
 3. No coordinate is moved or made up. Every point that comes back, a seam's ends included, is a
@@ -23,6 +31,9 @@ None.
 9. Nothing is kept of a retired parcel, except its edges that are near an active parcel's, and its
    id if a ring of an active parcel starts inside it.
 10. With no slack, or 0, there are no seams, mates or grazes, so the rules of slack change nothing.
+11. A parcel that was taken back leaves no piece, seam, cut or mention in any report.
+12. A stream with no take-back gives the same answers, from the same calls, as it would if there
+    were no such thing. No report is held back in case of one.
 
 ## Other rules
 - A piece runs from west to east, or from south to north if it's upright. Left and right are as seen
@@ -54,6 +65,18 @@ None.
   ascending order.
 - `stitch` skips blank lines and those that begin with `#`. It names each line that it can't read or
   that's refused, goes on, and exits with 1. It exits with 2 for a bad argument, input or output.
+
+### Taking back
+- Only the last parcel that was accepted can be taken back, by its id, and only once. Refused pushes
+  since then make no difference. Any other request is refused, with a reason, and changes nothing.
+  Once the stream is finished, a take-back fails as a push does.
+- It reports nothing. The parcel is no longer active, its id is free, and the order goes by the
+  parcel before it.
+- The parcels that its push retired stay retired, so their ids are free too. A later parcel that
+  doesn't begin more than the tolerance east of them all is refused as `near_retired`, unless it's
+  refused for some other reason.
+- `stitch` takes a parcel back on a line such as `undo 7`, and prints nothing for it. The line can't
+  be read unless the word is followed by exactly one id.
 
 ### Slack
 "Within" includes the distance itself.
