@@ -19,11 +19,16 @@ import ./core/seams { seam_of }
 import ./core/sides { are_in_range, has_flaw, is_outline_of, sides_of }
 import ./core/strip { Member, Strip }
 
+// The last parcel that was accepted. It's active, but is kept apart from the others until the next
+// one is accepted or the stream ends. No parcel is retired before then, so none needs to meet it.
+type Latest { id: Int, outline: Outline }
+
 // One pass over a map. It holds only the parcels that a later one could still reach.
 pub type Stitcher {
   limits: Limits,
   front: Int = -max_coordinate,  // The westernmost x of the last parcel that was accepted.
-  parcels: Map<Int, Parcel> = Map(),
+  latest: Latest? = none,
+  parcels: Map<Int, Parcel> = Map(),  // The other active parcels.
   strip: Strip = Strip(),
   ledger: ProofOnly<Ledger> = proof_only([]),
 }
@@ -37,7 +42,11 @@ pub type Stitcher {
     if entry.is_retired { entry.segment.bounds().east + @limits.tolerance < @front }
   }
 
-pub spec fn Stitcher.entries(self) -> [Entry] { @ledger }
+pub spec fn Stitcher.entries(self) -> [Entry] {
+  latest = @latest else return @ledger
+  with_parcel(@ledger, latest.id, latest.outline.edges)
+}
+
 pub spec fn Stitcher.given_limits(self) -> Limits { @limits }
 
 // The tolerance is the widest gap to report as one, and the slack is the most to put down to
@@ -51,7 +60,11 @@ export fn Stitcher.new(tolerance: Int, slack: Int = 0) -> Stitcher? {
 }
 
 // Returns how many parcels have been accepted and not yet retired.
-export fn Stitcher.active_count(self) -> Int { @parcels.size }
+export fn Stitcher.active_count(self) -> Int {
+  @parcels.size + if @latest is none { 0 } else { 1 }
+}
+
+fn Stitcher.is_active(self, id: Int) -> Bool { @latest?.id == id or @parcels.has(id) }
 
 // Adds the next parcel, and returns what that settles about earlier ones. Its rings may run either
 // way, and may repeat their first corner at the end. A ring inside another is a hole, and one
@@ -68,41 +81,41 @@ export fn Stitcher.push(edit self, id: Int, rings: [List<Corner>]) -> Report fai
   claim if fails refusal {
     match refusal {
       :out_of_order(front) => front == old @front
-      :duplicate_id => (old @parcels).has(id)
+      :duplicate_id => (old self).is_active(id)
       else => has_flaw(rings, refusal)
     }
   }
 
-  claim if (old @parcels).has(id) or not are_in_range(rings) { fails }
+  claim if (old self).is_active(id) or not are_in_range(rings) { fails }
   claim if fails { identical(self, old self) }
 
   // It retires each parcel that ends more than the tolerance west of this one, and keeps the rest.
   claim if succeeds {
     every other: Int {
       result.retires(other) == (old self).ends_west_of(other, @front - @limits.tolerance)
-        and @parcels.has(other)
-          == (other == id or ((old @parcels).has(other) and not result.retires(other)))
+        and @is_active(other)
+          == (other == id or ((old self).is_active(other) and not result.retires(other)))
     }
   }
 
   // The parcel is entered in the ledger, and the report is what the ledger says it should be.
   claim if succeeds {
-    @parcels.has(id)
-      and is_outline_of(@parcels[id].edges(), sides_of(rings))
-      and edges_of(@ledger) == edges_of(old @ledger) + @parcels[id].edges()
+    @latest?.id == id
+      and is_outline_of(@latest_edges(), sides_of(rings))
+      and edges_of(@entries()) == edges_of((old self).entries()) + @latest_edges()
   }
 
   claim if succeeds {
-    accounts_for(result, (old @limits).slack, old @ledger, @ledger)
+    accounts_for(result, (old @limits).slack, (old self).entries(), @entries())
   }
 
-  claim if succeeds { are_at_corners(result.seams, edges_of(old @ledger)) }
+  claim if succeeds { are_at_corners(result.seams, edges_of((old self).entries())) }
 
   // It can't cut or adjoin any edge that has been retired, so no report is ever out of date.
   claim if succeeds {
-    every entry in @ledger {
+    every entry in @entries() {
       if entry.is_retired {
-        every edge in @parcels[id].edges() { not are_near(edge, entry.segment, @limits) }
+        every edge in @latest_edges() { not are_near(edge, entry.segment, @limits) }
       }
     }
   }
@@ -110,20 +123,33 @@ export fn Stitcher.push(edit self, id: Int, rings: [List<Corner>]) -> Report fai
   outline = Outline(rings)
   west = westernmost(rings) else panic("an outline has corners")
   if west < @front { fail :out_of_order(@front) }
-  if @parcels.has(id) { fail :duplicate_id }
+  if @is_active(id) { fail :duplicate_id }
 
+  @keep_latest()
   report = @advance_to(west)
   proof starts_at_front(segments_of(outline.edges), rings, @front)
-  spec advanced = self
-  @strip.add(Member { id, bounds: outline.bounds })
-  @parcels[id] = Parcel(id, outline)
-  @ledger = proof_only(with_parcel(@ledger, id, @parcels[id].outline.edges))
-  proof newcomer_agrees(advanced, @parcels, id)
+  @latest = Latest { id, outline }
   report
 }
 
+// Puts the latest parcel among the others.
+fn Stitcher.keep_latest(edit self) {
+  spec before = self
+  Latest { id, outline } = @latest.take() else return
+  @strip.add(Member { id, bounds: outline.bounds })
+  @parcels[id] = Parcel(id, outline)
+  @ledger = proof_only(with_parcel(@ledger, id, @parcels[id].outline.edges))
+  proof newcomer_agrees(before, @parcels, id)
+}
+
+spec fn Stitcher.latest_edges(self) -> [Segment] {
+  latest = @latest else return []
+  segments_of(latest.outline.edges)
+}
+
 spec fn Stitcher.ends_west_of(self, id: Int, x: Int) -> Bool {
-  @parcels.get(id) is some(parcel) and parcel.outline.bounds.east < x
+  (@latest is some(latest) and latest.id == id and latest.outline.bounds.east < x)
+    or (@parcels.get(id) is some(parcel) and parcel.outline.bounds.east < x)
 }
 
 spec fn reaches_west_of(rings: [List<Corner>], x: Int) -> Bool {
@@ -142,10 +168,12 @@ fn westernmost(rings: [List<Corner>]) -> Int? {
 
 // Ends the stream, and returns all that's left to report.
 export fn Stitcher.finish(take self) -> Report {
-  claim every id: Int { result.retires(id) == (old @parcels).has(id) }
-  claim accounts_for(result, (old @limits).slack, old @ledger, all_retired(old @ledger))
-  claim are_at_corners(result.seams, edges_of(old @ledger))
+  spec entries = (old self).entries()
+  claim every id: Int { result.retires(id) == (old self).is_active(id) }
+  claim accounts_for(result, (old @limits).slack, entries, all_retired(entries))
+  claim are_at_corners(result.seams, edges_of(entries))
 
+  @keep_latest()
   @advance_to(Int.max_value())
 }
 
