@@ -21,12 +21,16 @@ import ./core/strip { Member, Strip }
 
 // The last parcel that was accepted. It's active, but is kept apart from the others until the next
 // one is accepted or the stream ends. No parcel is retired before then, so none needs to meet it.
-type Latest { id: Int, outline: Outline }
+type Latest { id: Int, outline: Outline, front_before: Int }
 
 // One pass over a map. It holds only the parcels that a later one could still reach.
 pub type Stitcher {
   limits: Limits,
-  front: Int = -max_coordinate,  // The westernmost x of the last parcel that was accepted.
+  // The westernmost x of the last parcel that was accepted and not taken back.
+  front: Int = -max_coordinate,
+  // The first x that's more than the tolerance east of every retired parcel. It's only east of the
+  // front after a take-back, which can't undo what has been reported.
+  clear_from: Int = -max_coordinate,
   latest: Latest? = none,
   parcels: Map<Int, Parcel> = Map(),  // The other active parcels.
   strip: Strip = Strip(),
@@ -39,7 +43,9 @@ pub type Stitcher {
 
   // No parcel has been retired too soon: each is more than the tolerance west of any to come.
   claim every entry in @ledger {
-    if entry.is_retired { entry.segment.bounds().east + @limits.tolerance < @front }
+    if entry.is_retired {
+      entry.segment.bounds().east + @limits.tolerance < @clear_from
+    }
   }
 
 pub spec fn Stitcher.entries(self) -> [Entry] {
@@ -59,7 +65,7 @@ export fn Stitcher.new(tolerance: Int, slack: Int = 0) -> Stitcher? {
   Stitcher { limits: Limits { tolerance, slack } }
 }
 
-// Returns how many parcels have been accepted and not yet retired.
+// Returns how many parcels have been accepted, and not yet retired or taken back.
 export fn Stitcher.active_count(self) -> Int {
   @parcels.size + if @latest is none { 0 } else { 1 }
 }
@@ -82,6 +88,7 @@ export fn Stitcher.push(edit self, id: Int, rings: [List<Corner>]) -> Report fai
     match refusal {
       :out_of_order(front) => front == old @front
       :duplicate_id => (old self).is_active(id)
+      :near_retired(x) => x == old @clear_from and reaches_west_of(rings, x)
       else => has_flaw(rings, refusal)
     }
   }
@@ -124,18 +131,31 @@ export fn Stitcher.push(edit self, id: Int, rings: [List<Corner>]) -> Report fai
   west = westernmost(rings) else panic("an outline has corners")
   if west < @front { fail :out_of_order(@front) }
   if @is_active(id) { fail :duplicate_id }
+  if west < @clear_from { fail :near_retired(@clear_from) }
 
+  front_before = @front
   @keep_latest()
   report = @advance_to(west)
   proof starts_at_front(segments_of(outline.edges), rings, @front)
-  @latest = Latest { id, outline }
+  @latest = Latest { id, outline, front_before }
   report
+}
+
+// Takes back the last parcel that was accepted, which frees its id and lets the next one begin
+// further west. The report that its push returned still stands, and those parcels stay retired. A
+// request that's refused changes nothing.
+export fn Stitcher.take_back(edit self, id: Int) fails Refusal {
+  latest = @latest else fail :nothing_to_take_back
+  if latest.id != id { fail :not_the_last(latest.id) }
+
+  @front = latest.front_before
+  @latest = none
 }
 
 // Puts the latest parcel among the others.
 fn Stitcher.keep_latest(edit self) {
   spec before = self
-  Latest { id, outline } = @latest.take() else return
+  Latest { id, outline, .. } = @latest.take() else return
   @strip.add(Member { id, bounds: outline.bounds })
   @parcels[id] = Parcel(id, outline)
   @ledger = proof_only(with_parcel(@ledger, id, @parcels[id].outline.edges))
@@ -243,5 +263,6 @@ fn Stitcher.retire_next(edit self, edit report: Report) -> Bool {
     report.retired[report.retired.size - 1],
   )
   @ledger = proof_only(retiring(@ledger, member.id))
+  @clear_from = max(@clear_from, member.bounds.east + @limits.tolerance + 1)
   true
 }

@@ -234,3 +234,62 @@ test "a gap is still reported if other parcels stray across the edges on both si
   expect conflicts.any(each => each.piece == segment(100, 0, 100, 100) and each.facing == [3, 4])
   expect conflicts.any(each => each.piece == segment(102, 0, 102, 100) and each.facing == [1, 2])
 }
+
+test "a parcel that's taken back isn't active, and its id is free" {
+  var stitcher = start()
+  _ = stitcher.push(1, [rectangle(0, 0, 4, 4)])
+  _ = stitcher.push(2, [rectangle(4, 0, 8, 3)])
+  stitcher.take_back(2)
+  expect stitcher.active_count() == 1
+  _ = stitcher.push(2, [rectangle(4, 0, 8, 4)])
+  expect stitcher.finish() == stitch([rectangle(0, 0, 4, 4), rectangle(4, 0, 8, 4)])
+}
+
+test "after a take-back, the order goes by the parcel before" {
+  var stitcher = start()
+  _ = stitcher.push(1, [rectangle(2, 0, 9, 4)])
+  _ = stitcher.push(2, [rectangle(7, 4, 9, 8)])
+  stitcher.take_back(2)
+  expect stitcher.push(2, [rectangle(1, 4, 9, 8)]) fails :out_of_order(2)
+  expect stitcher.push(2, [rectangle(2, 4, 9, 8)]) == Report {}
+}
+
+test "once the only parcel is taken back, the next can begin anywhere" {
+  var stitcher = start(tolerance: each(0, max_coordinate))
+  _ = stitcher.push(1, [rectangle(0, 0, 4, 4)])
+  stitcher.take_back(1)
+  expect stitcher.active_count() == 0
+  expect stitcher.push(1, [rectangle(-max_coordinate, 0, 4, 4)]) == Report {}
+}
+
+test "only the last parcel can be taken back, and only once" {
+  var stitcher = start()
+  expect stitcher.take_back(1) fails :nothing_to_take_back
+  _ = stitcher.push(1, [rectangle(0, 0, 4, 4)])
+  _ = stitcher.push(2, [rectangle(4, 0, 8, 4)])
+  expect stitcher.push(3, [rectangle(0, 4, 4, 8)]) fails :out_of_order(4)
+  expect stitcher.take_back(each(1, 3)) fails :not_the_last(2)
+  stitcher.take_back(2)
+  expect stitcher.take_back(each(1, 2)) fails :nothing_to_take_back
+  expect stitcher.finish() == stitch([rectangle(0, 0, 4, 4)])
+}
+
+test "what a push retired stays retired when it's taken back, and nothing can begin near it" {
+  var stitcher = start(tolerance: 5)
+  _ = stitcher.push(1, [rectangle(0, 0, 100, 100)])
+  expect stitcher.push(2, [rectangle(200, 0, 300, 100)]) == stitch([rectangle(0, 0, 100, 100)])
+  stitcher.take_back(2)
+  expect stitcher.active_count() == 0
+
+  // These would overlap parcel 1, adjoin it, and leave a gap beside it.
+  expect stitcher.push(2, [rectangle(each(0, 100, 105), 0, 300, 100)]) fails :near_retired(106)
+  expect stitcher.push(2, [rectangle(-1, 0, 300, 100)]) fails :out_of_order(0)
+
+  // A second take-back doesn't forget it.
+  expect stitcher.push(2, [rectangle(150, 0, 300, 100)]) == Report {}
+  stitcher.take_back(2)
+  expect stitcher.push(2, [rectangle(105, 0, 300, 100)]) fails :near_retired(106)
+
+  expect stitcher.push(1, [rectangle(106, 0, 300, 100)]) == Report {}
+  expect stitcher.finish() == stitch([rectangle(106, 0, 300, 100)])
+}

@@ -76,7 +76,8 @@ pub spec fn has_flaw(rings: [List<Corner>], refusal: Refusal) -> Bool {
     :too_few_corners => rings.is_empty()
       or any ring in rings { first_sides(ring, ring.size).size < 3 }
     :self_intersecting(side) => has_collision(sides_of(rings), side)
-    :out_of_order(_) | :duplicate_id => false
+    :out_of_order(_) | :duplicate_id | :near_retired(_) => false
+    :nothing_to_take_back | :not_the_last(_) => false
   }
 }
 

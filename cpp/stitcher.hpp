@@ -69,7 +69,7 @@ class Report {
   bool is_owner_ = true;
 };
 
-// A parcel was refused. The Stitcher is as it was, and can take the next one.
+// A parcel or a take-back was refused. The Stitcher is as it was, and the stream can go on.
 class Refused : public std::runtime_error {
  public:
   explicit Refused(stitcher_Refusal refusal) : runtime_error(describe(refusal)), reason(refusal) {}
@@ -95,6 +95,14 @@ class Refused : public std::runtime_error {
       case stitcher_Refusal_self_intersecting:
         return "it crosses or retraces itself between " + text(refusal.self_intersecting.from) +
                " and " + text(refusal.self_intersecting.to);
+      case stitcher_Refusal_near_retired:
+        return "it reaches west of x = " + std::to_string(refusal.near_retired) +
+               ", so it could come near a parcel that's already retired";
+      case stitcher_Refusal_nothing_to_take_back:
+        return "there's no parcel that can be taken back";
+      case stitcher_Refusal_not_the_last:
+        return "only the last parcel can be taken back, and its id is " +
+               std::to_string(refusal.not_the_last);
     }
     throw std::logic_error("stitcher.hpp is older than the library");
   }

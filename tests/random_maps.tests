@@ -189,7 +189,7 @@ pub fn run(lots: [Lot], tolerance: Int, scale: Int, slack: Int = 0) -> Outcome {
         :out_of_order(x) => lot.west() < front and x == front * scale
         :duplicate_id => is_repeat
         :too_few_corners | :self_intersecting(_) => not lot.is_valid()
-        :out_of_range(_) => false
+        :out_of_range(_) | :near_retired(_) | :nothing_to_take_back | :not_the_last(_) => false
       }
 
       continue
