@@ -1,5 +1,6 @@
 // A small caller, which stands in for the registry's job. It reads a parcel from each line of its
-// input, as an id and then each corner's x and y, with a semicolon between rings.
+// input, as an id and then each corner's x and y, with a semicolon between rings. A line such as
+// `undo 7` takes back the last parcel.
 //
 // It exits with 1 if it had to leave out a line, and with 2 if it couldn't do its job.
 #include <charconv>
@@ -79,10 +80,19 @@ void print(const parcels::Report &report) {
   }
 }
 
-void push_line(parcels::Stitcher &stitcher, const std::string &line) {
+void run_line(parcels::Stitcher &stitcher, const std::string &line) {
   std::istringstream fields(line);
   std::string id;
   if (!(fields >> id) || id[0] == '#') return;
+
+  if (id == "undo") {
+    std::string extra;
+    if (!(fields >> id) || fields >> extra) {
+      throw std::invalid_argument("undo takes exactly one id");
+    }
+    stitcher.take_back(parse_number(id));
+    return;
+  }
 
   std::vector<parcels::Ring> rings;
   for (std::string ring; std::getline(fields, ring, ';');) rings.push_back(parse_ring(ring));
@@ -96,7 +106,7 @@ int stitch(int64_t tolerance, int64_t slack) {
   for (std::string line; std::getline(std::cin, line);) {
     line_number++;
     try {
-      push_line(stitcher, line);
+      run_line(stitcher, line);
     } catch (const parcels::Refused &refused) {
       std::cerr << "line " << line_number << " was refused: " << refused.what() << '\n';
       status = 1;

@@ -146,6 +146,14 @@ class Stitcher {
     return Report(result.ok);
   }
 
+  // Takes back the last parcel that was accepted. The Report from its push still stands. Throws
+  // Refused.
+  void take_back(std::int64_t id) {
+    require_open();
+    auto result = stitcher_Stitcher_take_back(&state_.value, id);
+    if (result.kind == stitcher_NothingOrRefusal_failed) throw Refused(result.failed);
+  }
+
   // Ends the stream, and returns all that's left to report.
   [[nodiscard]] Report finish() {
     require_open();
@@ -153,7 +161,7 @@ class Stitcher {
     return Report(stitcher_Stitcher_finish({&state_.value}));
   }
 
-  // Returns how many parcels have been accepted and not yet retired.
+  // Returns how many parcels have been accepted, and not yet retired or taken back.
   std::int64_t active_count() const {
     return state_.is_some ? stitcher_Stitcher_active_count(&state_.value) : 0;
   }

@@ -44,6 +44,14 @@ exits_with 2 $out/stitch 5 -1 </dev/null 2>/dev/null
 exits_with 0 $out/stitch 5 5 </dev/null
 exits_with 2 $out/stitch 0 <examples 2>/dev/null
 
+# Each case has its input, a line with --, and then all that stitch says of it, in any order.
+for case in test/undo/*.txt; do
+  status=0
+  sed '/^--$/,$d' "$case" | $out/stitch 5 2 >$out/undo.txt 2>$out/undo.errors || status=$?
+  echo "exit $status" | cat $out/undo.errors $out/undo.txt - | sort >$out/undo.sorted
+  sed '1,/^--$/d' "$case" | sort | diff - $out/undo.sorted
+done
+
 compile memory_test test/memory_test.cpp $out/runtime.o $sanitize
 $out/memory_test
 

@@ -69,6 +69,27 @@ static void test_refusals() {
   thrown<std::invalid_argument>([] { return Stitcher(5, 6); });
 }
 
+static void test_taking_back() {
+  Stitcher stitcher(0);
+  auto refusal = [&](int64_t id) {
+    return thrown<Refused>([&] { stitcher.take_back(id); }).reason;
+  };
+
+  CHECK(refusal(1).kind == stitcher_Refusal_nothing_to_take_back);
+  (void)stitcher.push(1, {rectangle(0, 0, 4, 4)});
+  (void)stitcher.push(-2, {rectangle(9, 0, 12, 4)});
+  CHECK(refusal(1).kind == stitcher_Refusal_not_the_last && refusal(1).not_the_last == -2);
+  stitcher.take_back(-2);
+  CHECK(stitcher.active_count() == 0);
+
+  auto near = thrown<Refused>([&] { return stitcher.push(2, {rectangle(4, 0, 8, 4)}); }).reason;
+  CHECK(near.kind == stitcher_Refusal_near_retired && near.near_retired == 5);
+
+  (void)stitcher.push(2, {rectangle(5, 0, 8, 4)});
+  (void)stitcher.finish();
+  thrown<std::logic_error>([&] { stitcher.take_back(2); });
+}
+
 // The sanitizer reports anything here that's leaked or freed twice.
 static void test_ownership() {
   Stitcher first(0), abandoned(0);
@@ -103,6 +124,7 @@ int main() {
   test_reports();
   test_seams();
   test_refusals();
+  test_taking_back();
   test_ownership();
   test_a_stitcher_on_each_thread();
 }
