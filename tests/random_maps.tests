@@ -3,13 +3,14 @@
 
 import random { Rng }
 import ../stitcher { Stitcher }
-import ../core/geometry { Segment }
+import ../core/geometry { Segment, max_coordinate }
 import ../core/refusal { Corner }
 import ../core/report { Report, Retired }
 import ./model { Line, Lot, Spot, Verdict, judge_all, zoom }
 import ./slack_model { all_seams, seam_neighbors }
 
 const maps_per_seed = 4
+const huge_scale = 30_000_000_000_000_001
 
 // The ring may well cross itself.
 fn random_ring(edit rng: Rng, x: Int, y: Int) -> List<Spot> {
@@ -116,9 +117,37 @@ fn jumbled(edit rng: Rng, take lots: List<Lot>) -> List<Lot> {
   lots
 }
 
+type Step = push(Lot) | take_back(Int)
+
+fn pushes(lots: [Lot]) -> List<Step> { lots.map(lot => Step.push(lot)) }
+
+// Puts outdated outlines among the lots. Most are taken back, and some retire lots before that.
+fn with_take_backs(edit rng: Rng, lots: [Lot]) -> List<Step> {
+  var steps = List<Step>()
+  for lot in lots {
+    while rng.chance(0.4) {
+      room = max_coordinate / huge_scale - lot.east()
+      east = min(rng.below(if rng.chance(0.3) { 12 } else { 2 }), room)
+      north = rng.between(-1, 1)
+      rings = lot.rings.map(ring => ring.map(((x, y)) => (x + east, y + north)))
+      other = lots[rng.below(lots.size)]
+      id = if rng.chance(0.8) { lot.id } else { other.id }
+      steps.push(:push(Lot { id, rings }))
+      if rng.chance(0.1) { steps.push(:push(other)) }
+      if rng.chance(0.2) { steps.push(:take_back(other.id)) }
+      steps.push(:take_back(id))
+    }
+
+    steps.push(:push(lot))
+    if rng.chance(0.1) { steps.push(:take_back(lot.id)) }
+  }
+
+  steps
+}
+
 // What the library said, in the model's terms.
 pub data Outcome {
-  accepted: List<Lot> = [],
+  accepted: List<Lot> = [],  // This leaves out those that were taken back.
   verdicts: List<Verdict> = [],
   seams: List<Verdict> = [],
   retired: List<Retired> = [],
@@ -176,31 +205,59 @@ fn shrunk(piece: Segment, scale: Int) -> Line {
   ((piece.from.x / scale, piece.from.y / scale), (piece.to.x / scale, piece.to.y / scale))
 }
 
-// Pushes the lots at some scale, and checks which are refused and why, and when each is retired.
 pub fn run(lots: [Lot], tolerance: Int, scale: Int, slack: Int = 0) -> Outcome {
-  var stitcher = Stitcher(tolerance * scale, slack * scale) else panic("bad limits")
-  var outcome = Outcome {}, active = List<Lot>()
-  for lot in lots {
-    front = outcome.accepted.last()?.west() else lot.west()
-    is_repeat = active.any(other => other.id == lot.id)
-    rings = lot.rings.map(ring => ring.map(((x, y)) => Corner { x: x * scale, y: y * scale }))
-    report = stitcher.push(lot.id, rings) catch refusal {
-      expect match refusal {
-        :out_of_order(x) => lot.west() < front and x == front * scale
-        :duplicate_id => is_repeat
-        :too_few_corners | :self_intersecting(_) => not lot.is_valid()
-        :out_of_range(_) | :near_retired(_) | :nothing_to_take_back | :not_the_last(_) => false
-      }
+  run_steps(pushes(lots), tolerance, scale, slack)
+}
 
-      continue
+// Takes the steps at some scale, and checks which are refused and why, and when each lot is
+// retired.
+fn run_steps(steps: [Step], tolerance: Int, scale: Int, slack: Int) -> Outcome {
+  var stitcher = Stitcher(tolerance * scale, slack * scale) else panic("bad limits")
+  var outcome = Outcome {}, active = List<Lot>(), retired = List<Lot>(), last_id: Int? = none
+  for step in steps {
+    match step {
+      :push(lot) => {
+        front = outcome.accepted.last()?.west() else lot.west()
+        is_repeat = active.any(other => other.id == lot.id)
+        reach = retired.map(other => other.east() + tolerance).max()
+        is_near = reach is some(x) and lot.west() <= x
+        rings = lot.rings.map(ring => ring.map(((x, y)) => Corner { x: x * scale, y: y * scale }))
+        report = stitcher.push(lot.id, rings) catch refusal {
+          expect match refusal {
+            :out_of_order(x) => lot.west() < front and x == front * scale
+            :duplicate_id => is_repeat
+            :too_few_corners | :self_intersecting(_) => not lot.is_valid()
+            :near_retired(x) => is_near and lot.west() >= front and reach == (x - 1) / scale
+            :out_of_range(_) | :nothing_to_take_back | :not_the_last(_) => false
+          }
+
+          continue
+        }
+
+        expect lot.is_valid() and lot.west() >= front and not is_repeat and not is_near
+        leaving = active.filter(other => other.east() + tolerance < lot.west())
+        outcome.add(report, scale, active, leaving)
+        outcome.accepted.push(lot)
+        active.retain(other => not leaving.has(other))
+        active.push(lot)
+        retired.extend(leaving)
+        last_id = lot.id
+      }
+      :take_back(id) => {
+        stitcher.take_back(id) catch refusal {
+          expect last_id != id
+          expect refusal
+            == if last_id is some(last) { :not_the_last(last) } else { :nothing_to_take_back }
+          continue
+        }
+
+        expect last_id == id
+        _ = outcome.accepted.pop()
+        _ = active.pop()
+        last_id = none
+      }
     }
 
-    expect lot.is_valid() and lot.west() >= front and not is_repeat
-    leaving = active.filter(other => other.east() + tolerance < lot.west())
-    outcome.add(report, scale, active, leaving)
-    outcome.accepted.push(lot)
-    active.retain(other => not leaving.has(other))
-    active.push(lot)
     expect stitcher.active_count() == active.size
   }
 
@@ -212,8 +269,8 @@ fn in_order(seams: [Verdict]) -> List<Verdict> {
   seams.sorted_by(seam => (seam.line, seam.left[0], seam.right[0]))
 }
 
-fn compare_with_model(lots: [Lot], tolerance: Int, slack: Int = 0) {
-  outcome = run(lots, tolerance, 1, slack)
+fn compare_with_model(steps: [Step], tolerance: Int, slack: Int = 0) {
+  outcome = run_steps(steps, tolerance, 1, slack)
   verdicts = judge_all(outcome.accepted, tolerance, slack)
   expect outcome.verdicts.sorted_by(verdict => verdict.line) == verdicts
   expect in_order(outcome.seams) == in_order(all_seams(outcome.accepted, slack))
@@ -222,7 +279,7 @@ fn compare_with_model(lots: [Lot], tolerance: Int, slack: Int = 0) {
     Retired { id: lot.id, neighbors: neighbors.keys().sorted() }
   })
 
-  huge = run(lots, tolerance, 30_000_000_000_000_001, slack)
+  huge = run_steps(steps, tolerance, huge_scale, slack)
   expect huge.verdicts.sorted_by(verdict => verdict.line) == verdicts
   expect in_order(huge.seams) == in_order(outcome.seams) and huge.retired == outcome.retired
 }
@@ -232,7 +289,7 @@ test "the library agrees with the model, on tiny coordinates and on huge ones" (
   var rng = random.new(seed)
   for _ in 0..maps_per_seed {
     lots = random_map(edit rng)
-    compare_with_model(lots, tolerance: rng.below(5))
+    compare_with_model(pushes(lots), tolerance: rng.below(5))
   }
 }
 
@@ -242,7 +299,7 @@ test "it agrees with the model when parcels come late or repeat an id" (seed: u6
   for _ in 0..maps_per_seed {
     lots = random_map(edit rng)
     stream = jumbled(edit rng, lots)
-    compare_with_model(stream, tolerance: rng.below(3))
+    compare_with_model(pushes(stream), tolerance: rng.below(3))
   }
 }
 
@@ -251,7 +308,7 @@ test "it agrees with the model when there's slack, on crowded maps" (seed: u64) 
   var rng = random.new(seed)
   (lots, slack) = (random_map(edit rng), rng.between(1, 2))
   stream = if rng.chance(0.3) { jumbled(edit rng, lots) } else { lots }
-  compare_with_model(stream, tolerance: slack + rng.below(3), slack)
+  compare_with_model(pushes(stream), tolerance: slack + rng.below(3), slack)
 }
 
 test "it agrees with the model when there's slack, on maps that were rounded" (seed: u64) {
@@ -259,7 +316,26 @@ test "it agrees with the model when there's slack, on maps that were rounded" (s
   var rng = random.new(seed)
   (lots, slack) = (rounded_map(edit rng), rng.between(1, 3))
   stream = if rng.chance(0.1) { jumbled(edit rng, lots) } else { lots }
-  compare_with_model(stream, tolerance: slack + rng.below(3), slack)
+  compare_with_model(pushes(stream), tolerance: slack + rng.below(3), slack)
+}
+
+// The model never sees a lot that was taken back, so any trace of one shows.
+test "it agrees with the model when parcels are taken back, on crowded maps" (seed: u64) {
+  set_time_limit(120s)
+  var rng = random.new(seed)
+  for _ in 0..maps_per_seed {
+    (lots, slack) = (random_map(edit rng), rng.below(2))
+    steps = with_take_backs(edit rng, lots)
+    compare_with_model(steps, tolerance: slack + rng.below(3), slack)
+  }
+}
+
+test "it agrees with the model when parcels are taken back, on maps that were rounded" (seed: u64) {
+  set_time_limit(120s)
+  var rng = random.new(seed)
+  (lots, slack) = (rounded_map(edit rng), rng.between(1, 3))
+  steps = with_take_backs(edit rng, lots)
+  compare_with_model(steps, tolerance: slack + rng.below(3), slack)
 }
 
 // This asks about the land itself, and not about the rules for pieces.
