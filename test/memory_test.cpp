@@ -100,6 +100,18 @@ static void test_road(int64_t lots) {
   CHECK(held < 10'000);
 }
 
+static void test_taking_back(int64_t times) {
+  Stitcher stitcher(2);
+  push_column(stitcher, 0);
+  size_t early = 0;
+  for (int64_t id = 100; id < 100 + times; id++) {
+    (void)stitcher.push(id, {rectangle(90, 0, 200, 100)});
+    stitcher.take_back(id);
+    if (early == 0) early = held;
+    CHECK(held == early);
+  }
+}
+
 int main() {
   stitcher_use_allocator(&counting);
   test_long_stream(5000, false);
@@ -107,5 +119,6 @@ int main() {
   test_long_stream(5000, false, 2);
   test_long_stream(5000, true, 2);
   test_road(20'000);
+  test_taking_back(1000);
   CHECK(held == 0);
 }

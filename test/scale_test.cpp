@@ -30,6 +30,11 @@ class Run {
     most_active = std::max(most_active, stitcher_.active_count());
   }
 
+  void push_and_take_back(const std::vector<Ring> &rings) {
+    count(stitcher_.push(parcels, rings));
+    stitcher_.take_back(parcels);
+  }
+
   void finish() {
     count(stitcher_.finish());
     CHECK(balance_ == 0 && retired_ == parcels);
@@ -164,6 +169,19 @@ static void test_column(int64_t lots) {
   check_clean(run, 2 * lots - 1, 2 * lots - 1);
 }
 
+// Every lot is active at once, and is corrected, so a take-back mustn't read the whole strip.
+static void test_corrected_column(int64_t lots) {
+  std::clock_t start = std::clock();
+  Run run("corrected column", 2);
+  for (int64_t y = 0; y < 10 * lots; y += 10) {
+    run.push_and_take_back({rectangle(1, y - 1, 10, y + 10)});
+    run.push({rectangle(0, y, 10, y + 10)});
+  }
+  run.finish();
+  CHECK(std::clock() - start < 10 * CLOCKS_PER_SEC);
+  check_clean(run, lots - 1, lots - 1);
+}
+
 static Ring turned(Ring ring, double degrees, int64_t scale = 1) {
   double sin = std::sin(degrees * M_PI / 180), cos = std::cos(degrees * M_PI / 180);
   for (Corner &corner : ring) {
@@ -222,6 +240,7 @@ int main(int argc, char **argv) {
   test_river(200'000, true);
   test_enclaves(200);
   test_column(200'000);
+  test_corrected_column(200'000);
   test_turned_town(300, 300);
   test_turned_road(100'000, 17, 1);
   test_turned_road(100'000, 45, 1);
