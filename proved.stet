@@ -12,6 +12,7 @@ import ./core/sides { is_outline_of, sides_of }
 import ./stitcher { Stitcher }
 
 pub data Input { id: Int, rings: List<List<Corner>> }
+pub type Step = push(Input) | take_back(Int)
 
 // Each stretch of the sides is in exactly one piece, and nothing else is in any. Each piece leads
 // from one of the sides' corners to the very next.
@@ -26,20 +27,33 @@ pub spec fn come_back_once(sides: [Segment], pieces: [Segment]) -> Bool {
     }
 }
 
-// Whatever is pushed, the sides of the parcels that are accepted come back exactly once, and each
-// seam leads from one of their corners to another.
-pub fn every_piece_comes_back_once(limits: Limits, inputs: [Input]) -> ProofOnly<Bool> {
+// Whatever is pushed or taken back, the sides of the parcels that are accepted and not taken back
+// come back exactly once, and each seam leads from one of their corners to another.
+pub fn every_piece_comes_back_once(limits: Limits, steps: [Step]) -> ProofOnly<Bool> {
   claim result
 
   var stitcher = Stitcher(limits.tolerance, limits.slack) else panic("all limits are valid")
   spec var sides = List<Segment>()
+  spec var kept_sides = List<Segment>()  // These can no longer be taken back.
   spec var pieces = List<Segment>()
   spec var seams = List<Seam>()
-  for input in inputs {
+  for step in steps {
     invariant stitcher.given_limits() == limits
     invariant are_alike(edges_of(stitcher.entries()), sides)
     invariant are_settled(pieces, stitcher.entries())
     invariant are_at_corners(seams, sides)
+    invariant are_alike(edges_of(stitcher.kept_entries()), kept_sides)
+    invariant are_settled(pieces, stitcher.kept_entries())
+    invariant are_at_corners(seams, kept_sides)
+
+    input = match step {
+      :push(input) => input
+      :take_back(id) => {
+        stitcher.take_back(id) catch _ { continue }
+        spec sides = kept_sides
+        continue
+      }
+    }
 
     spec before = stitcher.entries()
     report = stitcher.push(input.id, input.rings) catch _ { continue }
@@ -58,6 +72,8 @@ pub fn every_piece_comes_back_once(limits: Limits, inputs: [Input]) -> ProofOnly
     }
 
     proof still_settled(pieces, report.pieces(), before, stitcher.entries())
+    proof still_settled(pieces, report.pieces(), before, stitcher.kept_entries())
+    spec kept_sides = sides
     spec sides += sides_of(input.rings)
     spec pieces += report.pieces()
     spec seams += report.seams

@@ -22,6 +22,7 @@ import ./core/strip { Member, Strip }
 // The last parcel that was accepted. It's active, but is kept apart from the others until the next
 // one is accepted or the stream ends. No parcel is retired before then, so none needs to meet it.
 type Latest { id: Int, outline: Outline, front_before: Int }
+  claim is_sound(@outline)
 
 // One pass over a map. It holds only the parcels that a later one could still reach.
 pub type Stitcher {
@@ -48,10 +49,22 @@ pub type Stitcher {
     }
   }
 
+  // No more of the map than that is closed to later parcels.
+  claim is_just_past(@clear_from, @ledger, @limits)
+
+  claim if @latest is some(latest) {
+    not @parcels.has(latest.id)
+      and @clear_from <= @front
+      and every edge in segments_of(latest.outline.edges) { edge.bounds().west >= @front }
+  }
+
 pub spec fn Stitcher.entries(self) -> [Entry] {
   latest = @latest else return @ledger
   with_parcel(@ledger, latest.id, latest.outline.edges)
 }
+
+// These leave out the parcel that can still be taken back.
+pub spec fn Stitcher.kept_entries(self) -> [Entry] { @ledger }
 
 pub spec fn Stitcher.given_limits(self) -> Limits { @limits }
 
@@ -59,7 +72,7 @@ pub spec fn Stitcher.given_limits(self) -> Limits { @limits }
 // rounding. Returns none unless 0 <= slack <= tolerance <= 10^18.
 export fn Stitcher.new(tolerance: Int, slack: Int = 0) -> Stitcher? {
   claim (result is not none) == (0 <= slack <= tolerance <= max_coordinate)
-  claim if result is some(stitcher) { stitcher.entries().is_empty() }
+  claim if result is some(stitcher) { stitcher.entries().is_empty() and stitcher.latest is none }
 
   if not (0 <= slack <= tolerance <= max_coordinate) { return none }
   Stitcher { limits: Limits { tolerance, slack } }
@@ -93,6 +106,13 @@ export fn Stitcher.push(edit self, id: Int, rings: [List<Corner>]) -> Report fai
     }
   }
 
+  // Only a take-back can leave room for a parcel that's in order to begin near a retired one.
+  claim if fails :near_retired(x) {
+    old @latest is none and any entry in (old self).kept_entries() {
+      entry.is_retired and entry.segment.bounds().east + @limits.tolerance + 1 == x
+    }
+  }
+
   claim if (old self).is_active(id) or not are_in_range(rings) { fails }
   claim if fails { identical(self, old self) }
 
@@ -114,6 +134,13 @@ export fn Stitcher.push(edit self, id: Int, rings: [List<Corner>]) -> Report fai
 
   claim if succeeds {
     accounts_for(result, (old @limits).slack, (old self).entries(), @entries())
+  }
+
+  // Without the parcel, the report would be just as right, so it can stand after a take-back.
+  claim if succeeds {
+    @latest?.front_before == old @front
+      and edges_of(@kept_entries()) == edges_of((old self).entries())
+      and accounts_for(result, (old @limits).slack, (old self).entries(), @kept_entries())
   }
 
   claim if succeeds { are_at_corners(result.seams, edges_of((old self).entries())) }
@@ -138,6 +165,7 @@ export fn Stitcher.push(edit self, id: Int, rings: [List<Corner>]) -> Report fai
   report = @advance_to(west)
   proof starts_at_front(segments_of(outline.edges), rings, @front)
   @latest = Latest { id, outline, front_before }
+  proof latest_is_clear(self)
   report
 }
 
@@ -145,6 +173,30 @@ export fn Stitcher.push(edit self, id: Int, rings: [List<Corner>]) -> Report fai
 // further west. The report that its push returned still stands, and those parcels stay retired. A
 // request that's refused changes nothing.
 export fn Stitcher.take_back(edit self, id: Int) fails Refusal {
+  claim succeeds == ((old @latest)?.id == id)
+  claim if fails refusal {
+    match refusal {
+      :nothing_to_take_back => old @latest is none
+      :not_the_last(last) => (old @latest)?.id == last
+      else => false
+    }
+  }
+
+  claim if fails { identical(self, old self) }
+
+  // Its edges leave the ledger, the front is where it was before, and nothing else changes.
+  claim if succeeds {
+    @entries() == (old self).kept_entries()
+      and @front == (old @latest)?.front_before
+      and identical(self, Stitcher { ..old self, front: @front, latest: none })
+  }
+
+  claim if succeeds {
+    @active_count() == (old self).active_count() - 1 and every other: Int {
+      @is_active(other) == (other != id and (old self).is_active(other))
+    }
+  }
+
   latest = @latest else fail :nothing_to_take_back
   if latest.id != id { fail :not_the_last(latest.id) }
 
@@ -154,6 +206,13 @@ export fn Stitcher.take_back(edit self, id: Int) fails Refusal {
 
 // Puts the latest parcel among the others.
 fn Stitcher.keep_latest(edit self) {
+  claim @latest is none and @ledger == (old self).entries()
+  claim @limits == old @limits and @front == old @front and @clear_from == old @clear_from
+  claim every id: Int { @is_active(id) == (old self).is_active(id) }
+  claim every id: Int {
+    every x: Int { @ends_west_of(id, x) == (old self).ends_west_of(id, x) }
+  }
+
   spec before = self
   Latest { id, outline, .. } = @latest.take() else return
   @strip.add(Member { id, bounds: outline.bounds })
@@ -199,7 +258,8 @@ export fn Stitcher.finish(take self) -> Report {
 
 // Moves the front east, and retires the parcels that it leaves out of reach.
 fn Stitcher.advance_to(edit self, front: Int) -> Report {
-  proved require front >= @front
+  proved require @latest is none and front >= @clear_from
+  claim @latest is none and @clear_from <= front
   claim @front == front and has_advanced(old self, self, result)
   claim every id: Int {
     result.retires(id) == (old self).ends_west_of(id, front - @limits.tolerance)
@@ -217,6 +277,8 @@ fn Stitcher.advance_to(edit self, front: Int) -> Report {
 
 // Retires the parcel that ends furthest west, or returns false if it's still within reach.
 fn Stitcher.retire_next(edit self, edit report: Report) -> Bool {
+  proved require @latest is none and @clear_from <= @front
+  claim @latest is none and @clear_from <= @front
   claim if result { has_retired_one(old self, self, old report, report) }
   claim if not result {
     report == old report
@@ -253,7 +315,7 @@ fn Stitcher.retire_next(edit self, edit report: Report) -> Bool {
 
   proof meetings_are_enough(old self, first, parcel, others, @parcels)
   proof one_is_settled(@ledger, parcel)
-  proof one_is_behind(@ledger, parcel, @limits, @front)
+  proof one_is_behind(@ledger, parcel, @limits, @clear_from)
   spec leaving = parcel
   parcel.retire(@limits, edit report, @ledger)
   proof one_lists_neighbors(

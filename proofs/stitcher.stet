@@ -1,6 +1,6 @@
 part of stitcher
 
-// The strip has each active parcel, and nothing else.
+// The strip has each active parcel but the latest, and nothing else.
 spec fn indexes(strip: Strip, parcels: Map<Int, Parcel>) -> Bool {
   (every id, parcel in parcels {
     parcel.id == id and strip.has(Member { id, bounds: parcel.outline.bounds })
@@ -32,9 +32,24 @@ spec fn is_entered(parcel: Parcel, ledger: [Entry], limits: Limits) -> Bool {
     }
 }
 
+spec fn is_sound(outline: Outline) -> Bool {
+  opaque
+  is_clean(segments_of(outline.edges)) and are_whole(outline.edges)
+}
+
+// It's the first x that's out of some retired edge's reach, unless it's the first of all.
+spec fn is_just_past(x: Int, ledger: [Entry], limits: Limits) -> Bool {
+  opaque
+  x == -max_coordinate or any entry in ledger {
+    entry.is_retired and entry.segment.bounds().east + limits.tolerance + 1 == x
+  }
+}
+
 // Some of the parcels have been retired, and the report accounts for them.
 spec fn has_advanced(was: Stitcher, now: Stitcher, report: Report) -> Bool {
   now.limits == was.limits
+    and was.latest is none
+    and now.latest is none
     and (every id: Int {
       report.retires(id) == (was.parcels.has(id) and not now.parcels.has(id))
     })
@@ -59,6 +74,8 @@ spec fn has_some_of(was: Map<Int, Parcel>, now: Map<Int, Parcel>) -> Bool {
 spec fn has_retired_one(was: Stitcher, now: Stitcher, old_report: Report, report: Report) -> Bool {
   retired = report.retired.last() else return false
   now.limits == was.limits
+    and was.latest is none
+    and now.latest is none
     and now.front == was.front
     and report.retired == old_report.retired + [retired]
     and was.ends_west_of(retired.id, was.front - was.limits.tolerance)
@@ -278,18 +295,20 @@ proof fn one_is_settled(ledger: [Entry], parcel: Parcel) {
   }
 }
 
-proof fn one_is_behind(ledger: [Entry], parcel: Parcel, limits: Limits, front: Int) {
+proof fn one_is_behind(ledger: [Entry], parcel: Parcel, limits: Limits, clear_from: Int) {
+  require is_just_past(clear_from, ledger, limits), parcel.is_in(ledger)
   require every entry in ledger {
-    if entry.is_retired { entry.segment.bounds().east + limits.tolerance < front }
+    if entry.is_retired { entry.segment.bounds().east + limits.tolerance < clear_from }
   }
 
   require every entry in ledger {
     if entry.is_of(parcel.id) { parcel.has_edge(entry) }
   }
 
-  require parcel.outline.bounds.east + limits.tolerance < front
+  spec x = max(clear_from, parcel.outline.bounds.east + limits.tolerance + 1)
+  claim is_just_past(x, retiring(ledger, parcel.id), limits)
   claim every entry in retiring(ledger, parcel.id) {
-    if entry.is_retired { entry.segment.bounds().east + limits.tolerance < front }
+    if entry.is_retired { entry.segment.bounds().east + limits.tolerance < x }
   }
 }
 
@@ -319,6 +338,28 @@ proof fn starts_at_front(edges: [Segment], rings: [List<Corner>], front: Int) {
   prove every side in sides_of(rings) { side.from.x >= front }
 }
 
+// The latest parcel is too far east to be near any retired one.
+proof fn latest_is_clear(stitcher: Stitcher) {
+  claim edges_of(stitcher.entries()) == edges_of(stitcher.ledger) + stitcher.latest_edges()
+  claim every stretch: Segment {
+    is_settled(stretch, stitcher.entries()) == is_settled(stretch, stitcher.ledger)
+  }
+
+  claim every entry in stitcher.entries() {
+    if entry.is_retired {
+      every edge in stitcher.latest_edges() { not are_near(edge, entry.segment, stitcher.limits) }
+    }
+  }
+
+  prove every entry in stitcher.ledger {
+    every edge in stitcher.latest_edges() {
+      not (entry.is_retired and are_near(edge, entry.segment, stitcher.limits))
+    }
+  } by {
+    reach.near_bounds_touch(edge, entry.segment, stitcher.limits)
+  }
+}
+
 // A new parcel is too far east to have anything to note of the retired ones.
 proof fn newcomer_agrees(stitcher: Stitcher, parcels: Map<Int, Parcel>, id: Int) {
   require parcels.has(id), not stitcher.parcels.has(id)
@@ -326,26 +367,15 @@ proof fn newcomer_agrees(stitcher: Stitcher, parcels: Map<Int, Parcel>, id: Int)
   spec parcel = parcels[id]
   spec ledger = with_parcel(stitcher.ledger, id, parcel.outline.edges)
 
-  require parcel.id == id, parcel.contacts.is_empty(), is_clean(parcel.edges())
-  require are_whole(parcel.outline.edges)
+  require parcel.id == id, parcel.contacts.is_empty(), is_sound(parcel.outline)
   require every key: Int {
     key == id or identical(parcels.get(key), stitcher.parcels.get(key))
   }
 
-  require every edge in parcel.edges() { edge.bounds().west >= stitcher.front }
-
-  claim edges_of(ledger) == edges_of(stitcher.ledger) + parcel.edges()
-  claim every stretch: Segment {
-    is_settled(stretch, ledger) == is_settled(stretch, stitcher.ledger)
-  }
-
-  claim every entry in ledger {
-    if entry.is_retired {
-      every edge in parcel.edges() { not are_near(edge, entry.segment, stitcher.limits) }
-    }
-  }
+  require every edge in parcel.edges() { edge.bounds().west >= stitcher.clear_from }
 
   claim agrees_with(ledger, parcels, stitcher.limits)
+  claim is_just_past(stitcher.clear_from, ledger, stitcher.limits)
 
   prove every entry in stitcher.ledger {
     every edge in parcel.edges() {
