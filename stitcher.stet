@@ -106,7 +106,8 @@ export fn Stitcher.push(edit self, id: Int, rings: [List<Corner>]) -> Report fai
     }
   }
 
-  // Only a take-back can leave room for a parcel that's in order to begin near a retired one.
+  // Only after a take-back can a parcel be in order and yet begin near a retired one.
+  claim if reaches_west_of(rings, old @clear_from) { fails }
   claim if fails :near_retired(x) {
     old @latest is none and any entry in (old self).kept_entries() {
       entry.is_retired and entry.segment.bounds().east + @limits.tolerance + 1 == x

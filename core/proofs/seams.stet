@@ -6,7 +6,7 @@ pub proof fn none_without_slack(ours: Segment, theirs: Segment) {
 
   if seam_of(ours, theirs, 0) is some(seam) {
     on_line(seam.from, ours)
-    on_line(seam.to, ours)
+    on_line(seam.to, ours)  // Both of its ends are on both lines.
     on_line(seam.from, theirs)
     on_line(seam.to, theirs)
     lines.same_line(ours, seam, theirs.from)
@@ -18,8 +18,10 @@ pub proof fn none_without_slack(ours: Segment, theirs: Segment) {
 proof fn on_line(point: Point, segment: Segment) {
   claim if reach.is_within(point, segment, 0) { segment.offset(point) == 0 }
 
-  // Beyond either end, the point could only be that end.
+  // Beyond one end, the point could only be that end.
   prove if segment.from.squared_distance(point) <= 0 { point == segment.from }
+
+  // The same goes for the other one.
   prove if segment.to.squared_distance(point) <= 0 { point == segment.to }
 }
 
