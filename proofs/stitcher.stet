@@ -246,6 +246,16 @@ proof fn meetings_are_enough(
     if entry.is_of(first.id) { first.has_edge(entry) }
   }
 
+  // Its notes are of other parcels' edges, whether it made them before or just now.
+  prove every contact in leaving.contacts {
+    ledger.has(contact.entry()) and not contact.entry().is_of(first.id)
+  } by {
+    if not first.contacts.has(contact) {
+      prove stitcher.parcels.has(contact.parcel) and others[contact.parcel].id == contact.parcel
+      prove others[contact.parcel].is_in(ledger)
+    }
+  }
+
   prove every id, other in staying { is_entered(other, after, limits) } by {
     stays_entered(others[id], other, leaving, ledger, limits)
   }
