@@ -177,3 +177,27 @@ test "the way across a corner may be near an edge that the piece never touches" 
   expect stitch([field, box(north, 0, 100, 100, 200), nose])
     .has("boundary (0 100) (100 100) left {north} right 1")
 }
+
+fn unmatched_count(lots: [Lot], tolerance: Int = 5, slack: Int = 2) -> Int {
+  run(lots, tolerance, 1, slack).verdicts.count(verdict => verdict.kind == "unmatched")
+}
+
+test "a lot with one corner in its road and the other short of it has a gap" {
+  lots = [road_and_lots(33)[0], lot(2, [[100, 33, 130, 48, 130, 200, 100, 200]])]
+  expect unmatched_count(lots) == 5
+    and stitch(lots) == lines("""
+      gap (100 33) (130 48) left 2 with 1
+      gap (0 0) (300 100) right 1 with 2
+      """)
+}
+
+test "a wide wedge that pokes in at one end is a gap if it's within the tolerance" {
+  lots = [box(1, 0, 0, 100, 200), lot(2, [[99, 50, 200, 50, 200, 150, 145, 150]])]
+  expect unmatched_count(lots, tolerance: 50) == 6
+    and stitch(lots, tolerance: 50) == lines("""
+      gap (100 0) (100 200) left 1 with 2
+      gap (99 50) (145 150) right 2 with 1
+      """)
+
+  expect unmatched_count(lots) == 8 and stitch(lots) == []
+}
