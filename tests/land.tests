@@ -2,7 +2,7 @@
 // nothing of how the library or the model measures the strip between two edges.
 
 import random { Rng }
-import ./model { Line, Lot, Spot, Verdict, is_crossing, is_near, zoom }
+import ./model { Line, Lot, Spot, Verdict, forward, is_crossing, is_near, turn, zoom }
 import ./random_maps { random_map, rounded_map, run }
 
 fn plus(a: Spot, b: Spot) -> Spot { (a.0 + b.0, a.1 + b.1) }
@@ -221,5 +221,39 @@ test "a piece that goes deeper than the slack into a parcel is a conflict with i
         expect verdict.kind is "crossing" | "overlap" and verdict.others.has(lot.id)
       }
     }
+  }
+}
+
+// Returns the spot that's so far along the line, and so far to its left, rounded.
+fn spot_beside(line: Line, ahead: F64, aside: F64) -> Spot {
+  (dx, dy) = (F64(line.1.0 - line.0.0), F64(line.1.1 - line.0.1))
+  way = [dx * ahead - dy * aside, dy * ahead + dx * aside]
+  whole = way.map(each => (each / dx.hypot(dy)).round().to_int() else panic("far"))
+  plus(line.0, (whole[0], whole[1]))
+}
+
+test "a frontage that opens wider than the slack is a gap from both sides" (seed: u64) {
+  set_time_limit(120s)
+  var rng = random.new(seed)
+  for _ in 0..20 {
+    slack = rng.between(1, 6)
+    tolerance = slack + rng.between(1, 12)
+    heading: Line = ((0, 0), (rng.between(-99, 99), 2 * rng.between(-50, 49) + 1))
+    curb: Line = ((0, 0), spot_beside(heading, 300.0, 0.0))
+    road = Lot { id: 1, rings: [[curb.0, curb.1, spot_beside(curb, 150.0, -90.0)]] }
+
+    // One corner is anywhere from the slack inside the road to the tolerance short of it.
+    (start, width) = (F64(rng.between(100, 200)), F64(rng.between(10, 60) * (2 * rng.below(2) - 1)))
+    first = spot_beside(curb, start, F64(rng.between(-slack, tolerance)))
+    second = spot_beside(curb, start + width, F64(rng.between(slack, tolerance)))
+    if not is_near(curb, first, if turn(curb, first) < 0 { slack } else { tolerance }) { continue }
+    if is_near(curb, second, slack) or not is_near(curb, second, tolerance) { continue }
+
+    lot = Lot { id: 2, rings: [[first, second, spot_beside(curb, start + width / 2.0, 90.0)]] }
+    verdicts = run([road, lot].sorted_by(each => each.west()), tolerance, 1, slack).verdicts
+    expect verdicts.any(verdict => verdict.facing == [2] and is_near(curb, verdict.line.0, 0))
+    expect verdicts.any(
+      verdict => verdict.facing == [1] and verdict.line == forward((first, second))
+    )
   }
 }
