@@ -91,6 +91,12 @@
   the one whose edge runs its way.
 - If a piece has just one owner, the edges that match its edge are its *mates*. Other pieces have
   none. A mate never counts as an edge across a gap.
+- A strip that pokes in by no more than the slack at one end, and opens wider than the slack at the
+  other, is judged as if the first end just touched. Its edges keep their real angle, for the rule
+  of 1 in 10. A piece that runs too far inside to graze is still a crossing, with the gap in
+  `facing`.
+- Two edges that may be square make no such strip. That's if they're within 1 in 3 of a right angle,
+  and moving an end of each by the slack, in both x and y, might make it one.
 - A piece *grazes* a parcel if each unbroken stretch of it inside that parcel's land either has every
   point within the slack of some mate of that parcel's, or is less than the whole piece, no longer
   than twice the slack, and all within the slack of one edge of that parcel. A grazed parcel makes

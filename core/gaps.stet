@@ -11,8 +11,16 @@ import ./reach { are_near, come_within }
 // A wedge is a sliver if it widens by no more than 1 in this many.
 const sliver_ratio = 10
 
+// A corner is never taken for a right angle if it's out by more than 1 in this many.
+const square_ratio = 3
+
 // Returns true if the two face each other across a narrow strip of open ground.
-pub fn is_gap_between(piece: Segment, edge: Segment, tolerance: Distance) -> Bool {
+pub fn is_gap_between(
+  piece: Segment,
+  edge: Segment,
+  tolerance: Distance,
+  slack: Distance = 0,
+) -> Bool {
   claim if result {
     piece.is_opposed_to(edge) and come_within(piece, edge, tolerance)
   }
@@ -22,7 +30,7 @@ pub fn is_gap_between(piece: Segment, edge: Segment, tolerance: Distance) -> Boo
 
   if not piece.is_opposed_to(edge) { return false }
   if piece.is_alongside(edge) {
-    is_gap_straight_across(piece, edge, tolerance)
+    is_gap_straight_across(piece, edge, tolerance, slack)
   } else {
     is_gap_at_a_slant(piece, edge, tolerance)
   }
@@ -38,8 +46,14 @@ spec fn is_even_strip(piece: Segment, edge: Segment, tolerance: Distance) -> Boo
 }
 
 // The strip has to be within the tolerance at both of its ends, or at one if it's a sliver. One end
-// alone would make a gap of every notch where two parcels part at a corner.
-fn is_gap_straight_across(piece: Segment, edge: Segment, tolerance: Distance) -> Bool {
+// alone would make a gap of every notch where two parcels part at a corner. An end that pokes in by
+// no more than the slack counts as touching, if the other is wider than rounding would leave it.
+fn is_gap_straight_across(
+  piece: Segment,
+  edge: Segment,
+  tolerance: Distance,
+  slack: Distance,
+) -> Bool {
   claim if result { come_within(piece, edge, tolerance) }
   claim if is_even_strip(piece, edge, tolerance) { result }
 
@@ -56,7 +70,11 @@ fn is_gap_straight_across(piece: Segment, edge: Segment, tolerance: Distance) ->
     End { corner: piece.to, across: edge }
   }
 
-  if not is_open_between(start, end) { return false }
+  if not is_open_between(start, end) {
+    opens_out = (start.only_pokes_in(slack) and end.is_wider_than(slack))
+      or (end.only_pokes_in(slack) and start.is_wider_than(slack))
+    if not opens_out or may_be_square(piece, edge, slack) { return false }
+  }
 
   proof reach.corners_are_within(piece, edge, tolerance)
   (a, b) = (piece.direction(), edge.direction())
@@ -65,6 +83,14 @@ fn is_gap_straight_across(piece: Segment, edge: Segment, tolerance: Distance) ->
   } else {
     start.is_within(tolerance) and end.is_within(tolerance)
   }
+}
+
+// Returns true if the two are so near a right angle that rounding may be all that opposes them. A
+// sound town has such corners wherever one lot juts out past the next.
+fn may_be_square(a: Segment, b: Segment, slack: Distance) -> Bool {
+  slant = a.direction().dot(b.direction()).abs()
+  slant <= a.margin(slack) + b.margin(slack)
+    and square_ratio * slant <= a.direction().cross(b.direction()).abs()
 }
 
 // When a jagged boundary slips, a piece that's shorter than the slip has nothing straight across
@@ -98,6 +124,9 @@ fn End.is_within(self, distance: Distance) -> Bool {
 
   is_within(@corner, @across, distance)
 }
+
+fn End.only_pokes_in(self, slack: Distance) -> Bool { @side() is :left and @is_within(slack) }
+fn End.is_wider_than(self, slack: Distance) -> Bool { @side() is :right and not @is_within(slack) }
 
 // A quick test, which is true of any two edges that come within the slack or have a gap between
 // them, and of few others. Their bounds aren't enough, since a long diagonal edge's take in whole

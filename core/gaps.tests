@@ -31,6 +31,16 @@ test "a sliver is a gap, but a notch is one only if all of it is narrow" {
   expect not is_gap_between(wall, segment(10, 100, 3, 0), 2)
 }
 
+test "a strip may poke in by the slack at one end, if it's wider than that at the other" {
+  expect is_gap_between(wall, segment(3, 60, -2, 40), 5, slack: 2)
+  expect is_gap_between(wall, segment(-2, 60, 3, 40), 5, slack: 2)
+  expect not is_gap_between(wall, segment(3, 60, -3, 40), 5, slack: 2)
+  expect not is_gap_between(wall, segment(2, 60, -2, 40), 5, slack: 2)
+  expect not is_gap_between(wall, segment(6, 60, -2, 40), 5, slack: 2)
+  expect is_gap_between(wall, segment(8, 100, -2, 0), 5, slack: 2)
+  expect not is_gap_between(wall, segment(3, 60, -1, 40), 5)
+}
+
 test "a short piece may face an edge at a slant, if all of it is within the tolerance" {
   step = segment(0, 0, 0, 1)
   expect is_gap_between(step, segment(3, 5, 3, 4), 5)

@@ -262,7 +262,7 @@ spec fn is_across(
   entry: Entry,
   limits: Limits,
 ) -> Bool {
-  is_gap_between(piece, entry.segment, limits.tolerance)
+  is_gap_between(piece, entry.segment, limits.tolerance, limits.slack)
     and not (is_alone and seam_of(side, entry.side, limits.slack) is not none)
 }
 
@@ -438,7 +438,7 @@ fn find_gaps(
   }
 
   for contact in nearby {
-    if not is_gap_between(piece, contact.segment, limits.tolerance) { continue }
+    if not is_gap_between(piece, contact.segment, limits.tolerance, limits.slack) { continue }
 
     is_mate =
       owners.size == 1 and seam_between(side, contact.side_in(cut_sides), limits.slack) is not none

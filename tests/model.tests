@@ -146,9 +146,10 @@ fn judge(line: Line, lots: [Lot], tolerance: Int, slack: Int) -> Verdict {
   owners = verdict.left + verdict.right
   if verdict.left.is_empty() or verdict.right.is_empty() {
     piece = if verdict.right.is_empty() { line } else { (line.1, line.0) }
-    across = lots.filter(
-      lot => not owners.has(lot.id) and lot.faces(piece, tolerance, lot.mates_for(own_edge, slack))
-    )
+    across = lots.filter(lot => {
+      not owners.has(lot.id) and lot.faces(piece, tolerance, slack, lot.mates_for(own_edge, slack))
+    })
+
     verdict.facing = Set.of(across.map(lot => lot.id)).keys().sorted()
   }
 
@@ -182,15 +183,15 @@ fn judge(line: Line, lots: [Lot], tolerance: Int, slack: Int) -> Verdict {
   verdict
 }
 
-fn Lot.faces(self, piece: Line, tolerance: Int, mates: [Line]) -> Bool {
+fn Lot.faces(self, piece: Line, tolerance: Int, slack: Int, mates: [Line]) -> Bool {
   unmated = @edges().filter(edge => not mates.has(edge) and not mates.has((edge.1, edge.0)))
   unmated.flat_map(edge => split(edge, @corners())).any(edge => {
-    is_gap(piece, if @is_left_of(edge) { edge } else { (edge.1, edge.0) }, tolerance)
+    is_gap(piece, if @is_left_of(edge) { edge } else { (edge.1, edge.0) }, tolerance, slack)
   })
 }
 
 // Both have their lots on their left.
-fn is_gap(piece: Line, edge: Line, tolerance: Int) -> Bool {
+fn is_gap(piece: Line, edge: Line, tolerance: Int, slack: Int) -> Bool {
   (near, far, length) = (along(piece, edge.1), along(piece, edge.0), along(piece, piece.1))
   if near >= far { return false }
   if far <= 0 or near >= length {
@@ -205,10 +206,16 @@ fn is_gap(piece: Line, edge: Line, tolerance: Int) -> Bool {
     if far > length { (edge, piece.1) } else { (piece, edge.0) },
   ]
 
-  is_open = ends.all(((line, spot)) => turn(line, spot) <= 0)
+  (slant, rise) = (far - near, (turn(piece, edge.0) - turn(piece, edge.1)).abs())
+  steps = [piece, edge].sum(((a, b)) => (a.0 - b.0).abs() + (a.1 - b.1).abs())
+  may_poke = (3 * slant > rise or slant > slack * steps)
+    and ends.any(((line, spot)) => turn(line, spot) < 0 and not is_near(line, spot, slack))
+
+  poking = ends.filter(((line, spot)) => turn(line, spot) > 0)
+  is_open = poking.all(((line, spot)) => may_poke and is_near(line, spot, slack))
     and ends.any(((line, spot)) => turn(line, spot) < 0)
 
-  is_sliver = 10 * (turn(piece, edge.0) - turn(piece, edge.1)).abs() <= far - near
+  is_sliver = 10 * rise <= slant
   narrow_ends = ends.count(((line, spot)) => is_near(line, spot, tolerance))
   is_open and narrow_ends >= if is_sliver { 1 } else { 2 }
 }

@@ -201,3 +201,9 @@ test "a wide wedge that pokes in at one end is a gap if it's within the toleranc
 
   expect unmatched_count(lots) == 8 and stitch(lots) == []
 }
+
+test "a square corner that was rounded into the next lot, which juts out, is no gap" {
+  jutting = lot(1, [[344, -153, 365, -172, 386, -150, 364, -131]])
+  output = stitch([lot(2, [[341, -110, 382, -147, 410, -116, 370, -79]]), jutting])
+  expect output.has("parcel 1 neighbors 2") and not kinds(output).has("gap")
+}
