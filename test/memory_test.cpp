@@ -112,6 +112,33 @@ static void test_taking_back(int64_t times) {
   }
 }
 
+// A square 1,000 wide, with a corner every 100.
+static Ring footprint(int64_t west) {
+  Ring ring;
+  for (int64_t at = 0; at < 1000; at += 100) ring.push_back({west + at, 0});
+  for (int64_t at = 0; at < 1000; at += 100) ring.push_back({west + 1000, at});
+  for (int64_t at = 1000; at > 0; at -= 100) ring.push_back({west + at, 1000});
+  for (int64_t at = 1000; at > 0; at -= 100) ring.push_back({west, at});
+  return ring;
+}
+
+static void test_tower(size_t flats, int64_t slack) {
+  most_held = held;
+  Stitcher stitcher(5, slack);
+  for (size_t id = 1; id <= flats; id++) (void)stitcher.push(id, {footprint(0)});
+  Report report = stitcher.finish();
+  CHECK(most_held < 20'000'000);
+
+  CHECK(report.conflicts().size() == 40 && report.boundaries().empty() && report.seams().empty());
+  for (const Conflict &conflict : report.conflicts()) {
+    CHECK(conflict.kind == stitcher_ConflictKind_overlap);
+    CHECK(std::minmax({conflict.left.size, conflict.right.size}) == std::pair(size_t(0), flats));
+  }
+
+  CHECK(report.retired().size() == flats);
+  for (const Retired &parcel : report.retired()) CHECK(parcel.neighbors.size == 0);
+}
+
 int main() {
   stitcher_use_allocator(&counting);
   test_long_stream(5000, false);
@@ -120,5 +147,7 @@ int main() {
   test_long_stream(5000, true, 2);
   test_road(20'000);
   test_taking_back(1000);
+  test_tower(800, 0);
+  test_tower(800, 2);
   CHECK(held == 0);
 }
