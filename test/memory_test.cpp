@@ -2,6 +2,7 @@
 #include <algorithm>
 #include <cstddef>
 #include <cstring>
+#include <random>
 
 #include "check.hpp"
 
@@ -139,6 +140,41 @@ static void test_tower(size_t flats, int64_t slack) {
   for (const Retired &parcel : report.retired()) CHECK(parcel.neighbors.size == 0);
 }
 
+// Returns the most that a block of towers takes. Each flat's ring starts anywhere and runs either
+// way, and it may have a garage of its own. The towers may adjoin, or be a little out either way.
+static size_t most_for_block(int64_t flats, uint64_t seed) {
+  std::mt19937_64 random(seed);
+  int64_t towers = 1 + seed % 3, spacing = 999 + random() % 3, slack = 2 * (random() % 2), id = 0;
+  bool has_garages = random() % 2;
+
+  most_held = held;
+  Stitcher stitcher(5, slack);
+  for (int64_t west = 0; west < towers * spacing; west += spacing) {
+    for (int64_t flat = 0; flat < flats; flat++) {
+      std::vector<Ring> rings = {footprint(west)};
+      std::ranges::rotate(rings[0], rings[0].begin() + random() % rings[0].size());
+      if (random() % 2) std::ranges::reverse(rings[0]);
+      if (has_garages) {
+        rings.push_back(rectangle(west + 900, -20 * flat - 40, west + 1100, -20 * flat - 20));
+      }
+      (void)stitcher.push(id++, rings);
+    }
+  }
+
+  // These lots retire the last tower, and outlast it.
+  for (int64_t x = towers * spacing; x < towers * spacing + 200; x += 20) {
+    (void)stitcher.push(id++, {rectangle(x, 0, x + 20, 500)});
+  }
+  (void)stitcher.finish();
+  return most_held;
+}
+
+static void test_blocks_of_towers() {
+  for (uint64_t seed = 0; seed < 12; seed++) {
+    CHECK(most_for_block(64, seed) < 5 * most_for_block(16, seed));
+  }
+}
+
 int main() {
   stitcher_use_allocator(&counting);
   test_long_stream(5000, false);
@@ -147,6 +183,7 @@ int main() {
   test_long_stream(5000, true, 2);
   test_road(20'000);
   test_taking_back(1000);
+  test_blocks_of_towers();
   test_tower(800, 0);
   test_tower(800, 2);
   CHECK(held == 0);
