@@ -7,10 +7,12 @@ import ./core/geometry { Distance, Limits, Point, Segment, max_coordinate }
 import ./core/ledger {
   Entry, Ledger, accounts_for, all_retired, are_at_corners, are_pieces, edges_of, entry_of,
   gains_seams_of, has_mate, has_whole_sides, is_active_seam, has_neighbor, has_no_loose_end,
-  is_piece, is_settled, lists_neighbors, retiring, times_settled, with_parcel,
+  is_piece, is_settled, lists_neighbors, retiring, times_settled, with_parcel, is_among,
+  are_entered,
 }
+import ./core/notes { Notes }
 import ./core/outline { Edge, Outline, segments_of }
-import ./core/parcel { Parcel, far_parcels_have_met }
+import ./core/parcel { Parcel, are_read, far_parcels_have_met }
 import ./core/parts { are_whole }
 import ./core/reach { are_near }
 import ./core/refusal { Corner, Refusal }
@@ -33,14 +35,16 @@ pub type Stitcher {
   // front after a take-back, which can't undo what has been reported.
   clear_from: Int = -max_coordinate,
   latest: Latest? = none,
-  parcels: Map<Int, Parcel> = Map(),  // The other active parcels.
+  parcels: Map<Int, Outline> = Map(),  // The other active parcels.
+  notes: Notes = Notes(),
   strip: Strip = Strip(),
   ledger: ProofOnly<Ledger> = proof_only([]),
 }
   claim indexes(@strip, @parcels)
+  claim agrees_with(@ledger, @parcels)
 
-  // Each active parcel has a note of every retired edge that's near one of its own.
-  claim agrees_with(@ledger, @parcels, @limits)
+  // Each active edge has a note of every retired one that's near it.
+  claim @notes.agree_with(@ledger, @limits)
 
   // No parcel has been retired too soon: each is more than the tolerance west of any to come.
   claim every entry in @ledger {
@@ -217,8 +221,8 @@ fn Stitcher.keep_latest(edit self) {
   spec before = self
   Latest { id, outline, .. } = @latest.take() else return
   @strip.add(Member { id, bounds: outline.bounds })
-  @parcels[id] = Parcel(id, outline)
-  @ledger = proof_only(with_parcel(@ledger, id, @parcels[id].outline.edges))
+  @parcels[id] = outline
+  @ledger = proof_only(with_parcel(@ledger, id, @parcels[id].edges))
   proof newcomer_agrees(before, @parcels, id)
 }
 
@@ -229,7 +233,7 @@ spec fn Stitcher.latest_edges(self) -> [Segment] {
 
 spec fn Stitcher.ends_west_of(self, id: Int, x: Int) -> Bool {
   (@latest is some(latest) and latest.id == id and latest.outline.bounds.east < x)
-    or (@parcels.get(id) is some(parcel) and parcel.outline.bounds.east < x)
+    or (@parcels.get(id) is some(outline) and outline.bounds.east < x)
 }
 
 spec fn reaches_west_of(rings: [List<Corner>], x: Int) -> Bool {
@@ -291,34 +295,33 @@ fn Stitcher.retire_next(edit self, edit report: Report) -> Bool {
   }
 
   member = @strip.remove_west_of(@front - @limits.tolerance) else return false
-  var parcel = @parcels.swap_remove(member.id) else panic("the strip only has active parcels")
+  outline = @parcels.swap_remove(member.id) else panic("the strip only has active parcels")
+  var parcel = Parcel(member.id, outline, @notes)
   spec first = parcel
-  spec others = @parcels
   nearby = @strip.touching(member.bounds.grown(@limits.tolerance))
-  prove every id, other in others { nearby.has(id) or have_met(first, other, @limits) } by {
-    far_parcels_have_met(first, other, @limits)
+  prove every id, other in @parcels { nearby.has(id) or first.has_met(id, other, @limits) } by {
+    far_parcels_have_met(first, id, other, @limits)
   }
 
   for at, id in nearby {
-    invariant is_meeting(first, parcel, others, @parcels)
+    invariant is_meeting(first, parcel, @parcels)
     invariant every key, other in @parcels {
-      nearby[at..].has(key) or have_met(parcel, other, @limits)
+      nearby[at..].has(key) or parcel.has_met(key, other, @limits)
     }
 
-    spec parcel_before = parcel
-    spec parcels_before = @parcels
-    edit other = @parcels.get(id) else panic("the strip only has active parcels")
-    parcel.meet(edit other, @limits)
-    proof meeting_goes_on(
-      first, parcel_before, parcel, others, parcels_before, @parcels, id, @limits,
-    )
+    invariant @notes.agree_with(@ledger, @limits)
+
+    spec before = parcel
+    other = @parcels.get(id) else panic("the strip only has active parcels")
+    parcel.meet(id, other, @limits, edit @notes)
+    proof meeting_goes_on(first, before, parcel, @parcels, id, @limits)
   }
 
-  proof meetings_are_enough(old self, first, parcel, others, @parcels)
+  proof meetings_are_enough(old self, first, parcel, @parcels)
   proof one_is_settled(@ledger, parcel)
   proof one_is_behind(@ledger, parcel, @limits, @clear_from)
   spec leaving = parcel
-  parcel.retire(@limits, edit report, @ledger)
+  parcel.retire(@limits, edit @notes, edit report, @ledger)
   proof one_lists_neighbors(
     @ledger,
     @limits.slack,

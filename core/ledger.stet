@@ -17,6 +17,15 @@ pub spec fn entry_of(parcel: Int, edge: Edge, is_retired: Bool) -> Entry {
 
 pub type Ledger = List<Entry>
 
+pub spec fn is_among(entry: Entry, edges: [Edge]) -> Bool {
+  any edge in edges { edge.segment == entry.segment and edge.side == entry.side }
+}
+
+// The ledger has each of an active parcel's edges.
+pub spec fn are_entered(parcel: Int, edges: [Edge], ledger: [Entry]) -> Bool {
+  every edge in edges { ledger.has(entry_of(parcel, edge, false)) }
+}
+
 // A retired parcel may have had the same id as an active one.
 pub spec fn Entry.is_of(self, active_parcel: Int) -> Bool {
   @parcel == active_parcel and not @is_retired

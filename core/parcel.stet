@@ -1,7 +1,7 @@
-// An active parcel, and how its edges are settled when it's retired.
+// A parcel that's being retired, and how its edges are settled.
 //
-// Two parcels meet once, as the first of them is retired. Each notes the other's edges that come
-// near its own, so the one that stays doesn't need the other's outline again.
+// Two parcels meet once, as the first of them is retired. It leaves notes of its edges that come
+// near the other's, so the one that stays doesn't need its outline again.
 
 part proofs/parcel
 
@@ -10,9 +10,10 @@ import ./gaps { may_meet }
 import ./geometry { Distance, Limits, Segment }
 import ./ledger {
   Entry, Ledger, are_pieces, edges_of, entry_of, gains_seams_of, has_mate, has_neighbor,
-  has_whole_sides, is_active_seam, has_no_loose_end, is_settled,
+  has_whole_sides, is_active_seam, has_no_loose_end, is_settled, is_among, are_entered, retiring,
 }
 import ./mates { Mate, add_seams }
+import ./notes { Note, Notes }
 import ./outline { Edge, Outline, segments_of }
 import ./parts { is_by }
 import ./reach { are_near }
@@ -32,17 +33,40 @@ pub type Parcel {
 }
   claim have_sides_in(@contacts, @cut_sides)
 
-pub fn Parcel.new(id: Int, take outline: Outline) -> Parcel { Parcel { id, outline } }
+// It starts with what the retired parcels have left for its edges.
+pub fn Parcel.new(id: Int, take outline: Outline, notes: Notes) -> Parcel {
+  claim result.id == id and identical(result.outline, old outline)
+  claim are_read(result.contacts, result.outline.edges, notes)
+
+  var contacts = List<Contact>(), cut_sides = List<Segment>(), enclosures = List<Enclosure>()
+  for own_edge, edge in outline.edges {
+    invariant are_read(contacts, outline.edges[..own_edge], notes)
+
+    near = notes.near_to(edge.segment)
+    spec before = contacts
+    for at, note in near {
+      invariant contacts.size == before.size + at and before.is_prefix_of(contacts)
+      invariant every done in 0..at {
+        contacts[before.size + done].own_edge == own_edge
+          and contacts[before.size + done].entry() == near[done].entry()
+      }
+
+      theirs = Edge { segment: note.segment, side: note.side }
+      contacts.push(Contact(own_edge, note.parcel, theirs, edit cut_sides, is_retired: true))
+    }
+
+    if not edge.starts_ring { continue }
+    for parcel in notes.parcels_around(edge.segment) {
+      enclosures.push(Enclosure { own_edge, parcel })
+    }
+  }
+
+  Parcel { id, outline, contacts, cut_sides, enclosures }
+}
 
 pub spec fn Parcel.edges(self) -> [Segment] { segments_of(@outline.edges) }
-
-pub spec fn Parcel.has_edge(self, entry: Entry) -> Bool {
-  any edge in @outline.edges { edge.segment == entry.segment and edge.side == entry.side }
-}
-
-pub spec fn Parcel.is_in(self, ledger: [Entry]) -> Bool {
-  every edge in @outline.edges { ledger.has(entry_of(@id, edge, false)) }
-}
+pub spec fn Parcel.has_edge(self, entry: Entry) -> Bool { is_among(entry, @outline.edges) }
+pub spec fn Parcel.is_in(self, ledger: [Entry]) -> Bool { are_entered(@id, @outline.edges, ledger) }
 
 // The parcel has a note of the entry for each of its own edges that's near it.
 pub spec fn Parcel.has_noted(self, entry: Entry, limits: Limits) -> Bool {
@@ -55,69 +79,118 @@ spec fn Parcel.has_contact(self, own_edge: Size, entry: Entry) -> Bool {
   any contact in @contacts { contact.own_edge == own_edge and contact.entry() == entry }
 }
 
-// The parcel has gained notes of the other's edges, and is otherwise as it was.
-pub spec fn Parcel.only_gained(self, was: Parcel, other: Parcel, is_retired: Bool) -> Bool {
+// The contacts are just the notes for the edges.
+pub spec fn are_read(contacts: [Contact], edges: [Edge], notes: Notes) -> Bool {
+  (every own_edge, edge in edges {
+    every entry: Entry {
+      if notes.has(edge.segment, entry) {
+        any contact in contacts { contact.own_edge == own_edge and contact.entry() == entry }
+      }
+    }
+  })
+    and every contact in contacts {
+      edges.get(contact.own_edge) is some(edge) and notes.has(edge.segment, contact.entry())
+    }
+}
+
+// The parcel has gained contacts with an active parcel's edges, and is otherwise as it was.
+pub spec fn Parcel.only_gained(self, was: Parcel, id: Int, other: Outline) -> Bool {
   @id == was.id
     and identical(@outline, was.outline)
     and (every contact in was.contacts { @contacts.has(contact) })
     and every contact in @contacts {
       was.contacts.has(contact)
-        or (contact.parcel == other.id
-          and contact.is_retired == is_retired
-          and other.has_edge(contact.entry()))
+        or (contact.entry().is_of(id) and is_among(contact.entry(), other.edges))
     }
 }
 
-pub spec fn Parcel.has_met(self, other: Parcel, is_retired: Bool, limits: Limits) -> Bool {
-  every edge in other.outline.edges { @has_noted(entry_of(other.id, edge, is_retired), limits) }
+pub spec fn Parcel.has_met(self, id: Int, other: Outline, limits: Limits) -> Bool {
+  every edge in other.edges { @has_noted(entry_of(id, edge, false), limits) }
 }
 
-// Compares this parcel, which is about to be retired, with one that's still active.
-pub fn Parcel.meet(edit self, edit other: Parcel, limits: Limits) {
-  claim @only_gained(old self, old other, false) and @has_met(old other, false, limits)
-  claim other.only_gained(old other, old self, true) and other.has_met(old self, true, limits)
-
-  @note_rings_inside(other)
-  other.note_rings_inside(self)
-
-  for own_edge in @outline.edges_in(other.outline.bounds.grown(limits.tolerance)) {
-    invariant @only_gained(old self, old other, false)
-      and other.only_gained(old other, old self, true)
-    invariant every at in 0..@outline.edges.size {
-      _rest.remaining().has(at)
-        or not @outline.edges[at].segment.bounds()
-          .touches(other.outline.bounds.grown(limits.tolerance))
-        or is_compared(self, at, other, limits)
-    }
-
-    ours = @outline.edges[own_edge]
-    for other_edge in other.outline.edges_in(ours.segment.bounds().grown(limits.tolerance)) {
-      invariant every at in 0..other.outline.edges.size {
-        _rest.remaining().has(at)
-          or not other.outline.edges[at].segment.bounds()
-            .touches(ours.segment.bounds().grown(limits.tolerance))
-          or is_noted_by_both(self, own_edge, other, at, limits)
-      }
-
-      theirs = other.outline.edges[other_edge]
-      if not may_meet(ours.segment, theirs.segment, limits) { continue }
-
-      @contacts.push(Contact(own_edge, other.id, theirs, edit @cut_sides, is_retired: false))
-      other.contacts.push(Contact(other_edge, @id, ours, edit other.cut_sides, is_retired: true))
-    }
-
-    proof edge_is_compared(self, own_edge, other, limits)
+// Compares this parcel with one that's still active.
+pub fn Parcel.meet(edit self, id: Int, other: Outline, limits: Limits, edit notes: Notes) {
+  claim @only_gained(old self, id, other) and @has_met(id, other, limits)
+  claim every edge: Segment {
+    every entry: Entry { notes.has(edge, entry) == (old notes).has(edge, entry) }
   }
 
-  proof all_are_compared(self, other, limits)
+  for own_edge in @outline.edges_in(other.bounds) {
+    if starts_ring_inside(@outline.edges[own_edge], other) {
+      @enclosures.push(Enclosure { own_edge, parcel: id })
+    }
+  }
+
+  for other_edge in other.edges_in(@outline.bounds) {
+    theirs = other.edges[other_edge]
+    if starts_ring_inside(theirs, @outline) { notes.add_enclosure(theirs.segment, @id) }
+  }
+
+  for own_edge in @outline.edges_in(other.bounds.grown(limits.tolerance)) {
+    invariant @only_gained(old self, id, other)
+    invariant every at in 0..@outline.edges.size {
+      _rest.remaining().has(at)
+        or not @outline.edges[at].segment.bounds().touches(other.bounds.grown(limits.tolerance))
+        or is_compared(self, at, id, other, limits)
+    }
+
+    ours = @outline.edges[own_edge].segment
+    for other_edge in other.edges_in(ours.bounds().grown(limits.tolerance)) {
+      invariant every at in 0..other.edges.size {
+        _rest.remaining().has(at)
+          or not other.edges[at].segment.bounds().touches(ours.bounds().grown(limits.tolerance))
+          or is_noted(self, own_edge, id, other, at, limits)
+      }
+
+      theirs = other.edges[other_edge]
+      if not may_meet(ours, theirs.segment, limits) { continue }
+
+      @contacts.push(Contact(own_edge, id, theirs, edit @cut_sides, is_retired: false))
+    }
+
+    proof edge_is_compared(self, own_edge, id, other, limits)
+  }
+
+  proof all_are_compared(self, id, other, limits)
 }
 
-fn Parcel.note_rings_inside(edit self, other: Parcel) {
-  for own_edge in @outline.edges_in(other.outline.bounds) {
-    edge = @outline.edges[own_edge]
-    if edge.starts_ring and other.outline.covers_if_nudged(edge.segment.from) {
-      @enclosures.push(Enclosure { own_edge, parcel: other.id })
+fn starts_ring_inside(edge: Edge, outline: Outline) -> Bool {
+  edge.starts_ring and outline.covers_if_nudged(edge.segment.from)
+}
+
+// Leaves a note of each of its edges with the active ones that are near it, and drops the notes
+// that only it needed. The contacts have to be in order, or a note may be kept twice.
+fn Parcel.leave_notes(self, edit notes: Notes) {
+  claim have_been_left(@id, @outline.edges, @contacts, old notes, notes)
+
+  var shared = Set<Segment>()
+  for at, contact in @contacts {
+    invariant every key: Segment {
+      shared.has(key) == is_shared(key, @outline.edges, @contacts[..at]) and every entry: Entry {
+        notes.has(key, entry)
+          == ((old notes).has(key, entry)
+            or is_left_for(key, entry, @id, @outline.edges, @contacts[..at]))
+      }
     }
+
+    if contact.is_retired { continue }
+
+    Edge { segment, side, .. } = @outline.edges[contact.own_edge]
+    notes.add(contact.segment, Note { parcel: @id, segment, side })
+    if contact.segment == segment { shared.add(segment) }
+  }
+
+  spec gained = notes
+  for at, edge in @outline.edges {
+    invariant every key: Segment {
+      every entry: Entry {
+        notes.has(key, entry)
+          == (gained.has(key, entry)
+            and (shared.has(key) or every done in @outline.edges[..at] { done.segment != key }))
+      }
+    }
+
+    if not shared.has(edge.segment) { notes.forget(edge.segment) }
   }
 }
 
@@ -141,8 +214,15 @@ pub spec fn Parcel.has_seam_with(self, neighbor: Int, slack: Distance, ledger: [
 
 // Reports the parcel's neighbors, and each of its pieces and seams that no earlier parcel has
 // reported. It has to have met every parcel that's near it.
-pub fn Parcel.retire(take self, limits: Limits, edit report: Report, ledger: ProofOnly<Ledger>) {
-  proved require @knows_the_map(ledger, limits)
+pub fn Parcel.retire(
+  take self,
+  limits: Limits,
+  edit notes: Notes,
+  edit report: Report,
+  ledger: ProofOnly<Ledger>,
+) {
+  proved require @knows_the_map(ledger, limits) and notes.agree_with(ledger, limits)
+  claim notes.agree_with(retiring(ledger, old @id), limits)
   claim report.retired.size == old report.retired.size + 1
     and (old report.retired).is_prefix_of(report.retired)
   claim report.retired[old report.retired.size].id == old @id
@@ -169,6 +249,8 @@ pub fn Parcel.retire(take self, limits: Limits, edit report: Report, ledger: Pro
   @contacts.sort_by_int(contact => contact.own_edge)
   spec sorted = @contacts
   @enclosures.sort_by_int(enclosure => enclosure.own_edge)
+  @leave_notes(edit notes)
+  proof notes_still_agree(old self, sorted, old notes, notes, ledger, limits)
   mates = @mates(limits.slack)
   proof mates_are_known(old self, sorted, mates, ledger, limits)
 

@@ -1,34 +1,26 @@
 part of stitcher
 
 // The strip has each active parcel but the latest, and nothing else.
-spec fn indexes(strip: Strip, parcels: Map<Int, Parcel>) -> Bool {
-  (every id, parcel in parcels {
-    parcel.id == id and strip.has(Member { id, bounds: parcel.outline.bounds })
-  })
+spec fn indexes(strip: Strip, parcels: Map<Int, Outline>) -> Bool {
+  (every id, outline in parcels { strip.has(Member { id, bounds: outline.bounds }) })
     and every member: Member {
       if strip.has(member) {
-        parcels.get(member.id) is some(parcel) and parcel.outline.bounds == member.bounds
+        parcels.get(member.id) is some(outline) and outline.bounds == member.bounds
       }
     }
 }
 
-// The ledger's active edges are those of the active parcels, whose notes are its retired ones.
-spec fn agrees_with(ledger: [Entry], parcels: Map<Int, Parcel>, limits: Limits) -> Bool {
+// The ledger's active edges are those of the active parcels.
+spec fn agrees_with(ledger: [Entry], parcels: Map<Int, Outline>) -> Bool {
   opaque
   has_no_loose_end(ledger)
     and has_whole_sides(ledger)
-    and (every _, parcel in parcels { is_entered(parcel, ledger, limits) })
+    and (every id, outline in parcels {
+      is_clean(segments_of(outline.edges)) and are_entered(id, outline.edges, ledger)
+    })
     and every entry in ledger {
-      entry.is_retired or (parcels.get(entry.parcel) is some(parcel) and parcel.has_edge(entry))
-    }
-}
-
-spec fn is_entered(parcel: Parcel, ledger: [Entry], limits: Limits) -> Bool {
-  is_clean(parcel.edges())
-    and parcel.is_in(ledger)
-    and (every contact in parcel.contacts { contact.is_retired and ledger.has(contact.entry()) })
-    and every entry in ledger {
-      if entry.is_retired { parcel.has_noted(entry, limits) }
+      entry.is_retired
+        or (parcels.get(entry.parcel) is some(outline) and is_among(entry, outline.edges))
     }
 }
 
@@ -66,8 +58,8 @@ spec fn has_advanced(was: Stitcher, now: Stitcher, report: Report) -> Bool {
     and are_at_corners(report.seams, edges_of(was.ledger))
 }
 
-spec fn has_some_of(was: Map<Int, Parcel>, now: Map<Int, Parcel>) -> Bool {
-  every id, parcel in now { was.has(id) and identical(parcel.outline, was[id].outline) }
+spec fn has_some_of(was: Map<Int, Outline>, now: Map<Int, Outline>) -> Bool {
+  every id, outline in now { was.has(id) and identical(outline, was[id]) }
 }
 
 // One more parcel has been retired, and added to the report.
@@ -148,29 +140,16 @@ proof fn same_neighbors(retired: Retired, slack: Distance, was: [Entry], now: [E
   claim lists_neighbors(retired, slack, was)
 }
 
-spec fn have_met(leaving: Parcel, staying: Parcel, limits: Limits) -> Bool {
-  leaving.has_met(staying, false, limits) and staying.has_met(leaving, true, limits)
-}
-
-// The parcel that's leaving and those that stay have only gained notes of each other's edges.
-spec fn is_meeting(
-  first: Parcel,
-  leaving: Parcel,
-  others: Map<Int, Parcel>,
-  staying: Map<Int, Parcel>,
-) -> Bool {
+// The parcel that's leaving has only gained contacts with those that stay.
+spec fn is_meeting(first: Parcel, leaving: Parcel, others: Map<Int, Outline>) -> Bool {
   leaving.id == first.id
     and identical(leaving.outline, first.outline)
     and (every contact in first.contacts { leaving.contacts.has(contact) })
-    and (every contact in leaving.contacts {
+    and every contact in leaving.contacts {
       first.contacts.has(contact)
         or (not contact.is_retired
           and others.get(contact.parcel) is some(other)
-          and other.has_edge(contact.entry()))
-    })
-    and (every id: Int { staying.has(id) == others.has(id) })
-    and every id, other in staying {
-      other.id == id and other.only_gained(others[id], first, true)
+          and is_among(contact.entry(), other.edges))
     }
 }
 
@@ -178,57 +157,47 @@ proof fn meeting_goes_on(
   first: Parcel,
   was: Parcel,
   now: Parcel,
-  others: Map<Int, Parcel>,
-  before: Map<Int, Parcel>,
-  after: Map<Int, Parcel>,
+  others: Map<Int, Outline>,
   id: Int,
   limits: Limits,
 ) {
-  require is_meeting(first, was, others, before), before.has(id), after.has(id)
-  require every key: Int { key == id or identical(after.get(key), before.get(key)) }
-  require now.only_gained(was, before[id], false), after[id].only_gained(before[id], was, true)
-  require now.has_met(before[id], false, limits), after[id].has_met(was, true, limits)
-  claim is_meeting(first, now, others, after)
-  claim every key, other in after {
-    if key == id or have_met(was, before[key], limits) { have_met(now, other, limits) }
+  require is_meeting(first, was, others), others.has(id), now.only_gained(was, id, others[id])
+  claim is_meeting(first, now, others)
+  claim every key, other in others {
+    if was.has_met(key, other, limits) { now.has_met(key, other, limits) }
   }
 
   prove every entry: Entry {
     if was.has_noted(entry, limits) { now.has_noted(entry, limits) }
   }
-
-  prove now.edges() == was.edges()
-    and was.edges() == first.edges()
-    and after[id].edges() == before[id].edges()
-    and before[id].edges() == others[id].edges()
 }
 
-// Once it has met all the active parcels, the one that's leaving knows the whole map, and they know
-// all that they need to of it.
+// Once it has read its notes and met all the active parcels, the one that's leaving knows the whole
+// map.
 proof fn meetings_are_enough(
   stitcher: Stitcher,
   first: Parcel,
   leaving: Parcel,
-  others: Map<Int, Parcel>,
-  staying: Map<Int, Parcel>,
+  others: Map<Int, Outline>,
 ) {
   spec ledger = stitcher.ledger
   spec limits = stitcher.limits
 
-  require identical(stitcher.parcels.get(first.id), some(first)), not others.has(first.id)
+  require identical(stitcher.parcels.get(first.id), some(first.outline)), not others.has(first.id)
   require every id: Int {
     id == first.id or identical(others.get(id), stitcher.parcels.get(id))
   }
 
-  require is_meeting(first, leaving, others, staying)
-  require every _, other in staying { have_met(leaving, other, limits) }
+  require are_read(first.contacts, first.outline.edges, stitcher.notes),
+    is_meeting(first, leaving, others)
+  require every id, other in others { leaving.has_met(id, other, limits) }
 
   claim leaving.knows_the_map(ledger, limits)
-  claim agrees_with(retiring(ledger, first.id), staying, limits)
+  claim agrees_with(retiring(ledger, first.id), others)
 
   after = retiring(ledger, first.id)
   whole_when_retiring(ledger, first.id)
-  prove is_entered(first, ledger, limits) and leaving.edges() == first.edges()
+  prove first.is_in(ledger) and is_clean(leaving.edges())
 
   prove every entry in ledger {
     if not entry.is_of(first.id) { leaving.has_noted(entry, limits) }
@@ -237,8 +206,8 @@ proof fn meetings_are_enough(
       // It was noted when its own parcel was retired.
       prove first.has_noted(entry, limits)
     } else {
-      prove staying.has(entry.parcel) and staying[entry.parcel].has_edge(entry)
-      prove leaving.has_met(staying[entry.parcel], false, limits)
+      prove others.has(entry.parcel) and is_among(entry, others[entry.parcel].edges)
+      prove leaving.has_met(entry.parcel, others[entry.parcel], limits)
     }
   }
 
@@ -246,43 +215,21 @@ proof fn meetings_are_enough(
     if entry.is_of(first.id) { first.has_edge(entry) }
   }
 
-  // Its notes are of other parcels' edges, whether it made them before or just now.
+  // Its contacts are other parcels' edges, whether it read them or met them.
   prove every contact in leaving.contacts {
     ledger.has(contact.entry()) and not contact.entry().is_of(first.id)
   } by {
     if not first.contacts.has(contact) {
-      prove stitcher.parcels.has(contact.parcel) and others[contact.parcel].id == contact.parcel
-      prove others[contact.parcel].is_in(ledger)
+      prove stitcher.parcels.has(contact.parcel)
+      prove are_entered(contact.parcel, others[contact.parcel].edges, ledger)
     }
   }
 
-  prove every id, other in staying { is_entered(other, after, limits) } by {
-    stays_entered(others[id], other, leaving, ledger, limits)
-  }
-}
-
-proof fn stays_entered(was: Parcel, now: Parcel, leaving: Parcel, ledger: [Entry], limits: Limits) {
-  require is_entered(was, ledger, limits), was.id != leaving.id
-  require now.only_gained(was, leaving, true), now.has_met(leaving, true, limits)
-  require leaving.is_in(ledger)
-
-  require every entry in ledger {
-    if entry.is_of(leaving.id) { leaving.has_edge(entry) }
-  }
-
-  claim is_entered(now, retiring(ledger, leaving.id), limits)
-
-  after = retiring(ledger, leaving.id)
-  prove now.edges() == was.edges()
   prove every entry in ledger {
-    after.has(Entry { ..entry, is_retired: entry.is_retired or entry.parcel == leaving.id })
+    after.has(Entry { ..entry, is_retired: entry.is_retired or entry.parcel == first.id })
   }
 
-  prove every entry in ledger {
-    if entry.is_retired or entry.parcel == leaving.id {
-      now.has_noted(Entry { ..entry, is_retired: true }, limits)
-    }
-  }
+  prove every id, other in others { are_entered(id, other.edges, after) }
 }
 
 proof fn one_is_settled(ledger: [Entry], parcel: Parcel) {
@@ -370,35 +317,35 @@ proof fn latest_is_clear(stitcher: Stitcher) {
   }
 }
 
-// A new parcel is too far east to have anything to note of the retired ones.
-proof fn newcomer_agrees(stitcher: Stitcher, parcels: Map<Int, Parcel>, id: Int) {
+// A new parcel is too far east to need any notes of the retired ones.
+proof fn newcomer_agrees(stitcher: Stitcher, parcels: Map<Int, Outline>, id: Int) {
   require parcels.has(id), not stitcher.parcels.has(id)
 
-  spec parcel = parcels[id]
-  spec ledger = with_parcel(stitcher.ledger, id, parcel.outline.edges)
+  spec edges = parcels[id].edges
+  spec ledger = with_parcel(stitcher.ledger, id, edges)
 
-  require parcel.id == id, parcel.contacts.is_empty(), is_sound(parcel.outline)
+  require is_sound(parcels[id])
   require every key: Int {
     key == id or identical(parcels.get(key), stitcher.parcels.get(key))
   }
 
-  require every edge in parcel.edges() { edge.bounds().west >= stitcher.clear_from }
+  require every edge in segments_of(edges) { edge.bounds().west >= stitcher.clear_from }
 
-  claim agrees_with(ledger, parcels, stitcher.limits)
+  claim agrees_with(ledger, parcels) and stitcher.notes.agree_with(ledger, stitcher.limits)
   claim is_just_past(stitcher.clear_from, ledger, stitcher.limits)
 
   prove every entry in stitcher.ledger {
-    every edge in parcel.edges() {
+    every edge in segments_of(edges) {
       not (entry.is_retired and are_near(edge, entry.segment, stitcher.limits))
     }
   } by {
     reach.near_bounds_touch(edge, entry.segment, stitcher.limits)
   }
 
-  prove edges_of(ledger) == edges_of(stitcher.ledger) + parcel.edges()
-  whole_with_parcel(stitcher.ledger, id, parcel.outline.edges)
-  prove is_entered(parcel, ledger, stitcher.limits)
-  prove every _, other in stitcher.parcels { is_entered(other, ledger, stitcher.limits) }
+  prove edges_of(ledger) == edges_of(stitcher.ledger) + segments_of(edges)
+  whole_with_parcel(stitcher.ledger, id, edges)
+  prove are_entered(id, edges, ledger)
+  prove every key, other in stitcher.parcels { are_entered(key, other.edges, ledger) }
 }
 
 proof fn whole_with_parcel(was: [Entry], id: Int, edges: [Edge]) {

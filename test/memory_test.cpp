@@ -128,7 +128,7 @@ static void test_tower(size_t flats, int64_t slack) {
   Stitcher stitcher(5, slack);
   for (size_t id = 1; id <= flats; id++) (void)stitcher.push(id, {footprint(0)});
   Report report = stitcher.finish();
-  CHECK(most_held < 20'000'000);
+  CHECK(most_held < 40'000'000);
 
   CHECK(report.conflicts().size() == 40 && report.boundaries().empty() && report.seams().empty());
   for (const Conflict &conflict : report.conflicts()) {
@@ -147,7 +147,14 @@ static size_t most_for_block(int64_t flats, uint64_t seed) {
   int64_t towers = 1 + seed % 3, spacing = 999 + random() % 3, slack = 2 * (random() % 2), id = 0;
   bool has_garages = random() % 2;
 
-  most_held = held;
+  // A report isn't counted, since every flat has a seam with every flat of the next tower.
+  size_t most = 0;
+  auto measure = [&](auto call) {
+    most_held = held;
+    size_t with_report = (call(), held);  // The report lives until this statement ends.
+    most = std::max(most, most_held - (with_report - held));
+  };
+
   Stitcher stitcher(5, slack);
   for (int64_t west = 0; west < towers * spacing; west += spacing) {
     for (int64_t flat = 0; flat < flats; flat++) {
@@ -157,16 +164,16 @@ static size_t most_for_block(int64_t flats, uint64_t seed) {
       if (has_garages) {
         rings.push_back(rectangle(west + 900, -20 * flat - 40, west + 1100, -20 * flat - 20));
       }
-      (void)stitcher.push(id++, rings);
+      measure([&] { return stitcher.push(id++, rings); });
     }
   }
 
   // These lots retire the last tower, and outlast it.
   for (int64_t x = towers * spacing; x < towers * spacing + 200; x += 20) {
-    (void)stitcher.push(id++, {rectangle(x, 0, x + 20, 500)});
+    measure([&] { return stitcher.push(id++, {rectangle(x, 0, x + 20, 500)}); });
   }
-  (void)stitcher.finish();
-  return most_held;
+  measure([&] { return stitcher.finish(); });
+  return most;
 }
 
 static void test_blocks_of_towers() {

@@ -1,62 +1,202 @@
 part of parcel
 
-spec fn is_noted_by_both(a: Parcel, a_edge: Size, b: Parcel, b_edge: Size, limits: Limits) -> Bool {
+spec fn is_noted(
+  a: Parcel,
+  a_edge: Size,
+  id: Int,
+  b: Outline,
+  b_edge: Size,
+  limits: Limits,
+) -> Bool {
   ours = a.outline.edges.get(a_edge) else return true
-  theirs = b.outline.edges.get(b_edge) else return true
+  theirs = b.edges.get(b_edge) else return true
   not are_near(ours.segment, theirs.segment, limits)
-    or (a.has_contact(a_edge, entry_of(b.id, theirs, false))
-      and b.has_contact(b_edge, entry_of(a.id, ours, true)))
+    or a.has_contact(a_edge, entry_of(id, theirs, false))
 }
 
-spec fn is_compared(a: Parcel, a_edge: Size, b: Parcel, limits: Limits) -> Bool {
-  every b_edge in 0..b.outline.edges.size { is_noted_by_both(a, a_edge, b, b_edge, limits) }
+spec fn is_compared(a: Parcel, a_edge: Size, id: Int, b: Outline, limits: Limits) -> Bool {
+  every b_edge in 0..b.edges.size { is_noted(a, a_edge, id, b, b_edge, limits) }
 }
 
 // The edges that a search passes over aren't near.
-proof fn edge_is_compared(a: Parcel, a_edge: Size, b: Parcel, limits: Limits) {
+proof fn edge_is_compared(a: Parcel, a_edge: Size, id: Int, b: Outline, limits: Limits) {
   require a_edge < a.outline.edges.size
 
   spec ours = a.outline.edges[a_edge].segment
 
-  require every at in 0..b.outline.edges.size {
-    not b.outline.edges[at].segment.bounds().touches(ours.bounds().grown(limits.tolerance))
-      or is_noted_by_both(a, a_edge, b, at, limits)
+  require every at in 0..b.edges.size {
+    not b.edges[at].segment.bounds().touches(ours.bounds().grown(limits.tolerance))
+      or is_noted(a, a_edge, id, b, at, limits)
   }
 
-  claim is_compared(a, a_edge, b, limits)
+  claim is_compared(a, a_edge, id, b, limits)
 
-  prove every at in 0..b.outline.edges.size { is_noted_by_both(a, a_edge, b, at, limits) } by {
-    reach.near_bounds_touch(ours, b.outline.edges[at].segment, limits)
+  prove every at in 0..b.edges.size { is_noted(a, a_edge, id, b, at, limits) } by {
+    reach.near_bounds_touch(ours, b.edges[at].segment, limits)
   }
 }
 
-proof fn all_are_compared(a: Parcel, b: Parcel, limits: Limits) {
+proof fn all_are_compared(a: Parcel, id: Int, b: Outline, limits: Limits) {
   require every at in 0..a.outline.edges.size {
-    not a.outline.edges[at].segment.bounds().touches(b.outline.bounds.grown(limits.tolerance))
-      or is_compared(a, at, b, limits)
+    not a.outline.edges[at].segment.bounds().touches(b.bounds.grown(limits.tolerance))
+      or is_compared(a, at, id, b, limits)
   }
 
-  claim a.has_met(b, false, limits) and b.has_met(a, true, limits)
+  claim a.has_met(id, b, limits)
 
   prove every i in 0..a.outline.edges.size {
-    every j in 0..b.outline.edges.size {
-      is_noted_by_both(a, i, b, j, limits)
-        and are_near(a.outline.edges[i].segment, b.outline.edges[j].segment, limits)
-          == are_near(b.outline.edges[j].segment, a.outline.edges[i].segment, limits)
-    }
+    every j in 0..b.edges.size { is_noted(a, i, id, b, j, limits) }
   } by {
-    reach.near_bounds_touch(a.outline.edges[i].segment, b.outline.edges[j].segment, limits)
+    reach.near_bounds_touch(a.outline.edges[i].segment, b.edges[j].segment, limits)
   }
 }
 
 // Parcels whose bounds are out of reach of each other have nothing to note.
-pub proof fn far_parcels_have_met(a: Parcel, b: Parcel, limits: Limits) {
-  claim if not b.outline.bounds.touches(a.outline.bounds.grown(limits.tolerance)) {
-    a.has_met(b, false, limits) and b.has_met(a, true, limits)
+pub proof fn far_parcels_have_met(a: Parcel, id: Int, b: Outline, limits: Limits) {
+  claim if not b.bounds.touches(a.outline.bounds.grown(limits.tolerance)) {
+    a.has_met(id, b, limits)
   }
 
-  if not b.outline.bounds.touches(a.outline.bounds.grown(limits.tolerance)) {
-    all_are_compared(a, b, limits)
+  if not b.bounds.touches(a.outline.bounds.grown(limits.tolerance)) {
+    all_are_compared(a, id, b, limits)
+  }
+}
+
+// One of the contacts is the active edge, and is near the owner's edge that the entry retires.
+spec fn is_left_for(
+  active: Segment,
+  entry: Entry,
+  owner: Int,
+  edges: [Edge],
+  contacts: [Contact],
+) -> Bool {
+  any contact in contacts {
+    not contact.is_retired
+      and contact.segment == active
+      and edges.get(contact.own_edge) is some(edge)
+      and entry == entry_of(owner, edge, true)
+  }
+}
+
+// One of the contacts shows that an active parcel has this edge too.
+spec fn is_shared(segment: Segment, edges: [Edge], contacts: [Contact]) -> Bool {
+  any contact in contacts {
+    not contact.is_retired
+      and contact.segment == segment
+      and edges.get(contact.own_edge)?.segment == segment
+  }
+}
+
+spec fn have_been_left(
+  owner: Int,
+  edges: [Edge],
+  contacts: [Contact],
+  was: Notes,
+  now: Notes,
+) -> Bool {
+  every key: Segment {
+    every entry: Entry {
+      now.has(key, entry)
+        == ((was.has(key, entry) or is_left_for(key, entry, owner, edges, contacts))
+          and (is_shared(key, edges, contacts) or every edge in edges { edge.segment != key }))
+    }
+  }
+}
+
+proof fn notes_still_agree(
+  parcel: Parcel,
+  sorted: [Contact],
+  was: Notes,
+  now: Notes,
+  ledger: [Entry],
+  limits: Limits,
+) {
+  spec edges = parcel.outline.edges
+  spec after = retiring(ledger, parcel.id)
+
+  require parcel.knows_the_map(ledger, limits), is_permutation(sorted, parcel.contacts)
+  require was.agree_with(ledger, limits), have_been_left(parcel.id, edges, sorted, was, now)
+
+  claim now.agree_with(after, limits)
+
+  prove every entry in ledger {
+    after.has(Entry { ..entry, is_retired: entry.is_retired or entry.parcel == parcel.id })
+  }
+
+  // An edge that still has notes is another active parcel's.
+  prove every key: Segment {
+    every entry: Entry {
+      if now.has(key, entry) {
+        any active in ledger {
+          not active.is_retired and active.parcel != parcel.id and active.segment == key
+        }
+      }
+    }
+  } by {
+    if is_shared(key, edges, sorted) or is_left_for(key, entry, parcel.id, edges, sorted) {
+      prove any contact in parcel.contacts { not contact.is_retired and contact.segment == key }
+    } else {
+      prove any active in ledger { not active.is_retired and active.segment == key }
+    }
+  }
+
+  // An edge that stays keeps its notes, even if the parcel has that edge too.
+  prove every active in ledger {
+    every at, edge in edges {
+      if not active.is_retired and active.parcel != parcel.id and edge.segment == active.segment {
+        is_shared(active.segment, edges, sorted)
+      }
+    }
+  } by {
+    reach.touching_is_near(edge.segment, active.segment, limits)
+    prove parcel.has_contact(at, active)
+  }
+
+  prove every active in ledger {
+    every at, edge in edges {
+      if not active.is_retired
+          and active.parcel != parcel.id
+          and are_near(active.segment, edge.segment, limits) {
+        is_left_for(active.segment, entry_of(parcel.id, edge, true), parcel.id, edges, sorted)
+      }
+    }
+  } by {
+    reach.near_bounds_touch(edge.segment, active.segment, limits)
+    prove parcel.has_contact(at, active)
+  }
+
+  prove every key: Segment {
+    every entry: Entry {
+      if now.has(key, entry) { after.has(entry) }
+    }
+  } by {
+    if not was.has(key, entry) {
+      prove any edge in edges { entry == entry_of(parcel.id, edge, true) }
+    }
+  }
+
+  prove every i in 0..ledger.size {
+    every j in 0..ledger.size {
+      if not after[i].is_retired
+          and after[j].is_retired
+          and are_near(after[i].segment, after[j].segment, limits) {
+        now.has(after[i].segment, after[j])
+      }
+    }
+  } by {
+    (active, entry) = (ledger[i], ledger[j])
+    if not after[i].is_retired
+        and after[j].is_retired
+        and are_near(active.segment, entry.segment, limits) {
+      prove is_shared(active.segment, edges, sorted)
+        or every edge in edges { edge.segment != active.segment }
+      if entry.is_retired {
+        prove was.has(active.segment, entry)
+      } else {
+        prove parcel.has_edge(entry)
+        prove is_left_for(active.segment, after[j], parcel.id, edges, sorted)
+      }
+    }
   }
 }
 
