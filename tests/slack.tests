@@ -207,3 +207,36 @@ test "a square corner that was rounded into the next lot, which juts out, is no 
   output = stitch([lot(2, [[341, -110, 382, -147, 410, -116, 370, -79]]), jutting])
   expect output.has("parcel 1 neighbors 2") and not kinds(output).has("gap")
 }
+
+test "a bend that's recorded 1 apart, after a boundary, is rounding" {
+  y = each(-30, 30)
+  lots = [
+    lot(1, [[0, 0, 101, 0, 200, y, 200, 100, 0, 100]]),
+    lot(2, [[0, 0, 100, 0, 200, y, 200, -100, 0, -100]]),
+  ]
+
+  expect unmatched_count(lots) == 6
+  expect stitch(lots) == lines("""
+    boundary (0 0) (100 0) left 1 right 2
+    rounding (100 0) (101 0) left 1 with 2
+    rounding (101 0) (200 {y}) left 1 with 2
+    rounding (100 0) (200 {y}) right 2 with 1
+    seam (100 0) (200 {y}) left 1 right 2
+    parcel 1 neighbors 2
+    parcel 2 neighbors 1
+    """)
+}
+
+test "a stub beyond a boundary is rounding, if it's no longer than twice the slack" {
+  lots = [field, box(2, 100, 0, 200, 96)]
+  expect unmatched_count(lots) == 6
+  expect stitch(lots) == lines("""
+    boundary (100 0) (100 96) left 1 right 2
+    rounding (100 96) (100 100) left 1 with 2
+    parcel 1 neighbors 2
+    parcel 2 neighbors 1
+    """)
+
+  expect unmatched_count(lots, slack: 0) == 7
+  expect unmatched_count([field, box(2, 100, 0, 200, 95)]) == 7
+}
