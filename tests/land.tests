@@ -257,3 +257,30 @@ test "a frontage that opens wider than the slack is a gap from both sides" (seed
     )
   }
 }
+
+// Returns a line from south to north, with long reaches. Many are upright or diagonal.
+fn random_river(edit rng: Rng) -> List<Spot> {
+  var river: List<Spot> = [(0, 0)], (x, y) = (0, 0)
+  for _ in 0..12 {
+    length = rng.between(15, 40)
+    x += if rng.chance(0.7) { rng.between(-1, 1) * length } else { rng.between(-length, length) }
+    y += length
+    river.push((x, y))
+  }
+
+  river
+}
+
+test "two surveys of a river that differ by rounding have no fault between them" (seed: u64) {
+  set_time_limit(120s)
+  var rng = random.new(seed)
+  river = random_river(edit rng)
+  var copied = copy river
+  for edit spot in copied[1..river.size - 1] {
+    spot = plus(spot, (rng.between(-1, 1), rng.between(-1, 1)))
+  }
+
+  outcome = run([beside(river, -600, id: 1), beside(copied, 600, id: 2)], 5, 1, slack: 2)
+  expect outcome.verdicts.filter(each => each.kind is "crossing" | "overlap" | "gap") == []
+  expect outcome.retired.map(parcel => parcel.neighbors) == [[2], [1]]
+}
