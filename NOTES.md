@@ -26,7 +26,7 @@
    land is always a crossing or an overlap that names that parcel.
 7. If a shared boundary slips by no more than the tolerance, the ground that opens is reported, in a
    conflict that names both parcels, even if a third parcel strays across it. The exceptions are the
-   ground between a piece and its mate, which has a seam, and the ground beside a `rounding` piece.
+   ground between a piece and its mate, and the ground beside a `rounding` piece.
 8. A parcel is only refused for a reason that's true.
 9. Nothing is kept of a retired parcel, except its edges that are near an active parcel's, and its
    id if a ring of an active parcel starts inside it.
@@ -89,6 +89,8 @@
   apart. Land between the edges isn't looked at.
 - Each match gives one *seam* between those corners, which runs as a piece would. Its left parcel is
   the one whose edge runs its way.
+- Two edges that run opposite ways on one line, and share more than twice the slack, match too. They
+  get no seam, since their boundary stands for it.
 - If a piece has just one owner, the edges that match its edge are its *mates*. Other pieces have
   none. A mate never counts as an edge across a gap.
 - A strip that pokes in by no more than the slack at one end, and opens wider than the slack at the

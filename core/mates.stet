@@ -4,8 +4,8 @@ import ./geometry { Distance, Segment }
 import ./report { Seam }
 import ./spans { Cover, Span, span_near, whole_piece }
 
-// The other parcel's side matches our own. The seam runs our way.
-pub data Mate { own_side: Segment, parcel: Int, side: Segment, seam: Segment, is_retired: Bool }
+// The other parcel's side matches our own. The seam runs our way, and sides on one line have none.
+pub data Mate { own_side: Segment, parcel: Int, side: Segment, seam: Segment?, is_retired: Bool }
 
 // Adds the owner's seams, except those that a retired parcel has reported.
 pub fn add_seams(owner: Int, mates: [Mate], edit seams: List<Seam>) {
@@ -16,15 +16,16 @@ pub fn add_seams(owner: Int, mates: [Mate], edit seams: List<Seam>) {
   }
 
   for mate in mates {
-    if not mate.is_retired { seams.push(mate.reported(owner)) }
+    if not mate.is_retired and mate.reported(owner) is some(seam) { seams.push(seam) }
   }
 }
 
-pub fn Mate.reported(self, owner: Int) -> Seam {
-  if @seam.from.is_before(@seam.to) {
-    Seam { segment: @seam, left: owner, right: @parcel }
+pub fn Mate.reported(self, owner: Int) -> Seam? {
+  seam = try @seam
+  if seam.from.is_before(seam.to) {
+    Seam { segment: seam, left: owner, right: @parcel }
   } else {
-    Seam { segment: @seam.reversed(), left: @parcel, right: owner }
+    Seam { segment: seam.reversed(), left: @parcel, right: owner }
   }
 }
 

@@ -18,7 +18,7 @@ import ./outline { Edge, Outline, segments_of }
 import ./parts { is_by }
 import ./reach { are_near }
 import ./report { Report, Seam }
-import ./seams { seam_between, seam_of }
+import ./seams { match_on_one_line, seam_between, seam_of }
 import ./walk { Contact, Walk, have_sides_in, is_ready }
 
 // One of our rings starts inside another parcel, if it's nudged. The contacts show where it leaves.
@@ -252,6 +252,7 @@ pub fn Parcel.retire(
   @leave_notes(edit notes)
   proof notes_still_agree(old self, sorted, old notes, notes, ledger, limits)
   mates = @mates(limits.slack)
+  seamed = mates.filter(mate => mate.seam is not none)
   proof mates_are_known(old self, sorted, mates, ledger, limits)
 
   var walk = Walk(@id, limits, copy @cut_sides, ledger)
@@ -301,9 +302,9 @@ pub fn Parcel.retire(
     )
   }
 
-  add_seams(@id, mates, edit report.seams)
-  proof seams_are_right(old self, mates, ledger, limits.slack)
-  report.retired.push(walk.finish(mates))
+  add_seams(@id, seamed, edit report.seams)
+  proof seams_are_right(old self, mates, seamed, ledger, limits.slack)
+  report.retired.push(walk.finish(seamed))
 }
 
 // Returns each match once, in the order of the contacts. A side that's cut is in several of them.
@@ -313,12 +314,18 @@ fn Parcel.mates(self, slack: Distance) -> List<Mate> {
   var mates = Set<Mate>()
   for at, contact in @contacts {
     invariant every mate: Mate {
-      mates.has(mate)
+      (mates.has(mate) and mate.seam is not none)
         == any earlier in @contacts[..at] { gives(earlier, mate, @outline.edges, slack) }
     }
 
     (own_side, side) = (@outline.edges[contact.own_edge].side, contact.side_in(@cut_sides))
-    seam = seam_between(own_side, side, slack) else continue
+    seam = seam_between(own_side, side, slack)
+    if seam is none {
+      // If it shares all of our side, as in most exact maps, then no piece there has mates.
+      is_whole = side.holds(own_side.from) and side.holds(own_side.to)
+      if is_whole or not match_on_one_line(own_side, side, slack) { continue }
+    }
+
     mates.add(Mate { own_side, parcel: contact.parcel, side, seam, is_retired: contact.is_retired })
   }
 

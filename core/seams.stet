@@ -10,7 +10,7 @@ import ./lines
 import ./parts { is_by }
 import ./reach
 
-// Returns the seam if the two match. It runs our way, and against theirs.
+// Returns the seam if the two match, and aren't on one line. It runs our way, and against theirs.
 pub fn seam_between(ours: Segment, theirs: Segment, slack: Distance) -> Segment? {
   claim result == seam_of(ours, theirs, slack)
 
@@ -40,7 +40,19 @@ pub fn seam_between(ours: Segment, theirs: Segment, slack: Distance) -> Segment?
   if are_within(from, to, 2 * slack) { none } else { Segment { from, to } }
 }
 
-// The rule for matches. Our start is paired with their end, and our end with their start.
+// Returns true if the two run opposite ways on one line, and share more than twice the slack. They
+// match too, but have a boundary in place of a seam.
+pub fn match_on_one_line(ours: Segment, theirs: Segment, slack: Distance) -> Bool {
+  if slack == 0 or not ours.is_opposed_to(theirs) or not ours.shares_stretch_with(theirs) {
+    return false
+  }
+
+  from = if theirs.holds(ours.from) { ours.from } else { theirs.to }
+  to = if theirs.holds(ours.to) { ours.to } else { theirs.from }
+  not are_within(from, to, 2 * slack)
+}
+
+// The rule for seams. Our start is paired with their end, and our end with their start.
 pub spec fn seam_of(ours: Segment, theirs: Segment, slack: Distance) -> Segment? {
   opaque
   from = corner_of(ours.from, theirs, theirs.to, ours, slack) else return none

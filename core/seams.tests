@@ -27,7 +27,7 @@ test "a seam is longer than twice the slack" {
   expect seam_between(wall, segment(0, 54, 1, 50), 2) == segment(1, 50, 0, 54)
 }
 
-test "edges that run the same way, or are on one line, don't match" {
+test "edges that run the same way, or are on one line, have no seam" {
   expect seam_between(wall, segment(1, 0, 1, 100), 2) is none
   expect seam_between(wall, segment(0, 100, 0, 0), 2) is none
 }
@@ -42,4 +42,15 @@ test "the slack is measured exactly, up to the limits of the coordinates" {
   far = max_coordinate
   diagonal = segment(-far, -far, far, far)
   expect seam_between(diagonal, segment(far, far - 1, -far, -far), far) is not none
+}
+
+test "edges on one line match if they run opposite ways, and share more than twice the slack" {
+  expect match_on_one_line(wall, segment(0, 100, 0, 0), 2)
+  expect match_on_one_line(wall, segment(0, 200, 0, 95), 2)
+  expect match_on_one_line(wall, segment(0, 5, 0, -50), 2)
+  expect not match_on_one_line(wall, segment(0, 200, 0, 96), 2)
+  expect not match_on_one_line(wall, segment(0, 54, 0, 50), 2)
+  expect not match_on_one_line(wall, segment(0, 300, 0, 200), 2)
+  expect not match_on_one_line(wall, wall, 2)
+  expect not match_on_one_line(wall, segment(0, 100, 0, 0), 0)
 }

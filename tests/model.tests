@@ -1,7 +1,7 @@
 // A slow, plain stitcher that sees the whole map at once. It shares no code with the library, and
 // is only right for coordinates of two digits.
 
-import ./slack_model { comes_within, grazes, is_all_near, seam_of }
+import ./slack_model { comes_within, grazes, is_all_near, seam_of, share_long_stretch }
 
 pub type Spot = (Int, Int)
 pub type Line = (Spot, Spot)
@@ -123,7 +123,8 @@ fn sole_edge(line: Line, lots: [Lot]) -> Line? {
 
 fn Lot.mates_for(self, own_edge: Line?, slack: Int) -> List<Line> {
   ours = own_edge else return []
-  @directed_edges().filter(edge => seam_of(ours, edge, slack) is not none)
+  @directed_edges()
+    .filter(edge => seam_of(ours, edge, slack) is not none or share_long_stretch(ours, edge, slack))
 }
 
 fn judge(line: Line, lots: [Lot], tolerance: Int, slack: Int) -> Verdict {

@@ -21,6 +21,16 @@ pub fn seam_of(a: Line, b: Line, slack: Int) -> Line? {
   if along((first, second), second) > 4 * slack * slack { forward((first, second)) } else { none }
 }
 
+// Returns true if the edges run opposite ways on one line, and share more than twice the slack.
+pub fn share_long_stretch(a: Line, b: Line, slack: Int) -> Bool {
+  (first, last) = (max(forward(a).0, forward(b).0), min(forward(a).1, forward(b).1))
+  dot(a, b) < 0
+    and turn(a, b.0) == 0
+    and turn(a, b.1) == 0
+    and first < last
+    and along((first, last), last) > 4 * slack * slack
+}
+
 // Returns the seams that have this lot on their left.
 fn seams_left_of(lot: Lot, other: Lot, slack: Int) -> List<Verdict> {
   (edges, other_edges) = (lot.directed_edges(), other.directed_edges())

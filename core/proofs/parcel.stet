@@ -234,20 +234,22 @@ spec fn is_mate_of(edge: Edge, entry: Entry, mate: Mate, slack: Distance) -> Boo
     and mate.parcel == entry.parcel
     and mate.side == entry.side
     and mate.is_retired == entry.is_retired
+    and mate.seam is not none
     and seam_of(edge.side, entry.side, slack) == mate.seam
 }
 
 spec fn are_mates(mates: [Mate], edges: [Edge], contacts: [Contact], slack: Distance) -> Bool {
   every mate: Mate {
-    mates.has(mate) == any contact in contacts { gives(contact, mate, edges, slack) }
+    (mates.has(mate) and mate.seam is not none)
+      == any contact in contacts { gives(contact, mate, edges, slack) }
   }
 }
 
-// The mates are just the sides on the whole map that match one of the parcel's.
+// The mates that have a seam are just the sides on the whole map that give one with the parcel's.
 spec fn are_all_mates(mates: [Mate], parcel: Parcel, slack: Distance, ledger: [Entry]) -> Bool {
   opaque
   every mate: Mate {
-    mates.has(mate) == any edge in parcel.outline.edges {
+    (mates.has(mate) and mate.seam is not none) == any edge in parcel.outline.edges {
       any entry in ledger {
         not entry.is_of(parcel.id) and is_mate_of(edge, entry, mate, slack)
       }
@@ -334,19 +336,29 @@ proof fn mate_is_noted(
   }
 }
 
-proof fn seams_are_right(parcel: Parcel, mates: [Mate], ledger: [Entry], slack: Distance) {
+proof fn seams_are_right(
+  parcel: Parcel,
+  mates: [Mate],
+  seamed: [Mate],
+  ledger: [Entry],
+  slack: Distance,
+) {
+  require every mate: Mate {
+    seamed.has(mate) == (mates.has(mate) and mate.seam is not none)
+  }
+
   require are_all_mates(mates, parcel, slack, ledger), parcel.is_in(ledger)
   require every entry in ledger {
     if entry.is_of(parcel.id) { parcel.has_edge(entry) }
   }
 
   claim every neighbor: Int {
-    parcel.has_seam_with(neighbor, slack, ledger) == any mate in mates { mate.parcel == neighbor }
+    parcel.has_seam_with(neighbor, slack, ledger) == any mate in seamed { mate.parcel == neighbor }
   }
 
   claim every seam: Seam {
     ((seam.left == parcel.id or seam.right == parcel.id) and is_active_seam(seam, slack, ledger))
-      == any mate in mates { not mate.is_retired and mate.reported(parcel.id) == seam }
+      == any mate in seamed { not mate.is_retired and mate.reported(parcel.id) == seam }
   }
 
   prove every edge in parcel.outline.edges {
@@ -355,7 +367,7 @@ proof fn seams_are_right(parcel: Parcel, mates: [Mate], ledger: [Entry], slack: 
           == seam_of(edge.side, entry.side, slack).map(seam => seam.reversed())
         and if seam_of(edge.side, entry.side, slack) is some(seam) {
           seam.from != seam.to
-            and (entry.is_of(parcel.id) or mates.has(Mate {
+            and (entry.is_of(parcel.id) or seamed.has(Mate {
               own_side: edge.side,
               parcel: entry.parcel,
               side: entry.side,
