@@ -240,3 +240,45 @@ test "a stub beyond a boundary is rounding, if it's no longer than twice the sla
   expect unmatched_count(lots, slack: 0) == 7
   expect unmatched_count([field, box(2, 100, 0, 200, 95)]) == 7
 }
+
+test "parcels that touch only at the sharp tip of a third aren't neighbors" {
+  lots = [
+    lot(1, [[0, 0, 5, 0, 1000, 0, 1000, -500, 0, -500]]),
+    lot(2, [[0, 0, 1000, 0, 1000, 400]]),
+    lot(3, [[0, 0, 1000, 400, 0, 400]]),
+  ]
+
+  expect unmatched_count(lots) == 6
+  expect stitch(lots) == lines("""
+    boundary (0 0) (5 0) left 2 right 1
+    boundary (5 0) (1000 0) left 2 right 1
+    boundary (0 0) (1000 400) left 3 right 2
+    parcel 1 neighbors 2
+    parcel 2 neighbors 1 3
+    parcel 3 neighbors 2
+    """)
+}
+
+const far_field = box(3, 102, 0, 200, 100)
+
+test "the two sides of a thin path aren't neighbors" {
+  lots = [field, box(2, 100, 0, 102, 100), far_field]
+  expect unmatched_count(lots) == 8
+  expect stitch(lots) == lines("""
+    boundary (100 0) (100 100) left 1 right 2
+    boundary (102 0) (102 100) left 2 right 3
+    parcel 1 neighbors 2
+    parcel 2 neighbors 1 3
+    parcel 3 neighbors 2
+    """)
+}
+
+test "a path along only half of the way leaves the seam" {
+  output = stitch([field, box(2, 100, 0, 102, 50), far_field])
+  expect output.filter(line => line.starts_with("seam") or line.starts_with("parcel")) == lines("""
+    seam (100 0) (100 100) left 1 right 3
+    parcel 1 neighbors 2 3
+    parcel 2 neighbors 1 3
+    parcel 3 neighbors 1 2
+    """)
+}
