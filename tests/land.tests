@@ -284,3 +284,42 @@ test "two surveys of a river that differ by rounding have no fault between them"
   expect outcome.verdicts.filter(each => each.kind is "crossing" | "overlap" | "gap") == []
   expect outcome.retired.map(parcel => parcel.neighbors) == [[2], [1]]
 }
+
+// Returns a field that's wholly divided into lots, in rows. Many are thin or come to a sharp tip,
+// and many have a needless corner.
+fn exact_map(edit rng: Rng) -> List<Lot> {
+  var lots = List<Lot>(), south = 0
+  lean = rng.between(-1, 1)
+  while south < 12 {
+    north = south + rng.between(1, 8)
+    var (low, high) = (0, 0)  // Where the next lot begins, on the row's south and north lines.
+    while low < 40 or high < 40 {
+      widths = [0, 1, 2, 9, 20, 30]
+      next_low = min(low + widths[rng.below(6)], 40)
+      next_high = min(high + widths[rng.below(6)], 40)
+      if (next_low, next_high) == (low, high) { continue }
+
+      ring = [
+        (low, south),
+        (rng.between(low, next_low), south),
+        (next_low, south),
+        (next_high, north),
+        (high, north),
+      ]
+
+      lots.push(Lot { id: lots.size, rings: [ring.list().map(((x, y)) => (x, y + lean * x))] })
+      (low, high) = (next_low, next_high)
+    }
+
+    south = north
+  }
+
+  lots.sorted_by(lot => lot.west())
+}
+
+test "in an exact map, a slack makes no new neighbors" (seed: u64) {
+  set_time_limit(120s)
+  var rng = random.new(seed)
+  (lots, slack) = (exact_map(edit rng), rng.between(1, 4))
+  expect run(lots, 5, 1, slack).retired == run(lots, 5, 1).retired
+}
