@@ -86,9 +86,11 @@
   right angle apart and aren't on one line. Each one's start is paired with the other's end. A pair
   gives the corner that's within the slack of the other edge, or if both are, the western and then
   the southern. They match if both pairs give a corner, and those are more than twice the slack
-  apart. Land between the edges isn't looked at.
+  apart.
 - Each match gives one *seam* between those corners, which runs as a piece would. Its left parcel is
   the one whose edge runs its way.
+- There's no seam if third parcels share one of the two edges exactly, from its far side, wherever
+  that edge is beside the seam. The edges still match when pieces are judged.
 - Two edges that run opposite ways on one line, and share more than twice the slack, match too. They
   get no seam, since their boundary stands for it.
 - If a piece has just one owner, the edges that match its edge are its *mates*. Other pieces have

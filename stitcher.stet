@@ -13,6 +13,7 @@ import ./core/ledger {
 import ./core/notes { Notes }
 import ./core/outline { Edge, Outline, segments_of }
 import ./core/parcel { Parcel, are_read, far_parcels_have_met }
+import ./core/partings
 import ./core/parts { are_whole }
 import ./core/reach { are_near }
 import ./core/refusal { Corner, Refusal }

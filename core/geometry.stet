@@ -60,6 +60,16 @@ pub fn Bounds.union(self, other: Bounds) -> Bounds {
   }
 }
 
+// A rectangle touches the result exactly if it touches both, even if they don't touch each other.
+pub fn Bounds.intersection(self, other: Bounds) -> Bounds {
+  Bounds {
+    west: max(@west, other.west),
+    south: max(@south, other.south),
+    east: min(@east, other.east),
+    north: min(@north, other.north),
+  }
+}
+
 // The result stops at the limits, since there's nothing to find beyond them.
 pub fn Bounds.grown(self, margin: Distance) -> Bounds {
   Bounds {

@@ -4,6 +4,7 @@
 import ./cover { has_corner, is_uncut, lies_on, times_covered }
 import ./geometry { Distance, Point, Segment }
 import ./outline { Edge }
+import ./partings { is_parted }
 import ./parts { is_by }
 import ./report { Report, Retired, Seam }
 import ./seams { seam_of }
@@ -90,7 +91,19 @@ pub spec fn has_neighbor(owner: Int, edge: Segment, neighbor: Int, ledger: [Entr
   }
 }
 
-// The owner's side matches one of the neighbor's.
+// Two sides that match have a seam, unless they're on one line or third parcels lie between them.
+pub spec fn seam_in(
+  ledger: [Entry],
+  owner: Int,
+  side: Segment,
+  other: Entry,
+  slack: Distance,
+) -> Segment? {
+  seam = seam_of(side, other.side, slack) else return none
+  if is_parted(seam, owner, side, other.parcel, other.side, ledger) { none } else { seam }
+}
+
+// The owner's side has a seam with one of the neighbor's.
 pub spec fn has_mate(
   owner: Int,
   side: Segment,
@@ -101,15 +114,16 @@ pub spec fn has_mate(
   any entry in ledger {
     entry.parcel == neighbor
       and not entry.is_of(owner)
-      and seam_of(side, entry.side, slack) is not none
+      and seam_in(ledger, owner, side, entry, slack) is not none
   }
 }
 
-// It's the seam of a match between two active parcels, and has each on its own side.
+// It's a seam between two active parcels, and has each on its own side.
 pub spec fn is_active_seam(seam: Seam, slack: Distance, ledger: [Entry]) -> Bool {
   seam.left != seam.right and seam.segment.from.is_before(seam.segment.to) and any left in ledger {
     left.is_of(seam.left) and any right in ledger {
-      right.is_of(seam.right) and seam_of(left.side, right.side, slack) == seam.segment
+      right.is_of(seam.right)
+        and seam_in(ledger, left.parcel, left.side, right, slack) == seam.segment
     }
   }
 }
@@ -151,7 +165,8 @@ pub spec fn times_settled(stretch: Segment, ledger: [Entry]) -> Int {
   if is_settled(stretch, ledger) { 1 } else { 0 }
 }
 
-// Its neighbors are just the parcels that have an edge which adjoins or matches one of its own.
+// Its neighbors are just the parcels that have an edge which adjoins one of its own, or has a
+// seam with one.
 pub spec fn lists_neighbors(retired: Retired, slack: Distance, ledger: [Entry]) -> Bool {
   every neighbor: Int {
     retired.neighbors.has(neighbor) == any entry in ledger {

@@ -10,11 +10,13 @@ import ./gaps { may_meet }
 import ./geometry { Distance, Limits, Segment }
 import ./ledger {
   Entry, Ledger, are_pieces, edges_of, entry_of, gains_seams_of, has_mate, has_neighbor,
-  has_whole_sides, is_active_seam, has_no_loose_end, is_settled, is_among, are_entered, retiring,
+  has_whole_sides, is_active_seam, has_no_loose_end, is_settled, is_among, are_entered, seam_in,
+  retiring,
 }
 import ./mates { Mate, add_seams }
 import ./notes { Note, Notes }
 import ./outline { Edge, Outline, segments_of }
+import ./partings { is_parted, is_parted_by, seamed_among }
 import ./parts { is_by }
 import ./reach { are_near }
 import ./report { Report, Seam }
@@ -252,8 +254,9 @@ pub fn Parcel.retire(
   @leave_notes(edit notes)
   proof notes_still_agree(old self, sorted, old notes, notes, ledger, limits)
   mates = @mates(limits.slack)
-  seamed = mates.filter(mate => mate.seam is not none)
+  seamed = seamed_among(mates, @id, @contacts, limits.slack)
   proof mates_are_known(old self, sorted, mates, ledger, limits)
+  proof partings_are_known(old self, sorted, mates, seamed, ledger, limits)
 
   var walk = Walk(@id, limits, copy @cut_sides, ledger)
   var next_contact = 0

@@ -104,12 +104,36 @@ proof fn piece_is_by(side: Segment, piece: Segment, point: Point, distance: Dist
   claim if is_by(point, side, distance) { is_by(point, piece, distance) }
 
   lines.same_order(side, piece.from, piece.to)
-  (length, offset, along) = (side.length_squared(), side.offset(point), side.progress(point))
-  (start, end) = (side.progress(piece.from), side.progress(piece.to))
-  measures_agree(side, side, point)
-  measures_agree(side, piece, point)
-  same_distance(side, point, length, offset, along, 0, length, distance)
-  same_distance(piece, point, length, offset, along, start, end, distance)
+  stretch_is_by(side, side, point, distance)
+  stretch_is_by(side, piece, point, distance)
+}
+
+// A point is by a stretch of a line if it's near enough to the line, and not too far past an end.
+pub proof fn stretch_is_by(line: Segment, stretch: Segment, point: Point, distance: Distance) {
+  spec start = line.progress(stretch.from)
+  spec end = line.progress(stretch.to)
+  spec beyond = max(max(start - line.progress(point), line.progress(point) - end), 0)
+
+  require line.from != line.to,
+    line.offset(stretch.from) == 0,
+    line.offset(stretch.to) == 0,
+    start < end
+
+  claim is_by(point, stretch, distance)
+    == (line.offset(point) * line.offset(point) + beyond * beyond
+      <= distance * distance * line.length_squared())
+
+  measures_agree(line, stretch, point)
+  same_distance(
+    stretch,
+    point,
+    line.length_squared(),
+    line.offset(point),
+    line.progress(point),
+    start,
+    end,
+    distance,
+  )
 }
 
 // The segment is a stretch of a line, from `start` to `end`. The point is `along` that line and

@@ -103,6 +103,7 @@ proof fn advances_again(
 
   slack = first.limits.slack
   same_neighbors(retired, slack, first.ledger, second.ledger)
+  partings.same_partings(first.ledger, second.ledger)
   prove every seam: Seam {
     is_active_seam(seam, slack, second.ledger)
       == (is_active_seam(seam, slack, first.ledger)
@@ -138,6 +139,8 @@ proof fn same_neighbors(retired: Retired, slack: Distance, was: [Entry], now: [E
   }
 
   claim lists_neighbors(retired, slack, was)
+
+  partings.same_partings(was, now)
 }
 
 // The parcel that's leaving has only gained contacts with those that stay.

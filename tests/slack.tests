@@ -282,3 +282,24 @@ test "a path along only half of the way leaves the seam" {
     parcel 3 neighbors 1 2
     """)
 }
+
+test "it's enough for one of the two edges to be shared, by any number of parcels" {
+  (west, east) = each((100, 101), (101, 102))
+  output = stitch([field, box(2, west, 0, east, 50), box(4, west, 50, east, 100), far_field])
+  expect output.has("parcel 1 neighbors 2 4") and output.has("parcel 3 neighbors 2 4")
+}
+
+test "a break in the path leaves the seam" {
+  output = stitch([field, box(2, 100, 0, 102, 50), box(4, 100, 51, 102, 100), far_field])
+  expect output.has("seam (100 0) (100 100) left 1 right 3")
+}
+
+test "a path only has to be as long as the seam" {
+  output = stitch([field, box(2, 100, 40, 101, 60), box(3, 102, 40, 200, 60)])
+  expect output.has("parcel 1 neighbors 2") and output.has("parcel 3 neighbors 2")
+}
+
+test "a parcel isn't parted from its neighbor by its own land" {
+  ditched = lot(2, [[100, 0, 101, 0, 101, 100, 100, 100], [102, 0, 200, 0, 200, 100, 102, 100]])
+  expect stitch([field, ditched]).has("seam (100 0) (100 100) left 1 right 2")
+}

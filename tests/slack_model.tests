@@ -31,13 +31,30 @@ pub fn share_long_stretch(a: Line, b: Line, slack: Int) -> Bool {
     and along((first, last), last) > 4 * slack * slack
 }
 
+// Returns true if the lots share the edge from its far side, wherever it's beside the seam. That
+// can only change at a corner, so a spot just past each one is tried.
+fn is_shared_along(seam: Line, edge: Line, lots: [Lot]) -> Bool {
+  sharers = lots
+    .flat_map(lot => lot.directed_edges())
+    .filter(each => turn(edge, each.0) == 0 and turn(edge, each.1) == 0)
+  ends = [seam.0, seam.1].map(end => along(edge, end).clamp(0, dot(edge, edge))).sorted()
+  ([ends[0]] + sharers.map(each => along(edge, each.0))).all(at => {
+    at < ends[0]
+      or at >= ends[1]
+      or sharers.any(each => along(edge, each.1) <= at < along(edge, each.0))
+  })
+}
+
 // Returns the seams that have this lot on their left.
-fn seams_left_of(lot: Lot, other: Lot, slack: Int) -> List<Verdict> {
+fn seams_left_of(lot: Lot, other: Lot, lots: [Lot], slack: Int) -> List<Verdict> {
   (edges, other_edges) = (lot.directed_edges(), other.directed_edges())
   var seams = List<Verdict>()
   for edge in edges {
     for other_edge in other_edges {
       if seam_of(edge, other_edge, slack) is some(line) and dot(line, edge) > 0 {
+        thirds = lots.filter(third => third != lot and third != other)
+        if [edge, other_edge].any(each => is_shared_along(line, each, thirds)) { continue }
+
         seams.push(Verdict { line, kind: "seam", left: [lot.id], right: [other.id], others: [] })
       }
     }
@@ -48,13 +65,18 @@ fn seams_left_of(lot: Lot, other: Lot, slack: Int) -> List<Verdict> {
 
 pub fn all_seams(lots: [Lot], slack: Int) -> List<Verdict> {
   lots.flat_map(lot => {
-    lots.filter(other => other != lot).flat_map(other => seams_left_of(lot, other, slack))
+    lots.filter(other => other != lot).flat_map(other => seams_left_of(lot, other, lots, slack))
   })
 }
 
 pub fn seam_neighbors(lot: Lot, lots: [Lot], slack: Int) -> List<Int> {
   lots
-    .filter(other => other != lot and not all_seams([lot, other], slack).is_empty())
+    .filter(other => {
+      other != lot
+        and not (
+          seams_left_of(lot, other, lots, slack) + seams_left_of(other, lot, lots, slack)
+        ).is_empty()
+    })
     .map(other => other.id)
 }
 

@@ -336,6 +336,68 @@ proof fn mate_is_noted(
   }
 }
 
+spec fn are_seamed(seamed: [Mate], mates: [Mate], owner: Int, ledger: [Entry]) -> Bool {
+  every mate: Mate {
+    seamed.has(mate)
+      == (mates.has(mate)
+        and mate.seam is some(seam)
+        and not is_parted(seam, owner, mate.own_side, mate.parcel, mate.side, ledger))
+  }
+}
+
+// The parcel knows of every third one that parts it from a mate.
+proof fn partings_are_known(
+  parcel: Parcel,
+  sorted: [Contact],
+  mates: [Mate],
+  seamed: [Mate],
+  ledger: [Entry],
+  limits: Limits,
+) {
+  require parcel.knows_the_map(ledger, limits), is_permutation(sorted, parcel.contacts)
+  require are_all_mates(mates, parcel, limits.slack, ledger)
+  require every mate: Mate {
+    seamed.has(mate)
+      == (mates.has(mate)
+        and mate.seam is some(seam)
+        and not is_parted_by(sorted, seam, parcel.id, mate, limits.slack))
+  }
+
+  claim are_seamed(seamed, mates, parcel.id, ledger)
+
+  prove every part in ledger {
+    every entry in ledger {
+      if part.is_of(parcel.id)
+          and entry.parcel != parcel.id
+          and are_near(part.segment, entry.segment, limits) {
+        any contact in sorted { contact.entry() == entry }
+      }
+    }
+  } by {
+    prove parcel.has_edge(part) and parcel.has_noted(entry, limits)
+  }
+
+  prove every mate in mates {
+    every edge in parcel.outline.edges {
+      if mate.seam is some(seam) and edge.side == mate.own_side {
+        is_parted_by(sorted, seam, parcel.id, mate, limits.slack)
+          == is_parted(seam, parcel.id, mate.own_side, mate.parcel, mate.side, ledger)
+      }
+    }
+  } by {
+    if mate.seam is some(found) and edge.side == mate.own_side {
+      partings.contacts_are_enough(
+        sorted,
+        found,
+        entry_of(parcel.id, edge, false),
+        mate,
+        ledger,
+        limits,
+      )
+    }
+  }
+}
+
 proof fn seams_are_right(
   parcel: Parcel,
   mates: [Mate],
@@ -343,10 +405,7 @@ proof fn seams_are_right(
   ledger: [Entry],
   slack: Distance,
 ) {
-  require every mate: Mate {
-    seamed.has(mate) == (mates.has(mate) and mate.seam is not none)
-  }
-
+  require are_seamed(seamed, mates, parcel.id, ledger)
   require are_all_mates(mates, parcel, slack, ledger), parcel.is_in(ledger)
   require every entry in ledger {
     if entry.is_of(parcel.id) { parcel.has_edge(entry) }
@@ -363,9 +422,9 @@ proof fn seams_are_right(
 
   prove every edge in parcel.outline.edges {
     every entry in ledger {
-      seam_of(entry.side, edge.side, slack)
-          == seam_of(edge.side, entry.side, slack).map(seam => seam.reversed())
-        and if seam_of(edge.side, entry.side, slack) is some(seam) {
+      seam_in(ledger, entry.parcel, entry.side, entry_of(parcel.id, edge, false), slack)
+          == seam_in(ledger, parcel.id, edge.side, entry, slack).map(seam => seam.reversed())
+        and if seam_in(ledger, parcel.id, edge.side, entry, slack) is some(seam) {
           seam.from != seam.to
             and (entry.is_of(parcel.id) or seamed.has(Mate {
               own_side: edge.side,
@@ -378,5 +437,8 @@ proof fn seams_are_right(
     }
   } by {
     seams.seam_is_mutual(edge.side, entry.side, slack)
+    if seam_of(edge.side, entry.side, slack) is some(found) {
+      partings.parting_is_mutual(found, parcel.id, edge.side, entry.parcel, entry.side, ledger)
+    }
   }
 }

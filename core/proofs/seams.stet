@@ -44,6 +44,16 @@ pub proof fn seam_is_at_corners(ours: Segment, theirs: Segment, slack: Distance)
   }
 }
 
+pub proof fn ends_are_by_both(ours: Segment, theirs: Segment, slack: Distance) {
+  claim if seam_of(ours, theirs, slack) is some(seam) {
+    every end in [seam.from, seam.to] {
+      [ours.from, ours.to, theirs.from, theirs.to].has(end)
+        and is_by(end, ours, slack)
+        and is_by(end, theirs, slack)
+    }
+  }
+}
+
 proof fn runs_our_way(ours: Segment, theirs: Segment, slack: Distance) {
   claim if seam_of(ours, theirs, slack) is some(seam) {
     seam.is_opposed_to(theirs) and seam.reversed().is_opposed_to(ours)

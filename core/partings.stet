@@ -1,0 +1,167 @@
+// Decides whether third parcels lie between two sides that match, so that they get no seam.
+
+part proofs/partings
+
+import ./bounds_tree { BoundsTree }
+import ./geometry { Bounds, Distance, Limits, Point, Segment }
+import ./ledger { Entry }
+import ./lines
+import ./mates { Mate }
+import ./parts { is_by }
+import ./reach { Axis, are_near, come_within }
+import ./seams { seam_of }
+import ./walk { Contact }
+
+// The rule: parcels other than the two owners share one of the sides, all along the seam.
+pub spec fn is_parted(
+  seam: Segment,
+  a: Int,
+  ours: Segment,
+  b: Int,
+  theirs: Segment,
+  ledger: [Entry],
+) -> Bool {
+  opaque
+  is_shared_along(seam, ours, a, b, ledger) or is_shared_along(seam, theirs, a, b, ledger)
+}
+
+spec fn is_shared_along(seam: Segment, side: Segment, a: Int, b: Int, ledger: [Entry]) -> Bool {
+  every at: i128 {
+    if shadow_on(side, seam).has(at) {
+      any entry in ledger {
+        entry.parcel != a and entry.parcel != b and shared_by(entry.segment, side).has(at)
+      }
+    }
+  }
+}
+
+// A stretch of a side's line, by its progress. It includes its start, but not its end.
+data Run { start: i128, end: i128 }
+
+spec fn Run.has(self, at: i128) -> Bool { @start <= at < @end }
+
+// Returns the part of the side that's beside the seam.
+fn shadow_on(side: Segment, seam: Segment) -> Run {
+  (first, second) = (side.progress(seam.from), side.progress(seam.to))
+  Run { start: max(min(first, second), 0), end: min(max(first, second), side.length_squared()) }
+}
+
+// This is empty unless the edge is on the side's line, and runs the other way.
+fn shared_by(edge: Segment, side: Segment) -> Run {
+  if side.offset(edge.from) != 0 or side.offset(edge.to) != 0 { return Run { start: 0, end: 0 } }
+  Run { start: side.progress(edge.to), end: side.progress(edge.from) }
+}
+
+// Returns the mates that keep their seams.
+pub fn seamed_among(mates: [Mate], owner: Int, contacts: [Contact], slack: Distance) -> List<Mate> {
+  claim every mate: Mate {
+    result.has(mate)
+      == (mates.has(mate)
+        and mate.seam is some(seam)
+        and not is_parted_by(contacts, seam, owner, mate, slack))
+  }
+
+  if mates.all(mate => mate.seam is none) { return [] }
+
+  index = EdgeIndex(contacts, excluded: owner)
+  var seamed = List<Mate>()
+  for at, mate in mates {
+    invariant every each: Mate {
+      seamed.has(each)
+        == (mates[..at].has(each)
+          and each.seam is some(seam)
+          and not is_parted_by(contacts, seam, owner, each, slack))
+    }
+
+    seam = mate.seam else continue
+    third = index.edges_in(area_of(mate, slack), excluded: mate.parcel)
+    proof third_edges_are_enough(third, index.owners, contacts, seam, owner, mate, slack)
+    if not share_all_along(seam, mate.own_side, third)
+        and not share_all_along(seam, mate.side, third) {
+      seamed.push(mate)
+    }
+  }
+
+  seamed
+}
+
+// A road has thousands of contacts, and a tower has thousands of owners for each edge. So each edge
+// is kept once, and is found by its bounds.
+type EdgeIndex { owners: Map<Segment, List<Int>>, edges: List<Segment>, tree: BoundsTree }
+  claim every edge: Segment { @edges.has(edge) == @owners.has(edge) }
+  claim @tree.rectangles == @edges.map(edge => edge.bounds())
+
+fn EdgeIndex.new(contacts: [Contact], excluded: Int) -> EdgeIndex {
+  claim are_owners(result.owners, contacts, excluded)
+
+  var owners = Map<Segment, List<Int>>()
+  for at, contact in contacts {
+    invariant are_owners(owners, contacts[..at], excluded)
+
+    if contact.parcel == excluded { continue }
+    edit parcels = owners.get_or_insert(contact.segment, [])
+    if parcels.last() != contact.parcel { parcels.push(contact.parcel) }
+  }
+
+  edges = owners.keys()
+  tree = BoundsTree(edges.map(edge => edge.bounds()))
+  EdgeIndex { owners, edges, tree }
+}
+
+// Returns the edges whose bounds touch the area, unless only the excluded parcel has them.
+fn EdgeIndex.edges_in(self, area: Bounds, excluded: Int) -> List<Segment> {
+  claim every edge: Segment { result.has(edge) == is_found(edge, @owners, area, excluded) }
+
+  var found = List<Segment>()
+  for at in @tree.touching(area) {
+    invariant every edge in found { is_found(edge, @owners, area, excluded) }
+    invariant every done, edge in @edges {
+      if is_found(edge, @owners, area, excluded) { _rest.remaining().has(done) or found.has(edge) }
+    }
+
+    if @owners[@edges[at]].any(parcel => parcel != excluded) { found.push(@edges[at]) }
+  }
+
+  found
+}
+
+fn area_of(mate: Mate, slack: Distance) -> Bounds {
+  mate.own_side.bounds().grown(slack).intersection(mate.side.bounds().grown(slack))
+}
+
+fn share_all_along(seam: Segment, side: Segment, edges: [Segment]) -> Bool {
+  claim result == is_covered(seam, side, edges)
+
+  covers(
+    edges.map(edge => shared_by(edge, side)).filter(run => run.start < run.end),
+    shadow_on(side, seam),
+  )
+}
+
+fn covers(runs: [Run], whole: Run) -> Bool {
+  claim result == every at: i128 {
+    if whole.has(at) {
+      any each in runs { each.has(at) }
+    }
+  }
+
+  in_order = runs.sorted_by(run => run.start)
+  var reached = whole.start
+  for index, run in in_order {
+    invariant reached >= whole.start
+    invariant every at: i128 {
+      if whole.start <= at < reached {
+        any each in runs { each.has(at) }
+      }
+    }
+
+    invariant every earlier in in_order[..index] {
+      earlier.end <= reached or earlier.start > reached
+    }
+
+    if run.start <= reached { reached = max(reached, run.end) }
+  }
+
+  prove (every run in runs { not run.has(reached) }) and whole.has(reached) == (reached < whole.end)
+  reached >= whole.end
+}

@@ -1,0 +1,489 @@
+part of partings
+
+spec fn are_owners(owners: Map<Segment, List<Int>>, contacts: [Contact], excluded: Int) -> Bool {
+  every edge: Segment {
+    every parcel: Int {
+      (owners.get(edge) is some(parcels) and parcels.has(parcel))
+        == (parcel != excluded
+          and any contact in contacts { contact.segment == edge and contact.parcel == parcel })
+    }
+  }
+}
+
+spec fn is_found(
+  edge: Segment,
+  owners: Map<Segment, List<Int>>,
+  area: Bounds,
+  excluded: Int,
+) -> Bool {
+  edge.bounds().touches(area)
+    and owners.get(edge) is some(parcels)
+    and any parcel in parcels { parcel != excluded }
+}
+
+// It's `is_parted`, as far as the contacts around the two sides show.
+pub spec fn is_parted_by(
+  contacts: [Contact],
+  seam: Segment,
+  owner: Int,
+  mate: Mate,
+  slack: Distance,
+) -> Bool {
+  opaque
+  is_shared_by(contacts, seam, mate.own_side, owner, mate, slack)
+    or is_shared_by(contacts, seam, mate.side, owner, mate, slack)
+}
+
+spec fn is_third(contact: Contact, owner: Int, mate: Mate, slack: Distance) -> Bool {
+  contact.parcel != owner
+    and contact.parcel != mate.parcel
+    and contact.segment.bounds().touches(area_of(mate, slack))
+}
+
+spec fn is_shared_by(
+  contacts: [Contact],
+  seam: Segment,
+  side: Segment,
+  owner: Int,
+  mate: Mate,
+  slack: Distance,
+) -> Bool {
+  every at: i128 {
+    if shadow_on(side, seam).has(at) {
+      any contact in contacts {
+        is_third(contact, owner, mate, slack) and shared_by(contact.segment, side).has(at)
+      }
+    }
+  }
+}
+
+spec fn is_covered(seam: Segment, side: Segment, edges: [Segment]) -> Bool {
+  every at: i128 {
+    if shadow_on(side, seam).has(at) {
+      any edge in edges { shared_by(edge, side).has(at) }
+    }
+  }
+}
+
+proof fn third_edges_are_enough(
+  third: [Segment],
+  owners: Map<Segment, List<Int>>,
+  contacts: [Contact],
+  seam: Segment,
+  owner: Int,
+  mate: Mate,
+  slack: Distance,
+) {
+  require are_owners(owners, contacts, owner)
+  require every edge: Segment {
+    third.has(edge) == is_found(edge, owners, area_of(mate, slack), mate.parcel)
+  }
+
+  claim is_parted_by(contacts, seam, owner, mate, slack)
+    == (is_covered(seam, mate.own_side, third) or is_covered(seam, mate.side, third))
+
+  prove every contact in contacts {
+    if is_third(contact, owner, mate, slack) { third.has(contact.segment) }
+  } by {
+    prove owners.get(contact.segment) is some(parcels) and parcels.has(contact.parcel)
+  }
+
+  prove every edge in third {
+    any contact in contacts {
+      contact.segment == edge and is_third(contact, owner, mate, slack)
+    }
+  }
+
+  prove is_shared_by(contacts, seam, mate.own_side, owner, mate, slack)
+    == is_covered(seam, mate.own_side, third)
+  prove is_shared_by(contacts, seam, mate.side, owner, mate, slack)
+    == is_covered(seam, mate.side, third)
+}
+
+// Both parcels find the same, whichever is retired first.
+pub proof fn parting_is_mutual(
+  seam: Segment,
+  a: Int,
+  ours: Segment,
+  b: Int,
+  theirs: Segment,
+  ledger: [Entry],
+) {
+  claim is_parted(seam.reversed(), b, theirs, a, ours, ledger)
+    == is_parted(seam, a, ours, b, theirs, ledger)
+
+  prove shadow_on(ours, seam.reversed()) == shadow_on(ours, seam)
+  prove shadow_on(theirs, seam.reversed()) == shadow_on(theirs, seam)
+}
+
+// It makes no difference which parcels have been retired.
+pub proof fn same_partings(was: [Entry], now: [Entry]) {
+  require was.size == now.size
+  require every at in 0..was.size {
+    was[at].parcel == now[at].parcel and was[at].segment == now[at].segment
+  }
+
+  claim every seam: Segment {
+    every ours: Entry {
+      every theirs: Entry {
+        is_parted(seam, ours.parcel, ours.side, theirs.parcel, theirs.side, was)
+          == is_parted(seam, ours.parcel, ours.side, theirs.parcel, theirs.side, now)
+      }
+    }
+  }
+}
+
+// The contacts show all that the whole map would, if they have each edge that's near our side.
+pub proof fn contacts_are_enough(
+  contacts: [Contact],
+  seam: Segment,
+  ours: Entry,
+  mate: Mate,
+  ledger: [Entry],
+  limits: Limits,
+) {
+  spec slack = limits.slack
+
+  require ours.side == mate.own_side,
+    ours.is_whole_in(ledger),
+    seam_of(ours.side, mate.side, slack) == seam
+  require every contact in contacts { ledger.has(contact.entry()) }
+  require every part in ledger {
+    every entry in ledger {
+      if ours.shares_side_with(part)
+          and entry.parcel != ours.parcel
+          and are_near(part.segment, entry.segment, limits) {
+        any contact in contacts { contact.entry() == entry }
+      }
+    }
+  }
+
+  claim is_parted_by(contacts, seam, ours.parcel, mate, slack)
+    == is_parted(seam, ours.parcel, ours.side, mate.parcel, mate.side, ledger)
+
+  prove every at: i128 {
+    every entry in ledger {
+      if entry.parcel != ours.parcel
+          and (shares_beside(entry.segment, ours.side, seam, at)
+            or shares_beside(entry.segment, mate.side, seam, at)) {
+        entry.segment.bounds().touches(area_of(mate, slack))
+          and any contact in contacts { contact.entry() == entry }
+      }
+    }
+  } by {
+    sharer_comes_by_both(entry.segment, ours.side, mate.side, seam, at, slack)
+    comes_within_bounds(entry.segment, ours.side, slack)
+    comes_within_bounds(entry.segment, mate.side, slack)
+    comes_near_a_part(entry.segment, ours, ledger, limits)
+  }
+
+  prove is_shared_by(contacts, seam, ours.side, ours.parcel, mate, slack)
+    == is_shared_along(seam, ours.side, ours.parcel, mate.parcel, ledger)
+  prove is_shared_by(contacts, seam, mate.side, ours.parcel, mate, slack)
+    == is_shared_along(seam, mate.side, ours.parcel, mate.parcel, ledger)
+}
+
+spec fn shares_beside(edge: Segment, side: Segment, seam: Segment, at: i128) -> Bool {
+  shadow_on(side, seam).has(at) and shared_by(edge, side).has(at)
+}
+
+// A whole-number point of the edge is by the side, or a corner of the side is by the edge.
+spec fn comes_by(edge: Segment, side: Segment, slack: Distance) -> Bool {
+  opaque
+  is_by(side.from, edge, slack)
+    or is_by(side.to, edge, slack)
+    or any point: Point { edge.holds(point) and is_by(point, side, slack) }
+}
+
+proof fn comes_within_bounds(edge: Segment, side: Segment, slack: Distance) {
+  require comes_by(edge, side, slack)
+  claim side.bounds().grown(slack).touches(edge.bounds())
+
+  prove every point: Point {
+    if edge.holds(point) and is_by(point, side, slack) { come_within(side, edge, slack) }
+  } by {
+    held_point_is_within(point, edge, side, slack)
+  }
+
+  reach.corners_are_within(side, edge, slack)
+  reach.bounds_are_within(side, edge, slack)
+}
+
+proof fn held_point_is_within(point: Point, edge: Segment, other: Segment, slack: Distance) {
+  require edge.holds(point), is_by(point, other, slack)
+  claim come_within(other, edge, slack)
+
+  reach.corners_are_within(Segment { from: point, to: point }, other, slack)
+  reach.edge_is_within(edge, Segment { from: point, to: point }, other, slack)
+  reach.within_is_mutual(edge, other, slack)
+}
+
+proof fn comes_near_a_part(edge: Segment, ours: Entry, ledger: [Entry], limits: Limits) {
+  require comes_by(edge, ours.side, limits.slack), ours.is_whole_in(ledger)
+  claim any part in ledger {
+    ours.shares_side_with(part) and are_near(part.segment, edge, limits)
+  }
+
+  prove every part in ledger {
+    if is_by(part.segment.from, edge, limits.slack) or is_by(part.segment.to, edge, limits.slack) {
+      are_near(part.segment, edge, limits)
+    }
+  } by {
+    reach.corners_are_within(part.segment, edge, limits.slack)
+    reach.within_more(part.segment, edge, limits.slack, limits.tolerance)
+  }
+
+  prove every part in ledger {
+    every point: Point {
+      if edge.holds(point) and is_by(point, part.segment, limits.slack) {
+        are_near(part.segment, edge, limits)
+      }
+    }
+  } by {
+    held_point_is_within(point, edge, part.segment, limits.slack)
+    reach.within_more(part.segment, edge, limits.slack, limits.tolerance)
+  }
+}
+
+proof fn sharer_comes_by_both(
+  edge: Segment,
+  a: Segment,
+  b: Segment,
+  seam: Segment,
+  at: i128,
+  slack: Distance,
+) {
+  require seam_of(a, b, slack) == seam
+  require shares_beside(edge, a, seam, at) or shares_beside(edge, b, seam, at)
+  claim comes_by(edge, a, slack) and comes_by(edge, b, slack)
+
+  prove is_between(seam.from, a, b, slack) and is_between(seam.to, a, b, slack) by {
+    seams.ends_are_by_both(a, b, slack)
+  }
+
+  if shares_beside(edge, a, seam, at) {
+    sharer_comes_by(edge, a, b, seam, at, slack)
+  } else {
+    sharer_comes_by(edge, b, a, seam, at, slack)
+  }
+}
+
+// It's a corner of one side, and is by both, as each end of their seam is.
+spec fn is_between(end: Point, side: Segment, other: Segment, slack: Distance) -> Bool {
+  (end == side.from or end == side.to or end == other.from or end == other.to)
+    and is_by(end, side, slack)
+    and is_by(end, other, slack)
+}
+
+proof fn sharer_comes_by(
+  edge: Segment,
+  side: Segment,
+  other: Segment,
+  seam: Segment,
+  at: i128,
+  slack: Distance,
+) {
+  require is_between(seam.from, side, other, slack), is_between(seam.to, side, other, slack)
+  require shares_beside(edge, side, seam, at)
+  claim comes_by(edge, side, slack) and comes_by(edge, other, slack)
+
+  (first, last) = if side.progress(seam.from) < side.progress(seam.to) {
+    (seam.from, seam.to)
+  } else {
+    (seam.to, seam.from)
+  }
+
+  prove side.from != side.to and side.offset(side.from) == 0 and side.offset(side.to) == 0
+  prove side.progress(side.from) == 0 and side.progress(side.to) == side.length_squared()
+  lines.holds_between(side, edge, side.from)
+  lines.holds_between(side, edge, edge.to)
+  parts.stretch_is_by(side, side, side.from, slack)
+  parts.stretch_is_by(side, side, edge.to, slack)
+  prove comes_by(edge, side, slack)
+
+  if side.progress(edge.to) > max(side.progress(first), 0) {
+    // The edge ends beside the seam.
+    beside_seam_is_by(edge.to, side, other, first, last, slack)
+  } else if first != side.from {
+    // It's across from the seam's first end, which is a corner of the other side.
+    parts.stretch_is_by(side, side, first, slack)
+    parts.stretch_is_by(side, edge.reversed(), first, slack)
+    reach.either_way_is_within(first, edge, slack)
+    prove is_by(first, edge, slack)
+  }
+}
+
+// A point of the side that's between the seam's ends is by the other side. If it weren't, it would
+// be too far out along some axis, and then so would one of those ends.
+proof fn beside_seam_is_by(
+  point: Point,
+  side: Segment,
+  other: Segment,
+  first: Point,
+  last: Point,
+  slack: Distance,
+) {
+  require is_between(first, side, other, slack),
+    is_between(last, side, other, slack),
+    side.offset(point) == 0
+  require max(side.progress(first), 0)
+    < side.progress(point)
+    < min(side.progress(last), side.length_squared())
+  claim is_by(point, other, slack)
+
+  if not is_by(point, other, slack) {
+    axis = way_to(point, other)
+    far_point_is_out(point, other, slack)
+    (before, after) = (Segment { from: side.from, to: point }, Segment { from: point, to: side.to })
+    prove side.from != side.to and side.offset(side.from) == 0 and side.offset(side.to) == 0
+    prove side.progress(side.from) == 0 and side.progress(side.to) == side.length_squared()
+    reach.held_point_is_between(side, point, axis)
+    if axis.position(side.from) >= axis.position(point) {
+      parts.stretch_is_by(side, side, first, slack)
+      parts.stretch_is_by(side, before, first, slack)
+      end_is_not_out(first, before, other, axis, slack)
+    } else {
+      parts.stretch_is_by(side, side, last, slack)
+      parts.stretch_is_by(side, after, last, slack)
+      end_is_not_out(last, after, other, axis, slack)
+    }
+  }
+}
+
+// A difference in position is more than a move of the distance could make.
+spec fn exceeds(difference: Int, axis: Axis, distance: Distance) -> Bool {
+  difference > 0
+    and difference * difference > distance * distance * (axis.x * axis.x + axis.y * axis.y)
+}
+
+proof fn end_is_not_out(end: Point, stretch: Segment, other: Segment, axis: Axis, slack: Distance) {
+  require is_between(end, stretch, other, slack)
+  claim not exceeds(axis.low(stretch) - axis.high(other), axis, slack)
+
+  near_point_is_not_out(end, other, axis, slack)
+  near_point_is_not_out(end, stretch, Axis { x: -axis.x, y: -axis.y }, slack)
+  more_exceeds(
+    axis.low(stretch) - axis.high(other),
+    axis.position(end) - axis.high(other),
+    axis,
+    slack,
+  )
+  more_exceeds(
+    axis.low(stretch) - axis.high(other),
+    axis.low(stretch) - axis.position(end),
+    axis,
+    slack,
+  )
+}
+
+proof fn more_exceeds(difference: Int, more: Int, axis: Axis, distance: Distance) {
+  claim if exceeds(difference, axis, distance) and more >= difference {
+    exceeds(more, axis, distance)
+  }
+}
+
+// Returns the direction to the point, from the nearest one on the segment.
+spec fn way_to(point: Point, segment: Segment) -> Axis {
+  (from, to) = (segment.from, segment.to)
+  if segment.progress(point) <= 0 {
+    Axis { x: point.x - from.x, y: point.y - from.y }
+  } else if segment.progress(point) >= segment.length_squared() {
+    Axis { x: point.x - to.x, y: point.y - to.y }
+  } else if segment.offset(point) > 0 {
+    Axis { x: from.y - to.y, y: to.x - from.x }
+  } else {
+    Axis { x: to.y - from.y, y: from.x - to.x }
+  }
+}
+
+proof fn far_point_is_out(point: Point, segment: Segment, distance: Distance) {
+  require not is_by(point, segment, distance)
+
+  spec axis = way_to(point, segment)
+  claim exceeds(axis.position(point) - axis.high(segment), axis, distance)
+
+  (size, difference) =
+    (axis.x * axis.x + axis.y * axis.y, axis.position(point) - axis.high(segment))
+  if 0 < segment.progress(point) < segment.length_squared() {
+    prove size == segment.length_squared()
+    prove difference == max(segment.offset(point), -segment.offset(point))
+  } else {
+    prove difference == size and size > distance * distance
+  }
+}
+
+proof fn near_point_is_not_out(point: Point, segment: Segment, axis: Axis, distance: Distance) {
+  require is_by(point, segment, distance)
+  claim not exceeds(axis.position(point) - axis.high(segment), axis, distance)
+
+  (progress, length) = (segment.progress(point), segment.length_squared())
+  difference = axis.position(point) - axis.high(segment)
+  if progress <= 0 {
+    move_does_not_exceed(
+      point.x - segment.from.x,
+      point.y - segment.from.y,
+      1,
+      difference,
+      axis,
+      distance,
+    )
+  } else if progress >= length {
+    move_does_not_exceed(
+      point.x - segment.to.x,
+      point.y - segment.to.y,
+      1,
+      difference,
+      axis,
+      distance,
+    )
+  } else {
+    // The way to the point leads along the segment, and then off it at a right angle by (x, y).
+    // Both are scaled by `length`.
+    (start, end, offset) =
+      (axis.position(segment.from), axis.position(segment.to), segment.offset(point))
+    (x, y) = ((segment.from.y - segment.to.y) * offset, (segment.to.x - segment.from.x) * offset)
+    prove x * x + y * y == offset * offset * length
+    prove (axis.position(point) - start) * length
+      == (end - start) * progress + axis.x * x + axis.y * y
+    move_does_not_exceed(x, y, length, difference, axis, distance)
+  }
+}
+
+// The move is (x, y) over the scale.
+proof fn move_does_not_exceed(
+  x: Int,
+  y: Int,
+  scale: Int,
+  difference: Int,
+  axis: Axis,
+  distance: Distance,
+) {
+  require scale > 0, x * x + y * y <= distance * distance * scale * scale
+  require difference * scale <= axis.x * x + axis.y * y
+  claim not exceeds(difference, axis, distance)
+
+  (along, aside, size) =
+    (axis.x * x + axis.y * y, axis.x * y - axis.y * x, axis.x * axis.x + axis.y * axis.y)
+  prove along * along + aside * aside == size * (x * x + y * y)
+  cancel_scale(difference, scale, along, aside, size, x * x + y * y, distance * distance)
+}
+
+proof fn cancel_scale(
+  difference: Int,
+  scale: Int,
+  along: Int,
+  aside: Int,
+  size: Int,
+  move: Int,
+  limit: Int,
+) {
+  require scale > 0, size >= 0, difference * scale <= along, move <= limit * scale * scale
+  require along * along + aside * aside == size * move
+  claim difference <= 0 or difference * difference <= limit * size
+
+  if difference > 0 {
+    prove (difference * scale) * (difference * scale) <= along * along
+    prove size * move <= size * (limit * scale * scale)
+    prove difference * difference * (scale * scale) <= limit * size * (scale * scale)
+  }
+}
