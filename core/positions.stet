@@ -38,7 +38,10 @@ pub fn Position.new(whole: i128, divisor: i128, root: Root = no_root) -> Positio
 // This is always exact. The estimates only settle it when they're too far apart to be wrong.
 pub fn Position.is_before(self, other: Position) -> Bool {
   if (@estimate - other.estimate).abs() > @error + other.error { return @estimate < other.estimate }
-  @compare_exactly(other) < 0
+
+  // Most close calls are of one place that two spans have in common, such as the end of the piece.
+  is_same = @whole == other.whole and @root == other.root and @divisor == other.divisor
+  not is_same and @compare_exactly(other) < 0
 }
 
 // Returns -1, 0 or 1. With the divisors cleared, that's how whole + our root compares to theirs.
