@@ -303,3 +303,36 @@ test "a parcel isn't parted from its neighbor by its own land" {
   ditched = lot(2, [[100, 0, 101, 0, 101, 100, 100, 100], [102, 0, 200, 0, 200, 100, 102, 100]])
   expect stitch([field, ditched]).has("seam (100 0) (100 100) left 1 right 2")
 }
+
+const plot: List<Int> = [18, 13, 12, 18, 5, 16, 3, 8, 9, 3, 16, 5]
+const plot_again: List<Int> = [16, 16, 8, 18, 3, 12, 5, 5, 13, 3, 18, 9]
+const around_plot: List<Int> = [-50, -50, 50, -50, 50, 50, -50, 50]
+
+fn is_dispute_of_1_and_2(lots: [Lot]) -> Bool {
+  outcome = run(lots, 5, 1, 2)
+  expect outcome.accepted.size == lots.size
+  outcome.verdicts.any(verdict => verdict.is_dispute_of(1, 2))
+}
+
+test "a round plot that's recorded twice is reported, with or without a field around it" {
+  twice = [lot(1, [plot]), lot(2, [plot_again])]
+  expect is_dispute_of_1_and_2(twice)
+  expect is_dispute_of_1_and_2([lot(3, [around_plot, plot])].list() + twice)
+}
+
+test "so it is if other parcels report all of its pieces before it's retired" {
+  expect is_dispute_of_1_and_2([
+    lot(3, [around_plot, plot]),
+    lot(4, [around_plot, plot_again]),
+    lot(1, [plot, [200, 0, 210, 0, 210, 10]]),
+    lot(2, [plot_again, [300, 0, 310, 0, 310, 10]]),
+  ])
+}
+
+test "a lot in a field is reported, even if the field has a slit beside each of its edges" {
+  slits = [(18, 20, 19, 80), (81, 20, 82, 80), (20, 18, 80, 19), (20, 81, 80, 82)]
+  holes =
+    slits.list().flat_map(((west, south, east, north)) => box(1, west, south, east, north).rings)
+  slit_field = Lot { id: 1, rings: field.rings + holes }
+  expect is_dispute_of_1_and_2([slit_field, box(2, 20, 20, 80, 80)])
+}
