@@ -3,7 +3,7 @@
 
 import random { Rng }
 import ./model { Line, Lot, Spot, Verdict, forward, is_crossing, is_near, turn, zoom }
-import ./random_maps { random_map, rounded_map, run }
+import ./random_maps { doubled_plot, random_map, rounded_map, run }
 
 fn plus(a: Spot, b: Spot) -> Spot { (a.0 + b.0, a.1 + b.1) }
 fn times(spot: Spot, factor: Int) -> Spot { (spot.0 * factor, spot.1 * factor) }
@@ -322,4 +322,31 @@ test "in an exact map, a slack makes no new neighbors" (seed: u64) {
   var rng = random.new(seed)
   (lots, slack) = (exact_map(edit rng), rng.between(1, 4))
   expect run(lots, 5, 1, slack).retired == run(lots, 5, 1).retired
+}
+
+fn check_deep_claims(edit rng: Rng, lots: [Lot], slack: Int) {
+  verdicts = run(lots, slack + rng.below(3), 1, slack).verdicts
+  reach = 3 * slack * zoom
+  for _ in 0..20 {
+    corners = lots[rng.below(lots.size)].corners()
+    near = if rng.chance(0.5) { (0, 0) } else { times(corners[rng.below(corners.size)], zoom) }
+    spot = plus(near, (rng.between(-reach, reach), rng.between(-reach, reach)))
+    claimants = lots.filter(lot => is_deep_in(lot, spot, 2 * slack))
+    for at, first in claimants {
+      for second in claimants[..at] {
+        expect verdicts.any(verdict => verdict.is_dispute_of(first.id, second.id))
+      }
+    }
+  }
+}
+
+test "land that's more than twice the slack inside two parcels is reported with both" (seed: u64) {
+  set_time_limit(120s)
+  var rng = random.new(seed)
+  for slack in [1, 2, 3, rng.between(4, 50)] {
+    for map in [doubled_plot(edit rng, slack), rounded_map(edit rng)] {
+      lots = map.filter(lot => lot.is_valid())
+      if not lots.is_empty() { check_deep_claims(edit rng, lots, slack) }
+    }
+  }
 }

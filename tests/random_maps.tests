@@ -1,6 +1,7 @@
 // Compares the library with the model, on maps that are small and crowded enough for corners and
 // edges to coincide all the time.
 
+import math { tau }
 import random { Rng }
 import ../stitcher { Stitcher }
 import ../core/geometry { Segment, max_coordinate }
@@ -105,6 +106,66 @@ fn surveyed(edit rng: Rng, spot: Spot, angle: F64, error: Int) -> Spot {
   slip = if rng.chance(0.3) { error } else { 0 }
   whole = turned.map(each => (each.round().to_int() else panic("far")) + rng.between(-slip, slip))
   (whole[0], whole[1])
+}
+
+// Returns a plot that's recorded twice, so that each outline keeps near the other. It may be round
+// or toothed, or one record may be a field with a slit beside each edge of the other. Either may
+// have a neighbor all around it, which is retired first. Nothing is over 11 slacks from the origin.
+pub fn doubled_plot(edit rng: Rng, slack: Int) -> List<Lot> {
+  radius = F64(slack) * (2.0 + 6.0 * rng.float())
+  frame = square(10 * slack)
+  var records = List<List<List<Spot>>>()
+  if rng.chance(0.3) {
+    ring = ring_around(edit rng, rng.between(3, 6), radius, tooth: 0.0)
+    records.push([ring])
+    records.push(
+      [frame].list()
+        + List.filled_by(ring.size, at => slit_beside(ring[at], ring[(at + 1) % ring.size], slack))
+    )
+  } else {
+    corners = rng.between(5, 24)
+    tooth = if rng.chance(0.3) { F64(slack) * rng.float() } else { 0.0 }
+    for _ in 0..2 {
+      records.push([ring_around(edit rng, corners, radius, tooth)])
+    }
+  }
+
+  var lots = List<Lot>()
+  for id, rings in records {
+    var lot = Lot { id, rings }
+    if rings.size == 1 and rng.chance(0.3) {
+      lots.push(Lot { id: 2 + id, rings: [frame, rings[0]] })
+      lot.rings.push([(11 * slack, id), (10 * slack, 9 + id), (11 * slack, 9 + id)])
+    }
+
+    lots.push(lot)
+  }
+
+  lots.filter(lot => lot.is_valid()).sorted_by(lot => lot.west())
+}
+
+fn square(half: Int) -> List<Spot> { [(-half, -half), (half, -half), (half, half), (-half, half)] }
+
+fn rounded(x: F64, y: F64) -> Spot {
+  (x.round().to_int() else panic("far"), y.round().to_int() else panic("far"))
+}
+
+// It runs counterclockwise, and every other corner stands out by the tooth.
+fn ring_around(edit rng: Rng, corners: Size, radius: F64, tooth: F64) -> List<Spot> {
+  start = rng.float() * tau
+  List.filled_by(corners, at => {
+    (angle, reach) = (start + tau * F64(at) / F64(corners), radius + tooth * F64(at % 2))
+    rounded(reach * angle.cos(), reach * angle.sin())
+  })
+}
+
+// Returns a thin triangle on the line's right.
+fn slit_beside(from: Spot, to: Spot, slack: Int) -> List<Spot> {
+  (x, y) = (F64(to.0 - from.0), F64(to.1 - from.1))
+  [(0.02, 0.6), (0.98, 0.6), (0.5, 0.1)].list().map(((ahead, aside)) => {
+    out = aside * F64(slack) / x.hypot(y)
+    rounded(F64(from.0) + ahead * x + out * y, F64(from.1) + ahead * y - out * x)
+  })
 }
 
 // Sends some lots late, and gives some the id of another, which may or may not be retired by then.
