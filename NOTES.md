@@ -1,15 +1,17 @@
 # Notes
 
 ## Open questions
-- **May a parcel begin beside one that a taken-back push retired?** The ticket has the stream go on
-  as if that push had never been made, but what the push reported stands. With a tolerance of 5, box
-  2 (200 0 300 100) retires box 1 (0 0 100 100). After `undo 2`, a box (100 0 200 100) would share
-  an edge that has come back as `unmatched`, which breaks rules 1, 2 and 5. Retiring a push later
-  would change the answers of streams with no take-back. So the rules win: the take-back is
-  accepted, but a parcel is refused unless it begins more than the tolerance east of every retired
-  one, here at 106. That goes by x alone, even for a parcel far to the north, since rule 9 keeps no
-  outline to compare it with. Such a correction still needs a new run. To allow it, one of those
-  rules would have to give.
+- **Is a shallow poke a `gap` or a `crossing`?** A strip that pokes in at one end is judged as if
+  that end just touched. If its edges cross so slowly that a piece is inside for more than twice the
+  slack, the piece doesn't graze, so by rule 6 it's still a crossing. The gap is in its `facing`.
+- **Is a square corner such a strip?** Where one lot juts out past the next, rounding can leave two
+  edges a hair over a right angle apart, with one poking in. Calling that a gap would break rule 14,
+  so it isn't one.
+- **May third parcels share one edge for half of a seam, and the other for the rest?** I read the
+  ticket as asking for one edge to be shared all the way, so that seam stays.
+- **Should rule 14 cover corners that are very close together?** It doesn't today. If two lots of a
+  sound town meet for no more than twice the slack, their edges don't match, and the short piece can
+  be an overlap. A small step in the rim can be a gap. Matching them would hide more real faults.
 
 ## What must always hold
 1. With any slack, every piece of every edge that I push, and don't take back, comes back exactly
@@ -23,7 +25,7 @@
    sooner. Its seams have come back by then.
 6. Land that two parcels both claim is always reported, and never passes as a clean boundary, except
    where a piece only grazes a parcel. A piece that goes deeper than the slack into another parcel's
-   land is always a crossing or an overlap that names that parcel.
+   land is always a crossing or an overlap that names that parcel. See also rule 13.
 7. If a shared boundary slips by no more than the tolerance, the ground that opens is reported, in a
    conflict that names both parcels, even if a third parcel strays across it. The exceptions are the
    ground between a piece and its mate, and the ground beside a `rounding` piece.
@@ -34,6 +36,11 @@
 11. A parcel that was taken back leaves no piece, seam, cut or mention in any report.
 12. A stream with no take-back gives the same answers, from the same calls, as it would if there
     were no such thing. No report is held back in case of one.
+13. Land that lies more than twice the slack inside two parcels is always reported, in a crossing or
+    an overlap that names both.
+14. A sound town that was turned and rounded once has no crossing, overlap or gap at a slack of 2,
+    and keeps its neighbors. README.md names the short edges and sharp corners that fall outside
+    this.
 
 ## Other rules
 - A piece runs from west to east, or from south to north if it's upright. Left and right are as seen
@@ -74,7 +81,8 @@
   parcel before it.
 - The parcels that its push retired stay retired, so their ids are free too. A later parcel that
   doesn't begin more than the tolerance east of them all is refused as `near_retired`, unless it's
-  refused for some other reason.
+  refused for some other reason. That goes by x alone, since rule 9 keeps no outline to compare it
+  with. Letting it in could break rules 1, 2 and 5, as what was reported stands.
 - `stitch` takes a parcel back on a line such as `undo 7`, and prints nothing for it. The line can't
   be read unless the word is followed by exactly one id.
 
@@ -97,8 +105,7 @@
   none. A mate never counts as an edge across a gap.
 - A strip that pokes in by no more than the slack at one end, and opens wider than the slack at the
   other, is judged as if the first end just touched. Its edges keep their real angle, for the rule
-  of 1 in 10. A piece that runs too far inside to graze is still a crossing, with the gap in
-  `facing`.
+  of 1 in 10.
 - Two edges that may be square make no such strip. That's if they're within 1 in 3 of a right angle,
   and moving an end of each by the slack, in both x and y, might make it one.
 - A piece *grazes* a parcel if each unbroken stretch of it inside that parcel's land either has every
@@ -106,6 +113,11 @@
   than twice the slack, and all within the slack of one edge of that parcel. A grazed parcel makes
   no crossing or overlap, and isn't among the piece's `others`. Two parcels on one side are still an
   overlap.
+- Two parcels *dispute* land if each has a spot, deeper than the slack, that the other claims. The
+  spots that are tried are up to three whole slacks from a corner, in x and in y. No edge on the way
+  from a corner to its first such spot can graze the other parcel. None are tried if the two have an
+  edge in common, on the same side, or if one has a spot in its middle that's more than the slack
+  inside every edge's line, and isn't the other's. Any deep overlap is then reported anyway.
 - A piece that would be a gap or unmatched is `rounding` if its every point is within twice the
   slack of some mate. Its `others` are the parcels whose mates come that near it, and it faces
   nobody.

@@ -3,6 +3,7 @@
 part proofs/stitcher
 
 import ./core/cover { has_corner, is_clean, is_uncut, lies_on, times_covered }
+import ./core/disputes { Disputes }
 import ./core/geometry { Distance, Limits, Point, Segment, max_coordinate }
 import ./core/ledger {
   Entry, Ledger, accounts_for, all_retired, are_at_corners, are_pieces, edges_of, entry_of,
@@ -38,6 +39,7 @@ pub type Stitcher {
   latest: Latest? = none,
   parcels: Map<Int, Outline> = Map(),  // The other active parcels.
   notes: Notes = Notes(),
+  disputes: Disputes,
   strip: Strip = Strip(),
   ledger: ProofOnly<Ledger> = proof_only([]),
 }
@@ -80,7 +82,7 @@ export fn Stitcher.new(tolerance: Int, slack: Int = 0) -> Stitcher? {
   claim if result is some(stitcher) { stitcher.entries().is_empty() and stitcher.latest is none }
 
   if not (0 <= slack <= tolerance <= max_coordinate) { return none }
-  Stitcher { limits: Limits { tolerance, slack } }
+  Stitcher { limits: Limits { tolerance, slack }, disputes: Disputes(slack) }
 }
 
 // Returns how many parcels have been accepted, and not yet retired or taken back.
@@ -221,6 +223,7 @@ fn Stitcher.keep_latest(edit self) {
 
   spec before = self
   Latest { id, outline, .. } = @latest.take() else return
+  @disputes.add_parcel(id, outline, @strip, @parcels)
   @strip.add(Member { id, bounds: outline.bounds })
   @parcels[id] = outline
   @ledger = proof_only(with_parcel(@ledger, id, @parcels[id].edges))
@@ -322,7 +325,7 @@ fn Stitcher.retire_next(edit self, edit report: Report) -> Bool {
   proof one_is_settled(@ledger, parcel)
   proof one_is_behind(@ledger, parcel, @limits, @clear_from)
   spec leaving = parcel
-  parcel.retire(@limits, edit @notes, edit report, @ledger)
+  parcel.retire(@limits, edit @notes, edit @disputes, edit report, @ledger)
   proof one_lists_neighbors(
     @ledger,
     @limits.slack,

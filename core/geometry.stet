@@ -43,6 +43,8 @@ pub fn Vector.dot(self, other: Vector) -> i128 { i128(@x) * other.x + i128(@y) *
 // A rectangle that includes its rim.
 pub data Bounds { west: Coordinate, south: Coordinate, east: Coordinate, north: Coordinate }
 
+pub fn Point.bounds(self) -> Bounds { Bounds { west: @x, south: @y, east: @x, north: @y } }
+
 pub fn Bounds.touches(self, other: Bounds) -> Bool {
   @west <= other.east and other.west <= @east and @south <= other.north and other.south <= @north
 }
@@ -181,8 +183,17 @@ pub fn Segment.crosses(self, other: Segment) -> Bool {
   @separates_ends_of(other) and other.separates_ends_of(self)
 }
 
-fn Segment.separates_ends_of(self, other: Segment) -> Bool {
+pub fn Segment.separates_ends_of(self, other: Segment) -> Bool {
   (@side_of(other.from), @side_of(other.to)) is (:left, :right) | (:right, :left)
+}
+
+// Returns true if the two have a point in common, which needn't be a whole number.
+pub fn Segment.touches(self, other: Segment) -> Bool {
+  @crosses(other)
+    or @holds(other.from)
+    or @holds(other.to)
+    or other.holds(@from)
+    or other.holds(@to)
 }
 
 // Returns true if the two have more than one point in common.

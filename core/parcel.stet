@@ -6,6 +6,7 @@
 part proofs/parcel
 
 import ./cover { has_corner, is_clean, is_uncut, lies_on, times_covered }
+import ./disputes { Disputes }
 import ./gaps { may_meet }
 import ./geometry { Distance, Limits, Segment }
 import ./ledger {
@@ -162,7 +163,8 @@ fn starts_ring_inside(edge: Edge, outline: Outline) -> Bool {
 
 // Leaves a note of each of its edges with the active ones that are near it, and drops the notes
 // that only it needed. The contacts have to be in order, or a note may be kept twice.
-fn Parcel.leave_notes(self, edit notes: Notes) {
+// Returns its edges that an active parcel has too.
+fn Parcel.leave_notes(self, edit notes: Notes) -> Set<Segment> {
   claim have_been_left(@id, @outline.edges, @contacts, old notes, notes)
 
   var shared = Set<Segment>()
@@ -194,6 +196,8 @@ fn Parcel.leave_notes(self, edit notes: Notes) {
 
     if not shared.has(edge.segment) { notes.forget(edge.segment) }
   }
+
+  shared
 }
 
 // The parcel is in the ledger, and has noted each edge of every other one there.
@@ -220,6 +224,7 @@ pub fn Parcel.retire(
   take self,
   limits: Limits,
   edit notes: Notes,
+  edit disputes: Disputes,
   edit report: Report,
   ledger: ProofOnly<Ledger>,
 ) {
@@ -251,7 +256,7 @@ pub fn Parcel.retire(
   @contacts.sort_by_int(contact => contact.own_edge)
   spec sorted = @contacts
   @enclosures.sort_by_int(enclosure => enclosure.own_edge)
-  @leave_notes(edit notes)
+  shared = @leave_notes(edit notes)
   proof notes_still_agree(old self, sorted, old notes, notes, ledger, limits)
   mates = @mates(limits.slack)
   seamed = seamed_among(mates, @id, @contacts, limits.slack)
@@ -301,10 +306,12 @@ pub fn Parcel.retire(
       edge.segment,
       edge.side,
       edit @contacts[first_contact..next_contact],
+      disputes,
       edit report,
     )
   }
 
+  disputes.remove_parcel(@id, @outline, shared)
   add_seams(@id, seamed, edit report.seams)
   proof seams_are_right(old self, mates, seamed, ledger, limits.slack)
   report.retired.push(walk.finish(seamed))
@@ -324,9 +331,10 @@ fn Parcel.mates(self, slack: Distance) -> List<Mate> {
     (own_side, side) = (@outline.edges[contact.own_edge].side, contact.side_in(@cut_sides))
     seam = seam_between(own_side, side, slack)
     if seam is none {
+      if not match_on_one_line(own_side, side, slack) { continue }
+
       // If it shares all of our side, as in most exact maps, then no piece there has mates.
-      is_whole = side.holds(own_side.from) and side.holds(own_side.to)
-      if is_whole or not match_on_one_line(own_side, side, slack) { continue }
+      if side.holds(own_side.from) and side.holds(own_side.to) { continue }
     }
 
     mates.add(Mate { own_side, parcel: contact.parcel, side, seam, is_retired: contact.is_retired })

@@ -4,6 +4,7 @@ part proofs/walk
 
 import ./cover { has_corner, is_uncut, lies_on, times_covered }
 import ./cutting { avoids, cut, is_piece_of, is_stretch_of }
+import ./disputes { Disputes }
 import ./gaps { is_gap_between }
 import ./geometry { Distance, Limits, Point, Segment }
 import ./grazing { grazed_among }
@@ -167,6 +168,7 @@ pub fn Walk.follow_edge(
   edge: Segment,
   side: Segment,
   edit contacts: [Contact],
+  disputes: Disputes,
   edit report: Report,
 ) {
   proved require is_ready(edge, contacts, @id, @limits, @ledger)
@@ -175,7 +177,7 @@ pub fn Walk.follow_edge(
 
   if not contacts.any(contact => edge.is_cut_by(contact.segment.from)) {
     proof corners_are_known(edge, contacts, @id, @limits, @ledger)
-    return @follow_piece(edge, side, contacts, edit report)
+    return @follow_piece(edge, edge, side, contacts, disputes, edit report)
   }
 
   // A road's edge can have thousands of contacts, so each piece only gets those that are beside
@@ -220,7 +222,7 @@ pub fn Walk.follow_edge(
     proof cut_at_every_corner(piece, edge, corners, @ledger)
     spec walk_before = self
     spec report_before = report
-    @follow_piece(piece, side, nearby, edit report)
+    @follow_piece(piece, edge, side, nearby, disputes, edit report)
     proof pieces_add_up(piece, edge, old self, walk_before, self, old report, report_before, report)
     spec reached = piece.to
   }
@@ -282,8 +284,10 @@ spec fn faces(
 fn Walk.follow_piece(
   edit self,
   piece: Segment,
+  edge: Segment,
   side: Segment,
   nearby: [Contact],
+  disputes: Disputes,
   edit report: Report,
 ) {
   // The piece is cut as the whole map would cut it, and nothing that's near it has been lost.
@@ -354,7 +358,7 @@ fn Walk.follow_piece(
   @pass_edges(piece, nearby)
   if is_reported { return }
 
-  if @limits.slack > 0 { @allow_for_slack(piece, nearby) }
+  if @limits.slack > 0 { @allow_for_slack(piece, edge, nearby, disputes) }
   if @findings.right.is_empty() and @findings.rounding.is_empty() {
     proof gaps_are_known(piece, side, @findings.left.size == 1, nearby, @id, @limits, @ledger)
     find_gaps(piece, side, nearby, @cut_sides, @findings.left, @limits, edit @findings.facing)
@@ -398,7 +402,13 @@ fn find_owners(piece: Segment, id: Int, nearby: [Contact], edit findings: Findin
 }
 
 // Finds out how much of what's wrong with the piece can be put down to rounding.
-fn Walk.allow_for_slack(edit self, piece: Segment, nearby: [Contact]) {
+fn Walk.allow_for_slack(
+  edit self,
+  piece: Segment,
+  edge: Segment,
+  nearby: [Contact],
+  disputes: Disputes,
+) {
   proved require @findings.rounding.is_empty()
   claim if not @findings.rounding.is_empty() {
     @findings.has_one_owner() and not @findings.is_on_other_land()
@@ -407,7 +417,14 @@ fn Walk.allow_for_slack(edit self, piece: Segment, nearby: [Contact]) {
   @mates.move_to(piece, @limits.slack)
   mates = if @findings.has_one_owner() { @mates.nearby[..] } else { [] }
   if @findings.is_on_other_land() {
-    entered = id_list(@findings.crossed + @findings.inside)
+    var entered = id_list(@findings.crossed + @findings.inside)
+    if not disputes.is_empty() {
+      owners_edges = [edge] + nearby
+        .map(contact => contact.segment)
+        .filter(each => each.holds(piece.from) and each.holds(piece.to))
+      entered.retain(parcel => not owners_edges.any(each => disputes.has(each, parcel)))
+    }
+
     grazed = grazed_among(entered, piece, nearby, @cut_sides, mates, @limits.slack)
     @findings.crossed.retain(parcel => not grazed.has(parcel))
     @findings.inside.retain(parcel => not grazed.has(parcel))

@@ -53,6 +53,12 @@ static void push_column(Stitcher &stitcher, int64_t column) {
   Ring comb = {{x + 100, 200}, {x, 200}};
   for (int64_t tooth = 0; tooth <= 20; tooth++) comb.push_back({x + 5 * tooth, 250 + tooth % 2});
 
+  Ring plot = {{18, 13}, {12, 18}, {5, 16}, {3, 8}, {9, 3}, {16, 5}};
+  Ring plot_again = {{16, 16}, {8, 18}, {3, 12}, {5, 5}, {13, 3}, {18, 9}};
+  for (Ring *ring : {&plot, &plot_again}) {
+    for (Corner &corner : *ring) corner = {x + 70 + corner.x, 300 + corner.y};
+  }
+
   for (const auto &rings : std::vector<std::vector<Ring>>{
            {rectangle(x, 0, x + 100, 100), rectangle(x + 10, 10, x + 20, 20)},
            {rectangle(x, 101, x + 100, 200)},
@@ -61,6 +67,8 @@ static void push_column(Stitcher &stitcher, int64_t column) {
            {rectangle(x + 30, 30, x + 40, 40)},
            {rectangle(x + 50, 90, x + 60, 110)},
            {rectangle(x + 70, -50, x + 80, 0)},
+           {plot},
+           {plot_again},
        }) {
     (void)stitcher.push(id++, rings);
   }

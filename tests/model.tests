@@ -1,7 +1,9 @@
 // A slow, plain stitcher that sees the whole map at once. It shares no code with the library, and
 // is only right for coordinates of two digits.
 
-import ./slack_model { comes_within, grazes, is_all_near, seam_of, share_long_stretch }
+import ./slack_model {
+  all_disputes, comes_within, grazes, is_all_near, seam_of, share_long_stretch,
+}
 
 pub type Spot = (Int, Int)
 pub type Line = (Spot, Spot)
@@ -95,6 +97,12 @@ pub fn Lot.directed_edges(self) -> List<Line> {
   })
 }
 
+// Returns those edges, cut wherever the lot touches itself.
+pub fn Lot.cut_edges(self) -> List<Line> {
+  corners = @corners()
+  @directed_edges().flat_map(edge => split(edge, corners))
+}
+
 pub fn Lot.is_valid(self) -> Bool {
   edges = @edges()
   corners = @corners()
@@ -115,7 +123,11 @@ pub fn judge_all(lots: [Lot], tolerance: Int, slack: Int) -> List<Verdict> {
   var lines = lots.flat_map(lot => lot.edges()).flat_map(edge => split(forward(edge), corners))
   lines.sort()
   lines.dedup()
-  lines.map(line => judge(line, lots, tolerance, slack))
+  disputes = if slack > 0 { all_disputes(lots, slack) } else { [] }
+  lines.map(line => {
+    disputed = disputes.filter(((edge, _)) => is_on(edge, line.0) and is_on(edge, line.1))
+    judge(line, lots, tolerance, slack, disputed.map(((_, id)) => id))
+  })
 }
 
 fn Lot.has_piece(self, line: Line) -> Bool {
@@ -134,14 +146,17 @@ fn Lot.mates_for(self, own_edge: Line?, slack: Int) -> List<Line> {
     .filter(edge => seam_of(ours, edge, slack) is not none or share_long_stretch(ours, edge, slack))
 }
 
-fn judge(line: Line, lots: [Lot], tolerance: Int, slack: Int) -> Verdict {
+// The piece can't graze the disputed parcels.
+fn judge(line: Line, lots: [Lot], tolerance: Int, slack: Int, disputed: [Int]) -> Verdict {
   own_edge = if slack > 0 { sole_edge(line, lots) } else { none }
   var verdict = Verdict { line, kind: "boundary", left: [], right: [], others: [] }
   var is_crossed = false
   for lot in lots.sorted_by(lot => lot.id) {
     if lot.has_piece(line) {
       if lot.is_left_of(line) { verdict.left.push(lot.id) } else { verdict.right.push(lot.id) }
-    } else if slack > 0 and grazes(line, lot, lot.mates_for(own_edge, slack), slack) {
+    } else if slack > 0
+        and not disputed.has(lot.id)
+        and grazes(line, lot, lot.mates_for(own_edge, slack), slack) {
       continue
     } else if lot.edges().any(edge => is_crossing(edge, line)) {
       is_crossed = true

@@ -416,3 +416,11 @@ test "two parcels that claim the same spot are named together in a conflict" (se
     }
   }
 }
+
+test "it agrees with the model on plots that are recorded twice" (seed: u64) {
+  set_time_limit(120s)
+  var rng = random.new(seed)
+  slack = rng.between(1, 3)
+  lots = doubled_plot(edit rng, slack)
+  compare_with_model(pushes(lots), tolerance: slack + rng.below(3), slack)
+}

@@ -336,3 +336,11 @@ test "a lot in a field is reported, even if the field has a slit beside each of 
   slit_field = Lot { id: 1, rings: field.rings + holes }
   expect is_dispute_of_1_and_2([slit_field, box(2, 20, 20, 80, 80)])
 }
+
+test "a real overlap leaves the rest of two parcels' frontage as rounding" {
+  hooked = lot(2, [[99, 0, 200, 0, 200, 120, 90, 120, 90, 90, 101, 90]])
+  notched = lot(1, [[0, 0, 40, 0, 40, 60, 60, 60, 60, 0, 100, 0, 100, 40, 100, 100, 0, 100]])
+  output = stitch([notched, hooked])
+  expect output.has("crossing (100 40) (100 100) left 1 with 2")
+  expect output.has("rounding (100 0) (100 40) left 1 with 2")
+}

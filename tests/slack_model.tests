@@ -174,3 +174,55 @@ fn finely_covers(lot: Lot, spot: Spot) -> Bool {
 
   crossings % 2 == 1
 }
+
+// Returns each edge that can't graze some lot, with that lot's id. The ticket leaves it open which
+// those are, so this follows NOTES.md, and tests/land.tests asks whether they're enough.
+pub fn all_disputes(lots: [Lot], slack: Int) -> List<(Line, Int)> {
+  var disputes = List<(Line, Int)>()
+  for at, a in lots {
+    for b in lots[..at] {
+      ways = disputed_ways(a, b, slack)
+      if ways.is_empty() or a.cut_edges().any(edge => b.cut_edges().has(edge)) { continue }
+      other_ways = disputed_ways(b, a, slack)
+      if other_ways.is_empty() { continue }
+
+      for (lot, other) in [(a, b), (b, a)] {
+        on_a_way = lot.cut_edges().filter(edge => comes_within(ways + other_ways, edge, 0))
+        disputes.extend(on_a_way.map(edge => (edge, other.id)))
+      }
+    }
+  }
+
+  disputes
+}
+
+fn disputed_ways(lot: Lot, other: Lot, slack: Int) -> List<Line> {
+  edges = lot.cut_edges()
+  (west, south) = (lot.west(), edges.map(edge => edge.0.1).min() else panic("no corners"))
+  middle = (
+    west + edges.sum(edge => edge.0.0 - west) / (edges.size * slack) * slack,
+    south + edges.sum(edge => edge.0.1 - south) / (edges.size * slack) * slack,
+  )
+
+  is_heart = edges.all(
+    edge => turn(edge, middle) > 0 and turn(edge, middle).pow(2) > slack * slack * dot(edge, edge)
+  )
+  if is_heart and not claims(other, middle) { return [] }
+
+  edges.filter_map(((corner, _)) => {
+    spots =
+      List.filled_by(49, at => (corner.0 + (at / 7 - 3) * slack, corner.1 + (at % 7 - 3) * slack))
+    spots
+      .first_where(spot => {
+        claims(other, spot)
+          and claims(lot, spot)
+          and not edges.any(edge => is_near(edge, spot, slack))
+      })
+      .map(spot => (corner, spot))
+  })
+}
+
+// A spot that's on an edge goes with the land just east of it, or else just north.
+fn claims(lot: Lot, spot: Spot) -> Bool {
+  finely_covers(lot, (spot.0 * fine + 1000, spot.1 * fine + 1))
+}

@@ -1,0 +1,189 @@
+// Finds land that two parcels both claim, even though their edges only graze each other, and notes
+// some edges around it that mustn't be let off.
+//
+// Call a parcel's land *inner* if it's deeper than the slack. An edge that enters another parcel's
+// inner land is always reported. If none does, each connected part of that land is wholly in the
+// other parcel or wholly outside it, so one spot in each part is enough to try.
+//
+// If a part has a spot over twice the slack deep, take all of it that's 1.74 slacks deep. Either
+// that curves around a corner, or it's a convex polygon and has an angle of 60° or more, whose two
+// edges end before they meet. Both ways, some of it is within 3.48 slacks of a corner. The nearest
+// spot that's a whole number of slacks from that corner, in x and in y, is in the same part.
+
+import ./distances { is_near_line, is_within }
+import ./geometry { Bounds, Coordinate, Distance, Point, Segment }
+import ./outline { Outline }
+import ./seams { seam_between }
+import ./strip { Strip }
+
+// The most slacks from a corner to a spot that's tried, in x or in y.
+const max_steps = 3
+
+pub type Disputes {
+  slack: Distance,
+  hearts: Map<Int, Point> = Map(),          // Those of the active parcels that have one.
+  by_edge: Map<Segment, Set<Int>> = Map(),  // The parcels that an active edge can't graze.
+}
+
+pub fn Disputes.new(slack: Distance) -> Disputes { Disputes { slack } }
+
+pub fn Disputes.is_empty(self) -> Bool { @by_edge.is_empty() }
+
+pub fn Disputes.has(self, edge: Segment, parcel: Int) -> Bool {
+  @by_edge.get(edge) is some(parcels) and parcels.has(parcel)
+}
+
+// Compares a new parcel with the active ones. That can't wait until it's retired, since its
+// neighbors may report its pieces first.
+pub fn Disputes.add_parcel(
+  edit self,
+  id: Int,
+  outline: Outline,
+  strip: Strip,
+  active: Map<Int, Outline>,
+) {
+  if @slack == 0 { return }
+
+  area = inner_bounds(outline.bounds, @slack) else return
+  heart = heart_of(outline, @slack)
+  if heart is some(spot) { @hearts[id] = spot }
+  for other_id in strip.touching(area) {
+    other = active.get(other_id) else panic("the strip only has active parcels")
+    if heart is some(spot) and not other.covers_if_nudged(spot) { continue }
+    if @hearts.get(other_id) is some(spot) and not outline.covers_if_nudged(spot) { continue }
+    if not may_be_hidden(outline, other, @slack) { continue }
+
+    ways = ways_into_both(outline, other, @slack)
+    if ways.is_empty() { continue }
+    other_ways = ways_into_both(other, outline, @slack)
+    if other_ways.is_empty() { continue }
+
+    for way in ways + other_ways {
+      @note_edges_on(way, outline, other_id)
+      @note_edges_on(way, other, id)
+    }
+  }
+}
+
+// The edges that it shares with an active parcel keep their disputes.
+pub fn Disputes.remove_parcel(edit self, id: Int, outline: Outline, shared: Set<Segment>) {
+  @hearts.swap_remove(id)
+  if @is_empty() { return }
+
+  for edge in outline.edges {
+    if not shared.has(edge.segment) { @by_edge.swap_remove(edge.segment) }
+  }
+}
+
+// The way leads from a corner into the common land, so some edge on it is part of that land's rim.
+fn Disputes.note_edges_on(edit self, way: Segment, outline: Outline, other: Int) {
+  for edge in edges_around(way.bounds(), outline) {
+    if edge.touches(way) { @by_edge.get_or_insert(edge, Set()).add(other) }
+  }
+}
+
+// Returns none if they leave no room for inner land.
+fn inner_bounds(bounds: Bounds, slack: Distance) -> Bounds? {
+  if min(bounds.east - bounds.west, bounds.north - bounds.south) <= 2 * slack { return none }
+
+  Bounds {
+    west: bounds.west + slack,
+    south: bounds.south + slack,
+    east: bounds.east - slack,
+    north: bounds.north - slack,
+  }
+}
+
+// A *heart* is a spot that's more than the slack to the left of every edge's line. A parcel that
+// has one has its inner land in one part, so that one spot clears most pairs. This tries the mean
+// of the corners, in whole slacks so that the map's scale makes no difference.
+fn heart_of(outline: Outline, slack: Distance) -> Point? {
+  require slack > 0
+
+  Bounds { west, south, .. } = outline.bounds
+  step = i128(outline.edges.size) * slack
+  heart = Point {
+    x: west + slack * Int(outline.edges.sum(edge => i128(edge.segment.from.x - west)) / step),
+    y: south + slack * Int(outline.edges.sum(edge => i128(edge.segment.from.y - south)) / step),
+  }
+
+  is_heart = outline.edges.all(edge => {
+    edge.segment.side_of(heart) is :left and not is_near_line(heart, edge.segment, slack)
+  })
+
+  if is_heart { heart } else { none }
+}
+
+// It takes a graze to hide anything. And if the two have the same edge, as the flats of a tower do,
+// that's an overlap which names them both.
+fn may_be_hidden(a: Outline, b: Outline, slack: Distance) -> Bool {
+  var may_graze = false
+  for a_edge in a.edges_in(b.bounds.grown(slack)) {
+    ours = a.edges[a_edge]
+    for b_edge in b.edges_in(ours.segment.bounds().grown(slack)) {
+      theirs = b.edges[b_edge]
+      if theirs.segment == ours.segment { return false }
+
+      may_graze = may_graze
+        or leads_across(ours.side, theirs.side)
+        or leads_across(theirs.side, ours.side)
+        or seam_between(ours.side, theirs.side, slack) is not none
+    }
+  }
+
+  may_graze
+}
+
+// The edge meets the side between its ends, and has a part on its left. A piece that grazes a
+// parcel has got in at such a place, unless its mate has a seam.
+fn leads_across(edge: Segment, side: Segment) -> Bool {
+  (side.side_of(edge.from) is :left) != (side.side_of(edge.to) is :left)
+    and edge.separates_ends_of(side)
+}
+
+// Returns a way from each corner that has one, to a spot of inner land that the other parcel
+// claims.
+fn ways_into_both(outline: Outline, other: Outline, slack: Distance) -> List<Segment> {
+  area = grown_by(other.bounds, max_steps, slack)
+  outline.edges_in(area).filter_map(index => {
+    corner = outline.edges[index].segment.from
+    if area.touches(corner.bounds()) { way_into_both(corner, outline, other, slack) } else { none }
+  })
+}
+
+fn way_into_both(corner: Point, outline: Outline, other: Outline, slack: Distance) -> Segment? {
+  area = grown_by(corner.bounds(), max_steps, slack)
+  (theirs, is_in_theirs) = (edges_around(area, other), other.covers_if_nudged(corner))
+  if theirs.is_empty() and not is_in_theirs { return none }
+
+  (ours, is_in_ours) = (edges_around(area.grown(slack), outline), outline.covers_if_nudged(corner))
+  for east in -max_steps..=max_steps {
+    for north in -max_steps..=max_steps {
+      x = Coordinate.of(corner.x + east * slack) else continue
+      y = Coordinate.of(corner.y + north * slack) else continue
+      way = Segment { from: corner, to: Point { x, y } }
+      if is_in_theirs != changes_sides(way, theirs)
+          and is_in_ours != changes_sides(way, ours)
+          and not ours.any(edge => is_within(way.to, edge, slack)) {
+        return way
+      }
+    }
+  }
+
+  none
+}
+
+fn changes_sides(way: Segment, edges: [Segment]) -> Bool {
+  edges.count(edge => way.crosses_if_nudged(edge)) % 2 == 1
+}
+
+fn edges_around(area: Bounds, outline: Outline) -> List<Segment> {
+  outline.edges_in(area).map(index => outline.edges[index].segment)
+}
+
+// Several slacks may be too far for a Distance.
+fn grown_by(bounds: Bounds, steps: Size, slack: Distance) -> Bounds {
+  var grown = bounds
+  for _ in 0..steps { grown = grown.grown(slack) }
+  grown
+}
