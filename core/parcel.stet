@@ -43,8 +43,6 @@ pub fn Parcel.new(id: Int, take outline: Outline, notes: Notes) -> Parcel {
 
   var contacts = List<Contact>(), cut_sides = List<Segment>(), enclosures = List<Enclosure>()
   for own_edge, edge in outline.edges {
-    invariant are_read(contacts, outline.edges[..own_edge], notes)
-
     near = notes.near_to(edge.segment)
     spec before = contacts
     for at, note in near {

@@ -65,14 +65,7 @@ pub fn seamed_among(mates: [Mate], owner: Int, contacts: [Contact], slack: Dista
 
   index = EdgeIndex(contacts, excluded: owner)
   var seamed = List<Mate>()
-  for at, mate in mates {
-    invariant every each: Mate {
-      seamed.has(each)
-        == (mates[..at].has(each)
-          and each.seam is some(seam)
-          and not is_parted_by(contacts, seam, owner, each, slack))
-    }
-
+  for mate in mates {
     seam = mate.seam else continue
     third = index.edges_in(area_of(mate, slack), excluded: mate.parcel)
     proof third_edges_are_enough(third, index.owners, contacts, seam, owner, mate, slack)
@@ -148,13 +141,13 @@ fn covers(runs: [Run], whole: Run) -> Bool {
   in_order = runs.sorted_by(run => run.start)
   var reached = whole.start
   for index, run in in_order {
-    invariant reached >= whole.start
     invariant every at: i128 {
       if whole.start <= at < reached {
         any each in runs { each.has(at) }
       }
     }
 
+    // No run has to be looked at again, since one that starts too late is followed by later ones.
     invariant every earlier in in_order[..index] {
       earlier.end <= reached or earlier.start > reached
     }

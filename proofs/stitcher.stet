@@ -169,10 +169,6 @@ proof fn meeting_goes_on(
   claim every key, other in others {
     if was.has_met(key, other, limits) { now.has_met(key, other, limits) }
   }
-
-  prove every entry: Entry {
-    if was.has_noted(entry, limits) { now.has_noted(entry, limits) }
-  }
 }
 
 // Once it has read its notes and met all the active parcels, the one that's leaving knows the whole
@@ -214,22 +210,9 @@ proof fn meetings_are_enough(
     }
   }
 
-  prove every entry in ledger {
-    if entry.is_of(first.id) { first.has_edge(entry) }
-  }
-
   // Its contacts are other parcels' edges, whether it read them or met them.
   prove every contact in leaving.contacts {
     ledger.has(contact.entry()) and not contact.entry().is_of(first.id)
-  } by {
-    if not first.contacts.has(contact) {
-      prove stitcher.parcels.has(contact.parcel)
-      prove are_entered(contact.parcel, others[contact.parcel].edges, ledger)
-    }
-  }
-
-  prove every entry in ledger {
-    after.has(Entry { ..entry, is_retired: entry.is_retired or entry.parcel == first.id })
   }
 
   prove every id, other in others { are_entered(id, other.edges, after) }

@@ -132,12 +132,6 @@ proof fn notes_still_agree(
         }
       }
     }
-  } by {
-    if is_shared(key, edges, sorted) or is_left_for(key, entry, parcel.id, edges, sorted) {
-      prove any contact in parcel.contacts { not contact.is_retired and contact.segment == key }
-    } else {
-      prove any active in ledger { not active.is_retired and active.segment == key }
-    }
   }
 
   // An edge that stays keeps its notes, even if the parcel has that edge too.

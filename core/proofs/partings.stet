@@ -111,9 +111,6 @@ pub proof fn parting_is_mutual(
 ) {
   claim is_parted(seam.reversed(), b, theirs, a, ours, ledger)
     == is_parted(seam, a, ours, b, theirs, ledger)
-
-  prove shadow_on(ours, seam.reversed()) == shadow_on(ours, seam)
-  prove shadow_on(theirs, seam.reversed()) == shadow_on(theirs, seam)
 }
 
 // It makes no difference which parcels have been retired.
@@ -215,7 +212,6 @@ proof fn held_point_is_within(point: Point, edge: Segment, other: Segment, slack
 
   reach.corners_are_within(Segment { from: point, to: point }, other, slack)
   reach.edge_is_within(edge, Segment { from: point, to: point }, other, slack)
-  reach.within_is_mutual(edge, other, slack)
 }
 
 proof fn comes_near_a_part(edge: Segment, ours: Entry, ledger: [Entry], limits: Limits) {
@@ -241,7 +237,6 @@ proof fn comes_near_a_part(edge: Segment, ours: Entry, ledger: [Entry], limits: 
     }
   } by {
     held_point_is_within(point, edge, part.segment, limits.slack)
-    reach.within_more(part.segment, edge, limits.slack, limits.tolerance)
   }
 }
 
@@ -293,13 +288,9 @@ proof fn sharer_comes_by(
     (seam.to, seam.from)
   }
 
-  prove side.from != side.to and side.offset(side.from) == 0 and side.offset(side.to) == 0
   prove side.progress(side.from) == 0 and side.progress(side.to) == side.length_squared()
   lines.holds_between(side, edge, side.from)
   lines.holds_between(side, edge, edge.to)
-  parts.stretch_is_by(side, side, side.from, slack)
-  parts.stretch_is_by(side, side, edge.to, slack)
-  prove comes_by(edge, side, slack)
 
   if side.progress(edge.to) > max(side.progress(first), 0) {
     // The edge ends beside the seam.
@@ -335,8 +326,6 @@ proof fn beside_seam_is_by(
     axis = way_to(point, other)
     far_point_is_out(point, other, slack)
     (before, after) = (Segment { from: side.from, to: point }, Segment { from: point, to: side.to })
-    prove side.from != side.to and side.offset(side.from) == 0 and side.offset(side.to) == 0
-    prove side.progress(side.from) == 0 and side.progress(side.to) == side.length_squared()
     reach.held_point_is_between(side, point, axis)
     if axis.position(side.from) >= axis.position(point) {
       parts.stretch_is_by(side, side, first, slack)
@@ -360,26 +349,9 @@ proof fn end_is_not_out(end: Point, stretch: Segment, other: Segment, axis: Axis
   require is_between(end, stretch, other, slack)
   claim not exceeds(axis.low(stretch) - axis.high(other), axis, slack)
 
+  // The end is on one of the two and by the other, so there's no more than the slack between them.
   near_point_is_not_out(end, other, axis, slack)
   near_point_is_not_out(end, stretch, Axis { x: -axis.x, y: -axis.y }, slack)
-  more_exceeds(
-    axis.low(stretch) - axis.high(other),
-    axis.position(end) - axis.high(other),
-    axis,
-    slack,
-  )
-  more_exceeds(
-    axis.low(stretch) - axis.high(other),
-    axis.low(stretch) - axis.position(end),
-    axis,
-    slack,
-  )
-}
-
-proof fn more_exceeds(difference: Int, more: Int, axis: Axis, distance: Distance) {
-  claim if exceeds(difference, axis, distance) and more >= difference {
-    exceeds(more, axis, distance)
-  }
 }
 
 // Returns the direction to the point, from the nearest one on the segment.
@@ -464,7 +436,6 @@ proof fn move_does_not_exceed(
 
   (along, aside, size) =
     (axis.x * x + axis.y * y, axis.x * y - axis.y * x, axis.x * axis.x + axis.y * axis.y)
-  prove along * along + aside * aside == size * (x * x + y * y)
   cancel_scale(difference, scale, along, aside, size, x * x + y * y, distance * distance)
 }
 
@@ -483,7 +454,5 @@ proof fn cancel_scale(
 
   if difference > 0 {
     prove (difference * scale) * (difference * scale) <= along * along
-    prove size * move <= size * (limit * scale * scale)
-    prove difference * difference * (scale * scale) <= limit * size * (scale * scale)
   }
 }
