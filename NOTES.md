@@ -31,7 +31,7 @@
    ground between a piece and its mate, and the ground beside a `rounding` piece.
 8. A parcel is only refused for a reason that's true.
 9. Nothing is kept of a retired parcel, except its edges that are near an active parcel's, and its
-   id if a ring of an active parcel starts inside it.
+   id if a ring of an active parcel starts inside it, or an active edge can't graze it.
 10. With no slack, or 0, there are no seams, mates or grazes, so the rules of slack change nothing.
 11. A parcel that was taken back leaves no piece, seam, cut or mention in any report.
 12. A stream with no take-back gives the same answers, from the same calls, as it would if there
@@ -108,11 +108,11 @@
   of 1 in 10.
 - Two edges that may be square make no such strip. That's if they're within 1 in 3 of a right angle,
   and moving an end of each by the slack, in both x and y, might make it one.
-- A piece *grazes* a parcel if each unbroken stretch of it inside that parcel's land either has every
-  point within the slack of some mate of that parcel's, or is less than the whole piece, no longer
-  than twice the slack, and all within the slack of one edge of that parcel. A grazed parcel makes
-  no crossing or overlap, and isn't among the piece's `others`. Two parcels on one side are still an
-  overlap.
+- A piece *grazes* a parcel if each unbroken stretch of it inside that parcel's land either has
+  every point within the slack of some mate of that parcel's, or is less than the whole piece, no
+  longer than twice the slack, and all within the slack of one edge of that parcel. A grazed parcel
+  makes no crossing or overlap, and isn't among the piece's `others`. Two parcels on one side are
+  still an overlap.
 - Two parcels *dispute* land if each has a spot, deeper than the slack, that the other claims. The
   spots that are tried are up to three whole slacks from a corner, in x and in y. No edge on the way
   from a corner to its first such spot can graze the other parcel. None are tried if the two have an

@@ -128,3 +128,7 @@ These follow NOTES.md's rules, or README.md names them in part. The tolerance is
   360,000 squares took 24 s.
 - `stitch` with CRLF lines and a full disk. A last line that's cut short is taken as it stands if it
   still makes an outline, since no final newline is required.
+
+## Since those reviews
+Both bugs are fixed, as are the false neighbors across a tip or a path that's shared exactly, and
+the memory for a tower. The owner kept the other behavior, and README.md describes it.

@@ -25,8 +25,8 @@ pub data Contact {
   segment: Segment,
   is_retired: Bool,
 
-  // Contacts are most of the memory, and nearly all are whole sides. One that's only part of a side
-  // has that side's index in a separate list of cut sides.
+  // A road has a great many contacts, and nearly all are whole sides. One that's only part of a
+  // side has that side's index in a separate list of cut sides.
   cut_side: Size?,
   side: ProofOnly<Segment>,
 }

@@ -231,6 +231,18 @@ static void test_turned_road(int64_t lots, double degrees, int64_t scale) {
   check_rounded("turned road", map, degrees, scale, 2 * lots);
 }
 
+// One bank has an extra corner in each reach, so the two graze each other all the way. Neither is a
+// plain shape, so land that both claim is sought at every corner.
+static void test_turned_river(int64_t bends) {
+  Ring north = {{40 * bends, 1000}, {0, 1000}}, south = {{40 * bends, -1000}, {0, -1000}};
+  for (int64_t i = 0; i <= bends; i++) {
+    north.push_back({40 * i, i % 2 * 20});
+    south.push_back(north.back());
+    if (i < bends) south.push_back({40 * i + 20, 10});
+  }
+  check_rounded("turned river", {north, south}, 17, 1, 1);
+}
+
 int main(int argc, char **argv) {
   int64_t columns = 250 * (argc > 1 ? std::atoll(argv[1]) : 1);
   test_mesh(columns, 2000, false);
@@ -242,6 +254,7 @@ int main(int argc, char **argv) {
   test_column(200'000);
   test_corrected_column(200'000);
   test_turned_town(300, 300);
+  test_turned_river(100'000);
   test_turned_road(100'000, 17, 1);
   test_turned_road(100'000, 45, 1);
   test_turned_road(100'000, 110, 10'000'000);
