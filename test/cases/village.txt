@@ -1,3 +1,5 @@
+stitch 2 <examples/village.txt
+--
 boundary (100 0) (100 40) left 1 right 2
 boundary (100 40) (100 100) left 1 right 3
 unmatched (0 0) (100 0) left 1
@@ -24,3 +26,4 @@ unmatched (350 20) (350 80) left 6
 crossing (295 50) (350 80) right 6 with 4
 parcel 4 neighbors 5
 parcel 6
+exit 0

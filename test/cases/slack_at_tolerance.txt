@@ -1,0 +1,3 @@
+stitch 5 5 </dev/null
+--
+exit 0
