@@ -1,35 +1,24 @@
 // Checks that an awkward shape takes about as long for each corner as a plain grid does. The maps
 // are large enough for work that grows with the square of their size to stand out.
-#include <algorithm>
 #include <ctime>
 #include <random>
 
 #include "check.hpp"
+#include "maps.hpp"
 
 using namespace parcels;
 
-using Parcel = std::vector<Ring>;
-using Map = std::vector<Parcel>;
-
-static int64_t west_of(const Parcel &parcel) {
-  int64_t west = parcel[0][0].x;
-  for (const Ring &ring : parcel) west = std::min(west, std::ranges::min(ring, {}, &Corner::x).x);
-  return west;
-}
-
 // This is the processor's time, which other work on the machine hardly changes.
 static double time_per_corner(const Map &map) {
-  std::vector<std::pair<int64_t, size_t>> order;
+  std::vector<size_t> order = order_from_west(map);
   size_t corners = 0;
-  for (size_t id = 0; id < map.size(); id++) {
-    order.emplace_back(west_of(map[id]), id);
-    for (const Ring &ring : map[id]) corners += ring.size();
+  for (const Parcel &parcel : map) {
+    for (const Ring &ring : parcel) corners += ring.size();
   }
-  std::ranges::sort(order);
 
   std::clock_t start = std::clock();
   Stitcher stitcher(2);
-  for (auto [west, id] : order) (void)stitcher.push(id, map[id]);
+  for (size_t id : order) (void)stitcher.push(id, map[id]);
   (void)stitcher.finish();
   return double(std::clock() - start) / corners;
 }

@@ -3,18 +3,10 @@
 set -eu
 
 out=tmp/hosts
-stet build --lib c stitcher.stet -o $out
-
-# Usage: compile NAME SOURCE FLAGS...
-compile() {
-  name=$1
-  shift
-  c++ -std=c++20 -Wall -Wextra -Werror -Icpp -I$out "$@" $out/libstitcher.a -pthread -o "$out/$name"
-}
+. test/build.sh
 
 sanitize="-g -fsanitize=address,undefined -fno-sanitize-recover=all"
-cc $sanitize -c $out/stitcher_rt.c -o $out/runtime.o
-compile wrapper_test test/wrapper_test.cpp $out/runtime.o $sanitize
+compile_with_runtime wrapper_test test/wrapper_test.cpp $sanitize
 $out/wrapper_test
 
 compile stitch cpp/stitch.cpp -O2
@@ -28,7 +20,7 @@ for case in test/cases/*.txt; do
   sed '1,/^--$/d' "$case" | diff -u --label "$case" - $out/actual
 done
 
-compile memory_test test/memory_test.cpp $out/runtime.o $sanitize
+compile_with_runtime memory_test test/memory_test.cpp $sanitize
 $out/memory_test
 
 compile scale_test test/scale_test.cpp -O2

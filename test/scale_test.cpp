@@ -7,6 +7,7 @@
 #include <tuple>
 
 #include "check.hpp"
+#include "maps.hpp"
 #include "mesh.hpp"
 
 using namespace parcels;
@@ -86,11 +87,17 @@ class Run {
   std::chrono::steady_clock::time_point start_ = std::chrono::steady_clock::now();
 };
 
-static void check_clean(const Run &run, int64_t boundaries, int64_t neighbor_pairs) {
-  CHECK(run.boundaries == boundaries && run.neighbors == 2 * neighbor_pairs);
+static void check_sound(const Run &run, int64_t neighbor_pairs) {
+  CHECK(run.neighbors == 2 * neighbor_pairs);
   CHECK(run.conflicts[stitcher_ConflictKind_crossing] == 0);
   CHECK(run.conflicts[stitcher_ConflictKind_overlap] == 0);
   CHECK(run.conflicts[stitcher_ConflictKind_gap] == 0);
+}
+
+// In a map that fits exactly, the boundaries can be counted too.
+static void check_exact(const Run &run, int64_t boundaries, int64_t neighbor_pairs) {
+  CHECK(run.boundaries == boundaries);
+  check_sound(run, neighbor_pairs);
 }
 
 static void test_mesh(int64_t columns, int64_t rows, bool is_sloppy) {
@@ -98,25 +105,24 @@ static void test_mesh(int64_t columns, int64_t rows, bool is_sloppy) {
   Run run(is_sloppy ? "sloppy mesh" : "clean mesh", Mesh::tolerance);
   run.mesh = &mesh;
   for (int64_t column = 0; column < columns; column++) {
-    std::vector<std::pair<int64_t, int64_t>> strip;
-    for (int64_t row = 0; row < rows; row++) {
-      int64_t id = mesh.id_of(column, row);
-      Ring ring = mesh.ring(id);
-      strip.emplace_back(std::min(ring[0].x, ring[3].x), id);
-    }
-    std::ranges::sort(strip);
-    for (auto [west, id] : strip) run.push(id, {mesh.ring(id)});
+    Map cells;
+    for (int64_t row = 0; row < rows; row++) cells.push_back({mesh.ring(mesh.id_of(column, row))});
+    for (size_t row : order_from_west(cells)) run.push(mesh.id_of(column, row), cells[row]);
   }
   run.finish();
 
   CHECK(run.most_active <= 2 * rows);
   if (is_sloppy) {
+    // Every kind of piece turns up but rounding, which needs a slack.
     CHECK(run.boundaries > 0 && run.conflicts[stitcher_ConflictKind_rounding] == 0);
-    CHECK(std::ranges::count(run.conflicts, 0) == 1);
+    CHECK(run.conflicts[stitcher_ConflictKind_crossing] > 0);
+    CHECK(run.conflicts[stitcher_ConflictKind_overlap] > 0);
+    CHECK(run.conflicts[stitcher_ConflictKind_gap] > 0);
+    CHECK(run.conflicts[stitcher_ConflictKind_unmatched] > 0);
   } else {
     CHECK(run.conflicts[stitcher_ConflictKind_unmatched] == 2 * (columns + rows));
     int64_t inner_edges = 2 * columns * rows - columns - rows;
-    check_clean(run, inner_edges, inner_edges);
+    check_exact(run, inner_edges, inner_edges);
   }
 }
 
@@ -129,7 +135,7 @@ static void test_road(int64_t lots) {
   }
   run.finish();
   CHECK(run.most_active <= 3);
-  check_clean(run, 2 * lots - 1, 2 * lots - 1);
+  check_exact(run, 2 * lots - 1, 2 * lots - 1);
 }
 
 static void test_river(int64_t bends, bool runs_north) {
@@ -143,7 +149,7 @@ static void test_river(int64_t bends, bool runs_north) {
     run.push({ring});
   }
   run.finish();
-  check_clean(run, bends, 1);
+  check_exact(run, bends, 1);
 }
 
 static void test_enclaves(int64_t side) {
@@ -155,7 +161,7 @@ static void test_enclaves(int64_t side) {
   run.push(estate);
   for (size_t i = 1; i < estate.size(); i++) run.push({estate[i]});
   run.finish();
-  check_clean(run, 4 * side * side, side * side);
+  check_exact(run, 4 * side * side, side * side);
 }
 
 // Every lot is active at once, beside a road that has a corner at each of theirs.
@@ -166,7 +172,7 @@ static void test_column(int64_t lots) {
   run.push({road});
   for (int64_t y = 0; y < 10 * lots; y += 10) run.push({rectangle(10, y, 20, y + 10)});
   run.finish();
-  check_clean(run, 2 * lots - 1, 2 * lots - 1);
+  check_exact(run, 2 * lots - 1, 2 * lots - 1);
 }
 
 // Every lot is active at once, and is corrected, so a take-back mustn't read the whole strip.
@@ -179,7 +185,7 @@ static void test_corrected_column(int64_t lots) {
   }
   run.finish();
   CHECK(std::clock() - start < 10 * CLOCKS_PER_SEC);
-  check_clean(run, lots - 1, lots - 1);
+  check_exact(run, lots - 1, lots - 1);
 }
 
 static Ring turned(Ring ring, double degrees, int64_t scale = 1) {
@@ -192,22 +198,19 @@ static Ring turned(Ring ring, double degrees, int64_t scale = 1) {
 }
 
 // The map has no faults until it's turned and rounded, so a slack of 2 should leave it with none.
-static void check_rounded(const char *name, std::vector<Ring> map, double degrees, int64_t scale,
-                          int64_t neighbor_pairs) {
-  for (Ring &ring : map) ring = turned(ring, degrees, scale);
-  std::vector<std::pair<int64_t, size_t>> order;
-  for (size_t id = 0; id < map.size(); id++) {
-    order.emplace_back(std::ranges::min(map[id], {}, &Corner::x).x, id);
-  }
-  std::ranges::sort(order);
+static void check_rounded(const char *name, const std::vector<Ring> &lots, double degrees,
+                          int64_t scale, int64_t neighbor_pairs) {
+  Map map;
+  for (const Ring &lot : lots) map.push_back({turned(lot, degrees, scale)});
+  std::vector<size_t> order = order_from_west(map);
 
   std::clock_t start = std::clock();
   Run run(name, 5, 2);
-  for (auto [west, id] : order) run.push(id, {map[id]});
+  for (size_t id : order) run.push(id, map[id]);
   run.finish();
   CHECK(std::clock() - start < 10 * CLOCKS_PER_SEC);
   CHECK(run.seams > 0 && run.conflicts[stitcher_ConflictKind_rounding] > 0);
-  check_clean(run, run.boundaries, neighbor_pairs);
+  check_sound(run, neighbor_pairs);
 }
 
 // The lots are laid like bricks, so each has corners in the middle of its neighbors' edges.

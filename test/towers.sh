@@ -3,8 +3,7 @@
 set -eu
 
 out=tmp/towers
-stet build --lib c stitcher.stet -o $out
-cc -O2 -c $out/stitcher_rt.c -o $out/runtime.o
-c++ -std=c++20 -O2 -Wall -Wextra -Werror -Icpp -I$out test/tower_test.cpp $out/runtime.o \
-  $out/libstitcher.a -pthread -o $out/tower_test
+. test/build.sh
+
+compile_with_runtime tower_test test/tower_test.cpp -O2
 $out/tower_test
