@@ -2,24 +2,13 @@
 // nothing of how the library or the model measures the strip between two edges.
 
 import random { Rng }
+import ./harness { run }
 import ./model { Line, Lot, Spot, Verdict, forward, is_crossing, is_near, turn, zoom }
-import ./random_maps { doubled_plot, random_map, rounded_map, run }
+import ./random_maps { doubled_plot, from_west, random_map, rounded_map }
 
 fn plus(a: Spot, b: Spot) -> Spot { (a.0 + b.0, a.1 + b.1) }
 fn times(spot: Spot, factor: Int) -> Spot { (spot.0 * factor, spot.1 * factor) }
 fn zoomed(line: Line) -> Line { (times(line.0, zoom), times(line.1, zoom)) }
-
-fn stitch(lots: [Lot], tolerance: Int) -> List<Verdict> {
-  outcome = run(lots.sorted_by(lot => lot.west()), tolerance, 1)
-  expect outcome.accepted.size == lots.size
-  outcome.verdicts
-}
-
-// Returns true if the caller is told of trouble between the two parcels.
-fn names_both(verdict: Verdict, first: Int, second: Int) -> Bool {
-  (owners, named) = (verdict.left + verdict.right, verdict.others + verdict.facing)
-  (owners.has(first) and named.has(second)) or (owners.has(second) and named.has(first))
-}
 
 // Returns a jagged line from south to north, whose steps may be much shorter than the tolerance.
 fn random_tear(edit rng: Rng) -> List<Spot> {
@@ -67,7 +56,7 @@ fn check_slip(edit rng: Rng, stray_count: Size) {
 
   (west, east) = (beside(tear, -40, id: 1), beside(tear.map(spot => plus(spot, slip)), 40, id: 2))
   strays = List.filled_by(stray_count, at => stray(edit rng, tear, id: 3 + at))
-  reports = stitch(strays + [west, east], tolerance).filter(verdict => names_both(verdict, 1, 2))
+  reports = run(from_west(strays + [west, east]), tolerance).conflicts_between(1, 2)
   for _ in 0..100 {
     spot = spot_near(edit rng, tear)
     (behind, ahead) = (plus(spot, times(slip, -zoom)), plus(spot, times(slip, zoom)))
@@ -112,7 +101,7 @@ test "if a boundary is surveyed twice, all the open ground between is near a rep
   if not east.is_valid() { return }
 
   tolerance = (3 * error).ceil_div(2)
-  reports = stitch([west, east], tolerance).filter(verdict => names_both(verdict, 1, 2))
+  reports = run([west, east], tolerance).conflicts_between(1, 2)
   for _ in 0..100 {
     spot = spot_near(edit rng, tear)
     if spot.1 < 0 or spot.1 > tear[tear.size - 1].1 * zoom { continue }
@@ -135,7 +124,7 @@ test "a gap has open ground beside it, and each parcel that it names is within r
   set_time_limit(120s)
   var rng = random.new(seed)
   (lots, tolerance) = (random_map(edit rng).filter(lot => lot.is_valid()), rng.below(5))
-  for gap in stitch(lots, tolerance).filter(verdict => verdict.kind == "gap") {
+  for gap in run(lots, tolerance).verdicts.filter(verdict => verdict.kind == "gap") {
     open_side = if gap.left.is_empty() { gap.line } else { (gap.line.1, gap.line.0) }
     expect not lots.any(lot => lot.is_left_of(open_side))
     expect lots.count(lot => gap.others.has(lot.id) and comes_within(lot, gap.line, tolerance))
@@ -183,7 +172,8 @@ test "a walk over open cells that soon reaches another parcel set out from a gap
   set_time_limit(120s)
   var rng = random.new(seed)
   (blocks, reach) = (random_blocks(edit rng), rng.between(1, 3))
-  gaps = stitch(blocks.map(block => block.lot()), 5 * reach).filter(each => each.kind == "gap")
+  lots = from_west(blocks.map(block => block.lot()))
+  outcome = run(lots, 5 * reach)
   for index in 0..grid_size * grid_size {
     start = (index / grid_size, index % grid_size)
     owner = owner_of(start, blocks) else continue
@@ -193,7 +183,8 @@ test "a walk over open cells that soon reaches another parcel set out from a gap
 
       other = ahead.filter_map(id => id).first() else continue
       way = (middle_of(start), middle_of(plus(start, step)))
-      expect gaps.any(gap => names_both(gap, owner, other) and is_crossing(way, zoomed(gap.line)))
+      gaps = outcome.conflicts_between(owner, other).filter(each => each.kind == "gap")
+      expect gaps.any(gap => is_crossing(way, zoomed(gap.line)))
     }
   }
 }
@@ -213,7 +204,7 @@ test "a piece that goes deeper than the slack into a parcel is a conflict with i
   var rng = random.new(seed)
   map = if rng.chance(0.5) { random_map(edit rng) } else { rounded_map(edit rng) }
   (lots, slack) = (map.filter(lot => lot.is_valid()), rng.between(1, 3))
-  for verdict in run(lots, slack + rng.below(3), 1, slack).verdicts {
+  for verdict in run(lots, slack + rng.below(3), slack).verdicts {
     for step in 0..=20 {
       along = step * zoom / 20
       spot = plus(times(verdict.line.0, zoom - along), times(verdict.line.1, along))
@@ -250,7 +241,7 @@ test "a frontage that opens wider than the slack is a gap from both sides" (seed
     if is_near(curb, second, slack) or not is_near(curb, second, tolerance) { continue }
 
     lot = Lot { id: 2, rings: [[first, second, spot_beside(curb, start + width / 2.0, 90.0)]] }
-    verdicts = run([road, lot].sorted_by(each => each.west()), tolerance, 1, slack).verdicts
+    verdicts = run(from_west([road, lot]), tolerance, slack).verdicts
     expect verdicts.any(verdict => verdict.facing == [2] and is_near(curb, verdict.line.0, 0))
     expect verdicts.any(
       verdict => verdict.facing == [1] and verdict.line == forward((first, second))
@@ -280,7 +271,7 @@ test "two surveys of a river that differ by rounding have no fault between them"
     spot = plus(spot, (rng.between(-1, 1), rng.between(-1, 1)))
   }
 
-  outcome = run([beside(river, -600, id: 1), beside(copied, 600, id: 2)], 5, 1, slack: 2)
+  outcome = run([beside(river, -600, id: 1), beside(copied, 600, id: 2)], 5, slack: 2)
   expect outcome.verdicts.filter(each => each.kind is "crossing" | "overlap" | "gap") == []
   expect outcome.retired.map(parcel => parcel.neighbors) == [[2], [1]]
 }
@@ -314,18 +305,18 @@ fn exact_map(edit rng: Rng) -> List<Lot> {
     south = north
   }
 
-  lots.sorted_by(lot => lot.west())
+  from_west(lots)
 }
 
 test "in an exact map, a slack makes no new neighbors" (seed: u64) {
   set_time_limit(120s)
   var rng = random.new(seed)
   (lots, slack) = (exact_map(edit rng), rng.between(1, 4))
-  expect run(lots, 5, 1, slack).retired == run(lots, 5, 1).retired
+  expect run(lots, 5, slack).retired == run(lots, 5).retired
 }
 
 fn check_deep_claims(edit rng: Rng, lots: [Lot], slack: Int) {
-  verdicts = run(lots, slack + rng.below(3), 1, slack).verdicts
+  outcome = run(lots, slack + rng.below(3), slack)
   reach = 3 * slack * zoom
   for _ in 0..20 {
     corners = lots[rng.below(lots.size)].corners()
@@ -333,9 +324,7 @@ fn check_deep_claims(edit rng: Rng, lots: [Lot], slack: Int) {
     spot = plus(near, (rng.between(-reach, reach), rng.between(-reach, reach)))
     claimants = lots.filter(lot => is_deep_in(lot, spot, 2 * slack))
     for at, first in claimants {
-      for second in claimants[..at] {
-        expect verdicts.any(verdict => verdict.is_dispute_of(first.id, second.id))
-      }
+      for second in claimants[..at] { expect outcome.has_dispute(first.id, second.id) }
     }
   }
 }

@@ -19,13 +19,6 @@ pub data Verdict {
   facing: List<Int> = [],
 }
 
-// Returns true if it tells the caller that the two parcels claim the same land.
-pub fn Verdict.is_dispute_of(self, a: Int, b: Int) -> Bool {
-  @kind is "crossing" | "overlap" and [@left, @right].any(owners => {
-    (owners.has(a) and (owners.has(b) or @others.has(b))) or (owners.has(b) and @others.has(a))
-  })
-}
-
 pub fn Lot.corners(self) -> List<Spot> { @rings.flatten() }
 
 pub fn Lot.west(self) -> Int {

@@ -3,15 +3,15 @@
 
 import math { tau }
 import random { Rng }
-import ../stitcher { Stitcher }
-import ../core/geometry { Segment, max_coordinate }
-import ../core/refusal { Corner }
-import ../core/report { Report, Retired }
-import ./model { Line, Lot, Spot, Verdict, judge_all, zoom }
+import ../core/geometry { max_coordinate }
+import ../core/report { Retired }
+import ./harness { Step, huge_scale, in_retiring_order, pushes, run, run_steps }
+import ./model { Lot, Spot, Verdict, judge_all, zoom }
 import ./slack_model { all_seams, seam_neighbors }
 
 const maps_per_seed = 4
-const huge_scale = 30_000_000_000_000_001
+
+pub fn from_west(lots: [Lot]) -> List<Lot> { lots.sorted_by(lot => lot.west()) }
 
 // The ring may well cross itself.
 fn random_ring(edit rng: Rng, x: Int, y: Int) -> List<Spot> {
@@ -59,7 +59,7 @@ pub fn random_map(edit rng: Rng) -> List<Lot> {
     lots.push(Lot { id: number - 3, rings: sheared })
   }
 
-  lots.sorted_by(lot => lot.west())
+  from_west(lots)
 }
 
 // Returns rows of lots that fit together until they're turned and rounded, and a few that stray.
@@ -97,7 +97,7 @@ pub fn rounded_map(edit rng: Rng) -> List<Lot> {
     lots.push(Lot { id, rings })
   }
 
-  lots.sorted_by(lot => lot.west())
+  from_west(lots)
 }
 
 fn surveyed(edit rng: Rng, spot: Spot, angle: F64, error: Int) -> Spot {
@@ -141,7 +141,7 @@ pub fn doubled_plot(edit rng: Rng, slack: Int) -> List<Lot> {
     lots.push(lot)
   }
 
-  lots.filter(lot => lot.is_valid()).sorted_by(lot => lot.west())
+  from_west(lots.filter(lot => lot.is_valid()))
 }
 
 fn square(half: Int) -> List<Spot> { [(-half, -half), (half, -half), (half, half), (-half, half)] }
@@ -178,10 +178,6 @@ fn jumbled(edit rng: Rng, take lots: List<Lot>) -> List<Lot> {
   lots
 }
 
-type Step = push(Lot) | take_back(Int)
-
-fn pushes(lots: [Lot]) -> List<Step> { lots.map(lot => Step.push(lot)) }
-
 // Puts outdated outlines among the lots. Most are taken back, and some retire lots before that.
 fn with_take_backs(edit rng: Rng, lots: [Lot]) -> List<Step> {
   var steps = List<Step>()
@@ -206,132 +202,12 @@ fn with_take_backs(edit rng: Rng, lots: [Lot]) -> List<Step> {
   steps
 }
 
-// What the library said, in the model's terms.
-pub data Outcome {
-  accepted: List<Lot> = [],  // This leaves out those that were taken back.
-  verdicts: List<Verdict> = [],
-  seams: List<Verdict> = [],
-  retired: List<Retired> = [],
-}
-
-// The lots are those that were active before the call, of which `leaving` have to be retired now.
-fn Outcome.add(edit self, report: Report, scale: Int, active: [Lot], leaving: [Lot]) {
-  first = @verdicts.size
-  for each in report.boundaries {
-    line = shrunk(each.piece, scale)
-    @verdicts.push(Verdict {
-      line,
-      kind: "boundary",
-      left: [each.left],
-      right: [each.right],
-      others: [],
-    })
-  }
-
-  for each in report.conflicts {
-    line = shrunk(each.piece, scale)
-    @verdicts.push(Verdict {
-      line,
-      kind: each.kind.name,
-      left: each.left,
-      right: each.right,
-      others: each.others,
-      facing: each.facing,
-    })
-  }
-
-  seams = report.seams.map(each => Verdict {
-    line: shrunk(each.segment, scale),
-    kind: "seam",
-    left: [each.left],
-    right: [each.right],
-    others: [],
-  })
-
-  @seams.extend(seams)
-
-  // No piece or seam comes after its parcel's retirement.
-  for verdict in @verdicts[first..] + seams {
-    expect (verdict.left + verdict.right).all(id => active.any(lot => lot.id == id))
-  }
-
-  expect report.retired.map(parcel => parcel.id) == in_retiring_order(leaving).map(lot => lot.id)
-  @retired.extend(report.retired)
-}
-
-fn in_retiring_order(lots: [Lot]) -> List<Lot> { lots.sorted_by(lot => (lot.east(), lot.id)) }
-
-fn shrunk(piece: Segment, scale: Int) -> Line {
-  expect [piece.from.x, piece.from.y, piece.to.x, piece.to.y].all(number => number % scale == 0)
-  ((piece.from.x / scale, piece.from.y / scale), (piece.to.x / scale, piece.to.y / scale))
-}
-
-pub fn run(lots: [Lot], tolerance: Int, scale: Int, slack: Int = 0) -> Outcome {
-  run_steps(pushes(lots), tolerance, scale, slack)
-}
-
-// Takes the steps at some scale, and checks which are refused and why, and when each lot is
-// retired.
-fn run_steps(steps: [Step], tolerance: Int, scale: Int, slack: Int) -> Outcome {
-  var stitcher = Stitcher(tolerance * scale, slack * scale) else panic("bad limits")
-  var outcome = Outcome {}, active = List<Lot>(), retired = List<Lot>(), last_id: Int? = none
-  for step in steps {
-    match step {
-      :push(lot) => {
-        front = outcome.accepted.last()?.west() else lot.west()
-        is_repeat = active.any(other => other.id == lot.id)
-        reach = retired.map(other => other.east() + tolerance).max()
-        is_near = reach is some(x) and lot.west() <= x
-        rings = lot.rings.map(ring => ring.map(((x, y)) => Corner { x: x * scale, y: y * scale }))
-        report = stitcher.push(lot.id, rings) catch refusal {
-          expect match refusal {
-            :out_of_order(x) => lot.west() < front and x == front * scale
-            :duplicate_id => is_repeat
-            :too_few_corners | :self_intersecting(_) => not lot.is_valid()
-            :near_retired(x) => is_near and lot.west() >= front and reach == (x - 1) / scale
-            :out_of_range(_) | :nothing_to_take_back | :not_the_last(_) => false
-          }
-
-          continue
-        }
-
-        expect lot.is_valid() and lot.west() >= front and not is_repeat and not is_near
-        leaving = active.filter(other => other.east() + tolerance < lot.west())
-        outcome.add(report, scale, active, leaving)
-        outcome.accepted.push(lot)
-        active.retain(other => not leaving.has(other))
-        active.push(lot)
-        retired.extend(leaving)
-        last_id = lot.id
-      }
-      :take_back(id) => {
-        stitcher.take_back(id) catch refusal {
-          expect last_id != id
-          expect refusal
-            == if last_id is some(last) { :not_the_last(last) } else { :nothing_to_take_back }
-          continue
-        }
-
-        expect last_id == id
-        _ = outcome.accepted.pop()
-        _ = active.pop()
-        last_id = none
-      }
-    }
-
-    expect stitcher.active_count() == active.size
-  }
-
-  outcome.add(stitcher.finish(), scale, active, leaving: active)
-  outcome
-}
-
 fn in_order(seams: [Verdict]) -> List<Verdict> {
   seams.sorted_by(seam => (seam.line, seam.left[0], seam.right[0]))
 }
 
 fn compare_with_model(steps: [Step], tolerance: Int, slack: Int = 0) {
-  outcome = run_steps(steps, tolerance, 1, slack)
+  outcome = run_steps(steps, tolerance, slack)
   verdicts = judge_all(outcome.accepted, tolerance, slack)
   expect outcome.verdicts.sorted_by(verdict => verdict.line) == verdicts
   expect in_order(outcome.seams) == in_order(all_seams(outcome.accepted, slack))
@@ -340,7 +216,7 @@ fn compare_with_model(steps: [Step], tolerance: Int, slack: Int = 0) {
     Retired { id: lot.id, neighbors: neighbors.keys().sorted() }
   })
 
-  huge = run_steps(steps, tolerance, huge_scale, slack)
+  huge = run_steps(steps, tolerance, slack, huge_scale)
   expect huge.verdicts.sorted_by(verdict => verdict.line) == verdicts
   expect in_order(huge.seams) == in_order(outcome.seams) and huge.retired == outcome.retired
 }
@@ -404,16 +280,11 @@ test "two parcels that claim the same spot are named together in a conflict" (se
   set_time_limit(120s)
   var rng = random.new(seed)
   lots = random_map(edit rng).filter(lot => lot.is_valid())
-  disputes = run(lots, 0, 1).verdicts.filter(verdict => verdict.kind is "crossing" | "overlap")
+  outcome = run(lots, 0)
   for _ in 0..100 {
     spot = (rng.below(12) * zoom + 31_416, rng.below(9) * zoom + 27_183)
     claimants = lots.filter(lot => lot.covers(spot)).map(lot => lot.id)
-    for at in 1..claimants.size {
-      expect disputes.any(verdict => {
-        Set.of(verdict.left + verdict.right + verdict.others)
-          .has_all(Set.of(claimants[at - 1..=at]))
-      })
-    }
+    for at in 1..claimants.size { expect outcome.has_dispute(claimants[at - 1], claimants[at]) }
   }
 }
 

@@ -1,7 +1,7 @@
-// Cases of slack, written as the small caller prints them. Unmatched pieces are left out.
+// Cases of slack, written as the small caller prints them. Unmatched pieces are only counted.
 
+import ./harness { Outcome, run }
 import ./model { Lot, Verdict }
-import ./random_maps { run }
 
 // Each ring has each corner's x and y in turn.
 fn lot(id: Int, rings: [List<Int>]) -> Lot {
@@ -25,16 +25,21 @@ fn printed(verdict: Verdict) -> Text {
     + if verdict.kind == "gap" { "" } else { labeled("facing", verdict.facing) }
 }
 
-fn stitch(lots: [Lot], tolerance: Int = 5, slack: Int = 2) -> List<Text> {
-  outcome = run(lots, tolerance, 1, slack)
-  expect outcome.accepted.size == lots.size
-  pieces = outcome.verdicts.filter(verdict => verdict.kind != "unmatched")
-  parcels = outcome.retired.filter(parcel => not parcel.neighbors.is_empty())
+fn stitch(lots: [Lot], tolerance: Int = 5, slack: Int = 2) -> Outcome {
+  run(lots, tolerance, slack)
+}
+
+// Returns its lines in order, without the unmatched pieces or the parcels that have no neighbors.
+fn Outcome.output(self) -> List<Text> {
+  pieces = @verdicts.filter(verdict => verdict.kind != "unmatched")
+  parcels = @retired.filter(parcel => not parcel.neighbors.is_empty())
   (
-    (pieces + outcome.seams).map(verdict => printed(verdict))
+    (pieces + @seams).map(verdict => printed(verdict))
       + parcels.map(parcel => "parcel {parcel.id}" + labeled("neighbors", parcel.neighbors))
   ).sorted()
 }
+
+fn Outcome.unmatched_count(self) -> Int { @verdicts.count(verdict => verdict.kind == "unmatched") }
 
 fn lines(text: Str) -> List<Text> { text.lines().map(line => "{line}").sorted() }
 
@@ -50,7 +55,7 @@ fn road_and_lots(y: Int) -> List<Lot> {
 
 test "two lots on a slanting road match it, whether their corner is over it or short of it" {
   y = each(33, 34)
-  expect stitch(road_and_lots(y)) == lines("""
+  expect stitch(road_and_lots(y)).output() == lines("""
     boundary (100 {y}) (100 200) left 2 right 3
     seam (0 0) (100 {y}) left 2 right 1
     seam (100 {y}) (300 100) left 3 right 1
@@ -64,13 +69,13 @@ test "two lots on a slanting road match it, whether their corner is over it or s
 }
 
 test "a corner that's deeper in the road than the slack changes nothing" {
-  output = stitch(road_and_lots(31))
-  expect output == stitch(road_and_lots(31), slack: 0)
+  output = stitch(road_and_lots(31)).output()
+  expect output == stitch(road_and_lots(31), slack: 0).output()
   expect not output.any(line => line.starts_with("parcel 1"))
 }
 
 test "where a lot is missing, the road is unmatched" {
-  expect stitch(road_and_lots(33)[..2]) == lines("""
+  expect stitch(road_and_lots(33)[..2]).output() == lines("""
     seam (0 0) (100 33) left 2 right 1
     rounding (0 0) (100 33) left 2 with 1
     parcel 1 neighbors 2
@@ -80,7 +85,7 @@ test "where a lot is missing, the road is unmatched" {
 
 test "a lot with extra corners has a seam for each edge" {
   bent = lot(2, [[0, 0, 100, 33, 200, 66, 300, 100, 300, 200, 0, 200]])
-  expect stitch([road_and_lots(33)[0], bent]) == lines("""
+  expect stitch([road_and_lots(33)[0], bent]).output() == lines("""
     seam (0 0) (100 33) left 2 right 1
     seam (100 33) (200 66) left 2 right 1
     seam (200 66) (300 100) left 2 right 1
@@ -96,7 +101,7 @@ test "a lot with extra corners has a seam for each edge" {
 const field = box(1, 0, 0, 100, 100)
 
 test "edges may be just the slack apart, and no more" {
-  expect stitch([field, box(2, 102, 0, 200, 100)]) == lines("""
+  expect stitch([field, box(2, 102, 0, 200, 100)]).output() == lines("""
     seam (100 0) (100 100) left 1 right 2
     rounding (100 0) (100 100) left 1 with 2
     rounding (102 0) (102 100) right 2 with 1
@@ -105,13 +110,15 @@ test "edges may be just the slack apart, and no more" {
     """)
 
   apart = [field, box(2, 103, 0, 200, 100)]
-  expect stitch(apart) == stitch(apart, slack: 0) and kinds(stitch(apart)) == ["gap", "gap"]
+  expect stitch(apart).output() == stitch(apart, slack: 0).output()
+    and kinds(stitch(apart).output()) == ["gap", "gap"]
 }
 
 test "a seam needs more than a corner" {
   corner = [field, box(2, 101, 97, 200, 200)]
-  expect stitch(corner) == stitch(corner, slack: 0) and kinds(stitch(corner)) == ["gap", "gap"]
-  expect stitch([field, box(2, 101, 96, 200, 200)]) == lines("""
+  expect stitch(corner).output() == stitch(corner, slack: 0).output()
+    and kinds(stitch(corner).output()) == ["gap", "gap"]
+  expect stitch([field, box(2, 101, 96, 200, 200)]).output() == lines("""
     seam (100 100) (101 96) left 2 right 1
     parcel 1 neighbors 2
     parcel 2 neighbors 1
@@ -120,12 +127,12 @@ test "a seam needs more than a corner" {
 
 test "a lot that's recorded twice still crosses itself" {
   twice = [field, box(2, 1, 1, 101, 101)]
-  expect stitch(twice) == stitch(twice, slack: 0)
-  expect kinds(stitch(twice)) == ["crossing", "crossing", "crossing", "crossing"]
+  expect stitch(twice).output() == stitch(twice, slack: 0).output()
+  expect kinds(stitch(twice).output()) == ["crossing", "crossing", "crossing", "crossing"]
 }
 
 test "a third parcel that strays across a seam is reported" {
-  expect stitch([field, box(2, 90, 40, 110, 60), box(3, 101, 0, 200, 100)]) == lines("""
+  expect stitch([field, box(2, 90, 40, 110, 60), box(3, 101, 0, 200, 100)]).output() == lines("""
     seam (100 0) (100 100) left 1 right 3
     crossing (100 0) (100 100) left 1 with 2
     crossing (101 0) (101 100) right 3 with 2
@@ -140,7 +147,7 @@ test "a third parcel that strays across a seam is reported" {
 
 test "an edge is matched whole, even if a hole touches it near its end" {
   holed = lot(1, [[0, 0, 100, 0, 100, 100, 0, 100], [100, 3, 90, 9, 90, 3]])
-  expect stitch([holed, box(2, 101, 0, 200, 100)], tolerance: 2) == lines("""
+  expect stitch([holed, box(2, 101, 0, 200, 100)], tolerance: 2).output() == lines("""
     seam (100 0) (100 100) left 1 right 2
     rounding (100 0) (100 3) left 1 with 2
     rounding (100 3) (100 100) left 1 with 2
@@ -152,21 +159,23 @@ test "an edge is matched whole, even if a hole touches it near its end" {
 
 test "no part of a mate is across a gap, even one that's too short to match by itself" {
   holed = lot(1, [[0, 0, 100, 0, 100, 100, 0, 100], [100, 3, 90, 9, 90, 3]])
-  expect not kinds(stitch([holed, box(2, 101, 0, 200, 200)])).has("gap")
+  expect not kinds(stitch([holed, box(2, 101, 0, 200, 200)]).output()).has("gap")
 }
 
 test "a mate counts for a piece that it's further from than the tolerance" {
   spike = lot(2, [[100, 97, 120, 130, 110, 130]])
-  output = stitch([field, spike, box(3, 101, 0, 200, 93)], tolerance: 4, slack: 4)
+  output = stitch([field, spike, box(3, 101, 0, 200, 93)], tolerance: 4, slack: 4).output()
   expect output.has("rounding (100 97) (100 100) left 1 with 3")
 }
 
 test "a short piece that's wholly inside another parcel doesn't graze it without a mate" {
-  expect stitch([field, box(2, 99, 50, 150, 53)]).has("overlap (99 50) (99 53) right 2 with 1")
+  expect stitch([field, box(2, 99, 50, 150, 53)])
+    .output()
+    .has("overlap (99 50) (99 53) right 2 with 1")
 }
 
 test "a piece that has two parcels on one side has no mates" {
-  output = stitch([field, box(2, 0, 0, 100, 100), box(3, 101, 0, 200, 100)])
+  output = stitch([field, box(2, 0, 0, 100, 100), box(3, 101, 0, 200, 100)]).output()
   expect output.has("overlap (100 0) (100 100) left 1 2 facing 3")
   expect output.has("rounding (101 0) (101 100) right 3 with 1 2")
 }
@@ -175,36 +184,35 @@ test "the way across a corner may be near an edge that the piece never touches" 
   // The way is 4 long, so only the nose's end is near all of it. Either owner may report the piece.
   (north, nose) = (each(0, 3), box(2, 48, 99, 52, 150))
   expect stitch([field, box(north, 0, 100, 100, 200), nose])
+    .output()
     .has("boundary (0 100) (100 100) left {north} right 1")
-}
-
-fn unmatched_count(lots: [Lot], tolerance: Int = 5, slack: Int = 2) -> Int {
-  run(lots, tolerance, 1, slack).verdicts.count(verdict => verdict.kind == "unmatched")
 }
 
 test "a lot with one corner in its road and the other short of it has a gap" {
   lots = [road_and_lots(33)[0], lot(2, [[100, 33, 130, 48, 130, 200, 100, 200]])]
-  expect unmatched_count(lots) == 5
-    and stitch(lots) == lines("""
-      gap (100 33) (130 48) left 2 with 1
-      gap (0 0) (300 100) right 1 with 2
-      """)
+  outcome = stitch(lots)
+  expect outcome.unmatched_count() == 5
+  expect outcome.output() == lines("""
+    gap (100 33) (130 48) left 2 with 1
+    gap (0 0) (300 100) right 1 with 2
+    """)
 }
 
 test "a wide wedge that pokes in at one end is a gap if it's within the tolerance" {
   lots = [box(1, 0, 0, 100, 200), lot(2, [[99, 50, 200, 50, 200, 150, 145, 150]])]
-  expect unmatched_count(lots, tolerance: 50) == 6
-    and stitch(lots, tolerance: 50) == lines("""
-      gap (100 0) (100 200) left 1 with 2
-      gap (99 50) (145 150) right 2 with 1
-      """)
+  outcome = stitch(lots, tolerance: 50)
+  expect outcome.unmatched_count() == 6
+  expect outcome.output() == lines("""
+    gap (100 0) (100 200) left 1 with 2
+    gap (99 50) (145 150) right 2 with 1
+    """)
 
-  expect unmatched_count(lots) == 8 and stitch(lots) == []
+  expect stitch(lots).unmatched_count() == 8 and stitch(lots).output() == []
 }
 
 test "a square corner that was rounded into the next lot, which juts out, is no gap" {
   jutting = lot(1, [[344, -153, 365, -172, 386, -150, 364, -131]])
-  output = stitch([lot(2, [[341, -110, 382, -147, 410, -116, 370, -79]]), jutting])
+  output = stitch([lot(2, [[341, -110, 382, -147, 410, -116, 370, -79]]), jutting]).output()
   expect output.has("parcel 1 neighbors 2") and not kinds(output).has("gap")
 }
 
@@ -215,8 +223,9 @@ test "a bend that's recorded 1 apart, after a boundary, is rounding" {
     lot(2, [[0, 0, 100, 0, 200, y, 200, -100, 0, -100]]),
   ]
 
-  expect unmatched_count(lots) == 6
-  expect stitch(lots) == lines("""
+  outcome = stitch(lots)
+  expect outcome.unmatched_count() == 6
+  expect outcome.output() == lines("""
     boundary (0 0) (100 0) left 1 right 2
     rounding (100 0) (101 0) left 1 with 2
     rounding (101 0) (200 {y}) left 1 with 2
@@ -229,16 +238,17 @@ test "a bend that's recorded 1 apart, after a boundary, is rounding" {
 
 test "a stub beyond a boundary is rounding, if it's no longer than twice the slack" {
   lots = [field, box(2, 100, 0, 200, 96)]
-  expect unmatched_count(lots) == 6
-  expect stitch(lots) == lines("""
+  outcome = stitch(lots)
+  expect outcome.unmatched_count() == 6
+  expect outcome.output() == lines("""
     boundary (100 0) (100 96) left 1 right 2
     rounding (100 96) (100 100) left 1 with 2
     parcel 1 neighbors 2
     parcel 2 neighbors 1
     """)
 
-  expect unmatched_count(lots, slack: 0) == 7
-  expect unmatched_count([field, box(2, 100, 0, 200, 95)]) == 7
+  expect stitch(lots, slack: 0).unmatched_count() == 7
+  expect stitch([field, box(2, 100, 0, 200, 95)]).unmatched_count() == 7
 }
 
 test "parcels that touch only at the sharp tip of a third aren't neighbors" {
@@ -248,8 +258,9 @@ test "parcels that touch only at the sharp tip of a third aren't neighbors" {
     lot(3, [[0, 0, 1000, 400, 0, 400]]),
   ]
 
-  expect unmatched_count(lots) == 6
-  expect stitch(lots) == lines("""
+  outcome = stitch(lots)
+  expect outcome.unmatched_count() == 6
+  expect outcome.output() == lines("""
     boundary (0 0) (5 0) left 2 right 1
     boundary (5 0) (1000 0) left 2 right 1
     boundary (0 0) (1000 400) left 3 right 2
@@ -263,8 +274,9 @@ const far_field = box(3, 102, 0, 200, 100)
 
 test "the two sides of a thin path aren't neighbors" {
   lots = [field, box(2, 100, 0, 102, 100), far_field]
-  expect unmatched_count(lots) == 8
-  expect stitch(lots) == lines("""
+  outcome = stitch(lots)
+  expect outcome.unmatched_count() == 8
+  expect outcome.output() == lines("""
     boundary (100 0) (100 100) left 1 right 2
     boundary (102 0) (102 100) left 2 right 3
     parcel 1 neighbors 2
@@ -274,7 +286,7 @@ test "the two sides of a thin path aren't neighbors" {
 }
 
 test "a path along only half of the way leaves the seam" {
-  output = stitch([field, box(2, 100, 0, 102, 50), far_field])
+  output = stitch([field, box(2, 100, 0, 102, 50), far_field]).output()
   expect output.filter(line => line.starts_with("seam") or line.starts_with("parcel")) == lines("""
     seam (100 0) (100 100) left 1 right 3
     parcel 1 neighbors 2 3
@@ -285,48 +297,43 @@ test "a path along only half of the way leaves the seam" {
 
 test "it's enough for one of the two edges to be shared, by any number of parcels" {
   (west, east) = each((100, 101), (101, 102))
-  output = stitch([field, box(2, west, 0, east, 50), box(4, west, 50, east, 100), far_field])
+  output =
+    stitch([field, box(2, west, 0, east, 50), box(4, west, 50, east, 100), far_field]).output()
   expect output.has("parcel 1 neighbors 2 4") and output.has("parcel 3 neighbors 2 4")
 }
 
 test "a break in the path leaves the seam" {
-  output = stitch([field, box(2, 100, 0, 102, 50), box(4, 100, 51, 102, 100), far_field])
+  output = stitch([field, box(2, 100, 0, 102, 50), box(4, 100, 51, 102, 100), far_field]).output()
   expect output.has("seam (100 0) (100 100) left 1 right 3")
 }
 
 test "a path only has to be as long as the seam" {
-  output = stitch([field, box(2, 100, 40, 101, 60), box(3, 102, 40, 200, 60)])
+  output = stitch([field, box(2, 100, 40, 101, 60), box(3, 102, 40, 200, 60)]).output()
   expect output.has("parcel 1 neighbors 2") and output.has("parcel 3 neighbors 2")
 }
 
 test "a parcel isn't parted from its neighbor by its own land" {
   ditched = lot(2, [[100, 0, 101, 0, 101, 100, 100, 100], [102, 0, 200, 0, 200, 100, 102, 100]])
-  expect stitch([field, ditched]).has("seam (100 0) (100 100) left 1 right 2")
+  expect stitch([field, ditched]).output().has("seam (100 0) (100 100) left 1 right 2")
 }
 
 const plot: List<Int> = [18, 13, 12, 18, 5, 16, 3, 8, 9, 3, 16, 5]
 const plot_again: List<Int> = [16, 16, 8, 18, 3, 12, 5, 5, 13, 3, 18, 9]
 const around_plot: List<Int> = [-50, -50, 50, -50, 50, 50, -50, 50]
 
-fn is_dispute_of_1_and_2(lots: [Lot]) -> Bool {
-  outcome = run(lots, 5, 1, 2)
-  expect outcome.accepted.size == lots.size
-  outcome.verdicts.any(verdict => verdict.is_dispute_of(1, 2))
-}
-
 test "a round plot that's recorded twice is reported, with or without a field around it" {
   twice = [lot(1, [plot]), lot(2, [plot_again])]
-  expect is_dispute_of_1_and_2(twice)
-  expect is_dispute_of_1_and_2([lot(3, [around_plot, plot])].list() + twice)
+  expect stitch(twice).has_dispute(1, 2)
+  expect stitch([lot(3, [around_plot, plot])].list() + twice).has_dispute(1, 2)
 }
 
 test "so it is if other parcels report all of its pieces before it's retired" {
-  expect is_dispute_of_1_and_2([
+  expect stitch([
     lot(3, [around_plot, plot]),
     lot(4, [around_plot, plot_again]),
     lot(1, [plot, [200, 0, 210, 0, 210, 10]]),
     lot(2, [plot_again, [300, 0, 310, 0, 310, 10]]),
-  ])
+  ]).has_dispute(1, 2)
 }
 
 test "a lot in a field is reported, even if the field has a slit beside each of its edges" {
@@ -334,13 +341,13 @@ test "a lot in a field is reported, even if the field has a slit beside each of 
   holes =
     slits.list().flat_map(((west, south, east, north)) => box(1, west, south, east, north).rings)
   slit_field = Lot { id: 1, rings: field.rings + holes }
-  expect is_dispute_of_1_and_2([slit_field, box(2, 20, 20, 80, 80)])
+  expect stitch([slit_field, box(2, 20, 20, 80, 80)]).has_dispute(1, 2)
 }
 
 test "a real overlap leaves the rest of two parcels' frontage as rounding" {
   hooked = lot(2, [[99, 0, 200, 0, 200, 120, 90, 120, 90, 90, 101, 90]])
   notched = lot(1, [[0, 0, 40, 0, 40, 60, 60, 60, 60, 0, 100, 0, 100, 40, 100, 100, 0, 100]])
-  output = stitch([notched, hooked])
+  output = stitch([notched, hooked]).output()
   expect output.has("crossing (100 40) (100 100) left 1 with 2")
   expect output.has("rounding (100 0) (100 40) left 1 with 2")
 }
