@@ -1,34 +1,16 @@
-// Asks the land itself where the gaps are. These tests find open ground by trying spots, and know
-// nothing of how the library or the model measures the strip between two edges.
+// Asks the land itself what should be reported: where the ground is open, where two parcels claim
+// it, and who meets whom. These tests try spots, or build a map whose faults they know. They know
+// nothing of the rules by which the library and the model judge a piece.
 
 import random { Rng }
+import ./generators {
+  Block, beside, doubled_plot, exact_map, from_west, grid_size, plus, random_blocks, random_map,
+  random_river, random_tear, rounded_map, spot_beside, stray, times, turned,
+}
 import ./harness { run }
 import ./model { Line, Lot, Spot, Verdict, forward, is_crossing, is_near, turn, zoom }
-import ./random_maps { doubled_plot, from_west, random_map, rounded_map }
 
-fn plus(a: Spot, b: Spot) -> Spot { (a.0 + b.0, a.1 + b.1) }
-fn times(spot: Spot, factor: Int) -> Spot { (spot.0 * factor, spot.1 * factor) }
 fn zoomed(line: Line) -> Line { (times(line.0, zoom), times(line.1, zoom)) }
-
-// Returns a jagged line from south to north, whose steps may be much shorter than the tolerance.
-fn random_tear(edit rng: Rng) -> List<Spot> {
-  (max_step, is_staircase) = (rng.between(1, 6), rng.chance(0.5))
-  var tear: List<Spot> = [(0, 0)], (x, y) = (0, 0)
-  while y < 16 {
-    y += rng.between(1, max_step)
-    if is_staircase { tear.push((x, y)) }
-    x = (x + rng.between(if is_staircase { 0 } else { -max_step }, max_step)).clamp(-16, 16)
-    tear.push((x, y))
-  }
-
-  tear.push((x, y + 1))
-  tear
-}
-
-// Returns the lot that lies between the tear and the given x.
-fn beside(tear: [Spot], x: Int, id: Int) -> Lot {
-  Lot { id, rings: [tear + [(x, tear[tear.size - 1].1), (x, tear[0].1)]] }
-}
 
 // The spot is in units of 1/zoom, and is on no line between two nearby corners.
 fn spot_near(edit rng: Rng, corners: [Spot]) -> Spot {
@@ -39,13 +21,6 @@ fn spot_near(edit rng: Rng, corners: [Spot]) -> Spot {
 fn is_near_any(spot: Spot, reports: [Verdict], tolerance: Int) -> Bool {
   corner = (spot.0.floor_div(zoom), spot.1.floor_div(zoom))
   reports.any(report => is_near(report.line, corner, tolerance))
-}
-
-// Returns a triangle near the tear. No step of a tear is parallel to one of its sides.
-fn stray(edit rng: Rng, tear: [Spot], id: Int) -> Lot {
-  corner = plus(tear[rng.below(tear.size)], (rng.between(-4, 4), rng.between(-4, 4)))
-  way = if rng.chance(0.5) { 1 } else { -1 }
-  Lot { id, rings: [[corner, plus(corner, (7 * way, way)), plus(corner, (-way, 8 * way))]] }
 }
 
 // Slips one of two parcels, and checks that the ground which opens between them is reported.
@@ -132,33 +107,6 @@ test "a gap has open ground beside it, and each parcel that it names is within r
   }
 }
 
-// The map is a grid of cells, turned so that no edge is level or upright. Each cell is 5 wide.
-const grid_size = 8
-
-fn turned(column: Int, row: Int) -> Spot { (4 * column - 3 * row, 3 * column + 4 * row) }
-
-data Block { id: Int, west: Int, south: Int, east: Int, north: Int }
-
-fn Block.lot(self) -> Lot {
-  corners = [(@west, @south), (@east, @south), (@east, @north), (@west, @north)]
-  Lot { id: @id, rings: [corners.map(((column, row)) => turned(column, row))] }
-}
-
-fn random_blocks(edit rng: Rng) -> List<Block> {
-  var blocks = List<Block>()
-  for id in 0..16 {
-    (west, south) = (rng.below(grid_size), rng.below(grid_size))
-    (east, north) = (west + rng.between(1, 4), south + rng.between(1, 4))
-    if blocks.all(other => {
-      east <= other.west or other.east <= west or north <= other.south or other.north <= south
-    }) {
-      blocks.push(Block { id, west, south, east, north })
-    }
-  }
-
-  blocks
-}
-
 fn owner_of(cell: Spot, blocks: [Block]) -> Int? {
   blocks.first_where(
     each => each.west <= cell.0 < each.east and each.south <= cell.1 < each.north
@@ -189,6 +137,18 @@ test "a walk over open cells that soon reaches another parcel set out from a gap
   }
 }
 
+test "two parcels that claim the same spot are named together in a conflict" (seed: u64) {
+  set_time_limit(120s)
+  var rng = random.new(seed)
+  lots = random_map(edit rng).filter(lot => lot.is_valid())
+  outcome = run(lots, 0)
+  for _ in 0..100 {
+    spot = (rng.below(12) * zoom + 31_416, rng.below(9) * zoom + 27_183)
+    claimants = lots.filter(lot => lot.covers(spot)).map(lot => lot.id)
+    for at in 1..claimants.size { expect outcome.has_dispute(claimants[at - 1], claimants[at]) }
+  }
+}
+
 // Returns true if the spot, which is in units of 1/zoom, is more than the depth inside the lot.
 fn is_deep_in(lot: Lot, spot: Spot, depth: Int) -> Bool {
   lot.covers(spot) and lot.edges().all(edge => {
@@ -213,14 +173,6 @@ test "a piece that goes deeper than the slack into a parcel is a conflict with i
       }
     }
   }
-}
-
-// Returns the spot that's so far along the line, and so far to its left, rounded.
-fn spot_beside(line: Line, ahead: F64, aside: F64) -> Spot {
-  (dx, dy) = (F64(line.1.0 - line.0.0), F64(line.1.1 - line.0.1))
-  way = [dx * ahead - dy * aside, dy * ahead + dx * aside]
-  whole = way.map(each => (each / dx.hypot(dy)).round().to_int() else panic("far"))
-  plus(line.0, (whole[0], whole[1]))
 }
 
 test "a frontage that opens wider than the slack is a gap from both sides" (seed: u64) {
@@ -249,19 +201,6 @@ test "a frontage that opens wider than the slack is a gap from both sides" (seed
   }
 }
 
-// Returns a line from south to north, with long reaches. Many are upright or diagonal.
-fn random_river(edit rng: Rng) -> List<Spot> {
-  var river: List<Spot> = [(0, 0)], (x, y) = (0, 0)
-  for _ in 0..12 {
-    length = rng.between(15, 40)
-    x += if rng.chance(0.7) { rng.between(-1, 1) * length } else { rng.between(-length, length) }
-    y += length
-    river.push((x, y))
-  }
-
-  river
-}
-
 test "two surveys of a river that differ by rounding have no fault between them" (seed: u64) {
   set_time_limit(120s)
   var rng = random.new(seed)
@@ -274,38 +213,6 @@ test "two surveys of a river that differ by rounding have no fault between them"
   outcome = run([beside(river, -600, id: 1), beside(copied, 600, id: 2)], 5, slack: 2)
   expect outcome.verdicts.filter(each => each.kind is "crossing" | "overlap" | "gap") == []
   expect outcome.retired.map(parcel => parcel.neighbors) == [[2], [1]]
-}
-
-// Returns a field that's wholly divided into lots, in rows. Many are thin or come to a sharp tip,
-// and many have a needless corner.
-fn exact_map(edit rng: Rng) -> List<Lot> {
-  var lots = List<Lot>(), south = 0
-  lean = rng.between(-1, 1)
-  while south < 12 {
-    north = south + rng.between(1, 8)
-    var (low, high) = (0, 0)  // Where the next lot begins, on the row's south and north lines.
-    while low < 40 or high < 40 {
-      widths = [0, 1, 2, 9, 20, 30]
-      next_low = min(low + widths[rng.below(6)], 40)
-      next_high = min(high + widths[rng.below(6)], 40)
-      if (next_low, next_high) == (low, high) { continue }
-
-      ring = [
-        (low, south),
-        (rng.between(low, next_low), south),
-        (next_low, south),
-        (next_high, north),
-        (high, north),
-      ]
-
-      lots.push(Lot { id: lots.size, rings: [ring.list().map(((x, y)) => (x, y + lean * x))] })
-      (low, high) = (next_low, next_high)
-    }
-
-    south = north
-  }
-
-  from_west(lots)
 }
 
 test "in an exact map, a slack makes no new neighbors" (seed: u64) {
