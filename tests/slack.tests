@@ -1,6 +1,6 @@
 // Cases of slack, written as the small caller prints them. Unmatched pieces are only counted.
 
-import ./harness { Outcome, run }
+import ./harness { Outcome, Step, pushes, run, run_steps }
 import ./model { Lot, Verdict }
 
 // Each ring has each corner's x and y in turn.
@@ -157,6 +157,20 @@ test "an edge is matched whole, even if a hole touches it near its end" {
     """)
 }
 
+test "when gaps are sought, an edge that a hole touches counts as two" {
+  holed = lot(1, [[0, 0, 100, 0, 100, 100, 0, 100], [100, 10, 90, 15, 90, 5]])
+  wedge = lot(2, [[101, 0, 200, 0, 200, 100, 121, 100]])
+  outcome = stitch([holed, wedge], slack: 0)
+  expect outcome.unmatched_count() == 10
+  expect outcome.output() == lines("""
+    gap (100 0) (100 10) left 1 with 2
+    gap (101 0) (121 100) right 2 with 1
+    """)
+
+  without_hole = stitch([field, wedge], slack: 0)
+  expect without_hole.unmatched_count() == 8 and without_hole.output() == []
+}
+
 test "no part of a mate is across a gap, even one that's too short to match by itself" {
   holed = lot(1, [[0, 0, 100, 0, 100, 100, 0, 100], [100, 3, 90, 9, 90, 3]])
   expect not kinds(stitch([holed, box(2, 101, 0, 200, 200)]).output()).has("gap")
@@ -178,6 +192,21 @@ test "a piece that has two parcels on one side has no mates" {
   output = stitch([field, box(2, 0, 0, 100, 100), box(3, 101, 0, 200, 100)]).output()
   expect output.has("overlap (100 0) (100 100) left 1 2 facing 3")
   expect output.has("rounding (101 0) (101 100) right 3 with 1 2")
+}
+
+test "flats still face a parcel that's retired before them, after one is taken back" {
+  flats = List.filled_by(3, at => box(2 + at, 103, 0, 200, 100))
+  steps =
+    pushes([field].list() + flats) + [Step.take_back(4), Step.push(box(5, 150, 300, 160, 310))]
+  outcome = run_steps(steps, tolerance: 5, slack: 2)
+  expect outcome.unmatched_count() == 7
+  expect outcome.output() == lines("""
+    gap (100 0) (100 100) left 1 with 2 3
+    overlap (103 0) (103 100) right 2 3 facing 1
+    overlap (103 0) (200 0) left 2 3
+    overlap (200 0) (200 100) left 2 3
+    overlap (103 100) (200 100) right 2 3
+    """)
 }
 
 test "the way across a corner may be near an edge that the piece never touches" {
@@ -208,6 +237,15 @@ test "a wide wedge that pokes in at one end is a gap if it's within the toleranc
     """)
 
   expect stitch(lots).unmatched_count() == 8 and stitch(lots).output() == []
+}
+
+test "a poke that's too long to graze is a crossing, which faces the gap" {
+  outcome = stitch([box(1, 0, 0, 100, 200), lot(2, [[99, 50, 200, 50, 200, 150, 104, 150]])])
+  expect outcome.unmatched_count() == 6
+  expect outcome.output() == lines("""
+    crossing (100 0) (100 200) left 1 with 2 facing 2
+    crossing (99 50) (104 150) right 2 with 1 facing 1
+    """)
 }
 
 test "a square corner that was rounded into the next lot, which juts out, is no gap" {
@@ -302,6 +340,23 @@ test "it's enough for one of the two edges to be shared, by any number of parcel
   expect output.has("parcel 1 neighbors 2 4") and output.has("parcel 3 neighbors 2 4")
 }
 
+test "if each edge is shared for half of the way, the seam stays" {
+  outcome = stitch([field, box(2, 100, 0, 101, 50), box(4, 101, 50, 102, 100), far_field])
+  expect outcome.unmatched_count() == 10
+    and kinds(outcome.output()).count(kind => kind == "rounding") == 4
+  expect outcome.output().filter(line => not line.starts_with("rounding")) == lines("""
+    boundary (100 0) (100 50) left 1 right 2
+    boundary (102 50) (102 100) left 4 right 3
+    seam (100 0) (100 100) left 1 right 3
+    seam (100 100) (101 50) left 4 right 1
+    seam (101 0) (101 50) left 2 right 3
+    parcel 1 neighbors 2 3 4
+    parcel 2 neighbors 1 3
+    parcel 3 neighbors 1 2 4
+    parcel 4 neighbors 1 3
+    """)
+}
+
 test "a break in the path leaves the seam" {
   output = stitch([field, box(2, 100, 0, 102, 50), box(4, 100, 51, 102, 100), far_field]).output()
   expect output.has("seam (100 0) (100 100) left 1 right 3")
@@ -334,6 +389,20 @@ test "so it is if other parcels report all of its pieces before it's retired" {
     lot(1, [plot, [200, 0, 210, 0, 210, 10]]),
     lot(2, [plot_again, [300, 0, 310, 0, 310, 10]]),
   ]).has_dispute(1, 2)
+}
+
+test "nothing is left of the dispute once the second record is corrected" {
+  twice = pushes([lot(1, [plot]), lot(2, [plot_again])])
+  corrected = lot(2, [[18, 13, 30, 20, 12, 19]])
+  outcome = run_steps(twice + [Step.take_back(2), Step.push(corrected)], tolerance: 5, slack: 2)
+  expect outcome.unmatched_count() == 7
+  expect outcome.output() == lines("""
+    seam (12 18) (18 13) left 2 right 1
+    rounding (12 18) (18 13) right 1 with 2
+    rounding (12 19) (18 13) left 2 with 1
+    parcel 1 neighbors 2
+    parcel 2 neighbors 1
+    """)
 }
 
 test "a lot in a field is reported, even if the field has a slit beside each of its edges" {

@@ -1,4 +1,5 @@
-// The model's rules for slack, written from the ticket's words. It shares no code with the library.
+// The model's rules for slack, as README.md and NOTES.md give them. It shares no code with the
+// library.
 
 import ./model { Line, Lot, Spot, Verdict, along, forward, is_crossing, is_near, turn }
 
@@ -175,8 +176,8 @@ fn finely_covers(lot: Lot, spot: Spot) -> Bool {
   crossings % 2 == 1
 }
 
-// Returns each edge that can't graze some lot, with that lot's id. The ticket leaves it open which
-// those are, so this follows NOTES.md, and tests/land.tests asks whether they're enough.
+// Returns each edge that can't graze some lot, with that lot's id. This follows the rule for
+// disputes in NOTES.md, and tests/land.tests asks whether those edges are enough.
 pub fn all_disputes(lots: [Lot], slack: Int) -> List<(Line, Int)> {
   var disputes = List<(Line, Int)>()
   for at, a in lots {
