@@ -1,42 +1,33 @@
 // Decides whether a piece that runs through another parcel's land only does so by rounding.
 
+import ./contacts { Contact }
 import ./geometry { Distance, Segment }
 import ./mates { Mate }
 import ./positions { Position }
 import ./spans { Cover, Span, meeting_place, span_near, whole_piece }
-import ./walk { Contact }
 
 // Of the parcels whose land the piece runs through, returns those that it only grazes.
 pub fn grazed_among(
   parcels: [Int],
   piece: Segment,
   nearby: [Contact],
-  cut_sides: [Segment],
   mates: [Mate],
   slack: Distance,
 ) -> Set<Int> {
   // One piece of a road may run through thousands of parcels, so their edges are sorted out once.
-  contacts_by_parcel = nearby.group_by(contact => contact.parcel)
+  contacts_by_parcel = nearby.group_by(contact => contact.other.parcel)
   mates_by_parcel = mates.group_by(mate => mate.parcel)
   var grazed = Set<Int>()
   for parcel in parcels {
     contacts = contacts_by_parcel.get(parcel) else continue
-    if grazes(piece, contacts, cut_sides, mates_by_parcel.get(parcel) else [], slack) {
-      grazed.add(parcel)
-    }
+    if grazes(piece, contacts, mates_by_parcel.get(parcel) else [], slack) { grazed.add(parcel) }
   }
 
   grazed
 }
 
 // The contacts and the mates are all of one parcel.
-fn grazes(
-  piece: Segment,
-  contacts: [Contact],
-  cut_sides: [Segment],
-  mates: [Mate],
-  slack: Distance,
-) -> Bool {
+fn grazes(piece: Segment, contacts: [Contact], mates: [Mate], slack: Distance) -> Bool {
   near_mates = Cover.by_all_of(mates.filter_map(mate => span_near(piece, mate.side, slack)))
   crossings = crossings_of(piece, contacts)
   if crossings.is_empty() { return near_mates.holds(whole_piece) }
@@ -48,8 +39,8 @@ fn grazes(
     return false
   }
 
-  sides = contacts.map(contact => contact.side_in(cut_sides))
-  near_edge = Cover.by_one_of(sides.filter_map(side => span_near(piece, side, slack)))
+  near_edge =
+    Cover.by_one_of(contacts.filter_map(contact => span_near(piece, contact.other.side(), slack)))
   tips.all(tip => near_edge.holds(tip))
 }
 
@@ -61,10 +52,10 @@ data Crossing { at: Position, is_entry: Bool }
 fn crossings_of(piece: Segment, contacts: [Contact]) -> List<Crossing> {
   var crossings = List<Crossing>()
   for contact in contacts {
-    if not piece.crosses(contact.segment) { continue }
+    if not piece.crosses(contact.other.segment) { continue }
 
-    at = meeting_place(piece, contact.segment) else panic("parallel edges don't cross")
-    crossings.push(Crossing { at, is_entry: contact.segment.side_of(piece.to) is :left })
+    at = meeting_place(piece, contact.other.segment) else panic("parallel edges don't cross")
+    crossings.push(Crossing { at, is_entry: contact.other.segment.side_of(piece.to) is :left })
   }
 
   crossings.sort_with((a, b) => a.at.is_before(b.at))

@@ -1,16 +1,10 @@
 // What's remembered of retired parcels. It's filed under the active edges that need it, and not
 // under their parcels, so the flats of a tower all read one copy.
 
+import ./contacts { Note }
 import ./geometry { Limits, Segment }
 import ./ledger { Entry }
 import ./reach { are_near }
-
-// A retired parcel's edge.
-pub data Note { parcel: Int, segment: Segment, side: Segment }
-
-pub spec fn Note.entry(self) -> Entry {
-  Entry { parcel: @parcel, segment: @segment, side: @side, is_retired: true }
-}
 
 pub type Notes {
   near: Map<Segment, List<Note>> = Map(),
@@ -50,10 +44,11 @@ pub spec fn Notes.agree_with(self, ledger: [Entry], limits: Limits) -> Bool {
 }
 
 // Each parcel that has the edge will ask for the same note. It's kept once if they ask in a row.
-pub fn Notes.add(edit self, edge: Segment, note: Note) {
+pub fn Notes.add(edit self, edge: Segment, take note: Note) {
   claim every key: Segment {
     every entry: Entry {
-      @has(key, entry) == ((old self).has(key, entry) or (key == edge and entry == note.entry()))
+      @has(key, entry)
+        == ((old self).has(key, entry) or (key == edge and entry == (old note).entry()))
     }
   }
 

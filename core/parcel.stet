@@ -5,6 +5,7 @@
 
 part proofs/parcel
 
+import ./contacts { Contact, Note }
 import ./cover { has_corner, is_clean, is_uncut, lies_on, times_covered }
 import ./disputes { Disputes }
 import ./gaps { may_meet }
@@ -15,14 +16,14 @@ import ./ledger {
   retiring,
 }
 import ./mates { Mate, add_seams }
-import ./notes { Note, Notes }
+import ./notes { Notes }
 import ./outline { Edge, Outline, segments_of }
 import ./partings { is_parted, is_parted_by, seamed_among }
 import ./parts { is_by }
 import ./reach { are_near }
 import ./report { Report, Seam }
 import ./seams { match_on_one_line, seam_between, seam_of }
-import ./walk { Contact, Walk, have_sides_in, is_ready }
+import ./walk { Walk, is_ready }
 
 // One of our rings starts inside another parcel, if it's nudged. The contacts show where it leaves.
 data Enclosure { own_edge: Size, parcel: Int }
@@ -31,17 +32,15 @@ pub type Parcel {
   pub readonly id: Int,
   pub readonly outline: Outline,
   pub readonly contacts: List<Contact> = [],
-  cut_sides: List<Segment> = [],
   enclosures: List<Enclosure> = [],
 }
-  claim have_sides_in(@contacts, @cut_sides)
 
 // It starts with what the retired parcels have left for its edges.
 pub fn Parcel.new(id: Int, take outline: Outline, notes: Notes) -> Parcel {
   claim result.id == id and identical(result.outline, old outline)
   claim are_read(result.contacts, result.outline.edges, notes)
 
-  var contacts = List<Contact>(), cut_sides = List<Segment>(), enclosures = List<Enclosure>()
+  var contacts = List<Contact>(), enclosures = List<Enclosure>()
   for own_edge, edge in outline.edges {
     near = notes.near_to(edge.segment)
     spec before = contacts
@@ -49,11 +48,10 @@ pub fn Parcel.new(id: Int, take outline: Outline, notes: Notes) -> Parcel {
       invariant contacts.size == before.size + at and before.is_prefix_of(contacts)
       invariant every done in 0..at {
         contacts[before.size + done].own_edge == own_edge
-          and contacts[before.size + done].entry() == near[done].entry()
+          and contacts[before.size + done].other.entry() == near[done].entry()
       }
 
-      theirs = Edge { segment: note.segment, side: note.side }
-      contacts.push(Contact(own_edge, note.parcel, theirs, edit cut_sides, is_retired: true))
+      contacts.push(Contact { own_edge, other: note })
     }
 
     if not edge.starts_ring { continue }
@@ -62,7 +60,7 @@ pub fn Parcel.new(id: Int, take outline: Outline, notes: Notes) -> Parcel {
     }
   }
 
-  Parcel { id, outline, contacts, cut_sides, enclosures }
+  Parcel { id, outline, contacts, enclosures }
 }
 
 pub spec fn Parcel.edges(self) -> [Segment] { segments_of(@outline.edges) }
@@ -77,7 +75,9 @@ pub spec fn Parcel.has_noted(self, entry: Entry, limits: Limits) -> Bool {
 }
 
 spec fn Parcel.has_contact(self, own_edge: Size, entry: Entry) -> Bool {
-  any contact in @contacts { contact.own_edge == own_edge and contact.entry() == entry }
+  any contact in @contacts {
+    contact.own_edge == own_edge and contact.other.entry() == entry
+  }
 }
 
 // The contacts are just the notes for the edges.
@@ -85,12 +85,14 @@ pub spec fn are_read(contacts: [Contact], edges: [Edge], notes: Notes) -> Bool {
   (every own_edge, edge in edges {
     every entry: Entry {
       if notes.has(edge.segment, entry) {
-        any contact in contacts { contact.own_edge == own_edge and contact.entry() == entry }
+        any contact in contacts {
+          contact.own_edge == own_edge and contact.other.entry() == entry
+        }
       }
     }
   })
     and every contact in contacts {
-      edges.get(contact.own_edge) is some(edge) and notes.has(edge.segment, contact.entry())
+      edges.get(contact.own_edge) is some(edge) and notes.has(edge.segment, contact.other.entry())
     }
 }
 
@@ -101,7 +103,7 @@ pub spec fn Parcel.only_gained(self, was: Parcel, id: Int, other: Outline) -> Bo
     and (every contact in was.contacts { @contacts.has(contact) })
     and every contact in @contacts {
       was.contacts.has(contact)
-        or (contact.entry().is_of(id) and is_among(contact.entry(), other.edges))
+        or (contact.other.entry().is_of(id) and is_among(contact.other.entry(), other.edges))
     }
 }
 
@@ -146,7 +148,7 @@ pub fn Parcel.meet(edit self, id: Int, other: Outline, limits: Limits, edit note
       theirs = other.edges[other_edge]
       if not may_meet(ours, theirs.segment, limits) { continue }
 
-      @contacts.push(Contact(own_edge, id, theirs, edit @cut_sides, is_retired: false))
+      @contacts.push(Contact { own_edge, other: Note(id, theirs, is_retired: false) })
     }
 
     proof edge_is_compared(self, own_edge, id, other, limits)
@@ -175,11 +177,11 @@ fn Parcel.leave_notes(self, edit notes: Notes) -> Set<Segment> {
       }
     }
 
-    if contact.is_retired { continue }
+    if contact.other.is_retired { continue }
 
-    Edge { segment, side, .. } = @outline.edges[contact.own_edge]
-    notes.add(contact.segment, Note { parcel: @id, segment, side })
-    if contact.segment == segment { shared.add(segment) }
+    ours = @outline.edges[contact.own_edge]
+    notes.add(contact.other.segment, Note(@id, ours, is_retired: true))
+    if contact.other.segment == ours.segment { shared.add(ours.segment) }
   }
 
   spec gained = notes
@@ -205,7 +207,7 @@ pub spec fn Parcel.knows_the_map(self, ledger: [Entry], limits: Limits) -> Bool 
     and has_whole_sides(ledger)
     and @is_in(ledger)
     and (every contact in @contacts {
-      ledger.has(contact.entry()) and not contact.entry().is_of(@id)
+      ledger.has(contact.other.entry()) and not contact.other.entry().is_of(@id)
     })
     and every entry in ledger {
       if entry.is_of(@id) { @has_edge(entry) } else { @has_noted(entry, limits) }
@@ -261,7 +263,7 @@ pub fn Parcel.retire(
   proof mates_are_known(old self, sorted, mates, ledger, limits)
   proof partings_are_known(old self, sorted, mates, seamed, ledger, limits)
 
-  var walk = Walk(@id, limits, copy @cut_sides, ledger)
+  var walk = Walk(@id, limits, ledger)
   var next_contact = 0
   var next_enclosure = 0
   var next_mate = 0
@@ -326,7 +328,7 @@ fn Parcel.mates(self, slack: Distance) -> List<Mate> {
         == any earlier in @contacts[..at] { gives(earlier, mate, @outline.edges, slack) }
     }
 
-    (own_side, side) = (@outline.edges[contact.own_edge].side, contact.side_in(@cut_sides))
+    (own_side, side) = (@outline.edges[contact.own_edge].side, contact.other.side())
     seam = seam_between(own_side, side, slack)
     if seam is none {
       if not match_on_one_line(own_side, side, slack) { continue }
@@ -335,7 +337,13 @@ fn Parcel.mates(self, slack: Distance) -> List<Mate> {
       if side.holds(own_side.from) and side.holds(own_side.to) { continue }
     }
 
-    mates.add(Mate { own_side, parcel: contact.parcel, side, seam, is_retired: contact.is_retired })
+    mates.add(Mate {
+      own_side,
+      parcel: contact.other.parcel,
+      side,
+      seam,
+      is_retired: contact.other.is_retired,
+    })
   }
 
   mates.keys()

@@ -3,6 +3,7 @@
 part proofs/partings
 
 import ./bounds_tree { BoundsTree }
+import ./contacts { Contact }
 import ./geometry { Bounds, Distance, Limits, Point, Segment }
 import ./ledger { Entry }
 import ./lines
@@ -10,7 +11,6 @@ import ./mates { Mate }
 import ./parts { is_by }
 import ./reach { Axis, are_near, come_within }
 import ./seams { seam_of }
-import ./walk { Contact }
 
 // The rule: parcels other than the two owners share one of the sides, all along the seam.
 pub spec fn is_parted(
@@ -91,9 +91,9 @@ fn EdgeIndex.new(contacts: [Contact], excluded: Int) -> EdgeIndex {
   for at, contact in contacts {
     invariant are_owners(owners, contacts[..at], excluded)
 
-    if contact.parcel == excluded { continue }
-    edit parcels = owners.get_or_insert(contact.segment, [])
-    if parcels.last() != contact.parcel { parcels.push(contact.parcel) }
+    if contact.other.parcel == excluded { continue }
+    edit parcels = owners.get_or_insert(contact.other.segment, [])
+    if parcels.last() != contact.other.parcel { parcels.push(contact.other.parcel) }
   }
 
   edges = owners.keys()

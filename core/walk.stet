@@ -2,6 +2,7 @@
 
 part proofs/walk
 
+import ./contacts { Contact }
 import ./cover { has_corner, is_uncut, lies_on, times_covered }
 import ./cutting { avoids, cut, is_piece_of, is_stretch_of }
 import ./disputes { Disputes }
@@ -13,58 +14,9 @@ import ./ledger {
 }
 import ./lines
 import ./mates { Mate, MateWindow, rounded_against }
-import ./outline { Edge }
 import ./reach { are_near }
 import ./report { Findings, Report, Retired, id_list }
 import ./seams { seam_between, seam_of }
-
-// Another parcel's edge that comes near one of ours. That parcel is on the segment's left.
-pub data Contact {
-  own_edge: Size,
-  parcel: Int,
-  segment: Segment,
-  is_retired: Bool,
-
-  // A road has a great many contacts, and nearly all are whole sides. One that's only part of a
-  // side has that side's index in a separate list of cut sides.
-  cut_side: Size?,
-  side: ProofOnly<Segment>,
-}
-
-pub fn Contact.new(
-  own_edge: Size,
-  parcel: Int,
-  edge: Edge,
-  edit cut_sides: List<Segment>,
-  is_retired: Bool,
-) -> Contact {
-  Edge { segment, side, .. } = edge
-  var cut_side: Size? = none
-  if side != segment {
-    cut_side = cut_sides.size
-    cut_sides.push(side)
-  }
-
-  Contact { own_edge, parcel, segment, is_retired, cut_side, side: proof_only(side) }
-}
-
-pub fn Contact.side_in(self, cut_sides: [Segment]) -> Segment {
-  if @cut_side is some(index) { cut_sides[index] } else { @segment }
-}
-
-pub spec fn have_sides_in(contacts: [Contact], cut_sides: [Segment]) -> Bool {
-  every contact in contacts {
-    if contact.cut_side is some(index) {
-      cut_sides.get(index) == contact.side
-    } else {
-      contact.segment == contact.side
-    }
-  }
-}
-
-pub spec fn Contact.entry(self) -> Entry {
-  Entry { parcel: @parcel, segment: @segment, side: @side, is_retired: @is_retired }
-}
 
 // The contacts are edges of other parcels, and include each one on the map that's near this edge.
 pub spec fn knows(
@@ -75,11 +27,11 @@ pub spec fn knows(
   ledger: [Entry],
 ) -> Bool {
   (every contact in contacts {
-    ledger.has(contact.entry()) and not contact.entry().is_of(id)
+    ledger.has(contact.other.entry()) and not contact.other.entry().is_of(id)
   })
     and every entry in ledger {
       if not entry.is_of(id) and are_near(edge, entry.segment, limits) {
-        any contact in contacts { contact.entry() == entry }
+        any contact in contacts { contact.other.entry() == entry }
       }
     }
 }
@@ -105,7 +57,6 @@ pub spec fn is_ready(
 pub type Walk {
   pub readonly id: Int,
   pub readonly limits: Limits,
-  pub readonly cut_sides: List<Segment>,
   pub readonly ledger: ProofOnly<Ledger>,
   pub readonly neighbors: List<Int> = [],
   inside: Set<Int> = Set(),  // The parcels that the walker, who is nudged, is now inside.
@@ -116,13 +67,8 @@ pub type Walk {
   passed_later: List<Int> = [],
 }
 
-pub fn Walk.new(
-  id: Int,
-  limits: Limits,
-  take cut_sides: List<Segment>,
-  ledger: ProofOnly<Ledger>,
-) -> Walk {
-  Walk { id, limits, cut_sides, ledger }
+pub fn Walk.new(id: Int, limits: Limits, ledger: ProofOnly<Ledger>) -> Walk {
+  Walk { id, limits, ledger }
 }
 
 // Moves to a new ring, whose start is inside no parcel until `enter` says so.
@@ -146,7 +92,6 @@ pub spec fn has_followed(
 ) -> Bool {
   now.id == was.id
     and now.limits == was.limits
-    and now.cut_sides == was.cut_sides
     and now.ledger == was.ledger
     and report.retired == old_report.retired
     and report.seams == old_report.seams
@@ -172,10 +117,9 @@ pub fn Walk.follow_edge(
   edit report: Report,
 ) {
   proved require is_ready(edge, contacts, @id, @limits, @ledger)
-  proved require have_sides_in(contacts, @cut_sides)
   claim has_followed(edge, old self, self, old report, report)
 
-  if not contacts.any(contact => edge.is_cut_by(contact.segment.from)) {
+  if not contacts.any(contact => edge.is_cut_by(contact.other.segment.from)) {
     proof corners_are_known(edge, contacts, @id, @limits, @ledger)
     return @follow_piece(edge, edge, side, contacts, disputes, edit report)
   }
@@ -184,7 +128,7 @@ pub fn Walk.follow_edge(
   // it, or within the tolerance of being so.
   margin = edge.margin(@limits.tolerance)
   contacts.sort_by(contact => contact.span(edge).0)
-  corners = contacts.map(contact => contact.segment.from)
+  corners = contacts.map(contact => contact.other.segment.from)
   proof corners_are_known(edge, contacts, @id, @limits, @ledger)
   pieces = cut(edge, corners)
   var nearby = List<Contact>(), next = 0
@@ -226,12 +170,6 @@ pub fn Walk.follow_edge(
     proof pieces_add_up(piece, edge, old self, walk_before, self, old report, report_before, report)
     spec reached = piece.to
   }
-}
-
-// Returns where the contact's shadow on the edge's line begins and ends.
-fn Contact.span(self, edge: Segment) -> (i128, i128) {
-  (first, second) = (edge.progress(@segment.from), edge.progress(@segment.to))
-  (min(first, second), max(first, second))
 }
 
 // The neighbor has the other side of the owner's piece, and no third parcel has it. None crosses it
@@ -292,7 +230,7 @@ fn Walk.follow_piece(
 ) {
   // The piece is cut as the whole map would cut it, and nothing that's near it has been lost.
   proved require is_piece(piece, @ledger) and knows(nearby, piece, @id, @limits, @ledger)
-  proved require has_no_loose_end(@ledger) and have_sides_in(nearby, @cut_sides)
+  proved require has_no_loose_end(@ledger)
   claim has_followed(piece, old self, self, old report, report)
 
   // It finds a neighbor exactly where two different points of the piece, its ends, are on an edge
@@ -300,17 +238,19 @@ fn Walk.follow_piece(
   claim every id: Int {
     @neighbors.has(id)
       == ((old @neighbors).has(id) or any contact in nearby {
-        contact.parcel == id
+        contact.other.parcel == id
           and piece.from != piece.to
-          and contact.segment.holds(piece.from)
-          and contact.segment.holds(piece.to)
-          and piece.is_opposed_to(contact.segment)
+          and contact.other.segment.holds(piece.from)
+          and contact.other.segment.holds(piece.to)
+          and piece.is_opposed_to(contact.other.segment)
       })
   }
 
   // It reports the piece once, unless a retired parcel that has it has done so.
   spec was_reported = any contact in nearby {
-    contact.is_retired and contact.segment.holds(piece.from) and contact.segment.holds(piece.to)
+    contact.other.is_retired
+      and contact.other.segment.holds(piece.from)
+      and contact.other.segment.holds(piece.to)
   }
 
   claim report.boundaries.size + report.conflicts.size
@@ -361,7 +301,7 @@ fn Walk.follow_piece(
   if @limits.slack > 0 { @allow_for_slack(piece, edge, nearby, disputes) }
   if @findings.right.is_empty() and @findings.rounding.is_empty() {
     proof gaps_are_known(piece, side, @findings.left.size == 1, nearby, @id, @limits, @ledger)
-    find_gaps(piece, side, nearby, @cut_sides, @findings.left, @limits, edit @findings.facing)
+    find_gaps(piece, side, nearby, @findings.left, @limits, edit @findings.facing)
   }
 
   proof undisputed_is_sole(piece, nearby, @findings, @id, @limits, @ledger)
@@ -371,17 +311,20 @@ fn Walk.follow_piece(
 // Starts the piece's findings with who is on each side of it. All who have the piece cut it alike,
 // so the first of them to retire reports it for all. Returns true if that has happened.
 fn find_owners(piece: Segment, id: Int, nearby: [Contact], edit findings: Findings) -> Bool {
-  claim result == any contact in nearby { contact.is_retired and lies_on(piece, contact.segment) }
+  claim result == any contact in nearby {
+    contact.other.is_retired and lies_on(piece, contact.other.segment)
+  }
+
   claim findings.left.size > 0 and findings.left[0] == id
   claim (findings.left.size > 1) == any contact in nearby {
-    lies_on(piece, contact.segment) and not piece.is_opposed_to(contact.segment)
+    lies_on(piece, contact.other.segment) and not piece.is_opposed_to(contact.other.segment)
   }
 
   claim every parcel: Int {
     findings.right.has(parcel) == any contact in nearby {
-      contact.parcel == parcel
-        and lies_on(piece, contact.segment)
-        and piece.is_opposed_to(contact.segment)
+      contact.other.parcel == parcel
+        and lies_on(piece, contact.other.segment)
+        and piece.is_opposed_to(contact.other.segment)
     }
   }
 
@@ -391,11 +334,18 @@ fn find_owners(piece: Segment, id: Int, nearby: [Contact], edit findings: Findin
   findings.left.push(id)
   var is_reported = false
   for contact in nearby {
-    if not contact.segment.holds(piece.from) or not contact.segment.holds(piece.to) { continue }
+    if not contact.other.segment.holds(piece.from) or not contact.other.segment.holds(piece.to) {
+      continue
+    }
 
-    if contact.is_retired { is_reported = true }
-    edit owners = if piece.is_opposed_to(contact.segment) { findings.right } else { findings.left }
-    owners.push(contact.parcel)
+    if contact.other.is_retired { is_reported = true }
+    edit owners = if piece.is_opposed_to(contact.other.segment) {
+      findings.right
+    } else {
+      findings.left
+    }
+
+    owners.push(contact.other.parcel)
   }
 
   is_reported
@@ -420,12 +370,12 @@ fn Walk.allow_for_slack(
     var entered = id_list(@findings.crossed + @findings.inside)
     if not disputes.is_empty() {
       owners_edges = [edge] + nearby
-        .map(contact => contact.segment)
+        .map(contact => contact.other.segment)
         .filter(each => each.holds(piece.from) and each.holds(piece.to))
       entered.retain(parcel => not owners_edges.any(each => disputes.has(each, parcel)))
     }
 
-    grazed = grazed_among(entered, piece, nearby, @cut_sides, mates, @limits.slack)
+    grazed = grazed_among(entered, piece, nearby, mates, @limits.slack)
     @findings.crossed.retain(parcel => not grazed.has(parcel))
     @findings.inside.retain(parcel => not grazed.has(parcel))
   }
@@ -441,12 +391,10 @@ fn find_gaps(
   piece: Segment,
   side: Segment,
   nearby: [Contact],
-  cut_sides: [Segment],
   owners: [Int],
   limits: Limits,
   edit facing: List<Int>,
 ) {
-  proved require have_sides_in(nearby, cut_sides)
   claim every id: Int {
     facing.has(id)
       == ((old facing).has(id)
@@ -455,11 +403,11 @@ fn find_gaps(
   }
 
   for contact in nearby {
-    if not is_gap_between(piece, contact.segment, limits.tolerance, limits.slack) { continue }
+    if not is_gap_between(piece, contact.other.segment, limits.tolerance, limits.slack) { continue }
 
     is_mate =
-      owners.size == 1 and seam_between(side, contact.side_in(cut_sides), limits.slack) is not none
-    if not is_mate and not owners.has(contact.parcel) { facing.push(contact.parcel) }
+      owners.size == 1 and seam_between(side, contact.other.side(), limits.slack) is not none
+    if not is_mate and not owners.has(contact.other.parcel) { facing.push(contact.other.parcel) }
   }
 }
 
@@ -468,18 +416,18 @@ fn find_gaps(
 // edge that crosses the piece can change that.
 fn Walk.pass_edges(edit self, piece: Segment, nearby: [Contact]) {
   claim every contact in nearby {
-    if piece.crosses(contact.segment) { @findings.crossed.has(contact.parcel) }
+    if piece.crosses(contact.other.segment) { @findings.crossed.has(contact.other.parcel) }
   }
 
   @passed_later.clear()
   for contact in nearby {
-    if not piece.crosses_if_nudged(contact.segment) { continue }
+    if not piece.crosses_if_nudged(contact.other.segment) { continue }
 
-    if contact.segment.holds(piece.from) {
-      toggle(edit @inside, contact.parcel)
+    if contact.other.segment.holds(piece.from) {
+      toggle(edit @inside, contact.other.parcel)
     } else {
-      @passed_later.push(contact.parcel)
-      if piece.crosses(contact.segment) { @findings.crossed.push(contact.parcel) }
+      @passed_later.push(contact.other.parcel)
+      if piece.crosses(contact.other.segment) { @findings.crossed.push(contact.other.parcel) }
     }
   }
 

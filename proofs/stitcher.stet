@@ -150,9 +150,9 @@ spec fn is_meeting(first: Parcel, leaving: Parcel, others: Map<Int, Outline>) ->
     and (every contact in first.contacts { leaving.contacts.has(contact) })
     and every contact in leaving.contacts {
       first.contacts.has(contact)
-        or (not contact.is_retired
-          and others.get(contact.parcel) is some(other)
-          and is_among(contact.entry(), other.edges))
+        or (not contact.other.is_retired
+          and others.get(contact.other.parcel) is some(other)
+          and is_among(contact.other.entry(), other.edges))
     }
 }
 
@@ -212,7 +212,7 @@ proof fn meetings_are_enough(
 
   // Its contacts are other parcels' edges, whether it read them or met them.
   prove every contact in leaving.contacts {
-    ledger.has(contact.entry()) and not contact.entry().is_of(first.id)
+    ledger.has(contact.other.entry()) and not contact.other.entry().is_of(first.id)
   }
 
   prove every id, other in others { are_entered(id, other.edges, after) }

@@ -71,8 +71,8 @@ spec fn is_left_for(
   contacts: [Contact],
 ) -> Bool {
   any contact in contacts {
-    not contact.is_retired
-      and contact.segment == active
+    not contact.other.is_retired
+      and contact.other.segment == active
       and edges.get(contact.own_edge) is some(edge)
       and entry == entry_of(owner, edge, true)
   }
@@ -81,8 +81,8 @@ spec fn is_left_for(
 // One of the contacts shows that an active parcel has this edge too.
 spec fn is_shared(segment: Segment, edges: [Edge], contacts: [Contact]) -> Bool {
   any contact in contacts {
-    not contact.is_retired
-      and contact.segment == segment
+    not contact.other.is_retired
+      and contact.other.segment == segment
       and edges.get(contact.own_edge)?.segment == segment
   }
 }
@@ -220,7 +220,7 @@ proof fn edge_is_ready(
 }
 
 spec fn gives(contact: Contact, mate: Mate, edges: [Edge], slack: Distance) -> Bool {
-  edges.get(contact.own_edge) is some(edge) and is_mate_of(edge, contact.entry(), mate, slack)
+  edges.get(contact.own_edge) is some(edge) and is_mate_of(edge, contact.other.entry(), mate, slack)
 }
 
 spec fn is_mate_of(edge: Edge, entry: Entry, mate: Mate, slack: Distance) -> Bool {
@@ -364,7 +364,7 @@ proof fn partings_are_known(
       if part.is_of(parcel.id)
           and entry.parcel != parcel.id
           and are_near(part.segment, entry.segment, limits) {
-        any contact in sorted { contact.entry() == entry }
+        any contact in sorted { contact.other.entry() == entry }
       }
     }
   } by {

@@ -4,8 +4,9 @@ spec fn are_owners(owners: Map<Segment, List<Int>>, contacts: [Contact], exclude
   every edge: Segment {
     every parcel: Int {
       (owners.get(edge) is some(parcels) and parcels.has(parcel))
-        == (parcel != excluded
-          and any contact in contacts { contact.segment == edge and contact.parcel == parcel })
+        == (parcel != excluded and any contact in contacts {
+          contact.other.segment == edge and contact.other.parcel == parcel
+        })
     }
   }
 }
@@ -35,9 +36,9 @@ pub spec fn is_parted_by(
 }
 
 spec fn is_third(contact: Contact, owner: Int, mate: Mate, slack: Distance) -> Bool {
-  contact.parcel != owner
-    and contact.parcel != mate.parcel
-    and contact.segment.bounds().touches(area_of(mate, slack))
+  contact.other.parcel != owner
+    and contact.other.parcel != mate.parcel
+    and contact.other.segment.bounds().touches(area_of(mate, slack))
 }
 
 spec fn is_shared_by(
@@ -51,7 +52,7 @@ spec fn is_shared_by(
   every at: i128 {
     if shadow_on(side, seam).has(at) {
       any contact in contacts {
-        is_third(contact, owner, mate, slack) and shared_by(contact.segment, side).has(at)
+        is_third(contact, owner, mate, slack) and shared_by(contact.other.segment, side).has(at)
       }
     }
   }
@@ -83,14 +84,14 @@ proof fn third_edges_are_enough(
     == (is_covered(seam, mate.own_side, third) or is_covered(seam, mate.side, third))
 
   prove every contact in contacts {
-    if is_third(contact, owner, mate, slack) { third.has(contact.segment) }
+    if is_third(contact, owner, mate, slack) { third.has(contact.other.segment) }
   } by {
-    prove owners.get(contact.segment) is some(parcels) and parcels.has(contact.parcel)
+    prove owners.get(contact.other.segment) is some(parcels) and parcels.has(contact.other.parcel)
   }
 
   prove every edge in third {
     any contact in contacts {
-      contact.segment == edge and is_third(contact, owner, mate, slack)
+      contact.other.segment == edge and is_third(contact, owner, mate, slack)
     }
   }
 
@@ -144,13 +145,13 @@ pub proof fn contacts_are_enough(
   require ours.side == mate.own_side,
     ours.is_whole_in(ledger),
     seam_of(ours.side, mate.side, slack) == seam
-  require every contact in contacts { ledger.has(contact.entry()) }
+  require every contact in contacts { ledger.has(contact.other.entry()) }
   require every part in ledger {
     every entry in ledger {
       if ours.shares_side_with(part)
           and entry.parcel != ours.parcel
           and are_near(part.segment, entry.segment, limits) {
-        any contact in contacts { contact.entry() == entry }
+        any contact in contacts { contact.other.entry() == entry }
       }
     }
   }
@@ -164,7 +165,7 @@ pub proof fn contacts_are_enough(
           and (shares_beside(entry.segment, ours.side, seam, at)
             or shares_beside(entry.segment, mate.side, seam, at)) {
         entry.segment.bounds().touches(area_of(mate, slack))
-          and any contact in contacts { contact.entry() == entry }
+          and any contact in contacts { contact.other.entry() == entry }
       }
     }
   } by {

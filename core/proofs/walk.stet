@@ -10,7 +10,7 @@ proof fn corners_are_known(
 ) {
   require is_ready(edge, contacts, id, limits, ledger)
 
-  spec corners = contacts.map(contact => contact.segment.from)
+  spec corners = contacts.map(contact => contact.other.segment.from)
   claim every entry in ledger {
     if edge.is_cut_by(entry.segment.from) { corners.has(entry.segment.from) }
   } by {
@@ -77,7 +77,7 @@ proof fn window_knows(
 
   prove every entry in ledger {
     if not entry.is_of(id) and are_near(piece, entry.segment, limits) {
-      any contact in nearby { contact.entry() == entry }
+      any contact in nearby { contact.other.entry() == entry }
     }
   } by {
     window_is_wide_enough(piece, edge, entry.segment, limits)
@@ -105,8 +105,9 @@ proof fn all_or_nothing(
     knows(nearby, piece, id, limits, ledger)
   claim every stretch: Segment {
     if stretch.from != stretch.to and lies_on(stretch, piece) {
-      is_settled(stretch, ledger)
-        == any contact in nearby { contact.is_retired and lies_on(piece, contact.segment) }
+      is_settled(stretch, ledger) == any contact in nearby {
+        contact.other.is_retired and lies_on(piece, contact.other.segment)
+      }
     }
   } by {
     prove every entry in ledger {
@@ -119,9 +120,9 @@ proof fn all_or_nothing(
 
   claim every neighbor: Int {
     has_neighbor(id, piece, neighbor, ledger) == any contact in nearby {
-      contact.parcel == neighbor
-        and lies_on(piece, contact.segment)
-        and piece.is_opposed_to(contact.segment)
+      contact.other.parcel == neighbor
+        and lies_on(piece, contact.other.segment)
+        and piece.is_opposed_to(contact.other.segment)
     }
   }
 
@@ -225,13 +226,15 @@ proof fn undisputed_is_sole(
   require piece.from != piece.to, knows(nearby, piece, id, limits, ledger)
   require every neighbor in findings.right { has_neighbor(id, piece, neighbor, ledger) }
   require every contact in nearby {
-    if limits.slack == 0 and piece.crosses(contact.segment) { findings.crossed.has(contact.parcel) }
+    if limits.slack == 0 and piece.crosses(contact.other.segment) {
+      findings.crossed.has(contact.other.parcel)
+    }
   }
 
   require every contact in nearby {
-    if lies_on(piece, contact.segment) {
-      if piece.is_opposed_to(contact.segment) {
-        findings.right.has(contact.parcel)
+    if lies_on(piece, contact.other.segment) {
+      if piece.is_opposed_to(contact.other.segment) {
+        findings.right.has(contact.other.parcel)
       } else {
         findings.left.size > 1
       }
@@ -244,7 +247,7 @@ proof fn undisputed_is_sole(
 
   prove every entry in ledger {
     if not entry.is_of(id) and reach.touch(piece, entry.segment) {
-      any contact in nearby { contact.entry() == entry }
+      any contact in nearby { contact.other.entry() == entry }
     }
   } by {
     reach.touching_is_near(piece, entry.segment, limits)
@@ -260,7 +263,8 @@ spec fn faces_contact(
   nearby: [Contact],
 ) -> Bool {
   any contact in nearby {
-    contact.parcel == parcel and is_across(piece, side, is_alone, contact.entry(), limits)
+    contact.other.parcel == parcel
+      and is_across(piece, side, is_alone, contact.other.entry(), limits)
   }
 }
 
@@ -292,7 +296,7 @@ proof fn owners_are_known(
 ) {
   require knows(nearby, piece, id, limits, ledger)
   claim is_only_owner(id, piece, ledger)
-    == every contact in nearby { not lies_on(piece, contact.segment) }
+    == every contact in nearby { not lies_on(piece, contact.other.segment) }
 
   prove every entry in ledger {
     if lies_on(piece, entry.segment) { are_near(piece, entry.segment, limits) }
