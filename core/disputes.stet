@@ -65,14 +65,13 @@ pub fn Disputes.add_parcel(
   }
 }
 
-// The edges that it shares with an active parcel keep their disputes.
-pub fn Disputes.remove_parcel(edit self, id: Int, outline: Outline, shared: Set<Segment>) {
+// Call this once the parcel's pieces have been reported. Another parcel may have one of its edges,
+// but never reports those pieces again, so it has no use for the edge's disputes.
+pub fn Disputes.remove_parcel(edit self, id: Int, outline: Outline) {
   @hearts.swap_remove(id)
   if @is_empty() { return }
 
-  for edge in outline.edges {
-    if not shared.has(edge.segment) { @by_edge.swap_remove(edge.segment) }
-  }
+  for edge in outline.edges { @by_edge.swap_remove(edge.segment) }
 }
 
 // The way leads from a corner into the common land, so some edge on it is part of that land's rim.

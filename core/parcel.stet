@@ -163,14 +163,18 @@ fn starts_ring_inside(edge: Edge, outline: Outline) -> Bool {
 
 // Leaves a note of each of its edges with the active ones that are near it, and drops the notes
 // that only it needed. The contacts have to be in order, or a note may be kept twice.
-// Returns its edges that an active parcel has too.
-fn Parcel.leave_notes(self, edit notes: Notes) -> Set<Segment> {
+fn Parcel.leave_notes(self, edit notes: Notes) {
   claim have_been_left(@id, @outline.edges, @contacts, old notes, notes)
 
-  var shared = Set<Segment>()
+  // An edge that an active parcel has too keeps its notes.
+  var is_kept = List.filled(@outline.edges.size, false)
   for at, contact in @contacts {
+    invariant is_kept.size == @outline.edges.size and every index, edge in @outline.edges {
+      is_kept[index] == is_shared(edge.segment, @outline.edges, @contacts[..at])
+    }
+
     invariant every key: Segment {
-      shared.has(key) == is_shared(key, @outline.edges, @contacts[..at]) and every entry: Entry {
+      every entry: Entry {
         notes.has(key, entry)
           == ((old notes).has(key, entry)
             or is_left_for(key, entry, @id, @outline.edges, @contacts[..at]))
@@ -181,7 +185,7 @@ fn Parcel.leave_notes(self, edit notes: Notes) -> Set<Segment> {
 
     ours = @outline.edges[contact.own_edge]
     notes.add(contact.other.segment, Note(@id, ours, is_retired: true))
-    if contact.other.segment == ours.segment { shared.add(ours.segment) }
+    if contact.other.segment == ours.segment { is_kept[contact.own_edge] = true }
   }
 
   spec gained = notes
@@ -190,14 +194,13 @@ fn Parcel.leave_notes(self, edit notes: Notes) -> Set<Segment> {
       every entry: Entry {
         notes.has(key, entry)
           == (gained.has(key, entry)
-            and (shared.has(key) or every done in @outline.edges[..at] { done.segment != key }))
+            and (is_shared(key, @outline.edges, @contacts)
+              or every done in @outline.edges[..at] { done.segment != key }))
       }
     }
 
-    if not shared.has(edge.segment) { notes.forget(edge.segment) }
+    if not is_kept[at] { notes.forget(edge.segment) }
   }
-
-  shared
 }
 
 // The parcel is in the ledger, and has noted each edge of every other one there.
@@ -256,7 +259,7 @@ pub fn Parcel.retire(
   @contacts.sort_by_int(contact => contact.own_edge)
   spec sorted = @contacts
   @enclosures.sort_by_int(enclosure => enclosure.own_edge)
-  shared = @leave_notes(edit notes)
+  @leave_notes(edit notes)
   proof notes_still_agree(old self, sorted, old notes, notes, ledger, limits)
   mates = @mates(limits.slack)
   seamed = seamed_among(mates, @id, @contacts, limits.slack)
@@ -311,7 +314,7 @@ pub fn Parcel.retire(
     )
   }
 
-  disputes.remove_parcel(@id, @outline, shared)
+  disputes.remove_parcel(@id, @outline)
   add_seams(@id, seamed, edit report.seams)
   proof seams_are_right(old self, mates, seamed, ledger, limits.slack)
   report.retired.push(walk.finish(seamed))
@@ -321,6 +324,8 @@ pub fn Parcel.retire(
 fn Parcel.mates(self, slack: Distance) -> List<Mate> {
   claim are_mates(result, @outline.edges, @contacts, slack)
 
+  if slack == 0 { return [] }
+
   var mates = Set<Mate>()
   for at, contact in @contacts {
     invariant every mate: Mate {
@@ -329,13 +334,13 @@ fn Parcel.mates(self, slack: Distance) -> List<Mate> {
     }
 
     (own_side, side) = (@outline.edges[contact.own_edge].side, contact.other.side())
-    seam = seam_between(own_side, side, slack)
-    if seam is none {
-      if not match_on_one_line(own_side, side, slack) { continue }
+    if not own_side.is_opposed_to(side) { continue }
 
-      // If it shares all of our side, as in most exact maps, then no piece there has mates.
-      if side.holds(own_side.from) and side.holds(own_side.to) { continue }
-    }
+    // If it shares all of our side, as in most exact maps, then no piece there has mates.
+    if side.holds(own_side.from) and side.holds(own_side.to) { continue }
+
+    seam = seam_between(own_side, side, slack)
+    if seam is none and not match_on_one_line(own_side, side, slack) { continue }
 
     mates.add(Mate {
       own_side,

@@ -2,6 +2,7 @@
 
 part proofs/walk
 
+import hint
 import ./contacts { Contact }
 import ./cover { has_corner, is_uncut, lies_on, times_covered }
 import ./cutting { avoids, cut, is_piece_of, is_stretch_of }
@@ -151,7 +152,7 @@ pub fn Walk.follow_edge(
     prove reached == piece.from
     proof stretch_leads_on(piece, edge)
     (low, high) = (edge.progress(piece.from) - margin, edge.progress(piece.to) + margin)
-    nearby.retain(contact => contact.span(edge).1 >= low)
+    drop_behind(edit nearby, edge, low)
     while next < contacts.size and contacts[next].span(edge).0 <= high {
       invariant every contact in contacts[..next] {
         if contact.span(edge).1 >= low { nearby.has(contact) }
@@ -170,6 +171,11 @@ pub fn Walk.follow_edge(
     proof pieces_add_up(piece, edge, old self, walk_before, self, old report, report_before, report)
     spec reached = piece.to
   }
+}
+
+fn drop_behind(edit contacts: List<Contact>, edge: Segment, low: i128) {
+  hint.no_inline()  // With this inlined, the build reports its caller as less optimized.
+  contacts.retain(contact => contact.span(edge).1 >= low)
 }
 
 // The neighbor has the other side of the owner's piece, and no third parcel has it. None crosses it
