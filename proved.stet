@@ -3,7 +3,7 @@
 import ./core/cover { has_corner, is_uncut, lies_on, times_covered }
 import ./core/geometry { Limits, Point, Segment }
 import ./core/ledger {
-  Entry, all_retired, are_at_corners, are_pieces, edges_of, is_piece, is_settled, times_settled,
+  Entry, all_retired, are_at_corners, are_pieces, sections_of, is_piece, is_settled, times_settled,
 }
 import ./core/reach
 import ./core/refusal { Corner }
@@ -39,10 +39,10 @@ pub fn every_piece_comes_back_once(limits: Limits, steps: [Step]) -> ProofOnly<B
   spec var seams = List<Seam>()
   for step in steps {
     invariant stitcher.given_limits() == limits
-    invariant are_alike(edges_of(stitcher.entries()), sides)
+    invariant are_alike(sections_of(stitcher.entries()), sides)
     invariant are_settled(pieces, stitcher.entries())
     invariant are_at_corners(seams, sides)
-    invariant are_alike(edges_of(stitcher.kept_entries()), kept_sides)
+    invariant are_alike(sections_of(stitcher.kept_entries()), kept_sides)
     invariant are_settled(pieces, stitcher.kept_entries())
     invariant are_at_corners(seams, kept_sides)
 
@@ -58,17 +58,17 @@ pub fn every_piece_comes_back_once(limits: Limits, steps: [Step]) -> ProofOnly<B
     spec before = stitcher.entries()
     report = stitcher.push(input.id, input.rings) catch _ { continue }
     proof still_alike(
-      edges_of(before),
+      sections_of(before),
       sides,
-      edges_of(stitcher.entries())[before.size..],
+      sections_of(stitcher.entries())[before.size..],
       sides_of(input.rings),
     )
     prove every entry in stitcher.entries() {
-      every edge in edges_of(stitcher.entries())[before.size..] {
-        not (entry.is_retired and entry.segment.holds(edge.from))
+      every section in sections_of(stitcher.entries())[before.size..] {
+        not (entry.is_retired and entry.segment.holds(section.from))
       }
     } by {
-      reach.touching_is_near(edge, entry.segment, limits)
+      reach.touching_is_near(section, entry.segment, limits)
     }
 
     proof still_settled(pieces, report.pieces(), before, stitcher.entries())
@@ -88,11 +88,11 @@ pub fn every_piece_comes_back_once(limits: Limits, steps: [Step]) -> ProofOnly<B
 }
 
 // The two have the same corners, and cover the same stretches.
-spec fn are_alike(edges: [Segment], sides: [Segment]) -> Bool {
-  (every point: Point { has_corner(edges, point) == has_corner(sides, point) })
+spec fn are_alike(sections: [Segment], sides: [Segment]) -> Bool {
+  (every point: Point { has_corner(sections, point) == has_corner(sides, point) })
     and every stretch: Segment {
       if is_uncut(stretch, sides) {
-        times_covered(stretch, edges) == times_covered(stretch, sides)
+        times_covered(stretch, sections) == times_covered(stretch, sides)
       }
     }
 }
@@ -100,57 +100,59 @@ spec fn are_alike(edges: [Segment], sides: [Segment]) -> Bool {
 // The pieces are just those of the parcels that have been retired.
 spec fn are_settled(pieces: [Segment], ledger: [Entry]) -> Bool {
   are_pieces(pieces, ledger) and every stretch: Segment {
-    if is_uncut(stretch, edges_of(ledger)) {
+    if is_uncut(stretch, sections_of(ledger)) {
       times_covered(stretch, pieces) == times_settled(stretch, ledger)
     }
   }
 }
 
 proof fn still_alike(
-  edges: [Segment],
+  sections: [Segment],
   sides: [Segment],
-  more_edges: [Segment],
+  more_sections: [Segment],
   more_sides: [Segment],
 ) {
-  require are_alike(edges, sides), is_outline_of(more_edges, more_sides)
-  claim are_alike(edges + more_edges, sides + more_sides)
+  require are_alike(sections, sides), is_outline_of(more_sections, more_sides)
+  claim are_alike(sections + more_sections, sides + more_sides)
 }
 
 proof fn still_settled(pieces: [Segment], more: [Segment], was: [Entry], now: [Entry]) {
   require are_settled(pieces, was), are_pieces(more, was)
   require every stretch: Segment {
-    if is_uncut(stretch, edges_of(was)) {
+    if is_uncut(stretch, sections_of(was)) {
       times_covered(stretch, more) == times_settled(stretch, now) - times_settled(stretch, was)
     }
   }
 
-  require edges_of(was).is_prefix_of(edges_of(now))
+  require sections_of(was).is_prefix_of(sections_of(now))
   require every entry in now {
-    every edge in edges_of(now)[was.size..] {
-      not (entry.is_retired and entry.segment.holds(edge.from))
+    every section in sections_of(now)[was.size..] {
+      not (entry.is_retired and entry.segment.holds(section.from))
     }
   }
 
   claim are_settled(pieces + more, now)
 
-  prove edges_of(now) == edges_of(was) + edges_of(now)[was.size..]
+  prove sections_of(now) == sections_of(was) + sections_of(now)[was.size..]
 
   prove every piece in pieces + more { is_piece(piece, now) } by {
     prove times_covered(piece, pieces + more) > 0
     prove every entry in now {
-      every edge in edges_of(now)[was.size..] {
-        not (entry.is_retired and lies_on(piece, entry.segment) and piece.is_cut_by(edge.from))
+      every section in sections_of(now)[was.size..] {
+        not (entry.is_retired and lies_on(piece, entry.segment) and piece.is_cut_by(section.from))
       }
     } by {
-      cover.stretch_of_piece(Segment { from: edge.from, to: edge.from }, piece, entry.segment)
+      cover.stretch_of_piece(Segment { from: section.from, to: section.from }, piece, entry.segment)
     }
   }
 }
 
 proof fn all_settled(pieces: [Segment], more: [Segment], ledger: [Entry], sides: [Segment]) {
-  require are_alike(edges_of(ledger), sides), are_settled(pieces, ledger), are_pieces(more, ledger)
+  require are_alike(sections_of(ledger), sides),
+    are_settled(pieces, ledger),
+    are_pieces(more, ledger)
   require every stretch: Segment {
-    if is_uncut(stretch, edges_of(ledger)) {
+    if is_uncut(stretch, sections_of(ledger)) {
       times_covered(stretch, more)
         == times_settled(stretch, all_retired(ledger)) - times_settled(stretch, ledger)
     }
@@ -159,10 +161,11 @@ proof fn all_settled(pieces: [Segment], more: [Segment], ledger: [Entry], sides:
   claim come_back_once(sides, pieces + more)
 
   prove every stretch: Segment {
-    is_uncut(stretch, edges_of(ledger)) == is_uncut(stretch, sides)
+    is_uncut(stretch, sections_of(ledger)) == is_uncut(stretch, sides)
   }
 
   prove every stretch: Segment {
-    times_settled(stretch, all_retired(ledger)) == min(times_covered(stretch, edges_of(ledger)), 1)
+    times_settled(stretch, all_retired(ledger))
+      == min(times_covered(stretch, sections_of(ledger)), 1)
   }
 }

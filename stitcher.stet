@@ -6,13 +6,13 @@ import ./core/cover { has_corner, is_clean, is_uncut, lies_on, times_covered }
 import ./core/disputes { Disputes }
 import ./core/geometry { Distance, Limits, Point, Segment, max_coordinate }
 import ./core/ledger {
-  Entry, Ledger, accounts_for, all_retired, are_at_corners, are_pieces, edges_of, entry_of,
+  Entry, Ledger, accounts_for, all_retired, are_at_corners, are_pieces, sections_of, entry_of,
   gains_seams_of, has_mate, has_whole_sides, is_active_seam, has_neighbor, has_no_loose_end,
   is_piece, is_settled, lists_neighbors, retiring, times_settled, with_parcel, is_among,
   are_entered,
 }
 import ./core/notes { Notes }
-import ./core/outline { Edge, Outline, segments_of }
+import ./core/outline { Section, Outline, segments_of }
 import ./core/parcel { Parcel, are_read, far_parcels_have_met }
 import ./core/partings
 import ./core/parts { are_whole }
@@ -46,7 +46,7 @@ pub type Stitcher {
   claim indexes(@strip, @parcels)
   claim agrees_with(@ledger, @parcels)
 
-  // Each active edge has a note of every retired one that's near it.
+  // Each active section has a note of every retired one that's near it.
   claim @notes.agree_with(@ledger, @limits)
 
   // No parcel has been retired too soon: each is more than the tolerance west of any to come.
@@ -62,12 +62,12 @@ pub type Stitcher {
   claim if @latest is some(latest) {
     not @parcels.has(latest.id)
       and @clear_from <= @front
-      and every edge in segments_of(latest.outline.edges) { edge.bounds().west >= @front }
+      and every section in segments_of(latest.outline.sections) { section.bounds().west >= @front }
   }
 
 pub spec fn Stitcher.entries(self) -> [Entry] {
   latest = @latest else return @ledger
-  with_parcel(@ledger, latest.id, latest.outline.edges)
+  with_parcel(@ledger, latest.id, latest.outline.sections)
 }
 
 // These leave out the parcel that can still be taken back.
@@ -136,8 +136,8 @@ export fn Stitcher.push(edit self, id: Int, rings: [List<Corner>]) -> Report fai
   // The parcel is entered in the ledger, and the report is what the ledger says it should be.
   claim if succeeds {
     @latest?.id == id
-      and is_outline_of(@latest_edges(), sides_of(rings))
-      and edges_of(@entries()) == edges_of((old self).entries()) + @latest_edges()
+      and is_outline_of(@latest_sections(), sides_of(rings))
+      and sections_of(@entries()) == sections_of((old self).entries()) + @latest_sections()
   }
 
   claim if succeeds {
@@ -147,17 +147,19 @@ export fn Stitcher.push(edit self, id: Int, rings: [List<Corner>]) -> Report fai
   // Without the parcel, the report would be just as right, so it can stand after a take-back.
   claim if succeeds {
     @latest?.front_before == old @front
-      and edges_of(@kept_entries()) == edges_of((old self).entries())
+      and sections_of(@kept_entries()) == sections_of((old self).entries())
       and accounts_for(result, (old @limits).slack, (old self).entries(), @kept_entries())
   }
 
-  claim if succeeds { are_at_corners(result.seams, edges_of((old self).entries())) }
+  claim if succeeds {
+    are_at_corners(result.seams, sections_of((old self).entries()))
+  }
 
   // It can't cut or adjoin any edge that has been retired, so no report is ever out of date.
   claim if succeeds {
     every entry in @entries() {
       if entry.is_retired {
-        every edge in @latest_edges() { not are_near(edge, entry.segment, @limits) }
+        every section in @latest_sections() { not are_near(section, entry.segment, @limits) }
       }
     }
   }
@@ -171,7 +173,7 @@ export fn Stitcher.push(edit self, id: Int, rings: [List<Corner>]) -> Report fai
   front_before = @front
   @keep_latest()
   report = @advance_to(west)
-  proof starts_at_front(segments_of(outline.edges), rings, @front)
+  proof starts_at_front(segments_of(outline.sections), rings, @front)
   @latest = Latest { id, outline, front_before }
   proof latest_is_clear(self)
   report
@@ -192,7 +194,7 @@ export fn Stitcher.take_back(edit self, id: Int) fails Refusal {
 
   claim if fails { identical(self, old self) }
 
-  // Its edges leave the ledger, the front is where it was before, and nothing else changes.
+  // Its sections leave the ledger, the front is where it was before, and nothing else changes.
   claim if succeeds {
     @entries() == (old self).kept_entries()
       and @front == (old @latest)?.front_before
@@ -226,13 +228,13 @@ fn Stitcher.keep_latest(edit self) {
   @disputes.add_parcel(id, outline, @strip, @parcels)
   @strip.add(Member { id, bounds: outline.bounds })
   @parcels[id] = outline
-  @ledger = proof_only(with_parcel(@ledger, id, @parcels[id].edges))
+  @ledger = proof_only(with_parcel(@ledger, id, @parcels[id].sections))
   proof newcomer_agrees(before, @parcels, id)
 }
 
-spec fn Stitcher.latest_edges(self) -> [Segment] {
+spec fn Stitcher.latest_sections(self) -> [Segment] {
   latest = @latest else return []
-  segments_of(latest.outline.edges)
+  segments_of(latest.outline.sections)
 }
 
 spec fn Stitcher.ends_west_of(self, id: Int, x: Int) -> Bool {
@@ -259,7 +261,7 @@ export fn Stitcher.finish(take self) -> Report {
   spec entries = (old self).entries()
   claim every id: Int { result.retires(id) == (old self).is_active(id) }
   claim accounts_for(result, (old @limits).slack, entries, all_retired(entries))
-  claim are_at_corners(result.seams, edges_of(entries))
+  claim are_at_corners(result.seams, sections_of(entries))
 
   @keep_latest()
   @advance_to(Int.max_value())

@@ -2,9 +2,9 @@
 
 import ./geometry { Segment }
 import ./ledger { Entry }
-import ./outline { Edge }
+import ./outline { Section }
 
-// Another parcel's edge. That parcel is on the segment's left.
+// Another parcel's section. That parcel is on the segment's left.
 pub type Note {
   pub readonly parcel: Int,
   pub readonly segment: Segment,
@@ -15,9 +15,9 @@ pub type Note {
   longer_side: Frozen<Segment>?,
 }
 
-pub fn Note.new(parcel: Int, edge: Edge, is_retired: Bool) -> Note {
-  longer_side = if edge.side == edge.segment { none } else { some(Frozen.of(edge.side)) }
-  Note { parcel, segment: edge.segment, is_retired, longer_side }
+pub fn Note.new(parcel: Int, section: Section, is_retired: Bool) -> Note {
+  longer_side = if section.side == section.segment { none } else { some(Frozen.of(section.side)) }
+  Note { parcel, segment: section.segment, is_retired, longer_side }
 }
 
 pub fn Note.side(self) -> Segment {
@@ -28,11 +28,11 @@ pub spec fn Note.entry(self) -> Entry {
   Entry { parcel: @parcel, segment: @segment, side: @side(), is_retired: @is_retired }
 }
 
-// Another parcel's edge comes near one of ours, which has this index in our outline.
-pub data Contact { own_edge: Size, other: Note }
+// Another parcel's section comes near one of ours, which has this index in our outline.
+pub data Contact { own_section: Size, other: Note }
 
-// Returns where the contact's shadow on the edge's line begins and ends.
-pub inline fn Contact.span(self, edge: Segment) -> (i128, i128) {
-  (first, second) = (edge.progress(@other.segment.from), edge.progress(@other.segment.to))
+// Returns where the contact's shadow on the section's line begins and ends.
+pub inline fn Contact.span(self, section: Segment) -> (i128, i128) {
+  (first, second) = (section.progress(@other.segment.from), section.progress(@other.segment.to))
   (min(first, second), max(first, second))
 }

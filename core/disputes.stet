@@ -1,5 +1,5 @@
 // Finds land that two parcels both claim, even though their edges only graze each other, and notes
-// some edges around it that mustn't be let off.
+// some sections around it that mustn't be let off.
 //
 // Call a parcel's land *inner* if it's deeper than the slack. An edge that enters another parcel's
 // inner land is always reported. If none does, each connected part of that land is wholly in the
@@ -21,16 +21,16 @@ const max_steps = 3
 
 pub type Disputes {
   slack: Distance,
-  hearts: Map<Int, Point> = Map(),          // Those of the active parcels that have one.
-  by_edge: Map<Segment, Set<Int>> = Map(),  // The parcels that an active edge can't graze.
+  hearts: Map<Int, Point> = Map(),             // Those of the active parcels that have one.
+  by_section: Map<Segment, Set<Int>> = Map(),  // The parcels that an active section can't graze.
 }
 
 pub fn Disputes.new(slack: Distance) -> Disputes { Disputes { slack } }
 
-pub fn Disputes.is_empty(self) -> Bool { @by_edge.is_empty() }
+pub fn Disputes.is_empty(self) -> Bool { @by_section.is_empty() }
 
-pub fn Disputes.has(self, edge: Segment, parcel: Int) -> Bool {
-  @by_edge.get(edge) is some(parcels) and parcels.has(parcel)
+pub fn Disputes.has(self, section: Segment, parcel: Int) -> Bool {
+  @by_section.get(section) is some(parcels) and parcels.has(parcel)
 }
 
 // Compares a new parcel with the active ones. That can't wait until it's retired, since its
@@ -59,25 +59,26 @@ pub fn Disputes.add_parcel(
     if other_ways.is_empty() { continue }
 
     for way in ways + other_ways {
-      @note_edges_on(way, outline, other_id)
-      @note_edges_on(way, other, id)
+      @note_sections_on(way, outline, other_id)
+      @note_sections_on(way, other, id)
     }
   }
 }
 
-// Call this once the parcel's pieces have been reported. Another parcel may have one of its edges,
-// but never reports those pieces again, so it has no use for the edge's disputes.
+// Call this once the parcel's pieces have been reported. Another parcel may have one of its
+// sections, but never reports those pieces again, so it has no use for the section's disputes.
 pub fn Disputes.remove_parcel(edit self, id: Int, outline: Outline) {
   @hearts.swap_remove(id)
   if @is_empty() { return }
 
-  for edge in outline.edges { @by_edge.swap_remove(edge.segment) }
+  for section in outline.sections { @by_section.swap_remove(section.segment) }
 }
 
-// The way leads from a corner into the common land, so some edge on it is part of that land's rim.
-fn Disputes.note_edges_on(edit self, way: Segment, outline: Outline, other: Int) {
-  for edge in edges_around(way.bounds(), outline) {
-    if edge.touches(way) { @by_edge.get_or_insert(edge, Set()).add(other) }
+// The way leads from a corner into the common land, so some section on it is part of that land's
+// rim.
+fn Disputes.note_sections_on(edit self, way: Segment, outline: Outline, other: Int) {
+  for section in sections_around(way.bounds(), outline) {
+    if section.touches(way) { @by_section.get_or_insert(section, Set()).add(other) }
   }
 }
 
@@ -100,27 +101,29 @@ fn heart_of(outline: Outline, slack: Distance) -> Point? {
   require slack > 0
 
   Bounds { west, south, .. } = outline.bounds
-  step = i128(outline.edges.size) * slack
+  step = i128(outline.sections.size) * slack
   heart = Point {
-    x: west + slack * Int(outline.edges.sum(edge => i128(edge.segment.from.x - west)) / step),
-    y: south + slack * Int(outline.edges.sum(edge => i128(edge.segment.from.y - south)) / step),
+    x: west
+      + slack * Int(outline.sections.sum(section => i128(section.segment.from.x - west)) / step),
+    y: south
+      + slack * Int(outline.sections.sum(section => i128(section.segment.from.y - south)) / step),
   }
 
-  is_heart = outline.edges.all(edge => {
-    edge.segment.side_of(heart) is :left and not is_near_line(heart, edge.segment, slack)
+  is_heart = outline.sections.all(section => {
+    section.segment.side_of(heart) is :left and not is_near_line(heart, section.segment, slack)
   })
 
   if is_heart { heart } else { none }
 }
 
-// It takes a graze to hide anything. And if the two have the same edge, as the flats of a tower do,
-// that's an overlap which names them both.
+// It takes a graze to hide anything. And if the two have the same section, as the flats of a tower
+// do, that's an overlap which names them both.
 fn may_be_hidden(a: Outline, b: Outline, slack: Distance) -> Bool {
   var may_graze = false
-  for a_edge in a.edges_in(b.bounds.grown(slack)) {
-    ours = a.edges[a_edge]
-    for b_edge in b.edges_in(ours.segment.bounds().grown(slack)) {
-      theirs = b.edges[b_edge]
+  for a_section in a.sections_in(b.bounds.grown(slack)) {
+    ours = a.sections[a_section]
+    for b_section in b.sections_in(ours.segment.bounds().grown(slack)) {
+      theirs = b.sections[b_section]
       if theirs.segment == ours.segment { return false }
 
       may_graze = may_graze
@@ -133,29 +136,30 @@ fn may_be_hidden(a: Outline, b: Outline, slack: Distance) -> Bool {
   may_graze
 }
 
-// The edge meets the side between its ends, and has a part on its left. A piece that grazes a
+// The section meets the side between its ends, and has a part on its left. A piece that grazes a
 // parcel has got in at such a place, unless its mate has a seam.
-fn leads_across(edge: Segment, side: Segment) -> Bool {
-  (side.side_of(edge.from) is :left) != (side.side_of(edge.to) is :left)
-    and edge.separates_ends_of(side)
+fn leads_across(section: Segment, side: Segment) -> Bool {
+  (side.side_of(section.from) is :left) != (side.side_of(section.to) is :left)
+    and section.separates_ends_of(side)
 }
 
 // Returns a way from each corner that has one, to a spot of inner land that the other parcel
 // claims.
 fn ways_into_both(outline: Outline, other: Outline, slack: Distance) -> List<Segment> {
   area = grown_by(other.bounds, max_steps, slack)
-  outline.edges_in(area).filter_map(index => {
-    corner = outline.edges[index].segment.from
+  outline.sections_in(area).filter_map(index => {
+    corner = outline.sections[index].segment.from
     if area.touches(corner.bounds()) { way_into_both(corner, outline, other, slack) } else { none }
   })
 }
 
 fn way_into_both(corner: Point, outline: Outline, other: Outline, slack: Distance) -> Segment? {
   area = grown_by(corner.bounds(), max_steps, slack)
-  (theirs, is_in_theirs) = (edges_around(area, other), other.covers_if_nudged(corner))
+  (theirs, is_in_theirs) = (sections_around(area, other), other.covers_if_nudged(corner))
   if theirs.is_empty() and not is_in_theirs { return none }
 
-  (ours, is_in_ours) = (edges_around(area.grown(slack), outline), outline.covers_if_nudged(corner))
+  (ours, is_in_ours) =
+    (sections_around(area.grown(slack), outline), outline.covers_if_nudged(corner))
   for east in -max_steps..=max_steps {
     for north in -max_steps..=max_steps {
       x = Coordinate.of(corner.x + east * slack) else continue
@@ -163,7 +167,7 @@ fn way_into_both(corner: Point, outline: Outline, other: Outline, slack: Distanc
       way = Segment { from: corner, to: Point { x, y } }
       if is_in_theirs != changes_sides(way, theirs)
           and is_in_ours != changes_sides(way, ours)
-          and not ours.any(edge => is_within(way.to, edge, slack)) {
+          and not ours.any(section => is_within(way.to, section, slack)) {
         return way
       }
     }
@@ -172,12 +176,12 @@ fn way_into_both(corner: Point, outline: Outline, other: Outline, slack: Distanc
   none
 }
 
-fn changes_sides(way: Segment, edges: [Segment]) -> Bool {
-  edges.count(edge => way.crosses_if_nudged(edge)) % 2 == 1
+fn changes_sides(way: Segment, sections: [Segment]) -> Bool {
+  sections.count(section => way.crosses_if_nudged(section)) % 2 == 1
 }
 
-fn edges_around(area: Bounds, outline: Outline) -> List<Segment> {
-  outline.edges_in(area).map(index => outline.edges[index].segment)
+fn sections_around(area: Bounds, outline: Outline) -> List<Segment> {
+  outline.sections_in(area).map(index => outline.sections[index].segment)
 }
 
 // Several slacks may be too far for a Distance.

@@ -1,30 +1,32 @@
-// A record of every edge that has been accepted. It's only for proofs, and takes no memory. They
+// A record of every section that has been accepted. It's only for proofs, and takes no memory. They
 // use it to show that the strip gives the answers that the whole map would.
 
 import ./cover { has_corner, is_uncut, lies_on, times_covered }
 import ./geometry { Distance, Point, Segment }
-import ./outline { Edge }
+import ./outline { Section }
 import ./partings { is_parted }
 import ./parts { is_by }
 import ./report { Report, Retired, Seam }
 import ./seams { seam_of }
 
-// The parcel is on the segment's left. The side is the whole edge that was pushed.
+// The parcel is on the segment's left. The side is the whole section that was pushed.
 pub data Entry { parcel: Int, segment: Segment, side: Segment, is_retired: Bool }
 
-pub spec fn entry_of(parcel: Int, edge: Edge, is_retired: Bool) -> Entry {
-  Entry { parcel, segment: edge.segment, side: edge.side, is_retired }
+pub spec fn entry_of(parcel: Int, section: Section, is_retired: Bool) -> Entry {
+  Entry { parcel, segment: section.segment, side: section.side, is_retired }
 }
 
 pub type Ledger = List<Entry>
 
-pub spec fn is_among(entry: Entry, edges: [Edge]) -> Bool {
-  any edge in edges { edge.segment == entry.segment and edge.side == entry.side }
+pub spec fn is_among(entry: Entry, sections: [Section]) -> Bool {
+  any section in sections {
+    section.segment == entry.segment and section.side == entry.side
+  }
 }
 
-// The ledger has each of an active parcel's edges.
-pub spec fn are_entered(parcel: Int, edges: [Edge], ledger: [Entry]) -> Bool {
-  every edge in edges { ledger.has(entry_of(parcel, edge, false)) }
+// The ledger has each of an active parcel's sections.
+pub spec fn are_entered(parcel: Int, sections: [Section], ledger: [Entry]) -> Bool {
+  every section in sections { ledger.has(entry_of(parcel, section, false)) }
 }
 
 // A retired parcel may have had the same id as an active one.
@@ -32,22 +34,22 @@ pub spec fn Entry.is_of(self, active_parcel: Int) -> Bool {
   @parcel == active_parcel and not @is_retired
 }
 
-pub spec fn edges_of(ledger: [Entry]) -> [Segment] { ledger.map(entry => entry.segment) }
+pub spec fn sections_of(ledger: [Entry]) -> [Segment] { ledger.map(entry => entry.segment) }
 
 // It leads from one of the map's corners to the very next.
 pub spec fn is_piece(piece: Segment, ledger: [Entry]) -> Bool {
-  is_uncut(piece, edges_of(ledger))
-    and has_corner(edges_of(ledger), piece.from)
-    and has_corner(edges_of(ledger), piece.to)
+  is_uncut(piece, sections_of(ledger))
+    and has_corner(sections_of(ledger), piece.from)
+    and has_corner(sections_of(ledger), piece.to)
 }
 
 pub spec fn are_pieces(pieces: [Segment], ledger: [Entry]) -> Bool {
   every piece in pieces { is_piece(piece, ledger) }
 }
 
-// Each edge ends where another begins.
+// Each section ends where another begins.
 pub spec fn has_no_loose_end(ledger: [Entry]) -> Bool {
-  every entry in ledger { has_corner(edges_of(ledger), entry.segment.to) }
+  every entry in ledger { has_corner(sections_of(ledger), entry.segment.to) }
 }
 
 pub spec fn Entry.shares_side_with(self, other: Entry) -> Bool {
@@ -74,20 +76,20 @@ pub spec fn has_whole_sides(ledger: [Entry]) -> Bool {
   every entry in ledger { entry.is_whole_in(ledger) }
 }
 
-// The stretch is on the edge of a parcel that has been retired.
+// The stretch is on the section of a parcel that has been retired.
 pub spec fn is_settled(stretch: Segment, ledger: [Entry]) -> Bool {
   any entry in ledger { entry.is_retired and lies_on(stretch, entry.segment) }
 }
 
-// The edges have more than a point in common, and their parcels are on opposite sides of that.
+// The sections have more than a point in common, and their parcels are on opposite sides of that.
 pub spec fn adjoin(a: Segment, b: Segment) -> Bool {
   a.shares_stretch_with(b) and a.is_opposed_to(b)
 }
 
-// The owner's edge adjoins one of the neighbor's.
-pub spec fn has_neighbor(owner: Int, edge: Segment, neighbor: Int, ledger: [Entry]) -> Bool {
+// The owner's section adjoins one of the neighbor's.
+pub spec fn has_neighbor(owner: Int, section: Segment, neighbor: Int, ledger: [Entry]) -> Bool {
   any entry in ledger {
-    entry.parcel == neighbor and not entry.is_of(owner) and adjoin(edge, entry.segment)
+    entry.parcel == neighbor and not entry.is_of(owner) and adjoin(section, entry.segment)
   }
 }
 
@@ -128,9 +130,9 @@ pub spec fn is_active_seam(seam: Seam, slack: Distance, ledger: [Entry]) -> Bool
   }
 }
 
-pub spec fn are_at_corners(seams: [Seam], edges: [Segment]) -> Bool {
+pub spec fn are_at_corners(seams: [Seam], sections: [Segment]) -> Bool {
   every seam in seams {
-    has_corner(edges, seam.segment.from) and has_corner(edges, seam.segment.to)
+    has_corner(sections, seam.segment.from) and has_corner(sections, seam.segment.to)
   }
 }
 
@@ -149,8 +151,8 @@ pub spec fn gains_seams_of(
   }
 }
 
-pub spec fn with_parcel(ledger: [Entry], parcel: Int, edges: [Edge]) -> [Entry] {
-  ledger + edges.map(edge => entry_of(parcel, edge, false))
+pub spec fn with_parcel(ledger: [Entry], parcel: Int, sections: [Section]) -> [Entry] {
+  ledger + sections.map(section => entry_of(parcel, section, false))
 }
 
 pub spec fn retiring(ledger: [Entry], parcel: Int) -> [Entry] {
@@ -165,7 +167,7 @@ pub spec fn times_settled(stretch: Segment, ledger: [Entry]) -> Int {
   if is_settled(stretch, ledger) { 1 } else { 0 }
 }
 
-// Its neighbors are just the parcels that have an edge which adjoins one of its own, or has a
+// Its neighbors are just the parcels that have a section which adjoins one of its own, or has a
 // seam with one.
 pub spec fn lists_neighbors(retired: Retired, slack: Distance, ledger: [Entry]) -> Bool {
   every neighbor: Int {
@@ -182,7 +184,7 @@ pub spec fn lists_neighbors(retired: Retired, slack: Distance, ledger: [Entry]) 
 // parcel that was still active.
 pub spec fn accounts_for(report: Report, slack: Distance, was: [Entry], now: [Entry]) -> Bool {
   (every stretch: Segment {
-    if is_uncut(stretch, edges_of(was)) {
+    if is_uncut(stretch, sections_of(was)) {
       times_covered(stretch, report.pieces())
         == times_settled(stretch, now) - times_settled(stretch, was)
     }

@@ -1,4 +1,4 @@
-// Checks a parcel's rings, and turns them into edges that all have the parcel on their left.
+// Checks a parcel's rings, and turns them into sections that all have the parcel on their left.
 
 part proofs/outline
 
@@ -13,22 +13,31 @@ import ./sides {
   is_outline_of, ring_is_closed, point_at, sides_of,
 }
 
-// Each edge begins where the one before it ended, unless it starts a ring. Its side is the whole
-// edge that was pushed, which is longer if the outline touches itself there. The two run one way.
-pub data Edge { segment: Segment, side: Segment, starts_ring: Bool = false }
+// An edge as it was pushed, or one part of it if the outline touches itself there. The segment runs
+// the same way as its whole side, and begins where the one before it ended, unless it starts a
+// ring.
+pub data Section { segment: Segment, side: Segment, starts_ring: Bool = false }
 
-pub fn Edge.reversed(self) -> Edge {
-  Edge { ..self, segment: @segment.reversed(), side: @side.reversed() }
+pub fn Section.reversed(self) -> Section {
+  Section { ..self, segment: @segment.reversed(), side: @side.reversed() }
 }
 
-pub spec fn segments_of(edges: [Edge]) -> [Segment] { edges.map(edge => edge.segment) }
+pub spec fn segments_of(sections: [Section]) -> [Segment] {
+  sections.map(section => section.segment)
+}
 
-// Two of an outline's edges only ever meet at an end of both.
-pub type Outline { pub readonly edges: List<Edge>, pub readonly bounds: Bounds, tree: BoundsTree }
+// Two of an outline's sections only ever meet at an end of both.
+pub type Outline {
+  pub readonly sections: List<Section>,
+  pub readonly bounds: Bounds,
+  tree: BoundsTree,
+}
   claim @bounds.west <= @bounds.east and @bounds.south <= @bounds.north
-  claim every edge in @edges { @bounds.contains(edge.segment.bounds()) }
-  claim any edge in @edges { max(edge.segment.from.x, edge.segment.to.x) == @bounds.east }
-  claim @tree.rectangles == @edges.map(edge => edge.segment.bounds())
+  claim every section in @sections { @bounds.contains(section.segment.bounds()) }
+  claim any section in @sections {
+    max(section.segment.from.x, section.segment.to.x) == @bounds.east
+  }
+  claim @tree.rectangles == @sections.map(section => section.segment.bounds())
 
 // The rings may come in any order, and run either way. The parcel is whatever is inside an odd
 // number of them, so a ring inside another is a hole, and one outside it is a separate part.
@@ -36,38 +45,38 @@ pub fn Outline.new(rings: [List<Corner>]) -> Outline fails Refusal {
   claim never fails :out_of_order(_)
   claim if fails refusal { has_flaw(rings, refusal) }
 
-  // The edges have the corners that the rings have, and cover just what their sides cover.
+  // The sections have the corners that the rings have, and cover just what their sides cover.
   spec sides = sides_of(rings)
   claim if succeeds { are_in_range(rings) }
-  claim if succeeds { is_outline_of(segments_of(result.edges), sides) }
-  claim if succeeds { are_whole(result.edges) }
+  claim if succeeds { is_outline_of(segments_of(result.sections), sides) }
+  claim if succeeds { are_whole(result.sections) }
 
   if rings.is_empty() { fail :too_few_corners }
 
-  var drawn_edges = List<Edge>(), ring_ends = List<Size>()
+  var drawn_sections = List<Section>(), ring_ends = List<Size>()
   for at, ring in rings {
-    invariant segments_of(drawn_edges) == sides_of(rings[..at]) and are_in_range(rings[..at])
+    invariant segments_of(drawn_sections) == sides_of(rings[..at]) and are_in_range(rings[..at])
     invariant every earlier in 0..at { ring_ends[earlier] == sides_of(rings[..earlier + 1]).size }
 
-    add_ring(edit drawn_edges, ring)
-    ring_ends.push(drawn_edges.size)
+    add_ring(edit drawn_sections, ring)
+    ring_ends.push(drawn_sections.size)
   }
 
-  drawn = Outline.of_edges(drawn_edges)
-  var edges = List<Edge>(), ring_start: Size = 0
+  drawn = Outline.of_sections(drawn_sections)
+  var sections = List<Section>(), ring_start: Size = 0
   for at, ring_end in ring_ends {
     invariant ring_start == sides_of(rings[..at]).size and ring_start <= sides.size
 
     proof ring_is_closed(rings, at)
     ring = drawn.oriented_ring(ring_start, ring_end)
-    spec before = edges
-    for index, edge in ring {
-      invariant segments_of(edges) == segments_of(before) + segments_of(ring)[..index]
+    spec before = sections
+    for index, section in ring {
+      invariant segments_of(sections) == segments_of(before) + segments_of(ring)[..index]
 
-      edges.push(Edge { ..edge, starts_ring: index == 0 })
+      sections.push(Section { ..section, starts_ring: index == 0 })
     }
 
-    proof parts.both_are_whole(before, ring, edges)
+    proof parts.both_are_whole(before, ring, sections)
     proof both_are_done(
       segments_of(before),
       sides[..ring_start],
@@ -78,43 +87,43 @@ pub fn Outline.new(rings: [List<Corner>]) -> Outline fails Refusal {
     ring_start = ring_end
   }
 
-  proof all_done(segments_of(edges), sides)
-  Outline.of_edges(edges)
+  proof all_done(segments_of(sections), sides)
+  Outline.of_sections(sections)
 }
 
 // A corner that's repeated at once, such as a last one that closes the ring, adds no edge.
-fn add_ring(edit edges: List<Edge>, ring: [Corner]) fails Refusal {
+fn add_ring(edit sections: List<Section>, ring: [Corner]) fails Refusal {
   claim if fails refusal {
     has_flaw([ring], refusal) and refusal is not :self_intersecting(_)
   }
 
   claim if succeeds {
-    segments_of(edges) == segments_of(old edges) + first_sides(ring, ring.size)
+    segments_of(sections) == segments_of(old sections) + first_sides(ring, ring.size)
       and every corner in ring { is_in_range(corner) }
   }
 
-  claim every edge in edges {
-    (old edges).has(edge) or edge.segment.from != edge.segment.to
+  claim every section in sections {
+    (old sections).has(section) or section.segment.from != section.segment.to
   }
 
-  start = edges.size
+  start = sections.size
   var from = checked_point(ring.first() else fail :too_few_corners)
   for index in 1..=ring.size {
     invariant from == point_at(ring[index - 1])
     invariant every corner in ring[..index] { is_in_range(corner) }
-    invariant segments_of(edges) == segments_of(old edges) + first_sides(ring, index - 1)
-    invariant every edge in edges {
-      (old edges).has(edge) or edge.segment.from != edge.segment.to
+    invariant segments_of(sections) == segments_of(old sections) + first_sides(ring, index - 1)
+    invariant every section in sections {
+      (old sections).has(section) or section.segment.from != section.segment.to
     }
 
     to = checked_point(ring[if index < ring.size { index } else { 0 }])
     if to == from { continue }
     side = Segment { from, to }
-    edges.push(Edge { segment: side, side, starts_ring: edges.size == start })
+    sections.push(Section { segment: side, side, starts_ring: sections.size == start })
     from = to
   }
 
-  if edges.size - start < 3 { fail :too_few_corners }
+  if sections.size - start < 3 { fail :too_few_corners }
 }
 
 fn checked_point(corner: Corner) -> Point fails Refusal {
@@ -123,19 +132,19 @@ fn checked_point(corner: Corner) -> Point fails Refusal {
   Point { x, y }
 }
 
-fn Outline.of_edges(take edges: List<Edge>) -> Outline {
-  claim result.edges == old edges
+fn Outline.of_sections(take sections: List<Section>) -> Outline {
+  claim result.sections == old sections
 
-  var bounds = edges[0].segment.bounds()
-  for edge in edges { bounds = bounds.union(edge.segment.bounds()) }
-  tree = BoundsTree(edges.map(edge => edge.segment.bounds()))
-  Outline { edges, bounds, tree }
+  var bounds = sections[0].segment.bounds()
+  for section in sections { bounds = bounds.union(section.segment.bounds()) }
+  tree = BoundsTree(sections.map(section => section.segment.bounds()))
+  Outline { sections, bounds, tree }
 }
 
-// Returns a ring's edges, cut wherever the outline touches them, with the parcel on their left.
-fn Outline.oriented_ring(self, start: Size, end: Size) -> List<Edge> fails Refusal {
-  proved require every edge in @edges { edge.segment.from != edge.segment.to }
-  spec sides = segments_of(@edges)
+// Returns a ring's sections, cut wherever the outline touches them, with the parcel on their left.
+fn Outline.oriented_ring(self, start: Size, end: Size) -> List<Section> fails Refusal {
+  proved require every section in @sections { section.segment.from != section.segment.to }
+  spec sides = segments_of(@sections)
   proved require start <= end <= sides.size and is_closed(sides[start..end])
   claim if fails refusal {
     refusal is :self_intersecting(side) and has_collision(sides, side)
@@ -144,21 +153,21 @@ fn Outline.oriented_ring(self, start: Size, end: Size) -> List<Edge> fails Refus
   claim if succeeds { is_done(segments_of(result), sides[start..end], sides) }
   claim if succeeds { are_whole(result) }
 
-  var ring = List<Edge>(), is_parcel_on_left = false
+  var ring = List<Section>(), is_parcel_on_left = false
   for index in start..end {
     invariant is_done(segments_of(ring), sides[start..index], sides) and are_whole(ring)
     invariant every side in sides[start..index] {
       any piece in segments_of(ring) { piece.to == side.to }
     }
 
-    edge = @edges[index].segment
+    edge = @sections[index].segment
     touches = @touches_on(index)
     pieces = cut(edge, touches)
     prove sides[start..end][index - start] == edge and has_corner(sides, edge.to)
     proof side_is_done(pieces, edge, touches, sides)
     proof both_are_done(segments_of(ring), sides[start..index], pieces, [edge], sides)
     spec before = ring
-    spec added = pieces.map(segment => Edge { segment, side: edge })
+    spec added = pieces.map(segment => Section { segment, side: edge })
     for at, piece in pieces {
       invariant ring == before + added[..at]
 
@@ -169,7 +178,7 @@ fn Outline.oriented_ring(self, start: Size, end: Size) -> List<Edge> fails Refus
         if @is_inside_on_left(piece) != is_parcel_on_left { fail :self_intersecting(edge) }
       }
 
-      ring.push(Edge { segment: piece, side: edge })
+      ring.push(Section { segment: piece, side: edge })
     }
 
     prove segments_of(ring) == segments_of(before) + pieces
@@ -180,7 +189,7 @@ fn Outline.oriented_ring(self, start: Size, end: Size) -> List<Edge> fails Refus
   if not is_parcel_on_left {
     spec forward = ring
     ring.reverse()
-    for edit edge in ring { edge = edge.reversed() }
+    for edit section in ring { section = section.reversed() }
     proof parts.reversed_are_whole(forward, ring)
     proof reversed_is_done(segments_of(forward), segments_of(ring), sides[start..end], sides)
   }
@@ -190,16 +199,16 @@ fn Outline.oriented_ring(self, start: Size, end: Size) -> List<Edge> fails Refus
 
 // Returns the points where another part of the outline touches an edge, apart from at its far end.
 fn Outline.touches_on(self, index: Size) -> List<Point> fails Refusal {
-  proved require every edge in @edges { edge.segment.from != edge.segment.to }
-  spec side = @edges[index].segment
+  proved require every section in @sections { section.segment.from != section.segment.to }
+  spec side = @sections[index].segment
   claim if fails refusal { refusal == :self_intersecting(side) }
-  spec sides = segments_of(@edges)
+  spec sides = segments_of(@sections)
   claim if fails or not result.is_empty() { has_collision(sides, side) }
   claim if succeeds { is_alone(side, sides) and are_touches(result, side, sides) }
 
-  edge = @edges[index].segment
+  edge = @sections[index].segment
   var touches = List<Point>()
-  for other_index in @edges_in(edge.bounds()) {
+  for other_index in @sections_in(edge.bounds()) {
     invariant every point in touches { has_corner(sides, point) }
     invariant every at in 0..sides.size {
       if at != index
@@ -212,7 +221,7 @@ fn Outline.touches_on(self, index: Size) -> List<Point> fails Refusal {
 
     if other_index == index { continue }
 
-    other = @edges[other_index].segment
+    other = @sections[other_index].segment
     proof collision_is_found(sides, index, other_index)
     if edge.crosses(other) or edge.shares_stretch_with(other) { fail :self_intersecting(edge) }
 
@@ -227,9 +236,9 @@ fn Outline.touches_on(self, index: Size) -> List<Point> fails Refusal {
 // The piece is part of this outline, and nothing touches it between its ends.
 fn Outline.is_inside_on_left(self, piece: Segment) -> Bool {
   var is_inside_if_nudged = @covers_if_nudged(piece.from)
-  for index in @edges_in(piece.bounds()) {
-    edge = @edges[index].segment
-    if edge.holds(piece.from) and piece.crosses_if_nudged(edge) {
+  for index in @sections_in(piece.bounds()) {
+    section = @sections[index].segment
+    if section.holds(piece.from) and piece.crosses_if_nudged(section) {
       is_inside_if_nudged = not is_inside_if_nudged
     }
   }
@@ -248,8 +257,8 @@ pub fn Outline.covers_if_nudged(self, point: Point) -> Bool {
   areas = [rays[0].bounds(), rays[1].bounds(), rays[2].bounds(), rays[3].bounds()]
   ray = rays[@tree.quickest(areas)]
   var is_inside = false
-  for index in @edges_in(ray.bounds()) {
-    if ray.crosses_if_nudged(@edges[index].segment) { is_inside = not is_inside }
+  for index in @sections_in(ray.bounds()) {
+    if ray.crosses_if_nudged(@sections[index].segment) { is_inside = not is_inside }
   }
 
   is_inside
@@ -268,11 +277,11 @@ fn ways_out(bounds: Bounds, point: Point) -> [Segment; 4] {
   ]
 }
 
-// Yields the index of each edge whose bounds touch the area.
-pub fn Outline.edges_in(self, area: Bounds) -> Search {
+// Yields the index of each section whose bounds touch the area.
+pub fn Outline.sections_in(self, area: Bounds) -> Search {
   claim every index: Int {
     result.remaining().has(index)
-      == (0 <= index < @edges.size and @edges[index].segment.bounds().touches(area))
+      == (0 <= index < @sections.size and @sections[index].segment.bounds().touches(area))
   }
 
   @tree.touching(area)

@@ -3,10 +3,10 @@ import ./geometry { max_coordinate }
 import ./samples { point, rectangle, ring, segment }
 
 fn segments(rings: [List<Corner>]) -> Set<Segment> {
-  Set.of(Outline(rings).edges.map(edge => edge.segment))
+  Set.of(Outline(rings).sections.map(section => section.segment))
 }
 
-test "the parcel is on the left of each edge, whichever way its ring runs" {
+test "the parcel is on the left of each section, whichever way its ring runs" {
   expected = Set.of([segment(0, 0, 4, 0), segment(4, 0, 0, 3), segment(0, 3, 0, 0)])
   expect segments([ring([0, 0, 4, 0, 0, 3])]) == expected
   expect segments([ring([4, 0, 0, 0, 0, 3])]) == expected
@@ -16,20 +16,20 @@ test "the parcel is on the left of each edge, whichever way its ring runs" {
 test "a ring inside another is a hole, and one inside that is an island" {
   outline = Outline([rectangle(2, 2, 8, 8), rectangle(4, 4, 6, 6), rectangle(0, 0, 10, 10)])
   bottoms = [segment(0, 0, 10, 0), segment(8, 2, 2, 2), segment(4, 4, 6, 4)]
-  expect bottoms.all(bottom => outline.edges.any(edge => edge.segment == bottom))
+  expect bottoms.all(bottom => outline.sections.any(section => section.segment == bottom))
   expect outline.covers_if_nudged(point(1, 1)) and outline.covers_if_nudged(point(5, 5))
   expect not outline.covers_if_nudged(point(3, 3))
 }
 
 test "a hole may touch the rim, which is then cut there" {
-  edges = segments([rectangle(0, 0, 10, 10), ring([5, 0, 7, 3, 3, 3])])
-  expect edges.has_all(Set.of([segment(0, 0, 5, 0), segment(5, 0, 10, 0), segment(7, 3, 5, 0)]))
+  sections = segments([rectangle(0, 0, 10, 10), ring([5, 0, 7, 3, 3, 3])])
+  expect sections.has_all(Set.of([segment(0, 0, 5, 0), segment(5, 0, 10, 0), segment(7, 3, 5, 0)]))
 }
 
-test "an edge that's cut keeps its whole side, whichever way its ring runs" {
+test "a section that's cut keeps its whole side, whichever way its ring runs" {
   rim = rectangle(0, 0, 10, 10)
-  edges = Outline([each(rim, rim.reversed()), ring([5, 0, 7, 3, 3, 3])]).edges
-  expect edges.filter(edge => edge.side != edge.segment).map(edge => edge.side)
+  sections = Outline([each(rim, rim.reversed()), ring([5, 0, 7, 3, 3, 3])]).sections
+  expect sections.filter(section => section.side != section.segment).map(section => section.side)
     == [segment(0, 0, 10, 0), segment(0, 0, 10, 0)]
 }
 

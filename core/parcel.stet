@@ -1,6 +1,6 @@
-// A parcel that's being retired, and how its edges are settled.
+// A parcel that's being retired, and how its sections are settled.
 //
-// Two parcels meet once, as the first of them is retired. It leaves notes of its edges that come
+// Two parcels meet once, as the first of them is retired. It leaves notes of its sections that come
 // near the other's, so the one that stays doesn't need its outline again.
 
 part proofs/parcel
@@ -11,13 +11,13 @@ import ./disputes { Disputes }
 import ./gaps { may_meet }
 import ./geometry { Distance, Limits, Segment }
 import ./ledger {
-  Entry, Ledger, are_pieces, edges_of, entry_of, gains_seams_of, has_mate, has_neighbor,
+  Entry, Ledger, are_pieces, sections_of, entry_of, gains_seams_of, has_mate, has_neighbor,
   has_whole_sides, is_active_seam, has_no_loose_end, is_settled, is_among, are_entered, seam_in,
   retiring,
 }
 import ./mates { Mate, add_seams }
 import ./notes { Notes }
-import ./outline { Edge, Outline, segments_of }
+import ./outline { Section, Outline, segments_of }
 import ./partings { is_parted, is_parted_by, seamed_among }
 import ./parts { is_by }
 import ./reach { are_near }
@@ -26,7 +26,7 @@ import ./seams { match_on_one_line, seam_between, seam_of }
 import ./walk { Walk, is_ready }
 
 // One of our rings starts inside another parcel, if it's nudged. The contacts show where it leaves.
-data Enclosure { own_edge: Size, parcel: Int }
+data Enclosure { own_section: Size, parcel: Int }
 
 pub type Parcel {
   pub readonly id: Int,
@@ -35,177 +35,181 @@ pub type Parcel {
   enclosures: List<Enclosure> = [],
 }
 
-// It starts with what the retired parcels have left for its edges.
+// It starts with what the retired parcels have left for its sections.
 pub fn Parcel.new(id: Int, take outline: Outline, notes: Notes) -> Parcel {
   claim result.id == id and identical(result.outline, old outline)
-  claim are_read(result.contacts, result.outline.edges, notes)
+  claim are_read(result.contacts, result.outline.sections, notes)
 
   var contacts = List<Contact>(), enclosures = List<Enclosure>()
-  for own_edge, edge in outline.edges {
-    near = notes.near_to(edge.segment)
+  for own_section, section in outline.sections {
+    near = notes.near_to(section.segment)
     spec before = contacts
     for at, note in near {
       invariant contacts.size == before.size + at and before.is_prefix_of(contacts)
       invariant every done in 0..at {
-        contacts[before.size + done].own_edge == own_edge
+        contacts[before.size + done].own_section == own_section
           and contacts[before.size + done].other.entry() == near[done].entry()
       }
 
-      contacts.push(Contact { own_edge, other: note })
+      contacts.push(Contact { own_section, other: note })
     }
 
-    if not edge.starts_ring { continue }
-    for parcel in notes.parcels_around(edge.segment) {
-      enclosures.push(Enclosure { own_edge, parcel })
+    if not section.starts_ring { continue }
+    for parcel in notes.parcels_around(section.segment) {
+      enclosures.push(Enclosure { own_section, parcel })
     }
   }
 
   Parcel { id, outline, contacts, enclosures }
 }
 
-pub spec fn Parcel.edges(self) -> [Segment] { segments_of(@outline.edges) }
-pub spec fn Parcel.has_edge(self, entry: Entry) -> Bool { is_among(entry, @outline.edges) }
-pub spec fn Parcel.is_in(self, ledger: [Entry]) -> Bool { are_entered(@id, @outline.edges, ledger) }
+pub spec fn Parcel.sections(self) -> [Segment] { segments_of(@outline.sections) }
+pub spec fn Parcel.has_section(self, entry: Entry) -> Bool { is_among(entry, @outline.sections) }
 
-// The parcel has a note of the entry for each of its own edges that's near it.
+pub spec fn Parcel.is_in(self, ledger: [Entry]) -> Bool {
+  are_entered(@id, @outline.sections, ledger)
+}
+
+// The parcel has a note of the entry for each of its own sections that's near it.
 pub spec fn Parcel.has_noted(self, entry: Entry, limits: Limits) -> Bool {
-  every own_edge, edge in @outline.edges {
-    if are_near(edge.segment, entry.segment, limits) { @has_contact(own_edge, entry) }
+  every own_section, section in @outline.sections {
+    if are_near(section.segment, entry.segment, limits) { @has_contact(own_section, entry) }
   }
 }
 
-spec fn Parcel.has_contact(self, own_edge: Size, entry: Entry) -> Bool {
+spec fn Parcel.has_contact(self, own_section: Size, entry: Entry) -> Bool {
   any contact in @contacts {
-    contact.own_edge == own_edge and contact.other.entry() == entry
+    contact.own_section == own_section and contact.other.entry() == entry
   }
 }
 
-// The contacts are just the notes for the edges.
-pub spec fn are_read(contacts: [Contact], edges: [Edge], notes: Notes) -> Bool {
-  (every own_edge, edge in edges {
+// The contacts are just the notes for the sections.
+pub spec fn are_read(contacts: [Contact], sections: [Section], notes: Notes) -> Bool {
+  (every own_section, section in sections {
     every entry: Entry {
-      if notes.has(edge.segment, entry) {
+      if notes.has(section.segment, entry) {
         any contact in contacts {
-          contact.own_edge == own_edge and contact.other.entry() == entry
+          contact.own_section == own_section and contact.other.entry() == entry
         }
       }
     }
   })
     and every contact in contacts {
-      edges.get(contact.own_edge) is some(edge) and notes.has(edge.segment, contact.other.entry())
+      sections.get(contact.own_section) is some(section)
+        and notes.has(section.segment, contact.other.entry())
     }
 }
 
-// The parcel has gained contacts with an active parcel's edges, and is otherwise as it was.
+// The parcel has gained contacts with an active parcel's sections, and is otherwise as it was.
 pub spec fn Parcel.only_gained(self, was: Parcel, id: Int, other: Outline) -> Bool {
   @id == was.id
     and identical(@outline, was.outline)
     and (every contact in was.contacts { @contacts.has(contact) })
     and every contact in @contacts {
       was.contacts.has(contact)
-        or (contact.other.entry().is_of(id) and is_among(contact.other.entry(), other.edges))
+        or (contact.other.entry().is_of(id) and is_among(contact.other.entry(), other.sections))
     }
 }
 
 pub spec fn Parcel.has_met(self, id: Int, other: Outline, limits: Limits) -> Bool {
-  every edge in other.edges { @has_noted(entry_of(id, edge, false), limits) }
+  every section in other.sections { @has_noted(entry_of(id, section, false), limits) }
 }
 
 // Compares this parcel with one that's still active.
 pub fn Parcel.meet(edit self, id: Int, other: Outline, limits: Limits, edit notes: Notes) {
   claim @only_gained(old self, id, other) and @has_met(id, other, limits)
-  claim every edge: Segment {
-    every entry: Entry { notes.has(edge, entry) == (old notes).has(edge, entry) }
+  claim every section: Segment {
+    every entry: Entry { notes.has(section, entry) == (old notes).has(section, entry) }
   }
 
-  for own_edge in @outline.edges_in(other.bounds) {
-    if starts_ring_inside(@outline.edges[own_edge], other) {
-      @enclosures.push(Enclosure { own_edge, parcel: id })
+  for own_section in @outline.sections_in(other.bounds) {
+    if starts_ring_inside(@outline.sections[own_section], other) {
+      @enclosures.push(Enclosure { own_section, parcel: id })
     }
   }
 
-  for other_edge in other.edges_in(@outline.bounds) {
-    theirs = other.edges[other_edge]
+  for other_section in other.sections_in(@outline.bounds) {
+    theirs = other.sections[other_section]
     if starts_ring_inside(theirs, @outline) { notes.add_enclosure(theirs.segment, @id) }
   }
 
-  for own_edge in @outline.edges_in(other.bounds.grown(limits.tolerance)) {
+  for own_section in @outline.sections_in(other.bounds.grown(limits.tolerance)) {
     invariant @only_gained(old self, id, other)
-    invariant every at in 0..@outline.edges.size {
+    invariant every at in 0..@outline.sections.size {
       _rest.remaining().has(at)
-        or not @outline.edges[at].segment.bounds().touches(other.bounds.grown(limits.tolerance))
+        or not @outline.sections[at].segment.bounds().touches(other.bounds.grown(limits.tolerance))
         or is_compared(self, at, id, other, limits)
     }
 
-    ours = @outline.edges[own_edge].segment
-    for other_edge in other.edges_in(ours.bounds().grown(limits.tolerance)) {
-      invariant every at in 0..other.edges.size {
+    ours = @outline.sections[own_section].segment
+    for other_section in other.sections_in(ours.bounds().grown(limits.tolerance)) {
+      invariant every at in 0..other.sections.size {
         _rest.remaining().has(at)
-          or not other.edges[at].segment.bounds().touches(ours.bounds().grown(limits.tolerance))
-          or is_noted(self, own_edge, id, other, at, limits)
+          or not other.sections[at].segment.bounds().touches(ours.bounds().grown(limits.tolerance))
+          or is_noted(self, own_section, id, other, at, limits)
       }
 
-      theirs = other.edges[other_edge]
+      theirs = other.sections[other_section]
       if not may_meet(ours, theirs.segment, limits) { continue }
 
-      @contacts.push(Contact { own_edge, other: Note(id, theirs, is_retired: false) })
+      @contacts.push(Contact { own_section, other: Note(id, theirs, is_retired: false) })
     }
 
-    proof edge_is_compared(self, own_edge, id, other, limits)
+    proof section_is_compared(self, own_section, id, other, limits)
   }
 
   proof all_are_compared(self, id, other, limits)
 }
 
-fn starts_ring_inside(edge: Edge, outline: Outline) -> Bool {
-  edge.starts_ring and outline.covers_if_nudged(edge.segment.from)
+fn starts_ring_inside(section: Section, outline: Outline) -> Bool {
+  section.starts_ring and outline.covers_if_nudged(section.segment.from)
 }
 
-// Leaves a note of each of its edges with the active ones that are near it, and drops the notes
+// Leaves a note of each of its sections with the active ones that are near it, and drops the notes
 // that only it needed. The contacts have to be in order, or a note may be kept twice.
 fn Parcel.leave_notes(self, edit notes: Notes) {
-  claim have_been_left(@id, @outline.edges, @contacts, old notes, notes)
+  claim have_been_left(@id, @outline.sections, @contacts, old notes, notes)
 
-  // An edge that an active parcel has too keeps its notes.
-  var is_kept = List.filled(@outline.edges.size, false)
+  // A section that an active parcel has too keeps its notes.
+  var is_kept = List.filled(@outline.sections.size, false)
   for at, contact in @contacts {
-    invariant is_kept.size == @outline.edges.size and every index, edge in @outline.edges {
-      is_kept[index] == is_shared(edge.segment, @outline.edges, @contacts[..at])
+    invariant is_kept.size == @outline.sections.size and every index, section in @outline.sections {
+      is_kept[index] == is_shared(section.segment, @outline.sections, @contacts[..at])
     }
 
     invariant every key: Segment {
       every entry: Entry {
         notes.has(key, entry)
           == ((old notes).has(key, entry)
-            or is_left_for(key, entry, @id, @outline.edges, @contacts[..at]))
+            or is_left_for(key, entry, @id, @outline.sections, @contacts[..at]))
       }
     }
 
     if contact.other.is_retired { continue }
 
-    ours = @outline.edges[contact.own_edge]
+    ours = @outline.sections[contact.own_section]
     notes.add(contact.other.segment, Note(@id, ours, is_retired: true))
-    if contact.other.segment == ours.segment { is_kept[contact.own_edge] = true }
+    if contact.other.segment == ours.segment { is_kept[contact.own_section] = true }
   }
 
   spec gained = notes
-  for at, edge in @outline.edges {
+  for at, section in @outline.sections {
     invariant every key: Segment {
       every entry: Entry {
         notes.has(key, entry)
           == (gained.has(key, entry)
-            and (is_shared(key, @outline.edges, @contacts)
-              or every done in @outline.edges[..at] { done.segment != key }))
+            and (is_shared(key, @outline.sections, @contacts)
+              or every done in @outline.sections[..at] { done.segment != key }))
       }
     }
 
-    if not is_kept[at] { notes.forget(edge.segment) }
+    if not is_kept[at] { notes.forget(section.segment) }
   }
 }
 
-// The parcel is in the ledger, and has noted each edge of every other one there.
+// The parcel is in the ledger, and has noted each section of every other one there.
 pub spec fn Parcel.knows_the_map(self, ledger: [Entry], limits: Limits) -> Bool {
-  is_clean(@edges())
+  is_clean(@sections())
     and has_no_loose_end(ledger)
     and has_whole_sides(ledger)
     and @is_in(ledger)
@@ -213,12 +217,12 @@ pub spec fn Parcel.knows_the_map(self, ledger: [Entry], limits: Limits) -> Bool 
       ledger.has(contact.other.entry()) and not contact.other.entry().is_of(@id)
     })
     and every entry in ledger {
-      if entry.is_of(@id) { @has_edge(entry) } else { @has_noted(entry, limits) }
+      if entry.is_of(@id) { @has_section(entry) } else { @has_noted(entry, limits) }
     }
 }
 
 pub spec fn Parcel.has_seam_with(self, neighbor: Int, slack: Distance, ledger: [Entry]) -> Bool {
-  any edge in @outline.edges { has_mate(@id, edge.side, neighbor, slack, ledger) }
+  any section in @outline.sections { has_mate(@id, section.side, neighbor, slack, ledger) }
 }
 
 // Reports the parcel's neighbors, and each of its pieces and seams that no earlier parcel has
@@ -239,26 +243,31 @@ pub fn Parcel.retire(
 
   // Each stretch of its outline is reported once, unless a retired parcel has it, in whole pieces.
   claim every stretch: Segment {
-    if is_uncut(stretch, edges_of(ledger)) {
+    if is_uncut(stretch, sections_of(ledger)) {
       times_covered(stretch, report.pieces())
         == times_covered(stretch, (old report).pieces())
-          + if is_settled(stretch, ledger) { 0 } else { times_covered(stretch, (old self).edges()) }
+          + if is_settled(stretch, ledger) {
+            0
+          } else {
+            times_covered(stretch, (old self).sections())
+          }
     }
   }
 
   claim if are_pieces((old report).pieces(), ledger) { are_pieces(report.pieces(), ledger) }
   claim every neighbor: Int {
     report.retired[old report.retired.size].neighbors.has(neighbor)
-      == ((any edge in (old self).edges() { has_neighbor(old @id, edge, neighbor, ledger) })
-        or (old self).has_seam_with(neighbor, limits.slack, ledger))
+      == ((any section in (old self).sections() {
+        has_neighbor(old @id, section, neighbor, ledger)
+      }) or (old self).has_seam_with(neighbor, limits.slack, ledger))
   }
 
   claim gains_seams_of(old @id, old report.seams, report.seams, limits.slack, ledger)
 
-  spec edges = @edges()
-  @contacts.sort_by_int(contact => contact.own_edge)
+  spec sections = @sections()
+  @contacts.sort_by_int(contact => contact.own_section)
   spec sorted = @contacts
-  @enclosures.sort_by_int(enclosure => enclosure.own_edge)
+  @enclosures.sort_by_int(enclosure => enclosure.own_section)
   @leave_notes(edit notes)
   proof notes_still_agree(old self, sorted, old notes, notes, ledger, limits)
   mates = @mates(limits.slack)
@@ -270,44 +279,48 @@ pub fn Parcel.retire(
   var next_contact = 0
   var next_enclosure = 0
   var next_mate = 0
-  for index, edge in @outline.edges {
+  for index, section in @outline.sections {
     invariant every at in next_contact..sorted.size {
-      @contacts[at] == sorted[at] and sorted[at].own_edge >= index
+      @contacts[at] == sorted[at] and sorted[at].own_section >= index
     }
 
-    invariant every at in 0..next_contact { sorted[at].own_edge < index }
+    invariant every at in 0..next_contact { sorted[at].own_section < index }
     invariant every stretch: Segment {
-      if is_uncut(stretch, edges_of(ledger)) {
+      if is_uncut(stretch, sections_of(ledger)) {
         times_covered(stretch, report.pieces())
           == times_covered(stretch, (old report).pieces())
-            + if is_settled(stretch, ledger) { 0 } else { times_covered(stretch, edges[..index]) }
+            + if is_settled(stretch, ledger) {
+              0
+            } else {
+              times_covered(stretch, sections[..index])
+            }
       }
     }
 
     invariant every neighbor: Int {
       walk.neighbors.has(neighbor)
-        == any earlier in edges[..index] { has_neighbor(@id, earlier, neighbor, ledger) }
+        == any earlier in sections[..index] { has_neighbor(@id, earlier, neighbor, ledger) }
     }
 
-    if edge.starts_ring { walk.start_ring() }
-    while @enclosures.get(next_enclosure) is some(enclosure) and enclosure.own_edge == index {
+    if section.starts_ring { walk.start_ring() }
+    while @enclosures.get(next_enclosure) is some(enclosure) and enclosure.own_section == index {
       walk.enter(enclosure.parcel)
       next_enclosure += 1
     }
 
-    if edge.segment.from == edge.side.from {
+    if section.segment.from == section.side.from {
       first_mate = next_mate
-      while mates.get(next_mate)?.own_side == edge.side { next_mate += 1 }
+      while mates.get(next_mate)?.own_side == section.side { next_mate += 1 }
       walk.start_side(mates[first_mate..next_mate])
     }
 
     first_contact = next_contact
-    while @contacts.get(next_contact)?.own_edge == index { next_contact += 1 }
-    proof edge_is_ready(old self, index, sorted, first_contact, next_contact, ledger, limits)
-    prove edges[..index + 1] == edges[..index] + [edge.segment]
-    walk.follow_edge(
-      edge.segment,
-      edge.side,
+    while @contacts.get(next_contact)?.own_section == index { next_contact += 1 }
+    proof section_is_ready(old self, index, sorted, first_contact, next_contact, ledger, limits)
+    prove sections[..index + 1] == sections[..index] + [section.segment]
+    walk.follow_section(
+      section.segment,
+      section.side,
       edit @contacts[first_contact..next_contact],
       disputes,
       edit report,
@@ -322,7 +335,7 @@ pub fn Parcel.retire(
 
 // Returns each match once, in the order of the contacts. A side that's cut is in several of them.
 fn Parcel.mates(self, slack: Distance) -> List<Mate> {
-  claim are_mates(result, @outline.edges, @contacts, slack)
+  claim are_mates(result, @outline.sections, @contacts, slack)
 
   if slack == 0 { return [] }
 
@@ -330,10 +343,10 @@ fn Parcel.mates(self, slack: Distance) -> List<Mate> {
   for at, contact in @contacts {
     invariant every mate: Mate {
       (mates.has(mate) and mate.seam is not none)
-        == any earlier in @contacts[..at] { gives(earlier, mate, @outline.edges, slack) }
+        == any earlier in @contacts[..at] { gives(earlier, mate, @outline.sections, slack) }
     }
 
-    (own_side, side) = (@outline.edges[contact.own_edge].side, contact.other.side())
+    (own_side, side) = (@outline.sections[contact.own_section].side, contact.other.side())
     if not own_side.is_opposed_to(side) { continue }
 
     // If it shares all of our side, as in most exact maps, then no piece there has mates.

@@ -46,10 +46,13 @@ fn shadow_on(side: Segment, seam: Segment) -> Run {
   Run { start: max(min(first, second), 0), end: min(max(first, second), side.length_squared()) }
 }
 
-// This is empty unless the edge is on the side's line, and runs the other way.
-fn shared_by(edge: Segment, side: Segment) -> Run {
-  if side.offset(edge.from) != 0 or side.offset(edge.to) != 0 { return Run { start: 0, end: 0 } }
-  Run { start: side.progress(edge.to), end: side.progress(edge.from) }
+// This is empty unless the section is on the side's line, and runs the other way.
+fn shared_by(section: Segment, side: Segment) -> Run {
+  if side.offset(section.from) != 0 or side.offset(section.to) != 0 {
+    return Run { start: 0, end: 0 }
+  }
+
+  Run { start: side.progress(section.to), end: side.progress(section.from) }
 }
 
 // Returns the mates that keep their seams.
@@ -63,12 +66,12 @@ pub fn seamed_among(mates: [Mate], owner: Int, contacts: [Contact], slack: Dista
 
   if mates.all(mate => mate.seam is none) { return [] }
 
-  index = EdgeIndex(contacts, excluded: owner)
+  index = SectionIndex(contacts, excluded: owner)
   var seamed = List<Mate>()
   for mate in mates {
     seam = mate.seam else continue
-    third = index.edges_in(area_of(mate, slack), excluded: mate.parcel)
-    proof third_edges_are_enough(third, index.owners, contacts, seam, owner, mate, slack)
+    third = index.sections_in(area_of(mate, slack), excluded: mate.parcel)
+    proof third_sections_are_enough(third, index.owners, contacts, seam, owner, mate, slack)
     if not share_all_along(seam, mate.own_side, third)
         and not share_all_along(seam, mate.side, third) {
       seamed.push(mate)
@@ -78,13 +81,13 @@ pub fn seamed_among(mates: [Mate], owner: Int, contacts: [Contact], slack: Dista
   seamed
 }
 
-// A road has thousands of contacts, and a tower has thousands of owners for each edge. So each edge
-// is kept once, and is found by its bounds.
-type EdgeIndex { owners: Map<Segment, List<Int>>, edges: List<Segment>, tree: BoundsTree }
-  claim every edge: Segment { @edges.has(edge) == @owners.has(edge) }
-  claim @tree.rectangles == @edges.map(edge => edge.bounds())
+// A road has thousands of contacts, and a tower has thousands of owners for each section. So each
+// section is kept once, and is found by its bounds.
+type SectionIndex { owners: Map<Segment, List<Int>>, sections: List<Segment>, tree: BoundsTree }
+  claim every section: Segment { @sections.has(section) == @owners.has(section) }
+  claim @tree.rectangles == @sections.map(section => section.bounds())
 
-fn EdgeIndex.new(contacts: [Contact], excluded: Int) -> EdgeIndex {
+fn SectionIndex.new(contacts: [Contact], excluded: Int) -> SectionIndex {
   claim are_owners(result.owners, contacts, excluded)
 
   var owners = Map<Segment, List<Int>>()
@@ -96,23 +99,27 @@ fn EdgeIndex.new(contacts: [Contact], excluded: Int) -> EdgeIndex {
     if parcels.last() != contact.other.parcel { parcels.push(contact.other.parcel) }
   }
 
-  edges = owners.keys()
-  tree = BoundsTree(edges.map(edge => edge.bounds()))
-  EdgeIndex { owners, edges, tree }
+  sections = owners.keys()
+  tree = BoundsTree(sections.map(section => section.bounds()))
+  SectionIndex { owners, sections, tree }
 }
 
-// Returns the edges whose bounds touch the area, unless only the excluded parcel has them.
-fn EdgeIndex.edges_in(self, area: Bounds, excluded: Int) -> List<Segment> {
-  claim every edge: Segment { result.has(edge) == is_found(edge, @owners, area, excluded) }
+// Returns the sections whose bounds touch the area, unless only the excluded parcel has them.
+fn SectionIndex.sections_in(self, area: Bounds, excluded: Int) -> List<Segment> {
+  claim every section: Segment {
+    result.has(section) == is_found(section, @owners, area, excluded)
+  }
 
   var found = List<Segment>()
   for at in @tree.touching(area) {
-    invariant every edge in found { is_found(edge, @owners, area, excluded) }
-    invariant every done, edge in @edges {
-      if is_found(edge, @owners, area, excluded) { _rest.remaining().has(done) or found.has(edge) }
+    invariant every section in found { is_found(section, @owners, area, excluded) }
+    invariant every done, section in @sections {
+      if is_found(section, @owners, area, excluded) {
+        _rest.remaining().has(done) or found.has(section)
+      }
     }
 
-    if @owners[@edges[at]].any(parcel => parcel != excluded) { found.push(@edges[at]) }
+    if @owners[@sections[at]].any(parcel => parcel != excluded) { found.push(@sections[at]) }
   }
 
   found
@@ -122,11 +129,11 @@ fn area_of(mate: Mate, slack: Distance) -> Bounds {
   mate.own_side.bounds().grown(slack).intersection(mate.side.bounds().grown(slack))
 }
 
-fn share_all_along(seam: Segment, side: Segment, edges: [Segment]) -> Bool {
-  claim result == is_covered(seam, side, edges)
+fn share_all_along(seam: Segment, side: Segment, sections: [Segment]) -> Bool {
+  claim result == is_covered(seam, side, sections)
 
   covers(
-    edges.map(edge => shared_by(edge, side)).filter(run => run.start < run.end),
+    sections.map(section => shared_by(section, side)).filter(run => run.start < run.end),
     shadow_on(side, seam),
   )
 }

@@ -1,9 +1,9 @@
-// How the edges that a side is cut into make it up again. This is only for proofs.
+// How the sections that a side is cut into make it up again. This is only for proofs.
 
 import ./cutting { is_stretch_of }
 import ./geometry { Distance, Limits, Point, Segment }
 import ./lines
-import ./outline { Edge }
+import ./outline { Section }
 import ./reach { are_near, is_within }
 
 // It's `is_within`, with the arithmetic kept out of the proofs that only pass it along.
@@ -20,30 +20,30 @@ pub proof fn corner_is_near(a: Segment, b: Segment, limits: Limits) {
 }
 
 // Some part has each end of the side, and whatever is near the side is as near to some part.
-pub spec fn is_made_of(side: Segment, edges: [Edge]) -> Bool {
-  (any part in edges { part.side == side and part.segment.from == side.from })
-    and (any part in edges { part.side == side and part.segment.to == side.to })
+pub spec fn is_made_of(side: Segment, sections: [Section]) -> Bool {
+  (any part in sections { part.side == side and part.segment.from == side.from })
+    and (any part in sections { part.side == side and part.segment.to == side.to })
     and every point: Point {
       every distance: Distance {
         if is_by(point, side, distance) {
-          any part in edges { part.side == side and is_by(point, part.segment, distance) }
+          any part in sections { part.side == side and is_by(point, part.segment, distance) }
         }
       }
     }
 }
 
-pub spec fn are_whole(edges: [Edge]) -> Bool {
+pub spec fn are_whole(sections: [Section]) -> Bool {
   opaque
-  every edge in edges { is_made_of(edge.side, edges) }
+  every section in sections { is_made_of(section.side, sections) }
 }
 
-pub proof fn uncut_are_whole(edges: [Edge]) {
-  require every edge in edges { edge.side == edge.segment }
-  claim are_whole(edges)
+pub proof fn uncut_are_whole(sections: [Section]) {
+  require every section in sections { section.side == section.segment }
+  claim are_whole(sections)
 }
 
-// The edges are those that were there, and more. Where rings start makes no difference.
-pub proof fn both_are_whole(was: [Edge], more: [Edge], now: [Edge]) {
+// The sections are those that were there, and more. Where rings start makes no difference.
+pub proof fn both_are_whole(was: [Section], more: [Section], now: [Section]) {
   require are_whole(was), are_whole(more), now.size == was.size + more.size, was.is_prefix_of(now)
   require every at in 0..more.size {
     now[was.size + at].segment == more[at].segment and now[was.size + at].side == more[at].side
@@ -51,14 +51,14 @@ pub proof fn both_are_whole(was: [Edge], more: [Edge], now: [Edge]) {
 
   claim are_whole(now)
 
-  prove every edge in more { is_made_of(edge.side, now) }
+  prove every section in more { is_made_of(section.side, now) }
 }
 
 pub proof fn pieces_are_whole(side: Segment, pieces: [Segment]) {
   require pieces.size > 0, pieces[0].from == side.from, pieces[pieces.size - 1].to == side.to
   require every at in 1..pieces.size { pieces[at - 1].to == pieces[at].from }
   require every piece in pieces { is_stretch_of(piece, side) }
-  claim are_whole(pieces.map(segment => Edge { segment, side }))
+  claim are_whole(pieces.map(segment => Section { segment, side }))
 
   prove every point: Point {
     every distance: Distance {
@@ -70,7 +70,7 @@ pub proof fn pieces_are_whole(side: Segment, pieces: [Segment]) {
     some_piece_is_by(side, pieces, pieces.size - 1, point, distance)
   }
 
-  prove is_made_of(side, pieces.map(segment => Edge { segment, side }))
+  prove is_made_of(side, pieces.map(segment => Section { segment, side }))
 }
 
 // The nearest piece is the last one that begins before the point.
@@ -219,17 +219,17 @@ proof fn scaled_alike(
   prove aside * aside * (length * length) == offset * offset * (span * span)
 }
 
-pub proof fn reversed_are_whole(forward: [Edge], backward: [Edge]) {
-  require are_whole(forward), backward == forward.reversed().map(edge => edge.reversed())
+pub proof fn reversed_are_whole(forward: [Section], backward: [Section]) {
+  require are_whole(forward), backward == forward.reversed().map(section => section.reversed())
   claim are_whole(backward)
 
-  prove every edge in forward { is_made_of(edge.side.reversed(), backward) } by {
-    reversed_is_made_of(edge.side, forward, backward)
+  prove every section in forward { is_made_of(section.side.reversed(), backward) } by {
+    reversed_is_made_of(section.side, forward, backward)
   }
 }
 
-proof fn reversed_is_made_of(side: Segment, forward: [Edge], backward: [Edge]) {
-  require is_made_of(side, forward), every edge in forward { backward.has(edge.reversed()) }
+proof fn reversed_is_made_of(side: Segment, forward: [Section], backward: [Section]) {
+  require is_made_of(side, forward), every section in forward { backward.has(section.reversed()) }
   claim is_made_of(side.reversed(), backward)
 
   prove every point: Point {

@@ -81,13 +81,13 @@ pub spec fn has_flaw(rings: [List<Corner>], refusal: Refusal) -> Bool {
   }
 }
 
-// The edges have the same corners as the sides, and cover just what they cover.
-pub spec fn is_outline_of(edges: [Segment], sides: [Segment]) -> Bool {
-  is_clean(edges)
-    and (every point: Point { has_corner(edges, point) == has_corner(sides, point) })
+// The sections have the same corners as the sides, and cover just what they cover.
+pub spec fn is_outline_of(sections: [Segment], sides: [Segment]) -> Bool {
+  is_clean(sections)
+    and (every point: Point { has_corner(sections, point) == has_corner(sides, point) })
     and every stretch: Segment {
       if is_uncut(stretch, sides) {
-        times_covered(stretch, edges) == times_covered(stretch, sides)
+        times_covered(stretch, sections) == times_covered(stretch, sides)
       }
     }
 }

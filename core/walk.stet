@@ -11,7 +11,8 @@ import ./gaps { is_gap_between }
 import ./geometry { Distance, Limits, Point, Segment }
 import ./grazing { grazed_among }
 import ./ledger {
-  Entry, Ledger, adjoin, are_pieces, edges_of, has_neighbor, has_no_loose_end, is_piece, is_settled,
+  Entry, Ledger, adjoin, are_pieces, sections_of, has_neighbor, has_no_loose_end, is_piece,
+  is_settled,
 }
 import ./lines
 import ./mates { Mate, MateWindow, rounded_against }
@@ -19,10 +20,11 @@ import ./reach { are_near }
 import ./report { Findings, Report, Retired, id_list }
 import ./seams { seam_between, seam_of }
 
-// The contacts are edges of other parcels, and include each one on the map that's near this edge.
+// The contacts are sections of other parcels, and include each one on the map that's near this
+// section.
 pub spec fn knows(
   contacts: [Contact],
-  edge: Segment,
+  section: Segment,
   id: Int,
   limits: Limits,
   ledger: [Entry],
@@ -31,28 +33,28 @@ pub spec fn knows(
     ledger.has(contact.other.entry()) and not contact.other.entry().is_of(id)
   })
     and every entry in ledger {
-      if not entry.is_of(id) and are_near(edge, entry.segment, limits) {
+      if not entry.is_of(id) and are_near(section, entry.segment, limits) {
         any contact in contacts { contact.other.entry() == entry }
       }
     }
 }
 
-// The contacts are all that the walk needs in order to follow the edge.
+// The contacts are all that the walk needs in order to follow the section.
 pub spec fn is_ready(
-  edge: Segment,
+  section: Segment,
   contacts: [Contact],
   id: Int,
   limits: Limits,
   ledger: [Entry],
 ) -> Bool {
-  edge.from != edge.to
-    and has_corner(edges_of(ledger), edge.from)
-    and has_corner(edges_of(ledger), edge.to)
+  section.from != section.to
+    and has_corner(sections_of(ledger), section.from)
+    and has_corner(sections_of(ledger), section.to)
     and has_no_loose_end(ledger)
     and (every entry in ledger {
-      if entry.is_of(id) { not edge.is_cut_by(entry.segment.from) }
+      if entry.is_of(id) { not section.is_cut_by(entry.segment.from) }
     })
-    and knows(contacts, edge, id, limits, ledger)
+    and knows(contacts, section, id, limits, ledger)
 }
 
 pub type Walk {
@@ -82,10 +84,10 @@ pub fn Walk.finish(take self, mates: [Mate]) -> Retired {
   Retired { id: @id, neighbors: id_list(@neighbors) }
 }
 
-// The walk has reported each stretch of the edge that no retired parcel has, once and in whole
-// pieces, and has found just the neighbors that the edge has.
+// The walk has reported each stretch of the section that no retired parcel has, once and in whole
+// pieces, and has found just the neighbors that the section has.
 pub spec fn has_followed(
-  edge: Segment,
+  section: Segment,
   was: Walk,
   now: Walk,
   old_report: Report,
@@ -97,52 +99,53 @@ pub spec fn has_followed(
     and report.retired == old_report.retired
     and report.seams == old_report.seams
     and (every stretch: Segment {
-      if is_uncut(stretch, edges_of(was.ledger)) {
+      if is_uncut(stretch, sections_of(was.ledger)) {
         times_covered(stretch, report.pieces())
           == times_covered(stretch, old_report.pieces())
-            + if lies_on(stretch, edge) and not is_settled(stretch, was.ledger) { 1 } else { 0 }
+            + if lies_on(stretch, section) and not is_settled(stretch, was.ledger) { 1 } else { 0 }
       }
     })
     and (if are_pieces(old_report.pieces(), was.ledger) { are_pieces(report.pieces(), was.ledger) })
     and every id: Int {
-      now.neighbors.has(id) == (was.neighbors.has(id) or has_neighbor(was.id, edge, id, was.ledger))
+      now.neighbors.has(id)
+        == (was.neighbors.has(id) or has_neighbor(was.id, section, id, was.ledger))
     }
 }
 
-pub fn Walk.follow_edge(
+pub fn Walk.follow_section(
   edit self,
-  edge: Segment,
+  section: Segment,
   side: Segment,
   edit contacts: [Contact],
   disputes: Disputes,
   edit report: Report,
 ) {
-  proved require is_ready(edge, contacts, @id, @limits, @ledger)
-  claim has_followed(edge, old self, self, old report, report)
+  proved require is_ready(section, contacts, @id, @limits, @ledger)
+  claim has_followed(section, old self, self, old report, report)
 
-  if not contacts.any(contact => edge.is_cut_by(contact.other.segment.from)) {
-    proof corners_are_known(edge, contacts, @id, @limits, @ledger)
-    return @follow_piece(edge, edge, side, contacts, disputes, edit report)
+  if not contacts.any(contact => section.is_cut_by(contact.other.segment.from)) {
+    proof corners_are_known(section, contacts, @id, @limits, @ledger)
+    return @follow_piece(section, section, side, contacts, disputes, edit report)
   }
 
-  // A road's edge can have thousands of contacts, so each piece only gets those that are beside
+  // A road's section can have thousands of contacts, so each piece only gets those that are beside
   // it, or within the tolerance of being so.
-  margin = edge.margin(@limits.tolerance)
-  contacts.sort_by(contact => contact.span(edge).0)
+  margin = section.margin(@limits.tolerance)
+  contacts.sort_by(contact => contact.span(section).0)
   corners = contacts.map(contact => contact.other.segment.from)
-  proof corners_are_known(edge, contacts, @id, @limits, @ledger)
-  pieces = cut(edge, corners)
+  proof corners_are_known(section, contacts, @id, @limits, @ledger)
+  pieces = cut(section, corners)
   var nearby = List<Contact>(), next = 0
-  spec var reached = edge.from
+  spec var reached = section.from
   for at, piece in pieces {
-    invariant reached == if at == 0 { edge.from } else { pieces[at - 1].to }
+    invariant reached == if at == 0 { section.from } else { pieces[at - 1].to }
     invariant every contact in nearby { contacts.has(contact) }
     invariant every contact in contacts[..next] {
-      if contact.span(edge).1 >= edge.progress(reached) - margin { nearby.has(contact) }
+      if contact.span(section).1 >= section.progress(reached) - margin { nearby.has(contact) }
     }
 
     invariant has_followed(
-      Segment { from: edge.from, to: reached },
+      Segment { from: section.from, to: reached },
       old self,
       self,
       old report,
@@ -150,32 +153,41 @@ pub fn Walk.follow_edge(
     )
 
     prove reached == piece.from
-    proof stretch_leads_on(piece, edge)
-    (low, high) = (edge.progress(piece.from) - margin, edge.progress(piece.to) + margin)
-    drop_behind(edit nearby, edge, low)
-    while next < contacts.size and contacts[next].span(edge).0 <= high {
+    proof stretch_leads_on(piece, section)
+    (low, high) = (section.progress(piece.from) - margin, section.progress(piece.to) + margin)
+    drop_behind(edit nearby, section, low)
+    while next < contacts.size and contacts[next].span(section).0 <= high {
       invariant every contact in contacts[..next] {
-        if contact.span(edge).1 >= low { nearby.has(contact) }
+        if contact.span(section).1 >= low { nearby.has(contact) }
       }
 
       nearby.push(contacts[next])
       next += 1
     }
 
-    prove every later in next..contacts.size { contacts[later].span(edge).0 > high }
-    proof window_knows(piece, edge, nearby, contacts, @id, @limits, @ledger)
-    proof cut_at_every_corner(piece, edge, corners, @ledger)
+    prove every later in next..contacts.size { contacts[later].span(section).0 > high }
+    proof window_knows(piece, section, nearby, contacts, @id, @limits, @ledger)
+    proof cut_at_every_corner(piece, section, corners, @ledger)
     spec walk_before = self
     spec report_before = report
-    @follow_piece(piece, edge, side, nearby, disputes, edit report)
-    proof pieces_add_up(piece, edge, old self, walk_before, self, old report, report_before, report)
+    @follow_piece(piece, section, side, nearby, disputes, edit report)
+    proof pieces_add_up(
+      piece,
+      section,
+      old self,
+      walk_before,
+      self,
+      old report,
+      report_before,
+      report,
+    )
     spec reached = piece.to
   }
 }
 
-fn drop_behind(edit contacts: List<Contact>, edge: Segment, low: i128) {
+fn drop_behind(edit contacts: List<Contact>, section: Segment, low: i128) {
   hint.no_inline()  // With this inlined, the build reports its caller as less optimized.
-  contacts.retain(contact => contact.span(edge).1 >= low)
+  contacts.retain(contact => contact.span(section).1 >= low)
 }
 
 // The neighbor has the other side of the owner's piece, and no third parcel has it. None crosses it
@@ -228,7 +240,7 @@ spec fn faces(
 fn Walk.follow_piece(
   edit self,
   piece: Segment,
-  edge: Segment,
+  section: Segment,
   side: Segment,
   nearby: [Contact],
   disputes: Disputes,
@@ -239,7 +251,7 @@ fn Walk.follow_piece(
   proved require has_no_loose_end(@ledger)
   claim has_followed(piece, old self, self, old report, report)
 
-  // It finds a neighbor exactly where two different points of the piece, its ends, are on an edge
+  // It finds a neighbor exactly where two different points of the piece, its ends, are on a section
   // that runs the other way. One common corner is never enough.
   claim every id: Int {
     @neighbors.has(id)
@@ -304,7 +316,7 @@ fn Walk.follow_piece(
   @pass_edges(piece, nearby)
   if is_reported { return }
 
-  if @limits.slack > 0 { @allow_for_slack(piece, edge, nearby, disputes) }
+  if @limits.slack > 0 { @allow_for_slack(piece, section, nearby, disputes) }
   if @findings.right.is_empty() and @findings.rounding.is_empty() {
     proof gaps_are_known(piece, side, @findings.left.size == 1, nearby, @id, @limits, @ledger)
     find_gaps(piece, side, nearby, @findings.left, @limits, edit @findings.facing)
@@ -361,7 +373,7 @@ fn find_owners(piece: Segment, id: Int, nearby: [Contact], edit findings: Findin
 fn Walk.allow_for_slack(
   edit self,
   piece: Segment,
-  edge: Segment,
+  section: Segment,
   nearby: [Contact],
   disputes: Disputes,
 ) {
@@ -375,10 +387,10 @@ fn Walk.allow_for_slack(
   if @findings.is_on_other_land() {
     var entered = id_list(@findings.crossed + @findings.inside)
     if not disputes.is_empty() {
-      owners_edges = [edge] + nearby
+      owners_sections = [section] + nearby
         .map(contact => contact.other.segment)
         .filter(each => each.holds(piece.from) and each.holds(piece.to))
-      entered.retain(parcel => not owners_edges.any(each => disputes.has(each, parcel)))
+      entered.retain(parcel => not owners_sections.any(each => disputes.has(each, parcel)))
     }
 
     grazed = grazed_among(entered, piece, nearby, mates, @limits.slack)
@@ -418,8 +430,8 @@ fn find_gaps(
 }
 
 // Takes the walker to the piece's far end, and notes whose land that leads through. No corner is
-// on the piece between its ends, so once the walker is past the edges that meet its start, only an
-// edge that crosses the piece can change that.
+// on the piece between its ends, so once the walker is past the sections that meet its start, only
+// a section that crosses the piece can change that.
 fn Walk.pass_edges(edit self, piece: Segment, nearby: [Contact]) {
   claim every contact in nearby {
     if piece.crosses(contact.other.segment) { @findings.crossed.has(contact.other.parcel) }

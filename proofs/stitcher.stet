@@ -10,26 +10,26 @@ spec fn indexes(strip: Strip, parcels: Map<Int, Outline>) -> Bool {
     }
 }
 
-// The ledger's active edges are those of the active parcels.
+// The ledger's active sections are those of the active parcels.
 spec fn agrees_with(ledger: [Entry], parcels: Map<Int, Outline>) -> Bool {
   opaque
   has_no_loose_end(ledger)
     and has_whole_sides(ledger)
     and (every id, outline in parcels {
-      is_clean(segments_of(outline.edges)) and are_entered(id, outline.edges, ledger)
+      is_clean(segments_of(outline.sections)) and are_entered(id, outline.sections, ledger)
     })
     and every entry in ledger {
       entry.is_retired
-        or (parcels.get(entry.parcel) is some(outline) and is_among(entry, outline.edges))
+        or (parcels.get(entry.parcel) is some(outline) and is_among(entry, outline.sections))
     }
 }
 
 spec fn is_sound(outline: Outline) -> Bool {
   opaque
-  is_clean(segments_of(outline.edges)) and are_whole(outline.edges)
+  is_clean(segments_of(outline.sections)) and are_whole(outline.sections)
 }
 
-// It's the first x that's out of some retired edge's reach, unless it's the first of all.
+// It's the first x that's out of some retired section's reach, unless it's the first of all.
 spec fn is_just_past(x: Int, ledger: [Entry], limits: Limits) -> Bool {
   opaque
   x == -max_coordinate or any entry in ledger {
@@ -53,9 +53,9 @@ spec fn has_advanced(was: Stitcher, now: Stitcher, report: Report) -> Bool {
       ..entry,
       is_retired: entry.is_retired or not now.parcels.has(entry.parcel),
     })
-    and edges_of(now.ledger) == edges_of(was.ledger)
+    and sections_of(now.ledger) == sections_of(was.ledger)
     and accounts_for(report, was.limits.slack, was.ledger, now.ledger)
-    and are_at_corners(report.seams, edges_of(was.ledger))
+    and are_at_corners(report.seams, sections_of(was.ledger))
 }
 
 spec fn has_some_of(was: Map<Int, Outline>, now: Map<Int, Outline>) -> Bool {
@@ -80,7 +80,7 @@ spec fn has_retired_one(was: Stitcher, now: Stitcher, old_report: Report, report
     and gains_seams_of(retired.id, old_report.seams, report.seams, was.limits.slack, was.ledger)
     and (if are_pieces(old_report.pieces(), was.ledger) { are_pieces(report.pieces(), was.ledger) })
     and every stretch: Segment {
-      if is_uncut(stretch, edges_of(was.ledger)) {
+      if is_uncut(stretch, sections_of(was.ledger)) {
         times_covered(stretch, report.pieces()) - times_covered(stretch, old_report.pieces())
           == times_settled(stretch, now.ledger) - times_settled(stretch, was.ledger)
       }
@@ -99,7 +99,7 @@ proof fn advances_again(
   claim has_advanced(first, third, report)
 
   retired = report.retired[report.retired.size - 1]
-  prove edges_of(third.ledger) == edges_of(first.ledger)
+  prove sections_of(third.ledger) == sections_of(first.ledger)
 
   slack = first.limits.slack
   same_neighbors(retired, slack, first.ledger, second.ledger)
@@ -112,8 +112,8 @@ proof fn advances_again(
   }
 
   prove accounts_for(report, slack, first.ledger, third.ledger)
-  prove are_at_corners(report.seams, edges_of(first.ledger)) by {
-    prove every seam in report.seams { are_at_corners([seam], edges_of(first.ledger)) } by {
+  prove are_at_corners(report.seams, sections_of(first.ledger)) by {
+    prove every seam in report.seams { are_at_corners([seam], sections_of(first.ledger)) } by {
       ends_are_corners(seam, slack, first.ledger)
     }
   }
@@ -121,10 +121,11 @@ proof fn advances_again(
 
 proof fn ends_are_corners(seam: Seam, slack: Distance, ledger: [Entry]) {
   require has_no_loose_end(ledger), has_whole_sides(ledger), is_active_seam(seam, slack, ledger)
-  claim are_at_corners([seam], edges_of(ledger))
+  claim are_at_corners([seam], sections_of(ledger))
 
   prove every entry in ledger {
-    has_corner(edges_of(ledger), entry.side.from) and has_corner(edges_of(ledger), entry.side.to)
+    has_corner(sections_of(ledger), entry.side.from)
+      and has_corner(sections_of(ledger), entry.side.to)
   }
 }
 
@@ -152,7 +153,7 @@ spec fn is_meeting(first: Parcel, leaving: Parcel, others: Map<Int, Outline>) ->
       first.contacts.has(contact)
         or (not contact.other.is_retired
           and others.get(contact.other.parcel) is some(other)
-          and is_among(contact.other.entry(), other.edges))
+          and is_among(contact.other.entry(), other.sections))
     }
 }
 
@@ -187,7 +188,7 @@ proof fn meetings_are_enough(
     id == first.id or identical(others.get(id), stitcher.parcels.get(id))
   }
 
-  require are_read(first.contacts, first.outline.edges, stitcher.notes),
+  require are_read(first.contacts, first.outline.sections, stitcher.notes),
     is_meeting(first, leaving, others)
   require every id, other in others { leaving.has_met(id, other, limits) }
 
@@ -196,7 +197,7 @@ proof fn meetings_are_enough(
 
   after = retiring(ledger, first.id)
   whole_when_retiring(ledger, first.id)
-  prove first.is_in(ledger) and is_clean(leaving.edges())
+  prove first.is_in(ledger) and is_clean(leaving.sections())
 
   prove every entry in ledger {
     if not entry.is_of(first.id) { leaving.has_noted(entry, limits) }
@@ -205,36 +206,37 @@ proof fn meetings_are_enough(
       // It was noted when its own parcel was retired.
       prove first.has_noted(entry, limits)
     } else {
-      prove others.has(entry.parcel) and is_among(entry, others[entry.parcel].edges)
+      prove others.has(entry.parcel) and is_among(entry, others[entry.parcel].sections)
       prove leaving.has_met(entry.parcel, others[entry.parcel], limits)
     }
   }
 
-  // Its contacts are other parcels' edges, whether it read them or met them.
+  // Its contacts are other parcels' sections, whether it read them or met them.
   prove every contact in leaving.contacts {
     ledger.has(contact.other.entry()) and not contact.other.entry().is_of(first.id)
   }
 
-  prove every id, other in others { are_entered(id, other.edges, after) }
+  prove every id, other in others { are_entered(id, other.sections, after) }
 }
 
 proof fn one_is_settled(ledger: [Entry], parcel: Parcel) {
-  require is_clean(parcel.edges())
+  require is_clean(parcel.sections())
   require parcel.is_in(ledger)
 
   require every entry in ledger {
-    if entry.is_of(parcel.id) { parcel.has_edge(entry) }
+    if entry.is_of(parcel.id) { parcel.has_section(entry) }
   }
 
   claim every stretch: Segment {
-    if is_uncut(stretch, edges_of(ledger)) {
+    if is_uncut(stretch, sections_of(ledger)) {
       times_settled(stretch, retiring(ledger, parcel.id)) - times_settled(stretch, ledger)
-        == if is_settled(stretch, ledger) { 0 } else { times_covered(stretch, parcel.edges()) }
+        == if is_settled(stretch, ledger) { 0 } else { times_covered(stretch, parcel.sections()) }
     }
   } by {
-    prove is_uncut(stretch, parcel.edges())
+    prove is_uncut(stretch, parcel.sections())
     prove is_settled(stretch, retiring(ledger, parcel.id))
-      == (is_settled(stretch, ledger) or any edge in parcel.edges() { lies_on(stretch, edge) })
+      == (is_settled(stretch, ledger)
+        or any section in parcel.sections() { lies_on(stretch, section) })
   }
 }
 
@@ -245,7 +247,7 @@ proof fn one_is_behind(ledger: [Entry], parcel: Parcel, limits: Limits, clear_fr
   }
 
   require every entry in ledger {
-    if entry.is_of(parcel.id) { parcel.has_edge(entry) }
+    if entry.is_of(parcel.id) { parcel.has_section(entry) }
   }
 
   spec x = max(clear_from, parcel.outline.bounds.east + limits.tolerance + 1)
@@ -259,47 +261,49 @@ proof fn one_lists_neighbors(ledger: [Entry], slack: Distance, parcel: Parcel, r
   require parcel.is_in(ledger)
 
   require every entry in ledger {
-    if entry.is_of(parcel.id) { parcel.has_edge(entry) }
+    if entry.is_of(parcel.id) { parcel.has_section(entry) }
   }
 
   require retired.id == parcel.id
   require every neighbor: Int {
     retired.neighbors.has(neighbor)
-      == ((any edge in parcel.edges() { has_neighbor(parcel.id, edge, neighbor, ledger) })
+      == ((any section in parcel.sections() { has_neighbor(parcel.id, section, neighbor, ledger) })
         or parcel.has_seam_with(neighbor, slack, ledger))
   }
 
   claim lists_neighbors(retired, slack, ledger)
 }
 
-proof fn starts_at_front(edges: [Segment], rings: [List<Corner>], front: Int) {
-  require is_outline_of(edges, sides_of(rings)),
+proof fn starts_at_front(sections: [Segment], rings: [List<Corner>], front: Int) {
+  require is_outline_of(sections, sides_of(rings)),
     sides.are_in_range(rings),
     not reaches_west_of(rings, front)
-  claim every edge in edges { edge.bounds().west >= front }
+  claim every section in sections { section.bounds().west >= front }
 
   prove every side in sides_of(rings) { side.from.x >= front }
 }
 
 // The latest parcel is too far east to be near any retired one.
 proof fn latest_is_clear(stitcher: Stitcher) {
-  claim edges_of(stitcher.entries()) == edges_of(stitcher.ledger) + stitcher.latest_edges()
+  claim sections_of(stitcher.entries()) == sections_of(stitcher.ledger) + stitcher.latest_sections()
   claim every stretch: Segment {
     is_settled(stretch, stitcher.entries()) == is_settled(stretch, stitcher.ledger)
   }
 
   claim every entry in stitcher.entries() {
     if entry.is_retired {
-      every edge in stitcher.latest_edges() { not are_near(edge, entry.segment, stitcher.limits) }
+      every section in stitcher.latest_sections() {
+        not are_near(section, entry.segment, stitcher.limits)
+      }
     }
   }
 
   prove every entry in stitcher.ledger {
-    every edge in stitcher.latest_edges() {
-      not (entry.is_retired and are_near(edge, entry.segment, stitcher.limits))
+    every section in stitcher.latest_sections() {
+      not (entry.is_retired and are_near(section, entry.segment, stitcher.limits))
     }
   } by {
-    reach.near_bounds_touch(edge, entry.segment, stitcher.limits)
+    reach.near_bounds_touch(section, entry.segment, stitcher.limits)
   }
 }
 
@@ -307,43 +311,43 @@ proof fn latest_is_clear(stitcher: Stitcher) {
 proof fn newcomer_agrees(stitcher: Stitcher, parcels: Map<Int, Outline>, id: Int) {
   require parcels.has(id), not stitcher.parcels.has(id)
 
-  spec edges = parcels[id].edges
-  spec ledger = with_parcel(stitcher.ledger, id, edges)
+  spec sections = parcels[id].sections
+  spec ledger = with_parcel(stitcher.ledger, id, sections)
 
   require is_sound(parcels[id])
   require every key: Int {
     key == id or identical(parcels.get(key), stitcher.parcels.get(key))
   }
 
-  require every edge in segments_of(edges) { edge.bounds().west >= stitcher.clear_from }
+  require every section in segments_of(sections) { section.bounds().west >= stitcher.clear_from }
 
   claim agrees_with(ledger, parcels) and stitcher.notes.agree_with(ledger, stitcher.limits)
   claim is_just_past(stitcher.clear_from, ledger, stitcher.limits)
 
   prove every entry in stitcher.ledger {
-    every edge in segments_of(edges) {
-      not (entry.is_retired and are_near(edge, entry.segment, stitcher.limits))
+    every section in segments_of(sections) {
+      not (entry.is_retired and are_near(section, entry.segment, stitcher.limits))
     }
   } by {
-    reach.near_bounds_touch(edge, entry.segment, stitcher.limits)
+    reach.near_bounds_touch(section, entry.segment, stitcher.limits)
   }
 
-  prove edges_of(ledger) == edges_of(stitcher.ledger) + segments_of(edges)
-  whole_with_parcel(stitcher.ledger, id, edges)
-  prove are_entered(id, edges, ledger)
-  prove every key, other in stitcher.parcels { are_entered(key, other.edges, ledger) }
+  prove sections_of(ledger) == sections_of(stitcher.ledger) + segments_of(sections)
+  whole_with_parcel(stitcher.ledger, id, sections)
+  prove are_entered(id, sections, ledger)
+  prove every key, other in stitcher.parcels { are_entered(key, other.sections, ledger) }
 }
 
-proof fn whole_with_parcel(was: [Entry], id: Int, edges: [Edge]) {
-  require has_whole_sides(was), are_whole(edges)
+proof fn whole_with_parcel(was: [Entry], id: Int, sections: [Section]) {
+  require has_whole_sides(was), are_whole(sections)
 
-  spec now = with_parcel(was, id, edges)
+  spec now = with_parcel(was, id, sections)
   claim has_whole_sides(now)
 
   prove every entry in was { now.has(entry) }
-  prove every edge in edges { now.has(entry_of(id, edge, false)) }
+  prove every section in sections { now.has(entry_of(id, section, false)) }
   prove every entry in was { entry.is_whole_in(now) }
-  prove every edge in edges { entry_of(id, edge, false).is_whole_in(now) }
+  prove every section in sections { entry_of(id, section, false).is_whole_in(now) }
 }
 
 proof fn whole_when_retiring(was: [Entry], id: Int) {

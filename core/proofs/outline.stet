@@ -31,16 +31,16 @@ spec fn are_touches(points: [Point], side: Segment, sides: [Segment]) -> Bool {
   }
 }
 
-// Some of the outline's sides are done, and have become these edges.
-spec fn is_done(edges: [Segment], done: [Segment], sides: [Segment]) -> Bool {
+// Some of the outline's sides are done, and have become these sections.
+spec fn is_done(sections: [Segment], done: [Segment], sides: [Segment]) -> Bool {
   opaque
-  (every edge in edges {
-    is_uncut(edge, sides) and has_corner(sides, edge.from) and has_corner(sides, edge.to)
+  (every section in sections {
+    is_uncut(section, sides) and has_corner(sides, section.from) and has_corner(sides, section.to)
   })
-    and (every side in done { has_corner(edges, side.from) and is_alone(side, sides) })
+    and (every side in done { has_corner(sections, side.from) and is_alone(side, sides) })
     and every stretch: Segment {
       if is_uncut(stretch, sides) {
-        times_covered(stretch, edges) == times_covered(stretch, done)
+        times_covered(stretch, sections) == times_covered(stretch, done)
       }
     }
 }
@@ -90,14 +90,14 @@ proof fn side_is_done(pieces: [Segment], side: Segment, touches: [Point], sides:
 }
 
 proof fn both_are_done(
-  edges: [Segment],
+  sections: [Segment],
   done: [Segment],
   more: [Segment],
   also: [Segment],
   sides: [Segment],
 ) {
-  require is_done(edges, done, sides), is_done(more, also, sides)
-  claim is_done(edges + more, done + also, sides)
+  require is_done(sections, done, sides), is_done(more, also, sides)
+  claim is_done(sections + more, done + also, sides)
 }
 
 proof fn reversed_is_done(
@@ -121,10 +121,10 @@ proof fn reversed_is_done(
   }
 }
 
-proof fn all_done(edges: [Segment], sides: [Segment]) {
-  require is_done(edges, sides, sides)
-  claim is_outline_of(edges, sides)
+proof fn all_done(sections: [Segment], sides: [Segment]) {
+  require is_done(sections, sides, sides)
+  claim is_outline_of(sections, sides)
 
-  prove every point: Point { has_corner(edges, point) == has_corner(sides, point) }
-  prove every stretch: Segment { is_uncut(stretch, edges) == is_uncut(stretch, sides) }
+  prove every point: Point { has_corner(sections, point) == has_corner(sides, point) }
+  prove every stretch: Segment { is_uncut(stretch, sections) == is_uncut(stretch, sides) }
 }

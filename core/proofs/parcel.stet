@@ -2,52 +2,52 @@ part of parcel
 
 spec fn is_noted(
   a: Parcel,
-  a_edge: Size,
+  a_section: Size,
   id: Int,
   b: Outline,
-  b_edge: Size,
+  b_section: Size,
   limits: Limits,
 ) -> Bool {
-  ours = a.outline.edges.get(a_edge) else return true
-  theirs = b.edges.get(b_edge) else return true
+  ours = a.outline.sections.get(a_section) else return true
+  theirs = b.sections.get(b_section) else return true
   not are_near(ours.segment, theirs.segment, limits)
-    or a.has_contact(a_edge, entry_of(id, theirs, false))
+    or a.has_contact(a_section, entry_of(id, theirs, false))
 }
 
-spec fn is_compared(a: Parcel, a_edge: Size, id: Int, b: Outline, limits: Limits) -> Bool {
-  every b_edge in 0..b.edges.size { is_noted(a, a_edge, id, b, b_edge, limits) }
+spec fn is_compared(a: Parcel, a_section: Size, id: Int, b: Outline, limits: Limits) -> Bool {
+  every b_section in 0..b.sections.size { is_noted(a, a_section, id, b, b_section, limits) }
 }
 
-// The edges that a search passes over aren't near.
-proof fn edge_is_compared(a: Parcel, a_edge: Size, id: Int, b: Outline, limits: Limits) {
-  require a_edge < a.outline.edges.size
+// The sections that a search passes over aren't near.
+proof fn section_is_compared(a: Parcel, a_section: Size, id: Int, b: Outline, limits: Limits) {
+  require a_section < a.outline.sections.size
 
-  spec ours = a.outline.edges[a_edge].segment
+  spec ours = a.outline.sections[a_section].segment
 
-  require every at in 0..b.edges.size {
-    not b.edges[at].segment.bounds().touches(ours.bounds().grown(limits.tolerance))
-      or is_noted(a, a_edge, id, b, at, limits)
+  require every at in 0..b.sections.size {
+    not b.sections[at].segment.bounds().touches(ours.bounds().grown(limits.tolerance))
+      or is_noted(a, a_section, id, b, at, limits)
   }
 
-  claim is_compared(a, a_edge, id, b, limits)
+  claim is_compared(a, a_section, id, b, limits)
 
-  prove every at in 0..b.edges.size { is_noted(a, a_edge, id, b, at, limits) } by {
-    reach.near_bounds_touch(ours, b.edges[at].segment, limits)
+  prove every at in 0..b.sections.size { is_noted(a, a_section, id, b, at, limits) } by {
+    reach.near_bounds_touch(ours, b.sections[at].segment, limits)
   }
 }
 
 proof fn all_are_compared(a: Parcel, id: Int, b: Outline, limits: Limits) {
-  require every at in 0..a.outline.edges.size {
-    not a.outline.edges[at].segment.bounds().touches(b.bounds.grown(limits.tolerance))
+  require every at in 0..a.outline.sections.size {
+    not a.outline.sections[at].segment.bounds().touches(b.bounds.grown(limits.tolerance))
       or is_compared(a, at, id, b, limits)
   }
 
   claim a.has_met(id, b, limits)
 
-  prove every i in 0..a.outline.edges.size {
-    every j in 0..b.edges.size { is_noted(a, i, id, b, j, limits) }
+  prove every i in 0..a.outline.sections.size {
+    every j in 0..b.sections.size { is_noted(a, i, id, b, j, limits) }
   } by {
-    reach.near_bounds_touch(a.outline.edges[i].segment, b.edges[j].segment, limits)
+    reach.near_bounds_touch(a.outline.sections[i].segment, b.sections[j].segment, limits)
   }
 }
 
@@ -62,34 +62,35 @@ pub proof fn far_parcels_have_met(a: Parcel, id: Int, b: Outline, limits: Limits
   }
 }
 
-// One of the contacts is the active edge, and is near the owner's edge that the entry retires.
+// One of the contacts is the active section, and is near the owner's section that the entry
+// retires.
 spec fn is_left_for(
   active: Segment,
   entry: Entry,
   owner: Int,
-  edges: [Edge],
+  sections: [Section],
   contacts: [Contact],
 ) -> Bool {
   any contact in contacts {
     not contact.other.is_retired
       and contact.other.segment == active
-      and edges.get(contact.own_edge) is some(edge)
-      and entry == entry_of(owner, edge, true)
+      and sections.get(contact.own_section) is some(section)
+      and entry == entry_of(owner, section, true)
   }
 }
 
-// One of the contacts shows that an active parcel has this edge too.
-spec fn is_shared(segment: Segment, edges: [Edge], contacts: [Contact]) -> Bool {
+// One of the contacts shows that an active parcel has this section too.
+spec fn is_shared(segment: Segment, sections: [Section], contacts: [Contact]) -> Bool {
   any contact in contacts {
     not contact.other.is_retired
       and contact.other.segment == segment
-      and edges.get(contact.own_edge)?.segment == segment
+      and sections.get(contact.own_section)?.segment == segment
   }
 }
 
 spec fn have_been_left(
   owner: Int,
-  edges: [Edge],
+  sections: [Section],
   contacts: [Contact],
   was: Notes,
   now: Notes,
@@ -97,8 +98,9 @@ spec fn have_been_left(
   every key: Segment {
     every entry: Entry {
       now.has(key, entry)
-        == ((was.has(key, entry) or is_left_for(key, entry, owner, edges, contacts))
-          and (is_shared(key, edges, contacts) or every edge in edges { edge.segment != key }))
+        == ((was.has(key, entry) or is_left_for(key, entry, owner, sections, contacts))
+          and (is_shared(key, sections, contacts)
+            or every section in sections { section.segment != key }))
     }
   }
 }
@@ -111,11 +113,11 @@ proof fn notes_still_agree(
   ledger: [Entry],
   limits: Limits,
 ) {
-  spec edges = parcel.outline.edges
+  spec sections = parcel.outline.sections
   spec after = retiring(ledger, parcel.id)
 
   require parcel.knows_the_map(ledger, limits), is_permutation(sorted, parcel.contacts)
-  require was.agree_with(ledger, limits), have_been_left(parcel.id, edges, sorted, was, now)
+  require was.agree_with(ledger, limits), have_been_left(parcel.id, sections, sorted, was, now)
 
   claim now.agree_with(after, limits)
 
@@ -123,7 +125,7 @@ proof fn notes_still_agree(
     after.has(Entry { ..entry, is_retired: entry.is_retired or entry.parcel == parcel.id })
   }
 
-  // An edge that still has notes is another active parcel's.
+  // A section that still has notes is another active parcel's.
   prove every key: Segment {
     every entry: Entry {
       if now.has(key, entry) {
@@ -134,28 +136,30 @@ proof fn notes_still_agree(
     }
   }
 
-  // An edge that stays keeps its notes, even if the parcel has that edge too.
+  // A section that stays keeps its notes, even if the parcel has that section too.
   prove every active in ledger {
-    every at, edge in edges {
-      if not active.is_retired and active.parcel != parcel.id and edge.segment == active.segment {
-        is_shared(active.segment, edges, sorted)
+    every at, section in sections {
+      if not active.is_retired
+          and active.parcel != parcel.id
+          and section.segment == active.segment {
+        is_shared(active.segment, sections, sorted)
       }
     }
   } by {
-    reach.touching_is_near(edge.segment, active.segment, limits)
+    reach.touching_is_near(section.segment, active.segment, limits)
     prove parcel.has_contact(at, active)
   }
 
   prove every active in ledger {
-    every at, edge in edges {
+    every at, section in sections {
       if not active.is_retired
           and active.parcel != parcel.id
-          and are_near(active.segment, edge.segment, limits) {
-        is_left_for(active.segment, entry_of(parcel.id, edge, true), parcel.id, edges, sorted)
+          and are_near(active.segment, section.segment, limits) {
+        is_left_for(active.segment, entry_of(parcel.id, section, true), parcel.id, sections, sorted)
       }
     }
   } by {
-    reach.near_bounds_touch(edge.segment, active.segment, limits)
+    reach.near_bounds_touch(section.segment, active.segment, limits)
     prove parcel.has_contact(at, active)
   }
 
@@ -165,7 +169,7 @@ proof fn notes_still_agree(
     }
   } by {
     if not was.has(key, entry) {
-      prove any edge in edges { entry == entry_of(parcel.id, edge, true) }
+      prove any section in sections { entry == entry_of(parcel.id, section, true) }
     }
   }
 
@@ -182,19 +186,19 @@ proof fn notes_still_agree(
     if not after[i].is_retired
         and after[j].is_retired
         and are_near(active.segment, entry.segment, limits) {
-      prove is_shared(active.segment, edges, sorted)
-        or every edge in edges { edge.segment != active.segment }
+      prove is_shared(active.segment, sections, sorted)
+        or every section in sections { section.segment != active.segment }
       if entry.is_retired {
         prove was.has(active.segment, entry)
       } else {
-        prove parcel.has_edge(entry)
-        prove is_left_for(active.segment, after[j], parcel.id, edges, sorted)
+        prove parcel.has_section(entry)
+        prove is_left_for(active.segment, after[j], parcel.id, sections, sorted)
       }
     }
   }
 }
 
-proof fn edge_is_ready(
+proof fn section_is_ready(
   parcel: Parcel,
   index: Size,
   sorted: [Contact],
@@ -203,39 +207,45 @@ proof fn edge_is_ready(
   ledger: [Entry],
   limits: Limits,
 ) {
-  require parcel.knows_the_map(ledger, limits), index < parcel.outline.edges.size
+  require parcel.knows_the_map(ledger, limits), index < parcel.outline.sections.size
   require is_permutation(sorted, parcel.contacts), 0 <= start <= end <= sorted.size
-  require every at in 0..sorted.size { (sorted[at].own_edge == index) == (start <= at < end) }
+  require every at in 0..sorted.size { (sorted[at].own_section == index) == (start <= at < end) }
 
-  spec edge = parcel.outline.edges[index].segment
-  claim is_ready(edge, sorted[start..end], parcel.id, limits, ledger)
+  spec section = parcel.outline.sections[index].segment
+  claim is_ready(section, sorted[start..end], parcel.id, limits, ledger)
 
-  prove parcel.edges().has(edge)
+  prove parcel.sections().has(section)
 
   prove every entry in ledger {
-    if not entry.is_of(parcel.id) and are_near(edge, entry.segment, limits) {
+    if not entry.is_of(parcel.id) and are_near(section, entry.segment, limits) {
       parcel.has_contact(index, entry)
     }
   }
 }
 
-spec fn gives(contact: Contact, mate: Mate, edges: [Edge], slack: Distance) -> Bool {
-  edges.get(contact.own_edge) is some(edge) and is_mate_of(edge, contact.other.entry(), mate, slack)
+spec fn gives(contact: Contact, mate: Mate, sections: [Section], slack: Distance) -> Bool {
+  sections.get(contact.own_section) is some(section)
+    and is_mate_of(section, contact.other.entry(), mate, slack)
 }
 
-spec fn is_mate_of(edge: Edge, entry: Entry, mate: Mate, slack: Distance) -> Bool {
-  mate.own_side == edge.side
+spec fn is_mate_of(section: Section, entry: Entry, mate: Mate, slack: Distance) -> Bool {
+  mate.own_side == section.side
     and mate.parcel == entry.parcel
     and mate.side == entry.side
     and mate.is_retired == entry.is_retired
     and mate.seam is not none
-    and seam_of(edge.side, entry.side, slack) == mate.seam
+    and seam_of(section.side, entry.side, slack) == mate.seam
 }
 
-spec fn are_mates(mates: [Mate], edges: [Edge], contacts: [Contact], slack: Distance) -> Bool {
+spec fn are_mates(
+  mates: [Mate],
+  sections: [Section],
+  contacts: [Contact],
+  slack: Distance,
+) -> Bool {
   every mate: Mate {
     (mates.has(mate) and mate.seam is not none)
-      == any contact in contacts { gives(contact, mate, edges, slack) }
+      == any contact in contacts { gives(contact, mate, sections, slack) }
   }
 }
 
@@ -243,9 +253,9 @@ spec fn are_mates(mates: [Mate], edges: [Edge], contacts: [Contact], slack: Dist
 spec fn are_all_mates(mates: [Mate], parcel: Parcel, slack: Distance, ledger: [Entry]) -> Bool {
   opaque
   every mate: Mate {
-    (mates.has(mate) and mate.seam is not none) == any edge in parcel.outline.edges {
+    (mates.has(mate) and mate.seam is not none) == any section in parcel.outline.sections {
       any entry in ledger {
-        not entry.is_of(parcel.id) and is_mate_of(edge, entry, mate, slack)
+        not entry.is_of(parcel.id) and is_mate_of(section, entry, mate, slack)
       }
     }
   }
@@ -283,45 +293,49 @@ proof fn mates_are_known(
   limits: Limits,
 ) {
   require parcel.knows_the_map(ledger, limits), is_permutation(sorted, parcel.contacts)
-  require are_mates(mates, parcel.outline.edges, sorted, limits.slack)
+  require are_mates(mates, parcel.outline.sections, sorted, limits.slack)
   claim are_all_mates(mates, parcel, limits.slack, ledger)
 
   prove every mate: Mate {
-    every edge in parcel.outline.edges {
+    every section in parcel.outline.sections {
       every entry in ledger {
-        if not entry.is_of(parcel.id) and is_mate_of(edge, entry, mate, limits.slack) {
+        if not entry.is_of(parcel.id) and is_mate_of(section, entry, mate, limits.slack) {
           mates.has(mate)
         }
       }
     }
   } by {
-    mate_is_noted(parcel, edge, entry, mate, ledger, limits)
+    mate_is_noted(parcel, section, entry, mate, ledger, limits)
   }
 }
 
 proof fn mate_is_noted(
   parcel: Parcel,
-  edge: Edge,
+  section: Section,
   entry: Entry,
   mate: Mate,
   ledger: [Entry],
   limits: Limits,
 ) {
-  require parcel.knows_the_map(ledger, limits), parcel.outline.edges.has(edge), ledger.has(entry)
-  require not entry.is_of(parcel.id), is_mate_of(edge, entry, mate, limits.slack)
-  claim any contact in parcel.contacts { gives(contact, mate, parcel.outline.edges, limits.slack) }
+  require parcel.knows_the_map(ledger, limits),
+    parcel.outline.sections.has(section),
+    ledger.has(entry)
+  require not entry.is_of(parcel.id), is_mate_of(section, entry, mate, limits.slack)
+  claim any contact in parcel.contacts {
+    gives(contact, mate, parcel.outline.sections, limits.slack)
+  }
 
-  ours = entry_of(parcel.id, edge, false)
+  ours = entry_of(parcel.id, section, false)
   parts_are_near(ours, entry, ledger, limits)
-  prove any own in parcel.outline.edges {
-    own.side == edge.side and any part in ledger {
+  prove any own in parcel.outline.sections {
+    own.side == section.side and any part in ledger {
       entry.shares_side_with(part) and are_near(own.segment, part.segment, limits)
     }
   }
 
-  prove every at, own in parcel.outline.edges {
+  prove every at, own in parcel.outline.sections {
     every part in ledger {
-      if own.side == edge.side
+      if own.side == section.side
           and entry.shares_side_with(part)
           and are_near(own.segment, part.segment, limits) {
         parcel.has_contact(at, part)
@@ -368,22 +382,22 @@ proof fn partings_are_known(
       }
     }
   } by {
-    prove parcel.has_edge(part) and parcel.has_noted(entry, limits)
+    prove parcel.has_section(part) and parcel.has_noted(entry, limits)
   }
 
   prove every mate in mates {
-    every edge in parcel.outline.edges {
-      if mate.seam is some(seam) and edge.side == mate.own_side {
+    every section in parcel.outline.sections {
+      if mate.seam is some(seam) and section.side == mate.own_side {
         is_parted_by(sorted, seam, parcel.id, mate, limits.slack)
           == is_parted(seam, parcel.id, mate.own_side, mate.parcel, mate.side, ledger)
       }
     }
   } by {
-    if mate.seam is some(found) and edge.side == mate.own_side {
+    if mate.seam is some(found) and section.side == mate.own_side {
       partings.contacts_are_enough(
         sorted,
         found,
-        entry_of(parcel.id, edge, false),
+        entry_of(parcel.id, section, false),
         mate,
         ledger,
         limits,
@@ -402,7 +416,7 @@ proof fn seams_are_right(
   require are_seamed(seamed, mates, parcel.id, ledger)
   require are_all_mates(mates, parcel, slack, ledger), parcel.is_in(ledger)
   require every entry in ledger {
-    if entry.is_of(parcel.id) { parcel.has_edge(entry) }
+    if entry.is_of(parcel.id) { parcel.has_section(entry) }
   }
 
   claim every neighbor: Int {
@@ -414,14 +428,14 @@ proof fn seams_are_right(
       == any mate in seamed { not mate.is_retired and mate.reported(parcel.id) == seam }
   }
 
-  prove every edge in parcel.outline.edges {
+  prove every section in parcel.outline.sections {
     every entry in ledger {
-      seam_in(ledger, entry.parcel, entry.side, entry_of(parcel.id, edge, false), slack)
-          == seam_in(ledger, parcel.id, edge.side, entry, slack).map(seam => seam.reversed())
-        and if seam_in(ledger, parcel.id, edge.side, entry, slack) is some(seam) {
+      seam_in(ledger, entry.parcel, entry.side, entry_of(parcel.id, section, false), slack)
+          == seam_in(ledger, parcel.id, section.side, entry, slack).map(seam => seam.reversed())
+        and if seam_in(ledger, parcel.id, section.side, entry, slack) is some(seam) {
           seam.from != seam.to
             and (entry.is_of(parcel.id) or seamed.has(Mate {
-              own_side: edge.side,
+              own_side: section.side,
               parcel: entry.parcel,
               side: entry.side,
               seam,
@@ -430,9 +444,9 @@ proof fn seams_are_right(
         }
     }
   } by {
-    seams.seam_is_mutual(edge.side, entry.side, slack)
-    if seam_of(edge.side, entry.side, slack) is some(found) {
-      partings.parting_is_mutual(found, parcel.id, edge.side, entry.parcel, entry.side, ledger)
+    seams.seam_is_mutual(section.side, entry.side, slack)
+    if seam_of(section.side, entry.side, slack) is some(found) {
+      partings.parting_is_mutual(found, parcel.id, section.side, entry.parcel, entry.side, ledger)
     }
   }
 }

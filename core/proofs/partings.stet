@@ -1,24 +1,24 @@
 part of partings
 
 spec fn are_owners(owners: Map<Segment, List<Int>>, contacts: [Contact], excluded: Int) -> Bool {
-  every edge: Segment {
+  every section: Segment {
     every parcel: Int {
-      (owners.get(edge) is some(parcels) and parcels.has(parcel))
+      (owners.get(section) is some(parcels) and parcels.has(parcel))
         == (parcel != excluded and any contact in contacts {
-          contact.other.segment == edge and contact.other.parcel == parcel
+          contact.other.segment == section and contact.other.parcel == parcel
         })
     }
   }
 }
 
 spec fn is_found(
-  edge: Segment,
+  section: Segment,
   owners: Map<Segment, List<Int>>,
   area: Bounds,
   excluded: Int,
 ) -> Bool {
-  edge.bounds().touches(area)
-    and owners.get(edge) is some(parcels)
+  section.bounds().touches(area)
+    and owners.get(section) is some(parcels)
     and any parcel in parcels { parcel != excluded }
 }
 
@@ -58,15 +58,15 @@ spec fn is_shared_by(
   }
 }
 
-spec fn is_covered(seam: Segment, side: Segment, edges: [Segment]) -> Bool {
+spec fn is_covered(seam: Segment, side: Segment, sections: [Segment]) -> Bool {
   every at: i128 {
     if shadow_on(side, seam).has(at) {
-      any edge in edges { shared_by(edge, side).has(at) }
+      any section in sections { shared_by(section, side).has(at) }
     }
   }
 }
 
-proof fn third_edges_are_enough(
+proof fn third_sections_are_enough(
   third: [Segment],
   owners: Map<Segment, List<Int>>,
   contacts: [Contact],
@@ -76,8 +76,8 @@ proof fn third_edges_are_enough(
   slack: Distance,
 ) {
   require are_owners(owners, contacts, owner)
-  require every edge: Segment {
-    third.has(edge) == is_found(edge, owners, area_of(mate, slack), mate.parcel)
+  require every section: Segment {
+    third.has(section) == is_found(section, owners, area_of(mate, slack), mate.parcel)
   }
 
   claim is_parted_by(contacts, seam, owner, mate, slack)
@@ -89,9 +89,9 @@ proof fn third_edges_are_enough(
     prove owners.get(contact.other.segment) is some(parcels) and parcels.has(contact.other.parcel)
   }
 
-  prove every edge in third {
+  prove every section in third {
     any contact in contacts {
-      contact.other.segment == edge and is_third(contact, owner, mate, slack)
+      contact.other.segment == section and is_third(contact, owner, mate, slack)
     }
   }
 
@@ -131,7 +131,7 @@ pub proof fn same_partings(was: [Entry], now: [Entry]) {
   }
 }
 
-// The contacts show all that the whole map would, if they have each edge that's near our side.
+// The contacts show all that the whole map would, if they have each section that's near our side.
 pub proof fn contacts_are_enough(
   contacts: [Contact],
   seam: Segment,
@@ -181,68 +181,69 @@ pub proof fn contacts_are_enough(
     == is_shared_along(seam, mate.side, ours.parcel, mate.parcel, ledger)
 }
 
-spec fn shares_beside(edge: Segment, side: Segment, seam: Segment, at: i128) -> Bool {
-  shadow_on(side, seam).has(at) and shared_by(edge, side).has(at)
+spec fn shares_beside(section: Segment, side: Segment, seam: Segment, at: i128) -> Bool {
+  shadow_on(side, seam).has(at) and shared_by(section, side).has(at)
 }
 
-// A whole-number point of the edge is by the side, or a corner of the side is by the edge.
-spec fn comes_by(edge: Segment, side: Segment, slack: Distance) -> Bool {
+// A whole-number point of the section is by the side, or a corner of the side is by the section.
+spec fn comes_by(section: Segment, side: Segment, slack: Distance) -> Bool {
   opaque
-  is_by(side.from, edge, slack)
-    or is_by(side.to, edge, slack)
-    or any point: Point { edge.holds(point) and is_by(point, side, slack) }
+  is_by(side.from, section, slack)
+    or is_by(side.to, section, slack)
+    or any point: Point { section.holds(point) and is_by(point, side, slack) }
 }
 
-proof fn comes_within_bounds(edge: Segment, side: Segment, slack: Distance) {
-  require comes_by(edge, side, slack)
-  claim side.bounds().grown(slack).touches(edge.bounds())
+proof fn comes_within_bounds(section: Segment, side: Segment, slack: Distance) {
+  require comes_by(section, side, slack)
+  claim side.bounds().grown(slack).touches(section.bounds())
 
   prove every point: Point {
-    if edge.holds(point) and is_by(point, side, slack) { come_within(side, edge, slack) }
+    if section.holds(point) and is_by(point, side, slack) { come_within(side, section, slack) }
   } by {
-    held_point_is_within(point, edge, side, slack)
+    held_point_is_within(point, section, side, slack)
   }
 
-  reach.corners_are_within(side, edge, slack)
-  reach.bounds_are_within(side, edge, slack)
+  reach.corners_are_within(side, section, slack)
+  reach.bounds_are_within(side, section, slack)
 }
 
-proof fn held_point_is_within(point: Point, edge: Segment, other: Segment, slack: Distance) {
-  require edge.holds(point), is_by(point, other, slack)
-  claim come_within(other, edge, slack)
+proof fn held_point_is_within(point: Point, section: Segment, other: Segment, slack: Distance) {
+  require section.holds(point), is_by(point, other, slack)
+  claim come_within(other, section, slack)
 
   reach.corners_are_within(Segment { from: point, to: point }, other, slack)
-  reach.edge_is_within(edge, Segment { from: point, to: point }, other, slack)
+  reach.edge_is_within(section, Segment { from: point, to: point }, other, slack)
 }
 
-proof fn comes_near_a_part(edge: Segment, ours: Entry, ledger: [Entry], limits: Limits) {
-  require comes_by(edge, ours.side, limits.slack), ours.is_whole_in(ledger)
+proof fn comes_near_a_part(section: Segment, ours: Entry, ledger: [Entry], limits: Limits) {
+  require comes_by(section, ours.side, limits.slack), ours.is_whole_in(ledger)
   claim any part in ledger {
-    ours.shares_side_with(part) and are_near(part.segment, edge, limits)
+    ours.shares_side_with(part) and are_near(part.segment, section, limits)
   }
 
   prove every part in ledger {
-    if is_by(part.segment.from, edge, limits.slack) or is_by(part.segment.to, edge, limits.slack) {
-      are_near(part.segment, edge, limits)
+    if is_by(part.segment.from, section, limits.slack)
+        or is_by(part.segment.to, section, limits.slack) {
+      are_near(part.segment, section, limits)
     }
   } by {
-    reach.corners_are_within(part.segment, edge, limits.slack)
-    reach.within_more(part.segment, edge, limits.slack, limits.tolerance)
+    reach.corners_are_within(part.segment, section, limits.slack)
+    reach.within_more(part.segment, section, limits.slack, limits.tolerance)
   }
 
   prove every part in ledger {
     every point: Point {
-      if edge.holds(point) and is_by(point, part.segment, limits.slack) {
-        are_near(part.segment, edge, limits)
+      if section.holds(point) and is_by(point, part.segment, limits.slack) {
+        are_near(part.segment, section, limits)
       }
     }
   } by {
-    held_point_is_within(point, edge, part.segment, limits.slack)
+    held_point_is_within(point, section, part.segment, limits.slack)
   }
 }
 
 proof fn sharer_comes_by_both(
-  edge: Segment,
+  section: Segment,
   a: Segment,
   b: Segment,
   seam: Segment,
@@ -250,17 +251,17 @@ proof fn sharer_comes_by_both(
   slack: Distance,
 ) {
   require seam_of(a, b, slack) == seam
-  require shares_beside(edge, a, seam, at) or shares_beside(edge, b, seam, at)
-  claim comes_by(edge, a, slack) and comes_by(edge, b, slack)
+  require shares_beside(section, a, seam, at) or shares_beside(section, b, seam, at)
+  claim comes_by(section, a, slack) and comes_by(section, b, slack)
 
   prove is_between(seam.from, a, b, slack) and is_between(seam.to, a, b, slack) by {
     seams.ends_are_by_both(a, b, slack)
   }
 
-  if shares_beside(edge, a, seam, at) {
-    sharer_comes_by(edge, a, b, seam, at, slack)
+  if shares_beside(section, a, seam, at) {
+    sharer_comes_by(section, a, b, seam, at, slack)
   } else {
-    sharer_comes_by(edge, b, a, seam, at, slack)
+    sharer_comes_by(section, b, a, seam, at, slack)
   }
 }
 
@@ -272,7 +273,7 @@ spec fn is_between(end: Point, side: Segment, other: Segment, slack: Distance) -
 }
 
 proof fn sharer_comes_by(
-  edge: Segment,
+  section: Segment,
   side: Segment,
   other: Segment,
   seam: Segment,
@@ -280,8 +281,8 @@ proof fn sharer_comes_by(
   slack: Distance,
 ) {
   require is_between(seam.from, side, other, slack), is_between(seam.to, side, other, slack)
-  require shares_beside(edge, side, seam, at)
-  claim comes_by(edge, side, slack) and comes_by(edge, other, slack)
+  require shares_beside(section, side, seam, at)
+  claim comes_by(section, side, slack) and comes_by(section, other, slack)
 
   (first, last) = if side.progress(seam.from) < side.progress(seam.to) {
     (seam.from, seam.to)
@@ -290,18 +291,18 @@ proof fn sharer_comes_by(
   }
 
   prove side.progress(side.from) == 0 and side.progress(side.to) == side.length_squared()
-  lines.holds_between(side, edge, side.from)
-  lines.holds_between(side, edge, edge.to)
+  lines.holds_between(side, section, side.from)
+  lines.holds_between(side, section, section.to)
 
-  if side.progress(edge.to) > max(side.progress(first), 0) {
-    // The edge ends beside the seam.
-    beside_seam_is_by(edge.to, side, other, first, last, slack)
+  if side.progress(section.to) > max(side.progress(first), 0) {
+    // The section ends beside the seam.
+    beside_seam_is_by(section.to, side, other, first, last, slack)
   } else if first != side.from {
     // It's across from the seam's first end, which is a corner of the other side.
     parts.stretch_is_by(side, side, first, slack)
-    parts.stretch_is_by(side, edge.reversed(), first, slack)
-    reach.either_way_is_within(first, edge, slack)
-    prove is_by(first, edge, slack)
+    parts.stretch_is_by(side, section.reversed(), first, slack)
+    reach.either_way_is_within(first, section, slack)
+    prove is_by(first, section, slack)
   }
 }
 

@@ -1,74 +1,75 @@
 part of walk
 
-// Each corner in the middle of the edge is where one of its contacts begins.
+// Each corner in the middle of the section is where one of its contacts begins.
 proof fn corners_are_known(
-  edge: Segment,
+  section: Segment,
   contacts: [Contact],
   id: Int,
   limits: Limits,
   ledger: [Entry],
 ) {
-  require is_ready(edge, contacts, id, limits, ledger)
+  require is_ready(section, contacts, id, limits, ledger)
 
   spec corners = contacts.map(contact => contact.other.segment.from)
   claim every entry in ledger {
-    if edge.is_cut_by(entry.segment.from) { corners.has(entry.segment.from) }
+    if section.is_cut_by(entry.segment.from) { corners.has(entry.segment.from) }
   } by {
-    reach.touching_is_near(edge, entry.segment, limits)
+    reach.touching_is_near(section, entry.segment, limits)
   }
 
-  claim every corner in corners { has_corner(edges_of(ledger), corner) }
+  claim every corner in corners { has_corner(sections_of(ledger), corner) }
 }
 
-proof fn cut_at_every_corner(piece: Segment, edge: Segment, corners: [Point], ledger: [Entry]) {
-  require is_piece_of(piece, edge, corners)
-  require has_corner(edges_of(ledger), edge.from), has_corner(edges_of(ledger), edge.to)
+proof fn cut_at_every_corner(piece: Segment, section: Segment, corners: [Point], ledger: [Entry]) {
+  require is_piece_of(piece, section, corners)
+  require has_corner(sections_of(ledger), section.from), has_corner(sections_of(ledger), section.to)
   require every entry in ledger {
-    if edge.is_cut_by(entry.segment.from) { corners.has(entry.segment.from) }
+    if section.is_cut_by(entry.segment.from) { corners.has(entry.segment.from) }
   }
 
-  require every corner in corners { has_corner(edges_of(ledger), corner) }
+  require every corner in corners { has_corner(sections_of(ledger), corner) }
   claim is_piece(piece, ledger)
 
   prove every entry in ledger { not piece.is_cut_by(entry.segment.from) } by {
-    cutting.cut_of_stretch(piece, edge, entry.segment.from)
+    cutting.cut_of_stretch(piece, section, entry.segment.from)
   }
 }
 
-// Whatever is near a piece is near its edge, and is within the window.
-proof fn window_is_wide_enough(piece: Segment, edge: Segment, other: Segment, limits: Limits) {
-  require is_stretch_of(piece, edge)
+// Whatever is near a piece is near its section, and is within the window.
+proof fn window_is_wide_enough(piece: Segment, section: Segment, other: Segment, limits: Limits) {
+  require is_stretch_of(piece, section)
   claim if are_near(piece, other, limits) {
-    are_near(edge, other, limits)
-      and min(edge.progress(other.from), edge.progress(other.to))
-        <= edge.progress(piece.to) + edge.margin(limits.tolerance)
-      and max(edge.progress(other.from), edge.progress(other.to))
-        >= edge.progress(piece.from) - edge.margin(limits.tolerance)
+    are_near(section, other, limits)
+      and min(section.progress(other.from), section.progress(other.to))
+        <= section.progress(piece.to) + section.margin(limits.tolerance)
+      and max(section.progress(other.from), section.progress(other.to))
+        >= section.progress(piece.from) - section.margin(limits.tolerance)
   }
 
-  stretch_leads_on(piece, edge)
-  lines.same_direction(edge, piece, other.to, other.from)
+  stretch_leads_on(piece, section)
+  lines.same_direction(section, piece, other.to, other.from)
   if are_near(piece, other, limits) {
     distance = if piece.is_opposed_to(other) { limits.tolerance } else { limits.slack }
-    reach.edge_is_within(edge, piece, other, distance)
-    reach.shadows_are_within(edge, piece, other, distance)
+    reach.edge_is_within(section, piece, other, distance)
+    reach.shadows_are_within(section, piece, other, distance)
   }
 }
 
 proof fn window_knows(
   piece: Segment,
-  edge: Segment,
+  section: Segment,
   nearby: [Contact],
   contacts: [Contact],
   id: Int,
   limits: Limits,
   ledger: [Entry],
 ) {
-  require is_stretch_of(piece, edge), knows(contacts, edge, id, limits, ledger)
+  require is_stretch_of(piece, section), knows(contacts, section, id, limits, ledger)
   require every contact in nearby { contacts.has(contact) }
   require every contact in contacts {
-    if contact.span(edge).1 >= edge.progress(piece.from) - edge.margin(limits.tolerance)
-        and contact.span(edge).0 <= edge.progress(piece.to) + edge.margin(limits.tolerance) {
+    if contact.span(section).1 >= section.progress(piece.from) - section.margin(limits.tolerance)
+        and contact.span(section).0
+          <= section.progress(piece.to) + section.margin(limits.tolerance) {
       nearby.has(contact)
     }
   }
@@ -80,19 +81,19 @@ proof fn window_knows(
       any contact in nearby { contact.other.entry() == entry }
     }
   } by {
-    window_is_wide_enough(piece, edge, entry.segment, limits)
+    window_is_wide_enough(piece, section, entry.segment, limits)
   }
 }
 
-proof fn stretch_leads_on(piece: Segment, edge: Segment) {
-  require is_stretch_of(piece, edge)
-  claim edge.from != edge.to
-    and 0 <= edge.progress(piece.from) < edge.progress(piece.to) <= edge.length_squared()
+proof fn stretch_leads_on(piece: Segment, section: Segment) {
+  require is_stretch_of(piece, section)
+  claim section.from != section.to
+    and 0 <= section.progress(piece.from) < section.progress(piece.to) <= section.length_squared()
 
-  lines.same_order(edge, piece.from, piece.to)
+  lines.same_order(section, piece.from, piece.to)
 }
 
-// An edge that covers any of a piece covers all of it, and so is among its contacts.
+// A section that covers any of a piece covers all of it, and so is among its contacts.
 proof fn all_or_nothing(
   piece: Segment,
   nearby: [Contact],
@@ -141,23 +142,23 @@ proof fn all_or_nothing(
 }
 
 // The neighbors up to a piece's far end are those up to its near end, and its own.
-proof fn neighbors_add_up(piece: Segment, edge: Segment, id: Int, ledger: [Entry]) {
-  require is_stretch_of(piece, edge)
+proof fn neighbors_add_up(piece: Segment, section: Segment, id: Int, ledger: [Entry]) {
+  require is_stretch_of(piece, section)
 
-  spec earlier = Segment { from: edge.from, to: piece.from }
-  spec both = Segment { from: edge.from, to: piece.to }
+  spec earlier = Segment { from: section.from, to: piece.from }
+  spec both = Segment { from: section.from, to: piece.to }
   claim every neighbor: Int {
     has_neighbor(id, both, neighbor, ledger)
       == (has_neighbor(id, earlier, neighbor, ledger) or has_neighbor(id, piece, neighbor, ledger))
   }
 
-  stretch_leads_on(piece, edge)
+  stretch_leads_on(piece, section)
   prove every entry in ledger {
     adjoin(both, entry.segment) == (adjoin(earlier, entry.segment) or adjoin(piece, entry.segment))
   } by {
-    adjoin_by_progress(edge, both, entry.segment)
-    adjoin_by_progress(edge, earlier, entry.segment)
-    adjoin_by_progress(edge, piece, entry.segment)
+    adjoin_by_progress(section, both, entry.segment)
+    adjoin_by_progress(section, earlier, entry.segment)
+    adjoin_by_progress(section, piece, entry.segment)
   }
 }
 
@@ -184,7 +185,7 @@ proof fn adjoin_by_progress(line: Segment, stretch: Segment, other: Segment) {
 
 proof fn pieces_add_up(
   piece: Segment,
-  edge: Segment,
+  section: Segment,
   first: Walk,
   second: Walk,
   third: Walk,
@@ -192,21 +193,21 @@ proof fn pieces_add_up(
   second_report: Report,
   third_report: Report,
 ) {
-  spec earlier = Segment { from: edge.from, to: piece.from }
-  spec both = Segment { from: edge.from, to: piece.to }
+  spec earlier = Segment { from: section.from, to: piece.from }
+  spec both = Segment { from: section.from, to: piece.to }
 
-  require is_stretch_of(piece, edge), has_corner(edges_of(first.ledger), piece.from)
+  require is_stretch_of(piece, section), has_corner(sections_of(first.ledger), piece.from)
   require has_followed(earlier, first, second, first_report, second_report)
   require has_followed(piece, second, third, second_report, third_report)
 
   claim has_followed(both, first, third, first_report, third_report)
 
-  neighbors_add_up(piece, edge, first.id, first.ledger)
-  stretch_leads_on(piece, edge)
-  lines.holds_between(edge, both, piece.from)
-  prove piece.from == edge.from or both.is_cut_by(piece.from)
+  neighbors_add_up(piece, section, first.id, first.ledger)
+  stretch_leads_on(piece, section)
+  lines.holds_between(section, both, piece.from)
+  prove piece.from == section.from or both.is_cut_by(piece.from)
   prove every stretch: Segment {
-    if is_uncut(stretch, edges_of(first.ledger)) {
+    if is_uncut(stretch, sections_of(first.ledger)) {
       lies_on(stretch, both) == (lies_on(stretch, earlier) or lies_on(stretch, piece))
         and not (lies_on(stretch, earlier) and lies_on(stretch, piece))
     }
