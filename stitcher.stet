@@ -2,12 +2,12 @@
 
 part proofs/stitcher
 
-import ./core/cover { has_corner, is_clean, is_uncut, lies_on, times_covered }
+import ./core/stretches { has_corner, is_clean, is_uncut, lies_on, times_covered }
 import ./core/disputes { Disputes }
 import ./core/geometry { Distance, Limits, Point, Segment, max_coordinate }
 import ./core/ledger {
   Entry, Ledger, accounts_for, all_retired, are_at_corners, are_pieces, sections_of, entry_of,
-  gains_seams_of, has_mate, has_whole_sides, is_active_seam, has_neighbor, has_no_loose_end,
+  gains_seams_of, has_mate, has_whole_edges, is_active_seam, has_neighbor, has_no_loose_end,
   is_piece, is_settled, lists_neighbors, retiring, times_settled, with_parcel, is_among,
   are_entered,
 }
@@ -15,12 +15,12 @@ import ./core/notes { Notes }
 import ./core/outline { Section, Outline, segments_of }
 import ./core/parcel { Parcel, are_read, far_parcels_have_met }
 import ./core/partings
-import ./core/parts { are_whole }
+import ./core/whole_edges { are_whole }
 import ./core/reach { are_near }
 import ./core/refusal { Corner, Refusal }
 import ./core/report { Report, Retired, Seam }
 import ./core/seams { seam_of }
-import ./core/sides { are_in_range, has_flaw, is_outline_of, sides_of }
+import ./core/given_rings { are_in_range, has_flaw, is_outline_of, edges_of }
 import ./core/strip { Member, Strip }
 
 // The last parcel that was accepted. It's active, but is kept apart from the others until the next
@@ -136,7 +136,7 @@ export fn Stitcher.push(edit self, id: Int, rings: [List<Corner>]) -> Report fai
   // The parcel is entered in the ledger, and the report is what the ledger says it should be.
   claim if succeeds {
     @latest?.id == id
-      and is_outline_of(@latest_sections(), sides_of(rings))
+      and is_outline_of(@latest_sections(), edges_of(rings))
       and sections_of(@entries()) == sections_of((old self).entries()) + @latest_sections()
   }
 

@@ -10,22 +10,22 @@ pub type Note {
   pub readonly segment: Segment,
   pub readonly is_retired: Bool,
 
-  // A road has a great many notes, and nearly all are of whole sides. So the side is only stored if
+  // A road has a great many notes, and nearly all are of whole edges. So the edge is only stored if
   // it's longer than the segment.
-  longer_side: Frozen<Segment>?,
+  longer_edge: Frozen<Segment>?,
 }
 
 pub fn Note.new(parcel: Int, section: Section, is_retired: Bool) -> Note {
-  longer_side = if section.side == section.segment { none } else { some(Frozen.of(section.side)) }
-  Note { parcel, segment: section.segment, is_retired, longer_side }
+  longer_edge = if section.edge == section.segment { none } else { some(Frozen.of(section.edge)) }
+  Note { parcel, segment: section.segment, is_retired, longer_edge }
 }
 
-pub fn Note.side(self) -> Segment {
-  if @longer_side is some(side) { side.value } else { @segment }
+pub fn Note.edge(self) -> Segment {
+  if @longer_edge is some(edge) { edge.value } else { @segment }
 }
 
 pub spec fn Note.entry(self) -> Entry {
-  Entry { parcel: @parcel, segment: @segment, side: @side(), is_retired: @is_retired }
+  Entry { parcel: @parcel, segment: @segment, edge: @edge(), is_retired: @is_retired }
 }
 
 // Another parcel's section comes near one of ours, which has this index in our outline.

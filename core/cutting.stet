@@ -4,7 +4,7 @@ part proofs/cutting
 
 import ./geometry { Point, Segment }
 import ./lines
-import ./cover { lies_on, times_covered }
+import ./stretches { lies_on, times_covered }
 
 // The piece is a stretch of the edge, and runs the same way.
 pub spec fn is_stretch_of(piece: Segment, edge: Segment) -> Bool {

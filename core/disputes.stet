@@ -127,20 +127,20 @@ fn may_be_hidden(a: Outline, b: Outline, slack: Distance) -> Bool {
       if theirs.segment == ours.segment { return false }
 
       may_graze = may_graze
-        or leads_across(ours.side, theirs.side)
-        or leads_across(theirs.side, ours.side)
-        or seam_between(ours.side, theirs.side, slack) is not none
+        or leads_across(ours.edge, theirs.edge)
+        or leads_across(theirs.edge, ours.edge)
+        or seam_between(ours.edge, theirs.edge, slack) is not none
     }
   }
 
   may_graze
 }
 
-// The section meets the side between its ends, and has a part on its left. A piece that grazes a
+// The section meets the edge between its ends, and has a part on its left. A piece that grazes a
 // parcel has got in at such a place, unless its mate has a seam.
-fn leads_across(section: Segment, side: Segment) -> Bool {
-  (side.side_of(section.from) is :left) != (side.side_of(section.to) is :left)
-    and section.separates_ends_of(side)
+fn leads_across(section: Segment, edge: Segment) -> Bool {
+  (edge.side_of(section.from) is :left) != (edge.side_of(section.to) is :left)
+    and section.separates_ends_of(edge)
 }
 
 // Returns a way from each corner that has one, to a spot of inner land that the other parcel

@@ -28,7 +28,7 @@ pub fn grazed_among(
 
 // The contacts and the mates are all of one parcel.
 fn grazes(piece: Segment, contacts: [Contact], mates: [Mate], slack: Distance) -> Bool {
-  near_mates = Cover.by_all_of(mates.filter_map(mate => span_near(piece, mate.side, slack)))
+  near_mates = Cover.by_all_of(mates.filter_map(mate => span_near(piece, mate.edge, slack)))
   crossings = crossings_of(piece, contacts)
   if crossings.is_empty() { return near_mates.holds(whole_piece) }
 
@@ -40,7 +40,7 @@ fn grazes(piece: Segment, contacts: [Contact], mates: [Mate], slack: Distance) -
   }
 
   near_edge =
-    Cover.by_one_of(contacts.filter_map(contact => span_near(piece, contact.other.side(), slack)))
+    Cover.by_one_of(contacts.filter_map(contact => span_near(piece, contact.other.edge(), slack)))
   tips.all(tip => near_edge.holds(tip))
 }
 

@@ -1,26 +1,26 @@
 // A record of every section that has been accepted. It's only for proofs, and takes no memory. They
 // use it to show that the strip gives the answers that the whole map would.
 
-import ./cover { has_corner, is_uncut, lies_on, times_covered }
+import ./stretches { has_corner, is_uncut, lies_on, times_covered }
 import ./geometry { Distance, Point, Segment }
 import ./outline { Section }
 import ./partings { is_parted }
-import ./parts { is_by }
+import ./whole_edges { is_by }
 import ./report { Report, Retired, Seam }
 import ./seams { seam_of }
 
-// The parcel is on the segment's left. The side is the whole section that was pushed.
-pub data Entry { parcel: Int, segment: Segment, side: Segment, is_retired: Bool }
+// A section, and the whole edge that it's from. The parcel is on their left.
+pub data Entry { parcel: Int, segment: Segment, edge: Segment, is_retired: Bool }
 
 pub spec fn entry_of(parcel: Int, section: Section, is_retired: Bool) -> Entry {
-  Entry { parcel, segment: section.segment, side: section.side, is_retired }
+  Entry { parcel, segment: section.segment, edge: section.edge, is_retired }
 }
 
 pub type Ledger = List<Entry>
 
 pub spec fn is_among(entry: Entry, sections: [Section]) -> Bool {
   any section in sections {
-    section.segment == entry.segment and section.side == entry.side
+    section.segment == entry.segment and section.edge == entry.edge
   }
 }
 
@@ -52,26 +52,30 @@ pub spec fn has_no_loose_end(ledger: [Entry]) -> Bool {
   every entry in ledger { has_corner(sections_of(ledger), entry.segment.to) }
 }
 
-pub spec fn Entry.shares_side_with(self, other: Entry) -> Bool {
-  @parcel == other.parcel and @side == other.side and @is_retired == other.is_retired
+pub spec fn Entry.shares_edge_with(self, other: Entry) -> Bool {
+  @parcel == other.parcel and @edge == other.edge and @is_retired == other.is_retired
 }
 
-// The ledger has every part of the entry's side.
+// The ledger has every section of the entry's edge.
 pub spec fn Entry.is_whole_in(self, ledger: [Entry]) -> Bool {
-  (any part in ledger { @shares_side_with(part) and part.segment.from == @side.from })
-    and (any part in ledger { @shares_side_with(part) and part.segment.to == @side.to })
+  (any section in ledger {
+    @shares_edge_with(section) and section.segment.from == @edge.from
+  })
+    and (any section in ledger {
+      @shares_edge_with(section) and section.segment.to == @edge.to
+    })
     and every point: Point {
       every distance: Distance {
-        if is_by(point, @side, distance) {
-          any part in ledger {
-            @shares_side_with(part) and is_by(point, part.segment, distance)
+        if is_by(point, @edge, distance) {
+          any section in ledger {
+            @shares_edge_with(section) and is_by(point, section.segment, distance)
           }
         }
       }
     }
 }
 
-pub spec fn has_whole_sides(ledger: [Entry]) -> Bool {
+pub spec fn has_whole_edges(ledger: [Entry]) -> Bool {
   opaque
   every entry in ledger { entry.is_whole_in(ledger) }
 }
@@ -93,22 +97,22 @@ pub spec fn has_neighbor(owner: Int, section: Segment, neighbor: Int, ledger: [E
   }
 }
 
-// Two sides that match have a seam, unless they're on one line or third parcels lie between them.
+// Two edges that match have a seam, unless they're on one line or third parcels lie between them.
 pub spec fn seam_in(
   ledger: [Entry],
   owner: Int,
-  side: Segment,
+  edge: Segment,
   other: Entry,
   slack: Distance,
 ) -> Segment? {
-  seam = seam_of(side, other.side, slack) else return none
-  if is_parted(seam, owner, side, other.parcel, other.side, ledger) { none } else { seam }
+  seam = seam_of(edge, other.edge, slack) else return none
+  if is_parted(seam, owner, edge, other.parcel, other.edge, ledger) { none } else { seam }
 }
 
-// The owner's side has a seam with one of the neighbor's.
+// The owner's edge has a seam with one of the neighbor's.
 pub spec fn has_mate(
   owner: Int,
-  side: Segment,
+  edge: Segment,
   neighbor: Int,
   slack: Distance,
   ledger: [Entry],
@@ -116,7 +120,7 @@ pub spec fn has_mate(
   any entry in ledger {
     entry.parcel == neighbor
       and not entry.is_of(owner)
-      and seam_in(ledger, owner, side, entry, slack) is not none
+      and seam_in(ledger, owner, edge, entry, slack) is not none
   }
 }
 
@@ -125,7 +129,7 @@ pub spec fn is_active_seam(seam: Seam, slack: Distance, ledger: [Entry]) -> Bool
   seam.left != seam.right and seam.segment.from.is_before(seam.segment.to) and any left in ledger {
     left.is_of(seam.left) and any right in ledger {
       right.is_of(seam.right)
-        and seam_in(ledger, left.parcel, left.side, right, slack) == seam.segment
+        and seam_in(ledger, left.parcel, left.edge, right, slack) == seam.segment
     }
   }
 }
@@ -174,7 +178,7 @@ pub spec fn lists_neighbors(retired: Retired, slack: Distance, ledger: [Entry]) 
     retired.neighbors.has(neighbor) == any entry in ledger {
       entry.is_of(retired.id)
         and (has_neighbor(retired.id, entry.segment, neighbor, ledger)
-          or has_mate(retired.id, entry.side, neighbor, slack, ledger))
+          or has_mate(retired.id, entry.edge, neighbor, slack, ledger))
     }
   }
 }

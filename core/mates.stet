@@ -4,8 +4,8 @@ import ./geometry { Distance, Segment }
 import ./report { Seam }
 import ./spans { Cover, Span, span_near, whole_piece }
 
-// The other parcel's side matches our own. The seam runs our way, and sides on one line have none.
-pub data Mate { own_side: Segment, parcel: Int, side: Segment, seam: Segment?, is_retired: Bool }
+// The other parcel's edge matches our own. The seam runs our way, and edges on one line have none.
+pub data Mate { own_edge: Segment, parcel: Int, edge: Segment, seam: Segment?, is_retired: Bool }
 
 // Adds the owner's seams, except those that a retired parcel has reported.
 pub fn add_seams(owner: Int, mates: [Mate], edit seams: List<Seam>) {
@@ -29,18 +29,18 @@ pub fn Mate.reported(self, owner: Int) -> Seam? {
   }
 }
 
-// Returns where its shadow on our side's line begins. It runs the other way, so that's at its end.
-fn Mate.shadow_start(self) -> i128 { @own_side.progress(@side.to) }
+// Returns where its shadow on our edge's line begins. It runs the other way, so that's at its end.
+fn Mate.shadow_start(self) -> i128 { @own_edge.progress(@edge.to) }
 
 fn Mate.is_ahead_of(self, piece: Segment, slack: Distance) -> Bool {
-  @shadow_start() > @own_side.progress(piece.to) + 2 * @own_side.margin(slack)
+  @shadow_start() > @own_edge.progress(piece.to) + 2 * @own_edge.margin(slack)
 }
 
 fn Mate.is_behind(self, piece: Segment, slack: Distance) -> Bool {
-  @own_side.progress(@side.from) < @own_side.progress(piece.from) - 2 * @own_side.margin(slack)
+  @own_edge.progress(@edge.from) < @own_edge.progress(piece.from) - 2 * @own_edge.margin(slack)
 }
 
-// The mates of one side. A road's can have thousands, so each piece only gets those that are beside
+// The mates of one edge. A road's can have thousands, so each piece only gets those that are beside
 // it, or within twice the slack of being so.
 pub type MateWindow {
   pub readonly nearby: List<Mate> = [],
@@ -49,14 +49,14 @@ pub type MateWindow {
 
 pub fn MateWindow.new() -> MateWindow { MateWindow {} }
 
-pub fn MateWindow.start_side(edit self, mates: [Mate]) {
+pub fn MateWindow.start_edge(edit self, mates: [Mate]) {
   @nearby.clear()
   @ahead.clear()
   @ahead.extend(mates)
   @ahead.sort_with((a, b) => a.shadow_start() > b.shadow_start())
 }
 
-// The side's pieces have to come in order, though some may be left out.
+// The edge's pieces have to come in order, though some may be left out.
 pub fn MateWindow.move_to(edit self, piece: Segment, slack: Distance) {
   while @ahead.last() is some(next) and not next.is_ahead_of(piece, slack) {
     @nearby.push(next)
@@ -75,7 +75,7 @@ pub fn rounded_against(piece: Segment, mates: [Mate], slack: Distance) -> List<I
 
   var spans = List<Span>(), parcels = List<Int>()
   for mate in mates {
-    spans.push(span_near(piece, mate.side, 2 * slack) else continue)
+    spans.push(span_near(piece, mate.edge, 2 * slack) else continue)
     parcels.push(mate.parcel)
   }
 

@@ -3,23 +3,23 @@
 part proofs/outline
 
 import ./bounds_tree { BoundsTree, Search }
-import ./cover { has_corner, is_clean, is_uncut, lies_on, times_covered }
+import ./stretches { has_corner, is_clean, is_uncut, lies_on, times_covered }
 import ./cutting { avoids, cut, is_piece_of }
 import ./geometry { Bounds, Coordinate, Point, Segment }
-import ./parts { are_whole }
+import ./whole_edges { are_whole }
 import ./refusal { Corner, Refusal }
-import ./sides {
-  collide, first_sides, has_collision, has_flaw, are_in_range, is_closed, is_in_range,
-  is_outline_of, ring_is_closed, point_at, sides_of,
+import ./given_rings {
+  collide, first_edges, has_collision, has_flaw, are_in_range, is_closed, is_in_range,
+  is_outline_of, ring_is_closed, point_at, edges_of,
 }
 
-// An edge as it was pushed, or one part of it if the outline touches itself there. The segment runs
-// the same way as its whole side, and begins where the one before it ended, unless it starts a
-// ring.
-pub data Section { segment: Segment, side: Segment, starts_ring: Bool = false }
+// An *edge* is a line that was pushed. It's one section, or several if the outline touches itself
+// there. A section runs the way that its edge does, and begins where the one before it ended,
+// unless it starts a ring.
+pub data Section { segment: Segment, edge: Segment, starts_ring: Bool = false }
 
 pub fn Section.reversed(self) -> Section {
-  Section { ..self, segment: @segment.reversed(), side: @side.reversed() }
+  Section { ..self, segment: @segment.reversed(), edge: @edge.reversed() }
 }
 
 pub spec fn segments_of(sections: [Section]) -> [Segment] {
@@ -45,18 +45,18 @@ pub fn Outline.new(rings: [List<Corner>]) -> Outline fails Refusal {
   claim never fails :out_of_order(_)
   claim if fails refusal { has_flaw(rings, refusal) }
 
-  // The sections have the corners that the rings have, and cover just what their sides cover.
-  spec sides = sides_of(rings)
+  // The sections have the corners that the rings have, and cover just what their edges cover.
+  spec edges = edges_of(rings)
   claim if succeeds { are_in_range(rings) }
-  claim if succeeds { is_outline_of(segments_of(result.sections), sides) }
+  claim if succeeds { is_outline_of(segments_of(result.sections), edges) }
   claim if succeeds { are_whole(result.sections) }
 
   if rings.is_empty() { fail :too_few_corners }
 
   var drawn_sections = List<Section>(), ring_ends = List<Size>()
   for at, ring in rings {
-    invariant segments_of(drawn_sections) == sides_of(rings[..at]) and are_in_range(rings[..at])
-    invariant every earlier in 0..at { ring_ends[earlier] == sides_of(rings[..earlier + 1]).size }
+    invariant segments_of(drawn_sections) == edges_of(rings[..at]) and are_in_range(rings[..at])
+    invariant every earlier in 0..at { ring_ends[earlier] == edges_of(rings[..earlier + 1]).size }
 
     add_ring(edit drawn_sections, ring)
     ring_ends.push(drawn_sections.size)
@@ -65,7 +65,7 @@ pub fn Outline.new(rings: [List<Corner>]) -> Outline fails Refusal {
   drawn = Outline.of_sections(drawn_sections)
   var sections = List<Section>(), ring_start: Size = 0
   for at, ring_end in ring_ends {
-    invariant ring_start == sides_of(rings[..at]).size and ring_start <= sides.size
+    invariant ring_start == edges_of(rings[..at]).size and ring_start <= edges.size
 
     proof ring_is_closed(rings, at)
     ring = drawn.oriented_ring(ring_start, ring_end)
@@ -76,18 +76,18 @@ pub fn Outline.new(rings: [List<Corner>]) -> Outline fails Refusal {
       sections.push(Section { ..section, starts_ring: index == 0 })
     }
 
-    proof parts.both_are_whole(before, ring, sections)
+    proof whole_edges.both_are_whole(before, ring, sections)
     proof both_are_done(
       segments_of(before),
-      sides[..ring_start],
+      edges[..ring_start],
       segments_of(ring),
-      sides[ring_start..ring_end],
-      sides,
+      edges[ring_start..ring_end],
+      edges,
     )
     ring_start = ring_end
   }
 
-  proof all_done(segments_of(sections), sides)
+  proof all_done(segments_of(sections), edges)
   Outline.of_sections(sections)
 }
 
@@ -98,7 +98,7 @@ fn add_ring(edit sections: List<Section>, ring: [Corner]) fails Refusal {
   }
 
   claim if succeeds {
-    segments_of(sections) == segments_of(old sections) + first_sides(ring, ring.size)
+    segments_of(sections) == segments_of(old sections) + first_edges(ring, ring.size)
       and every corner in ring { is_in_range(corner) }
   }
 
@@ -111,15 +111,15 @@ fn add_ring(edit sections: List<Section>, ring: [Corner]) fails Refusal {
   for index in 1..=ring.size {
     invariant from == point_at(ring[index - 1])
     invariant every corner in ring[..index] { is_in_range(corner) }
-    invariant segments_of(sections) == segments_of(old sections) + first_sides(ring, index - 1)
+    invariant segments_of(sections) == segments_of(old sections) + first_edges(ring, index - 1)
     invariant every section in sections {
       (old sections).has(section) or section.segment.from != section.segment.to
     }
 
     to = checked_point(ring[if index < ring.size { index } else { 0 }])
     if to == from { continue }
-    side = Segment { from, to }
-    sections.push(Section { segment: side, side, starts_ring: sections.size == start })
+    edge = Segment { from, to }
+    sections.push(Section { segment: edge, edge, starts_ring: sections.size == start })
     from = to
   }
 
@@ -144,30 +144,30 @@ fn Outline.of_sections(take sections: List<Section>) -> Outline {
 // Returns a ring's sections, cut wherever the outline touches them, with the parcel on their left.
 fn Outline.oriented_ring(self, start: Size, end: Size) -> List<Section> fails Refusal {
   proved require every section in @sections { section.segment.from != section.segment.to }
-  spec sides = segments_of(@sections)
-  proved require start <= end <= sides.size and is_closed(sides[start..end])
+  spec edges = segments_of(@sections)
+  proved require start <= end <= edges.size and is_closed(edges[start..end])
   claim if fails refusal {
-    refusal is :self_intersecting(side) and has_collision(sides, side)
+    refusal is :self_intersecting(edge) and has_collision(edges, edge)
   }
 
-  claim if succeeds { is_done(segments_of(result), sides[start..end], sides) }
+  claim if succeeds { is_done(segments_of(result), edges[start..end], edges) }
   claim if succeeds { are_whole(result) }
 
   var ring = List<Section>(), is_parcel_on_left = false
   for index in start..end {
-    invariant is_done(segments_of(ring), sides[start..index], sides) and are_whole(ring)
-    invariant every side in sides[start..index] {
-      any piece in segments_of(ring) { piece.to == side.to }
+    invariant is_done(segments_of(ring), edges[start..index], edges) and are_whole(ring)
+    invariant every edge in edges[start..index] {
+      any piece in segments_of(ring) { piece.to == edge.to }
     }
 
     edge = @sections[index].segment
     touches = @touches_on(index)
     pieces = cut(edge, touches)
-    prove sides[start..end][index - start] == edge and has_corner(sides, edge.to)
-    proof side_is_done(pieces, edge, touches, sides)
-    proof both_are_done(segments_of(ring), sides[start..index], pieces, [edge], sides)
+    prove edges[start..end][index - start] == edge and has_corner(edges, edge.to)
+    proof edge_is_done(pieces, edge, touches, edges)
+    proof both_are_done(segments_of(ring), edges[start..index], pieces, [edge], edges)
     spec before = ring
-    spec added = pieces.map(segment => Section { segment, side: edge })
+    spec added = pieces.map(segment => Section { segment, edge })
     for at, piece in pieces {
       invariant ring == before + added[..at]
 
@@ -178,20 +178,20 @@ fn Outline.oriented_ring(self, start: Size, end: Size) -> List<Section> fails Re
         if @is_inside_on_left(piece) != is_parcel_on_left { fail :self_intersecting(edge) }
       }
 
-      ring.push(Section { segment: piece, side: edge })
+      ring.push(Section { segment: piece, edge })
     }
 
     prove segments_of(ring) == segments_of(before) + pieces
-    proof parts.pieces_are_whole(edge, pieces)
-    proof parts.both_are_whole(before, added, ring)
+    proof whole_edges.pieces_are_whole(edge, pieces)
+    proof whole_edges.both_are_whole(before, added, ring)
   }
 
   if not is_parcel_on_left {
     spec forward = ring
     ring.reverse()
     for edit section in ring { section = section.reversed() }
-    proof parts.reversed_are_whole(forward, ring)
-    proof reversed_is_done(segments_of(forward), segments_of(ring), sides[start..end], sides)
+    proof whole_edges.reversed_are_whole(forward, ring)
+    proof reversed_is_done(segments_of(forward), segments_of(ring), edges[start..end], edges)
   }
 
   ring
@@ -200,36 +200,36 @@ fn Outline.oriented_ring(self, start: Size, end: Size) -> List<Section> fails Re
 // Returns the points where another part of the outline touches an edge, apart from at its far end.
 fn Outline.touches_on(self, index: Size) -> List<Point> fails Refusal {
   proved require every section in @sections { section.segment.from != section.segment.to }
-  spec side = @sections[index].segment
-  claim if fails refusal { refusal == :self_intersecting(side) }
-  spec sides = segments_of(@sections)
-  claim if fails or not result.is_empty() { has_collision(sides, side) }
-  claim if succeeds { is_alone(side, sides) and are_touches(result, side, sides) }
+  spec own = @sections[index].segment
+  claim if fails refusal { refusal == :self_intersecting(own) }
+  spec edges = segments_of(@sections)
+  claim if fails or not result.is_empty() { has_collision(edges, own) }
+  claim if succeeds { is_alone(own, edges) and are_touches(result, own, edges) }
 
   edge = @sections[index].segment
   var touches = List<Point>()
   for other_index in @sections_in(edge.bounds()) {
-    invariant every point in touches { has_corner(sides, point) }
-    invariant every at in 0..sides.size {
+    invariant every point in touches { has_corner(edges, point) }
+    invariant every at in 0..edges.size {
       if at != index
-          and sides[at].bounds().touches(edge.bounds())
+          and edges[at].bounds().touches(edge.bounds())
           and not _rest.remaining().has(at) {
-        not edge.shares_stretch_with(sides[at])
-          and if edge.is_cut_by(sides[at].from) { touches.has(sides[at].from) }
+        not edge.shares_stretch_with(edges[at])
+          and if edge.is_cut_by(edges[at].from) { touches.has(edges[at].from) }
       }
     }
 
     if other_index == index { continue }
 
     other = @sections[other_index].segment
-    proof collision_is_found(sides, index, other_index)
+    proof collision_is_found(edges, index, other_index)
     if edge.crosses(other) or edge.shares_stretch_with(other) { fail :self_intersecting(edge) }
 
     if other.from != edge.to and edge.holds(other.from) { touches.push(other.from) }
     if other.is_cut_by(edge.from) { touches.push(edge.from) }
   }
 
-  proof unshared_is_alone(sides, index)
+  proof unshared_is_alone(edges, index)
   touches
 }
 

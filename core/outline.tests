@@ -26,10 +26,10 @@ test "a hole may touch the rim, which is then cut there" {
   expect sections.has_all(Set.of([segment(0, 0, 5, 0), segment(5, 0, 10, 0), segment(7, 3, 5, 0)]))
 }
 
-test "a section that's cut keeps its whole side, whichever way its ring runs" {
+test "a section that's cut keeps its whole edge, whichever way its ring runs" {
   rim = rectangle(0, 0, 10, 10)
   sections = Outline([each(rim, rim.reversed()), ring([5, 0, 7, 3, 3, 3])]).sections
-  expect sections.filter(section => section.side != section.segment).map(section => section.side)
+  expect sections.filter(section => section.edge != section.segment).map(section => section.edge)
     == [segment(0, 0, 10, 0), segment(0, 0, 10, 0)]
 }
 

@@ -6,20 +6,20 @@
 part proofs/parcel
 
 import ./contacts { Contact, Note }
-import ./cover { has_corner, is_clean, is_uncut, lies_on, times_covered }
+import ./stretches { has_corner, is_clean, is_uncut, lies_on, times_covered }
 import ./disputes { Disputes }
 import ./gaps { may_meet }
 import ./geometry { Distance, Limits, Segment }
 import ./ledger {
   Entry, Ledger, are_pieces, sections_of, entry_of, gains_seams_of, has_mate, has_neighbor,
-  has_whole_sides, is_active_seam, has_no_loose_end, is_settled, is_among, are_entered, seam_in,
+  has_whole_edges, is_active_seam, has_no_loose_end, is_settled, is_among, are_entered, seam_in,
   retiring,
 }
 import ./mates { Mate, add_seams }
 import ./notes { Notes }
 import ./outline { Section, Outline, segments_of }
 import ./partings { is_parted, is_parted_by, seamed_among }
-import ./parts { is_by }
+import ./whole_edges { is_by }
 import ./reach { are_near }
 import ./report { Report, Seam }
 import ./seams { match_on_one_line, seam_between, seam_of }
@@ -211,7 +211,7 @@ fn Parcel.leave_notes(self, edit notes: Notes) {
 pub spec fn Parcel.knows_the_map(self, ledger: [Entry], limits: Limits) -> Bool {
   is_clean(@sections())
     and has_no_loose_end(ledger)
-    and has_whole_sides(ledger)
+    and has_whole_edges(ledger)
     and @is_in(ledger)
     and (every contact in @contacts {
       ledger.has(contact.other.entry()) and not contact.other.entry().is_of(@id)
@@ -222,7 +222,7 @@ pub spec fn Parcel.knows_the_map(self, ledger: [Entry], limits: Limits) -> Bool 
 }
 
 pub spec fn Parcel.has_seam_with(self, neighbor: Int, slack: Distance, ledger: [Entry]) -> Bool {
-  any section in @outline.sections { has_mate(@id, section.side, neighbor, slack, ledger) }
+  any section in @outline.sections { has_mate(@id, section.edge, neighbor, slack, ledger) }
 }
 
 // Reports the parcel's neighbors, and each of its pieces and seams that no earlier parcel has
@@ -308,10 +308,10 @@ pub fn Parcel.retire(
       next_enclosure += 1
     }
 
-    if section.segment.from == section.side.from {
+    if section.segment.from == section.edge.from {
       first_mate = next_mate
-      while mates.get(next_mate)?.own_side == section.side { next_mate += 1 }
-      walk.start_side(mates[first_mate..next_mate])
+      while mates.get(next_mate)?.own_edge == section.edge { next_mate += 1 }
+      walk.start_edge(mates[first_mate..next_mate])
     }
 
     first_contact = next_contact
@@ -320,7 +320,7 @@ pub fn Parcel.retire(
     prove sections[..index + 1] == sections[..index] + [section.segment]
     walk.follow_section(
       section.segment,
-      section.side,
+      section.edge,
       edit @contacts[first_contact..next_contact],
       disputes,
       edit report,
@@ -333,7 +333,7 @@ pub fn Parcel.retire(
   report.retired.push(walk.finish(seamed))
 }
 
-// Returns each match once, in the order of the contacts. A side that's cut is in several of them.
+// Returns each match once, in the order of the contacts. An edge that's cut is in several of them.
 fn Parcel.mates(self, slack: Distance) -> List<Mate> {
   claim are_mates(result, @outline.sections, @contacts, slack)
 
@@ -346,19 +346,19 @@ fn Parcel.mates(self, slack: Distance) -> List<Mate> {
         == any earlier in @contacts[..at] { gives(earlier, mate, @outline.sections, slack) }
     }
 
-    (own_side, side) = (@outline.sections[contact.own_section].side, contact.other.side())
-    if not own_side.is_opposed_to(side) { continue }
+    (own_edge, edge) = (@outline.sections[contact.own_section].edge, contact.other.edge())
+    if not own_edge.is_opposed_to(edge) { continue }
 
-    // If it shares all of our side, as in most exact maps, then no piece there has mates.
-    if side.holds(own_side.from) and side.holds(own_side.to) { continue }
+    // If it shares all of our edge, as in most exact maps, then no piece there has mates.
+    if edge.holds(own_edge.from) and edge.holds(own_edge.to) { continue }
 
-    seam = seam_between(own_side, side, slack)
-    if seam is none and not match_on_one_line(own_side, side, slack) { continue }
+    seam = seam_between(own_edge, edge, slack)
+    if seam is none and not match_on_one_line(own_edge, edge, slack) { continue }
 
     mates.add(Mate {
-      own_side,
+      own_edge,
       parcel: contact.other.parcel,
-      side,
+      edge,
       seam,
       is_retired: contact.other.is_retired,
     })

@@ -1,4 +1,4 @@
-// Decides whether third parcels lie between two sides that match, so that they get no seam.
+// Decides whether third parcels lie between two edges that match, so that they get no seam.
 
 part proofs/partings
 
@@ -8,11 +8,11 @@ import ./geometry { Bounds, Distance, Limits, Point, Segment }
 import ./ledger { Entry }
 import ./lines
 import ./mates { Mate }
-import ./parts { is_by }
+import ./whole_edges { is_by }
 import ./reach { Axis, are_near, come_within }
 import ./seams { seam_of }
 
-// The rule: parcels other than the two owners share one of the sides, all along the seam.
+// The rule: parcels other than the two owners share one of the edges, all along the seam.
 pub spec fn is_parted(
   seam: Segment,
   a: Int,
@@ -25,34 +25,34 @@ pub spec fn is_parted(
   is_shared_along(seam, ours, a, b, ledger) or is_shared_along(seam, theirs, a, b, ledger)
 }
 
-spec fn is_shared_along(seam: Segment, side: Segment, a: Int, b: Int, ledger: [Entry]) -> Bool {
+spec fn is_shared_along(seam: Segment, edge: Segment, a: Int, b: Int, ledger: [Entry]) -> Bool {
   every at: i128 {
-    if shadow_on(side, seam).has(at) {
+    if shadow_on(edge, seam).has(at) {
       any entry in ledger {
-        entry.parcel != a and entry.parcel != b and shared_by(entry.segment, side).has(at)
+        entry.parcel != a and entry.parcel != b and shared_by(entry.segment, edge).has(at)
       }
     }
   }
 }
 
-// A stretch of a side's line, by its progress. It includes its start, but not its end.
+// A stretch of an edge's line, by its progress. It includes its start, but not its end.
 data Run { start: i128, end: i128 }
 
 spec fn Run.has(self, at: i128) -> Bool { @start <= at < @end }
 
-// Returns the part of the side that's beside the seam.
-fn shadow_on(side: Segment, seam: Segment) -> Run {
-  (first, second) = (side.progress(seam.from), side.progress(seam.to))
-  Run { start: max(min(first, second), 0), end: min(max(first, second), side.length_squared()) }
+// Returns the part of the edge that's beside the seam.
+fn shadow_on(edge: Segment, seam: Segment) -> Run {
+  (first, second) = (edge.progress(seam.from), edge.progress(seam.to))
+  Run { start: max(min(first, second), 0), end: min(max(first, second), edge.length_squared()) }
 }
 
-// This is empty unless the section is on the side's line, and runs the other way.
-fn shared_by(section: Segment, side: Segment) -> Run {
-  if side.offset(section.from) != 0 or side.offset(section.to) != 0 {
+// This is empty unless the section is on the edge's line, and runs the other way.
+fn shared_by(section: Segment, edge: Segment) -> Run {
+  if edge.offset(section.from) != 0 or edge.offset(section.to) != 0 {
     return Run { start: 0, end: 0 }
   }
 
-  Run { start: side.progress(section.to), end: side.progress(section.from) }
+  Run { start: edge.progress(section.to), end: edge.progress(section.from) }
 }
 
 // Returns the mates that keep their seams.
@@ -72,8 +72,8 @@ pub fn seamed_among(mates: [Mate], owner: Int, contacts: [Contact], slack: Dista
     seam = mate.seam else continue
     third = index.sections_in(area_of(mate, slack), excluded: mate.parcel)
     proof third_sections_are_enough(third, index.owners, contacts, seam, owner, mate, slack)
-    if not share_all_along(seam, mate.own_side, third)
-        and not share_all_along(seam, mate.side, third) {
+    if not share_all_along(seam, mate.own_edge, third)
+        and not share_all_along(seam, mate.edge, third) {
       seamed.push(mate)
     }
   }
@@ -126,15 +126,15 @@ fn SectionIndex.sections_in(self, area: Bounds, excluded: Int) -> List<Segment> 
 }
 
 fn area_of(mate: Mate, slack: Distance) -> Bounds {
-  mate.own_side.bounds().grown(slack).intersection(mate.side.bounds().grown(slack))
+  mate.own_edge.bounds().grown(slack).intersection(mate.edge.bounds().grown(slack))
 }
 
-fn share_all_along(seam: Segment, side: Segment, sections: [Segment]) -> Bool {
-  claim result == is_covered(seam, side, sections)
+fn share_all_along(seam: Segment, edge: Segment, sections: [Segment]) -> Bool {
+  claim result == is_covered(seam, edge, sections)
 
   covers(
-    sections.map(section => shared_by(section, side)).filter(run => run.start < run.end),
-    shadow_on(side, seam),
+    sections.map(section => shared_by(section, edge)).filter(run => run.start < run.end),
+    shadow_on(edge, seam),
   )
 }
 

@@ -7,7 +7,7 @@ must only panic explicitly
 import ./distances { are_within, is_within }
 import ./geometry { Distance, Point, Segment }
 import ./lines
-import ./parts { is_by }
+import ./whole_edges { is_by }
 import ./reach
 
 // Returns the seam if the two match, and aren't on one line. It runs our way, and against theirs.

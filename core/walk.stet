@@ -4,7 +4,7 @@ part proofs/walk
 
 import hint
 import ./contacts { Contact }
-import ./cover { has_corner, is_uncut, lies_on, times_covered }
+import ./stretches { has_corner, is_uncut, lies_on, times_covered }
 import ./cutting { avoids, cut, is_piece_of, is_stretch_of }
 import ./disputes { Disputes }
 import ./gaps { is_gap_between }
@@ -77,7 +77,7 @@ pub fn Walk.new(id: Int, limits: Limits, ledger: ProofOnly<Ledger>) -> Walk {
 // Moves to a new ring, whose start is inside no parcel until `enter` says so.
 pub fn Walk.start_ring(edit self) { @inside.clear() }
 pub fn Walk.enter(edit self, parcel: Int) { @inside.add(parcel) }
-pub fn Walk.start_side(edit self, mates: [Mate]) { @mates.start_side(mates) }
+pub fn Walk.start_edge(edit self, mates: [Mate]) { @mates.start_edge(mates) }
 
 pub fn Walk.finish(take self, mates: [Mate]) -> Retired {
   @neighbors.extend(mates.map(mate => mate.parcel))
@@ -115,7 +115,7 @@ pub spec fn has_followed(
 pub fn Walk.follow_section(
   edit self,
   section: Segment,
-  side: Segment,
+  edge: Segment,
   edit contacts: [Contact],
   disputes: Disputes,
   edit report: Report,
@@ -125,7 +125,7 @@ pub fn Walk.follow_section(
 
   if not contacts.any(contact => section.is_cut_by(contact.other.segment.from)) {
     proof corners_are_known(section, contacts, @id, @limits, @ledger)
-    return @follow_piece(section, section, side, contacts, disputes, edit report)
+    return @follow_piece(section, section, edge, contacts, disputes, edit report)
   }
 
   // A road's section can have thousands of contacts, so each piece only gets those that are beside
@@ -170,7 +170,7 @@ pub fn Walk.follow_section(
     proof cut_at_every_corner(piece, section, corners, @ledger)
     spec walk_before = self
     spec report_before = report
-    @follow_piece(piece, section, side, nearby, disputes, edit report)
+    @follow_piece(piece, section, edge, nearby, disputes, edit report)
     proof pieces_add_up(
       piece,
       section,
@@ -215,25 +215,25 @@ spec fn is_only_owner(owner: Int, piece: Segment, ledger: [Entry]) -> Bool {
 // The entry is across a gap from the piece, and isn't a mate. A piece only has mates if it's alone.
 spec fn is_across(
   piece: Segment,
-  side: Segment,
+  edge: Segment,
   is_alone: Bool,
   entry: Entry,
   limits: Limits,
 ) -> Bool {
   is_gap_between(piece, entry.segment, limits.tolerance, limits.slack)
-    and not (is_alone and seam_of(side, entry.side, limits.slack) is not none)
+    and not (is_alone and seam_of(edge, entry.edge, limits.slack) is not none)
 }
 
 spec fn faces(
   piece: Segment,
-  side: Segment,
+  edge: Segment,
   is_alone: Bool,
   parcel: Int,
   limits: Limits,
   ledger: [Entry],
 ) -> Bool {
   any entry in ledger {
-    entry.parcel == parcel and is_across(piece, side, is_alone, entry, limits)
+    entry.parcel == parcel and is_across(piece, edge, is_alone, entry, limits)
   }
 }
 
@@ -241,7 +241,7 @@ fn Walk.follow_piece(
   edit self,
   piece: Segment,
   section: Segment,
-  side: Segment,
+  edge: Segment,
   nearby: [Contact],
   disputes: Disputes,
   edit report: Report,
@@ -305,7 +305,7 @@ fn Walk.follow_piece(
         == (added.is_open()
           and added.kind is not :rounding
           and not added.has_owner(id)
-          and faces(piece, side, is_alone, id, @limits, @ledger))
+          and faces(piece, edge, is_alone, id, @limits, @ledger))
     }
   }
 
@@ -318,8 +318,8 @@ fn Walk.follow_piece(
 
   if @limits.slack > 0 { @allow_for_slack(piece, section, nearby, disputes) }
   if @findings.right.is_empty() and @findings.rounding.is_empty() {
-    proof gaps_are_known(piece, side, @findings.left.size == 1, nearby, @id, @limits, @ledger)
-    find_gaps(piece, side, nearby, @findings.left, @limits, edit @findings.facing)
+    proof gaps_are_known(piece, edge, @findings.left.size == 1, nearby, @id, @limits, @ledger)
+    find_gaps(piece, edge, nearby, @findings.left, @limits, edit @findings.facing)
   }
 
   proof undisputed_is_sole(piece, nearby, @findings, @id, @limits, @ledger)
@@ -407,7 +407,7 @@ fn Walk.allow_for_slack(
 // nor is the way to a mate.
 fn find_gaps(
   piece: Segment,
-  side: Segment,
+  edge: Segment,
   nearby: [Contact],
   owners: [Int],
   limits: Limits,
@@ -417,14 +417,14 @@ fn find_gaps(
     facing.has(id)
       == ((old facing).has(id)
         or (not owners.has(id)
-          and faces_contact(piece, side, owners.size == 1, id, limits, nearby)))
+          and faces_contact(piece, edge, owners.size == 1, id, limits, nearby)))
   }
 
   for contact in nearby {
     if not is_gap_between(piece, contact.other.segment, limits.tolerance, limits.slack) { continue }
 
     is_mate =
-      owners.size == 1 and seam_between(side, contact.other.side(), limits.slack) is not none
+      owners.size == 1 and seam_between(edge, contact.other.edge(), limits.slack) is not none
     if not is_mate and not owners.has(contact.other.parcel) { facing.push(contact.other.parcel) }
   }
 }

@@ -14,7 +14,7 @@ spec fn indexes(strip: Strip, parcels: Map<Int, Outline>) -> Bool {
 spec fn agrees_with(ledger: [Entry], parcels: Map<Int, Outline>) -> Bool {
   opaque
   has_no_loose_end(ledger)
-    and has_whole_sides(ledger)
+    and has_whole_edges(ledger)
     and (every id, outline in parcels {
       is_clean(segments_of(outline.sections)) and are_entered(id, outline.sections, ledger)
     })
@@ -120,12 +120,12 @@ proof fn advances_again(
 }
 
 proof fn ends_are_corners(seam: Seam, slack: Distance, ledger: [Entry]) {
-  require has_no_loose_end(ledger), has_whole_sides(ledger), is_active_seam(seam, slack, ledger)
+  require has_no_loose_end(ledger), has_whole_edges(ledger), is_active_seam(seam, slack, ledger)
   claim are_at_corners([seam], sections_of(ledger))
 
   prove every entry in ledger {
-    has_corner(sections_of(ledger), entry.side.from)
-      and has_corner(sections_of(ledger), entry.side.to)
+    has_corner(sections_of(ledger), entry.edge.from)
+      and has_corner(sections_of(ledger), entry.edge.to)
   }
 }
 
@@ -135,7 +135,7 @@ proof fn same_neighbors(retired: Retired, slack: Distance, was: [Entry], now: [E
   require every at in 0..was.size {
     was[at].parcel == now[at].parcel
       and was[at].segment == now[at].segment
-      and was[at].side == now[at].side
+      and was[at].edge == now[at].edge
       and was[at].is_of(retired.id) == now[at].is_of(retired.id)
   }
 
@@ -275,12 +275,12 @@ proof fn one_lists_neighbors(ledger: [Entry], slack: Distance, parcel: Parcel, r
 }
 
 proof fn starts_at_front(sections: [Segment], rings: [List<Corner>], front: Int) {
-  require is_outline_of(sections, sides_of(rings)),
-    sides.are_in_range(rings),
+  require is_outline_of(sections, edges_of(rings)),
+    are_in_range(rings),
     not reaches_west_of(rings, front)
   claim every section in sections { section.bounds().west >= front }
 
-  prove every side in sides_of(rings) { side.from.x >= front }
+  prove every edge in edges_of(rings) { edge.from.x >= front }
 }
 
 // The latest parcel is too far east to be near any retired one.
@@ -339,10 +339,10 @@ proof fn newcomer_agrees(stitcher: Stitcher, parcels: Map<Int, Outline>, id: Int
 }
 
 proof fn whole_with_parcel(was: [Entry], id: Int, sections: [Section]) {
-  require has_whole_sides(was), are_whole(sections)
+  require has_whole_edges(was), are_whole(sections)
 
   spec now = with_parcel(was, id, sections)
-  claim has_whole_sides(now)
+  claim has_whole_edges(now)
 
   prove every entry in was { now.has(entry) }
   prove every section in sections { now.has(entry_of(id, section, false)) }
@@ -351,16 +351,16 @@ proof fn whole_with_parcel(was: [Entry], id: Int, sections: [Section]) {
 }
 
 proof fn whole_when_retiring(was: [Entry], id: Int) {
-  require has_whole_sides(was)
+  require has_whole_edges(was)
 
   spec now = retiring(was, id)
-  claim has_whole_sides(now)
+  claim has_whole_edges(now)
 
   prove every at in 0..was.size { now[at].is_whole_in(now) } by {
     prove was[at].is_whole_in(was)
     prove every other in 0..was.size {
       now[other].segment == was[other].segment
-        and if was[at].shares_side_with(was[other]) { now[at].shares_side_with(now[other]) }
+        and if was[at].shares_edge_with(was[other]) { now[at].shares_edge_with(now[other]) }
     }
   }
 }

@@ -67,7 +67,7 @@ proof fn rest_is_split(edge: Segment, from: Point, stop: Point, corners: [Point]
           and lies_on(stretch, Segment { from: stop, to: edge.to }))
     }
   } by {
-    cover.split_covers_once(stretch, Segment { from, to: edge.to }, stop)
+    stretches.split_covers_once(stretch, Segment { from, to: edge.to }, stop)
   }
 
   lines.holds_between(edge, Segment { from, to: edge.to }, stop)

@@ -229,12 +229,12 @@ spec fn gives(contact: Contact, mate: Mate, sections: [Section], slack: Distance
 }
 
 spec fn is_mate_of(section: Section, entry: Entry, mate: Mate, slack: Distance) -> Bool {
-  mate.own_side == section.side
+  mate.own_edge == section.edge
     and mate.parcel == entry.parcel
-    and mate.side == entry.side
+    and mate.edge == entry.edge
     and mate.is_retired == entry.is_retired
     and mate.seam is not none
-    and seam_of(section.side, entry.side, slack) == mate.seam
+    and seam_of(section.edge, entry.edge, slack) == mate.seam
 }
 
 spec fn are_mates(
@@ -249,7 +249,7 @@ spec fn are_mates(
   }
 }
 
-// The mates that have a seam are just the sides on the whole map that give one with the parcel's.
+// The mates that have a seam are just the edges on the whole map that give one with the parcel's.
 spec fn are_all_mates(mates: [Mate], parcel: Parcel, slack: Distance, ledger: [Entry]) -> Bool {
   opaque
   every mate: Mate {
@@ -261,17 +261,17 @@ spec fn are_all_mates(mates: [Mate], parcel: Parcel, slack: Distance, ledger: [E
   }
 }
 
-// If two sides match, some part of one is near some part of the other.
+// If two edges match, some part of one is near some part of the other.
 proof fn parts_are_near(ours: Entry, theirs: Entry, ledger: [Entry], limits: Limits) {
-  require has_whole_sides(ledger), ledger.has(ours), ledger.has(theirs)
-  require seam_of(ours.side, theirs.side, limits.slack) is not none
+  require has_whole_edges(ledger), ledger.has(ours), ledger.has(theirs)
+  require seam_of(ours.edge, theirs.edge, limits.slack) is not none
   claim any a in ledger {
-    ours.shares_side_with(a) and any b in ledger {
-      theirs.shares_side_with(b) and are_near(a.segment, b.segment, limits)
+    ours.shares_edge_with(a) and any b in ledger {
+      theirs.shares_edge_with(b) and are_near(a.segment, b.segment, limits)
     }
   }
 
-  seams.seam_is_at_corners(ours.side, theirs.side, limits.slack)
+  seams.seam_is_at_corners(ours.edge, theirs.edge, limits.slack)
   prove ours.is_whole_in(ledger) and theirs.is_whole_in(ledger)
   prove every a in ledger {
     every b in ledger {
@@ -281,7 +281,7 @@ proof fn parts_are_near(ours: Entry, theirs: Entry, ledger: [Entry], limits: Lim
       }
     }
   } by {
-    parts.corner_is_near(a.segment, b.segment, limits)
+    whole_edges.corner_is_near(a.segment, b.segment, limits)
   }
 }
 
@@ -328,15 +328,15 @@ proof fn mate_is_noted(
   ours = entry_of(parcel.id, section, false)
   parts_are_near(ours, entry, ledger, limits)
   prove any own in parcel.outline.sections {
-    own.side == section.side and any part in ledger {
-      entry.shares_side_with(part) and are_near(own.segment, part.segment, limits)
+    own.edge == section.edge and any part in ledger {
+      entry.shares_edge_with(part) and are_near(own.segment, part.segment, limits)
     }
   }
 
   prove every at, own in parcel.outline.sections {
     every part in ledger {
-      if own.side == section.side
-          and entry.shares_side_with(part)
+      if own.edge == section.edge
+          and entry.shares_edge_with(part)
           and are_near(own.segment, part.segment, limits) {
         parcel.has_contact(at, part)
       }
@@ -349,7 +349,7 @@ spec fn are_seamed(seamed: [Mate], mates: [Mate], owner: Int, ledger: [Entry]) -
     seamed.has(mate)
       == (mates.has(mate)
         and mate.seam is some(seam)
-        and not is_parted(seam, owner, mate.own_side, mate.parcel, mate.side, ledger))
+        and not is_parted(seam, owner, mate.own_edge, mate.parcel, mate.edge, ledger))
   }
 }
 
@@ -387,13 +387,13 @@ proof fn partings_are_known(
 
   prove every mate in mates {
     every section in parcel.outline.sections {
-      if mate.seam is some(seam) and section.side == mate.own_side {
+      if mate.seam is some(seam) and section.edge == mate.own_edge {
         is_parted_by(sorted, seam, parcel.id, mate, limits.slack)
-          == is_parted(seam, parcel.id, mate.own_side, mate.parcel, mate.side, ledger)
+          == is_parted(seam, parcel.id, mate.own_edge, mate.parcel, mate.edge, ledger)
       }
     }
   } by {
-    if mate.seam is some(found) and section.side == mate.own_side {
+    if mate.seam is some(found) and section.edge == mate.own_edge {
       partings.contacts_are_enough(
         sorted,
         found,
@@ -430,23 +430,23 @@ proof fn seams_are_right(
 
   prove every section in parcel.outline.sections {
     every entry in ledger {
-      seam_in(ledger, entry.parcel, entry.side, entry_of(parcel.id, section, false), slack)
-          == seam_in(ledger, parcel.id, section.side, entry, slack).map(seam => seam.reversed())
-        and if seam_in(ledger, parcel.id, section.side, entry, slack) is some(seam) {
+      seam_in(ledger, entry.parcel, entry.edge, entry_of(parcel.id, section, false), slack)
+          == seam_in(ledger, parcel.id, section.edge, entry, slack).map(seam => seam.reversed())
+        and if seam_in(ledger, parcel.id, section.edge, entry, slack) is some(seam) {
           seam.from != seam.to
             and (entry.is_of(parcel.id) or seamed.has(Mate {
-              own_side: section.side,
+              own_edge: section.edge,
               parcel: entry.parcel,
-              side: entry.side,
+              edge: entry.edge,
               seam,
               is_retired: entry.is_retired,
             }))
         }
     }
   } by {
-    seams.seam_is_mutual(section.side, entry.side, slack)
-    if seam_of(section.side, entry.side, slack) is some(found) {
-      partings.parting_is_mutual(found, parcel.id, section.side, entry.parcel, entry.side, ledger)
+    seams.seam_is_mutual(section.edge, entry.edge, slack)
+    if seam_of(section.edge, entry.edge, slack) is some(found) {
+      partings.parting_is_mutual(found, parcel.id, section.edge, entry.parcel, entry.edge, ledger)
     }
   }
 }

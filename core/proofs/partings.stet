@@ -22,7 +22,7 @@ spec fn is_found(
     and any parcel in parcels { parcel != excluded }
 }
 
-// It's `is_parted`, as far as the contacts around the two sides show.
+// It's `is_parted`, as far as the contacts around the two edges show.
 pub spec fn is_parted_by(
   contacts: [Contact],
   seam: Segment,
@@ -31,8 +31,8 @@ pub spec fn is_parted_by(
   slack: Distance,
 ) -> Bool {
   opaque
-  is_shared_by(contacts, seam, mate.own_side, owner, mate, slack)
-    or is_shared_by(contacts, seam, mate.side, owner, mate, slack)
+  is_shared_by(contacts, seam, mate.own_edge, owner, mate, slack)
+    or is_shared_by(contacts, seam, mate.edge, owner, mate, slack)
 }
 
 spec fn is_third(contact: Contact, owner: Int, mate: Mate, slack: Distance) -> Bool {
@@ -44,24 +44,24 @@ spec fn is_third(contact: Contact, owner: Int, mate: Mate, slack: Distance) -> B
 spec fn is_shared_by(
   contacts: [Contact],
   seam: Segment,
-  side: Segment,
+  edge: Segment,
   owner: Int,
   mate: Mate,
   slack: Distance,
 ) -> Bool {
   every at: i128 {
-    if shadow_on(side, seam).has(at) {
+    if shadow_on(edge, seam).has(at) {
       any contact in contacts {
-        is_third(contact, owner, mate, slack) and shared_by(contact.other.segment, side).has(at)
+        is_third(contact, owner, mate, slack) and shared_by(contact.other.segment, edge).has(at)
       }
     }
   }
 }
 
-spec fn is_covered(seam: Segment, side: Segment, sections: [Segment]) -> Bool {
+spec fn is_covered(seam: Segment, edge: Segment, sections: [Segment]) -> Bool {
   every at: i128 {
-    if shadow_on(side, seam).has(at) {
-      any section in sections { shared_by(section, side).has(at) }
+    if shadow_on(edge, seam).has(at) {
+      any section in sections { shared_by(section, edge).has(at) }
     }
   }
 }
@@ -81,7 +81,7 @@ proof fn third_sections_are_enough(
   }
 
   claim is_parted_by(contacts, seam, owner, mate, slack)
-    == (is_covered(seam, mate.own_side, third) or is_covered(seam, mate.side, third))
+    == (is_covered(seam, mate.own_edge, third) or is_covered(seam, mate.edge, third))
 
   prove every contact in contacts {
     if is_third(contact, owner, mate, slack) { third.has(contact.other.segment) }
@@ -95,10 +95,10 @@ proof fn third_sections_are_enough(
     }
   }
 
-  prove is_shared_by(contacts, seam, mate.own_side, owner, mate, slack)
-    == is_covered(seam, mate.own_side, third)
-  prove is_shared_by(contacts, seam, mate.side, owner, mate, slack)
-    == is_covered(seam, mate.side, third)
+  prove is_shared_by(contacts, seam, mate.own_edge, owner, mate, slack)
+    == is_covered(seam, mate.own_edge, third)
+  prove is_shared_by(contacts, seam, mate.edge, owner, mate, slack)
+    == is_covered(seam, mate.edge, third)
 }
 
 // Both parcels find the same, whichever is retired first.
@@ -124,14 +124,14 @@ pub proof fn same_partings(was: [Entry], now: [Entry]) {
   claim every seam: Segment {
     every ours: Entry {
       every theirs: Entry {
-        is_parted(seam, ours.parcel, ours.side, theirs.parcel, theirs.side, was)
-          == is_parted(seam, ours.parcel, ours.side, theirs.parcel, theirs.side, now)
+        is_parted(seam, ours.parcel, ours.edge, theirs.parcel, theirs.edge, was)
+          == is_parted(seam, ours.parcel, ours.edge, theirs.parcel, theirs.edge, now)
       }
     }
   }
 }
 
-// The contacts show all that the whole map would, if they have each section that's near our side.
+// The contacts show all that the whole map would, if they have each section that's near our edge.
 pub proof fn contacts_are_enough(
   contacts: [Contact],
   seam: Segment,
@@ -142,13 +142,13 @@ pub proof fn contacts_are_enough(
 ) {
   spec slack = limits.slack
 
-  require ours.side == mate.own_side,
+  require ours.edge == mate.own_edge,
     ours.is_whole_in(ledger),
-    seam_of(ours.side, mate.side, slack) == seam
+    seam_of(ours.edge, mate.edge, slack) == seam
   require every contact in contacts { ledger.has(contact.other.entry()) }
   require every part in ledger {
     every entry in ledger {
-      if ours.shares_side_with(part)
+      if ours.shares_edge_with(part)
           and entry.parcel != ours.parcel
           and are_near(part.segment, entry.segment, limits) {
         any contact in contacts { contact.other.entry() == entry }
@@ -157,54 +157,54 @@ pub proof fn contacts_are_enough(
   }
 
   claim is_parted_by(contacts, seam, ours.parcel, mate, slack)
-    == is_parted(seam, ours.parcel, ours.side, mate.parcel, mate.side, ledger)
+    == is_parted(seam, ours.parcel, ours.edge, mate.parcel, mate.edge, ledger)
 
   prove every at: i128 {
     every entry in ledger {
       if entry.parcel != ours.parcel
-          and (shares_beside(entry.segment, ours.side, seam, at)
-            or shares_beside(entry.segment, mate.side, seam, at)) {
+          and (shares_beside(entry.segment, ours.edge, seam, at)
+            or shares_beside(entry.segment, mate.edge, seam, at)) {
         entry.segment.bounds().touches(area_of(mate, slack))
           and any contact in contacts { contact.other.entry() == entry }
       }
     }
   } by {
-    sharer_comes_by_both(entry.segment, ours.side, mate.side, seam, at, slack)
-    comes_within_bounds(entry.segment, ours.side, slack)
-    comes_within_bounds(entry.segment, mate.side, slack)
+    sharer_comes_by_both(entry.segment, ours.edge, mate.edge, seam, at, slack)
+    comes_within_bounds(entry.segment, ours.edge, slack)
+    comes_within_bounds(entry.segment, mate.edge, slack)
     comes_near_a_part(entry.segment, ours, ledger, limits)
   }
 
-  prove is_shared_by(contacts, seam, ours.side, ours.parcel, mate, slack)
-    == is_shared_along(seam, ours.side, ours.parcel, mate.parcel, ledger)
-  prove is_shared_by(contacts, seam, mate.side, ours.parcel, mate, slack)
-    == is_shared_along(seam, mate.side, ours.parcel, mate.parcel, ledger)
+  prove is_shared_by(contacts, seam, ours.edge, ours.parcel, mate, slack)
+    == is_shared_along(seam, ours.edge, ours.parcel, mate.parcel, ledger)
+  prove is_shared_by(contacts, seam, mate.edge, ours.parcel, mate, slack)
+    == is_shared_along(seam, mate.edge, ours.parcel, mate.parcel, ledger)
 }
 
-spec fn shares_beside(section: Segment, side: Segment, seam: Segment, at: i128) -> Bool {
-  shadow_on(side, seam).has(at) and shared_by(section, side).has(at)
+spec fn shares_beside(section: Segment, edge: Segment, seam: Segment, at: i128) -> Bool {
+  shadow_on(edge, seam).has(at) and shared_by(section, edge).has(at)
 }
 
-// A whole-number point of the section is by the side, or a corner of the side is by the section.
-spec fn comes_by(section: Segment, side: Segment, slack: Distance) -> Bool {
+// A whole-number point of the section is by the edge, or a corner of the edge is by the section.
+spec fn comes_by(section: Segment, edge: Segment, slack: Distance) -> Bool {
   opaque
-  is_by(side.from, section, slack)
-    or is_by(side.to, section, slack)
-    or any point: Point { section.holds(point) and is_by(point, side, slack) }
+  is_by(edge.from, section, slack)
+    or is_by(edge.to, section, slack)
+    or any point: Point { section.holds(point) and is_by(point, edge, slack) }
 }
 
-proof fn comes_within_bounds(section: Segment, side: Segment, slack: Distance) {
-  require comes_by(section, side, slack)
-  claim side.bounds().grown(slack).touches(section.bounds())
+proof fn comes_within_bounds(section: Segment, edge: Segment, slack: Distance) {
+  require comes_by(section, edge, slack)
+  claim edge.bounds().grown(slack).touches(section.bounds())
 
   prove every point: Point {
-    if section.holds(point) and is_by(point, side, slack) { come_within(side, section, slack) }
+    if section.holds(point) and is_by(point, edge, slack) { come_within(edge, section, slack) }
   } by {
-    held_point_is_within(point, section, side, slack)
+    held_point_is_within(point, section, edge, slack)
   }
 
-  reach.corners_are_within(side, section, slack)
-  reach.bounds_are_within(side, section, slack)
+  reach.corners_are_within(edge, section, slack)
+  reach.bounds_are_within(edge, section, slack)
 }
 
 proof fn held_point_is_within(point: Point, section: Segment, other: Segment, slack: Distance) {
@@ -216,9 +216,9 @@ proof fn held_point_is_within(point: Point, section: Segment, other: Segment, sl
 }
 
 proof fn comes_near_a_part(section: Segment, ours: Entry, ledger: [Entry], limits: Limits) {
-  require comes_by(section, ours.side, limits.slack), ours.is_whole_in(ledger)
+  require comes_by(section, ours.edge, limits.slack), ours.is_whole_in(ledger)
   claim any part in ledger {
-    ours.shares_side_with(part) and are_near(part.segment, section, limits)
+    ours.shares_edge_with(part) and are_near(part.segment, section, limits)
   }
 
   prove every part in ledger {
@@ -265,77 +265,77 @@ proof fn sharer_comes_by_both(
   }
 }
 
-// It's a corner of one side, and is by both, as each end of their seam is.
-spec fn is_between(end: Point, side: Segment, other: Segment, slack: Distance) -> Bool {
-  (end == side.from or end == side.to or end == other.from or end == other.to)
-    and is_by(end, side, slack)
+// It's a corner of one edge, and is by both, as each end of their seam is.
+spec fn is_between(end: Point, edge: Segment, other: Segment, slack: Distance) -> Bool {
+  (end == edge.from or end == edge.to or end == other.from or end == other.to)
+    and is_by(end, edge, slack)
     and is_by(end, other, slack)
 }
 
 proof fn sharer_comes_by(
   section: Segment,
-  side: Segment,
+  edge: Segment,
   other: Segment,
   seam: Segment,
   at: i128,
   slack: Distance,
 ) {
-  require is_between(seam.from, side, other, slack), is_between(seam.to, side, other, slack)
-  require shares_beside(section, side, seam, at)
-  claim comes_by(section, side, slack) and comes_by(section, other, slack)
+  require is_between(seam.from, edge, other, slack), is_between(seam.to, edge, other, slack)
+  require shares_beside(section, edge, seam, at)
+  claim comes_by(section, edge, slack) and comes_by(section, other, slack)
 
-  (first, last) = if side.progress(seam.from) < side.progress(seam.to) {
+  (first, last) = if edge.progress(seam.from) < edge.progress(seam.to) {
     (seam.from, seam.to)
   } else {
     (seam.to, seam.from)
   }
 
-  prove side.progress(side.from) == 0 and side.progress(side.to) == side.length_squared()
-  lines.holds_between(side, section, side.from)
-  lines.holds_between(side, section, section.to)
+  prove edge.progress(edge.from) == 0 and edge.progress(edge.to) == edge.length_squared()
+  lines.holds_between(edge, section, edge.from)
+  lines.holds_between(edge, section, section.to)
 
-  if side.progress(section.to) > max(side.progress(first), 0) {
+  if edge.progress(section.to) > max(edge.progress(first), 0) {
     // The section ends beside the seam.
-    beside_seam_is_by(section.to, side, other, first, last, slack)
-  } else if first != side.from {
-    // It's across from the seam's first end, which is a corner of the other side.
-    parts.stretch_is_by(side, side, first, slack)
-    parts.stretch_is_by(side, section.reversed(), first, slack)
+    beside_seam_is_by(section.to, edge, other, first, last, slack)
+  } else if first != edge.from {
+    // It's across from the seam's first end, which is a corner of the other edge.
+    whole_edges.stretch_is_by(edge, edge, first, slack)
+    whole_edges.stretch_is_by(edge, section.reversed(), first, slack)
     reach.either_way_is_within(first, section, slack)
     prove is_by(first, section, slack)
   }
 }
 
-// A point of the side that's between the seam's ends is by the other side. If it weren't, it would
+// A point of the edge that's between the seam's ends is by the other edge. If it weren't, it would
 // be too far out along some axis, and then so would one of those ends.
 proof fn beside_seam_is_by(
   point: Point,
-  side: Segment,
+  edge: Segment,
   other: Segment,
   first: Point,
   last: Point,
   slack: Distance,
 ) {
-  require is_between(first, side, other, slack),
-    is_between(last, side, other, slack),
-    side.offset(point) == 0
-  require max(side.progress(first), 0)
-    < side.progress(point)
-    < min(side.progress(last), side.length_squared())
+  require is_between(first, edge, other, slack),
+    is_between(last, edge, other, slack),
+    edge.offset(point) == 0
+  require max(edge.progress(first), 0)
+    < edge.progress(point)
+    < min(edge.progress(last), edge.length_squared())
   claim is_by(point, other, slack)
 
   if not is_by(point, other, slack) {
     axis = way_to(point, other)
     far_point_is_out(point, other, slack)
-    (before, after) = (Segment { from: side.from, to: point }, Segment { from: point, to: side.to })
-    reach.held_point_is_between(side, point, axis)
-    if axis.position(side.from) >= axis.position(point) {
-      parts.stretch_is_by(side, side, first, slack)
-      parts.stretch_is_by(side, before, first, slack)
+    (before, after) = (Segment { from: edge.from, to: point }, Segment { from: point, to: edge.to })
+    reach.held_point_is_between(edge, point, axis)
+    if axis.position(edge.from) >= axis.position(point) {
+      whole_edges.stretch_is_by(edge, edge, first, slack)
+      whole_edges.stretch_is_by(edge, before, first, slack)
       end_is_not_out(first, before, other, axis, slack)
     } else {
-      parts.stretch_is_by(side, side, last, slack)
-      parts.stretch_is_by(side, after, last, slack)
+      whole_edges.stretch_is_by(edge, edge, last, slack)
+      whole_edges.stretch_is_by(edge, after, last, slack)
       end_is_not_out(last, after, other, axis, slack)
     }
   }

@@ -114,8 +114,8 @@ proof fn all_or_nothing(
     prove every entry in ledger {
       lies_on(stretch, entry.segment) == lies_on(piece, entry.segment)
     } by {
-      cover.common_stretch_is_shared(stretch, piece, entry.segment)
-      cover.stretch_of_piece(stretch, piece, entry.segment)
+      stretches.common_stretch_is_shared(stretch, piece, entry.segment)
+      stretches.stretch_of_piece(stretch, piece, entry.segment)
     }
   }
 
@@ -212,7 +212,7 @@ proof fn pieces_add_up(
         and not (lies_on(stretch, earlier) and lies_on(stretch, piece))
     }
   } by {
-    cover.split_covers_once(stretch, both, piece.from)
+    stretches.split_covers_once(stretch, both, piece.from)
   }
 }
 
@@ -257,7 +257,7 @@ proof fn undisputed_is_sole(
 
 spec fn faces_contact(
   piece: Segment,
-  side: Segment,
+  edge: Segment,
   is_alone: Bool,
   parcel: Int,
   limits: Limits,
@@ -265,14 +265,14 @@ spec fn faces_contact(
 ) -> Bool {
   any contact in nearby {
     contact.other.parcel == parcel
-      and is_across(piece, side, is_alone, contact.other.entry(), limits)
+      and is_across(piece, edge, is_alone, contact.other.entry(), limits)
   }
 }
 
 // Each parcel on the map that the piece faces across a gap is among its contacts.
 proof fn gaps_are_known(
   piece: Segment,
-  side: Segment,
+  edge: Segment,
   is_alone: Bool,
   nearby: [Contact],
   id: Int,
@@ -282,8 +282,8 @@ proof fn gaps_are_known(
   require knows(nearby, piece, id, limits, ledger)
   claim every other: Int {
     if other != id {
-      faces(piece, side, is_alone, other, limits, ledger)
-        == faces_contact(piece, side, is_alone, other, limits, nearby)
+      faces(piece, edge, is_alone, other, limits, ledger)
+        == faces_contact(piece, edge, is_alone, other, limits, nearby)
     }
   }
 }

@@ -1,4 +1,4 @@
-// How the sections that a side is cut into make it up again. This is only for proofs.
+// How the sections that an edge is cut into make it up again. This is only for proofs.
 
 import ./cutting { is_stretch_of }
 import ./geometry { Distance, Limits, Point, Segment }
@@ -19,14 +19,16 @@ pub proof fn corner_is_near(a: Segment, b: Segment, limits: Limits) {
   reach.within_more(a, b, limits.slack, limits.tolerance)
 }
 
-// Some part has each end of the side, and whatever is near the side is as near to some part.
-pub spec fn is_made_of(side: Segment, sections: [Section]) -> Bool {
-  (any part in sections { part.side == side and part.segment.from == side.from })
-    and (any part in sections { part.side == side and part.segment.to == side.to })
+// Some section has each end of the edge, and whatever is near the edge is as near to a section.
+pub spec fn is_made_of(edge: Segment, sections: [Section]) -> Bool {
+  (any section in sections { section.edge == edge and section.segment.from == edge.from })
+    and (any section in sections { section.edge == edge and section.segment.to == edge.to })
     and every point: Point {
       every distance: Distance {
-        if is_by(point, side, distance) {
-          any part in sections { part.side == side and is_by(point, part.segment, distance) }
+        if is_by(point, edge, distance) {
+          any section in sections {
+            section.edge == edge and is_by(point, section.segment, distance)
+          }
         }
       }
     }
@@ -34,11 +36,11 @@ pub spec fn is_made_of(side: Segment, sections: [Section]) -> Bool {
 
 pub spec fn are_whole(sections: [Section]) -> Bool {
   opaque
-  every section in sections { is_made_of(section.side, sections) }
+  every section in sections { is_made_of(section.edge, sections) }
 }
 
 pub proof fn uncut_are_whole(sections: [Section]) {
-  require every section in sections { section.side == section.segment }
+  require every section in sections { section.edge == section.segment }
   claim are_whole(sections)
 }
 
@@ -46,66 +48,66 @@ pub proof fn uncut_are_whole(sections: [Section]) {
 pub proof fn both_are_whole(was: [Section], more: [Section], now: [Section]) {
   require are_whole(was), are_whole(more), now.size == was.size + more.size, was.is_prefix_of(now)
   require every at in 0..more.size {
-    now[was.size + at].segment == more[at].segment and now[was.size + at].side == more[at].side
+    now[was.size + at].segment == more[at].segment and now[was.size + at].edge == more[at].edge
   }
 
   claim are_whole(now)
 
-  prove every section in more { is_made_of(section.side, now) }
+  prove every section in more { is_made_of(section.edge, now) }
 }
 
-pub proof fn pieces_are_whole(side: Segment, pieces: [Segment]) {
-  require pieces.size > 0, pieces[0].from == side.from, pieces[pieces.size - 1].to == side.to
+pub proof fn pieces_are_whole(edge: Segment, pieces: [Segment]) {
+  require pieces.size > 0, pieces[0].from == edge.from, pieces[pieces.size - 1].to == edge.to
   require every at in 1..pieces.size { pieces[at - 1].to == pieces[at].from }
-  require every piece in pieces { is_stretch_of(piece, side) }
-  claim are_whole(pieces.map(segment => Section { segment, side }))
+  require every piece in pieces { is_stretch_of(piece, edge) }
+  claim are_whole(pieces.map(segment => Section { segment, edge }))
 
   prove every point: Point {
     every distance: Distance {
-      if is_by(point, side, distance) {
+      if is_by(point, edge, distance) {
         any piece in pieces { is_by(point, piece, distance) }
       }
     }
   } by {
-    some_piece_is_by(side, pieces, pieces.size - 1, point, distance)
+    some_piece_is_by(edge, pieces, pieces.size - 1, point, distance)
   }
 
-  prove is_made_of(side, pieces.map(segment => Section { segment, side }))
+  prove is_made_of(edge, pieces.map(segment => Section { segment, edge }))
 }
 
 // The nearest piece is the last one that begins before the point.
 proof fn some_piece_is_by(
-  side: Segment,
+  edge: Segment,
   pieces: [Segment],
   last: Int,
   point: Point,
   distance: Distance,
 ) {
-  require 0 <= last < pieces.size, pieces[0].from == side.from
+  require 0 <= last < pieces.size, pieces[0].from == edge.from
   require every at in 1..pieces.size { pieces[at - 1].to == pieces[at].from }
-  require every piece in pieces { is_stretch_of(piece, side) }
-  require pieces[last].to == side.to or side.progress(point) <= side.progress(pieces[last].to)
+  require every piece in pieces { is_stretch_of(piece, edge) }
+  require pieces[last].to == edge.to or edge.progress(point) <= edge.progress(pieces[last].to)
   decreases last
-  claim if is_by(point, side, distance) {
+  claim if is_by(point, edge, distance) {
     any piece in pieces { is_by(point, piece, distance) }
   }
 
-  if last == 0 or side.progress(pieces[last].from) <= side.progress(point) {
-    piece_is_by(side, pieces[last], point, distance)
+  if last == 0 or edge.progress(pieces[last].from) <= edge.progress(point) {
+    piece_is_by(edge, pieces[last], point, distance)
   } else {
-    some_piece_is_by(side, pieces, last - 1, point, distance)
+    some_piece_is_by(edge, pieces, last - 1, point, distance)
   }
 }
 
-proof fn piece_is_by(side: Segment, piece: Segment, point: Point, distance: Distance) {
-  require is_stretch_of(piece, side)
-  require piece.from == side.from or side.progress(piece.from) <= side.progress(point)
-  require piece.to == side.to or side.progress(point) <= side.progress(piece.to)
-  claim if is_by(point, side, distance) { is_by(point, piece, distance) }
+proof fn piece_is_by(edge: Segment, piece: Segment, point: Point, distance: Distance) {
+  require is_stretch_of(piece, edge)
+  require piece.from == edge.from or edge.progress(piece.from) <= edge.progress(point)
+  require piece.to == edge.to or edge.progress(point) <= edge.progress(piece.to)
+  claim if is_by(point, edge, distance) { is_by(point, piece, distance) }
 
-  lines.same_order(side, piece.from, piece.to)
-  stretch_is_by(side, side, point, distance)
-  stretch_is_by(side, piece, point, distance)
+  lines.same_order(edge, piece.from, piece.to)
+  stretch_is_by(edge, edge, point, distance)
+  stretch_is_by(edge, piece, point, distance)
 }
 
 // A point is by a stretch of a line if it's near enough to the line, and not too far past an end.
@@ -223,24 +225,24 @@ pub proof fn reversed_are_whole(forward: [Section], backward: [Section]) {
   require are_whole(forward), backward == forward.reversed().map(section => section.reversed())
   claim are_whole(backward)
 
-  prove every section in forward { is_made_of(section.side.reversed(), backward) } by {
-    reversed_is_made_of(section.side, forward, backward)
+  prove every section in forward { is_made_of(section.edge.reversed(), backward) } by {
+    reversed_is_made_of(section.edge, forward, backward)
   }
 }
 
-proof fn reversed_is_made_of(side: Segment, forward: [Section], backward: [Section]) {
-  require is_made_of(side, forward), every section in forward { backward.has(section.reversed()) }
-  claim is_made_of(side.reversed(), backward)
+proof fn reversed_is_made_of(edge: Segment, forward: [Section], backward: [Section]) {
+  require is_made_of(edge, forward), every section in forward { backward.has(section.reversed()) }
+  claim is_made_of(edge.reversed(), backward)
 
   prove every point: Point {
     every distance: Distance {
-      if is_by(point, side.reversed(), distance) {
-        any part in backward {
-          part.side == side.reversed() and is_by(point, part.segment, distance)
+      if is_by(point, edge.reversed(), distance) {
+        any section in backward {
+          section.edge == edge.reversed() and is_by(point, section.segment, distance)
         }
       }
     }
   } by {
-    reach.either_way_is_within(point, side, distance)
+    reach.either_way_is_within(point, edge, distance)
   }
 }

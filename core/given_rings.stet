@@ -1,6 +1,6 @@
 // What the caller's rings mean, and what can be wrong with them. This is only for proofs.
 
-import ./cover { has_corner, is_clean, is_uncut, times_covered }
+import ./stretches { has_corner, is_clean, is_uncut, times_covered }
 import ./geometry { Point, Segment, max_coordinate }
 import ./reach { touch }
 import ./refusal { Corner, Refusal }
@@ -23,39 +23,39 @@ pub spec fn point_at(corner: Corner) -> Point {
   }
 }
 
-// The sides that lead from the ring's first corners to the next ones. A repeat adds no side.
-pub spec fn first_sides(ring: [Corner], count: Int) -> [Segment] {
+// The edges that lead from the ring's first corners to the next ones. A repeat adds no edge.
+pub spec fn first_edges(ring: [Corner], count: Int) -> [Segment] {
   decreases count
   claim if 0 <= count <= ring.size and ring.size > 0 {
     leads(result, point_at(ring[0]), point_at(ring[if count < ring.size { count } else { 0 }]))
   }
 
-  claim every side in result {
-    any corner in ring { point_at(corner) == side.from }
+  claim every edge in result {
+    any corner in ring { point_at(corner) == edge.from }
   }
 
   if count <= 0 or count > ring.size { return [] }
   (from, to) =
     (point_at(ring[count - 1]), point_at(ring[if count < ring.size { count } else { 0 }]))
-  first_sides(ring, count - 1) + if from == to { [] } else { [Segment { from, to }] }
+  first_edges(ring, count - 1) + if from == to { [] } else { [Segment { from, to }] }
 }
 
-spec fn leads(sides: [Segment], from: Point, to: Point) -> Bool {
-  if sides.is_empty() { return from == to }
-  sides[0].from == from
-    and sides[sides.size - 1].to == to
-    and every at in 1..sides.size { sides[at - 1].to == sides[at].from }
+spec fn leads(edges: [Segment], from: Point, to: Point) -> Bool {
+  if edges.is_empty() { return from == to }
+  edges[0].from == from
+    and edges[edges.size - 1].to == to
+    and every at in 1..edges.size { edges[at - 1].to == edges[at].from }
 }
 
-// Each side has one after it, and one before it.
+// Each edge has one after it, and one before it.
 pub spec fn is_closed(ring: [Segment]) -> Bool {
-  every side in ring {
-    has_corner(ring, side.to) and any other in ring { other.to == side.from }
+  every edge in ring {
+    has_corner(ring, edge.to) and any other in ring { other.to == edge.from }
   }
 }
 
-pub spec fn sides_of(rings: [List<Corner>]) -> [Segment] {
-  rings.flat_map(ring => first_sides(ring, ring.size))
+pub spec fn edges_of(rings: [List<Corner>]) -> [Segment] {
+  rings.flat_map(ring => first_edges(ring, ring.size))
 }
 
 // The two have more in common than a corner where one leads into the other.
@@ -63,9 +63,9 @@ pub spec fn collide(a: Segment, b: Segment) -> Bool {
   a.shares_stretch_with(b) or (touch(a, b) and a.to != b.from and b.to != a.from)
 }
 
-pub spec fn has_collision(sides: [Segment], side: Segment) -> Bool {
-  any i in 0..sides.size {
-    sides[i] == side and any j in 0..sides.size { j != i and collide(side, sides[j]) }
+pub spec fn has_collision(edges: [Segment], edge: Segment) -> Bool {
+  any i in 0..edges.size {
+    edges[i] == edge and any j in 0..edges.size { j != i and collide(edge, edges[j]) }
   }
 }
 
@@ -74,20 +74,20 @@ pub spec fn has_flaw(rings: [List<Corner>], refusal: Refusal) -> Bool {
   match refusal {
     :out_of_range(corner) => not is_in_range(corner) and any ring in rings { ring.has(corner) }
     :too_few_corners => rings.is_empty()
-      or any ring in rings { first_sides(ring, ring.size).size < 3 }
-    :self_intersecting(side) => has_collision(sides_of(rings), side)
+      or any ring in rings { first_edges(ring, ring.size).size < 3 }
+    :self_intersecting(edge) => has_collision(edges_of(rings), edge)
     :out_of_order(_) | :duplicate_id | :near_retired(_) => false
     :nothing_to_take_back | :not_the_last(_) => false
   }
 }
 
-// The sections have the same corners as the sides, and cover just what they cover.
-pub spec fn is_outline_of(sections: [Segment], sides: [Segment]) -> Bool {
+// The sections have the same corners as the edges, and cover just what they cover.
+pub spec fn is_outline_of(sections: [Segment], edges: [Segment]) -> Bool {
   is_clean(sections)
-    and (every point: Point { has_corner(sections, point) == has_corner(sides, point) })
+    and (every point: Point { has_corner(sections, point) == has_corner(edges, point) })
     and every stretch: Segment {
-      if is_uncut(stretch, sides) {
-        times_covered(stretch, sections) == times_covered(stretch, sides)
+      if is_uncut(stretch, edges) {
+        times_covered(stretch, sections) == times_covered(stretch, edges)
       }
     }
 }
@@ -95,7 +95,7 @@ pub spec fn is_outline_of(sections: [Segment], sides: [Segment]) -> Bool {
 pub proof fn ring_is_closed(rings: [List<Corner>], at: Int) {
   require 0 <= at < rings.size
 
-  spec start = sides_of(rings[..at]).size
-  spec end = sides_of(rings[..at + 1]).size
-  claim start <= end <= sides_of(rings).size and is_closed(sides_of(rings)[start..end])
+  spec start = edges_of(rings[..at]).size
+  spec end = edges_of(rings[..at + 1]).size
+  claim start <= end <= edges_of(rings).size and is_closed(edges_of(rings)[start..end])
 }
