@@ -7,7 +7,7 @@ import ./core/disputes { Disputes }
 import ./core/geometry { Distance, Limits, Point, Segment, max_coordinate }
 import ./core/ledger {
   Entry, Ledger, accounts_for, all_retired, are_at_corners, are_pieces, sections_of, entry_of,
-  gains_seams_of, has_mate, has_whole_edges, is_active_seam, has_neighbor, has_no_loose_end,
+  gains_seams_of, has_seam, has_whole_edges, is_active_seam, has_neighbor, has_no_loose_end,
   is_piece, is_settled, lists_neighbors, retiring, times_settled, with_parcel, is_among,
   are_entered,
 }

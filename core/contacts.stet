@@ -36,3 +36,6 @@ pub inline fn Contact.span(self, section: Segment) -> (i128, i128) {
   (first, second) = (section.progress(@other.segment.from), section.progress(@other.segment.to))
   (min(first, second), max(first, second))
 }
+
+// One of our rings starts inside another parcel, if it's nudged. The contacts show where it leaves.
+pub data Enclosure { own_section: Size, parcel: Int }

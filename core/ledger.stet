@@ -110,7 +110,7 @@ pub spec fn seam_in(
 }
 
 // The owner's edge has a seam with one of the neighbor's.
-pub spec fn has_mate(
+pub spec fn has_seam(
   owner: Int,
   edge: Segment,
   neighbor: Int,
@@ -178,7 +178,7 @@ pub spec fn lists_neighbors(retired: Retired, slack: Distance, ledger: [Entry]) 
     retired.neighbors.has(neighbor) == any entry in ledger {
       entry.is_of(retired.id)
         and (has_neighbor(retired.id, entry.segment, neighbor, ledger)
-          or has_mate(retired.id, entry.edge, neighbor, slack, ledger))
+          or has_seam(retired.id, entry.edge, neighbor, slack, ledger))
     }
   }
 }

@@ -4,7 +4,8 @@ import ./geometry { Distance, Segment }
 import ./report { Seam }
 import ./spans { Cover, Span, span_near, whole_piece }
 
-// The other parcel's edge matches our own. The seam runs our way, and edges on one line have none.
+// The other parcel's edge matches our own. The seam is the one that they have, unless third parcels
+// part them, and it runs our way. Edges on one line have none.
 pub data Mate { own_edge: Segment, parcel: Int, edge: Segment, seam: Segment?, is_retired: Bool }
 
 // Adds the owner's seams, except those that a retired parcel has reported.
@@ -40,19 +41,27 @@ fn Mate.is_behind(self, piece: Segment, slack: Distance) -> Bool {
   @own_edge.progress(@edge.from) < @own_edge.progress(piece.from) - 2 * @own_edge.margin(slack)
 }
 
-// The mates of one edge. A road's can have thousands, so each piece only gets those that are beside
-// it, or within twice the slack of being so.
+// A road's edge can have thousands of mates, so each piece only gets those that are beside it, or
+// within twice the slack of being so.
 pub type MateWindow {
   pub readonly nearby: List<Mate> = [],
-  ahead: List<Mate> = [],  // The next to come is last.
+  ahead: List<Mate> = [],  // The rest of this edge's. The next to come is last.
+  all: List<Mate>,
+  later_from: Size = 0,  // Where those of the later edges begin, among them all.
 }
 
-pub fn MateWindow.new() -> MateWindow { MateWindow {} }
+// It takes the mates of a whole outline, in the order of its edges.
+pub fn MateWindow.new(take mates: List<Mate>) -> MateWindow { MateWindow { all: mates } }
 
-pub fn MateWindow.start_edge(edit self, mates: [Mate]) {
+// The edges have to come in order, with none left out.
+pub fn MateWindow.start_edge(edit self, edge: Segment) {
   @nearby.clear()
   @ahead.clear()
-  @ahead.extend(mates)
+  while @all.get(@later_from) is some(mate) and mate.own_edge == edge {
+    @ahead.push(mate)
+    @later_from += 1
+  }
+
   @ahead.sort_with((a, b) => a.shadow_start() > b.shadow_start())
 }
 

@@ -18,6 +18,8 @@ import ./given_rings {
 // unless it starts a ring.
 pub data Section { segment: Segment, edge: Segment, starts_ring: Bool = false }
 
+pub fn Section.starts_edge(self) -> Bool { @segment.from == @edge.from }
+
 pub fn Section.reversed(self) -> Section {
   Section { ..self, segment: @segment.reversed(), edge: @edge.reversed() }
 }

@@ -5,13 +5,13 @@
 
 part proofs/parcel
 
-import ./contacts { Contact, Note }
+import ./contacts { Contact, Enclosure, Note }
 import ./stretches { has_corner, is_clean, is_uncut, lies_on, times_covered }
 import ./disputes { Disputes }
 import ./gaps { may_meet }
 import ./geometry { Distance, Limits, Segment }
 import ./ledger {
-  Entry, Ledger, are_pieces, sections_of, entry_of, gains_seams_of, has_mate, has_neighbor,
+  Entry, Ledger, are_pieces, sections_of, entry_of, gains_seams_of, has_seam, has_neighbor,
   has_whole_edges, is_active_seam, has_no_loose_end, is_settled, is_among, are_entered, seam_in,
   retiring,
 }
@@ -21,12 +21,9 @@ import ./outline { Section, Outline, segments_of }
 import ./partings { is_parted, is_parted_by, seamed_among }
 import ./whole_edges { is_by }
 import ./reach { are_near }
-import ./report { Report, Seam }
+import ./report { Report, Retired, Seam, id_list }
 import ./seams { match_on_one_line, seam_between, seam_of }
 import ./walk { Walk, is_ready }
-
-// One of our rings starts inside another parcel, if it's nudged. The contacts show where it leaves.
-data Enclosure { own_section: Size, parcel: Int }
 
 pub type Parcel {
   pub readonly id: Int,
@@ -165,9 +162,108 @@ fn starts_ring_inside(section: Section, outline: Outline) -> Bool {
   section.starts_ring and outline.covers_if_nudged(section.segment.from)
 }
 
+// The parcel is in the ledger, and has noted each section of every other one there.
+pub spec fn Parcel.knows_the_map(self, ledger: [Entry], limits: Limits) -> Bool {
+  is_clean(@sections())
+    and has_no_loose_end(ledger)
+    and has_whole_edges(ledger)
+    and @is_in(ledger)
+    and (every contact in @contacts {
+      ledger.has(contact.other.entry()) and not contact.other.entry().is_of(@id)
+    })
+    and every entry in ledger {
+      if entry.is_of(@id) { @has_section(entry) } else { @has_noted(entry, limits) }
+    }
+}
+
+pub spec fn Parcel.has_seam_with(self, neighbor: Int, slack: Distance, ledger: [Entry]) -> Bool {
+  any section in @outline.sections { has_seam(@id, section.edge, neighbor, slack, ledger) }
+}
+
+// The report has gained each stretch of the sections once, unless a retired parcel has it.
+pub spec fn gains_pieces_of(
+  sections: [Segment],
+  was: Report,
+  now: Report,
+  ledger: [Entry],
+) -> Bool {
+  every stretch: Segment {
+    if is_uncut(stretch, sections_of(ledger)) {
+      times_covered(stretch, now.pieces())
+        == times_covered(stretch, was.pieces())
+          + if is_settled(stretch, ledger) { 0 } else { times_covered(stretch, sections) }
+    }
+  }
+}
+
+// Reports the parcel's neighbors, and each of its pieces and seams that no earlier parcel has
+// reported. It has to have met every parcel that's near it.
+pub fn Parcel.retire(
+  take self,
+  limits: Limits,
+  edit notes: Notes,
+  edit disputes: Disputes,
+  edit report: Report,
+  ledger: ProofOnly<Ledger>,
+) {
+  proved require @knows_the_map(ledger, limits) and notes.agree_with(ledger, limits)
+  claim notes.agree_with(retiring(ledger, old @id), limits)
+  claim report.retired.size == old report.retired.size + 1
+    and (old report.retired).is_prefix_of(report.retired)
+  claim report.retired[old report.retired.size].id == old @id
+
+  // Each stretch of its outline is reported once, unless a retired parcel has it, in whole pieces.
+  claim gains_pieces_of((old self).sections(), old report, report, ledger)
+  claim if are_pieces((old report).pieces(), ledger) { are_pieces(report.pieces(), ledger) }
+  claim every neighbor: Int {
+    report.retired[old report.retired.size].neighbors.has(neighbor)
+      == ((any section in (old self).sections() {
+        has_neighbor(old @id, section, neighbor, ledger)
+      }) or (old self).has_seam_with(neighbor, limits.slack, ledger))
+  }
+
+  claim gains_seams_of(old @id, old report.seams, report.seams, limits.slack, ledger)
+
+  @put_in_order()
+  proof order_is_harmless(old self, self, ledger, limits)
+  @leave_notes(edit notes)
+  proof notes_still_agree(self, old notes, notes, ledger, limits)
+
+  mates = @mates(limits.slack)
+  proof seams_are_known(self, mates, ledger, limits)
+  across_seams = @report_seams(mates, limits, edit report.seams, ledger)
+
+  // The walk comes last, since it shuffles the contacts. It still needs the parcel's disputes.
+  across_pieces = @report_pieces(mates, limits, disputes, edit report, ledger)
+  disputes.remove_parcel(@id, @outline)
+  report.retired.push(Retired { id: @id, neighbors: id_list(across_pieces + across_seams) })
+}
+
+// What the parcel knows is listed section by section, in the order of its outline.
+spec fn Parcel.is_in_order(self) -> Bool {
+  (every later in 0..@contacts.size {
+    every earlier in 0..later {
+      @contacts[earlier].own_section <= @contacts[later].own_section
+    }
+  })
+    and every later in 0..@enclosures.size {
+      every earlier in 0..later {
+        @enclosures[earlier].own_section <= @enclosures[later].own_section
+      }
+    }
+}
+
+fn Parcel.put_in_order(edit self) {
+  claim @is_in_order() and is_permutation(@contacts, old @contacts)
+
+  @contacts.sort_by_int(contact => contact.own_section)
+  @enclosures.sort_by_int(enclosure => enclosure.own_section)
+}
+
 // Leaves a note of each of its sections with the active ones that are near it, and drops the notes
-// that only it needed. The contacts have to be in order, or a note may be kept twice.
+// that only it needed.
 fn Parcel.leave_notes(self, edit notes: Notes) {
+  proved require @is_in_order()  // Otherwise a note may be kept twice.
   claim have_been_left(@id, @outline.sections, @contacts, old notes, notes)
 
   // A section that an active parcel has too keeps its notes.
@@ -207,149 +303,23 @@ fn Parcel.leave_notes(self, edit notes: Notes) {
   }
 }
 
-// The parcel is in the ledger, and has noted each section of every other one there.
-pub spec fn Parcel.knows_the_map(self, ledger: [Entry], limits: Limits) -> Bool {
-  is_clean(@sections())
-    and has_no_loose_end(ledger)
-    and has_whole_edges(ledger)
-    and @is_in(ledger)
-    and (every contact in @contacts {
-      ledger.has(contact.other.entry()) and not contact.other.entry().is_of(@id)
-    })
-    and every entry in ledger {
-      if entry.is_of(@id) { @has_section(entry) } else { @has_noted(entry, limits) }
-    }
-}
-
-pub spec fn Parcel.has_seam_with(self, neighbor: Int, slack: Distance, ledger: [Entry]) -> Bool {
-  any section in @outline.sections { has_mate(@id, section.edge, neighbor, slack, ledger) }
-}
-
-// Reports the parcel's neighbors, and each of its pieces and seams that no earlier parcel has
-// reported. It has to have met every parcel that's near it.
-pub fn Parcel.retire(
-  take self,
-  limits: Limits,
-  edit notes: Notes,
-  edit disputes: Disputes,
-  edit report: Report,
-  ledger: ProofOnly<Ledger>,
-) {
-  proved require @knows_the_map(ledger, limits) and notes.agree_with(ledger, limits)
-  claim notes.agree_with(retiring(ledger, old @id), limits)
-  claim report.retired.size == old report.retired.size + 1
-    and (old report.retired).is_prefix_of(report.retired)
-  claim report.retired[old report.retired.size].id == old @id
-
-  // Each stretch of its outline is reported once, unless a retired parcel has it, in whole pieces.
-  claim every stretch: Segment {
-    if is_uncut(stretch, sections_of(ledger)) {
-      times_covered(stretch, report.pieces())
-        == times_covered(stretch, (old report).pieces())
-          + if is_settled(stretch, ledger) {
-            0
-          } else {
-            times_covered(stretch, (old self).sections())
-          }
-    }
-  }
-
-  claim if are_pieces((old report).pieces(), ledger) { are_pieces(report.pieces(), ledger) }
-  claim every neighbor: Int {
-    report.retired[old report.retired.size].neighbors.has(neighbor)
-      == ((any section in (old self).sections() {
-        has_neighbor(old @id, section, neighbor, ledger)
-      }) or (old self).has_seam_with(neighbor, limits.slack, ledger))
-  }
-
-  claim gains_seams_of(old @id, old report.seams, report.seams, limits.slack, ledger)
-
-  spec sections = @sections()
-  @contacts.sort_by_int(contact => contact.own_section)
-  spec sorted = @contacts
-  @enclosures.sort_by_int(enclosure => enclosure.own_section)
-  @leave_notes(edit notes)
-  proof notes_still_agree(old self, sorted, old notes, notes, ledger, limits)
-  mates = @mates(limits.slack)
-  seamed = seamed_among(mates, @id, @contacts, limits.slack)
-  proof mates_are_known(old self, sorted, mates, ledger, limits)
-  proof partings_are_known(old self, sorted, mates, seamed, ledger, limits)
-
-  var walk = Walk(@id, limits, ledger)
-  var next_contact = 0
-  var next_enclosure = 0
-  var next_mate = 0
-  for index, section in @outline.sections {
-    invariant every at in next_contact..sorted.size {
-      @contacts[at] == sorted[at] and sorted[at].own_section >= index
-    }
-
-    invariant every at in 0..next_contact { sorted[at].own_section < index }
-    invariant every stretch: Segment {
-      if is_uncut(stretch, sections_of(ledger)) {
-        times_covered(stretch, report.pieces())
-          == times_covered(stretch, (old report).pieces())
-            + if is_settled(stretch, ledger) {
-              0
-            } else {
-              times_covered(stretch, sections[..index])
-            }
-      }
-    }
-
-    invariant every neighbor: Int {
-      walk.neighbors.has(neighbor)
-        == any earlier in sections[..index] { has_neighbor(@id, earlier, neighbor, ledger) }
-    }
-
-    if section.starts_ring { walk.start_ring() }
-    while @enclosures.get(next_enclosure) is some(enclosure) and enclosure.own_section == index {
-      walk.enter(enclosure.parcel)
-      next_enclosure += 1
-    }
-
-    if section.segment.from == section.edge.from {
-      first_mate = next_mate
-      while mates.get(next_mate)?.own_edge == section.edge { next_mate += 1 }
-      walk.start_edge(mates[first_mate..next_mate])
-    }
-
-    first_contact = next_contact
-    while @contacts.get(next_contact)?.own_section == index { next_contact += 1 }
-    proof section_is_ready(old self, index, sorted, first_contact, next_contact, ledger, limits)
-    prove sections[..index + 1] == sections[..index] + [section.segment]
-    walk.follow_section(
-      section.segment,
-      section.edge,
-      edit @contacts[first_contact..next_contact],
-      disputes,
-      edit report,
-    )
-  }
-
-  disputes.remove_parcel(@id, @outline)
-  add_seams(@id, seamed, edit report.seams)
-  proof seams_are_right(old self, mates, seamed, ledger, limits.slack)
-  report.retired.push(walk.finish(seamed))
-}
-
-// Returns each match once, in the order of the contacts. An edge that's cut is in several of them.
+// Returns each pair of edges that match once, in the order of our own. It leaves out an edge that
+// shares all of ours, since that has no seam, and leaves no piece there with just one owner.
 fn Parcel.mates(self, slack: Distance) -> List<Mate> {
-  claim are_mates(result, @outline.sections, @contacts, slack)
+  proved require @is_in_order()
+  claim have_seams_of(result, @outline.sections, @contacts, slack)
 
   if slack == 0 { return [] }
 
-  var mates = Set<Mate>()
+  var mates = Set<Mate>()  // An edge that's cut is in several contacts.
   for at, contact in @contacts {
     invariant every mate: Mate {
       (mates.has(mate) and mate.seam is not none)
-        == any earlier in @contacts[..at] { gives(earlier, mate, @outline.sections, slack) }
+        == any earlier in @contacts[..at] { gives_seam(earlier, mate, @outline.sections, slack) }
     }
 
     (own_edge, edge) = (@outline.sections[contact.own_section].edge, contact.other.edge())
     if not own_edge.is_opposed_to(edge) { continue }
-
-    // If it shares all of our edge, as in most exact maps, then no piece there has mates.
     if edge.holds(own_edge.from) and edge.holds(own_edge.to) { continue }
 
     seam = seam_between(own_edge, edge, slack)
@@ -365,4 +335,84 @@ fn Parcel.mates(self, slack: Distance) -> List<Mate> {
   }
 
   mates.keys()
+}
+
+// Adds the seams that no earlier parcel has reported, and returns all who have a seam with it.
+fn Parcel.report_seams(
+  self,
+  mates: [Mate],
+  limits: Limits,
+  edit seams: List<Seam>,
+  ledger: ProofOnly<Ledger>,
+) -> List<Int> {
+  proved require @knows_the_map(ledger, limits)
+    and have_every_seam(mates, self, limits.slack, ledger)
+  claim gains_seams_of(@id, old seams, seams, limits.slack, ledger)
+  claim every neighbor: Int {
+    result.has(neighbor) == @has_seam_with(neighbor, limits.slack, ledger)
+  }
+
+  seamed = seamed_among(mates, @id, @contacts, limits.slack)
+  proof partings_are_known(self, mates, seamed, ledger, limits)
+  proof seams_are_right(self, mates, seamed, ledger, limits.slack)
+  add_seams(@id, seamed, edit seams)
+  seamed.map(mate => mate.parcel)
+}
+
+// Walks around the outline, and adds the pieces that no earlier parcel has reported. Returns all
+// who are on the other side of one of its pieces.
+fn Parcel.report_pieces(
+  edit self,
+  take mates: List<Mate>,
+  limits: Limits,
+  disputes: Disputes,
+  edit report: Report,
+  ledger: ProofOnly<Ledger>,
+) -> List<Int> {
+  proved require @knows_the_map(ledger, limits) and @is_in_order()
+  spec sections = (old self).sections()
+  claim gains_pieces_of(sections, old report, report, ledger)
+  claim if are_pieces((old report).pieces(), ledger) { are_pieces(report.pieces(), ledger) }
+  claim report.retired == old report.retired and report.seams == old report.seams
+  claim every neighbor: Int {
+    result.has(neighbor) == any section in sections { has_neighbor(@id, section, neighbor, ledger) }
+  }
+
+  spec sorted = @contacts
+  var walk = Walk(@id, limits, mates, ledger), end = 0
+  for index, section in @outline.sections {
+    invariant every at in end..sorted.size {
+      @contacts[at] == sorted[at] and sorted[at].own_section >= index
+    }
+
+    invariant every at in 0..end { sorted[at].own_section < index }
+    invariant gains_pieces_of(sections[..index], old report, report, ledger)
+    invariant every neighbor: Int {
+      walk.neighbors.has(neighbor)
+        == any earlier in sections[..index] { has_neighbor(@id, earlier, neighbor, ledger) }
+    }
+
+    if section.starts_ring { walk.start_ring(@enclosures_at(index)) }
+    if section.starts_edge() { walk.start_edge(section.edge) }
+
+    start = end
+    while @contacts.get(end)?.own_section == index { end += 1 }
+    proof section_is_ready(old self, index, start, end, ledger, limits)
+    prove sections[..index + 1] == sections[..index] + [section.segment]
+    walk.follow_section(
+      section.segment,
+      section.edge,
+      edit @contacts[start..end],
+      disputes,
+      edit report,
+    )
+  }
+
+  walk.into_neighbors()
+}
+
+fn Parcel.enclosures_at(self, own_section: Size) -> [Enclosure] {
+  start = @enclosures.partition_point(enclosure => enclosure.own_section < own_section)
+  end = @enclosures.partition_point(enclosure => enclosure.own_section <= own_section)
+  @enclosures[start..end]
 }

@@ -3,7 +3,7 @@
 part proofs/walk
 
 import hint
-import ./contacts { Contact }
+import ./contacts { Contact, Enclosure }
 import ./stretches { has_corner, is_uncut, lies_on, times_covered }
 import ./cutting { avoids, cut, is_piece_of, is_stretch_of }
 import ./disputes { Disputes }
@@ -17,7 +17,7 @@ import ./ledger {
 import ./lines
 import ./mates { Mate, MateWindow, rounded_against }
 import ./reach { are_near }
-import ./report { Findings, Report, Retired, id_list }
+import ./report { Findings, Report, id_list }
 import ./seams { seam_between, seam_of }
 
 // The contacts are sections of other parcels, and include each one on the map that's near this
@@ -63,26 +63,29 @@ pub type Walk {
   pub readonly ledger: ProofOnly<Ledger>,
   pub readonly neighbors: List<Int> = [],
   inside: Set<Int> = Set(),  // The parcels that the walker, who is nudged, is now inside.
-  mates: MateWindow = MateWindow(),
+  mates: MateWindow,
 
   // These are about the current piece, and are only kept so that their memory is reused.
   findings: Findings = Findings {},
   passed_later: List<Int> = [],
 }
 
-pub fn Walk.new(id: Int, limits: Limits, ledger: ProofOnly<Ledger>) -> Walk {
-  Walk { id, limits, ledger }
+pub fn Walk.new(
+  id: Int,
+  limits: Limits,
+  take mates: List<Mate>,
+  ledger: ProofOnly<Ledger>,
+) -> Walk {
+  Walk { id, limits, ledger, mates: MateWindow(mates) }
 }
 
-// Moves to a new ring, whose start is inside no parcel until `enter` says so.
-pub fn Walk.start_ring(edit self) { @inside.clear() }
-pub fn Walk.enter(edit self, parcel: Int) { @inside.add(parcel) }
-pub fn Walk.start_edge(edit self, mates: [Mate]) { @mates.start_edge(mates) }
-
-pub fn Walk.finish(take self, mates: [Mate]) -> Retired {
-  @neighbors.extend(mates.map(mate => mate.parcel))
-  Retired { id: @id, neighbors: id_list(@neighbors) }
+pub fn Walk.start_ring(edit self, enclosures: [Enclosure]) {
+  @inside.clear()
+  for enclosure in enclosures { @inside.add(enclosure.parcel) }
 }
+
+pub fn Walk.start_edge(edit self, edge: Segment) { @mates.start_edge(edge) }
+pub fn Walk.into_neighbors(take self) -> List<Int> { @neighbors }
 
 // The walk has reported each stretch of the section that no retired parcel has, once and in whole
 // pieces, and has found just the neighbors that the section has.
@@ -212,7 +215,8 @@ spec fn is_only_owner(owner: Int, piece: Segment, ledger: [Entry]) -> Bool {
   every entry in ledger { entry.is_of(owner) or not lies_on(piece, entry.segment) }
 }
 
-// The entry is across a gap from the piece, and isn't a mate. A piece only has mates if it's alone.
+// The entry is across a gap from the piece. If the piece has one owner, that doesn't count where
+// the rule for seams puts the way between their edges down to rounding.
 spec fn is_across(
   piece: Segment,
   edge: Segment,
@@ -403,8 +407,8 @@ fn Walk.allow_for_slack(
   }
 }
 
-// Adds the parcels that the piece faces across a gap. A slit in one of its owners isn't a gap, and
-// nor is the way to a mate.
+// Adds the parcels that the piece faces across a gap. A slit in one of its owners isn't a gap. Nor
+// is the way between edges that could have a seam, if the piece has one owner.
 fn find_gaps(
   piece: Segment,
   edge: Segment,
@@ -423,9 +427,11 @@ fn find_gaps(
   for contact in nearby {
     if not is_gap_between(piece, contact.other.segment, limits.tolerance, limits.slack) { continue }
 
-    is_mate =
+    could_have_seam =
       owners.size == 1 and seam_between(edge, contact.other.edge(), limits.slack) is not none
-    if not is_mate and not owners.has(contact.other.parcel) { facing.push(contact.other.parcel) }
+    if not could_have_seam and not owners.has(contact.other.parcel) {
+      facing.push(contact.other.parcel)
+    }
   }
 }
 

@@ -105,9 +105,14 @@ spec fn have_been_left(
   }
 }
 
+proof fn order_is_harmless(was: Parcel, now: Parcel, ledger: [Entry], limits: Limits) {
+  require was.knows_the_map(ledger, limits), is_permutation(now.contacts, was.contacts)
+  require now.id == was.id, identical(now.outline, was.outline)
+  claim now.knows_the_map(ledger, limits)
+}
+
 proof fn notes_still_agree(
   parcel: Parcel,
-  sorted: [Contact],
   was: Notes,
   now: Notes,
   ledger: [Entry],
@@ -116,8 +121,9 @@ proof fn notes_still_agree(
   spec sections = parcel.outline.sections
   spec after = retiring(ledger, parcel.id)
 
-  require parcel.knows_the_map(ledger, limits), is_permutation(sorted, parcel.contacts)
-  require was.agree_with(ledger, limits), have_been_left(parcel.id, sections, sorted, was, now)
+  require parcel.knows_the_map(ledger, limits)
+  require was.agree_with(ledger, limits),
+    have_been_left(parcel.id, sections, parcel.contacts, was, now)
 
   claim now.agree_with(after, limits)
 
@@ -142,7 +148,7 @@ proof fn notes_still_agree(
       if not active.is_retired
           and active.parcel != parcel.id
           and section.segment == active.segment {
-        is_shared(active.segment, sections, sorted)
+        is_shared(active.segment, sections, parcel.contacts)
       }
     }
   } by {
@@ -155,7 +161,13 @@ proof fn notes_still_agree(
       if not active.is_retired
           and active.parcel != parcel.id
           and are_near(active.segment, section.segment, limits) {
-        is_left_for(active.segment, entry_of(parcel.id, section, true), parcel.id, sections, sorted)
+        is_left_for(
+          active.segment,
+          entry_of(parcel.id, section, true),
+          parcel.id,
+          sections,
+          parcel.contacts,
+        )
       }
     }
   } by {
@@ -186,13 +198,13 @@ proof fn notes_still_agree(
     if not after[i].is_retired
         and after[j].is_retired
         and are_near(active.segment, entry.segment, limits) {
-      prove is_shared(active.segment, sections, sorted)
+      prove is_shared(active.segment, sections, parcel.contacts)
         or every section in sections { section.segment != active.segment }
       if entry.is_retired {
         prove was.has(active.segment, entry)
       } else {
         prove parcel.has_section(entry)
-        prove is_left_for(active.segment, after[j], parcel.id, sections, sorted)
+        prove is_left_for(active.segment, after[j], parcel.id, sections, parcel.contacts)
       }
     }
   }
@@ -201,18 +213,19 @@ proof fn notes_still_agree(
 proof fn section_is_ready(
   parcel: Parcel,
   index: Size,
-  sorted: [Contact],
   start: Int,
   end: Int,
   ledger: [Entry],
   limits: Limits,
 ) {
   require parcel.knows_the_map(ledger, limits), index < parcel.outline.sections.size
-  require is_permutation(sorted, parcel.contacts), 0 <= start <= end <= sorted.size
-  require every at in 0..sorted.size { (sorted[at].own_section == index) == (start <= at < end) }
+  require 0 <= start <= end <= parcel.contacts.size
+  require every at in 0..parcel.contacts.size {
+    (parcel.contacts[at].own_section == index) == (start <= at < end)
+  }
 
   spec section = parcel.outline.sections[index].segment
-  claim is_ready(section, sorted[start..end], parcel.id, limits, ledger)
+  claim is_ready(section, parcel.contacts[start..end], parcel.id, limits, ledger)
 
   prove parcel.sections().has(section)
 
@@ -223,12 +236,12 @@ proof fn section_is_ready(
   }
 }
 
-spec fn gives(contact: Contact, mate: Mate, sections: [Section], slack: Distance) -> Bool {
+spec fn gives_seam(contact: Contact, mate: Mate, sections: [Section], slack: Distance) -> Bool {
   sections.get(contact.own_section) is some(section)
-    and is_mate_of(section, contact.other.entry(), mate, slack)
+    and is_mate_with_seam(section, contact.other.entry(), mate, slack)
 }
 
-spec fn is_mate_of(section: Section, entry: Entry, mate: Mate, slack: Distance) -> Bool {
+spec fn is_mate_with_seam(section: Section, entry: Entry, mate: Mate, slack: Distance) -> Bool {
   mate.own_edge == section.edge
     and mate.parcel == entry.parcel
     and mate.edge == entry.edge
@@ -237,7 +250,8 @@ spec fn is_mate_of(section: Section, entry: Entry, mate: Mate, slack: Distance) 
     and seam_of(section.edge, entry.edge, slack) == mate.seam
 }
 
-spec fn are_mates(
+// The mates that have a seam are just the contacts' edges that give one with the parcel's.
+spec fn have_seams_of(
   mates: [Mate],
   sections: [Section],
   contacts: [Contact],
@@ -245,24 +259,24 @@ spec fn are_mates(
 ) -> Bool {
   every mate: Mate {
     (mates.has(mate) and mate.seam is not none)
-      == any contact in contacts { gives(contact, mate, sections, slack) }
+      == any contact in contacts { gives_seam(contact, mate, sections, slack) }
   }
 }
 
 // The mates that have a seam are just the edges on the whole map that give one with the parcel's.
-spec fn are_all_mates(mates: [Mate], parcel: Parcel, slack: Distance, ledger: [Entry]) -> Bool {
+spec fn have_every_seam(mates: [Mate], parcel: Parcel, slack: Distance, ledger: [Entry]) -> Bool {
   opaque
   every mate: Mate {
     (mates.has(mate) and mate.seam is not none) == any section in parcel.outline.sections {
       any entry in ledger {
-        not entry.is_of(parcel.id) and is_mate_of(section, entry, mate, slack)
+        not entry.is_of(parcel.id) and is_mate_with_seam(section, entry, mate, slack)
       }
     }
   }
 }
 
-// If two edges match, some part of one is near some part of the other.
-proof fn parts_are_near(ours: Entry, theirs: Entry, ledger: [Entry], limits: Limits) {
+// If two edges match, some section of one is near some section of the other.
+proof fn sections_are_near(ours: Entry, theirs: Entry, ledger: [Entry], limits: Limits) {
   require has_whole_edges(ledger), ledger.has(ours), ledger.has(theirs)
   require seam_of(ours.edge, theirs.edge, limits.slack) is not none
   claim any a in ledger {
@@ -285,31 +299,25 @@ proof fn parts_are_near(ours: Entry, theirs: Entry, ledger: [Entry], limits: Lim
   }
 }
 
-proof fn mates_are_known(
-  parcel: Parcel,
-  sorted: [Contact],
-  mates: [Mate],
-  ledger: [Entry],
-  limits: Limits,
-) {
-  require parcel.knows_the_map(ledger, limits), is_permutation(sorted, parcel.contacts)
-  require are_mates(mates, parcel.outline.sections, sorted, limits.slack)
-  claim are_all_mates(mates, parcel, limits.slack, ledger)
+proof fn seams_are_known(parcel: Parcel, mates: [Mate], ledger: [Entry], limits: Limits) {
+  require parcel.knows_the_map(ledger, limits)
+  require have_seams_of(mates, parcel.outline.sections, parcel.contacts, limits.slack)
+  claim have_every_seam(mates, parcel, limits.slack, ledger)
 
   prove every mate: Mate {
     every section in parcel.outline.sections {
       every entry in ledger {
-        if not entry.is_of(parcel.id) and is_mate_of(section, entry, mate, limits.slack) {
+        if not entry.is_of(parcel.id) and is_mate_with_seam(section, entry, mate, limits.slack) {
           mates.has(mate)
         }
       }
     }
   } by {
-    mate_is_noted(parcel, section, entry, mate, ledger, limits)
+    seam_is_noted(parcel, section, entry, mate, ledger, limits)
   }
 }
 
-proof fn mate_is_noted(
+proof fn seam_is_noted(
   parcel: Parcel,
   section: Section,
   entry: Entry,
@@ -320,13 +328,13 @@ proof fn mate_is_noted(
   require parcel.knows_the_map(ledger, limits),
     parcel.outline.sections.has(section),
     ledger.has(entry)
-  require not entry.is_of(parcel.id), is_mate_of(section, entry, mate, limits.slack)
+  require not entry.is_of(parcel.id), is_mate_with_seam(section, entry, mate, limits.slack)
   claim any contact in parcel.contacts {
-    gives(contact, mate, parcel.outline.sections, limits.slack)
+    gives_seam(contact, mate, parcel.outline.sections, limits.slack)
   }
 
   ours = entry_of(parcel.id, section, false)
-  parts_are_near(ours, entry, ledger, limits)
+  sections_are_near(ours, entry, ledger, limits)
   prove any own in parcel.outline.sections {
     own.edge == section.edge and any part in ledger {
       entry.shares_edge_with(part) and are_near(own.segment, part.segment, limits)
@@ -356,19 +364,18 @@ spec fn are_seamed(seamed: [Mate], mates: [Mate], owner: Int, ledger: [Entry]) -
 // The parcel knows of every third one that parts it from a mate.
 proof fn partings_are_known(
   parcel: Parcel,
-  sorted: [Contact],
   mates: [Mate],
   seamed: [Mate],
   ledger: [Entry],
   limits: Limits,
 ) {
-  require parcel.knows_the_map(ledger, limits), is_permutation(sorted, parcel.contacts)
-  require are_all_mates(mates, parcel, limits.slack, ledger)
+  require parcel.knows_the_map(ledger, limits)
+  require have_every_seam(mates, parcel, limits.slack, ledger)
   require every mate: Mate {
     seamed.has(mate)
       == (mates.has(mate)
         and mate.seam is some(seam)
-        and not is_parted_by(sorted, seam, parcel.id, mate, limits.slack))
+        and not is_parted_by(parcel.contacts, seam, parcel.id, mate, limits.slack))
   }
 
   claim are_seamed(seamed, mates, parcel.id, ledger)
@@ -378,7 +385,7 @@ proof fn partings_are_known(
       if part.is_of(parcel.id)
           and entry.parcel != parcel.id
           and are_near(part.segment, entry.segment, limits) {
-        any contact in sorted { contact.other.entry() == entry }
+        any contact in parcel.contacts { contact.other.entry() == entry }
       }
     }
   } by {
@@ -388,14 +395,14 @@ proof fn partings_are_known(
   prove every mate in mates {
     every section in parcel.outline.sections {
       if mate.seam is some(seam) and section.edge == mate.own_edge {
-        is_parted_by(sorted, seam, parcel.id, mate, limits.slack)
+        is_parted_by(parcel.contacts, seam, parcel.id, mate, limits.slack)
           == is_parted(seam, parcel.id, mate.own_edge, mate.parcel, mate.edge, ledger)
       }
     }
   } by {
     if mate.seam is some(found) and section.edge == mate.own_edge {
       partings.contacts_are_enough(
-        sorted,
+        parcel.contacts,
         found,
         entry_of(parcel.id, section, false),
         mate,
@@ -414,7 +421,7 @@ proof fn seams_are_right(
   slack: Distance,
 ) {
   require are_seamed(seamed, mates, parcel.id, ledger)
-  require are_all_mates(mates, parcel, slack, ledger), parcel.is_in(ledger)
+  require have_every_seam(mates, parcel, slack, ledger), parcel.is_in(ledger)
   require every entry in ledger {
     if entry.is_of(parcel.id) { parcel.has_section(entry) }
   }
