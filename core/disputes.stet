@@ -10,6 +10,7 @@
 // edges end before they meet. Both ways, some of it is within 3.48 slacks of a corner. The nearest
 // spot that's a whole number of slacks from that corner, in x and in y, is in the same part.
 
+import ./contacts { Contact }
 import ./distances { is_near_line, is_within }
 import ./geometry { Bounds, Coordinate, Distance, Point, Segment }
 import ./outline { Outline }
@@ -27,9 +28,24 @@ pub type Disputes {
 
 pub fn Disputes.new(slack: Distance) -> Disputes { Disputes { slack } }
 
-pub fn Disputes.is_empty(self) -> Bool { @by_section.is_empty() }
+// Of the parcels, keeps those that the piece may graze. Whoever reports a piece does so for all its
+// owners, so a dispute counts if it's about our section or any other that has the piece.
+pub fn Disputes.keep_undisputed(
+  self,
+  edit parcels: List<Int>,
+  piece: Segment,
+  section: Segment,
+  nearby: [Contact],
+) {
+  if @by_section.is_empty() { return }
 
-pub fn Disputes.has(self, section: Segment, parcel: Int) -> Bool {
+  sections = [section] + nearby
+    .map(contact => contact.other.segment)
+    .filter(each => each.holds(piece.from) and each.holds(piece.to))
+  parcels.retain(parcel => not sections.any(each => @has(each, parcel)))
+}
+
+fn Disputes.has(self, section: Segment, parcel: Int) -> Bool {
   @by_section.get(section) is some(parcels) and parcels.has(parcel)
 }
 
@@ -69,7 +85,7 @@ pub fn Disputes.add_parcel(
 // sections, but never reports those pieces again, so it has no use for the section's disputes.
 pub fn Disputes.remove_parcel(edit self, id: Int, outline: Outline) {
   @hearts.swap_remove(id)
-  if @is_empty() { return }
+  if @by_section.is_empty() { return }
 
   for section in outline.sections { @by_section.swap_remove(section.segment) }
 }
@@ -155,20 +171,17 @@ fn ways_into_both(outline: Outline, other: Outline, slack: Distance) -> List<Seg
 
 fn way_into_both(corner: Point, outline: Outline, other: Outline, slack: Distance) -> Segment? {
   area = grown_by(corner.bounds(), max_steps, slack)
-  (theirs, is_in_theirs) = (sections_around(area, other), other.covers_if_nudged(corner))
-  if theirs.is_empty() and not is_in_theirs { return none }
+  theirs = LandAround(corner, area, other)
+  if theirs.is_empty() { return none }
 
-  (ours, is_in_ours) =
-    (sections_around(area.grown(slack), outline), outline.covers_if_nudged(corner))
+  ours = LandAround(corner, area.grown(slack), outline)
   for east in -max_steps..=max_steps {
     for north in -max_steps..=max_steps {
       x = Coordinate.of(corner.x + east * slack) else continue
       y = Coordinate.of(corner.y + north * slack) else continue
-      way = Segment { from: corner, to: Point { x, y } }
-      if is_in_theirs != changes_sides(way, theirs)
-          and is_in_ours != changes_sides(way, ours)
-          and not ours.any(section => is_within(way.to, section, slack)) {
-        return way
+      spot = Point { x, y }
+      if theirs.covers(spot) and ours.covers(spot) and not ours.has_rim_near(spot, slack) {
+        return Segment { from: corner, to: spot }
       }
     }
   }
@@ -176,8 +189,30 @@ fn way_into_both(corner: Point, outline: Outline, other: Outline, slack: Distanc
   none
 }
 
-fn changes_sides(way: Segment, sections: [Segment]) -> Bool {
-  sections.count(section => way.crosses_if_nudged(section)) % 2 == 1
+// One parcel's land in a small area around a corner. It places the many spots there without a
+// search of the whole outline for each. The corner and the spots are all nudged.
+type LandAround { corner: Point, covers_corner: Bool, rim: List<Segment> }
+
+fn LandAround.new(corner: Point, area: Bounds, outline: Outline) -> LandAround {
+  LandAround {
+    corner,
+    covers_corner: outline.covers_if_nudged(corner),
+    rim: sections_around(area, outline),
+  }
+}
+
+fn LandAround.is_empty(self) -> Bool { @rim.is_empty() and not @covers_corner }
+
+// The way from the corner enters or leaves the land each time that it crosses the rim. So after an
+// even number of crossings, the spot is on the land just if the corner is.
+fn LandAround.covers(self, spot: Point) -> Bool {
+  way = Segment { from: @corner, to: spot }
+  crossings = @rim.count(section => way.crosses_if_nudged(section))
+  if crossings % 2 == 0 { @covers_corner } else { not @covers_corner }
+}
+
+fn LandAround.has_rim_near(self, spot: Point, distance: Distance) -> Bool {
+  @rim.any(section => is_within(spot, section, distance))
 }
 
 fn sections_around(area: Bounds, outline: Outline) -> List<Segment> {

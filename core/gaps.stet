@@ -46,8 +46,7 @@ spec fn is_even_strip(piece: Segment, edge: Segment, tolerance: Distance) -> Boo
 }
 
 // The strip has to be within the tolerance at both of its ends, or at one if it's a sliver. One end
-// alone would make a gap of every notch where two parcels part at a corner. An end that pokes in by
-// no more than the slack counts as touching, if the other is wider than rounding would leave it.
+// alone would make a gap of every notch where two parcels part at a corner.
 fn is_gap_straight_across(
   piece: Segment,
   edge: Segment,
@@ -58,6 +57,22 @@ fn is_gap_straight_across(
   claim if is_even_strip(piece, edge, tolerance) { result }
 
   proof strip_is_even_from_both_sides(piece, edge, tolerance)
+  (start, end) = ends_of_strip(piece, edge)
+  if not is_open_between(start, end) and not opens_from_a_poke(piece, edge, start, end, slack) {
+    return false
+  }
+
+  proof reach.corners_are_within(piece, edge, tolerance)
+  (a, b) = (piece.direction(), edge.direction())
+  if sliver_ratio * a.cross(b).abs() <= a.dot(b).abs() {
+    start.is_within(tolerance) or end.is_within(tolerance)
+  } else {
+    start.is_within(tolerance) and end.is_within(tolerance)
+  }
+}
+
+// The strip runs as far as the two are alongside each other.
+fn ends_of_strip(piece: Segment, edge: Segment) -> (End, End) {
   start = if piece.progress(edge.to) >= 0 {
     End { corner: edge.to, across: piece }
   } else {
@@ -70,19 +85,15 @@ fn is_gap_straight_across(
     End { corner: piece.to, across: edge }
   }
 
-  if not is_open_between(start, end) {
-    opens_out = (start.only_pokes_in(slack) and end.is_wider_than(slack))
-      or (end.only_pokes_in(slack) and start.is_wider_than(slack))
-    if not opens_out or may_be_square(piece, edge, slack) { return false }
-  }
+  (start, end)
+}
 
-  proof reach.corners_are_within(piece, edge, tolerance)
-  (a, b) = (piece.direction(), edge.direction())
-  if sliver_ratio * a.cross(b).abs() <= a.dot(b).abs() {
-    start.is_within(tolerance) or end.is_within(tolerance)
-  } else {
-    start.is_within(tolerance) and end.is_within(tolerance)
-  }
+// An end that pokes in by no more than the slack counts as touching, if the other end is wider than
+// rounding would leave it.
+fn opens_from_a_poke(piece: Segment, edge: Segment, start: End, end: End, slack: Distance) -> Bool {
+  opens_out = (start.only_pokes_in(slack) and end.is_wider_than(slack))
+    or (end.only_pokes_in(slack) and start.is_wider_than(slack))
+  opens_out and not may_be_square(piece, edge, slack)
 }
 
 // Returns true if the two are so near a right angle that rounding may be all that opposes them. A

@@ -390,13 +390,7 @@ fn Walk.allow_for_slack(
   mates = if @findings.has_one_owner() { @mates.nearby[..] } else { [] }
   if @findings.is_on_other_land() {
     var entered = id_list(@findings.crossed + @findings.inside)
-    if not disputes.is_empty() {
-      owners_sections = [section] + nearby
-        .map(contact => contact.other.segment)
-        .filter(each => each.holds(piece.from) and each.holds(piece.to))
-      entered.retain(parcel => not owners_sections.any(each => disputes.has(each, parcel)))
-    }
-
+    disputes.keep_undisputed(edit entered, piece, section, nearby)
     grazed = grazed_among(entered, piece, nearby, mates, @limits.slack)
     @findings.crossed.retain(parcel => not grazed.has(parcel))
     @findings.inside.retain(parcel => not grazed.has(parcel))
