@@ -28,7 +28,8 @@ pub spec fn Notes.agree_with(self, ledger: [Entry], limits: Limits) -> Bool {
   (every section: Segment {
     every entry: Entry {
       if @has(section, entry) {
-        ledger.has(entry)
+        entry.is_retired
+          and ledger.has(entry)
           and any active in ledger { not active.is_retired and active.segment == section }
       }
     }

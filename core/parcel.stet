@@ -269,8 +269,8 @@ fn Parcel.leave_notes(self, edit notes: Notes) {
   // A section that an active parcel has too keeps its notes.
   var is_kept = List.filled(@outline.sections.size, false)
   for at, contact in @contacts {
-    invariant is_kept.size == @outline.sections.size and every index, section in @outline.sections {
-      is_kept[index] == is_shared(section.segment, @outline.sections, @contacts[..at])
+    invariant is_kept.size == @outline.sections.size and every index in 0..is_kept.size {
+      is_kept[index] == is_shared(index, @outline.sections, @contacts[..at])
     }
 
     invariant every key: Segment {
@@ -293,9 +293,7 @@ fn Parcel.leave_notes(self, edit notes: Notes) {
     invariant every key: Segment {
       every entry: Entry {
         notes.has(key, entry)
-          == (gained.has(key, entry)
-            and (is_shared(key, @outline.sections, @contacts)
-              or every done in @outline.sections[..at] { done.segment != key }))
+          == (gained.has(key, entry) and not is_dropped(key, at, @outline.sections, @contacts))
       }
     }
 
@@ -309,6 +307,7 @@ fn Parcel.mates(self, slack: Distance) -> List<Mate> {
   proved require @is_in_order()
   claim have_seams_of(result, @outline.sections, @contacts, slack)
 
+  proof no_seams_without_slack(@outline.sections, @contacts)
   if slack == 0 { return [] }
 
   var mates = Set<Mate>()  // An edge that's cut is in several contacts.
@@ -319,6 +318,7 @@ fn Parcel.mates(self, slack: Distance) -> List<Mate> {
     }
 
     (own_edge, edge) = (@outline.sections[contact.own_section].edge, contact.other.edge())
+    proof seams.none_unless_apart(own_edge, edge, slack)
     if not own_edge.is_opposed_to(edge) { continue }
     if edge.holds(own_edge.from) and edge.holds(own_edge.to) { continue }
 

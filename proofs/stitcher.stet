@@ -214,9 +214,25 @@ proof fn meetings_are_enough(
   // Its contacts are other parcels' sections, whether it read them or met them.
   prove every contact in leaving.contacts {
     ledger.has(contact.other.entry()) and not contact.other.entry().is_of(first.id)
+  } by {
+    if first.contacts.has(contact) {
+      prove stitcher.notes.has(
+        first.outline.sections[contact.own_section].segment,
+        contact.other.entry(),
+      )
+    } else {
+      prove are_entered(contact.other.parcel, others[contact.other.parcel].sections, ledger)
+    }
   }
 
-  prove every id, other in others { are_entered(id, other.sections, after) }
+  prove every id, other in others { are_entered(id, other.sections, after) } by {
+    others_stay_entered(ledger, first.id, id, other.sections)
+  }
+}
+
+proof fn others_stay_entered(ledger: [Entry], leaving: Int, id: Int, sections: [Section]) {
+  require are_entered(id, sections, ledger), id != leaving
+  claim are_entered(id, sections, retiring(ledger, leaving))
 }
 
 proof fn one_is_settled(ledger: [Entry], parcel: Parcel) {

@@ -79,12 +79,19 @@ spec fn is_left_for(
   }
 }
 
-// One of the contacts shows that an active parcel has this section too.
-spec fn is_shared(segment: Segment, sections: [Section], contacts: [Contact]) -> Bool {
+// One of the contacts shows that an active parcel has the section at this index too.
+spec fn is_shared(index: Int, sections: [Section], contacts: [Contact]) -> Bool {
   any contact in contacts {
     not contact.other.is_retired
-      and contact.other.segment == segment
-      and sections.get(contact.own_section)?.segment == segment
+      and contact.own_section == index
+      and sections.get(index)?.segment == contact.other.segment
+  }
+}
+
+// It's one of the first few sections, and no active parcel has it too.
+spec fn is_dropped(key: Segment, count: Int, sections: [Section], contacts: [Contact]) -> Bool {
+  any index, section in sections {
+    index < count and section.segment == key and not is_shared(index, sections, contacts)
   }
 }
 
@@ -99,8 +106,7 @@ spec fn have_been_left(
     every entry: Entry {
       now.has(key, entry)
         == ((was.has(key, entry) or is_left_for(key, entry, owner, sections, contacts))
-          and (is_shared(key, sections, contacts)
-            or every section in sections { section.segment != key }))
+          and not is_dropped(key, sections.size, sections, contacts))
     }
   }
 }
@@ -140,6 +146,10 @@ proof fn notes_still_agree(
         }
       }
     }
+  } by {
+    prove (any contact in parcel.contacts {
+      not contact.other.is_retired and contact.other.segment == key
+    }) or (was.has(key, entry) and every section in sections { section.segment != key })
   }
 
   // A section that stays keeps its notes, even if the parcel has that section too.
@@ -148,7 +158,7 @@ proof fn notes_still_agree(
       if not active.is_retired
           and active.parcel != parcel.id
           and section.segment == active.segment {
-        is_shared(active.segment, sections, parcel.contacts)
+        is_shared(at, sections, parcel.contacts)
       }
     }
   } by {
@@ -177,11 +187,14 @@ proof fn notes_still_agree(
 
   prove every key: Segment {
     every entry: Entry {
-      if now.has(key, entry) { after.has(entry) }
+      if now.has(key, entry) { entry.is_retired and after.has(entry) }
     }
   } by {
-    if not was.has(key, entry) {
+    if was.has(key, entry) {
+      prove ledger.has(entry) and entry.is_retired
+    } else {
       prove any section in sections { entry == entry_of(parcel.id, section, true) }
+      prove ledger.has(Entry { ..entry, is_retired: false }) and entry.parcel == parcel.id
     }
   }
 
@@ -198,8 +211,7 @@ proof fn notes_still_agree(
     if not after[i].is_retired
         and after[j].is_retired
         and are_near(active.segment, entry.segment, limits) {
-      prove is_shared(active.segment, sections, parcel.contacts)
-        or every section in sections { section.segment != active.segment }
+      prove not is_dropped(active.segment, sections.size, sections, parcel.contacts)
       if entry.is_retired {
         prove was.has(active.segment, entry)
       } else {
@@ -260,6 +272,16 @@ spec fn have_seams_of(
   every mate: Mate {
     (mates.has(mate) and mate.seam is not none)
       == any contact in contacts { gives_seam(contact, mate, sections, slack) }
+  }
+}
+
+proof fn no_seams_without_slack(sections: [Section], contacts: [Contact]) {
+  claim have_seams_of([], sections, contacts, 0)
+
+  prove every section in sections {
+    every contact in contacts { seam_of(section.edge, contact.other.edge(), 0) is none }
+  } by {
+    seams.none_without_slack(section.edge, contact.other.edge())
   }
 }
 

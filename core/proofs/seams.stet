@@ -15,6 +15,16 @@ pub proof fn none_without_slack(ours: Segment, theirs: Segment) {
   }
 }
 
+// Edges have no seam unless they're opposed, nor if one holds all of the other.
+pub proof fn none_unless_apart(ours: Segment, theirs: Segment, slack: Distance) {
+  claim if not ours.is_opposed_to(theirs) or (theirs.holds(ours.from) and theirs.holds(ours.to)) {
+    seam_of(ours, theirs, slack) is none
+  }
+
+  lines.same_line(theirs, ours, theirs.from)
+  lines.same_line(theirs, ours, theirs.to)
+}
+
 proof fn on_line(point: Point, segment: Segment) {
   claim if reach.is_within(point, segment, 0) { segment.offset(point) == 0 }
 
