@@ -38,6 +38,7 @@ pub fn Parcel.new(id: Int, take outline: Outline, notes: Notes) -> Parcel {
   claim are_read(result.contacts, result.outline.sections, notes)
 
   var contacts = List<Contact>(), enclosures = List<Enclosure>()
+  contacts.reserve(16)  // Even a plain lot has about this many.
   for own_section, section in outline.sections {
     near = notes.near_to(section.segment)
     spec before = contacts
