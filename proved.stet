@@ -1,14 +1,14 @@
 // The rule about a whole stream. It's proved on the real calls, and is no part of the library.
 
-import ./core/stretches { has_corner, is_uncut, lies_on, times_covered }
 import ./core/geometry { Limits, Point, Segment }
+import ./core/given_rings { edges_of, is_outline_of }
 import ./core/ledger {
-  Entry, all_retired, are_at_corners, are_pieces, sections_of, is_piece, is_settled, times_settled,
+  Entry, all_retired, are_at_corners, are_pieces, is_piece, is_settled, sections_of, times_settled,
 }
 import ./core/reach
 import ./core/refusal { Corner }
 import ./core/report { Seam }
-import ./core/given_rings { is_outline_of, edges_of }
+import ./core/stretches { has_corner, is_uncut, lies_on, times_covered }
 import ./stitcher { Stitcher }
 
 pub data Input { id: Int, rings: List<List<Corner>> }

@@ -2,26 +2,26 @@
 
 part proofs/stitcher
 
-import ./core/stretches { has_corner, is_clean, is_uncut, lies_on, times_covered }
 import ./core/disputes { Disputes }
 import ./core/geometry { Distance, Limits, Point, Segment, max_coordinate }
+import ./core/given_rings { are_in_range, edges_of, has_flaw, is_outline_of }
 import ./core/ledger {
-  Entry, Ledger, accounts_for, all_retired, are_at_corners, are_pieces, sections_of, entry_of,
-  gains_seams_of, has_seam, has_whole_edges, is_active_seam, has_neighbor, has_no_loose_end,
-  is_piece, is_settled, lists_neighbors, retiring, times_settled, with_parcel, is_among,
-  are_entered,
+  Entry, Ledger, accounts_for, all_retired, are_at_corners, are_entered, are_pieces, entry_of,
+  gains_seams_of, has_neighbor, has_no_loose_end, has_seam, has_whole_edges, is_active_seam,
+  is_among, is_piece, is_settled, lists_neighbors, retiring, sections_of, times_settled,
+  with_parcel,
 }
 import ./core/notes { Notes }
-import ./core/outline { Section, Outline, segments_of }
+import ./core/outline { Outline, Section, segments_of }
 import ./core/parcel { Parcel, are_read, far_parcels_have_met }
 import ./core/partings
-import ./core/whole_edges { are_whole }
 import ./core/reach { are_near }
 import ./core/refusal { Corner, Refusal }
 import ./core/report { Report, Retired, Seam }
 import ./core/seams { seam_of }
-import ./core/given_rings { are_in_range, has_flaw, is_outline_of, edges_of }
+import ./core/stretches { has_corner, is_clean, is_uncut, lies_on, times_covered }
 import ./core/strip { Member, Strip }
+import ./core/whole_edges { are_whole }
 
 // The last parcel that was accepted. It's active, but is kept apart from the others until the next
 // one is accepted or the stream ends. No parcel is retired before then, so none needs to meet it.

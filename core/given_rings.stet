@@ -1,9 +1,9 @@
 // What the caller's rings mean, and what can be wrong with them. This is only for proofs.
 
-import ./stretches { has_corner, is_clean, is_uncut, times_covered }
 import ./geometry { Point, Segment, max_coordinate }
 import ./reach { touch }
 import ./refusal { Corner, Refusal }
+import ./stretches { has_corner, is_clean, is_uncut, times_covered }
 
 pub spec fn is_in_range(corner: Corner) -> Bool {
   -max_coordinate <= corner.x <= max_coordinate and -max_coordinate <= corner.y <= max_coordinate

@@ -1,13 +1,13 @@
 // A record of every section that has been accepted. It's only for proofs, and takes no memory. They
 // use it to show that the strip gives the answers that the whole map would.
 
-import ./stretches { has_corner, is_uncut, lies_on, times_covered }
 import ./geometry { Distance, Point, Segment }
 import ./outline { Section }
 import ./partings { is_parted }
-import ./whole_edges { is_by }
 import ./report { Report, Retired, Seam }
 import ./seams { seam_of }
+import ./stretches { has_corner, is_uncut, lies_on, times_covered }
+import ./whole_edges { is_by }
 
 // A section, and the whole edge that it's from. The parcel is on their left.
 pub data Entry { parcel: Int, segment: Segment, edge: Segment, is_retired: Bool }

@@ -3,15 +3,15 @@
 part proofs/outline
 
 import ./bounds_tree { BoundsTree, Search }
-import ./stretches { has_corner, is_clean, is_uncut, lies_on, times_covered }
 import ./cutting { avoids, cut, is_piece_of }
 import ./geometry { Bounds, Coordinate, Point, Segment }
-import ./whole_edges { are_whole }
-import ./refusal { Corner, Refusal }
 import ./given_rings {
-  collide, first_edges, has_collision, has_flaw, are_in_range, is_closed, is_in_range,
-  is_outline_of, ring_is_closed, point_at, edges_of,
+  are_in_range, collide, edges_of, first_edges, has_collision, has_flaw, is_closed, is_in_range,
+  is_outline_of, point_at, ring_is_closed,
 }
+import ./refusal { Corner, Refusal }
+import ./stretches { has_corner, is_clean, is_uncut, lies_on, times_covered }
+import ./whole_edges { are_whole }
 
 // An *edge* is a line that was pushed. It's one section, or several if the outline touches itself
 // there. A section runs the way that its edge does, and begins where the one before it ended,

@@ -6,24 +6,23 @@
 part proofs/parcel
 
 import ./contacts { Contact, Enclosure, Note }
-import ./stretches { has_corner, is_clean, is_uncut, lies_on, times_covered }
 import ./disputes { Disputes }
 import ./gaps { may_meet }
 import ./geometry { Distance, Limits, Segment }
 import ./ledger {
-  Entry, Ledger, are_pieces, sections_of, entry_of, gains_seams_of, has_seam, has_neighbor,
-  has_whole_edges, is_active_seam, has_no_loose_end, is_settled, is_among, are_entered, seam_in,
-  retiring,
+  Entry, Ledger, are_entered, are_pieces, entry_of, gains_seams_of, has_neighbor, has_no_loose_end,
+  has_seam, has_whole_edges, is_active_seam, is_among, is_settled, retiring, seam_in, sections_of,
 }
 import ./mates { Mate, add_seams }
 import ./notes { Notes }
-import ./outline { Section, Outline, segments_of }
+import ./outline { Outline, Section, segments_of }
 import ./partings { is_parted, is_parted_by, seamed_among }
-import ./whole_edges { is_by }
 import ./reach { are_near }
 import ./report { Report, Retired, Seam, id_list }
 import ./seams { match_on_one_line, seam_between, seam_of }
+import ./stretches { has_corner, is_clean, is_uncut, lies_on, times_covered }
 import ./walk { Walk, is_ready }
+import ./whole_edges { is_by }
 
 pub type Parcel {
   pub readonly id: Int,

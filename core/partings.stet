@@ -8,9 +8,9 @@ import ./geometry { Bounds, Distance, Limits, Point, Segment }
 import ./ledger { Entry }
 import ./lines
 import ./mates { Mate }
-import ./whole_edges { is_by }
 import ./reach { Axis, are_near, come_within }
 import ./seams { seam_of }
+import ./whole_edges { is_by }
 
 // The rule: parcels other than the two owners share one of the edges, all along the seam.
 pub spec fn is_parted(

@@ -1,8 +1,8 @@
 // What the caller is told. Each piece runs from west to east, or from south to north if it's
 // upright, and its left and right are as seen along that way.
 
-import ./stretches { lies_on, times_covered }
 import ./geometry { Segment }
+import ./stretches { lies_on, times_covered }
 
 // A piece that two parcels agree on, with one of them on each side.
 pub data Boundary { piece: Segment, left: Int, right: Int }

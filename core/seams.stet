@@ -7,8 +7,8 @@ must only panic explicitly
 import ./distances { are_within, is_within }
 import ./geometry { Distance, Point, Segment }
 import ./lines
-import ./whole_edges { is_by }
 import ./reach
+import ./whole_edges { is_by }
 
 // Returns the seam if the two match, and aren't on one line. It runs our way, and against theirs.
 pub fn seam_between(ours: Segment, theirs: Segment, slack: Distance) -> Segment? {

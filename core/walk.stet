@@ -4,21 +4,21 @@ part proofs/walk
 
 import hint
 import ./contacts { Contact, Enclosure }
-import ./stretches { has_corner, is_uncut, lies_on, times_covered }
 import ./cutting { avoids, cut, is_piece_of, is_stretch_of }
 import ./disputes { Disputes }
 import ./gaps { is_gap_between }
 import ./geometry { Distance, Limits, Point, Segment }
 import ./grazing { grazed_among }
 import ./ledger {
-  Entry, Ledger, adjoin, are_pieces, sections_of, has_neighbor, has_no_loose_end, is_piece,
-  is_settled,
+  Entry, Ledger, adjoin, are_pieces, has_neighbor, has_no_loose_end, is_piece, is_settled,
+  sections_of,
 }
 import ./lines
 import ./mates { Mate, MateWindow, rounded_against }
 import ./reach { are_near }
 import ./report { Findings, Report, id_list }
 import ./seams { seam_between, seam_of }
+import ./stretches { has_corner, is_uncut, lies_on, times_covered }
 
 // The contacts are sections of other parcels, and include each one on the map that's near this
 // section.
@@ -188,6 +188,7 @@ pub fn Walk.follow_section(
   }
 }
 
+// Drops the contacts whose shadows end before the given progress along the section.
 fn drop_behind(edit contacts: List<Contact>, section: Segment, low: i128) {
   hint.no_inline()  // With this inlined, the build reports its caller as less optimized.
   contacts.retain(contact => contact.span(section).1 >= low)
