@@ -30,8 +30,6 @@
 ## Other rules
 These are the ones that neither SPEC.md nor README.md gives. "Within" includes the distance itself.
 
-- A piece runs from west to east, or from south to north if it's upright. Left and right are as seen
-  along that way.
 - Pieces aren't joined into longer lines.
 - Ids are any 64-bit numbers. Retired ones aren't remembered, so a repeat of one isn't noticed.
 - Parcels are retired in order of their eastern ends, and then of their ids. Each list of ids is in

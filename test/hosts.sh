@@ -20,6 +20,13 @@ for case in test/cases/*.txt; do
   sed '1,/^--$/d' "$case" | diff -u --label "$case" - $out/actual
 done
 
+# README.md's example prints what the page says that it does.
+first_block() { sed -n "/^\`\`\`$1\$/,\$p" README.md | sed '1d; /^```$/,$d'; }
+first_block cpp >$out/example.cpp
+compile example $out/example.cpp
+$out/example >$out/output
+first_block text | diff - $out/output
+
 compile_with_runtime memory_test test/memory_test.cpp $sanitize
 $out/memory_test
 
