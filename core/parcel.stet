@@ -131,7 +131,6 @@ pub fn Parcel.meet(edit self, id: Int, other: Outline, limits: Limits, edit note
   }
 
   for own_section in @outline.sections_in(other.bounds.grown(limits.tolerance)) {
-    invariant @only_gained(old self, id, other)
     invariant every at in 0..@outline.sections.size {
       _rest.remaining().has(at)
         or not @outline.sections[at].segment.bounds().touches(other.bounds.grown(limits.tolerance))

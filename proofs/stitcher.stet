@@ -215,12 +215,7 @@ proof fn meetings_are_enough(
   prove every contact in leaving.contacts {
     ledger.has(contact.other.entry()) and not contact.other.entry().is_of(first.id)
   } by {
-    if first.contacts.has(contact) {
-      prove stitcher.notes.has(
-        first.outline.sections[contact.own_section].segment,
-        contact.other.entry(),
-      )
-    } else {
+    if not first.contacts.has(contact) {
       prove are_entered(contact.other.parcel, others[contact.other.parcel].sections, ledger)
     }
   }

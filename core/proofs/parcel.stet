@@ -190,10 +190,7 @@ proof fn notes_still_agree(
       if now.has(key, entry) { entry.is_retired and after.has(entry) }
     }
   } by {
-    if was.has(key, entry) {
-      prove ledger.has(entry) and entry.is_retired
-    } else {
-      prove any section in sections { entry == entry_of(parcel.id, section, true) }
+    if not was.has(key, entry) {
       prove ledger.has(Entry { ..entry, is_retired: false }) and entry.parcel == parcel.id
     }
   }

@@ -22,7 +22,6 @@ pub proof fn none_unless_apart(ours: Segment, theirs: Segment, slack: Distance) 
   }
 
   lines.same_line(theirs, ours, theirs.from)
-  lines.same_line(theirs, ours, theirs.to)
 }
 
 proof fn on_line(point: Point, segment: Segment) {
