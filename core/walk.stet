@@ -2,7 +2,6 @@
 
 part proofs/walk
 
-import hint
 import ./contacts { Contact, Enclosure }
 import ./cutting { avoids, cut, is_piece_of, is_stretch_of }
 import ./disputes { Disputes }
@@ -188,10 +187,18 @@ pub fn Walk.follow_section(
   }
 }
 
-// Drops the contacts whose shadows end before the given progress along the section.
+// Drops the contacts whose shadows end before the given progress along the section. With `retain`,
+// the build reports the whole walk as less optimized.
 fn drop_behind(edit contacts: List<Contact>, section: Segment, low: i128) {
-  hint.no_inline()  // With this inlined, the build reports its caller as less optimized.
-  contacts.retain(contact => contact.span(section).1 >= low)
+  claim every contact in contacts { (old contacts).has(contact) }
+  claim every contact in old contacts {
+    if contact.span(section).1 >= low { contacts.has(contact) }
+  }
+
+  var at: Size = 0
+  while at < contacts.size {
+    if contacts[at].span(section).1 >= low { at += 1 } else { _ = contacts.swap_remove(at) }
+  }
 }
 
 // The neighbor has the other side of the owner's piece, and no third parcel has it. None crosses it
