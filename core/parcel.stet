@@ -265,6 +265,8 @@ fn Parcel.leave_notes(self, edit notes: Notes) {
   proved require @is_in_order()  // Otherwise a note may be kept twice.
   claim have_been_left(@id, @outline.sections, @contacts, old notes, notes)
 
+  own_notes = @outline.sections.map(section => Note(@id, section, is_retired: true))
+
   // A section that an active parcel has too keeps its notes.
   var is_kept = List.filled(@outline.sections.size, false)
   for at, contact in @contacts {
@@ -282,8 +284,8 @@ fn Parcel.leave_notes(self, edit notes: Notes) {
 
     if contact.other.is_retired { continue }
 
-    ours = @outline.sections[contact.own_section]
-    notes.add(contact.other.segment, Note(@id, ours, is_retired: true))
+    ours = own_notes[contact.own_section]
+    notes.add(contact.other.segment, ours)
     if contact.other.segment == ours.segment { is_kept[contact.own_section] = true }
   }
 
